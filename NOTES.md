@@ -1,0 +1,16 @@
+# Notes
+
+## Open questions about the spec
+- **Who decides right of way?** The spec gives no rule, and a fixed ranking could never form a ring. So the caller passes a rule to each tick, and the table asks it once for each encounter.
+- **When is a robot waiting?** The table sees only positions. It takes a robot to wait on another for as long as it yields to it in an open encounter, whether or not it has stopped.
+- **Who breaks a ring?** Right of way is fixed, so the table only flags it. The caller has to move a robot clear, or remove one.
+- **What if there are more pairs than room?** The table can't allocate in a tick, and a pair that was left out could collide. So it refuses the whole tick, and the caller can make room and repeat it.
+
+## Rules that must always hold
+1. Two robots that are near each other after a tick are in an encounter, and it lasts until they're clearly apart or one is removed.
+2. Every encounter has one beginning and at most one ending, whichever robot is named first.
+3. Right of way and the start time stay fixed during an encounter.
+4. Removing a robot ends all its pairs, and no others, before its number can be reused.
+5. A robot is flagged exactly when it's in a ring of robots that all wait on one another.
+6. A call that's refused changes no encounter and loses no event.
+7. Only making a table, or making it larger, allocates.

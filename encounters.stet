@@ -1,0 +1,4 @@
+// A table of nearby robot pairs, which reports when encounters begin and end, and keeps each
+// right-of-way decision steady in between.
+
+pub module
