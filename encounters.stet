@@ -2,3 +2,8 @@
 // right-of-way decision steady in between.
 
 pub module
+
+import ./src/geometry
+
+pub type Position = geometry.Position
+pub type Distance = geometry.Distance

@@ -1,0 +1,23 @@
+// Positions and distances. They're whole numbers, so every comparison is exact and gives the same
+// answer on every machine.
+
+// A point on the floor, in a unit of the caller's choice, such as millimeters.
+pub data Position { x: i32, y: i32 }
+
+pub type Distance = Int where 1 <= it < 1 << 31
+
+// Whether the straight line from a to b is no longer than the distance.
+pub inline fn is_within(a: Position, b: Position, distance: Distance) -> Bool {
+  claim result == (squared_distance(a, b) <= distance * distance)
+  claim never panics
+
+  // A gap can have 32 bits, and its square wouldn't fit. One that's past the distance already
+  // settles the answer, so it's cut down to just past it, which needs no branch.
+  dx = min((Int(a.x) - Int(b.x)).abs(), distance + 1)
+  dy = min((Int(a.y) - Int(b.y)).abs(), distance + 1)
+  dx * dx <= distance * distance - dy * dy
+}
+
+pub spec fn squared_distance(a: Position, b: Position) -> Int {
+  (Int(a.x) - Int(b.x)) * (Int(a.x) - Int(b.x)) + (Int(a.y) - Int(b.y)) * (Int(a.y) - Int(b.y))
+}
