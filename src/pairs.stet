@@ -1,0 +1,42 @@
+// The open encounters, in a dense array with an index.
+
+import ./index { Index, key_of }
+import ./robots { Capacity, Robot }
+
+// Two robots in an encounter. The leader has right of way, and the yielder waits for it.
+pub data Pair { leader: Robot, yielder: Robot, started: Int }
+
+// Fills the room that isn't in use.
+pub const no_pair = Pair { leader: 0, yielder: 0, started: 0 }
+
+pub type Pairs { items: List<Pair>, pub readonly size: Size, index: Index }
+
+pub fn Pairs.new(max_pairs: Capacity) -> Pairs {
+  Pairs { items: List.filled(max_pairs, no_pair), size: 0, index: Index.new(max_pairs) }
+}
+
+pub fn Pairs.capacity(self) -> Size { @items.size }
+
+pub fn Pairs.all(self) -> [Pair] { @items[..@size] }
+
+pub inline fn Pairs.has(self, a: Robot, b: Robot) -> Bool { @index.has(key_of(a, b)) }
+
+pub fn Pairs.get(self, a: Robot, b: Robot) -> Pair? { @items[try @index.get(key_of(a, b))] }
+
+pub fn Pairs.insert(edit self, pair: Pair) {
+  require @size < @items.size, not @has(pair.leader, pair.yielder)
+
+  @items[@size] = pair
+  @index.put(key_of(pair.leader, pair.yielder), u32(@size))
+  @size += 1
+}
+
+// Removes a pair that's there, and moves the last one into its place.
+pub fn Pairs.remove(edit self, a: Robot, b: Robot) {
+  place = @index.remove(key_of(a, b)) else panic("only an open encounter is ended")
+  @size -= 1
+  if place == @size { return }
+  last = @items[@size]
+  @items[place] = last
+  @index.put(key_of(last.leader, last.yielder), place)
+}
