@@ -3,7 +3,147 @@
 
 pub module
 
-import ./src/geometry
+import ./src/geometry { is_within }
+import ./src/pairs { Pairs, no_pair }
+import ./src/robots { RobotSet }
 
 pub type Position = geometry.Position
 pub type Distance = geometry.Distance
+pub type Robot = robots.Robot
+pub type Capacity = robots.Capacity
+pub type Pair = pairs.Pair
+
+// An encounter begins when two robots are `near` apart or less, and ends when they're more than
+// `clear` apart. The margin between the two keeps it from flickering, so make it wider than the
+// noise in your positions.
+pub data Ranges { near: Distance, clear: Distance } where near < clear
+
+pub type Event = began(Pair) | ended(Pair)
+
+pub type Refusal =
+  | number_too_large(Robot)
+  | number_in_use(Robot)
+  | no_position(Robot)
+  | too_many_pairs
+
+Refusal is Shown {
+  fn text(self) -> Text {
+    match self {
+      :number_too_large(robot) => "robot {robot}'s number isn't below the table's max_robots"
+      :number_in_use(robot) => "robot {robot} is already in the table"
+      :no_position(robot) => "the positions end before robot {robot}'s"
+      :too_many_pairs => "there would be more encounters than the table's max_pairs"
+    }
+  }
+}
+
+pub type Table { pub readonly ranges: Ranges, fleet: RobotSet, open: Pairs, events: List<Event> }
+
+// Makes an empty table for robots whose numbers are below max_robots.
+pub fn Table.new(ranges: Ranges, max_robots: Capacity, max_pairs: Capacity) -> Table {
+  Table {
+    ranges,
+    fleet: RobotSet.new(max_robots),
+    open: Pairs.new(max_pairs),
+    // One tick can end a full table of encounters and begin as many.
+    events: List.filled(2 * max_pairs, Event.ended(no_pair)),
+  }
+}
+
+pub fn Table.max_robots(self) -> Size { @fleet.capacity() }
+
+pub fn Table.max_pairs(self) -> Size { @open.capacity() }
+
+pub fn Table.has(self, robot: Robot) -> Bool { @fleet.has(robot) }
+
+// Returns the open encounters, in no particular order.
+pub fn Table.pairs(self) -> [Pair] { @open.all() }
+
+// Returns two robots' encounter, whichever is named first.
+pub fn Table.pair(self, a: Robot, b: Robot) -> Pair? { @open.get(a, b) }
+
+// Adds a robot, which takes part from the next tick.
+pub fn Table.add(edit self, robot: Robot) fails Refusal {
+  if robot >= @max_robots() { fail :number_too_large(robot) }
+  if @has(robot) { fail :number_in_use(robot) }
+  @fleet.add(robot)
+}
+
+// Takes the robots' positions, with robot n's at positions[n], and returns the encounters that have
+// ended and then those that have begun. The events last until the table is next changed.
+//
+// goes_first(a, b) says whether a has right of way over b. It's asked once for each new encounter,
+// with the lower number first. `now` is stored as the encounter's start, in any unit that you like.
+//
+// A tick that's refused changes nothing and doesn't call goes_first.
+pub fn Table.tick(
+  edit self,
+  now: Int,
+  positions: [Position],
+  goes_first: fn(Robot, Robot) -> Bool,
+) -> edit [Event] fails Refusal {
+  count = @advance(now, positions, goes_first)
+  @events[..count]
+}
+
+// Does a tick's work, and returns the number of events. They're all listed before any is applied,
+// so that a tick with too many pairs can be refused whole.
+fn Table.advance(
+  edit self,
+  now: Int,
+  positions: [Position],
+  goes_first: fn(Robot, Robot) -> Bool,
+) -> Size fails Refusal {
+  if positions.size < @max_robots() {
+    for robot in @fleet.all() {
+      if robot >= positions.size { fail :no_position(robot) }
+    }
+  }
+
+  endings = @list_endings(positions)
+  count = @list_beginnings(endings, now, positions)
+  for edit event in @events[..count] {
+    match event {
+      :ended(pair) => @open.remove(pair.leader, pair.yielder)
+      :began(listed) => {
+        pair = if goes_first(listed.leader, listed.yielder) { listed } else { reversed(listed) }
+        @open.insert(pair)
+        event = :began(pair)
+      }
+    }
+  }
+
+  count
+}
+
+fn reversed(pair: Pair) -> Pair { Pair { ..pair, leader: pair.yielder, yielder: pair.leader } }
+
+// Lists the pairs that are clearly apart, and returns how many there are.
+fn Table.list_endings(edit self, positions: [Position]) -> Size {
+  var count = 0
+  for pair in @open.all() {
+    if not is_within(positions[pair.leader], positions[pair.yielder], @ranges.clear) {
+      @events[count] = :ended(pair)
+      count += 1
+    }
+  }
+
+  count
+}
+
+// Lists the new pairs after the endings, with the lower number as the leader for now. Returns the
+// number of events in all.
+fn Table.list_beginnings(edit self, endings: Size, now: Int, positions: [Position]) -> Size {
+  room = @max_pairs() - (@open.size - endings)
+  var count = endings
+  for at, a in @fleet.all() {
+    for b in @fleet.all()[..at] {
+      if not is_within(positions[a], positions[b], @ranges.near) or @open.has(a, b) { continue }
+      if count - endings == room { fail Refusal.too_many_pairs }
+      @events[count] = :began(Pair { leader: min(a, b), yielder: max(a, b), started: now })
+      count += 1
+    }
+  }
+
+  count
+}

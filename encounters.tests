@@ -1,0 +1,82 @@
+const ranges = Ranges { near: 100, clear: 150 }
+
+fn table_of(count: Capacity, max_pairs: Capacity) -> Table {
+  var table = Table.new(ranges, count, max_pairs)
+  for robot in 0..count { table.add(u32(robot)) }
+  table
+}
+
+fn in_line(xs: [i32]) -> List<Position> { xs.map(x => Position { x, y: 0 }) }
+
+fn lower_first(a: Robot, b: Robot) -> Bool { a < b }
+
+fn higher_first(a: Robot, b: Robot) -> Bool { a > b }
+
+test "an encounter begins at near, and ends only past clear" {
+  var table = table_of(2, 1)
+  pair = Pair { leader: 1, yielder: 0, started: 2 }
+  expect table.tick(1, in_line([0, 101]), higher_first).is_empty()
+  expect table.tick(2, in_line([0, 100]), higher_first) == [:began(pair)]
+  expect table.tick(3, in_line([0, 150]), higher_first).is_empty()
+  expect table.pair(0, 1) == pair and table.pair(1, 0) == pair and table.pairs() == [pair]
+  expect table.tick(4, in_line([0, 151]), higher_first) == [:ended(pair)]
+  expect table.tick(5, in_line([0, 101]), higher_first).is_empty()
+  expect table.pair(0, 1) is none and table.pairs().is_empty()
+}
+
+test "right of way holds while robots jitter and swap sides, and the rule changes its mind" {
+  var table = table_of(2, 1)
+  _ = table.tick(0, in_line([0, 99]), lower_first)
+  for now, x in [i32(101), 99, 140, 0, -99, -150] {
+    expect table.tick(now + 1, in_line([0, x]), higher_first).is_empty()
+    expect table.pairs() == [Pair { leader: 0, yielder: 1, started: 0 }]
+  }
+}
+
+test "a second meeting gets a new start time and a new decision" {
+  var table = table_of(2, 1)
+  _ = table.tick(0, in_line([0, 0]), lower_first)
+  _ = table.tick(1, in_line([0, 500]), lower_first)
+  expect table.tick(2, in_line([0, 0]), higher_first)
+    == [:began(Pair { leader: 1, yielder: 0, started: 2 })]
+}
+
+test "a full table can end one encounter and begin another in the same tick" {
+  var table = table_of(3, 1)
+  _ = table.tick(0, in_line([0, 50, 900]), lower_first)
+  expect table.tick(1, in_line([0, 850, 900]), lower_first) == [
+    :ended(Pair { leader: 0, yielder: 1, started: 0 }),
+    :began(Pair { leader: 1, yielder: 2, started: 1 }),
+  ]
+}
+
+test "a tick with too many pairs changes nothing and decides nothing" {
+  var table = table_of(4, 2), asked = 0
+  _ = table.tick(0, in_line([0, 50, 900, 2000]), lower_first)
+  expect table.tick(1, in_line([0, 850, 900, 950]), (_, _) => {
+    asked += 1
+    true
+  }) fails :too_many_pairs
+
+  expect asked == 0 and table.pairs() == [Pair { leader: 0, yielder: 1, started: 0 }]
+}
+
+test "a number has to be free and in range" {
+  var table = table_of(2, 1)
+  expect table.add(1) fails :number_in_use(1)
+  expect table.add(2) fails :number_too_large(2)
+  expect table.has(1) and not table.has(2)
+}
+
+test "only the robots in the table need positions" {
+  var table = Table.new(ranges, 10, 5)
+  table.add(2)
+  expect table.tick(0, in_line([0, 0]), lower_first) fails :no_position(2)
+  expect table.tick(0, in_line([0, 0, 0]), lower_first).is_empty()
+}
+
+test "a table with no room still ticks" {
+  var table = table_of(each(0, 1), 0)
+  expect table.tick(0, in_line([0]), lower_first).is_empty()
+  expect table.pair(0, 0) is none and table.pair(7, 0xffff_ffff) is none
+}
