@@ -23,6 +23,7 @@ pub type Event = began(Pair) | ended(Pair)
 pub type Refusal =
   | number_too_large(Robot)
   | number_in_use(Robot)
+  | unknown_robot(Robot)
   | no_position(Robot)
   | too_many_pairs
 
@@ -31,6 +32,7 @@ Refusal is Shown {
     match self {
       :number_too_large(robot) => "robot {robot}'s number isn't below the table's max_robots"
       :number_in_use(robot) => "robot {robot} is already in the table"
+      :unknown_robot(robot) => "robot {robot} isn't in the table"
       :no_position(robot) => "the positions end before robot {robot}'s"
       :too_many_pairs => "there would be more encounters than the table's max_pairs"
     }
@@ -44,7 +46,7 @@ pub fn Table.new(ranges: Ranges, max_robots: Capacity, max_pairs: Capacity) -> T
   Table {
     ranges,
     fleet: RobotSet.new(max_robots),
-    open: Pairs.new(max_pairs),
+    open: Pairs.new(max_robots, max_pairs),
     // One tick can end a full table of encounters and begin as many.
     events: List.filled(2 * max_pairs, Event.ended(no_pair)),
   }
@@ -62,11 +64,37 @@ pub fn Table.pairs(self) -> [Pair] { @open.all() }
 // Returns two robots' encounter, whichever is named first.
 pub fn Table.pair(self, a: Robot, b: Robot) -> Pair? { @open.get(a, b) }
 
+// Whether the robot yields in any encounter.
+pub fn Table.is_waiting(self, robot: Robot) -> Bool {
+  @has(robot) and @open.by_yielder.first(robot) is not none
+}
+
 // Adds a robot, which takes part from the next tick.
 pub fn Table.add(edit self, robot: Robot) fails Refusal {
   if robot >= @max_robots() { fail :number_too_large(robot) }
   if @has(robot) { fail :number_in_use(robot) }
   @fleet.add(robot)
+}
+
+// Removes a robot and returns the endings of all its encounters, which no tick will repeat. Its
+// number is then free. The events last until the table is next changed.
+pub fn Table.remove(edit self, robot: Robot) -> edit [Event] fails Refusal {
+  count = @withdraw(robot)
+  @events[..count]
+}
+
+// Does a removal's work, and returns the number of events.
+fn Table.withdraw(edit self, robot: Robot) -> Size fails Refusal {
+  if not @has(robot) { fail :unknown_robot(robot) }
+  var count = 0
+  while @open.any_with(robot) is some(pair) {
+    @open.remove(pair.leader, pair.yielder)
+    @events[count] = :ended(pair)
+    count += 1
+  }
+
+  @fleet.remove(robot)
+  count
 }
 
 // Takes the robots' positions, with robot n's at positions[n], and returns the encounters that have

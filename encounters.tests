@@ -80,3 +80,37 @@ test "a table with no room still ticks" {
   expect table.tick(0, in_line([0]), lower_first).is_empty()
   expect table.pair(0, 0) is none and table.pair(7, 0xffff_ffff) is none
 }
+
+test "a robot waits until its last leader is clear" {
+  var table = table_of(3, 3)
+  _ = table.tick(0, in_line([-90, 90, 0]), lower_first)
+  expect table.is_waiting(2) and not table.is_waiting(0) and not table.is_waiting(99)
+  _ = table.tick(1, in_line([-900, 90, 0]), lower_first)
+  expect table.is_waiting(2)
+  _ = table.tick(2, in_line([-900, 900, 0]), lower_first)
+  expect not table.is_waiting(2)
+}
+
+test "removing a robot ends the pairs that it leads and yields in, and no others" {
+  var table = table_of(3, 3)
+  _ = table.tick(0, in_line([0, 10, 20]), lower_first)
+  expect table.remove(1) == [
+    :ended(Pair { leader: 1, yielder: 2, started: 0 }),
+    :ended(Pair { leader: 0, yielder: 1, started: 0 }),
+  ]
+
+  expect table.pairs() == [Pair { leader: 0, yielder: 2, started: 0 }]
+  expect table.tick(1, in_line([0, 10, 20]), lower_first).is_empty()
+  expect table.remove(1) fails :unknown_robot(1)
+  expect table.remove(99) fails :unknown_robot(99)
+}
+
+test "a robot that reuses a number inherits nothing, even on the same spot" {
+  var table = table_of(2, 1)
+  _ = table.tick(0, in_line([0, 10]), lower_first)
+  expect table.remove(1).size == 1
+  table.add(1)
+  expect table.pair(0, 1) is none and not table.is_waiting(1)
+  expect table.tick(1, in_line([0, 10]), higher_first)
+    == [:began(Pair { leader: 1, yielder: 0, started: 1 })]
+}

@@ -1,5 +1,7 @@
-// The open encounters, in a dense array with an index.
+// The open encounters, in a dense array. The index finds a pair by its two robots, and the chains
+// find all of one robot's pairs.
 
+import ./chains { Chains }
 import ./index { Index, key_of }
 import ./robots { Capacity, Robot }
 
@@ -9,10 +11,22 @@ pub data Pair { leader: Robot, yielder: Robot, started: Int }
 // Fills the room that isn't in use.
 pub const no_pair = Pair { leader: 0, yielder: 0, started: 0 }
 
-pub type Pairs { items: List<Pair>, pub readonly size: Size, index: Index }
+pub type Pairs {
+  items: List<Pair>,
+  pub readonly size: Size,
+  index: Index,
+  pub readonly by_leader: Chains,
+  pub readonly by_yielder: Chains,
+}
 
-pub fn Pairs.new(max_pairs: Capacity) -> Pairs {
-  Pairs { items: List.filled(max_pairs, no_pair), size: 0, index: Index.new(max_pairs) }
+pub fn Pairs.new(max_robots: Capacity, max_pairs: Capacity) -> Pairs {
+  Pairs {
+    items: List.filled(max_pairs, no_pair),
+    size: 0,
+    index: Index.new(max_pairs),
+    by_leader: Chains.new(max_robots, max_pairs),
+    by_yielder: Chains.new(max_robots, max_pairs),
+  }
 }
 
 pub fn Pairs.capacity(self) -> Size { @items.size }
@@ -23,20 +37,32 @@ pub inline fn Pairs.has(self, a: Robot, b: Robot) -> Bool { @index.has(key_of(a,
 
 pub fn Pairs.get(self, a: Robot, b: Robot) -> Pair? { @items[try @index.get(key_of(a, b))] }
 
+// Returns one of the robot's pairs, if it has any.
+pub fn Pairs.any_with(self, robot: Robot) -> Pair? {
+  @items[try (@by_leader.first(robot) else @by_yielder.first(robot))]
+}
+
 pub fn Pairs.insert(edit self, pair: Pair) {
   require @size < @items.size, not @has(pair.leader, pair.yielder)
 
-  @items[@size] = pair
-  @index.put(key_of(pair.leader, pair.yielder), u32(@size))
+  place = u32(@size)
+  @items[place] = pair
+  @index.put(key_of(pair.leader, pair.yielder), place)
+  @by_leader.link(pair.leader, place)
+  @by_yielder.link(pair.yielder, place)
   @size += 1
 }
 
 // Removes a pair that's there, and moves the last one into its place.
 pub fn Pairs.remove(edit self, a: Robot, b: Robot) {
   place = @index.remove(key_of(a, b)) else panic("only an open encounter is ended")
+  @by_leader.unlink(place)
+  @by_yielder.unlink(place)
   @size -= 1
   if place == @size { return }
   last = @items[@size]
   @items[place] = last
   @index.put(key_of(last.leader, last.yielder), place)
+  @by_leader.move(u32(@size), place)
+  @by_yielder.move(u32(@size), place)
 }

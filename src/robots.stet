@@ -33,3 +33,13 @@ pub fn RobotSet.add(edit self, robot: Robot) {
   @members[@size] = robot
   @size += 1
 }
+
+pub fn RobotSet.remove(edit self, robot: Robot) {
+  require @has(robot)
+
+  @size -= 1
+  last = @members[@size]
+  @members[@places[robot]] = last
+  @places[last] = @places[robot]
+  @places[robot] = absent
+}
