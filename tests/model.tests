@@ -1,0 +1,159 @@
+// Runs the table beside a plain version that's written from SPEC.md and NOTES.md, and shares no
+// code with it.
+
+import encounters { Distance, Event, Pair, Position, Ranges, Robot, Table }
+import random
+
+type Model { ranges: Ranges, max_pairs: Int, robots: List<Robot> = [], pairs: List<Pair> = [] }
+
+fn is_farther(a: Position, b: Position, distance: Int) -> Bool {
+  dx = i128(a.x) - i128(b.x)
+  dy = i128(a.y) - i128(b.y)
+  dx * dx + dy * dy > i128(distance) * i128(distance)
+}
+
+fn involves(pair: Pair, robot: Robot) -> Bool { pair.leader == robot or pair.yielder == robot }
+
+// A fickle rule, which would change right of way if it were asked again.
+fn goes_first(now: Int, a: Robot, b: Robot) -> Bool { (now + 3 * Int(a) + 5 * Int(b)) % 7 < 3 }
+
+// Returns the pairs that a tick should leave, if there were room for them all.
+fn Model.pairs_after(self, now: Int, positions: [Position]) -> List<Pair> {
+  var pairs = @pairs.filter(pair => {
+    not is_farther(positions[pair.leader], positions[pair.yielder], @ranges.clear)
+  })
+
+  for a in @robots {
+    for b in @robots {
+      if a >= b or is_farther(positions[a], positions[b], @ranges.near) { continue }
+      if @pairs.any(pair => involves(pair, a) and involves(pair, b)) { continue }
+      (leader, yielder) = if goes_first(now, a, b) { (a, b) } else { (b, a) }
+      pairs.push(Pair { leader, yielder, started: now })
+    }
+  }
+
+  pairs
+}
+
+fn in_order(pairs: [Pair]) -> List<Pair> { pairs.sorted_by(pair => (pair.leader, pair.yielder)) }
+
+// Follows the events as a caller would. Each ending has to match an open beginning exactly, and two
+// robots can't begin again, in either order, until they have ended.
+fn follow(edit open: List<Pair>, events: [Event]) {
+  for event in events {
+    match event {
+      :began(pair) => {
+        expect not open.any(other => involves(other, pair.leader) and involves(other, pair.yielder))
+        open.push(pair)
+      }
+      :ended(pair) => _ = open.remove(open.find(pair) else panic("an ending has no beginning"))
+    }
+  }
+}
+
+type Trial { table: Table, model: Model, followed: List<Pair> = [] }
+
+fn Trial.new(ranges: Ranges, max_robots: Int, max_pairs: Int) -> Trial {
+  Trial { table: Table.new(ranges, max_robots, max_pairs), model: Model { ranges, max_pairs } }
+}
+
+fn Trial.add_or_remove(edit self, robot: Robot) {
+  if @model.robots.has(robot) {
+    expect @table.add(robot) fails :number_in_use(_)
+    follow(edit @followed, @table.remove(robot))
+    @model.robots.retain(other => other != robot)
+    @model.pairs.retain(pair => not involves(pair, robot))
+  } else {
+    expect @table.remove(robot) fails :unknown_robot(_)
+    @table.add(robot)
+    @model.robots.push(robot)
+  }
+}
+
+fn Trial.tick(edit self, now: Int, positions: [Position]) {
+  expected = @model.pairs_after(now, positions)
+  if expected.size > @model.max_pairs {
+    expect @table.tick(
+      now,
+      positions,
+      (_, _) => panic("a refused tick asked"),
+    ) fails :too_many_pairs
+    return
+  }
+
+  var asked = 0
+  events = @table.tick(now, positions, (a, b) => {
+    asked += 1
+    expect a < b
+    goes_first(now, a, b)
+  })
+
+  follow(edit @followed, events)
+  expect asked == expected.count(pair => not @model.pairs.has(pair))
+  expect events.count(event => event is :began(_)) == asked
+  expect events.is_sorted_by(event => event is :began(_))
+  @model.pairs = expected
+}
+
+fn Trial.compare(edit self) {
+  expect in_order(@table.pairs()) == in_order(@model.pairs)
+  expect in_order(@followed) == in_order(@model.pairs)
+  for pair in @model.pairs {
+    expect @table.pair(pair.leader, pair.yielder) == pair
+    expect @table.pair(pair.yielder, pair.leader) == pair
+  }
+
+  for robot in u32(0)..u32(@table.max_robots()) {
+    expect @table.has(robot) == @model.robots.has(robot)
+    expect @table.is_waiting(robot) == @model.pairs.any(pair => pair.yielder == robot)
+  }
+}
+
+// Returns a coordinate within reach of another, without leaving the floor.
+fn nearby(edit rng: random.Rng, from: i32, reach: Int) -> i32 {
+  low = max(Int(from) - reach, Int(i32.min_value()))
+  i32(rng.between(low, min(Int(from) + reach, Int(i32.max_value()))))
+}
+
+fn scattered(edit rng: random.Rng, from: Position, reach: Int) -> Position {
+  Position { x: nearby(edit rng, from.x, reach), y: nearby(edit rng, from.y, reach) }
+}
+
+// Robots wander around a center, and now and then one comes or goes.
+fn wander(edit trial: Trial, seed: u32, center: Position, reach: Int, steps: Int) {
+  var rng = random.new(seed)
+  count = trial.table.max_robots()
+  var positions = List.filled_by(count, _ => scattered(edit rng, center, reach))
+  for robot in 0..count { trial.add_or_remove(u32(robot)) }
+  for now in 0..steps {
+    if rng.chance(0.3) {
+      trial.add_or_remove(u32(rng.below(count)))
+    } else {
+      for edit position in positions {
+        position = scattered(edit rng, position, trial.model.ranges.near.ceil_div(3))
+      }
+
+      trial.tick(now, positions)
+    }
+
+    trial.compare()
+  }
+}
+
+type Few = Int where 0 <= it <= 20
+
+test "a small group agrees with the model, anywhere on the floor and at any scale" (
+  seed: u32,
+  center: Position,
+  ranges: Ranges,
+  max_pairs: Few,
+) {
+  var trial = Trial.new(ranges, 8, max_pairs)
+  wander(edit trial, seed, center, ranges.near, 20)
+}
+
+test "a crowd agrees with the model" {
+  near: Distance = each(1, 5, 1000, 1024)
+  var trial = Trial.new(Ranges { near, clear: near + near.ceil_div(2) }, 60, 600)
+  wander(edit trial, 1, Position { x: 0, y: 0 }, near * each(2, 6), 30)
+}
