@@ -4,6 +4,7 @@
 pub module
 
 import ./src/geometry { is_within }
+import ./src/grid { Grid }
 import ./src/pairs { Pairs, no_pair }
 import ./src/robots { RobotSet }
 
@@ -39,7 +40,13 @@ Refusal is Shown {
   }
 }
 
-pub type Table { pub readonly ranges: Ranges, fleet: RobotSet, open: Pairs, events: List<Event> }
+pub type Table {
+  pub readonly ranges: Ranges,
+  fleet: RobotSet,
+  open: Pairs,
+  grid: Grid,
+  events: List<Event>,
+}
 
 // Makes an empty table for robots whose numbers are below max_robots.
 pub fn Table.new(ranges: Ranges, max_robots: Capacity, max_pairs: Capacity) -> Table {
@@ -47,6 +54,7 @@ pub fn Table.new(ranges: Ranges, max_robots: Capacity, max_pairs: Capacity) -> T
     ranges,
     fleet: RobotSet.new(max_robots),
     open: Pairs.new(max_robots, max_pairs),
+    grid: Grid.new(max_robots),
     // One tick can end a full table of encounters and begin as many.
     events: List.filled(2 * max_pairs, Event.ended(no_pair)),
   }
@@ -164,14 +172,12 @@ fn Table.list_endings(edit self, positions: [Position]) -> Size {
 fn Table.list_beginnings(edit self, endings: Size, now: Int, positions: [Position]) -> Size {
   room = @max_pairs() - (@open.size - endings)
   var count = endings
-  for at, a in @fleet.all() {
-    for b in @fleet.all()[..at] {
-      if not is_within(positions[a], positions[b], @ranges.near) or @open.has(a, b) { continue }
-      if count - endings == room { fail Refusal.too_many_pairs }
-      @events[count] = :began(Pair { leader: min(a, b), yielder: max(a, b), started: now })
-      count += 1
-    }
-  }
+  @grid.each_near_pair(@fleet.all(), positions, @ranges.near, (a, b) => {
+    if @open.has(a, b) { return }
+    if count - endings == room { fail Refusal.too_many_pairs }
+    @events[count] = :began(Pair { leader: min(a, b), yielder: max(a, b), started: now })
+    count += 1
+  })
 
   count
 }
