@@ -143,6 +143,8 @@ fn Table.advance(
       :ended(pair) => @open.remove(pair.leader, pair.yielder)
       :began(listed) => {
         pair = if goes_first(listed.leader, listed.yielder) { listed } else { reversed(listed) }
+
+        // allow(slow-guard): it searches the few slots that the insert is about to search anyway.
         @open.insert(pair)
         event = :began(pair)
       }
@@ -172,11 +174,14 @@ fn Table.list_endings(edit self, positions: [Position]) -> Size {
 fn Table.list_beginnings(edit self, endings: Size, now: Int, positions: [Position]) -> Size {
   room = @max_pairs() - (@open.size - endings)
   var count = endings
-  @grid.each_near_pair(@fleet.all(), positions, @ranges.near, (a, b) => {
-    if @open.has(a, b) { return }
-    if count - endings == room { fail Refusal.too_many_pairs }
-    @events[count] = :began(Pair { leader: min(a, b), yielder: max(a, b), started: now })
-    count += 1
+  @grid.each_near_batch(@fleet.all(), positions, @ranges.near, batch => {
+    for (a, b) in batch { @open.prefetch(a, b) }
+    for (a, b) in batch {
+      if @open.has(a, b) { continue }
+      if count - endings == room { fail Refusal.too_many_pairs }
+      @events[count] = :began(Pair { leader: min(a, b), yielder: max(a, b), started: now })
+      count += 1
+    }
   })
 
   count

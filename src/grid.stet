@@ -17,6 +17,13 @@ const row_multiplier: u64 = 0x9e37_79b9_7f4a_7c15
 // robots that are near each other can't meet in a second run, and be reported twice.
 const min_bits = 5
 
+// How many robots are compared at once. The lists of coordinates have this much padding at the end.
+const lanes = 8
+
+const batch_size = 128
+
+type Batch { pairs: [(Robot, Robot); batch_size] = [(0, 0); batch_size], size: Size = 0 }
+
 type Bits = Int where min_bits <= it <= 31
 
 // Bucket b's robots are at starts[b]..starts[b + 1] in the three sorted lists.
@@ -30,51 +37,102 @@ pub fn Grid.new(max_robots: Capacity) -> Grid {
   Grid {
     starts: List.filled((1 << bits_for(max_robots)) + 3, u32(0)),
     robots: List.filled(max_robots, u32(0)),
-    xs: List.filled(max_robots, i32(0)),
-    ys: List.filled(max_robots, i32(0)),
+    xs: List.filled(max_robots + lanes, i32(0)),
+    ys: List.filled(max_robots + lanes, i32(0)),
   }
 }
 
-// Calls visit once for every two of the robots that are within `near` of each other.
-pub fn Grid.each_near_pair<E>(
+// Gives visit every two of the robots that are within `near` of each other, once. They come in
+// batches, so that visit can fetch what it needs for many of them at a time.
+pub fn Grid.each_near_batch<E>(
   edit self,
   robots: [Robot],
   positions: [Position],
   near: Distance,
-  visit: fn(Robot, Robot) fails E,
+  visit: fn([(Robot, Robot)]) fails E,
 ) fails E {
   layout = Layout { scale: scale_for(near), bits: bits_for(robots.size) }
   @sort(layout, robots, positions)
+  @sweep(layout, robots.size, near, visit)
+}
+
+simd fn Grid.sweep<E>(
+  self,
+  layout: Layout,
+  count: Size,
+  near: Distance,
+  visit: fn([(Robot, Robot)]) fails E,
+) fails E {
+  var batch = Batch {}
   buckets = 1 << layout.bits
-  for at in 0..robots.size {
-    here = Position { x: @xs[at], y: @ys[at] }
-    column = cell_of(here.x, layout.scale)
-    row = cell_of(here.y, layout.scale)
+  for at in 0..count {
+    column = cell_of(@xs[at], layout.scale)
+    row = cell_of(@ys[at], layout.scale)
     own = layout.bucket(column, row)
     above = layout.bucket(column -% 1, row + 1)
-    @scan(at, at + 1, @starts[own + 2], near, visit)
-    @scan(at, @starts[above], @starts[above + 3], near, visit)
+    @scan(at, at + 1, @starts[own + 2], near, edit batch, visit)
+    @scan(at, @starts[above], @starts[above + 3], near, edit batch, visit)
 
     // A run that passes the last bucket goes on from the first.
-    if own + 2 > buckets { @scan(at, 0, @starts[own + 2 - buckets], near, visit) }
-    if above + 3 > buckets { @scan(at, 0, @starts[above + 3 - buckets], near, visit) }
+    if own + 2 > buckets {
+      @scan(at, 0, @starts[own + 2 - buckets], near, edit batch, visit)
+    }
+
+    if above + 3 > buckets {
+      @scan(at, 0, @starts[above + 3 - buckets], near, edit batch, visit)
+    }
+  }
+
+  visit(batch.pairs[..batch.size])
+}
+
+// Adds the pairs that one robot makes with a run of others. Even an empty run gets one pass, since
+// a branch on its length would be hard to predict.
+inline fn Grid.scan<E>(
+  self,
+  at: Size,
+  start: Size,
+  end: Size,
+  near: Distance,
+  edit batch: Batch,
+  visit: fn([(Robot, Robot)]) fails E,
+) fails E {
+  here = Position { x: @xs[at], y: @ys[at] }
+  var from = start
+  loop {
+    var hits = @in_square(from, here, near) & ((u32(1) << min(end - from, lanes)) - 1)
+    while hits != 0 {
+      other = from + hits.trailing_zeros()
+      hits &= hits - 1
+      batch.pairs[batch.size] = (@robots[at], @robots[other])
+      batch.size += Int(is_within(here, Position { x: @xs[other], y: @ys[other] }, near))
+      if batch.size == batch_size {
+        visit(batch.pairs)
+        batch.size = 0
+      }
+    }
+
+    from += lanes
+    if from >= end { break }
   }
 }
 
-inline fn Grid.scan<E>(
-  self,
-  at: Int,
-  from: Int,
-  to: Int,
-  near: Distance,
-  visit: fn(Robot, Robot) fails E,
-) fails E {
-  here = Position { x: @xs[at], y: @ys[at] }
-  for other in from..to {
-    if is_within(here, Position { x: @xs[other], y: @ys[other] }, near) {
-      visit(@robots[at], @robots[other])
-    }
+// Returns a bit for each of the next few robots, which is set if it's in the square that reaches
+// `near` from the center. The square wraps around the floor's edges, so this only rules robots out.
+inline fn Grid.in_square(self, from: Size, center: Position, near: Distance) -> u32 {
+  xs = @xs[from..from + lanes]
+  ys = @ys[from..from + lanes]
+  var hits: u32 = 0
+  for lane in 0..lanes {
+    is_hit = is_in_band(xs[lane], center.x, near) & is_in_band(ys[lane], center.y, near)
+    hits |= if is_hit { u32(1) << lane } else { 0 }
   }
+
+  hits
+}
+
+inline fn is_in_band(coordinate: i32, center: i32, near: Distance) -> Bool {
+  u32.wrap(coordinate) -% (u32.wrap(center) -% u32(near)) <= u32(2 * near)
 }
 
 // A counting sort by bucket. The starts past the last bucket are left at the end of the robots.

@@ -5,7 +5,10 @@ fn expect_all_found_once(positions: [Position], near: Distance) {
   var found = List<(Robot, Robot)>()
   var plain = List<(Robot, Robot)>()
   robots = List.filled_by(positions.size, n => u32(n))
-  grid.each_near_pair(robots, positions, near, (a, b) => found.push((min(a, b), max(a, b))))
+  grid.each_near_batch(robots, positions, near, batch => {
+    for (a, b) in batch { found.push((min(a, b), max(a, b))) }
+  })
+
   for a in robots {
     for b in robots[a + 1..] {
       if is_within(positions[a], positions[b], near) { plain.push((a, b)) }

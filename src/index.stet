@@ -36,6 +36,8 @@ pub fn Index.new(capacity: Capacity) -> Index {
 
 pub inline fn Index.has(self, key: u64) -> Bool { @keys[@slot_for(key)] != vacant }
 
+pub inline fn Index.prefetch(self, key: u64) { @keys.prefetch(@home_of(key)) }
+
 pub fn Index.get(self, key: u64) -> u32? {
   slot = @slot_for(key)
   if @keys[slot] == vacant { none } else { @places[slot] }

@@ -35,6 +35,9 @@ pub fn Pairs.all(self) -> [Pair] { @items[..@size] }
 
 pub inline fn Pairs.has(self, a: Robot, b: Robot) -> Bool { @index.has(key_of(a, b)) }
 
+// Starts to load the memory that `has` will read.
+pub inline fn Pairs.prefetch(self, a: Robot, b: Robot) { @index.prefetch(key_of(a, b)) }
+
 pub fn Pairs.get(self, a: Robot, b: Robot) -> Pair? { @items[try @index.get(key_of(a, b))] }
 
 // Returns one of the robot's pairs, if it has any.
