@@ -6,6 +6,7 @@ pub module
 import ./src/geometry { is_within }
 import ./src/grid { Grid }
 import ./src/pairs { Pairs, no_pair }
+import ./src/rings { RingFinder }
 import ./src/robots { RobotSet }
 
 pub type Position = geometry.Position
@@ -13,6 +14,7 @@ pub type Distance = geometry.Distance
 pub type Robot = robots.Robot
 pub type Capacity = robots.Capacity
 pub type Pair = pairs.Pair
+pub type Rings = rings.Rings
 
 // An encounter begins when two robots are `near` apart or less, and ends when they're more than
 // `clear` apart. The margin between the two keeps it from flickering, so make it wider than the
@@ -45,6 +47,7 @@ pub type Table {
   fleet: RobotSet,
   open: Pairs,
   grid: Grid,
+  finder: RingFinder,
   events: List<Event>,
 }
 
@@ -55,6 +58,7 @@ pub fn Table.new(ranges: Ranges, max_robots: Capacity, max_pairs: Capacity) -> T
     fleet: RobotSet.new(max_robots),
     open: Pairs.new(max_robots, max_pairs),
     grid: Grid.new(max_robots),
+    finder: RingFinder.new(max_robots),
     // One tick can end a full table of encounters and begin as many.
     events: List.filled(2 * max_pairs, Event.ended(no_pair)),
   }
@@ -77,6 +81,10 @@ pub fn Table.is_waiting(self, robot: Robot) -> Bool {
   @has(robot) and @open.by_yielder.first(robot) is not none
 }
 
+// Returns the rings of robots that all wait on one another, as they are now. They last until the
+// table is next changed. The search is done here, so a caller that never asks doesn't pay for it.
+pub fn Table.rings(edit self) -> edit Rings { @finder.rings(@open) }
+
 // Adds a robot, which takes part from the next tick.
 pub fn Table.add(edit self, robot: Robot) fails Refusal {
   if robot >= @max_robots() { fail :number_too_large(robot) }
@@ -97,6 +105,7 @@ fn Table.withdraw(edit self, robot: Robot) -> Size fails Refusal {
   var count = 0
   while @open.any_with(robot) is some(pair) {
     @open.remove(pair.leader, pair.yielder)
+    @finder.note_ending()
     @events[count] = :ended(pair)
     count += 1
   }
@@ -140,12 +149,16 @@ fn Table.advance(
   count = @list_beginnings(endings, now, positions)
   for edit event in @events[..count] {
     match event {
-      :ended(pair) => @open.remove(pair.leader, pair.yielder)
+      :ended(pair) => {
+        @open.remove(pair.leader, pair.yielder)
+        @finder.note_ending()
+      }
       :began(listed) => {
         pair = if goes_first(listed.leader, listed.yielder) { listed } else { reversed(listed) }
 
         // allow(slow-guard): it searches the few slots that the insert is about to search anyway.
         @open.insert(pair)
+        @finder.note_beginning(pair.yielder)
         event = :began(pair)
       }
     }

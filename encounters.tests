@@ -114,3 +114,22 @@ test "a robot that reuses a number inherits nothing, even on the same spot" {
   expect table.tick(1, in_line([0, 10]), higher_first)
     == [:began(Pair { leader: 1, yielder: 0, started: 1 })]
 }
+
+// Among robots 0 to 2, this makes 1 wait on 0, 2 on 1, and 0 on 2.
+fn circular(a: Robot, b: Robot) -> Bool { b == a + 1 }
+
+test "a ring stays flagged until one of its robots is clear or is removed" {
+  var table = table_of(3, 3)
+  expect table.rings().size == 0
+  _ = table.tick(0, in_line([0, 10, 20]), circular)
+  expect table.rings().size == 1 and table.rings().robots(0).sorted() == [0, 1, 2]
+  _ = table.tick(1, in_line([0, 10, 150]), lower_first)
+  expect table.rings().find(2) == 0 and not table.rings().has(99)
+  if each(true, false) {
+    _ = table.tick(2, in_line([0, 10, 151]), lower_first)
+  } else {
+    _ = table.remove(1)
+  }
+
+  expect table.rings().size == 0 and not table.rings().has(0)
+}

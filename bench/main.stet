@@ -37,19 +37,23 @@ fn Fleet.drive(edit self) {
 
 fn measure(count: Int, square_meters_each: F64) {
   var fleet = Fleet.new(count, square_meters_each), table = Table.new(ranges, count, 4 * count)
-  var coin = random.new(2), ticking = 0s, events = 0
+  var coin = random.new(2), ticking = 0s, searching = 0s, events = 0
   for robot in 0..count { table.add(u32(robot)) }
   ticks = max(5_000_000 / count, 10)
   for now in -warm_up_ticks..ticks {
     fleet.drive()
     start = Clock.monotonic()
     happened = table.tick(now, fleet.positions, (_, _) => coin.chance(0.5)).size
+    ticked = Clock.monotonic()
+    _ = table.rings()
     if now < 0 { continue }
-    ticking += Clock.monotonic() - start
+    searching += Clock.monotonic() - ticked
+    ticking += ticked - start
     events += happened
   }
 
   pairs = table.pairs().size
+  in_rings = table.rings().all_robots().size
   start = Clock.monotonic()
   for robot in 0..count { _ = table.remove(u32(robot)) }
   removing = Clock.monotonic() - start
@@ -58,7 +62,9 @@ fn measure(count: Int, square_meters_each: F64) {
     "{square_meters_each}",
     pairs.with_commas(),
     (events / ticks).with_commas(),
+    in_rings.with_commas(),
     micros_each(ticking, ticks),
+    micros_each(searching, ticks),
     micros_each(removing, count),
   ])
 }
@@ -72,7 +78,9 @@ fn print_row(cells: [Text]) {
 }
 
 fn main() {
-  print_row(["robots", "m2 each", "pairs", "events", "tick, us", "remove, us"])
+  print_row([
+    "robots", "m2 each", "pairs", "events", "in rings", "tick, us", "rings, us", "remove, us",
+  ])
   for count in [100, 10_000, 100_000, 1_000_000] {
     for square_meters_each in [10.0, 1.0] { measure(count, square_meters_each) }
   }

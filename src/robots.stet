@@ -43,3 +43,8 @@ pub fn RobotSet.remove(edit self, robot: Robot) {
   @places[last] = @places[robot]
   @places[robot] = absent
 }
+
+pub fn RobotSet.clear(edit self) {
+  for robot in @members[..@size] { @places[robot] = absent }
+  @size = 0
+}

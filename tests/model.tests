@@ -35,6 +35,21 @@ fn Model.pairs_after(self, now: Int, positions: [Position]) -> List<Pair> {
   pairs
 }
 
+// Returns the robots that one waits on, directly or through others.
+fn Model.awaited_by(self, robot: Robot) -> Set<Robot> {
+  var awaited = Set<Robot>(), to_visit: List<Robot> = [robot]
+  while to_visit.pop() is some(next) {
+    for pair in @pairs {
+      if pair.yielder == next and not awaited.has(pair.leader) {
+        awaited.add(pair.leader)
+        to_visit.push(pair.leader)
+      }
+    }
+  }
+
+  awaited
+}
+
 fn in_order(pairs: [Pair]) -> List<Pair> { pairs.sorted_by(pair => (pair.leader, pair.yielder)) }
 
 // Follows the events as a caller would. Each ending has to match an open beginning exactly, and two
@@ -109,6 +124,22 @@ fn Trial.compare(edit self) {
   }
 }
 
+fn Trial.compare_rings(edit self) {
+  awaited = List.filled_by(@table.max_robots(), robot => @model.awaited_by(u32(robot)))
+  rings = @table.rings()
+  var distinct_rings = Set<List<Robot>>()
+  for robot in u32(0)..u32(awaited.size) {
+    expected = awaited[robot].keys().filter(other => awaited[other].has(robot)).sorted()
+    expect rings.has(robot) == not expected.is_empty()
+    ring = rings.find(robot) else continue
+    expect rings.robots(ring).sorted() == expected
+    distinct_rings.add(expected)
+  }
+
+  expect rings.size == distinct_rings.size
+  expect rings.all_robots().sorted() == distinct_rings.keys().flatten().sorted()
+}
+
 // Returns a coordinate within reach of another, without leaving the floor.
 fn nearby(edit rng: random.Rng, from: i32, reach: Int) -> i32 {
   low = max(Int(from) - reach, Int(i32.min_value()))
@@ -137,6 +168,9 @@ fn wander(edit trial: Trial, seed: u32, center: Position, reach: Int, steps: Int
     }
 
     trial.compare()
+
+    // Changes pile up between one search for rings and the next.
+    if rng.chance(0.5) { trial.compare_rings() }
   }
 }
 
