@@ -64,6 +64,16 @@ pub fn Table.new(ranges: Ranges, max_robots: Capacity, max_pairs: Capacity) -> T
   }
 }
 
+// Raises either limit or both, and keeps every robot and encounter. It never lowers one. This is
+// the only method that allocates.
+pub fn Table.reserve(edit self, max_robots: Capacity = 0, max_pairs: Capacity = 0) {
+  if max_robots <= @max_robots() and max_pairs <= @max_pairs() { return }
+  var larger = Table.new(@ranges, max(max_robots, @max_robots()), max(max_pairs, @max_pairs()))
+  for robot in @fleet.all() { larger.fleet.add(robot) }
+  for pair in @pairs() { larger.begin(pair) }
+  self = larger
+}
+
 pub fn Table.max_robots(self) -> Size { @fleet.capacity() }
 
 pub fn Table.max_pairs(self) -> Size { @open.capacity() }
@@ -104,8 +114,7 @@ fn Table.withdraw(edit self, robot: Robot) -> Size fails Refusal {
   if not @has(robot) { fail :unknown_robot(robot) }
   var count = 0
   while @open.any_with(robot) is some(pair) {
-    @open.remove(pair.leader, pair.yielder)
-    @finder.note_ending()
+    @end(pair)
     @events[count] = :ended(pair)
     count += 1
   }
@@ -120,7 +129,8 @@ fn Table.withdraw(edit self, robot: Robot) -> Size fails Refusal {
 // goes_first(a, b) says whether a has right of way over b. It's asked once for each new encounter,
 // with the lower number first. `now` is stored as the encounter's start, in any unit that you like.
 //
-// A tick that's refused changes nothing and doesn't call goes_first.
+// A tick that's refused changes nothing and doesn't call goes_first. After :too_many_pairs, call
+// reserve and repeat it.
 pub fn Table.tick(
   edit self,
   now: Int,
@@ -147,24 +157,29 @@ fn Table.advance(
 
   endings = @list_endings(positions)
   count = @list_beginnings(endings, now, positions)
-  for edit event in @events[..count] {
-    match event {
-      :ended(pair) => {
-        @open.remove(pair.leader, pair.yielder)
-        @finder.note_ending()
-      }
+  for at in 0..count {
+    match @events[at] {
+      :ended(pair) => @end(pair)
       :began(listed) => {
         pair = if goes_first(listed.leader, listed.yielder) { listed } else { reversed(listed) }
-
-        // allow(slow-guard): it searches the few slots that the insert is about to search anyway.
-        @open.insert(pair)
-        @finder.note_beginning(pair.yielder)
-        event = :began(pair)
+        @begin(pair)
+        @events[at] = :began(pair)
       }
     }
   }
 
   count
+}
+
+fn Table.begin(edit self, pair: Pair) {
+  // allow(slow-guard): it searches the few slots that the insert is about to search anyway.
+  @open.insert(pair)
+  @finder.note_beginning(pair.yielder)
+}
+
+fn Table.end(edit self, pair: Pair) {
+  @open.remove(pair.leader, pair.yielder)
+  @finder.note_ending()
 }
 
 fn reversed(pair: Pair) -> Pair { Pair { ..pair, leader: pair.yielder, yielder: pair.leader } }

@@ -133,3 +133,22 @@ test "a ring stays flagged until one of its robots is clear or is removed" {
 
   expect table.rings().size == 0 and not table.rings().has(0)
 }
+
+test "a refused tick can be repeated in a larger table, which keeps its decisions and rings" {
+  var table = table_of(4, 3)
+  _ = table.tick(0, in_line([0, 10, 20, 900]), circular)
+  before = copy table.pairs()
+  expect table.tick(1, in_line([0, 10, 20, 120]), lower_first) fails :too_many_pairs
+  table.reserve(max_pairs: 4)
+  expect table.max_robots() == 4 and table.max_pairs() == 4 and table.pairs() == before
+  expect table.rings().robots(0).sorted() == [0, 1, 2]
+  expect table.tick(1, in_line([0, 10, 20, 120]), lower_first)
+    == [:began(Pair { leader: 2, yielder: 3, started: 1 })]
+}
+
+test "reserve makes room for higher numbers, and never shrinks a table" {
+  var table = table_of(2, 5)
+  table.reserve(max_robots: 3, max_pairs: 1)
+  table.add(2)
+  expect table.has(0) and table.max_robots() == 3 and table.max_pairs() == 5
+}

@@ -85,6 +85,11 @@ fn Trial.add_or_remove(edit self, robot: Robot) {
   }
 }
 
+fn Trial.make_room(edit self, more_pairs: Int) {
+  @model.max_pairs += more_pairs
+  @table.reserve(max_pairs: @model.max_pairs)
+}
+
 fn Trial.tick(edit self, now: Int, positions: [Position]) {
   expected = @model.pairs_after(now, positions)
   if expected.size > @model.max_pairs {
@@ -150,7 +155,7 @@ fn scattered(edit rng: random.Rng, from: Position, reach: Int) -> Position {
   Position { x: nearby(edit rng, from.x, reach), y: nearby(edit rng, from.y, reach) }
 }
 
-// Robots wander around a center, and now and then one comes or goes.
+// Robots wander around a center, and now and then one comes or goes, or the table grows.
 fn wander(edit trial: Trial, seed: u32, center: Position, reach: Int, steps: Int) {
   var rng = random.new(seed)
   count = trial.table.max_robots()
@@ -159,6 +164,8 @@ fn wander(edit trial: Trial, seed: u32, center: Position, reach: Int, steps: Int
   for now in 0..steps {
     if rng.chance(0.3) {
       trial.add_or_remove(u32(rng.below(count)))
+    } else if rng.chance(0.1) {
+      trial.make_room(2)
     } else {
       for edit position in positions {
         position = scattered(edit rng, position, trial.model.ranges.near.ceil_div(3))
