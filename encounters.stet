@@ -97,6 +97,9 @@ pub fn Table.rings(edit self) -> edit Rings { @finder.rings(@open) }
 
 // Adds a robot, which takes part from the next tick.
 pub fn Table.add(edit self, robot: Robot) fails Refusal {
+  claim fails == (robot >= (old self).max_robots() or (old self).has(robot))
+  claim if fails { identical(self, old self) } else { @has(robot) }
+
   if robot >= @max_robots() { fail :number_too_large(robot) }
   if @has(robot) { fail :number_in_use(robot) }
   @fleet.add(robot)
@@ -111,6 +114,12 @@ pub fn Table.remove(edit self, robot: Robot) -> edit [Event] fails Refusal {
 
 // Does a removal's work, and returns the number of events.
 fn Table.withdraw(edit self, robot: Robot) -> Size fails Refusal {
+  claim fails == not (old self).has(robot)
+  claim if fails { identical(self, old self) } else { not @has(robot) }
+
+  // No decision or start time is rewritten.
+  claim every pair in @pairs() { (old self).pairs().has(pair) }
+
   if not @has(robot) { fail :unknown_robot(robot) }
   var count = 0
   while @open.any_with(robot) is some(pair) {
@@ -149,6 +158,18 @@ fn Table.advance(
   positions: [Position],
   goes_first: fn(Robot, Robot) -> Bool,
 ) -> Size fails Refusal {
+  // The grid and the list of events are only scratch space.
+  claim if fails {
+    identical(self, Table { ..old self, grid: @grid, events: @events })
+  }
+
+  // No decision or start time is rewritten, and no encounter opens unannounced.
+  claim if succeeds {
+    every pair in @pairs() {
+      (old self).pairs().has(pair) or @events[..result].has(:began(pair))
+    }
+  }
+
   if positions.size < @max_robots() {
     for robot in @fleet.all() {
       if robot >= positions.size { fail :no_position(robot) }
@@ -172,7 +193,6 @@ fn Table.advance(
 }
 
 fn Table.begin(edit self, pair: Pair) {
-  // allow(slow-guard): it searches the few slots that the insert is about to search anyway.
   @open.insert(pair)
   @finder.note_beginning(pair.yielder)
 }

@@ -166,6 +166,12 @@ inline fn cell_of(coordinate: i32, scale: u32) -> u64 {
   (u64(Int(coordinate) + (1 << 31)) * u64(scale)) >> 32
 }
 
+// Robots that are near each other are never more than one column or row apart.
+pub proof fn neighbors_are_in_touching_cells(a: i32, b: i32, near: Distance) {
+  require Int(b) - Int(a) <= near
+  claim cell_of(b, scale_for(near)) <= cell_of(a, scale_for(near)) + 1
+}
+
 inline fn Layout.bucket(self, column: u64, row: u64) -> Int {
   Int((((row *% row_multiplier) >> (64 - @bits)) +% column) & ((u64(1) << @bits) - 1))
 }

@@ -18,6 +18,7 @@ pub type Pairs {
   pub readonly by_leader: Chains,
   pub readonly by_yielder: Chains,
 }
+  claim @size <= @items.size
 
 pub fn Pairs.new(max_robots: Capacity, max_pairs: Capacity) -> Pairs {
   Pairs {
@@ -46,8 +47,10 @@ pub fn Pairs.any_with(self, robot: Robot) -> Pair? {
 }
 
 pub fn Pairs.insert(edit self, pair: Pair) {
-  require @size < @items.size, not @has(pair.leader, pair.yielder)
+  require @size < @items.size
+  claim @all() == (old self).all() + [pair]
 
+  if @has(pair.leader, pair.yielder) { panic("two robots have one encounter at a time") }
   place = u32(@size)
   @items[place] = pair
   @index.put(key_of(pair.leader, pair.yielder), place)
@@ -58,6 +61,9 @@ pub fn Pairs.insert(edit self, pair: Pair) {
 
 // Removes a pair that's there, and moves the last one into its place.
 pub fn Pairs.remove(edit self, a: Robot, b: Robot) {
+  claim @size == old @size - 1
+  claim every pair in @all() { (old self).all().has(pair) }
+
   place = @index.remove(key_of(a, b)) else panic("only an open encounter is ended")
   @by_leader.unlink(place)
   @by_yielder.unlink(place)

@@ -8,6 +8,7 @@ pub type Capacity = Int where 0 <= it <= 1 << 30
 // A set of the numbers below a capacity. Its members are kept together, so visiting them costs
 // nothing for the numbers that aren't in use.
 pub type RobotSet { members: List<Robot>, places: List<u32>, pub readonly size: Size }
+  claim @members.size <= absent
 
 const absent: u32 = 0xffff_ffff
 

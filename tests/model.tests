@@ -113,9 +113,20 @@ fn Trial.tick(edit self, now: Int, positions: [Position]) {
   expect events.count(event => event is :began(_)) == asked
   expect events.is_sorted_by(event => event is :began(_))
   @model.pairs = expected
+  @expect_one_stops(positions)
+}
+
+// The harm to avoid, whatever the model says: two robots that are close, and neither stops.
+fn Trial.expect_one_stops(self, positions: [Position]) {
+  moving = @model.robots.filter(robot => not @table.is_waiting(robot))
+  for at, a in moving {
+    expect moving[..at].all(b => is_farther(positions[a], positions[b], @model.ranges.near))
+  }
 }
 
 fn Trial.compare(edit self) {
+  // Nobody is left waiting on a robot that has gone.
+  expect @table.pairs().all(pair => @table.has(pair.leader) and @table.has(pair.yielder))
   expect in_order(@table.pairs()) == in_order(@model.pairs)
   expect in_order(@followed) == in_order(@model.pairs)
   for pair in @model.pairs {
