@@ -14,3 +14,13 @@
 5. A robot is flagged exactly when it's in a ring of robots that all wait on one another.
 6. A call that's refused changes no encounter and loses no event.
 7. Only making a table, or making it larger, allocates.
+
+## Other rules
+- "Persistent" means from one tick to the next. Nothing is saved to disk.
+- The caller chooses robots' numbers. Adding one that's in use, or removing one that isn't, is refused.
+- Every robot in the table needs a position in each tick. Positions of other numbers are ignored.
+- Distance is the straight line between two positions at a tick. Robots that pass each other between ticks don't meet, and walls don't count.
+- The time is only stored, so it may repeat or go back.
+- The rule for right of way is always given the lower number first, and isn't asked in a refused tick.
+- Loops of waiting that share a robot are one ring. A robot that's only queued behind a ring isn't in it.
+- A ring that's a single loop is listed in the order that its robots wait. Otherwise the order of pairs, rings, endings and beginnings means nothing, but the same calls always give the same order.

@@ -1,3 +1,88 @@
 # encounters
 
-A table of nearby robot pairs, which reports when encounters begin and end, and keeps each right-of-way decision steady in between. SPEC.md has the brief, and NOTES.md has the rules.
+A table of nearby robot pairs. Give it the robots' positions each tick, and it tells you which encounters have begun and ended. Right of way is decided once, when two robots meet, and holds until they're clearly apart, so they don't dither. It also flags rings of robots that are all waiting on one another.
+
+Add it to a program with `stet add PATH/TO/THIS/FOLDER fleet/encounters`.
+
+```stet
+import fleet/encounters { Position, Ranges, Table }
+
+fn main() {
+  // An encounter begins at 1000 mm or less, and ends past 1500 mm.
+  var table = Table.new(Ranges { near: 1000, clear: 1500 }, max_robots: 16, max_pairs: 120)
+  table.add(0)
+  table.add(1)
+  for now, gap in [i32(1200), 990, 1010, 980, 1600] {
+    positions = [Position { x: 0, y: 0 }, Position { x: gap, y: 0 }]  // Robot n's is at [n].
+
+    // The closure says whether a goes before b. It's asked once for each encounter.
+    for event in table.tick(now, positions, (a, b) => a < b) {
+      match event {
+        :began(pair) => Console.print("{now}: {pair.yielder} waits for {pair.leader}")
+        :ended(pair) => Console.print("{now}: the encounter from tick {pair.started} is over")
+      }
+    }
+
+    rings = table.rings()
+    for ring in 0..rings.size { Console.print("{now}: stuck: {rings.robots(ring)}") }
+  }
+}
+```
+```text
+1: 1 waits for 0
+4: the encounter from tick 1 is over
+```
+
+The demo has four robots deadlock at a crossing, and get out of it: `stet build demo/main.stet -o tmp/demo && tmp/demo`.
+
+## Calls
+
+| Call | What it does |
+|-|-|
+| `Table.new(ranges, max_robots, max_pairs)` | Allocates all the room that the table needs. Robots' numbers are below `max_robots`. |
+| `add(robot)` | Adds a robot, which takes part from the next tick. |
+| `tick(now, positions, goes_first)` | Returns the endings, and then the beginnings. |
+| `remove(robot)` | Returns the endings of all the robot's encounters, and frees its number. |
+| `pair(a, b)`, `pairs()` | Return one open encounter, in either order, or all of them. Each has a `leader`, a `yielder` and the time it `started`. |
+| `has(robot)`, `is_waiting(robot)` | Say whether a robot is in the table, and whether it yields to any other. |
+| `rings()` | Returns the rings, with `size`, `robots(ring)`, `find(robot)`, `has(robot)` and `all_robots()`. |
+| `reserve(max_robots:, max_pairs:)` | Makes the table larger, and keeps all that's in it. |
+
+Events and rings are borrowed from the table, so use or copy them before the next `tick`, `add`, `remove`, `rings` or `reserve`. Positions are pairs of `i32`, and times are `Int`, in any units.
+
+`add`, `remove` and `tick` can fail with a `Refusal`. If a tick would leave more than `max_pairs` encounters, it fails with `:too_many_pairs` and makes no decisions, so call `reserve` and repeat it before any robot moves. A table for n robots never needs more than n(n - 1)/2.
+
+## Speed
+
+These are from bench/main.stet, on one core of an AMD EPYC, with moving robots, `near` at 1 m and a coin toss for right of way.
+
+| Robots | Floor for each | Open pairs | `tick` | `rings` | `remove` |
+|-:|-:|-:|-:|-:|-:|
+| 100 | 10 m² | 30 | 2 µs | 0.1 µs | under 0.1 µs |
+| 100 | 1 m² | 210 | 5 µs | 3 µs | 0.1 µs |
+| 10,000 | 10 m² | 2,100 | 0.2 ms | 6 µs | under 0.1 µs |
+| 10,000 | 1 m² | 22,000 | 0.6 ms | 0.5 ms | 0.1 µs |
+| 1,000,000 | 10 m² | 210,000 | 47 ms | 4 ms | 0.1 µs |
+| 1,000,000 | 1 m² | 2,100,000 | 100 ms | 300 ms | 1 µs |
+
+## What's proved
+
+The proofs are about calls that return, and the compiler checks those on `tick` for the rules that this project passes to it.
+
+- No tick or removal rewrites a right of way or a start time. Every pair that's open after a tick either was open before, exactly as it is, or is among that tick's beginnings. A removal opens none.
+- A refused `tick`, `add` or `remove` leaves the robots, encounters and rings as they were.
+- In a native build, no call in the table above allocates or frees, apart from `new`, `reserve` and whatever your rule does.
+- A pair has the same key in the index whichever robot is named first, and no other pair has it.
+- The test of distance is exact for all positions, and two near robots are in the same or touching cells of the search grid.
+
+## What's only tested
+
+These are tested against a plain model, in tests/model.tests. A million robots also go through layouts with known answers, in test/large_fleets.stet.
+
+- Every near pair is found, and an encounter ends exactly when its robots are clear or one is removed.
+- Every encounter has one beginning and at most one ending, and your rule is asked once for it. That a pair isn't already open is also checked at run time, as each one begins.
+- Removing a robot ends all its pairs, and a robot that reuses its number inherits none.
+- The rings are exactly the groups of robots that wait on one another.
+- A tick is refused only if it lacks a position or room, and `reserve` loses nothing.
+
+Indexes and sums that the compiler can't prove safe are checked at run time. So are the arguments' ranges: a call panics unless `1 <= near < clear < 2^31`, each capacity is from 0 to 2^30, and a ring's number is below `size`.
