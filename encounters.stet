@@ -58,7 +58,7 @@ pub fn Table.new(ranges: Ranges, max_robots: Capacity, max_pairs: Capacity) -> T
     fleet: RobotSet.new(max_robots),
     open: Pairs.new(max_robots, max_pairs),
     grid: Grid.new(max_robots),
-    finder: RingFinder.new(max_robots),
+    finder: RingFinder.new(max_robots, max_pairs),
     // One tick can end a full table of encounters and begin as many.
     events: List.filled(2 * max_pairs, Event.ended(no_pair)),
   }
@@ -87,9 +87,7 @@ pub fn Table.pairs(self) -> [Pair] { @open.all() }
 pub fn Table.pair(self, a: Robot, b: Robot) -> Pair? { @open.get(a, b) }
 
 // Whether the robot yields in any encounter.
-pub fn Table.is_waiting(self, robot: Robot) -> Bool {
-  @has(robot) and @open.by_yielder.first(robot) is not none
-}
+pub inline fn Table.is_waiting(self, robot: Robot) -> Bool { @open.waits.is_waiting(robot) }
 
 // Returns the rings of robots that all wait on one another, as they are now. They last until the
 // table is next changed. The search is done here, so a caller that never asks doesn't pay for it.
@@ -97,8 +95,8 @@ pub fn Table.rings(edit self) -> edit Rings { @finder.rings(@open) }
 
 // Adds a robot, which takes part from the next tick.
 pub fn Table.add(edit self, robot: Robot) fails Refusal {
-  claim fails == (robot >= (old self).max_robots() or (old self).has(robot))
-  claim if fails { identical(self, old self) } else { @has(robot) }
+  tested claim fails == (robot >= (old self).max_robots() or (old self).has(robot))
+  tested claim if fails { identical(self, old self) } else { @has(robot) }
 
   if robot >= @max_robots() { fail :number_too_large(robot) }
   if @has(robot) { fail :number_in_use(robot) }
@@ -114,11 +112,11 @@ pub fn Table.remove(edit self, robot: Robot) -> edit [Event] fails Refusal {
 
 // Does a removal's work, and returns the number of events.
 fn Table.withdraw(edit self, robot: Robot) -> Size fails Refusal {
-  claim fails == not (old self).has(robot)
-  claim if fails { identical(self, old self) } else { not @has(robot) }
+  tested claim fails == not (old self).has(robot)
+  tested claim if fails { identical(self, old self) } else { not @has(robot) }
 
   // No decision or start time is rewritten.
-  claim every pair in @pairs() { (old self).pairs().has(pair) }
+  tested claim every pair in @pairs() { (old self).pairs().has(pair) }
 
   if not @has(robot) { fail :unknown_robot(robot) }
   var count = 0
@@ -159,12 +157,12 @@ fn Table.advance(
   goes_first: fn(Robot, Robot) -> Bool,
 ) -> Size fails Refusal {
   // The grid and the list of events are only scratch space.
-  claim if fails {
+  tested claim if fails {
     identical(self, Table { ..old self, grid: @grid, events: @events })
   }
 
   // No decision or start time is rewritten, and no encounter opens unannounced.
-  claim if succeeds {
+  tested claim if succeeds {
     every pair in @pairs() {
       (old self).pairs().has(pair) or @events[..result].has(:began(pair))
     }
@@ -194,12 +192,12 @@ fn Table.advance(
 
 fn Table.begin(edit self, pair: Pair) {
   @open.insert(pair)
-  @finder.note_beginning(pair.yielder)
+  @finder.note_beginning(pair, @open)
 }
 
 fn Table.end(edit self, pair: Pair) {
   @open.remove(pair.leader, pair.yielder)
-  @finder.note_ending()
+  @finder.note_ending(pair, @open)
 }
 
 fn reversed(pair: Pair) -> Pair { Pair { ..pair, leader: pair.yielder, yielder: pair.leader } }

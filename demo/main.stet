@@ -61,7 +61,9 @@ fn main() {
     if not table.pairs().any(pair => backing == pair.leader) { backing = none }
     rings = table.rings()
     if rings.size > 0 and backing is none {
-      ring = rings.robots(0)
+      // A ring may be listed from any of its robots. The highest number is the one to back off.
+      var ring = copy rings.robots(0)
+      ring.rotate_left(ring.find_max_by(robot => robot) else panic("a ring has robots"))
       trays = ring.map(robot => carts[robot].tray).join(", ")
       say(now, "RING of {trays}: {carts[ring[0]].tray} backs off")
       backing = ring[0]

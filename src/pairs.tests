@@ -1,3 +1,5 @@
+import random
+
 type Few = u8 where it < 5
 
 test "the array stays dense, and the index and chains follow a moved pair" (toggles: [(Few, Few)]) {
@@ -16,12 +18,40 @@ test "the array stays dense, and the index and chains follow a moved pair" (togg
     expect pairs.all().sorted_by(pair => pair.started) == model
     for c in u32(0)..5 {
       expect chained(pairs, pairs.by_leader, c) == model.filter(pair => pair.leader == c)
-      expect chained(pairs, pairs.by_yielder, c) == model.filter(pair => pair.yielder == c)
+      expect awaited(pairs, c) == model.filter(pair => pair.yielder == c)
       for d in u32(0)..5 {
         expect pairs.get(c, d) == model.first_where(pair => joins(pair, c, d))
       }
     }
   }
+}
+
+test "a robot with more leaders than slots keeps them all as they come and go" (seed: u32) {
+  var rng = random.new(seed), pairs = Pairs.new(12, 20), model = List<Pair>()
+  for step in 0..80 {
+    pair = Pair { leader: u32(rng.between(2, 11)), yielder: u32(rng.below(2)), started: step }
+    if model.find_where(other => joins(other, pair.leader, pair.yielder)) is some(at) {
+      _ = model.remove(at)
+      pairs.remove(pair.leader, pair.yielder)
+    } else {
+      model.push(pair)
+      pairs.insert(pair)
+    }
+
+    for robot in u32(0)..2 {
+      expect awaited(pairs, robot) == model.filter(other => other.yielder == robot)
+      expect pairs.waits.is_waiting(robot) == model.any(other => other.yielder == robot)
+    }
+  }
+}
+
+// Returns the pairs that a robot yields in, from its slots and its chain.
+fn awaited(pairs: Pairs, robot: Robot) -> List<Pair> {
+  chain = chained(pairs, pairs.waits.overflow, robot)
+  expect pairs.waits.overflows(robot) == not chain.is_empty()
+  leaders = pairs.waits.slots[robot].filter(leader => leader != robot)
+  in_slots = leaders.map(leader => pairs.get(robot, leader) else panic("a slot has no pair"))
+  (in_slots + chain).sorted_by(pair => pair.started)
 }
 
 fn joins(pair: Pair, a: Robot, b: Robot) -> Bool {

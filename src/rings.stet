@@ -2,10 +2,26 @@
 //
 // Each pair is an edge from its yielder to its leader, and a ring is a strongly connected component
 // of more than one robot. The search is Gabow's path-based one, with its own stacks in place of
-// recursion, since a queue can be as long as the fleet.
+// recursion, since a queue can be as long as the fleet. It starts only where the rings may have
+// changed, and the rings that it doesn't reach are kept.
 
-import ./pairs { Pairs }
-import ./robots { Capacity, Robot, RobotSet }
+import hint
+import ./pairs { Pair, Pairs }
+import ./robots { Capacity, Robot }
+
+// Each robot has a mark, which is one of these, from lowest to highest:
+// - During a search, its position in `unsettled`.
+// - `idle`, if it waits on nobody. No search needs to visit it.
+// - During a search, `settled` and up, once its component is complete. It's the mark that the robot
+//   will have afterward, less `unsettling`.
+// - `unseen`, if it's in no ring, or `first_ring` plus its ring's number.
+const idle: u32 = 1 << 30
+const settled: u32 = idle + 1
+const unseen: u32 = 1 << 31
+const first_ring: u32 = unseen + 1
+
+// Two robots have only one pair, so a ring takes at least three.
+const smallest_ring = 3
 
 // The rings at one moment. Loops that share a robot count as one ring, so no robot is in two.
 pub type Rings {
@@ -13,10 +29,8 @@ pub type Rings {
   // Ring n is members[bounds[n]..bounds[n + 1]].
   members: List<Robot>,
   bounds: List<u32>,
-  ring_numbers: List<u32>,
+  marks: List<u32>,
 }
-
-const no_ring: u32 = 0xffff_ffff
 
 // Returns the robots of one ring. If it's a single loop, each waits on the next, and the last on
 // the first.
@@ -28,8 +42,8 @@ pub fn Rings.robots(self, ring: Size) -> [Robot] {
 
 // Returns the number of the robot's ring, which is below size, if it's in one.
 pub fn Rings.find(self, robot: Robot) -> Size? {
-  ring = try @ring_numbers.get(robot)
-  if ring == no_ring { none } else { Int(ring) }
+  mark = try @marks.get(robot)
+  if mark < first_ring { none } else { Int(mark - first_ring) }
 }
 
 pub fn Rings.has(self, robot: Robot) -> Bool { @find(robot) is not none }
@@ -37,135 +51,211 @@ pub fn Rings.has(self, robot: Robot) -> Bool { @find(robot) is not none }
 // Returns every robot that's in a ring.
 pub fn Rings.all_robots(self) -> [Robot] { @members[..@bounds[@size]] }
 
-fn Rings.clear(edit self) {
-  for robot in @members[..@bounds[@size]] { @ring_numbers[robot] = no_ring }
-  @size = 0
+// Whether the last search put both robots in one ring, and both have been waiting ever since.
+inline fn Rings.joins(self, pair: Pair) -> Bool {
+  (@marks[pair.yielder] == @marks[pair.leader]) & (@marks[pair.leader] >= first_ring)
 }
 
-fn Rings.add(edit self, ring: [Robot]) {
-  start = Int(@bounds[@size])
-  @members[start..start + ring.size].copy_from(ring)
-  for robot in ring { @ring_numbers[robot] = u32(@size) }
-  @size += 1
-  @bounds[@size] = u32(start + ring.size)
-}
-
-// A loop either has a pair that's new since the last search, or was part of a ring then. So a
-// search starts only from those suspects, and never sees most of a fleet that's running freely.
 pub type RingFinder {
   found: Rings,
-  is_stale: Bool,
-  suspects: RobotSet,
-  // For each robot, its place in `unsettled`, or one of the two marks below.
-  marks: List<u32>,
+  // The robots that the next search starts from, some more than once. If the last place is in use,
+  // there were too many to keep, and it starts from every robot.
+  suspects: List<Robot>,
+  suspect_count: Size,
   // The robots that have been reached, but whose component isn't complete.
-  unsettled: Stack<Robot>,
-  // The places in `unsettled` where a component may start.
-  cuts: Stack<u32>,
-  path: Stack<Step>,
+  unsettled: List<Robot>,
+  cuts: List<Cut>,
+  // The leaders that are still to be followed.
+  pending: List<Robot>,
+  // The robots whose components are complete. The new rings are at the start, one after another,
+  // and the robots that are in none are at the end.
+  finished: List<Robot>,
+  // Where each new ring ends, and the numbers of the old rings that are kept.
+  ends: List<u32>,
+  kept: List<u32>,
 }
 
-const unseen: u32 = 0xffff_ffff
-const settled: u32 = 0xffff_fffe
+// A position in `unsettled` where a component may start. That component is complete when `pending`
+// is back down to the size that it had then.
+type Cut { start: u32, pending: u32 }
 
-// A robot on the search's path, and the place of the next of its pairs to follow.
-type Step { robot: Robot, next: u32? }
+// How much of `finished` and `ends` a search has filled.
+type Finished { rings: Size = 0, in_rings: Size = 0, loners: Size = 0 }
 
-pub fn RingFinder.new(max_robots: Capacity) -> RingFinder {
+pub fn RingFinder.new(max_robots: Capacity, max_pairs: Capacity) -> RingFinder {
+  max_rings = max_robots / smallest_ring
   RingFinder {
     found: Rings {
       size: 0,
       members: List.filled(max_robots, u32(0)),
-      // Two robots have only one pair, so a ring takes at least three.
-      bounds: List.filled(max_robots / 3 + 1, u32(0)),
-      ring_numbers: List.filled(max_robots, no_ring),
+      bounds: List.filled(max_rings + 1, u32(0)),
+      marks: List.filled(max_robots, idle),
     },
-    is_stale: false,
-    suspects: RobotSet.new(max_robots),
-    marks: List.filled(max_robots, unseen),
-    unsettled: Stack.new(max_robots, u32(0)),
-    cuts: Stack.new(max_robots, u32(0)),
-    path: Stack.new(max_robots, Step { robot: 0, next: none }),
+    suspects: List.filled(max_robots + 1, u32(0)),
+    suspect_count: 0,
+    unsettled: List.filled(max_robots, u32(0)),
+    cuts: List.filled(max_robots, Cut { start: 0, pending: 0 }),
+    pending: List.filled(max_pairs + 1, u32(0)),
+    finished: List.filled(max_robots, u32(0)),
+    ends: List.filled(max_rings, u32(0)),
+    kept: List.filled(max_rings, u32(0)),
   }
 }
 
-pub fn RingFinder.note_beginning(edit self, yielder: Robot) {
-  @suspects.add(yielder)
-  @is_stale = true
+// Call this once the pair has been inserted. A new loop is closed by its newest pair, whose leader
+// must by then be waiting, and whose yielder must be waited on.
+pub inline fn RingFinder.note_beginning(edit self, pair: Pair, pairs: Pairs) {
+  edit marks = @found.marks
+  may_close = (marks[pair.leader] != idle) & (not pairs.by_leader.is_empty(pair.yielder))
+  marks[pair.yielder] = max(marks[pair.yielder], unseen)
+  @suspect(pair.leader, may_close & (not @found.joins(pair)))
 }
 
-pub fn RingFinder.note_ending(edit self) { @is_stale = true }
+// Call this once the pair has been removed. If a ring loses some pairs, their leaders between them
+// still reach all of its robots that aren't idle.
+pub inline fn RingFinder.note_ending(edit self, pair: Pair, pairs: Pairs) {
+  @suspect(pair.leader, @found.joins(pair))
+  edit mark = @found.marks[pair.yielder]
+  mark = max(mark * u32(pairs.waits.is_waiting(pair.yielder)), idle)
+}
 
-// Returns the rings, after searching again if any pair has begun or ended.
+inline fn RingFinder.suspect(edit self, robot: Robot, is_suspect: Bool) {
+  @suspects[@suspect_count] = robot
+  @suspect_count = min(@suspect_count + Int(is_suspect), @suspects.size - 1)
+}
+
+// Returns the rings, after searching again if they may have changed.
 pub fn RingFinder.rings(edit self, pairs: Pairs) -> edit Rings {
-  if @is_stale { @search(pairs) }
+  if @suspect_count > 0 { @search(pairs) }
   @found
 }
 
 fn RingFinder.search(edit self, pairs: Pairs) {
-  @found.clear()
-  for at in 0..@suspects.size {
-    root = @suspects.all()[at]
-    if @marks[root] == unseen { @search_from(root, pairs) }
+  hint.no_inline()  // It needs all the registers.
+  if @suspect_count == @found.marks.size {
+    for robot in 0..@suspect_count { @suspects[robot] = u32(robot) }
   }
 
-  for robot in @suspects.all() { @marks[robot] = unseen }
-  @suspects.clear()
-  for robot in @found.all_robots() { @suspects.add(robot) }
-  @is_stale = false
+  var done = Finished {}
+  for at in 0..@suspect_count {
+    root = @suspects[at]
+    if @found.marks[root] >= unseen { @search_from(root, pairs, edit done) }
+  }
+
+  @suspect_count = 0
+  @keep_untouched_rings()
+  @add_finished(done)
 }
 
-fn RingFinder.search_from(edit self, root: Robot, pairs: Pairs) {
-  @enter(root, pairs)
-  while @path.size > 0 {
-    place = @path.top().next else {
-      @leave()
-      continue
+inline fn RingFinder.search_from(edit self, root: Robot, pairs: Pairs, edit done: Finished) {
+  var robot = root, size = 0, top = 0, pending = 0
+  loop {
+    @found.marks[robot] = u32(size)
+    @unsettled[size] = robot
+    @cuts[top] = Cut { start: u32(size), pending: u32(pending) }
+    size += 1
+
+    var lowest = idle
+    for leader in pairs.waits.slots[robot] {
+      pairs.waits.slots.prefetch(leader)
+      @follow(leader, edit pending, edit lowest)
     }
 
-    @path.top().next = pairs.by_yielder.after(place)
-    leader = pairs.all()[place].leader
-    if @marks[leader] == unseen {
-      @enter(leader, pairs)
-    } else {
-      // An unsettled leader closes a loop, so everything reached since then is in its component.
-      // The mark of a settled one is above every cut.
-      while @cuts.top() > @marks[leader] { @cuts.size -= 1 }
+    if pairs.waits.overflows(robot) {
+      var next = pairs.waits.overflow.first(robot)
+      while next is some(place) {
+        @follow(pairs.all()[place].leader, edit pending, edit lowest)
+        next = pairs.waits.overflow.after(place)
+      }
     }
+
+    // An unsettled leader closes a loop, so everything reached since then is in its component. Most
+    // loops are short, and the first few steps back take no branch.
+    for _ in 0..3 { top -= Int(@cuts[top].start > lowest) }
+    while @cuts[top].start > lowest { top -= 1 }
+
+    loop {
+      while @cuts[top].pending == pending {
+        start = Int(@cuts[top].start)
+        @settle(start, size, edit done)
+        if top == 0 { return }
+        (size, top) = (start, top - 1)
+      }
+
+      pending -= 1
+      robot = @pending[pending]
+      if @found.marks[robot] >= unseen { break }
+    }
+
+    top += 1
   }
 }
 
-inline fn RingFinder.enter(edit self, robot: Robot, pairs: Pairs) {
-  @suspects.add(robot)  // This is how the search knows which marks to reset.
-  @marks[robot] = u32(@unsettled.size)
-  @cuts.push(@marks[robot])
-  @unsettled.push(robot)
-  @path.push(Step { robot, next: pairs.by_yielder.first(robot) })
+// Saves a leader for later if it's unseen, without a branch.
+inline fn RingFinder.follow(edit self, leader: Robot, edit pending: Int, edit lowest: u32) {
+  mark = @found.marks[leader]
+  @pending[pending] = leader
+  pending += Int(mark >> 31)
+  lowest = min(lowest, mark)
 }
 
-// Steps back from a robot whose pairs have all been followed. If a component starts there, it's now
-// complete.
-inline fn RingFinder.leave(edit self) {
-  start = @marks[@path.top().robot]
-  @path.size -= 1
-  if @cuts.top() != start { return }
-  @cuts.size -= 1
-  component = @unsettled.items[start..@unsettled.size]
-  for robot in component { @marks[robot] = settled }
-  if component.size > 1 { @found.add(component) }
-  @unsettled.size = start
+// Finishes the component that's at unsettled[start..end].
+inline fn RingFinder.settle(edit self, start: Int, end: Int, edit done: Finished) {
+  if end - start == 1 {
+    done.loners += 1
+    @finished[@finished.size - done.loners] = @unsettled[start]
+    @found.marks[@unsettled[start]] = settled
+    return
+  }
+
+  for robot in @unsettled[start..end] {
+    @found.marks[robot] = settled + u32(done.rings)
+    @finished[done.in_rings] = robot
+    done.in_rings += 1
+  }
+
+  @ends[done.rings] = u32(done.in_rings)
+  done.rings += 1
 }
 
-// A List's push may allocate, so this has all of its room from the start.
-type Stack<T: Plain> { items: List<T>, size: Size }
+// Drops the old rings that a search has been through, or that have an idle robot. Either way, all
+// of a ring's robots have lost their marks, so it's enough to look at one.
+fn RingFinder.keep_untouched_rings(edit self) {
+  edit found = @found
+  var count = 0
+  for ring in 0..found.size {
+    @kept[count] = u32(ring)
+    count += Int(found.marks[found.members[found.bounds[ring]]] == first_ring + u32(ring))
+  }
 
-fn Stack.new(capacity: Capacity, filler: T) -> Stack<T> {
-  Stack { items: List.filled(capacity, filler), size: 0 }
+  var to = 0
+  for number, ring in @kept[..count] {
+    start = Int(found.bounds[ring])
+    size = found.bounds[ring + 1] - start
+    for at in 0..smallest_ring { found.move_member(start + at, to + at, number) }
+    for at in smallest_ring..size { found.move_member(start + at, to + at, number) }
+    to += size
+    found.bounds[number + 1] = u32(to)
+  }
+
+  found.size = count
 }
 
-fn Stack.top(self) -> edit T { @items[@size - 1] }
+inline fn Rings.move_member(edit self, from: Int, to: Int, ring: Size) {
+  @members[to] = @members[from]
+  @marks[@members[to]] = first_ring + u32(ring)
+}
 
-fn Stack.push(edit self, take item: T) {
-  @items[@size] = item
-  @size += 1
+fn RingFinder.add_finished(edit self, done: Finished) {
+  edit found = @found
+  for robot in @finished[@finished.size - done.loners..] { found.marks[robot] = unseen }
+  start = found.bounds[found.size]
+  in_rings = @finished[..done.in_rings]
+  found.members[start..start + in_rings.size].copy_from(in_rings)
+  step = first_ring + u32(found.size) - settled
+  for robot in in_rings { found.marks[robot] += step }
+  for end in @ends[..done.rings] {
+    found.size += 1
+    found.bounds[found.size] = start + end
+  }
 }
