@@ -18,7 +18,7 @@
 ## Other rules
 - "Persistent" means from one tick to the next. Nothing is saved to disk.
 - The caller chooses robots' numbers. Adding one that's in use, or removing one that isn't, is refused.
-- Every robot in the table needs a position in each tick. Positions of other numbers are ignored.
+- Every robot in the table needs a position in each tick, and a refusal names the lowest number that has none. Positions of other numbers are ignored.
 - Distance is the straight line between two positions at a tick. Robots that pass each other between ticks don't meet, and walls don't count.
 - The time is only stored, so it may repeat or go back.
 - The rule for right of way is always given the lower number first, and isn't asked in a refused tick.

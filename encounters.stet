@@ -7,7 +7,7 @@ import ./src/geometry { is_within }
 import ./src/grid { Grid }
 import ./src/pairs { Pairs, no_pair }
 import ./src/rings { RingFinder }
-import ./src/robots { RobotSet }
+import ./src/robots { Fleet }
 
 pub type Position = geometry.Position
 pub type Distance = geometry.Distance
@@ -44,7 +44,7 @@ Refusal is Shown {
 
 pub type Table {
   pub readonly ranges: Ranges,
-  fleet: RobotSet,
+  fleet: Fleet,
   open: Pairs,
   grid: Grid,
   finder: RingFinder,
@@ -55,9 +55,9 @@ pub type Table {
 pub fn Table.new(ranges: Ranges, max_robots: Capacity, max_pairs: Capacity) -> Table {
   Table {
     ranges,
-    fleet: RobotSet.new(max_robots),
+    fleet: Fleet.new(max_robots),
     open: Pairs.new(max_robots, max_pairs),
-    grid: Grid.new(max_robots),
+    grid: Grid.new(ranges.near, max_robots),
     finder: RingFinder.new(max_robots, max_pairs),
     // One tick can end a full table of encounters and begin as many.
     events: List.filled(2 * max_pairs, Event.ended(no_pair)),
@@ -69,12 +69,12 @@ pub fn Table.new(ranges: Ranges, max_robots: Capacity, max_pairs: Capacity) -> T
 pub fn Table.reserve(edit self, max_robots: Capacity = 0, max_pairs: Capacity = 0) {
   if max_robots <= @max_robots() and max_pairs <= @max_pairs() { return }
   var larger = Table.new(@ranges, max(max_robots, @max_robots()), max(max_pairs, @max_pairs()))
-  for robot in @fleet.all() { larger.fleet.add(robot) }
+  @fleet.each(robot => larger.fleet.add(robot))
   for pair in @pairs() { larger.begin(pair) }
   self = larger
 }
 
-pub fn Table.max_robots(self) -> Size { @fleet.capacity() }
+pub fn Table.max_robots(self) -> Size { @fleet.capacity }
 
 pub fn Table.max_pairs(self) -> Size { @open.capacity() }
 
@@ -168,10 +168,8 @@ fn Table.advance(
     }
   }
 
-  if positions.size < @max_robots() {
-    for robot in @fleet.all() {
-      if robot >= positions.size { fail :no_position(robot) }
-    }
+  if positions.size < @max_robots() and @fleet.first_from(positions.size) is some(robot) {
+    fail :no_position(robot)
   }
 
   endings = @list_endings(positions)
@@ -220,7 +218,7 @@ fn Table.list_endings(edit self, positions: [Position]) -> Size {
 fn Table.list_beginnings(edit self, endings: Size, now: Int, positions: [Position]) -> Size {
   room = @max_pairs() - (@open.size - endings)
   var count = endings
-  @grid.each_near_batch(@fleet.all(), positions, @ranges.near, batch => {
+  @grid.each_near_batch(@fleet, positions, batch => {
     for (a, b) in batch { @open.prefetch(a, b) }
     for (a, b) in batch {
       if @open.has(a, b) { continue }

@@ -33,8 +33,16 @@ fn goes_first(a: Robot, b: Robot, progress: [i32]) -> Bool {
   carts[a].heading_x * carts[b].heading_y <= carts[a].heading_y * carts[b].heading_x
 }
 
+// The table's order of endings, and of beginnings, means nothing, so they're told by yielder.
+fn telling_order(event: Event) -> (Int, Robot) {
+  match event {
+    :ended(pair) => (0, pair.yielder)
+    :began(pair) => (1, pair.yielder)
+  }
+}
+
 fn report(now: Int, events: [Event]) {
-  for event in events {
+  for event in events.sorted_by(telling_order) {
     match event {
       :began(pair) => say(now, "{carts[pair.yielder].tray} waits for {carts[pair.leader].tray}")
       :ended(pair) => {

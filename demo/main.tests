@@ -5,10 +5,10 @@ test "the ring is broken once, and every tray is delivered" {
   code = with Console = edit stdout, Log = FakeLog.new() { main() }
   expect code == 0
   expect stdout.out.utf8_lossy().lines() == [
-    " 17  Cake waits for Soup",
     " 17  Soup waits for Salad",
-    " 17  Pasta waits for Cake",
     " 17  Salad waits for Pasta",
+    " 17  Pasta waits for Cake",
+    " 17  Cake waits for Soup",
     " 17  RING of Cake, Soup, Salad, Pasta: Cake backs off",
     " 23  Cake is clear of Soup after 6 ticks",
     " 25  Pasta is clear of Cake after 8 ticks",

@@ -1,44 +1,45 @@
 // Finds the robots that are near each other, without comparing every two.
 //
-// The floor is cut into square cells at least `near` wide, so a robot's neighbors are in its own
-// cell or the eight around it. Cells are hashed to buckets, and the robots are sorted by bucket.
-// Only a cell's row is scrambled, so cells side by side get buckets side by side. Each robot then
-// has two short runs of the sorted robots to look through: the rest of its cell with the cell to
-// its right, and the three cells above. Its other neighbors find it from their side.
+// The robots are sorted into strips, so each only has to be compared with the next few in the list.
+// That's done a tile at a time, which compares a row of 16 entries with the same row moved along by
+// each of four steps, and gives a bit for each pair.
 
+import masks
+import cpu/simd
+import cpu/simd512
 import ./geometry { Distance, Position, is_within }
-import ./robots { Capacity, Robot }
+import ./packing { Packed, Packing, lanes, squared_gap }
+import ./robots { Capacity, Fleet, Robot, block_size, blocks_for, each_bit }
+import ./strips { Strips, is_their_meeting, robot_of, room_for_entries }
 
-// 2^64 divided by the golden ratio. Each row starts 0.618 of the way around the buckets from the
-// last one.
-const row_multiplier: u64 = 0x9e37_79b9_7f4a_7c15
-
-// With 32 buckets or more, three rows in a line start over two buckets from each other. So two
-// robots that are near each other can't meet in a second run, and be reported twice.
-const min_bits = 5
-
-// How many robots are compared at once. The lists of coordinates have this much padding at the end.
-const lanes = 8
-
+const tile_steps = 4
 const batch_size = 128
 
-type Batch { pairs: [(Robot, Robot); batch_size] = [(0, 0); batch_size], size: Size = 0 }
+const origin = Position { x: 0, y: 0 }
 
-type Bits = Int where min_bits <= it <= 31
+pub type Grid {
+  near: Distance,
+  packing: Packing,
+  // These two are by robots' numbers.
+  anchors: List<Position>,
+  packed: List<Packed>,
+  strips: Strips,
+  // Each entry's packed position.
+  sorted: List<Packed>,
+}
 
-// Bucket b's robots are at starts[b]..starts[b + 1] in the three sorted lists.
-pub type Grid { starts: List<u32>, robots: List<Robot>, xs: List<i32>, ys: List<i32> }
+// The pairs in a tile that may be near. Bit 16 * step + lane is for entries row + lane and
+// ahead + step + lane.
+type Tile { row: u32, ahead: u32, hits: u64 }
 
-// How positions map to buckets. Multiplying by scale and dropping 32 bits stands in for dividing by
-// the width of a cell.
-type Layout { scale: u32, bits: Bits }
-
-pub fn Grid.new(max_robots: Capacity) -> Grid {
+pub fn Grid.new(near: Distance, max_robots: Capacity) -> Grid {
   Grid {
-    starts: List.filled((1 << bits_for(max_robots)) + 3, u32(0)),
-    robots: List.filled(max_robots, u32(0)),
-    xs: List.filled(max_robots + lanes, i32(0)),
-    ys: List.filled(max_robots + lanes, i32(0)),
+    near,
+    packing: Packing.new(near),
+    anchors: List.filled(blocks_for(max_robots) * block_size, origin),
+    packed: List.filled(blocks_for(max_robots) * block_size, u32(0)),
+    strips: Strips.new(near, max_robots),
+    sorted: List.filled(room_for_entries(max_robots), u32(0)),
   }
 }
 
@@ -46,136 +47,102 @@ pub fn Grid.new(max_robots: Capacity) -> Grid {
 // batches, so that visit can fetch what it needs for many of them at a time.
 pub fn Grid.each_near_batch<E>(
   edit self,
-  robots: [Robot],
+  fleet: Fleet,
   positions: [Position],
-  near: Distance,
   visit: fn([(Robot, Robot)]) fails E,
 ) fails E {
-  layout = Layout { scale: scale_for(near), bits: bits_for(robots.size) }
-  @sort(layout, robots, positions)
-  @sweep(layout, robots.size, near, visit)
+  @anchor(fleet, positions)
+  @strips.sort(fleet, @anchors, edit @sorted)
+  gather(@strips.entries, @packed, edit @sorted[..@strips.rows() * lanes])
+  @sweep(positions, visit)
 }
 
-simd fn Grid.sweep<E>(
-  self,
-  layout: Layout,
-  count: Size,
-  near: Distance,
-  visit: fn([(Robot, Robot)]) fails E,
-) fails E {
-  var batch = Batch {}
-  buckets = 1 << layout.bits
-  for at in 0..count {
-    column = cell_of(@xs[at], layout.scale)
-    row = cell_of(@ys[at], layout.scale)
-    own = layout.bucket(column, row)
-    above = layout.bucket(column -% 1, row + 1)
-    @scan(at, at + 1, @starts[own + 2], near, edit batch, visit)
-    @scan(at, @starts[above], @starts[above + 3], near, edit batch, visit)
-
-    // A run that passes the last bucket goes on from the first.
-    if own + 2 > buckets {
-      @scan(at, 0, @starts[own + 2 - buckets], near, edit batch, visit)
-    }
-
-    if above + 3 > buckets {
-      @scan(at, 0, @starts[above + 3 - buckets], near, edit batch, visit)
+// Gives visit each of the fleet's blocks, with a position for every number in it.
+inline fn each_block(fleet: Fleet, positions: [Position], visit: fn(Int, [Position])) {
+  var padded = [origin; block_size]
+  for block in fleet.blocks() {
+    start = Int(block) * block_size
+    if start + block_size <= positions.size {
+      visit(block, positions[start..start + block_size])
+    } else {
+      padded[..positions.size - start].copy_from(positions[start..])
+      visit(block, padded)
     }
   }
-
-  visit(batch.pairs[..batch.size])
 }
 
-// Adds the pairs that one robot makes with a run of others. Even an empty run gets one pass, since
-// a branch on its length would be hard to predict.
-inline fn Grid.scan<E>(
-  self,
-  at: Size,
-  start: Size,
-  end: Size,
-  near: Distance,
-  edit batch: Batch,
-  visit: fn([(Robot, Robot)]) fails E,
-) fails E {
-  here = Position { x: @xs[at], y: @ys[at] }
-  var from = start
-  loop {
-    var hits = @in_square(from, here, near) & ((u32(1) << min(end - from, lanes)) - 1)
-    while hits != 0 {
-      other = from + hits.trailing_zeros()
-      hits &= hits - 1
-      batch.pairs[batch.size] = (@robots[at], @robots[other])
-      batch.size += Int(is_within(here, Position { x: @xs[other], y: @ys[other] }, near))
-      if batch.size == batch_size {
-        visit(batch.pairs)
-        batch.size = 0
+simd fn Grid.anchor(edit self, fleet: Fleet, positions: [Position]) {
+  simd512.enable()
+  each_block(fleet, positions, (block, row) => {
+    edit anchors = @anchors.chunk(block, block_size)
+    edit packed = @packed.chunk(block, block_size)
+    for k in 0..block_size {
+      anchors[k] = row[k]
+      packed[k] = @packing.pack(row[k])
+    }
+  })
+}
+
+simd fn gather(entries: [u32], packed: [Packed], edit sorted: [Packed]) {
+  require packed.size <= 1 << 30
+
+  simd512.enable()
+  simd.enable_gathers()
+  for row in 0..sorted.size / lanes {
+    from = entries.chunk(row, lanes)
+    edit to = sorted.chunk(row, lanes)
+    var robots = [u32(0); lanes], found = [u32(0); lanes]
+    for k in 0..lanes { robots[k] = robot_of(from[k]) }
+    for k in 0..lanes { found[k] = packed[robots[k]] }
+    for k in 0..lanes { to[k] = found[k] }
+  }
+}
+
+simd fn Grid.sweep<E>(self, positions: [Position], visit: fn([(Robot, Robot)]) fails E) fails E {
+  simd512.enable()
+  limits = @packing.limits(@near)
+  var tiles = [Tile { row: 0, ahead: 0, hits: 0 }; batch_size], count = 0
+  for number, depth in @strips.depths[..@strips.rows()] {
+    row = number * lanes
+    own = @sorted[row..row + lanes]
+    for ahead in row + 1..row + 1 + depth by tile_steps {
+      others = @sorted[ahead..ahead + lanes + tile_steps - 1]
+      var hits: u64 = 0
+      for step in 0..tile_steps {
+        hits |= u64(
+          masks.bitmask_x16(k => squared_gap(own[k], others[step + k]) <= limits.possible)
+        ) << (step * lanes)
+      }
+
+      tiles[count] = Tile { row: u32(row), ahead: u32(ahead), hits }
+      count += Int(hits != 0)
+      if count == batch_size {
+        @report(tiles, positions, visit)
+        count = 0
       }
     }
-
-    from += lanes
-    if from >= end { break }
-  }
-}
-
-// Returns a bit for each of the next few robots, which is set if it's in the square that reaches
-// `near` from the center. The square wraps around the floor's edges, so this only rules robots out.
-inline fn Grid.in_square(self, from: Size, center: Position, near: Distance) -> u32 {
-  xs = @xs[from..from + lanes]
-  ys = @ys[from..from + lanes]
-  var hits: u32 = 0
-  for lane in 0..lanes {
-    is_hit = is_in_band(xs[lane], center.x, near) & is_in_band(ys[lane], center.y, near)
-    hits |= if is_hit { u32(1) << lane } else { 0 }
   }
 
-  hits
+  @report(tiles[..count], positions, visit)
 }
 
-inline fn is_in_band(coordinate: i32, center: i32, near: Distance) -> Bool {
-  u32.wrap(coordinate) -% (u32.wrap(center) -% u32(near)) <= u32(2 * near)
-}
-
-// A counting sort by bucket. The starts past the last bucket are left at the end of the robots.
-fn Grid.sort(edit self, layout: Layout, robots: [Robot], positions: [Position]) {
-  edit starts = @starts[..(1 << layout.bits) + 3]
-  starts.fill(0)
-  for robot in robots { starts[layout.bucket_at(positions[robot])] += 1 }
-  var total: u32 = 0
-  for edit start in starts {
-    total += start
-    start = total
+fn Grid.report<E>(self, tiles: [Tile], positions: [Position], visit: fn([(Robot, Robot)]) fails E)
+    fails E {
+  var pairs = [(u32(0), u32(0)); batch_size], count = 0
+  for tile in tiles {
+    each_bit(tile.hits, bit => {
+      ahead = Int(tile.ahead) + bit / lanes + bit % lanes
+      if ahead >= @strips.size { return }
+      (first, second) = (@strips.entries[Int(tile.row) + bit % lanes], @strips.entries[ahead])
+      (a, b) = (robot_of(first), robot_of(second))
+      pairs[count] = (a, b)
+      count += Int(is_their_meeting(first, second) & is_within(positions[a], positions[b], @near))
+      if count == batch_size {
+        visit(pairs)
+        count = 0
+      }
+    })
   }
 
-  for robot in robots {
-    position = positions[robot]
-    edit start = starts[layout.bucket_at(position)]
-    start -= 1
-    @robots[start] = robot
-    @xs[start] = position.x
-    @ys[start] = position.y
-  }
-}
-
-// There are at least two buckets for each robot.
-fn bits_for(count: Capacity) -> Bits { max(u64(max(2 * count - 1, 0)).bit_width(), min_bits) }
-
-// Rounding down makes a cell a little wider than `near`, and never narrower.
-fn scale_for(near: Distance) -> u32 { u32(0xffff_ffff / near) }
-
-inline fn cell_of(coordinate: i32, scale: u32) -> u64 {
-  (u64(Int(coordinate) + (1 << 31)) * u64(scale)) >> 32
-}
-
-// Robots that are near each other are never more than one column or row apart.
-pub proof fn neighbors_are_in_touching_cells(a: i32, b: i32, near: Distance) {
-  require Int(b) - Int(a) <= near
-  claim cell_of(b, scale_for(near)) <= cell_of(a, scale_for(near)) + 1
-}
-
-inline fn Layout.bucket(self, column: u64, row: u64) -> Int {
-  Int((((row *% row_multiplier) >> (64 - @bits)) +% column) & ((u64(1) << @bits) - 1))
-}
-
-inline fn Layout.bucket_at(self, position: Position) -> Int {
-  @bucket(cell_of(position.x, @scale), cell_of(position.y, @scale))
+  visit(pairs[..count])
 }

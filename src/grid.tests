@@ -1,11 +1,12 @@
 import random
 
 fn expect_all_found_once(positions: [Position], near: Distance) {
-  var grid = Grid.new(positions.size)
+  var grid = Grid.new(near, positions.size), fleet = Fleet.new(positions.size)
   var found = List<(Robot, Robot)>()
   var plain = List<(Robot, Robot)>()
   robots = List.filled_by(positions.size, n => u32(n))
-  grid.each_near_batch(robots, positions, near, batch => {
+  for robot in robots { fleet.add(robot) }
+  grid.each_near_batch(fleet, positions, batch => {
     for (a, b) in batch { found.push((min(a, b), max(a, b))) }
   })
 
@@ -31,6 +32,31 @@ test "neighbors on all sides are found once, wherever their buckets fall" {
       expect_all_found_once(block, near)
     }
   }
+}
+
+// One robot is so far off that the strips are hashed. The block then goes through every bucket, so
+// that the list of entries is cut at every place.
+test "neighbors on all sides are found once, when the floor is too large for a plain grid" {
+  near: Distance = each(1, 2, 3)
+  for left in -70..70 {
+    var block = List.filled_by(16, n => Position { x: i32(left + n % 4), y: i32(left + n / 4) })
+    block.push(Position { x: 1 << 30, y: -(1 << 30) })
+    expect_all_found_once(block, near)
+  }
+}
+
+test "pairs at just the distance are told from those just past it, when packing rounds" {
+  scale = i32(each(1, 819, 820, 1001, 65_536, 400_000_000))
+  for shift in i32(0)..40 {
+    corner = Position { x: shift + 3 * scale, y: shift - 4 * scale }
+    past = Position { x: shift - 3 * scale, y: shift + 4 * scale + 1 }
+    expect_all_found_once([Position { x: shift, y: shift }, corner, past], 5 * scale)
+  }
+}
+
+test "robots that have the same packed position don't meet" {
+  lattice = List.filled_by(25, n => Position { x: i32(n % 5 * 65_536), y: i32(n / 5 * 65_536) })
+  expect_all_found_once(lattice, 100)
 }
 
 test "robots on one spot all meet" {

@@ -1,0 +1,51 @@
+// Positions packed into 32 bits, so that a few vector instructions compare 16 pairs of them.
+//
+// A coordinate keeps only 16 bits, so robots that are far apart can seem close, and it loses its
+// lowest bits if `near` is large. So packed positions only rule pairs out, and is_within decides.
+
+import ./geometry { Distance, Position }
+
+pub type Packed = u32
+
+// How many packed positions are compared at once.
+pub const lanes = 16
+
+// How many low bits a coordinate loses. What's left of `near` is under 2^12.
+pub type Packing { shift: Shift }
+
+type Shift = Int where 0 <= it < 20
+
+// Limits on a squared_gap, for one distance. Two robots that are within the distance always have a
+// gap of at most `possible`. If they have a gap of at most `certain`, they're within it, or else
+// they're over `range` apart along an axis.
+pub data Limits { certain: i32, possible: i32 }
+
+pub fn Packing.new(near: Distance) -> Packing {
+  Packing { shift: max(u64(near).bit_width() - 12, 0) }
+}
+
+pub inline fn Packing.pack(self, position: Position) -> Packed {
+  (u32.wrap(position.x >> @shift) & 0xffff) | (u32.wrap(position.y >> @shift) <<% 16)
+}
+
+// The greatest difference between two coordinates that packing doesn't wrap around.
+pub fn Packing.range(self) -> Int { 0x7fff << @shift }
+
+pub fn Packing.limits(self, distance: Distance) -> Limits {
+  require distance <= @range()
+
+  if @shift == 0 {
+    return Limits { certain: i32(distance * distance), possible: i32(distance * distance) }
+  }
+
+  // Each gap is off by less than 1, so the distance is off by less than 2.
+  (low, high) = (max((distance >> @shift) - 2, 0), (distance >> @shift) + 3)
+  Limits { certain: i32(low * low - 1), possible: i32(high * high) }
+}
+
+// This compiles to a subtraction and a dot product.
+pub inline fn squared_gap(a: Packed, b: Packed) -> i32 {
+  dx = i32(i16.wrap(a) -% i16.wrap(b))
+  dy = i32(i16.wrap(a >> 16) -% i16.wrap(b >> 16))
+  (dx * dx) +% (dy * dy)
+}

@@ -1,0 +1,226 @@
+// Sorts the robots so that any two within `reach` of each other come close together in one list.
+//
+// The floor is cut into horizontal strips, and each strip into narrow columns. A robot has an entry
+// in its own strip, and if it's within reach of the strip below, a ghost entry there too. So any
+// two that are within reach along both axes share a strip, and are only a few columns apart in it.
+
+import masks
+import cpu/simd
+import cpu/simd512
+import ./geometry { Position }
+import ./packing { lanes }
+import ./robots { Capacity, Fleet, Robot, block_size, each_bit }
+
+// An entry is a robot's number, with two flags above it.
+pub type Entry = u32
+
+const in_odd_strip: u32 = 1 << 30
+const is_ghost: u32 = 1 << 31
+
+pub inline fn robot_of(entry: Entry) -> Robot { entry & (in_odd_strip - 1) }
+
+// Two robots that are within reach can have four pairs of entries, and this is true for just one:
+// the one in which both are in the same strip, and that strip is home to at least one of them.
+pub inline fn is_their_meeting(a: Entry, b: Entry) -> Bool {
+  ((a ^ b) & in_odd_strip) | (a & b & is_ghost) == 0
+}
+
+pub type Reach = Int where 1 <= it < 1 << 32
+
+// 2^32 divided by the golden ratio. When strips are hashed, each starts 0.618 of the way around the
+// buckets from the last one.
+const golden: u32 = 0x9e37_79b9
+
+pub type Strips {
+  reach: Reach,
+  // Where each bucket's entries end.
+  ends: List<u32>,
+  pub readonly entries: List<Entry>,
+  pub readonly size: Size,
+  // For each row of `lanes` entries, how far ahead of itself any of them has to look.
+  pub readonly depths: List<u32>,
+}
+
+type Shift = Int where 0 <= it < 32
+
+// How positions map to buckets, each of which is a column of a strip. If the box around the fleet
+// has too many of those, the strips are hashed, and may overlap or wrap around the buckets.
+type Layout {
+  column_shift: Shift,
+  strip_shift: Shift,
+  // A robot has a ghost if it's at most this far from the bottom of its strip.
+  ghost_height: u32,
+  span: u32,
+  buckets: Size,
+  stride: u32,
+  hash_shift: Shift,
+  origin: u32,
+  mask: u32,
+}
+
+// The entries' list is a whole number of rows, and its last row is only there to be looked ahead
+// to.
+pub fn room_for_entries(max_robots: Capacity) -> Size {
+  (2 * max_robots).round_up(lanes) + 2 * lanes
+}
+
+pub fn Strips.new(reach: Reach, max_robots: Capacity) -> Strips {
+  Strips {
+    reach,
+    ends: List.filled(max_buckets(max_robots), u32(0)),
+    entries: List.filled(room_for_entries(max_robots), u32(0)),
+    size: 0,
+    depths: List.filled(room_for_entries(max_robots) / lanes, u32(0)),
+  }
+}
+
+// It's a power of two that's more than the number of entries, so some bucket is always empty.
+fn max_buckets(robots: Size) -> Size { 1 << u64(2 * robots + 32).bit_width() }
+
+pub fn Strips.rows(self) -> Size { @size.ceil_div(lanes) }
+
+// `positions` has to cover the fleet's blocks in full. `scratch` is as long as the entries' list.
+pub simd fn Strips.sort(edit self, fleet: Fleet, positions: [Position], edit scratch: [u32]) {
+  simd512.enable()
+  layout = layout_for(@reach, fleet, positions)
+  edit ends = @ends[..layout.buckets]
+  ends.fill(0)
+  layout.each_entry(fleet, positions, (_, bucket) => { ends[bucket] += 1 })
+
+  // The list starts after an empty bucket, so no robot has to look from its end back to its start.
+  first = (ends.find_last(0) else panic("a bucket is empty")) + 1
+  @size = count_to_starts(edit ends[..first], count_to_starts(edit ends[first..], 0))
+  layout.each_entry(fleet, positions, (entry, bucket) => {
+    at = ends[bucket]
+    ends[bucket] = at + 1
+    @entries[at] = entry
+    scratch[at] = bucket
+  })
+
+  scratch[@size..@size + lanes].fill(0)
+  measure_depths(layout, ends, scratch, edit @depths[..@rows()])
+}
+
+// Replaces each bucket's count by where it starts, and returns where the last one ends.
+inline fn count_to_starts(edit counts: [u32], start: u32) -> u32 {
+  var total = start
+  for edit count in counts { total += replace(edit count, total) }
+  total
+}
+
+simd fn measure_depths(layout: Layout, ends: [u32], buckets: [u32], edit depths: [u32]) {
+  require 0 < ends.size <= 1 << 32
+
+  simd512.enable()
+  simd.enable_gathers()
+  for row, edit depth in depths {
+    own = buckets[row * lanes..row * lanes + lanes]
+    var last = [u32(0); lanes], end = [u32(0); lanes], deepest: u32 = 0
+    for k in 0..lanes { last[k] = (own[k] +% layout.span) & layout.mask }
+    for k in 0..lanes { end[k] = ends[last[k]] }
+    next = u32(row * lanes + 1)
+    for k in 0..lanes {
+      deepest = max(deepest, max(end[k], next +% u32(k)) -% (next +% u32(k)))
+    }
+
+    depth = deepest
+  }
+}
+
+// Coordinates are moved up by 2^31, so that they're never negative.
+inline fn unsigned(coordinate: i32) -> u32 { u32.wrap(coordinate) ^ (1 << 31) }
+
+inline fn layout_for(reach: Reach, fleet: Fleet, positions: [Position]) -> Layout {
+  bits = u64(reach - 1).bit_width()
+  column_shift = max(bits - 1, 0)
+  strip_shift = min(bits + 2, 31)
+  span = reach.ceil_div(1 << column_shift)
+  (low, high) = corners_of(fleet, positions)
+
+  // There's a spare strip for the lowest ghosts, and an empty span of columns after each strip.
+  left = unsigned(low.x) >> column_shift
+  bottom = Int(unsigned(low.y) >> strip_shift) - 1
+  stride = Int(unsigned(high.x) >> column_shift) - left + 1 + span
+  strips = Int(unsigned(high.y) >> strip_shift) - bottom + 1
+  buckets = max_buckets(fleet.size)
+  ghost_height = u32(reach - 1)
+  if fleet.size > 0 and stride <= buckets / strips {
+    origin = u32.wrap(bottom * stride + left)
+    return Layout {
+      column_shift,
+      strip_shift,
+      ghost_height,
+      span: u32(span),
+      buckets: strips * stride,
+      stride: u32(stride),
+      hash_shift: 0,
+      origin,
+      mask: u32.max_value(),
+    }
+  }
+
+  // Columns are as wide as the reach here, so that one empty bucket is a whole span.
+  Layout {
+    column_shift: min(bits, 31),
+    strip_shift,
+    ghost_height,
+    span: 1,
+    buckets,
+    stride: golden,
+    hash_shift: 32 - u64(buckets - 1).bit_width(),
+    origin: 0,
+    mask: u32(buckets - 1),
+  }
+}
+
+// Returns the lowest and highest corners of the box around the fleet.
+inline fn corners_of(fleet: Fleet, positions: [Position]) -> (Position, Position) {
+  var left = i32.max_value(), bottom = left, right = i32.min_value(), top = right
+  for block in fleet.blocks() {
+    row = positions[Int(block) * block_size..Int(block) * block_size + block_size]
+    if fleet.bits[block] == u64.max_value() {
+      for position in row {
+        (left, right) = (min(left, position.x), max(right, position.x))
+        (bottom, top) = (min(bottom, position.y), max(top, position.y))
+      }
+    } else {
+      each_bit(fleet.bits[block], lane => {
+        (left, right) = (min(left, row[lane].x), max(right, row[lane].x))
+        (bottom, top) = (min(bottom, row[lane].y), max(top, row[lane].y))
+      })
+    }
+  }
+
+  (Position { x: left, y: bottom }, Position { x: right, y: top })
+}
+
+inline fn Layout.bucket(self, column: u32, strip: u32) -> u32 {
+  (((strip *% @stride) >> @hash_shift) +% column -% @origin) & @mask
+}
+
+inline fn Layout.each_entry(self, fleet: Fleet, positions: [Position], visit: fn(Entry, u32)) {
+  var entries = [u32(0); block_size], homes = [u32(0); block_size], below = [u32(0); block_size]
+  var heights = [u32(0); block_size]
+  for block in fleet.blocks() {
+    row = positions[Int(block) * block_size..Int(block) * block_size + block_size]
+    for k in 0..block_size {
+      column = unsigned(row[k].x) >> @column_shift
+      strip = unsigned(row[k].y) >> @strip_shift
+      entries[k] = (block *% block_size +% u32(k)) | ((strip & 1) <<% 30)
+      homes[k] = @bucket(column, strip)
+      below[k] = @bucket(column, strip -% 1)
+      heights[k] = if strip == 0 {
+        u32.max_value()
+      } else {
+        unsigned(row[k].y) -% (strip <<% @strip_shift)
+      }
+    }
+
+    ghosts = masks.bitmask_x64(k => heights[k] <= @ghost_height)
+    each_bit(fleet.bits[block], k => visit(entries[k], homes[k]))
+    each_bit(
+      fleet.bits[block] & ghosts,
+      k => visit(entries[k] ^ (in_odd_strip | is_ghost), below[k]),
+    )
+  }
+}
