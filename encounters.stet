@@ -57,7 +57,7 @@ pub fn Table.new(ranges: Ranges, max_robots: Capacity, max_pairs: Capacity) -> T
     ranges,
     fleet: Fleet.new(max_robots),
     open: Pairs.new(max_robots, max_pairs),
-    grid: Grid.new(ranges.near, max_robots),
+    grid: Grid.new(ranges.near, max_robots, max_pairs),
     finder: RingFinder.new(max_robots, max_pairs),
     // One tick can end a full table of encounters and begin as many.
     events: List.filled(2 * max_pairs, Event.ended(no_pair)),
@@ -127,6 +127,7 @@ fn Table.withdraw(edit self, robot: Robot) -> Size fails Refusal {
   }
 
   @fleet.remove(robot)
+  @grid.note_removal(@fleet, robot)
   count
 }
 

@@ -1,7 +1,7 @@
 import random
 
 fn expect_all_found_once(positions: [Position], near: Distance) {
-  var grid = Grid.new(near, positions.size), fleet = Fleet.new(positions.size)
+  var grid = Grid.new(near, positions.size, 0), fleet = Fleet.new(positions.size)
   var found = List<(Robot, Robot)>()
   var plain = List<(Robot, Robot)>()
   robots = List.filled_by(positions.size, n => u32(n))
@@ -77,4 +77,41 @@ test "a few hundred robots, from packed to sparse" {
   })
 
   expect_all_found_once(positions, 100)
+}
+
+test "a pair that stays near is reported once, through many sorts" {
+  var grid = Grid.new(100, 40, 40), fleet = Fleet.new(40), reports = 0
+  for robot in u32(0)..40 { fleet.add(robot) }
+  for now in 0..100 {
+    positions =
+      List.filled_by(40, n => Position { x: i32(n / 2 * 500), y: i32(n % 2 * 90 + 6 * now) })
+    grid.each_near_batch(fleet, positions, batch => { reports += batch.size })
+  }
+
+  expect reports == 20
+}
+
+// The second call relies on the first one's order, so this tries the very ends of the slack.
+test "two robots that close in from as far as the order allows still meet" {
+  near: Distance = each(8, 9)
+  (dx, dy) = each((1, 0), (0, 1))
+  for start in 0..70 {
+    var grid = Grid.new(near, 40, 40), fleet = Fleet.new(40), found = List<(Robot, Robot)>()
+    for robot in u32(0)..40 { fleet.add(robot) }
+    for closer in [0, near / 2] {
+      // The rest are lined up across the path, so that they come between the two in the order.
+      positions = List.filled_by(40, n => {
+        along = start + [closer, near + near / 2 * 2 - closer, near][min(n, 2)]
+        across = if n < 2 { 0 } else { n % 8 * 10 + 20 }
+        Position { x: i32(along * dx + across * dy), y: i32(along * dy + across * dx) }
+      })
+
+      expect not found.has((0, 1))
+      grid.each_near_batch(fleet, positions, batch => {
+        for (a, b) in batch { found.push((min(a, b), max(a, b))) }
+      })
+    }
+
+    expect found.count(pair => pair == (0, 1)) == 1
+  }
 }

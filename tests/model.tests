@@ -209,3 +209,61 @@ test "a crowd agrees with the model" {
   var trial = Trial.new(Ranges { near, clear: near + near.ceil_div(2) }, 60, 600)
   wander(edit trial, 1, Position { x: 0, y: 0 }, near * each(2, 6), 30)
 }
+
+// Returns a coordinate that has moved by a step, and stops at the floor's edge.
+fn moved(from: i32, step: Int) -> i32 {
+  i32((Int(from) + step).clamp(Int(i32.min_value()), Int(i32.max_value())))
+}
+
+// Robots keep their headings, slowly enough that the table carries its work over between ticks. Now
+// and then some leave and come back, or jump. A jump of 2^16 or more can leave a robot's low bits
+// as they were.
+fn cruise(edit trial: Trial, seed: u32, center: Position, numbers: [Robot], ticks: Int) {
+  var rng = random.new(seed)
+  near = trial.model.ranges.near
+  speed = near.ceil_div(rng.between(4, 24))
+  reach = near * rng.between(1, numbers.size.isqrt())
+  var positions = List.filled_by(numbers.size, _ => scattered(edit rng, center, reach))
+  steps = numbers.map(_ => scattered(edit rng, Position { x: 0, y: 0 }, speed))
+  for robot in numbers { trial.add_or_remove(robot) }
+  for now in 0..ticks {
+    for _ in 0..[0, 0, 0, 1, 1, 2, numbers.size][rng.below(7)] {
+      at = rng.below(numbers.size)
+      match rng.below(5) {
+        0 => trial.add_or_remove(numbers[at])
+        1 | 2 => for _ in 0..2 { trial.add_or_remove(numbers[at]) }
+        3 => positions[at] = scattered(edit rng, center, reach)
+        else =>
+          positions[at].x = moved(positions[at].x, rng.between(-1, 1) * (1 << rng.between(16, 24)))
+      }
+    }
+
+    var by_number = List.filled(Int(trial.model.robots.max() else 0) + 1, center)
+    for at, edit position in positions {
+      position = Position { x: moved(position.x, steps[at].x), y: moved(position.y, steps[at].y) }
+      if numbers[at] < by_number.size { by_number[numbers[at]] = position }
+    }
+
+    trial.tick(now, by_number)
+    trial.compare()
+  }
+
+  trial.compare_rings()
+}
+
+test "a few cruising robots agree with the model, anywhere on the floor and at any scale" (
+  seed: u32,
+  center: Position,
+  ranges: Ranges,
+  max_pairs: Few,
+) {
+  var trial = Trial.new(ranges, 70, max_pairs)
+  cruise(edit trial, seed, center, [0, 1, 2, 5, 63, 64, 69], 20)
+}
+
+test "a cruising crowd agrees with the model" {
+  near: Distance = each(3, 1000, 4096, 1_000_000)
+  clear = each(near + 1, near + near / 2, near * 40)
+  var trial = Trial.new(Ranges { near, clear }, 150, 1300)
+  cruise(edit trial, u32(clear), Position { x: 0, y: 0 }, List.filled_by(50, n => u32(3 * n)), 30)
+}
