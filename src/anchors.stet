@@ -3,10 +3,9 @@
 // A robot's anchor is where it was then, and its place in the order is good for as long as it stays
 // within `slack` of there along both axes. A robot that has left, or is new, is a stray.
 
-import masks
 import cpu/simd512
 import ./geometry { Position }
-import ./packing { Packed, Packing }
+import ./packing { Packed, Packing, bits_where }
 import ./robots { Capacity, Fleet, Robot, bit_of, block_of, block_size, blocks_for, each_bit }
 
 // Each stray is compared with the whole fleet. With more than this, it's quicker to sort again.
@@ -104,10 +103,10 @@ pub simd fn Anchors.survey(
 
     present = fleet.bits[number]
     edit block = @blocks[number]
-    block.anchored &= ~(present & masks.bitmask_x64(k => drifts[k] > @slack))
+    block.anchored &= ~(present & bits_where(k => drifts[k] > @slack))
     block.steady = present & block.anchored & block.seen
     block.seen = present
-    survey.leaving += (block.steady & masks.bitmask_x64(k => drifts[k] > warning)).count_ones()
+    survey.leaving += (block.steady & bits_where(k => drifts[k] > warning)).count_ones()
     strays = present & ~block.steady
     if strays == 0 { return }
     survey.adrift += (strays & ~block.anchored).count_ones()

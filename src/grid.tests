@@ -115,3 +115,19 @@ test "two robots that close in from as far as the order allows still meet" {
     expect found.count(pair => pair == (0, 1)) == 1
   }
 }
+
+test "a crowd that needs more tiles than there's room for is compared in parts, in every call" {
+  var grid = Grid.new(100, 150, 0), fleet = Fleet.new(150)
+  for robot in u32(0)..150 { fleet.add(robot) }
+  for spacing in [1000, 0, 0, 1000] {
+    var found = Set<(Robot, Robot)>(), reports = 0
+    positions = List.filled_by(150, n => Position { x: i32(n * spacing), y: 0 })
+    grid.each_near_batch(fleet, positions, batch => {
+      for (a, b) in batch { found.add((min(a, b), max(a, b))) }
+      reports += batch.size
+    })
+
+    expect grid.is_current == (spacing > 0)
+    expect reports == found.size and reports == if spacing == 0 { 150 * 149 / 2 } else { 0 }
+  }
+}

@@ -3,6 +3,7 @@
 // A coordinate keeps only 16 bits, so robots that are far apart can seem close, and it loses its
 // lowest bits if `near` is large. So packed positions only rule pairs out, and is_within decides.
 
+import masks
 import ./geometry { Distance, Position }
 
 pub type Packed = u32
@@ -48,4 +49,15 @@ pub inline fn squared_gap(a: Packed, b: Packed) -> i32 {
   dx = i32(i16.wrap(a) -% i16.wrap(b))
   dy = i32(i16.wrap(a >> 16) -% i16.wrap(b >> 16))
   (dx * dx) +% (dy * dy)
+}
+
+// Returns a bit for each of 64 tests of 32-bit numbers. It's much quicker than masks.bitmask_x64,
+// which narrows them to bytes first.
+pub inline fn bits_where(test: fn(Int) -> Bool) -> u64 {
+  var bits: u64 = 0
+  for row in 0..64 / lanes {
+    bits |= u64(masks.bitmask_x16(k => test(row * lanes + k))) << (row * lanes)
+  }
+
+  bits
 }

@@ -4,11 +4,10 @@
 // in its own strip, and if it's within reach of the strip below, a ghost entry there too. So any
 // two that are within reach along both axes share a strip, and are only a few columns apart in it.
 
-import masks
 import cpu/simd
 import cpu/simd512
 import ./geometry { Position }
-import ./packing { lanes }
+import ./packing { bits_where, lanes }
 import ./robots { Capacity, Fleet, Robot, block_size, each_bit }
 
 // An entry is a robot's number, with two flags above it.
@@ -216,7 +215,7 @@ inline fn Layout.each_entry(self, fleet: Fleet, positions: [Position], visit: fn
       }
     }
 
-    ghosts = masks.bitmask_x64(k => heights[k] <= @ghost_height)
+    ghosts = bits_where(k => heights[k] <= @ghost_height)
     each_bit(fleet.bits[block], k => visit(entries[k], homes[k]))
     each_bit(
       fleet.bits[block] & ghosts,
