@@ -3,6 +3,7 @@
 
 pub module
 
+import hint
 import ./src/geometry { is_within }
 import ./src/grid { Grid }
 import ./src/pairs { Pairs, no_pair }
@@ -49,6 +50,8 @@ pub type Table {
   grid: Grid,
   finder: RingFinder,
   events: List<Event>,
+  // Where a tick's endings are in the dense array, from the lowest place up.
+  ending_places: List<u32>,
 }
 
 // Makes an empty table for robots whose numbers are below max_robots.
@@ -59,8 +62,10 @@ pub fn Table.new(ranges: Ranges, max_robots: Capacity, max_pairs: Capacity) -> T
     open: Pairs.new(max_robots, max_pairs),
     grid: Grid.new(ranges.near, max_robots, max_pairs),
     finder: RingFinder.new(max_robots, max_pairs),
-    // One tick can end a full table of encounters and begin as many.
-    events: List.filled(2 * max_pairs, Event.ended(no_pair)),
+    // One tick can end a full table of encounters and begin as many. Room that's filled with zeros
+    // takes no memory until it's used.
+    events: List.filled(2 * max_pairs, Event.began(no_pair)),
+    ending_places: List.filled(max_pairs, u32(0)),
   }
 }
 
@@ -120,9 +125,9 @@ fn Table.withdraw(edit self, robot: Robot) -> Size fails Refusal {
 
   if not @has(robot) { fail :unknown_robot(robot) }
   var count = 0
-  while @open.any_with(robot) is some(pair) {
-    @end(pair)
-    @events[count] = :ended(pair)
+  while @open.any_with(robot) is some(place) {
+    @events[count] = :ended(@open.all()[place])
+    @end(place)
     count += 1
   }
 
@@ -157,9 +162,14 @@ fn Table.advance(
   positions: [Position],
   goes_first: fn(Robot, Robot) -> Bool,
 ) -> Size fails Refusal {
-  // The grid and the list of events are only scratch space.
+  // The grid and the lists of events and places are only scratch space.
   tested claim if fails {
-    identical(self, Table { ..old self, grid: @grid, events: @events })
+    identical(self, Table {
+      ..old self,
+      grid: @grid,
+      events: @events,
+      ending_places: @ending_places,
+    })
   }
 
   // No decision or start time is rewritten, and no encounter opens unannounced.
@@ -175,18 +185,29 @@ fn Table.advance(
 
   endings = @list_endings(positions)
   count = @list_beginnings(endings, now, positions)
-  for at in 0..count {
-    match @events[at] {
-      :ended(pair) => @end(pair)
-      :began(listed) => {
-        pair = if goes_first(listed.leader, listed.yielder) { listed } else { reversed(listed) }
-        @begin(pair)
-        @events[at] = :began(pair)
-      }
-    }
+  for edit event in @events[endings..count] {
+    listed = pair_of(event)
+    event = :began(reversed_if(listed, not goes_first(listed.leader, listed.yielder)))
   }
 
+  @apply(endings, count)
   count
+}
+
+// Ends and begins the encounters in the list of events. As many new pairs as possible take the
+// places of old ones, so that few have to be moved.
+fn Table.apply(edit self, endings: Size, count: Size) {
+  hint.no_inline()  // It needs all the registers.
+  swaps = min(endings, count - endings)
+  for at in reverse swaps..endings { @end(@ending_places[at]) }
+  for at in 0..swaps {
+    (ended, begun) = (pair_of(@events[at]), pair_of(@events[endings + at]))
+    @open.replace(@ending_places[at], begun)
+    @finder.note_beginning(begun, @open)
+    @finder.note_ending(ended, @open)
+  }
+
+  for at in endings + swaps..count { @begin(pair_of(@events[at])) }
 }
 
 fn Table.begin(edit self, pair: Pair) {
@@ -194,19 +215,31 @@ fn Table.begin(edit self, pair: Pair) {
   @finder.note_beginning(pair, @open)
 }
 
-fn Table.end(edit self, pair: Pair) {
-  @open.remove(pair.leader, pair.yielder)
+fn Table.end(edit self, place: u32) {
+  pair = @open.all()[place]
+  @open.remove(place)
   @finder.note_ending(pair, @open)
 }
 
-fn reversed(pair: Pair) -> Pair { Pair { ..pair, leader: pair.yielder, yielder: pair.leader } }
+inline fn pair_of(event: Event) -> Pair {
+  match event {
+    :began(pair) | :ended(pair) => pair
+  }
+}
+
+// A branch on a rule like a coin toss would be mispredicted half the time.
+inline fn reversed_if(pair: Pair, is_reversed: Bool) -> Pair {
+  change = (pair.leader ^ pair.yielder) * u32(is_reversed)
+  Pair { ..pair, leader: pair.leader ^ change, yielder: pair.yielder ^ change }
+}
 
 // Lists the pairs that are clearly apart, and returns how many there are.
 fn Table.list_endings(edit self, positions: [Position]) -> Size {
   var count = 0
-  for pair in @open.all() {
+  for place, pair in @open.all() {
     if not is_within(positions[pair.leader], positions[pair.yielder], @ranges.clear) {
       @events[count] = :ended(pair)
+      @ending_places[count] = u32(place)
       count += 1
     }
   }
@@ -222,7 +255,7 @@ fn Table.list_beginnings(edit self, endings: Size, now: Int, positions: [Positio
   @grid.each_near_batch(@fleet, positions, batch => {
     for (a, b) in batch { @open.prefetch(a, b) }
     for (a, b) in batch {
-      if @open.has(a, b) { continue }
+      if @open.place_of(a, b) is not none { continue }
       if count - endings == room { fail Refusal.too_many_pairs }
       @events[count] = :began(Pair { leader: min(a, b), yielder: max(a, b), started: now })
       count += 1

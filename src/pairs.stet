@@ -35,45 +35,70 @@ pub fn Pairs.capacity(self) -> Size { @items.size }
 
 pub fn Pairs.all(self) -> [Pair] { @items[..@size] }
 
-pub inline fn Pairs.has(self, a: Robot, b: Robot) -> Bool { @index.has(key_of(a, b)) }
-
-// Starts to load the memory that `has` will read.
-pub inline fn Pairs.prefetch(self, a: Robot, b: Robot) { @index.prefetch(key_of(a, b)) }
-
-pub fn Pairs.get(self, a: Robot, b: Robot) -> Pair? { @items[try @index.get(key_of(a, b))] }
-
-// Returns one of the robot's pairs, if it has any.
-pub fn Pairs.any_with(self, robot: Robot) -> Pair? {
-  if @by_leader.first(robot) is some(place) { return @items[place] }
-  if @waits.is_waiting(robot) { @get(robot, @waits.slots[robot][0]) } else { none }
+inline fn key_at(items: [Pair], place: u32) -> u64 {
+  key_of(items[place].leader, items[place].yielder)
 }
 
-pub fn Pairs.insert(edit self, pair: Pair) {
+pub inline fn Pairs.place_of(self, a: Robot, b: Robot) -> u32? {
+  @index.get(key_of(a, b), place => key_at(@items, place))
+}
+
+// Starts to load the memory that place_of will read.
+pub inline fn Pairs.prefetch(self, a: Robot, b: Robot) { @index.prefetch(key_of(a, b)) }
+
+pub fn Pairs.get(self, a: Robot, b: Robot) -> Pair? { @items[try @place_of(a, b)] }
+
+// Returns the place of one of the robot's pairs, if it has any.
+pub fn Pairs.any_with(self, robot: Robot) -> u32? {
+  if @by_leader.first(robot) is some(place) { return place }
+  if @waits.is_waiting(robot) { @place_of(robot, @waits.slots[robot][0]) } else { none }
+}
+
+pub inline fn Pairs.insert(edit self, pair: Pair) {
   require @size < @items.size
   tested claim @all() == (old self).all() + [pair]
 
-  if @has(pair.leader, pair.yielder) { panic("two robots have one encounter at a time") }
-  place = u32(@size)
-  @items[place] = pair
-  @index.put(key_of(pair.leader, pair.yielder), place)
-  @by_leader.link(pair.leader, place)
-  @waits.add(pair.yielder, pair.leader, place)
+  @index.make_room(@size + 1, @size, place => key_at(@items, place))
+  @attach(u32(@size), pair)
   @size += 1
 }
 
-// Removes a pair that's there, and moves the last one into its place.
-pub fn Pairs.remove(edit self, a: Robot, b: Robot) {
+// Removes a pair, and moves the last one into its place.
+pub fn Pairs.remove(edit self, place: u32) {
+  require place < @size
   tested claim @size == old @size - 1
   tested claim every pair in @all() { (old self).all().has(pair) }
 
-  place = @index.remove(key_of(a, b)) else panic("only an open encounter is ended")
-  @by_leader.unlink(place)
-  @waits.remove(@items[place].yielder, @items[place].leader, place, other => @items[other].leader)
+  @detach(place)
   @size -= 1
   if place == @size { return }
   last = @items[@size]
   @items[place] = last
-  @index.put(key_of(last.leader, last.yielder), place)
+  @index.move(key_of(last.leader, last.yielder), u32(@size), place)
   @by_leader.move(u32(@size), place)
   @waits.move(last.yielder, last.leader, u32(@size), place)
+}
+
+// Does the work of a removal and an insertion, but moves no other pair.
+pub inline fn Pairs.replace(edit self, place: u32, pair: Pair) {
+  require place < @size
+  tested claim @size == old @size
+  tested claim every other in @all() { other == pair or (old self).all().has(other) }
+
+  @detach(place)
+  @attach(place, pair)
+}
+
+inline fn Pairs.attach(edit self, place: u32, pair: Pair) {
+  @items[place] = pair
+  @index.add(key_of(pair.leader, pair.yielder), place, other => key_at(@items, other))
+  @by_leader.link(pair.leader, place)
+  @waits.add(pair.yielder, pair.leader, place)
+}
+
+inline fn Pairs.detach(edit self, place: u32) {
+  pair = @items[place]
+  @index.remove(key_at(@items, place), place, other => key_at(@items, other))
+  @by_leader.unlink(place)
+  @waits.remove(pair.yielder, pair.leader, place, other => @items[other].leader)
 }

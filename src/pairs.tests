@@ -8,7 +8,7 @@ test "the array stays dense, and the index and chains follow a moved pair" (togg
     if a == b { continue }
     if model.find_where(pair => joins(pair, a, b)) is some(at) {
       _ = model.remove(at)
-      pairs.remove(a, b)
+      pairs.remove(pairs.place_of(a, b) else panic("it's open"))
     } else {
       pair = Pair { leader: a, yielder: b, started: step }
       model.push(pair)
@@ -32,7 +32,12 @@ test "a robot with more leaders than slots keeps them all as they come and go" (
     pair = Pair { leader: u32(rng.between(2, 11)), yielder: u32(rng.below(2)), started: step }
     if model.find_where(other => joins(other, pair.leader, pair.yielder)) is some(at) {
       _ = model.remove(at)
-      pairs.remove(pair.leader, pair.yielder)
+      pairs.remove(pairs.place_of(pair.leader, pair.yielder) else panic("it's open"))
+    } else if model.size > 0 and rng.chance(0.3) {
+      place = rng.below(model.size)
+      model.retain(other => other != pairs.all()[place])
+      model.push(pair)
+      pairs.replace(u32(place), pair)
     } else {
       model.push(pair)
       pairs.insert(pair)

@@ -87,9 +87,10 @@ test "rings are kept, split and merged, however many changes come between search
     for _ in 0..[1, 1, 3, 10, 100][rng.below(5)] {
       a = u32(rng.below(24))
       b = u32((a + rng.between(1, neighbors)) % 24)
-      if pairs.get(a, b) is some(pair) {
+      if pairs.place_of(a, b) is some(place) {
         if rng.chance(0.5) { continue }
-        pairs.remove(a, b)
+        pair = pairs.all()[place]
+        pairs.remove(place)
         finder.note_ending(pair, pairs)
       } else {
         (leader, yielder) = if rng.chance(0.5) { (a, b) } else { (b, a) }
