@@ -4,7 +4,8 @@
 pub module
 
 import hint
-import ./src/geometry { is_within }
+import ./src/anchors { Survey }
+import ./src/geometry
 import ./src/grid { Grid }
 import ./src/pairs { Pairs, no_pair }
 import ./src/rings { RingFinder }
@@ -183,8 +184,9 @@ fn Table.advance(
     fail :no_position(robot)
   }
 
-  endings = @list_endings(positions)
-  count = @list_beginnings(endings, now, positions)
+  survey = @grid.survey(@fleet, positions)
+  endings = @list_endings(survey, positions)
+  count = @list_beginnings(survey, endings, now, positions)
   for edit event in @events[endings..count] {
     listed = pair_of(event)
     event = :began(reversed_if(listed, not goes_first(listed.leader, listed.yielder)))
@@ -234,25 +236,29 @@ inline fn reversed_if(pair: Pair, is_reversed: Bool) -> Pair {
 }
 
 // Lists the pairs that are clearly apart, and returns how many there are.
-fn Table.list_endings(edit self, positions: [Position]) -> Size {
+fn Table.list_endings(edit self, survey: Survey, positions: [Position]) -> Size {
   var count = 0
-  for place, pair in @open.all() {
-    if not is_within(positions[pair.leader], positions[pair.yielder], @ranges.clear) {
-      @events[count] = :ended(pair)
-      @ending_places[count] = u32(place)
-      count += 1
-    }
-  }
+  @grid.each_far(survey, @open, positions, @ranges.clear, place => {
+    @events[count] = :ended(@open.all()[place])
+    @ending_places[count] = u32(place)
+    count += 1
+  })
 
   count
 }
 
 // Lists the new pairs after the endings, with the lower number as the leader for now. Returns the
 // number of events in all.
-fn Table.list_beginnings(edit self, endings: Size, now: Int, positions: [Position]) -> Size {
+fn Table.list_beginnings(
+  edit self,
+  survey: Survey,
+  endings: Size,
+  now: Int,
+  positions: [Position],
+) -> Size {
   room = @max_pairs() - (@open.size - endings)
   var count = endings
-  @grid.each_near_batch(@fleet, positions, batch => {
+  @grid.each_near_batch(survey, @fleet, positions, batch => {
     for (a, b) in batch { @open.prefetch(a, b) }
     for (a, b) in batch {
       if @open.place_of(a, b) is not none { continue }

@@ -1,7 +1,8 @@
 // Follows how far the robots have moved since they were sorted.
 //
 // A robot's anchor is where it was then, and its place in the order is good for as long as it stays
-// within `slack` of there along both axes. A robot that has left, or is new, is a stray.
+// within `slack` of there along both axes. A robot that has left, or is new, is a stray. One that
+// has left is adrift until the next sort, and its anchor just follows it from tick to tick.
 
 import cpu/simd512
 import ./geometry { Position }
@@ -37,7 +38,11 @@ type Block {
 
 // What a tick's positions mean for the order.
 pub data Survey {
-  has_too_many_strays: Bool = false,
+  // The order has to be made again before it can be used, as when there are too many strays.
+  starts_over: Bool = false,
+  // If this is false, no robot has moved more than twice the slack along an axis since the last
+  // tick.
+  has_jumps: Bool = false,
   // The strays that will still be strays in the next tick.
   adrift: Size = 0,
   // The robots that will leave their anchors in the next tick, if they keep up their speed.
@@ -94,7 +99,7 @@ pub simd fn Anchors.survey(
   warning = @slack - u32(Int(@slack) / (@age + 1))
   var survey = Survey {}, drifts = [u32(0); block_size]
   each_block(fleet, positions, (number, row) => {
-    points = @points.chunk(number, block_size)
+    edit points = @points.chunk(number, block_size)
     edit packed = @packed.chunk(number, block_size)
     for k in 0..block_size {
       packed[k] = packing.pack(row[k])
@@ -103,15 +108,17 @@ pub simd fn Anchors.survey(
 
     present = fleet.bits[number]
     edit block = @blocks[number]
-    block.anchored &= ~(present & bits_where(k => drifts[k] > @slack))
-    block.steady = present & block.anchored & block.seen
-    block.seen = present
+    outside = present & bits_where(k => drifts[k] > @slack)
+    seen = replace(edit block.seen, present)
+    block.anchored &= ~outside
+    block.steady = present & block.anchored & seen
     survey.leaving += (block.steady & bits_where(k => drifts[k] > warning)).count_ones()
     strays = present & ~block.steady
     if strays == 0 { return }
+    if outside & seen != 0 { survey.has_jumps = true }
     survey.adrift += (strays & ~block.anchored).count_ones()
     if strays.count_ones() > max_strays - @stray_count {
-      survey.has_too_many_strays = true
+      survey.starts_over = true
       return
     }
 
@@ -119,6 +126,8 @@ pub simd fn Anchors.survey(
       @strays[@stray_count] = u32(number * block_size + k)
       @stray_count += 1
     })
+
+    each_bit(strays & ~block.anchored, k => { points[k] = row[k] })
   })
 
   survey

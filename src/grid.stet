@@ -6,9 +6,10 @@
 
 import hint
 import cpu/simd512
-import ./anchors { Anchors }
+import ./anchors { Anchors, Survey }
 import ./geometry { Distance, Position, is_within }
 import ./packing { Packing, bits_where, squared_gap }
+import ./pairs { Pair, Pairs }
 import ./robots { Capacity, Fleet, Robot, block_size, each_bit }
 import ./strips { Strips, is_their_meeting, robot_of }
 import ./tiles { Tiles }
@@ -53,20 +54,59 @@ pub fn Grid.note_removal(edit self, fleet: Fleet, robot: Robot) {
   @anchors.note_removal(fleet, robot)
 }
 
+// Begins a tick. The next two functions take what this returns, and the same positions.
+pub fn Grid.survey(edit self, fleet: Fleet, positions: [Position]) -> Survey {
+  survey = @anchors.survey(fleet, positions, @packing)
+  starts_over = not replace(edit @is_current, false) or survey.starts_over
+  Survey { ..survey, starts_over }
+}
+
+// Gives visit the place of each pair that's farther apart than `clear`, in order. They all have to
+// have been within it in the last tick that succeeded.
+pub fn Grid.each_far(
+  self,
+  survey: Survey,
+  pairs: Pairs,
+  positions: [Position],
+  clear: Distance,
+  visit: fn(Size),
+) {
+  // Packed positions can only be trusted for pairs that can't have got far apart in one tick.
+  farthest = clear + 4 * Int(@anchors.slack)
+  if survey.starts_over or survey.has_jumps or farthest > @packing.range() {
+    for place, pair in pairs.all() {
+      if is_far(pair, positions, clear) { visit(place) }
+    }
+  } else {
+    pairs.each_batch_over(@packing.limits(clear).certain, @anchors.packed, places => {
+      for place in places {
+        if is_far(pairs.all()[place], positions, clear) { visit(place) }
+      }
+    })
+  }
+}
+
+inline fn is_far(pair: Pair, positions: [Position], clear: Distance) -> Bool {
+  not is_within(positions[pair.leader], positions[pair.yielder], clear)
+}
+
 // Gives visit the robots that are within `near` of each other, each two at most once. It may leave
 // out two that were also near in the last call, if that succeeded and neither has been removed
 // since. They come in batches, so that visit can fetch what it needs for many of them at a time.
 pub fn Grid.each_near_batch<E>(
   edit self,
+  survey: Survey,
   fleet: Fleet,
   positions: [Position],
   visit: fn([(Robot, Robot)]) fails E,
 ) fails E {
-  survey = @anchors.survey(fleet, positions, @packing)
-  starts_over = not @is_current or survey.has_too_many_strays
-  @is_current = false
-  if starts_over { @sort(fleet, positions) } else { @tiles.load(@strips, @anchors.packed) }
-  if starts_over { @tiles.forget() }
+  if survey.starts_over {
+    @sort(fleet, positions)
+    @tiles.forget()
+  } else {
+    @tiles.load(@strips, @anchors.packed)
+  }
+
   var batch = Batch {}
   fits = @tiles.are_complete()
   loop {
@@ -82,7 +122,7 @@ pub fn Grid.each_near_batch<E>(
   for stray in @anchors.strays() { @scan(stray, fleet, positions, edit batch, visit) }
   visit(batch.pairs[..batch.size])
   @is_current = fits
-  if starts_over { return }
+  if survey.starts_over { return }
 
   // This is the cheap time to sort, since every pair that's near is known to have been reported.
   @scans += survey.adrift

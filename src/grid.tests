@@ -1,12 +1,17 @@
 import random
 
+fn Grid.look(edit self, fleet: Fleet, positions: [Position], visit: fn([(Robot, Robot)])) {
+  survey = @survey(fleet, positions)
+  @each_near_batch(survey, fleet, positions, visit)
+}
+
 fn expect_all_found_once(positions: [Position], near: Distance) {
   var grid = Grid.new(near, positions.size, 0), fleet = Fleet.new(positions.size)
   var found = List<(Robot, Robot)>()
   var plain = List<(Robot, Robot)>()
   robots = List.filled_by(positions.size, n => u32(n))
   for robot in robots { fleet.add(robot) }
-  grid.each_near_batch(fleet, positions, batch => {
+  grid.look(fleet, positions, batch => {
     for (a, b) in batch { found.push((min(a, b), max(a, b))) }
   })
 
@@ -85,7 +90,7 @@ test "a pair that stays near is reported once, through many sorts" {
   for now in 0..100 {
     positions =
       List.filled_by(40, n => Position { x: i32(n / 2 * 500), y: i32(n % 2 * 90 + 6 * now) })
-    grid.each_near_batch(fleet, positions, batch => { reports += batch.size })
+    grid.look(fleet, positions, batch => { reports += batch.size })
   }
 
   expect reports == 20
@@ -107,7 +112,7 @@ test "two robots that close in from as far as the order allows still meet" {
       })
 
       expect not found.has((0, 1))
-      grid.each_near_batch(fleet, positions, batch => {
+      grid.look(fleet, positions, batch => {
         for (a, b) in batch { found.push((min(a, b), max(a, b))) }
       })
     }
@@ -122,7 +127,7 @@ test "a crowd that needs more tiles than there's room for is compared in parts, 
   for spacing in [1000, 0, 0, 1000] {
     var found = Set<(Robot, Robot)>(), reports = 0
     positions = List.filled_by(150, n => Position { x: i32(n * spacing), y: 0 })
-    grid.each_near_batch(fleet, positions, batch => {
+    grid.look(fleet, positions, batch => {
       for (a, b) in batch { found.add((min(a, b), max(a, b))) }
       reports += batch.size
     })

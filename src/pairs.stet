@@ -1,10 +1,16 @@
 // The open encounters, in a dense array. The index finds a pair by its two robots, and the chains
 // and the waits find all of one robot's pairs.
 
+import masks
+import cpu/simd
+import cpu/simd512
 import ./chains { Chains }
 import ./index { Index, key_of }
-import ./robots { Capacity, Robot }
+import ./packing { Packed, lanes, squared_gap }
+import ./robots { Capacity, Robot, block_size, each_bit }
 import ./waits { Waits }
+
+const batch_size = 256
 
 // Two robots in an encounter. The leader has right of way, and the yielder waits for it.
 pub data Pair { leader: Robot, yielder: Robot, started: Int }
@@ -15,6 +21,9 @@ pub const no_pair = Pair { leader: 0, yielder: 0, started: 0 }
 pub type Pairs {
   items: List<Pair>,
   pub readonly size: Size,
+  // The items' robots again, for vector code. These go on to a whole number of blocks.
+  leaders: List<Robot>,
+  yielders: List<Robot>,
   index: Index,
   pub readonly by_leader: Chains,
   pub readonly waits: Waits,
@@ -25,6 +34,8 @@ pub fn Pairs.new(max_robots: Capacity, max_pairs: Capacity) -> Pairs {
   Pairs {
     items: List.filled(max_pairs, no_pair),
     size: 0,
+    leaders: List.filled(max_pairs.round_up(block_size), u32(0)),
+    yielders: List.filled(max_pairs.round_up(block_size), u32(0)),
     index: Index.new(max_pairs),
     by_leader: Chains.new(max_robots, max_pairs),
     waits: Waits.new(max_robots, max_pairs),
@@ -54,6 +65,48 @@ pub fn Pairs.any_with(self, robot: Robot) -> u32? {
   if @waits.is_waiting(robot) { @place_of(robot, @waits.slots[robot][0]) } else { none }
 }
 
+// Gives visit the places of the pairs whose squared gap is over the limit, in order.
+pub simd fn Pairs.each_batch_over(self, limit: i32, packed: [Packed], visit: fn([u32])) {
+  require packed.size <= 1 << 30
+
+  simd512.enable()
+  simd.enable_gathers()
+  var places = [u32(0); batch_size + block_size], count = 0
+  for start in 0..@size by block_size {
+    leaders = @leaders[start..start + block_size]
+    yielders = @yielders[start..start + block_size]
+    var over: u64 = 0
+    for row in 0..block_size / lanes {
+      var a = [u32(0); lanes], b = [u32(0); lanes], at_a = [u32(0); lanes], at_b = [u32(0); lanes]
+      for k in 0..lanes { a[k] = leaders[row * lanes + k] }
+      for k in 0..lanes { b[k] = yielders[row * lanes + k] }
+      for k in 0..lanes { at_a[k] = packed[a[k]] }
+      for k in 0..lanes { at_b[k] = packed[b[k]] }
+      over |= u64(masks.bitmask_x16(k => squared_gap(at_a[k], at_b[k]) > limit)) << (row * lanes)
+    }
+
+    // A block seldom has more than four, and those take no branch.
+    over &= u64.max_value() >> max(start + block_size - @size, 0)
+    for _ in 0..4 {
+      places[count] = u32(start + over.trailing_zeros())
+      count += Int(over != 0)
+      over &= over -% 1
+    }
+
+    each_bit(over, k => {
+      places[count] = u32(start + k)
+      count += 1
+    })
+
+    if count >= batch_size {
+      visit(places[..count])
+      count = 0
+    }
+  }
+
+  visit(places[..count])
+}
+
 pub inline fn Pairs.insert(edit self, pair: Pair) {
   require @size < @items.size
   tested claim @all() == (old self).all() + [pair]
@@ -73,7 +126,7 @@ pub fn Pairs.remove(edit self, place: u32) {
   @size -= 1
   if place == @size { return }
   last = @items[@size]
-  @items[place] = last
+  @store(place, last)
   @index.move(key_of(last.leader, last.yielder), u32(@size), place)
   @by_leader.move(u32(@size), place)
   @waits.move(last.yielder, last.leader, u32(@size), place)
@@ -90,7 +143,7 @@ pub inline fn Pairs.replace(edit self, place: u32, pair: Pair) {
 }
 
 inline fn Pairs.attach(edit self, place: u32, pair: Pair) {
-  @items[place] = pair
+  @store(place, pair)
   @index.add(key_of(pair.leader, pair.yielder), place, other => key_at(@items, other))
   @by_leader.link(pair.leader, place)
   @waits.add(pair.yielder, pair.leader, place)
@@ -101,4 +154,10 @@ inline fn Pairs.detach(edit self, place: u32) {
   @index.remove(key_at(@items, place), place, other => key_at(@items, other))
   @by_leader.unlink(place)
   @waits.remove(pair.yielder, pair.leader, place, other => @items[other].leader)
+}
+
+inline fn Pairs.store(edit self, place: u32, pair: Pair) {
+  @items[place] = pair
+  @leaders[place] = pair.leader
+  @yielders[place] = pair.yielder
 }
