@@ -27,9 +27,9 @@ test "the array stays dense, and the index and chains follow a moved pair" (togg
 }
 
 test "a robot with more leaders than slots keeps them all as they come and go" (seed: u32) {
-  var rng = random.new(seed), pairs = Pairs.new(12, 20), model = List<Pair>()
-  for step in 0..80 {
-    pair = Pair { leader: u32(rng.between(2, 11)), yielder: u32(rng.below(2)), started: step }
+  var rng = random.new(seed), pairs = Pairs.new(16, 28), model = List<Pair>()
+  for step in 0..120 {
+    pair = Pair { leader: u32(rng.between(2, 15)), yielder: u32(rng.below(2)), started: step }
     if model.find_where(other => joins(other, pair.leader, pair.yielder)) is some(at) {
       _ = model.remove(at)
       pairs.remove(pairs.place_of(pair.leader, pair.yielder) else panic("it's open"))
@@ -53,7 +53,7 @@ test "a robot with more leaders than slots keeps them all as they come and go" (
 // Returns the pairs that a robot yields in, from its slots and its chain.
 fn awaited(pairs: Pairs, robot: Robot) -> List<Pair> {
   chain = chained(pairs, pairs.waits.overflow, robot)
-  expect pairs.waits.overflows(robot) == not chain.is_empty()
+  expect chain.is_empty() or not pairs.waits.slots[robot].has(robot)
   leaders = pairs.waits.slots[robot].filter(leader => leader != robot)
   in_slots = leaders.map(leader => pairs.get(robot, leader) else panic("a slot has no pair"))
   (in_slots + chain).sorted_by(pair => pair.started)

@@ -6,6 +6,7 @@
 // changed, and the rings that it doesn't reach are kept.
 
 import hint
+import ./waits { slot_count }
 import ./pairs { Pair, Pairs }
 import ./robots { Capacity, Robot }
 
@@ -22,6 +23,9 @@ const first_ring: u32 = unseen + 1
 
 // Two robots have only one pair, so a ring takes at least three.
 const smallest_ring = 3
+
+// This many cuts can be merged without a branch. The stack of cuts begins with as many spare ones.
+const quick_cuts = 4
 
 // The rings at one moment. Loops that share a robot count as one ring, so no robot is in two.
 pub type Rings {
@@ -94,8 +98,8 @@ pub fn RingFinder.new(max_robots: Capacity, max_pairs: Capacity) -> RingFinder {
     suspects: List.filled(max_robots + 1, u32(0)),
     suspect_count: 0,
     unsettled: List.filled(max_robots, u32(0)),
-    cuts: List.filled(max_robots, Cut { start: 0, pending: 0 }),
-    pending: List.filled(max_pairs + 1, u32(0)),
+    cuts: List.filled(max_robots + quick_cuts, Cut { start: 0, pending: 0 }),
+    pending: List.filled(max_pairs + slot_count, u32(0)),
     finished: List.filled(max_robots, u32(0)),
     ends: List.filled(max_rings, u32(0)),
     kept: List.filled(max_rings, u32(0)),
@@ -148,73 +152,85 @@ fn RingFinder.search(edit self, pairs: Pairs) {
 }
 
 inline fn RingFinder.search_from(edit self, root: Robot, pairs: Pairs, edit done: Finished) {
-  var robot = root, size = 0, top = 0, pending = 0
+  edit marks = @found.marks[..pairs.waits.slots.size]
+  var robot = root, size: u32 = 0, top = quick_cuts, pending = 0
   loop {
-    @found.marks[robot] = u32(size)
+    marks[robot] = size
     @unsettled[size] = robot
-    @cuts[top] = Cut { start: u32(size), pending: u32(pending) }
+    edit cuts = @cuts[top - quick_cuts..=top]
+    cuts[quick_cuts] = Cut { start: size, pending: u32(pending) }
     size += 1
 
-    var lowest = idle
+    // The unseen leaders are saved for later without a branch.
+    var lowest = idle, added = 0
+    edit room = @pending[pending..pending + slot_count]
     for leader in pairs.waits.slots[robot] {
       pairs.waits.slots.prefetch(leader)
-      @follow(leader, edit pending, edit lowest)
+      mark = marks[leader]
+      room[added] = leader
+      added += Int(mark >> 31)
+      lowest = min(lowest, mark)
     }
 
-    if pairs.waits.overflows(robot) {
+    pending += added
+    if pairs.waits.slots[robot][slot_count - 1] != robot {
       var next = pairs.waits.overflow.first(robot)
       while next is some(place) {
-        @follow(pairs.all()[place].leader, edit pending, edit lowest)
+        leader = pairs.all()[place].leader
+        @pending[pending] = leader
+        pending += Int(marks[leader] >> 31)
+        lowest = min(lowest, marks[leader])
         next = pairs.waits.overflow.after(place)
       }
     }
 
-    // An unsettled leader closes a loop, so everything reached since then is in its component. Most
-    // loops are short, and the first few steps back take no branch.
-    for _ in 0..3 { top -= Int(@cuts[top].start > lowest) }
-    while @cuts[top].start > lowest { top -= 1 }
+    // An unsettled leader closes a loop, so everything reached since then is in its component.
+    for k in 1..=quick_cuts { top -= Int(cuts[k].start > lowest) }
+    if cuts[0].start > lowest {
+      while @cuts[top].start > lowest { top -= 1 }
+    }
 
     loop {
       while @cuts[top].pending == pending {
-        start = Int(@cuts[top].start)
-        @settle(start, size, edit done)
-        if top == 0 { return }
+        start = @cuts[top].start
+        settle(@unsettled[start..size], edit marks, edit @finished, edit @ends, edit done)
+        if top == quick_cuts { return }
         (size, top) = (start, top - 1)
       }
 
       pending -= 1
       robot = @pending[pending]
-      if @found.marks[robot] >= unseen { break }
+      if marks[robot] >= unseen { break }
     }
 
     top += 1
   }
 }
 
-// Saves a leader for later if it's unseen, without a branch.
-inline fn RingFinder.follow(edit self, leader: Robot, edit pending: Int, edit lowest: u32) {
-  mark = @found.marks[leader]
-  @pending[pending] = leader
-  pending += Int(mark >> 31)
-  lowest = min(lowest, mark)
-}
-
-// Finishes the component that's at unsettled[start..end].
-inline fn RingFinder.settle(edit self, start: Int, end: Int, edit done: Finished) {
-  if end - start == 1 {
+// Finishes a component, which is a ring unless it's a single robot.
+inline fn settle(
+  component: [Robot],
+  edit marks: [u32],
+  edit finished: [Robot],
+  edit ends: [u32],
+  edit done: Finished,
+) {
+  if component.size == 1 {
     done.loners += 1
-    @finished[@finished.size - done.loners] = @unsettled[start]
-    @found.marks[@unsettled[start]] = settled
+    finished[finished.size - done.loners] = component[0]
+    marks[component[0]] = settled
     return
   }
 
-  for robot in @unsettled[start..end] {
-    @found.marks[robot] = settled + u32(done.rings)
-    @finished[done.in_rings] = robot
-    done.in_rings += 1
+  mark = settled + u32(done.rings)
+  edit to = finished[done.in_rings..done.in_rings + component.size]
+  for at, robot in component {
+    marks[robot] = mark
+    to[at] = robot
   }
 
-  @ends[done.rings] = u32(done.in_rings)
+  done.in_rings += component.size
+  ends[done.rings] = u32(done.in_rings)
   done.rings += 1
 }
 

@@ -81,8 +81,8 @@ fn expect_plain_rings(rings: Rings, count: Size, pairs: [Pair]) {
 
 // Robots only meet their neighbors, so there are several rings, of which a search sees some.
 test "rings are kept, split and merged, however many changes come between searches" (seed: u32) {
-  var rng = random.new(seed), pairs = Pairs.new(24, 200), finder = RingFinder.new(24, 200)
-  neighbors = rng.between(2, 8)
+  var rng = random.new(seed), pairs = Pairs.new(24, 276), finder = RingFinder.new(24, 276)
+  neighbors = rng.between(2, 11)
   for _ in 0..25 {
     for _ in 0..[1, 1, 3, 10, 100][rng.below(5)] {
       a = u32(rng.below(24))

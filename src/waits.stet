@@ -1,12 +1,12 @@
 // The leaders that each robot waits on, laid out for the search for rings.
 //
-// A robot has four slots for its leaders, which the search reads without a branch. The few robots
+// A robot has six slots for its leaders, which the search reads without a branch. The few robots
 // that have more leaders keep the rest of their pairs in a chain.
 
 import ./chains { Chains }
 import ./robots { Capacity, Robot }
 
-const slot_count = 4
+pub const slot_count = 6
 const overflowing = slot_count + 1
 
 pub type Waits {
@@ -29,7 +29,7 @@ pub inline fn Waits.is_waiting(self, robot: Robot) -> Bool {
   robot < @counts.size and @counts[robot] != 0
 }
 
-pub inline fn Waits.overflows(self, robot: Robot) -> Bool { @counts[robot] == overflowing }
+inline fn Waits.overflows(self, robot: Robot) -> Bool { @counts[robot] == overflowing }
 
 // `place` is where the pair is in the dense array.
 pub inline fn Waits.add(edit self, yielder: Robot, leader: Robot, place: u32) {
