@@ -239,7 +239,9 @@ inline fn reversed_if(pair: Pair, is_reversed: Bool) -> Pair {
 fn Table.list_endings(edit self, survey: Survey, positions: [Position]) -> Size {
   var count = 0
   @grid.each_far(survey, @open, positions, @ranges.clear, place => {
-    @events[count] = :ended(@open.all()[place])
+    pair = @open.all()[place]
+    @open.prefetch(pair.leader, pair.yielder)
+    @events[count] = :ended(pair)
     @ending_places[count] = u32(place)
     count += 1
   })

@@ -37,7 +37,8 @@ pub type Grid {
 type Batch { pairs: [(Robot, Robot); batch_size] = [(0, 0); batch_size], size: Size = 0 }
 
 pub fn Grid.new(near: Distance, max_robots: Capacity, max_pairs: Capacity) -> Grid {
-  slack = near / 2
+  // More slack means fewer sorts and more comparisons. No reach is wider than the floor.
+  slack = min(near * 3 / 4, (Int(u32.max_value()) - near) / 2)
   Grid {
     near,
     packing: Packing.new(near),

@@ -103,11 +103,12 @@ test "two robots that close in from as far as the order allows still meet" {
   for start in 0..70 {
     var grid = Grid.new(near, 40, 40), fleet = Fleet.new(40), found = List<(Robot, Robot)>()
     for robot in u32(0)..40 { fleet.add(robot) }
-    for closer in [0, near / 2] {
+    slack = Int(grid.anchors.slack)
+    for closer in [0, slack] {
       // The rest are lined up across the path, so that they come between the two in the order.
       positions = List.filled_by(40, n => {
-        along = start + [closer, near + near / 2 * 2 - closer, near][min(n, 2)]
-        across = if n < 2 { 0 } else { n % 8 * 10 + 20 }
+        along = start + [closer, near + 2 * slack - closer, near][min(n, 2)]
+        across = if n < 2 { 0 } else { n % 8 * 2 + 10 }
         Position { x: i32(along * dx + across * dy), y: i32(along * dy + across * dx) }
       })
 

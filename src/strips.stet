@@ -81,7 +81,8 @@ pub fn Strips.rows(self) -> Size { @size.ceil_div(lanes) }
 // `positions` has to cover the fleet's blocks in full. `scratch` is as long as the entries' list.
 pub simd fn Strips.sort(edit self, fleet: Fleet, positions: [Position], edit scratch: [u32]) {
   simd512.enable()
-  layout = layout_for(@reach, fleet, positions)
+  (low, high) = corners_of(fleet, positions)
+  layout = layout_for(@reach, fleet.size, low, high)
   edit ends = @ends[..layout.buckets]
   ends.fill(0)
   layout.each_entry(fleet, positions, (_, bucket) => { ends[bucket] += 1 })
@@ -129,40 +130,16 @@ simd fn measure_depths(layout: Layout, ends: [u32], buckets: [u32], edit depths:
 // Coordinates are moved up by 2^31, so that they're never negative.
 inline fn unsigned(coordinate: i32) -> u32 { u32.wrap(coordinate) ^ (1 << 31) }
 
-inline fn layout_for(reach: Reach, fleet: Fleet, positions: [Position]) -> Layout {
+// Picks the narrowest columns that the buckets have room for, from about an eighth of the reach up.
+fn layout_for(reach: Reach, robots: Size, low: Position, high: Position) -> Layout {
   bits = u64(reach - 1).bit_width()
-  column_shift = max(bits - 1, 0)
-  strip_shift = min(bits + 2, 31)
-  span = reach.ceil_div(1 << column_shift)
-  (low, high) = corners_of(fleet, positions)
+  buckets = max_buckets(robots)
 
-  // There's a spare strip for the lowest ghosts, and an empty span of columns after each strip.
-  left = unsigned(low.x) >> column_shift
-  bottom = Int(unsigned(low.y) >> strip_shift) - 1
-  stride = Int(unsigned(high.x) >> column_shift) - left + 1 + span
-  strips = Int(unsigned(high.y) >> strip_shift) - bottom + 1
-  buckets = max_buckets(fleet.size)
-  ghost_height = u32(reach - 1)
-  if fleet.size > 0 and stride <= buckets / strips {
-    origin = u32.wrap(bottom * stride + left)
-    return Layout {
-      column_shift,
-      strip_shift,
-      ghost_height,
-      span: u32(span),
-      buckets: strips * stride,
-      stride: u32(stride),
-      hash_shift: 0,
-      origin,
-      mask: u32.max_value(),
-    }
-  }
-
-  // Columns are as wide as the reach here, so that one empty bucket is a whole span.
-  Layout {
+  // Its columns are as wide as the reach, so that one empty bucket is a whole span.
+  hashed = Layout {
     column_shift: min(bits, 31),
-    strip_shift,
-    ghost_height,
+    strip_shift: min(bits + 1, 31),
+    ghost_height: u32(reach - 1),
     span: 1,
     buckets,
     stride: golden,
@@ -170,6 +147,30 @@ inline fn layout_for(reach: Reach, fleet: Fleet, positions: [Position]) -> Layou
     origin: 0,
     mask: u32(buckets - 1),
   }
+
+  if robots == 0 { return hashed }
+
+  // There's a spare strip for the lowest ghosts, and an empty span of columns after each strip.
+  bottom = Int(unsigned(low.y) >> hashed.strip_shift) - 1
+  strips = Int(unsigned(high.y) >> hashed.strip_shift) - bottom + 1
+  for column_shift in max(bits - 3, 0)..=hashed.column_shift {
+    span = reach.ceil_div(1 << column_shift)
+    left = unsigned(low.x) >> column_shift
+    stride = Int(unsigned(high.x) >> column_shift) - left + 1 + span
+    if stride > buckets / strips { continue }
+    return Layout {
+      ..hashed,
+      column_shift,
+      span: u32(span),
+      buckets: strips * stride,
+      stride: u32(stride),
+      hash_shift: 0,
+      origin: u32.wrap(bottom * stride + left),
+      mask: u32.max_value(),
+    }
+  }
+
+  hashed
 }
 
 // Returns the lowest and highest corners of the box around the fleet.
