@@ -31,6 +31,10 @@ fn whole(x: F64) -> Int { x.round().to_int() else panic("a length is finite") }
 fn Floor.new() -> Floor {
   var rng = random.new(1), floor = Floor {}
   areas = List.filled_by(area_count, n => at(19_000 + n % 5 * 48_000, 25_000 + n / 5 * 60_000))
+  floor.positions.reserve_exact(robot_count)
+  floor.steps.reserve_exact(robot_count)
+  floor.homes.reserve_exact(robot_count)
+  floor.sides.reserve_exact(robot_count)
   for robot in 0..robot_count {
     speed = rng.between(25, 60)
     if robot % 5 == 4 {

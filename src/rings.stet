@@ -9,6 +9,7 @@ import hint
 import ./waits { slot_count }
 import ./pairs { Pair, Pairs }
 import ./robots { Capacity, Robot }
+import ./room { room_for, room_for_numbers }
 
 // Each robot has a mark, which is one of these, from lowest to highest:
 // - During a search, its position in `unsettled`.
@@ -91,18 +92,18 @@ pub fn RingFinder.new(max_robots: Capacity, max_pairs: Capacity) -> RingFinder {
   RingFinder {
     found: Rings {
       size: 0,
-      members: List.filled(max_robots, u32(0)),
-      bounds: List.filled(max_rings + 1, u32(0)),
+      members: room_for_numbers(max_robots),
+      bounds: room_for_numbers(max_rings + 1),
       marks: List.filled(max_robots, idle),
     },
-    suspects: List.filled(max_robots + 1, u32(0)),
+    suspects: room_for_numbers(max_robots + 1),
     suspect_count: 0,
-    unsettled: List.filled(max_robots, u32(0)),
-    cuts: List.filled(max_robots + quick_cuts, Cut { start: 0, pending: 0 }),
-    pending: List.filled(max_pairs + slot_count, u32(0)),
-    finished: List.filled(max_robots, u32(0)),
-    ends: List.filled(max_rings, u32(0)),
-    kept: List.filled(max_rings, u32(0)),
+    unsettled: room_for_numbers(max_robots),
+    cuts: room_for(max_robots + quick_cuts, Cut { start: 0, pending: 0 }, 8),
+    pending: room_for_numbers(max_pairs + slot_count),
+    finished: room_for_numbers(max_robots),
+    ends: room_for_numbers(max_rings),
+    kept: room_for_numbers(max_rings),
   }
 }
 

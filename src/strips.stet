@@ -9,6 +9,7 @@ import cpu/simd512
 import ./geometry { Position }
 import ./packing { bits_where, lanes }
 import ./robots { Capacity, Fleet, Robot, block_size, each_bit }
+import ./room { room_for_numbers }
 
 // An entry is a robot's number, with two flags above it.
 pub type Entry = u32
@@ -66,8 +67,8 @@ pub fn room_for_entries(max_robots: Capacity) -> Size {
 pub fn Strips.new(reach: Reach, max_robots: Capacity) -> Strips {
   Strips {
     reach,
-    ends: List.filled(max_buckets(max_robots), u32(0)),
-    entries: List.filled(room_for_entries(max_robots), u32(0)),
+    ends: room_for_numbers(max_buckets(max_robots)),
+    entries: room_for_numbers(room_for_entries(max_robots)),
     size: 0,
     depths: List.filled(room_for_entries(max_robots) / lanes, u32(0)),
   }

@@ -8,6 +8,7 @@ import cpu/simd
 import cpu/simd512
 import ./packing { Limits, Packed, lanes, squared_gap }
 import ./robots { Capacity, each_bit }
+import ./room { room_for_numbers }
 import ./strips { Strips, robot_of, room_for_entries }
 
 const steps = 4
@@ -38,7 +39,7 @@ pub type Tiles {
 pub fn Tiles.new(max_robots: Capacity, max_pairs: Capacity) -> Tiles {
   capacity = ((max_robots + max_pairs) / 2 + 1).round_up(group_size)
   Tiles {
-    sorted: List.filled(room_for_entries(max_robots), u32(0)),
+    sorted: room_for_numbers(room_for_entries(max_robots)),
     tiles: List.filled(capacity, Tile { row: 0, ahead: 0 }),
     size: 0,
     rest: none,
