@@ -6,7 +6,7 @@ pub module
 import hint
 import ./src/anchors { Survey }
 import ./src/geometry
-import ./src/grid { Grid }
+import ./src/grid { Grid, TooManyPairs }
 import ./src/pairs { Pairs, no_pair }
 import ./src/rings { RingFinder }
 import ./src/robots { Fleet }
@@ -260,15 +260,17 @@ fn Table.list_beginnings(
 ) -> Size {
   room = @max_pairs() - (@open.size - endings)
   var count = endings
-  @grid.each_near_batch(survey, @fleet, positions, batch => {
+  @grid.each_near_batch(survey, @fleet, positions, @max_pairs(), batch => {
     for (a, b) in batch { @open.prefetch(a, b) }
     for (a, b) in batch {
       if @open.place_of(a, b) is not none { continue }
-      if count - endings == room { fail Refusal.too_many_pairs }
+      if count - endings == room { fail TooManyPairs {} }
       @events[count] = :began(Pair { leader: min(a, b), yielder: max(a, b), started: now })
       count += 1
     }
-  })
+  }) catch _ {
+    fail Refusal.too_many_pairs
+  }
 
   count
 }

@@ -11,7 +11,7 @@ import ./geometry { Distance, Position, is_within }
 import ./packing { Packing, bits_where, squared_gap }
 import ./pairs { Pair, Pairs }
 import ./robots { Capacity, Fleet, Robot, block_size, each_bit }
-import ./strips { Strips, is_their_meeting, robot_of }
+import ./strips { Strips, are_ghosts, is_their_meeting, robot_of }
 import ./tiles { Tiles }
 
 const batch_size = 128
@@ -34,7 +34,14 @@ pub type Grid {
   scans: Size,
 }
 
-type Batch { pairs: [(Robot, Robot); batch_size] = [(0, 0); batch_size], size: Size = 0 }
+pub data TooManyPairs {}
+
+type Batch {
+  pairs: [(Robot, Robot); batch_size] = [(0, 0); batch_size],
+  size: Size = 0,
+  // How many more near pairs of ghosts there can be, if there aren't too many pairs.
+  ghost_pairs_left: Int,
+}
 
 pub fn Grid.new(near: Distance, max_robots: Capacity, max_pairs: Capacity) -> Grid {
   // More slack means fewer sorts and more comparisons. No reach is wider than the floor.
@@ -94,13 +101,17 @@ inline fn is_far(pair: Pair, positions: [Position], clear: Distance) -> Bool {
 // Gives visit the robots that are within `near` of each other, each two at most once. It may leave
 // out two that were also near in the last call, if that succeeded and neither has been removed
 // since. They come in batches, so that visit can fetch what it needs for many of them at a time.
-pub fn Grid.each_near_batch<E>(
+//
+// It may also fail by itself if more than max_pairs are near. A huge crowd's ghosts can come first,
+// and they give visit nothing to object to, however long they take.
+pub fn Grid.each_near_batch(
   edit self,
   survey: Survey,
   fleet: Fleet,
   positions: [Position],
-  visit: fn([(Robot, Robot)]) fails E,
-) fails E {
+  max_pairs: Size,
+  visit: fn([(Robot, Robot)]) fails TooManyPairs,
+) fails TooManyPairs {
   if survey.starts_over {
     @sort(fleet, positions)
     @tiles.forget()
@@ -108,7 +119,7 @@ pub fn Grid.each_near_batch<E>(
     @tiles.load(@strips, @anchors.packed)
   }
 
-  var batch = Batch {}
+  var batch = Batch { ghost_pairs_left: max_pairs }
   fits = @tiles.are_complete()
   loop {
     @tiles.each_new_batch(@packing.limits(@near), hits => {
@@ -143,15 +154,15 @@ fn Grid.sort(edit self, fleet: Fleet, positions: [Position]) {
 }
 
 // Adds the hits that are true meetings of two robots that aren't strays.
-fn confirm<E>(
+fn confirm(
   hits: [(u32, u32)],
   strips: Strips,
   anchors: Anchors,
   near: Distance,
   positions: [Position],
   edit batch: Batch,
-  visit: fn([(Robot, Robot)]) fails E,
-) fails E {
+  visit: fn([(Robot, Robot)]) fails TooManyPairs,
+) fails TooManyPairs {
   hint.no_inline()
   for (at, ahead) in hits {
     if ahead >= strips.size { continue }
@@ -160,18 +171,21 @@ fn confirm<E>(
     if not (anchors.is_steady(a) & anchors.is_steady(b)) { continue }
     is_near = is_within(positions[a], positions[b], near)
     batch.add_if(is_near & is_their_meeting(first, second), a, b, visit)
+    batch.ghost_pairs_left -= Int(is_near & are_ghosts(first, second))
   }
+
+  if batch.ghost_pairs_left < 0 { fail TooManyPairs {} }
 }
 
 // Compares a stray with the whole fleet. Of two strays, the lower number reports the pair.
-simd fn Grid.scan<E>(
+simd fn Grid.scan(
   self,
   stray: Robot,
   fleet: Fleet,
   positions: [Position],
   edit batch: Batch,
-  visit: fn([(Robot, Robot)]) fails E,
-) fails E {
+  visit: fn([(Robot, Robot)]) fails TooManyPairs,
+) fails TooManyPairs {
   simd512.enable()
   here = @anchors.packed[stray]
   possible = @packing.limits(@near).possible
@@ -186,13 +200,13 @@ simd fn Grid.scan<E>(
   }
 }
 
-inline fn Batch.add_if<E>(
+inline fn Batch.add_if(
   edit self,
   is_wanted: Bool,
   a: Robot,
   b: Robot,
-  visit: fn([(Robot, Robot)]) fails E,
-) fails E {
+  visit: fn([(Robot, Robot)]) fails TooManyPairs,
+) fails TooManyPairs {
   @pairs[@size] = (a, b)
   @size += Int(is_wanted)
   if @size == batch_size {

@@ -2,7 +2,7 @@ import random
 
 fn Grid.look(edit self, fleet: Fleet, positions: [Position], visit: fn([(Robot, Robot)])) {
   survey = @survey(fleet, positions)
-  @each_near_batch(survey, fleet, positions, visit)
+  @each_near_batch(survey, fleet, positions, fleet.size * fleet.size, batch => visit(batch))
 }
 
 fn expect_all_found_once(positions: [Position], near: Distance) {
@@ -136,4 +136,16 @@ test "a crowd that needs more tiles than there's room for is compared in parts, 
     expect grid.is_current == (spacing > 0)
     expect reports == found.size and reports == if spacing == 0 { 150 * 149 / 2 } else { 0 }
   }
+}
+
+test "a crowd is given up on as soon as its ghosts alone are too many pairs" {
+  var grid = Grid.new(100, 200, 10), fleet = Fleet.new(200), reports = 0
+  for robot in u32(0)..200 { fleet.add(robot) }
+  positions = List.filled(200, Position { x: 0, y: 0 })
+  survey = grid.survey(fleet, positions)
+  expect grid.each_near_batch(survey, fleet, positions, 10, batch => {
+    reports += batch.size
+  }) fails TooManyPairs {}
+
+  expect reports == 0
 }

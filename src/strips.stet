@@ -25,6 +25,8 @@ pub inline fn is_their_meeting(a: Entry, b: Entry) -> Bool {
   ((a ^ b) & in_odd_strip) | (a & b & is_ghost) == 0
 }
 
+pub inline fn are_ghosts(a: Entry, b: Entry) -> Bool { a & b & is_ghost != 0 }
+
 pub type Reach = Int where 1 <= it < 1 << 32
 
 // 2^32 divided by the golden ratio. When strips are hashed, each starts 0.618 of the way around the
