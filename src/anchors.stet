@@ -12,6 +12,9 @@ import ./robots { Capacity, Fleet, Robot, bit_of, block_of, block_size, blocks_f
 // Each stray is compared with the whole fleet. With more than this, it's quicker to sort again.
 const max_strays = 32
 
+// A block with no more robots than this takes them one at a time, to touch less memory.
+const sparse_block = 4
+
 const origin = Position { x: 0, y: 0 }
 
 pub type Anchors {
@@ -101,18 +104,29 @@ pub simd fn Anchors.survey(
   each_block(fleet, positions, (number, row) => {
     edit points = @points.chunk(number, block_size)
     edit packed = @packed.chunk(number, block_size)
-    for k in 0..block_size {
-      packed[k] = packing.pack(row[k])
-      drifts[k] = max(gap(row[k].x, points[k].x), gap(row[k].y, points[k].y))
+    present = fleet.bits[number]
+    var outside: u64 = 0, warned: u64 = 0
+    if present.count_ones() <= sparse_block {
+      each_bit(present, k => {
+        packed[k] = packing.pack(row[k])
+        outside |= u64(drift(row[k], points[k]) > @slack) << k
+        warned |= u64(drift(row[k], points[k]) > warning) << k
+      })
+    } else {
+      for k in 0..block_size {
+        packed[k] = packing.pack(row[k])
+        drifts[k] = drift(row[k], points[k])
+      }
+
+      outside = present & bits_where(k => drifts[k] > @slack)
+      warned = bits_where(k => drifts[k] > warning)
     }
 
-    present = fleet.bits[number]
     edit block = @blocks[number]
-    outside = present & bits_where(k => drifts[k] > @slack)
     seen = replace(edit block.seen, present)
     block.anchored &= ~outside
     block.steady = present & block.anchored & seen
-    survey.leaving += (block.steady & bits_where(k => drifts[k] > warning)).count_ones()
+    survey.leaving += (block.steady & warned).count_ones()
     strays = present & ~block.steady
     if strays == 0 { return }
     if outside & seen != 0 { survey.has_jumps = true }
@@ -132,6 +146,8 @@ pub simd fn Anchors.survey(
 
   survey
 }
+
+inline fn drift(a: Position, b: Position) -> u32 { max(gap(a.x, b.x), gap(a.y, b.y)) }
 
 // The subtraction can't wrap once it's read as unsigned.
 inline fn gap(a: i32, b: i32) -> u32 { u32.wrap(max(a, b)) -% u32.wrap(min(a, b)) }

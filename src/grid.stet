@@ -22,8 +22,12 @@ const scans_per_sort = 100
 // The order is renewed ahead of time if more robots than this are about to stray.
 const max_leaving = 8
 
+const max_handful = 6
+
 pub type Grid {
   near: Distance,
+  // In a fleet no larger than this, it's quicker to compare every two robots.
+  handful: Size,
   packing: Packing,
   anchors: Anchors,
   strips: Strips,
@@ -48,6 +52,7 @@ pub fn Grid.new(near: Distance, max_robots: Capacity, max_pairs: Capacity) -> Gr
   slack = min(near * 3 / 4, (Int(u32.max_value()) - near) / 2)
   Grid {
     near,
+    handful: max_handful,
     packing: Packing.new(near),
     anchors: Anchors.new(u32(slack), max_robots),
     strips: Strips.new(near + 2 * slack, max_robots),
@@ -64,9 +69,10 @@ pub fn Grid.note_removal(edit self, fleet: Fleet, robot: Robot) {
 
 // Begins a tick. The next two functions take what this returns, and the same positions.
 pub fn Grid.survey(edit self, fleet: Fleet, positions: [Position]) -> Survey {
+  was_current = replace(edit @is_current, false)
+  if fleet.size <= @handful { return Survey { starts_over: true } }
   survey = @anchors.survey(fleet, positions, @packing)
-  starts_over = not replace(edit @is_current, false) or survey.starts_over
-  Survey { ..survey, starts_over }
+  Survey { ..survey, starts_over: survey.starts_over or not was_current }
 }
 
 // Gives visit the place of each pair that's farther apart than `clear`, in order. They all have to
@@ -112,6 +118,7 @@ pub fn Grid.each_near_batch(
   max_pairs: Size,
   visit: fn([(Robot, Robot)]) fails TooManyPairs,
 ) fails TooManyPairs {
+  if fleet.size <= @handful { return compare_all(fleet, positions, @near, visit) }
   if survey.starts_over {
     @sort(fleet, positions)
     @tiles.forget()
@@ -143,6 +150,27 @@ pub fn Grid.each_near_batch(
     @tiles.remember(@packing.limits(@near))
     @is_current = @tiles.are_complete()
   }
+}
+
+fn compare_all(
+  fleet: Fleet,
+  positions: [Position],
+  near: Distance,
+  visit: fn([(Robot, Robot)]) fails TooManyPairs,
+) fails TooManyPairs {
+  var robots = [u32(0); max_handful], seen = 0
+  var pairs = [(u32(0), u32(0)); max_handful * (max_handful - 1) / 2], size = 0
+  fleet.each(robot => {
+    for other in robots[..seen] {
+      pairs[size] = (other, robot)
+      size += Int(is_within(positions[other], positions[robot], near))
+    }
+
+    robots[seen] = robot
+    seen += 1
+  })
+
+  visit(pairs[..size])
 }
 
 fn Grid.sort(edit self, fleet: Fleet, positions: [Position]) {

@@ -10,6 +10,7 @@ fn expect_all_found_once(positions: [Position], near: Distance) {
   var found = List<(Robot, Robot)>()
   var plain = List<(Robot, Robot)>()
   robots = List.filled_by(positions.size, n => u32(n))
+  grid.handful = 0
   for robot in robots { fleet.add(robot) }
   grid.look(fleet, positions, batch => {
     for (a, b) in batch { found.push((min(a, b), max(a, b))) }

@@ -204,6 +204,16 @@ test "a small group agrees with the model, anywhere on the floor and at any scal
   wander(edit trial, seed, center, ranges.near, 20)
 }
 
+test "a handful agrees with the model" (
+  seed: u32,
+  center: Position,
+  ranges: Ranges,
+  max_pairs: Few,
+) {
+  var trial = Trial.new(ranges, 5, max_pairs)
+  wander(edit trial, seed, center, ranges.near, 20)
+}
+
 test "a crowd agrees with the model" {
   near: Distance = each(1, 5, 1000, 1024)
   var trial = Trial.new(Ranges { near, clear: near + near.ceil_div(2) }, 60, 600)
@@ -258,7 +268,7 @@ test "a few cruising robots agree with the model, anywhere on the floor and at a
   max_pairs: Few,
 ) {
   var trial = Trial.new(ranges, 70, max_pairs)
-  cruise(edit trial, seed, center, [0, 1, 2, 5, 63, 64, 69], 20)
+  cruise(edit trial, seed, center, [0, 1, 2, 5, 40, 63, 64, 65, 69], 20)
 }
 
 test "a cruising crowd agrees with the model" {
