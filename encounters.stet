@@ -101,8 +101,8 @@ pub fn Table.rings(edit self) -> edit Rings { @finder.rings(@open) }
 
 // Adds a robot, which takes part from the next tick.
 pub fn Table.add(edit self, robot: Robot) fails Refusal {
-  tested claim fails == (robot >= (old self).max_robots() or (old self).has(robot))
-  tested claim if fails { identical(self, old self) } else { @has(robot) }
+  claim fails == (robot >= (old self).max_robots() or (old self).has(robot))
+  claim if fails { identical(self, old self) } else { @has(robot) }
 
   if robot >= @max_robots() { fail :number_too_large(robot) }
   if @has(robot) { fail :number_in_use(robot) }
@@ -118,11 +118,11 @@ pub fn Table.remove(edit self, robot: Robot) -> edit [Event] fails Refusal {
 
 // Does a removal's work, and returns the number of events.
 fn Table.withdraw(edit self, robot: Robot) -> Size fails Refusal {
-  tested claim fails == not (old self).has(robot)
-  tested claim if fails { identical(self, old self) } else { not @has(robot) }
+  claim fails == not (old self).has(robot)
+  claim if fails { identical(self, old self) } else { not @has(robot) }
 
   // No decision or start time is rewritten.
-  tested claim every pair in @pairs() { (old self).pairs().has(pair) }
+  claim every pair in @pairs() { (old self).pairs().has(pair) }
 
   if not @has(robot) { fail :unknown_robot(robot) }
   var count = 0
@@ -163,8 +163,8 @@ fn Table.advance(
   positions: [Position],
   goes_first: fn(Robot, Robot) -> Bool,
 ) -> Size fails Refusal {
-  // The grid and the lists of events and places are only scratch space.
-  tested claim if fails {
+  // The lists of events and places are only scratch space, and the grid starts over next time.
+  claim if fails {
     identical(self, Table {
       ..old self,
       grid: @grid,
@@ -174,7 +174,7 @@ fn Table.advance(
   }
 
   // No decision or start time is rewritten, and no encounter opens unannounced.
-  tested claim if succeeds {
+  claim if succeeds {
     every pair in @pairs() {
       (old self).pairs().has(pair) or @events[..result].has(:began(pair))
     }
@@ -187,9 +187,11 @@ fn Table.advance(
   survey = @grid.survey(@fleet, positions)
   endings = @list_endings(survey, positions)
   count = @list_beginnings(survey, endings, now, positions)
-  for edit event in @events[endings..count] {
-    listed = pair_of(event)
-    event = :began(reversed_if(listed, not goes_first(listed.leader, listed.yielder)))
+  for at in endings..count {
+    invariant every earlier in endings..at { @events[earlier] is :began(_) }
+
+    listed = pair_of(@events[at])
+    @events[at] = :began(reversed_if(listed, not goes_first(listed.leader, listed.yielder)))
   }
 
   @apply(endings, count)
@@ -199,6 +201,11 @@ fn Table.advance(
 // Ends and begins the encounters in the list of events. As many new pairs as possible take the
 // places of old ones, so that few have to be moved.
 fn Table.apply(edit self, endings: Size, count: Size) {
+  require endings <= count <= @events.size
+  claim every pair in @pairs() {
+    (old self).pairs().has(pair) or @events[endings..count].any(event => pair_of(event) == pair)
+  }
+
   hint.no_inline()  // It needs all the registers.
   swaps = min(endings, count - endings)
   for at in reverse swaps..endings { @end(@ending_places[at]) }

@@ -152,3 +152,33 @@ test "reserve makes room for higher numbers, and never shrinks a table" {
   table.add(2)
   expect table.has(0) and table.max_robots() == 3 and table.max_pairs() == 5
 }
+
+// These fleets are more than a handful, and have ticked before, so their positions are packed.
+test "a robot that jumps to where its packed position is the same still ends its encounter" {
+  var table = table_of(40, 40), positions = in_line(List.filled_by(40, n => i32(n / 2 * 1000)))
+  expect table.tick(0, positions, lower_first).size == 20
+  expect table.tick(1, positions, lower_first).is_empty()
+
+  // It may already have been moved in with another two, so that it's out of the order.
+  if each(false, true) {
+    positions[1].x = 1000
+    expect table.tick(2, positions, lower_first).size == 3
+  }
+
+  pairs = table.pairs().count(pair => pair.leader == 1 or pair.yielder == 1)
+  home = positions[1]
+  positions[1].y += 65_536
+  expect table.tick(3, positions, lower_first).count(event => event is :ended(_)) == pairs
+  positions[1] = home
+  expect table.tick(4, positions, lower_first).count(event => event is :began(_)) == pairs
+}
+
+test "a refused tick loses no beginning, when it's repeated after a removal makes room" {
+  var table = table_of(40, 1), positions = in_line(List.filled_by(40, n => i32(n * 120)))
+  expect table.tick(0, positions, lower_first).is_empty()
+  (positions[0].x, positions[39].x) = (30, 39 * 120 - 30)
+  expect table.tick(1, positions, lower_first) fails :too_many_pairs
+  _ = table.remove(39)
+  expect table.tick(1, positions, lower_first)
+    == [:began(Pair { leader: 0, yielder: 1, started: 1 })]
+}

@@ -28,7 +28,7 @@ pub type Pairs {
   pub readonly by_leader: Chains,
   pub readonly waits: Waits,
 }
-  tested claim @size <= @items.size
+  claim @size <= @items.size
 
 pub fn Pairs.new(max_robots: Capacity, max_pairs: Capacity) -> Pairs {
   Pairs {
@@ -109,7 +109,7 @@ pub simd fn Pairs.each_batch_over(self, limit: i32, packed: [Packed], visit: fn(
 
 pub inline fn Pairs.insert(edit self, pair: Pair) {
   require @size < @items.size
-  tested claim @all() == (old self).all() + [pair]
+  claim @all() == (old self).all() + [pair]
 
   @index.make_room(@size + 1, @size, place => key_at(@items, place))
   @attach(u32(@size), pair)
@@ -119,8 +119,8 @@ pub inline fn Pairs.insert(edit self, pair: Pair) {
 // Removes a pair, and moves the last one into its place.
 pub fn Pairs.remove(edit self, place: u32) {
   require place < @size
-  tested claim @size == old @size - 1
-  tested claim every pair in @all() { (old self).all().has(pair) }
+  claim @size == old @size - 1
+  claim every pair in @all() { (old self).all().has(pair) }
 
   @detach(place)
   @size -= 1
@@ -135,8 +135,8 @@ pub fn Pairs.remove(edit self, place: u32) {
 // Does the work of a removal and an insertion, but moves no other pair.
 pub inline fn Pairs.replace(edit self, place: u32, pair: Pair) {
   require place < @size
-  tested claim @size == old @size
-  tested claim every other in @all() { other == pair or (old self).all().has(other) }
+  claim @size == old @size
+  claim every other in @all() { other == pair or (old self).all().has(other) }
 
   @detach(place)
   @attach(place, pair)

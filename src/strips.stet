@@ -133,6 +133,14 @@ simd fn measure_depths(layout: Layout, ends: [u32], buckets: [u32], edit depths:
 // Coordinates are moved up by 2^31, so that they're never negative.
 inline fn unsigned(coordinate: i32) -> u32 { u32.wrap(coordinate) ^ (1 << 31) }
 
+// Robots that are within reach are never more than a span of columns apart.
+pub proof fn neighbors_are_within_a_span(a: i32, b: i32, reach: Reach, shift: Shift) {
+  require Int(b) - Int(a) <= reach
+  claim Int(unsigned(b) >> shift) <= Int(unsigned(a) >> shift) + span_for(reach, shift)
+}
+
+fn span_for(reach: Reach, column_shift: Shift) -> Int { reach.ceil_div(1 << column_shift) }
+
 // Picks the narrowest columns that the buckets have room for, from about an eighth of the reach up.
 fn layout_for(reach: Reach, robots: Size, low: Position, high: Position) -> Layout {
   bits = u64(reach - 1).bit_width()
@@ -157,7 +165,7 @@ fn layout_for(reach: Reach, robots: Size, low: Position, high: Position) -> Layo
   bottom = Int(unsigned(low.y) >> hashed.strip_shift) - 1
   strips = Int(unsigned(high.y) >> hashed.strip_shift) - bottom + 1
   for column_shift in max(bits - 3, 0)..=hashed.column_shift {
-    span = reach.ceil_div(1 << column_shift)
+    span = span_for(reach, column_shift)
     left = unsigned(low.x) >> column_shift
     stride = Int(unsigned(high.x) >> column_shift) - left + 1 + span
     if stride > buckets / strips { continue }
