@@ -1,7 +1,8 @@
 // Room for a worst case that seldom comes.
 
-// The runtime writes out the zeros of a smaller list. A larger one gets fresh pages from the
-// system, which take no memory until they're used.
+// The runtime writes out the zeros of a smaller list. A larger one usually gets fresh pages from
+// the system, which take no memory until they're used. Don't raise this to make that certain, since
+// Linux may in time fill all such room with huge pages.
 const fresh_bytes = 128 * 1024
 
 // Below this, there's too little to save.
