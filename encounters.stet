@@ -3,7 +3,6 @@
 
 pub module
 
-import hint
 import ./src/anchors { Survey }
 import ./src/geometry
 import ./src/grid { Grid, TooManyPairs }
@@ -206,7 +205,6 @@ fn Table.apply(edit self, endings: Size, count: Size) {
     (old self).pairs().has(pair) or @events[endings..count].any(event => pair_of(event) == pair)
   }
 
-  hint.no_inline()  // It needs all the registers.
   swaps = min(endings, count - endings)
   for at in reverse swaps..endings { @end(@ending_places[at]) }
   for at in 0..swaps {

@@ -4,7 +4,6 @@
 // The order leaves some slack for robots to move, so it lasts for several ticks, and a pair that
 // was already near in the last one is passed over.
 
-import hint
 import cpu/simd512
 import ./anchors { Anchors, Survey }
 import ./geometry { Distance, Position, is_within }
@@ -191,7 +190,6 @@ fn confirm(
   edit batch: Batch,
   visit: fn([(Robot, Robot)]) fails TooManyPairs,
 ) fails TooManyPairs {
-  hint.no_inline()
   for (at, ahead) in hits {
     if ahead >= strips.size { continue }
     (first, second) = (strips.entries[at], strips.entries[ahead])

@@ -5,7 +5,6 @@
 // recursion, since a queue can be as long as the fleet. It starts only where the rings may have
 // changed, and the rings that it doesn't reach are kept.
 
-import hint
 import ./waits { slot_count }
 import ./pairs { Pair, Pairs }
 import ./robots { Capacity, Robot }
@@ -136,7 +135,6 @@ pub fn RingFinder.rings(edit self, pairs: Pairs) -> edit Rings {
 }
 
 fn RingFinder.search(edit self, pairs: Pairs) {
-  hint.no_inline()  // It needs all the registers.
   if @suspect_count == @found.marks.size {
     for robot in 0..@suspect_count { @suspects[robot] = u32(robot) }
   }
