@@ -23,4 +23,4 @@
 - The time is only stored, so it may repeat or go back.
 - The rule for right of way is always given the lower number first, and isn't asked in a refused tick.
 - Loops of waiting that share a robot are one ring. A robot that's only queued behind a ring isn't in it.
-- A ring that's a single loop is listed in the order that its robots wait. Otherwise the order of pairs, rings, endings and beginnings means nothing, but the same calls always give the same order.
+- A ring that's a single loop is listed in the order that its robots wait, from any one of them. Otherwise the order of pairs, rings, endings and beginnings means nothing, but the same calls always give the same order.

@@ -54,35 +54,41 @@ Events and rings are borrowed from the table, so use or copy them before the nex
 
 ## Speed
 
-These are from bench/main.stet, on one core of an AMD EPYC, with moving robots, `near` at 1 m and a coin toss for right of way.
+These times are for one core of an Intel Xeon with AVX-512, with `near` at 1 m and a coin toss for right of way. With only AVX2, a tick takes a quarter to a half longer.
+
+bench/busy_floor.stet runs ten minutes of a warehouse: 12,000 ticks of 10,000 robots, with about 8,600 pairs open and 400 events in each tick. It takes 0.85 s in all. A `tick` takes 37 µs, `rings` takes 26 µs, and asking `is_waiting` of every robot takes 0.2 µs. The program peaks at 2.3 MB, or about 5.5 MB once Linux has moved its unused room into huge pages.
+
+bench/main.stet has robots driving across an open floor:
 
 | Robots | Floor for each | Open pairs | `tick` | `rings` | `remove` |
 |-:|-:|-:|-:|-:|-:|
-| 100 | 10 m² | 30 | 2 µs | 0.1 µs | under 0.1 µs |
-| 100 | 1 m² | 210 | 5 µs | 3 µs | 0.1 µs |
-| 10,000 | 10 m² | 2,100 | 0.2 ms | 6 µs | under 0.1 µs |
-| 10,000 | 1 m² | 22,000 | 0.6 ms | 0.5 ms | 0.1 µs |
-| 1,000,000 | 10 m² | 210,000 | 47 ms | 4 ms | 0.1 µs |
-| 1,000,000 | 1 m² | 2,100,000 | 100 ms | 300 ms | 1 µs |
+| 100 | 10 m² | 30 | 0.5 µs | under 0.1 µs | under 0.1 µs |
+| 100 | 1 m² | 210 | 1.3 µs | 1.2 µs | 0.1 µs |
+| 10,000 | 10 m² | 2,100 | 30 µs | 1 µs | under 0.1 µs |
+| 10,000 | 1 m² | 22,000 | 0.13 ms | 0.14 ms | 0.1 µs |
+| 1,000,000 | 10 m² | 210,000 | 15 ms | 0.5 ms | 0.1 µs |
+| 1,000,000 | 1 m² | 2,100,000 | 65 ms | 75 ms | 1 µs |
+
+Those are averages. The table sorts its robots by position, and sorts them again when several have moved about three quarters of `near`, so that tick takes two or three times as long. If robots move that far in every tick, 10,000 of them take about 0.35 ms. Numbers that are close together are quicker than scattered ones. bench/odd_loads.stet times cases like these.
 
 ## What's proved
 
 The proofs are about calls that return, and the compiler checks those on `tick` for the rules that this project passes to it.
 
 - No tick or removal rewrites a right of way or a start time. Every pair that's open after a tick either was open before, exactly as it is, or is among that tick's beginnings. A removal opens none.
-- A refused `tick`, `add` or `remove` leaves the robots, encounters and rings as they were.
+- A refused `tick`, `add` or `remove` leaves the robots, encounters and rings as they were. A tick also keeps a cache of where the robots are, and that a refusal doesn't spoil it is only tested.
 - In a native build, no call in the table above allocates or frees, apart from `new`, `reserve` and whatever your rule does.
 - A pair has the same key in the index whichever robot is named first, and no other pair has it.
-- The test of distance is exact for all positions, and two near robots are in the same or touching cells of the search grid.
+- The test of distance that decides each beginning and ending is exact for all positions. Choosing the pairs to test is only tested, apart from one step: two robots within the search's reach are no more columns apart than it allows for.
 
 ## What's only tested
 
-These are tested against a plain model, in tests/model.tests. A million robots also go through layouts with known answers, in test/large_fleets.stet.
+These are tested against a plain model, in tests/model.tests. The built package also runs the busy floor beside a plain version, in test/busy_floor.stet, and a million robots go through layouts with known answers, in test/large_fleets.stet.
 
-- Every near pair is found, and an encounter ends exactly when its robots are clear or one is removed.
+- Every near pair is found, and an encounter ends exactly when its robots are clear or one is removed, however far they move in a tick.
 - Every encounter has one beginning and at most one ending, and your rule is asked once for it. That a pair isn't already open is also checked at run time, as each one begins.
 - Removing a robot ends all its pairs, and a robot that reuses its number inherits none.
 - The rings are exactly the groups of robots that wait on one another.
-- A tick is refused only if it lacks a position or room, and `reserve` loses nothing.
+- A tick is refused only if it lacks a position or room, a refused one loses no event, and `reserve` loses nothing.
 
 Indexes and sums that the compiler can't prove safe are checked at run time. So are the arguments' ranges: a call panics unless `1 <= near < clear < 2^31`, each capacity is from 0 to 2^30, and a ring's number is below `size`.
