@@ -182,3 +182,29 @@ test "a refused tick loses no beginning, when it's repeated after a removal make
   expect table.tick(1, positions, lower_first)
     == [:began(Pair { leader: 0, yielder: 1, started: 1 })]
 }
+
+// The move along y has the robots sorted again, which also notes the pairs that are near by then.
+test "a pair that was just past near at a sort begins as soon as it's near" {
+  var table = Table.new(Ranges { near: 10_000, clear: 15_000 }, 12, 12)
+  var positions = in_line(List.filled_by(12, n => i32(if n == 1 { 10_001 } else { n * 50_000 })))
+  for robot in u32(0)..12 { table.add(robot) }
+  expect table.tick(0, positions, lower_first).is_empty()
+  for edit position in positions { position.y += 5000 }
+  expect table.tick(1, positions, lower_first).is_empty()
+  positions[1].x = 10_000
+  expect table.tick(2, positions, lower_first)
+    == [:began(Pair { leader: 0, yielder: 1, started: 2 })]
+}
+
+test "a small step past clear ends an encounter, where a packed gap would wrap around" {
+  var table = Table.new(Ranges { near: 1000, clear: 32_767 }, 8, 8)
+  var positions = List.filled_by(8, n => Position { x: 0, y: i32(max(n - 1, 0) * 5000) })
+  for robot in u32(0)..8 { table.add(robot) }
+  pair = Pair { leader: 0, yielder: 1, started: 0 }
+  positions[1].x = 1000
+  expect table.tick(0, positions, lower_first) == [:began(pair)]
+  positions[1].x = 32_700
+  expect table.tick(1, positions, lower_first).is_empty()
+  positions[1].x = 32_900
+  expect table.tick(2, positions, lower_first) == [:ended(pair)]
+}

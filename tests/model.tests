@@ -85,9 +85,11 @@ fn Trial.add_or_remove(edit self, robot: Robot) {
   }
 }
 
-fn Trial.make_room(edit self, more_pairs: Int) {
+fn Trial.make_room(edit self, more_robots: Int, more_pairs: Int) {
+  max_robots = @table.max_robots() + more_robots
   @model.max_pairs += more_pairs
-  @table.reserve(max_pairs: @model.max_pairs)
+  @table.reserve(max_robots, @model.max_pairs)
+  expect @table.max_robots() == max_robots and @table.max_pairs() == @model.max_pairs
 }
 
 fn Trial.tick(edit self, now: Int, positions: [Position]) {
@@ -174,9 +176,14 @@ fn wander(edit trial: Trial, seed: u32, center: Position, reach: Int, steps: Int
   for robot in 0..count { trial.add_or_remove(u32(robot)) }
   for now in 0..steps {
     if rng.chance(0.3) {
-      trial.add_or_remove(u32(rng.below(count)))
-    } else if rng.chance(0.1) {
-      trial.make_room(2)
+      trial.add_or_remove(u32(rng.below(positions.size)))
+    } else if rng.chance(0.15) {
+      (more_robots, more_pairs) = [(0, 2), (0, 2), (1, 0), (3, 2)][rng.below(4)]
+      trial.make_room(more_robots, more_pairs)
+      for _ in 0..more_robots {
+        trial.add_or_remove(u32(positions.size))
+        positions.push(scattered(edit rng, center, reach))
+      }
     } else {
       for edit position in positions {
         position = scattered(edit rng, position, trial.model.ranges.near.ceil_div(3))
@@ -276,4 +283,48 @@ test "a cruising crowd agrees with the model" {
   clear = each(near + 1, near + near / 2, near * 40)
   var trial = Trial.new(Ranges { near, clear }, 150, 1300)
   cruise(edit trial, u32(clear), Position { x: 0, y: 0 }, List.filled_by(50, n => u32(3 * n)), 30)
+}
+
+// Returns a point in some direction from the origin that's as far as it can be within the distance,
+// or else a little farther out.
+fn at_the_edge(edit rng: random.Rng, distance: Int, slope: Int) -> (Int, Int) {
+  across = distance * slope / 100
+  ((distance * distance - across * across).isqrt() + [0, 0, 0, 1, 1, 4][rng.below(6)], across)
+}
+
+// Couples hover at the very edges of near and clear, where rounding matters, while the whole fleet
+// drifts, so that it's often sorted between one side of an edge and the other.
+fn hover(edit trial: Trial, seed: u32, couples: Int, ticks: Int) {
+  var rng = random.new(seed), center = Position { x: 0, y: 0 }
+  (near, clear) = (trial.model.ranges.near, trial.model.ranges.clear)
+  slopes = List.filled_by(couples, _ => [0, 0, 1, -30, 70][rng.below(5)])
+  var edges = List.filled(couples, near)
+  for robot in 0..2 * couples { trial.add_or_remove(u32(robot)) }
+  for now in 0..ticks {
+    if rng.chance(0.4) { center = scattered(edit rng, center, near * 3 / 4) }
+    var positions = List<Position>()
+    for couple, edit edge in edges {
+      if rng.chance(0.05) { edge = near + clear - edge }
+      (along, across) = at_the_edge(edit rng, edge, slopes[couple])
+      (dx, dy) = [(along, across), (across, along), (-along, across), (across, -along)][couple % 4]
+      home = Position { ..center, x: moved(center.x, couple * (3 * clear + 1)) }
+      positions.extend([home, Position { x: moved(home.x, dx), y: moved(home.y, dy) }])
+    }
+
+    trial.tick(now, positions)
+    trial.compare()
+  }
+}
+
+// Packing starts to round at a near of 4096, and a packed gap wraps at 2^15 times the rounding.
+test "couples at the edges of near and clear agree with the model" {
+  (near, wrap) = each((7, 1 << 15), (4095, 1 << 15), (4096, 1 << 16), (1_000_000, 1 << 23))
+  clear = each(near + 1, near + near / 2, wrap - 3 * near - 300, wrap - 300, wrap - 1, wrap)
+  var trial = Trial.new(Ranges { near, clear }, 16, 8)
+  hover(edit trial, u32(clear), 8, 60)
+}
+
+test "couples at the edges of any ranges agree with the model" (seed: u32, ranges: Ranges) {
+  var trial = Trial.new(ranges, 12, 66)
+  hover(edit trial, seed, 6, 15)
 }
