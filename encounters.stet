@@ -53,6 +53,7 @@ pub type Table {
   // Where a tick's endings are in the dense array, from the lowest place up.
   ending_places: List<u32>,
 }
+  claim @open.is_valid()
 
 // Makes an empty table for robots whose numbers are below max_robots.
 pub fn Table.new(ranges: Ranges, max_robots: Capacity, max_pairs: Capacity) -> Table {
@@ -89,7 +90,15 @@ pub fn Table.has(self, robot: Robot) -> Bool { @fleet.has(robot) }
 pub fn Table.pairs(self) -> [Pair] { @open.all() }
 
 // Returns two robots' encounter, whichever is named first.
-pub fn Table.pair(self, a: Robot, b: Robot) -> Pair? { @open.get(a, b) }
+pub fn Table.pair(self, a: Robot, b: Robot) -> Pair? {
+  // It agrees with pairs(), which therefore has no two encounters of the same robots.
+  claim if result is some(pair) { @pairs().has(pair) and pair.joins(a, b) }
+  claim every pair in @pairs() {
+    if pair.joins(a, b) { result == pair }
+  }
+
+  @open.get(a, b)
+}
 
 // Whether the robot yields in any encounter.
 pub inline fn Table.is_waiting(self, robot: Robot) -> Bool { @open.waits.is_waiting(robot) }

@@ -5,7 +5,7 @@ import masks
 import cpu/simd
 import cpu/simd512
 import ./chains { Chains }
-import ./index { Index, key_of }
+import ./index { Index, key_of, keys_identify_pairs }
 import ./packing { Packed, lanes, squared_gap }
 import ./robots { Capacity, Robot, block_size, each_bit }
 import ./waits { Waits }
@@ -28,9 +28,11 @@ pub type Pairs {
   pub readonly by_leader: Chains,
   pub readonly waits: Waits,
 }
-  claim @size <= @items.size
+  claim @size <= @items.size <= 1 << 30
 
 pub fn Pairs.new(max_robots: Capacity, max_pairs: Capacity) -> Pairs {
+  claim result.is_valid(), result.size == 0, result.capacity() == max_pairs
+
   Pairs {
     items: List.filled(max_pairs, no_pair),
     size: 0,
@@ -51,16 +53,39 @@ inline fn key_at(items: [Pair], place: u32) -> u64 {
 }
 
 pub inline fn Pairs.place_of(self, a: Robot, b: Robot) -> u32? {
+  proved require @is_valid()
+  claim if result is some(place) { place < @size and @all()[place].joins(a, b) }
+  claim every place, pair in @all() {
+    if pair.joins(a, b) { result is some(found) and found == place }
+  }
+
+  prove every place, pair in @all() { @index.key(u32(place)) == key_of(pair.leader, pair.yielder) }
+  prove every pair in @all() {
+    (key_of(pair.leader, pair.yielder) == key_of(a, b)) == pair.joins(a, b)
+  } by {
+    keys_identify_pairs(pair.leader, pair.yielder, a, b)
+  }
+
   @index.get(key_of(a, b), place => key_at(@items, place))
 }
 
 // Starts to load the memory that place_of will read.
 pub inline fn Pairs.prefetch(self, a: Robot, b: Robot) { @index.prefetch(key_of(a, b)) }
 
-pub fn Pairs.get(self, a: Robot, b: Robot) -> Pair? { @items[try @place_of(a, b)] }
+pub fn Pairs.get(self, a: Robot, b: Robot) -> Pair? {
+  proved require @is_valid()
+  claim if result is some(pair) { @all().has(pair) and pair.joins(a, b) }
+  claim every pair in @all() {
+    if pair.joins(a, b) { result == pair }
+  }
+
+  @items[try @place_of(a, b)]
+}
 
 // Returns the place of one of the robot's pairs, if it has any.
 pub fn Pairs.any_with(self, robot: Robot) -> u32? {
+  proved require @is_valid()
+
   if @by_leader.first(robot) is some(place) { return place }
   if @waits.is_waiting(robot) { @place_of(robot, @waits.slots[robot][0]) } else { none }
 }
@@ -109,7 +134,8 @@ pub simd fn Pairs.each_batch_over(self, limit: i32, packed: [Packed], visit: fn(
 
 pub inline fn Pairs.insert(edit self, pair: Pair) {
   require @size < @items.size
-  claim @all() == (old self).all() + [pair]
+  proved require @is_valid()
+  claim @is_valid(), @all() == (old self).all() + [pair]
 
   @index.make_room(@size + 1, @size, place => key_at(@items, place))
   @attach(u32(@size), pair)
@@ -119,7 +145,12 @@ pub inline fn Pairs.insert(edit self, pair: Pair) {
 // Removes a pair, and moves the last one into its place.
 pub fn Pairs.remove(edit self, place: u32) {
   require place < @size
-  claim @size == old @size - 1
+  proved require @is_valid()
+  claim @is_valid(), @size == old @size - 1
+  claim every at, pair in @all() {
+    pair == (old self).all()[if at == place { @size } else { at }]
+  }
+
   claim every pair in @all() { (old self).all().has(pair) }
 
   @detach(place)
@@ -135,14 +166,18 @@ pub fn Pairs.remove(edit self, place: u32) {
 // Does the work of a removal and an insertion, but moves no other pair.
 pub inline fn Pairs.replace(edit self, place: u32, pair: Pair) {
   require place < @size
-  claim @size == old @size
-  claim every other in @all() { other == pair or (old self).all().has(other) }
+  proved require @is_valid()
+  claim @is_valid(), @all() == (old self).all().with_item_at(place, pair)
 
   @detach(place)
   @attach(place, pair)
 }
 
 inline fn Pairs.attach(edit self, place: u32, pair: Pair) {
+  proved require @is_coherent(), not @holds(place)
+  claim @is_coherent(), @size == old @size, @items == (old @items).with_item_at(place, pair)
+  claim every other: u32 { @holds(other) == (other == place or (old self).holds(other)) }
+
   @store(place, pair)
   @index.add(key_of(pair.leader, pair.yielder), place, other => key_at(@items, other))
   @by_leader.link(pair.leader, place)
@@ -150,6 +185,12 @@ inline fn Pairs.attach(edit self, place: u32, pair: Pair) {
 }
 
 inline fn Pairs.detach(edit self, place: u32) {
+  proved require @is_coherent(), @holds(place)
+  claim @is_coherent(), @size == old @size, @items == old @items
+  claim every other: u32 {
+    @holds(other) == (other != place and (old self).holds(other))
+  }
+
   pair = @items[place]
   @index.remove(key_at(@items, place), place, other => key_at(@items, other))
   @by_leader.unlink(place)
@@ -160,4 +201,32 @@ inline fn Pairs.store(edit self, place: u32, pair: Pair) {
   @items[place] = pair
   @leaders[place] = pair.leader
   @yielders[place] = pair.yielder
+}
+
+// The claims above are written in these terms.
+
+// Whether the pair is of these two robots, whichever is named first.
+pub spec fn Pair.joins(self, a: Robot, b: Robot) -> Bool {
+  (@leader == a and @yielder == b) or (@leader == b and @yielder == a)
+}
+
+pub spec fn Pairs.is_valid(self) -> Bool {
+  @is_coherent() and every place: u32 { @holds(place) == (place < @size) }
+}
+
+// Partway through a change, a place in the dense array may be empty.
+spec fn Pairs.holds(self, place: u32) -> Bool { @index.key(place) is not none }
+
+spec fn Pairs.is_coherent(self) -> Bool {
+  @index.is_valid()
+    and @items.size <= @leaders.size
+    and @items.size <= @yielders.size
+    and every place: u32 {
+      if @holds(place) {
+        place < @items.size
+          and @index.key(place) == key_at(@items, place)
+          and @leaders[place] == @items[place].leader
+          and @yielders[place] == @items[place].yielder
+      }
+    }
 }
