@@ -53,7 +53,7 @@ pub type Table {
   // Where a tick's endings are in the dense array, from the lowest place up.
   ending_places: List<u32>,
 }
-  claim @open.is_valid()
+  claim @open.is_valid(), @open.max_robots() == @fleet.capacity
 
 // Makes an empty table for robots whose numbers are below max_robots.
 pub fn Table.new(ranges: Ranges, max_robots: Capacity, max_pairs: Capacity) -> Table {
@@ -101,7 +101,11 @@ pub fn Table.pair(self, a: Robot, b: Robot) -> Pair? {
 }
 
 // Whether the robot yields in any encounter.
-pub inline fn Table.is_waiting(self, robot: Robot) -> Bool { @open.waits.is_waiting(robot) }
+pub inline fn Table.is_waiting(self, robot: Robot) -> Bool {
+  claim result == any pair in @pairs() { pair.yielder == robot }
+
+  @open.is_waiting(robot)
+}
 
 // Returns the rings of robots that all wait on one another, as they are now. They last until the
 // table is next changed. The search is done here, so a caller that never asks doesn't pay for it.

@@ -8,7 +8,7 @@ import ./chains { Chains }
 import ./index { Index, key_of, keys_identify_pairs }
 import ./packing { Packed, lanes, squared_gap }
 import ./robots { Capacity, Robot, block_size, each_bit }
-import ./waits { Waits }
+import ./waits { Wait, Waits }
 
 const batch_size = 256
 
@@ -31,7 +31,10 @@ pub type Pairs {
   claim @size <= @items.size <= 1 << 30
 
 pub fn Pairs.new(max_robots: Capacity, max_pairs: Capacity) -> Pairs {
-  claim result.is_valid(), result.size == 0, result.capacity() == max_pairs
+  claim result.is_valid(),
+    result.size == 0,
+    result.capacity() == max_pairs,
+    result.max_robots() == max_robots
 
   Pairs {
     items: List.filled(max_pairs, no_pair),
@@ -59,7 +62,7 @@ pub inline fn Pairs.place_of(self, a: Robot, b: Robot) -> u32? {
     if pair.joins(a, b) { result is some(found) and found == place }
   }
 
-  prove every place, pair in @all() { @index.key(u32(place)) == key_of(pair.leader, pair.yielder) }
+  proof @lists_each_pair()
   prove every pair in @all() {
     (key_of(pair.leader, pair.yielder) == key_of(a, b)) == pair.joins(a, b)
   } by {
@@ -82,10 +85,24 @@ pub fn Pairs.get(self, a: Robot, b: Robot) -> Pair? {
   @items[try @place_of(a, b)]
 }
 
+pub inline fn Pairs.is_waiting(self, robot: Robot) -> Bool {
+  claim if @is_valid() {
+    result == any pair in @all() { pair.yielder == robot }
+  }
+
+  proof if @is_valid() { @lists_each_pair() }
+  @waits.is_waiting(robot)
+}
+
 // Returns the place of one of the robot's pairs, if it has any.
 pub fn Pairs.any_with(self, robot: Robot) -> u32? {
-  proved require @is_valid()
+  proved require @is_valid(), robot < @max_robots()
+  claim if result is some(place) { place < @size and @all()[place].involves(robot) }
+  claim if result is none {
+    every pair in @all() { not pair.involves(robot) }
+  }
 
+  proof @lists_each_pair()
   if @by_leader.first(robot) is some(place) { return place }
   if @waits.is_waiting(robot) { @place_of(robot, @waits.slots[robot][0]) } else { none }
 }
@@ -174,6 +191,7 @@ pub inline fn Pairs.replace(edit self, place: u32, pair: Pair) {
 }
 
 inline fn Pairs.attach(edit self, place: u32, pair: Pair) {
+  require pair.leader != pair.yielder, pair.leader < @waits.slots.size
   proved require @is_coherent(), not @holds(place)
   claim @is_coherent(), @size == old @size, @items == (old @items).with_item_at(place, pair)
   claim every other: u32 { @holds(other) == (other == place or (old self).holds(other)) }
@@ -210,6 +228,10 @@ pub spec fn Pair.joins(self, a: Robot, b: Robot) -> Bool {
   (@leader == a and @yielder == b) or (@leader == b and @yielder == a)
 }
 
+pub spec fn Pair.involves(self, robot: Robot) -> Bool { @leader == robot or @yielder == robot }
+
+pub spec fn Pairs.max_robots(self) -> Int { @waits.slots.size }
+
 pub spec fn Pairs.is_valid(self) -> Bool {
   @is_coherent() and every place: u32 { @holds(place) == (place < @size) }
 }
@@ -219,14 +241,32 @@ spec fn Pairs.holds(self, place: u32) -> Bool { @index.key(place) is not none }
 
 spec fn Pairs.is_coherent(self) -> Bool {
   @index.is_valid()
+    and @by_leader.is_valid()
+    and @waits.is_valid()
     and @items.size <= @leaders.size
     and @items.size <= @yielders.size
+    and @by_leader.max_robots() == @max_robots()
+    and @by_leader.max_pairs() == @items.size
+    and @waits.overflow.max_pairs() == @items.size
     and every place: u32 {
       if @holds(place) {
-        place < @items.size
-          and @index.key(place) == key_at(@items, place)
-          and @leaders[place] == @items[place].leader
-          and @yielders[place] == @items[place].yielder
+        place < @items.size and @lists(place, @items[place])
+      } else {
+        @by_leader.owner(place) is none and @waits.at(place) is none
       }
     }
+}
+
+// Everything that's kept beside the dense array has this pair at this place.
+pub spec fn Pairs.lists(self, place: u32, pair: Pair) -> Bool {
+  @index.key(place) == key_of(pair.leader, pair.yielder)
+    and @leaders.get(place) == pair.leader
+    and @yielders.get(place) == pair.yielder
+    and @by_leader.owner(place) == pair.leader
+    and @waits.at(place) == Wait { yielder: pair.yielder, leader: pair.leader }
+}
+
+pub proof fn Pairs.lists_each_pair(self) {
+  require @is_valid()
+  claim every place, pair in @all() { @lists(u32(place), pair) }
 }
