@@ -57,6 +57,9 @@ pub type Table {
 
 // Makes an empty table for robots whose numbers are below max_robots.
 pub fn Table.new(ranges: Ranges, max_robots: Capacity, max_pairs: Capacity) -> Table {
+  claim result.ranges == ranges, result.max_robots() == max_robots, result.max_pairs() == max_pairs
+  claim result.pairs().is_empty(), every robot: Robot { not result.has(robot) }
+
   Table {
     ranges,
     fleet: Fleet.new(max_robots),
@@ -73,10 +76,25 @@ pub fn Table.new(ranges: Ranges, max_robots: Capacity, max_pairs: Capacity) -> T
 // Raises either limit or both, and keeps every robot and encounter. It never lowers one. This is
 // the only method that allocates.
 pub fn Table.reserve(edit self, max_robots: Capacity = 0, max_pairs: Capacity = 0) {
+  claim @max_robots() == max(max_robots, (old self).max_robots())
+  claim @max_pairs() == max(max_pairs, (old self).max_pairs())
+  claim @ranges == old @ranges, @pairs() == (old self).pairs(), @has_robots_of(old self)
+
   if max_robots <= @max_robots() and max_pairs <= @max_pairs() { return }
   var larger = Table.new(@ranges, max(max_robots, @max_robots()), max(max_pairs, @max_pairs()))
-  @fleet.each(robot => larger.fleet.add(robot))
-  for pair in @pairs() { larger.begin(pair) }
+  for robot in u32(0)..u32(@max_robots()) {
+    invariant larger.max_robots() == max(max_robots, @max_robots())
+    invariant every other: Robot { larger.has(other) == (@has(other) and other < robot) }
+
+    if @has(robot) { larger.fleet.add(robot) }
+  }
+
+  for at, pair in @pairs() {
+    invariant larger.pairs() == @pairs()[..at], larger.max_pairs() == max(max_pairs, @max_pairs())
+
+    larger.begin(pair)
+  }
+
   self = larger
 }
 
@@ -115,6 +133,8 @@ pub fn Table.rings(edit self) -> edit Rings { @finder.rings(@open) }
 pub fn Table.add(edit self, robot: Robot) fails Refusal {
   claim fails == (robot >= (old self).max_robots() or (old self).has(robot))
   claim if fails { identical(self, old self) } else { @has(robot) }
+  claim @pairs() == (old self).pairs()
+  claim every other: Robot { other == robot or @has(other) == (old self).has(other) }
 
   if robot >= @max_robots() { fail :number_too_large(robot) }
   if @has(robot) { fail :number_in_use(robot) }
@@ -132,13 +152,29 @@ pub fn Table.remove(edit self, robot: Robot) -> edit [Event] fails Refusal {
 fn Table.withdraw(edit self, robot: Robot) -> Size fails Refusal {
   claim fails == not (old self).has(robot)
   claim if fails { identical(self, old self) } else { not @has(robot) }
+  claim every other: Robot { other == robot or @has(other) == (old self).has(other) }
 
-  // No decision or start time is rewritten.
-  claim every pair in @pairs() { (old self).pairs().has(pair) }
+  // The robot's pairs are gone, the others stay as they were, and there's one ending for each.
+  claim if succeeds { @has_ended(old self, @events[..result], robot) }
 
   if not @has(robot) { fail :unknown_robot(robot) }
   var count = 0
   while @open.any_with(robot) is some(place) {
+    invariant count <= @events.size
+    invariant every pair in @pairs() { (old self).pairs().has(pair) }
+    invariant every pair in (old self).pairs() {
+      @pairs().has(pair) or @events[..count].has(:ended(pair))
+    }
+
+    invariant every event in @events[..count] {
+      event is :ended(pair)
+        and pair.involves(robot)
+        and (old self).pairs().has(pair)
+        and not @pairs().has(pair)
+    }
+
+    invariant has_no_repeats(@events[..count])
+
     @events[count] = :ended(@open.all()[place])
     @end(place)
     count += 1
@@ -231,11 +267,22 @@ fn Table.apply(edit self, endings: Size, count: Size) {
 }
 
 fn Table.begin(edit self, pair: Pair) {
+  claim @pairs() == (old self).pairs() + [pair], @open.has_room_of(old @open)
+
   @open.insert(pair)
   @finder.note_beginning(pair, @open)
 }
 
 fn Table.end(edit self, place: u32) {
+  claim place < old @open.size, @open.size == old @open.size - 1, @open.has_room_of(old @open)
+  claim every at, pair in @pairs() {
+    pair == (old self).pairs()[if at == place { @open.size } else { at }]
+  }
+
+  claim every pair: Pair {
+    @pairs().has(pair) == ((old self).pairs().has(pair) and pair != (old self).pairs()[place])
+  }
+
   pair = @open.all()[place]
   @open.remove(place)
   @finder.note_ending(pair, @open)
@@ -291,4 +338,29 @@ fn Table.list_beginnings(
   }
 
   count
+}
+
+// The claims above are written in these terms.
+
+pub spec fn Table.has_robots_of(self, other: Table) -> Bool {
+  every robot: Robot { @has(robot) == other.has(robot) }
+}
+
+pub spec fn Table.has_ended(self, before: Table, events: [Event], robot: Robot) -> Bool {
+  has_no_repeats(events)
+    and (every pair: Pair {
+      @pairs().has(pair) == (before.pairs().has(pair) and not pair.involves(robot))
+    })
+    and (every pair in before.pairs() {
+      if pair.involves(robot) { events.has(:ended(pair)) }
+    })
+    and every event in events {
+      event is :ended(pair) and before.pairs().has(pair) and pair.involves(robot)
+    }
+}
+
+spec fn has_no_repeats(events: [Event]) -> Bool {
+  every j in 0..events.size {
+    every i in 0..j { events[i] != events[j] }
+  }
 }

@@ -153,6 +153,7 @@ pub inline fn Pairs.insert(edit self, pair: Pair) {
   require @size < @items.size
   proved require @is_valid()
   claim @is_valid(), @all() == (old self).all() + [pair]
+  claim @has_room_of(old self)
 
   @index.make_room(@size + 1, @size, place => key_at(@items, place))
   @attach(u32(@size), pair)
@@ -164,12 +165,16 @@ pub fn Pairs.remove(edit self, place: u32) {
   require place < @size
   proved require @is_valid()
   claim @is_valid(), @size == old @size - 1
+  claim @has_room_of(old self)
   claim every at, pair in @all() {
     pair == (old self).all()[if at == place { @size } else { at }]
   }
 
-  claim every pair in @all() { (old self).all().has(pair) }
+  claim every pair: Pair {
+    @all().has(pair) == ((old self).all().has(pair) and pair != (old self).all()[place])
+  }
 
+  proof @has_no_robots_twice()
   @detach(place)
   @size -= 1
   if place == @size { return }
@@ -185,6 +190,7 @@ pub inline fn Pairs.replace(edit self, place: u32, pair: Pair) {
   require place < @size
   proved require @is_valid()
   claim @is_valid(), @all() == (old self).all().with_item_at(place, pair)
+  claim @has_room_of(old self)
 
   @detach(place)
   @attach(place, pair)
@@ -232,6 +238,10 @@ pub spec fn Pair.involves(self, robot: Robot) -> Bool { @leader == robot or @yie
 
 pub spec fn Pairs.max_robots(self) -> Int { @waits.slots.size }
 
+pub spec fn Pairs.has_room_of(self, other: Pairs) -> Bool {
+  @max_robots() == other.max_robots() and @capacity() == other.capacity()
+}
+
 pub spec fn Pairs.is_valid(self) -> Bool {
   @is_coherent() and every place: u32 { @holds(place) == (place < @size) }
 }
@@ -269,4 +279,15 @@ pub spec fn Pairs.lists(self, place: u32, pair: Pair) -> Bool {
 pub proof fn Pairs.lists_each_pair(self) {
   require @is_valid()
   claim every place, pair in @all() { @lists(u32(place), pair) }
+}
+
+pub proof fn Pairs.has_no_robots_twice(self) {
+  require @is_valid()
+  claim every i, first in @all() {
+    every j, second in @all() {
+      if first.joins(second.leader, second.yielder) { i == j }
+    }
+  }
+
+  @lists_each_pair()
 }

@@ -17,6 +17,10 @@ pub inline fn bit_of(robot: Robot) -> u64 { u64(1) << (robot % block_size) }
 pub inline fn each_bit<E>(bits: u64, visit: fn(Int) fails E) fails E {
   var rest = bits
   while rest != 0 {
+    invariant every k in 0..64 {
+      has_bit(rest, k) == (has_bit(bits, k) and k >= rest.trailing_zeros())
+    }
+
     visit(rest.trailing_zeros())
     rest &= rest - 1
   }
@@ -33,8 +37,25 @@ pub type Fleet {
   // Where each block that has members is in `listed`.
   places: List<u32>,
 }
+  claim @bits.size == blocks_for(@capacity), @listed.size == @bits.size, @places.size == @bits.size
+  claim @listed_count <= @listed.size
+  claim every at in 0..@listed_count {
+    @listed[at] < @bits.size and @bits[@listed[at]] != 0 and @places[@listed[at]] == at
+  }
+  claim every block, word in @bits {
+    if word != 0 {
+      @places[block] < @listed_count and @listed[@places[block]] == block
+    }
+  }
+  claim every block, word in @bits {
+    every k in 0..block_size {
+      if has_bit(word, k) { block * block_size + k < @capacity }
+    }
+  }
 
 pub fn Fleet.new(capacity: Capacity) -> Fleet {
+  claim result.capacity == capacity, every robot: Robot { not result.has(robot) }
+
   Fleet {
     capacity,
     size: 0,
@@ -48,6 +69,9 @@ pub fn Fleet.new(capacity: Capacity) -> Fleet {
 pub fn Fleet.blocks(self) -> [u32] { @listed[..@listed_count] }
 
 pub fn Fleet.has(self, robot: Robot) -> Bool {
+  claim result
+    == (block_of(robot) < @bits.size and has_bit(@bits[block_of(robot)], robot % block_size))
+
   robot < @capacity and @bits[block_of(robot)] & bit_of(robot) != 0
 }
 
@@ -59,8 +83,20 @@ pub fn Fleet.each(self, visit: fn(Robot)) {
 
 // Returns the lowest member whose number is at least `start`.
 pub fn Fleet.first_from(self, start: Size) -> Robot? {
+  claim if result is some(robot) { @has(robot) and robot >= start }
+  claim every robot: Robot {
+    if @has(robot) and robot >= start { result is some(first) and first <= robot }
+  }
+
   var first: Robot? = none
-  for block in @blocks() {
+  for at, block in @blocks() {
+    invariant if first is some(robot) { @has(robot) and robot >= start }
+    invariant every robot: Robot {
+      if @has(robot) and robot >= start and @turn_of(robot) < at {
+        first is some(lowest) and lowest <= robot
+      }
+    }
+
     skipped = max(start - Int(block) * block_size, 0)
     if skipped >= block_size or @bits[block] >> skipped == 0 { continue }
     robot = u32(Int(block) * block_size + skipped + (@bits[block] >> skipped).trailing_zeros())
@@ -72,6 +108,8 @@ pub fn Fleet.first_from(self, start: Size) -> Robot? {
 
 pub fn Fleet.add(edit self, robot: Robot) {
   require robot < @capacity, not @has(robot)
+  claim @capacity == old @capacity
+  claim every other: Robot { @has(other) == (other == robot or (old self).has(other)) }
 
   block = block_of(robot)
   if @bits[block] == 0 {
@@ -86,6 +124,8 @@ pub fn Fleet.add(edit self, robot: Robot) {
 
 pub fn Fleet.remove(edit self, robot: Robot) {
   require @has(robot)
+  claim @capacity == old @capacity
+  claim every other: Robot { @has(other) == (other != robot and (old self).has(other)) }
 
   block = block_of(robot)
   @bits[block] &= ~bit_of(robot)
@@ -96,3 +136,6 @@ pub fn Fleet.remove(edit self, robot: Robot) {
   @listed[@places[block]] = last
   @places[last] = @places[block]
 }
+
+// Where a member's block comes in blocks().
+pub spec fn Fleet.turn_of(self, robot: Robot) -> Int { @places.get(block_of(robot)) else 0 }
