@@ -5,10 +5,11 @@ pub module
 
 import ./src/anchors { Survey }
 import ./src/geometry
-import ./src/grid { Grid, TooManyPairs }
+import ./src/grid { Grid, Meeting }
 import ./src/pairs { Pairs, no_pair }
 import ./src/rings { RingFinder }
 import ./src/robots { Fleet }
+import ./src/room { room_for }
 
 pub type Position = geometry.Position
 pub type Distance = geometry.Distance
@@ -52,6 +53,8 @@ pub type Table {
   events: List<Event>,
   // Where a tick's endings are in the dense array, from the lowest place up.
   ending_places: List<u32>,
+  // The robots of a tick's beginnings.
+  meetings: List<Meeting>,
 }
   claim @open.is_valid(), @open.max_robots() == @fleet.capacity
 
@@ -69,7 +72,8 @@ pub fn Table.new(ranges: Ranges, max_robots: Capacity, max_pairs: Capacity) -> T
     // One tick can end a full table of encounters and begin as many. Room that's filled with zeros
     // takes no memory until it's used.
     events: List.filled(2 * max_pairs, Event.began(no_pair)),
-    ending_places: List.filled(max_pairs, u32(0)),
+    ending_places: List.filled(max_pairs + 1, u32(0)),
+    meetings: room_for(max_pairs, (u32(0), u32(0)), 8),
   }
 }
 
@@ -211,13 +215,15 @@ fn Table.advance(
   positions: [Position],
   goes_first: fn(Robot, Robot) -> Bool,
 ) -> Size fails Refusal {
-  // The lists of events and places are only scratch space, and the grid starts over next time.
+  // The lists of events, places and meetings are only scratch space, and the grid starts over next
+  // time.
   claim if fails {
     identical(self, Table {
       ..old self,
       grid: @grid,
       events: @events,
       ending_places: @ending_places,
+      meetings: @meetings,
     })
   }
 
@@ -234,14 +240,19 @@ fn Table.advance(
 
   survey = @grid.survey(@fleet, positions)
   endings = @list_endings(survey, positions)
-  count = @list_beginnings(survey, endings, now, positions)
-  for at in endings..count {
-    invariant every earlier in endings..at { @events[earlier] is :began(_) }
-
-    listed = pair_of(@events[at])
-    @events[at] = :began(reversed_if(listed, not goes_first(listed.leader, listed.yielder)))
+  room = @max_pairs() - (@open.size - endings)
+  beginnings = @grid.list_meetings(
+    survey,
+    @fleet,
+    positions,
+    @open,
+    edit @meetings[..room],
+  ) catch _ {
+    fail Refusal.too_many_pairs
   }
 
+  count = endings + beginnings
+  decide(@meetings[..beginnings], now, goes_first, edit @events[endings..count])
   @apply(endings, count)
   count
 }
@@ -302,42 +313,29 @@ inline fn reversed_if(pair: Pair, is_reversed: Bool) -> Pair {
 
 // Lists the pairs that are clearly apart, and returns how many there are.
 fn Table.list_endings(edit self, survey: Survey, positions: [Position]) -> Size {
-  var count = 0
-  @grid.each_far(survey, @open, positions, @ranges.clear, place => {
+  count = @grid.list_far(survey, @open, positions, @ranges.clear, edit @ending_places)
+  for at, place in @ending_places[..count] {
     pair = @open.all()[place]
     @open.prefetch(pair.leader, pair.yielder)
-    @events[count] = :ended(pair)
-    @ending_places[count] = u32(place)
-    count += 1
-  })
+    @events[at] = :ended(pair)
+  }
 
   count
 }
 
-// Lists the new pairs after the endings, with the lower number as the leader for now. Returns the
-// number of events in all.
-fn Table.list_beginnings(
-  edit self,
-  survey: Survey,
-  endings: Size,
+// Asks who has right of way in each meeting, and writes its beginning.
+fn decide(
+  meetings: [Meeting],
   now: Int,
-  positions: [Position],
-) -> Size {
-  room = @max_pairs() - (@open.size - endings)
-  var count = endings
-  @grid.each_near_batch(survey, @fleet, positions, @max_pairs(), batch => {
-    for (a, b) in batch { @open.prefetch(a, b) }
-    for (a, b) in batch {
-      if @open.place_of(a, b) is not none { continue }
-      if count - endings == room { fail TooManyPairs {} }
-      @events[count] = :began(Pair { leader: min(a, b), yielder: max(a, b), started: now })
-      count += 1
-    }
-  }) catch _ {
-    fail Refusal.too_many_pairs
-  }
+  goes_first: fn(Robot, Robot) -> Bool,
+  edit events: [Event],
+) {
+  claim every at in 0..meetings.size { at < events.size and events[at] is :began(_) }
 
-  count
+  for at, (a, b) in meetings {
+    pair = Pair { leader: min(a, b), yielder: max(a, b), started: now }
+    events[at] = :began(reversed_if(pair, not goes_first(pair.leader, pair.yielder)))
+  }
 }
 
 // The claims above are written in these terms.

@@ -39,9 +39,14 @@ pub type Grid {
 
 pub data TooManyPairs {}
 
+pub type Meeting = (Robot, Robot)
+
+// Near pairs are looked up in batches, so that the index can be fetched for many of them at a time.
 type Batch {
-  pairs: [(Robot, Robot); batch_size] = [(0, 0); batch_size],
+  pairs: [Meeting; batch_size] = [(0, 0); batch_size],
   size: Size = 0,
+  // How many of the pairs so far weren't open, and so are in the caller's list.
+  listed: Size = 0,
   // How many more near pairs of ghosts there can be, if there aren't too many pairs.
   ghost_pairs_left: Int,
 }
@@ -74,50 +79,64 @@ pub fn Grid.survey(edit self, fleet: Fleet, positions: [Position]) -> Survey {
   Survey { ..survey, starts_over: survey.starts_over or not was_current }
 }
 
-// Gives visit the place of each pair that's farther apart than `clear`, in order. They all have to
-// have been within it in the last tick that succeeded.
-pub fn Grid.each_far(
+// Lists the place of each pair that's farther apart than `clear`, in order, and returns how many
+// there are. They all have to have been within it in the last tick that succeeded. `places` needs
+// room for one more than all the pairs.
+pub fn Grid.list_far(
   self,
   survey: Survey,
-  pairs: Pairs,
+  open: Pairs,
   positions: [Position],
   clear: Distance,
-  visit: fn(Size),
-) {
+  edit places: [u32],
+) -> Size {
   // Packed positions can only be trusted for pairs that can't have got far apart in one tick.
   farthest = clear + 4 * Int(@anchors.slack)
+  var count = 0
   if survey.starts_over or survey.has_jumps or farthest > @packing.range() {
-    for place, pair in pairs.all() {
-      if is_far(pair, positions, clear) { visit(place) }
+    for place, pair in open.all() {
+      if is_far(pair, positions, clear) {
+        places[count] = u32(place)
+        count += 1
+      }
     }
   } else {
-    pairs.each_batch_over(@packing.limits(clear).certain, @anchors.packed, places => {
-      for place in places {
-        if is_far(pairs.all()[place], positions, clear) { visit(place) }
+    suspects = open.list_over(@packing.limits(clear).certain, @anchors.packed, edit places)
+    for at in 0..suspects {
+      if is_far(open.all()[places[at]], positions, clear) {
+        places[count] = places[at]
+        count += 1
       }
-    })
+    }
   }
+
+  count
 }
 
 inline fn is_far(pair: Pair, positions: [Position], clear: Distance) -> Bool {
   not is_within(positions[pair.leader], positions[pair.yielder], clear)
 }
 
-// Gives visit the robots that are within `near` of each other, each two at most once. It may leave
-// out two that were also near in the last call, if that succeeded and neither has been removed
-// since. They come in batches, so that visit can fetch what it needs for many of them at a time.
+// Lists the robots that are within `near` of each other and have no open pair, each two once, and
+// returns how many there are. It may leave out two that were also near in the last call, if that
+// succeeded and neither has been removed since.
 //
-// It may also fail by itself if more than max_pairs are near. A huge crowd's ghosts can come first,
-// and they give visit nothing to object to, however long they take.
-pub fn Grid.each_near_batch(
+// It fails if `meetings` is too short. It may also fail if more are near than `open` has room for,
+// since a huge crowd's ghosts can come first, and they add no meeting however long they take.
+pub fn Grid.list_meetings(
   edit self,
   survey: Survey,
   fleet: Fleet,
   positions: [Position],
-  max_pairs: Size,
-  visit: fn([(Robot, Robot)]) fails TooManyPairs,
-) fails TooManyPairs {
-  if fleet.size <= @handful { return compare_all(fleet, positions, @near, visit) }
+  open: Pairs,
+  edit meetings: [Meeting],
+) -> Size fails TooManyPairs {
+  proved require open.is_valid()
+
+  if fleet.size <= @handful {
+    return compare_all(fleet, positions, @near, open, edit meetings)
+  }
+
   if survey.starts_over {
     @sort(fleet, positions)
     @tiles.forget()
@@ -125,11 +144,11 @@ pub fn Grid.each_near_batch(
     @tiles.load(@strips, @anchors.packed)
   }
 
-  var batch = Batch { ghost_pairs_left: max_pairs }
+  var batch = Batch { ghost_pairs_left: open.capacity() }
   fits = @tiles.are_complete()
   loop {
     @tiles.each_new_batch(@packing.limits(@near), hits => {
-      confirm(hits, @strips, @anchors, @near, positions, edit batch, visit)
+      confirm(hits, @strips, @anchors, @near, positions, edit batch, open, edit meetings)
     })
 
     if @tiles.are_complete() { break }
@@ -137,10 +156,13 @@ pub fn Grid.each_near_batch(
     @tiles.forget()
   }
 
-  for stray in @anchors.strays() { @scan(stray, fleet, positions, edit batch, visit) }
-  visit(batch.pairs[..batch.size])
+  for stray in @anchors.strays() {
+    @scan(stray, fleet, positions, edit batch, open, edit meetings)
+  }
+
+  batch.flush(open, edit meetings)
   @is_current = fits
-  if survey.starts_over { return }
+  if survey.starts_over { return batch.listed }
 
   // This is the cheap time to sort, since every pair that's near is known to have been reported.
   @scans += survey.adrift
@@ -149,27 +171,31 @@ pub fn Grid.each_near_batch(
     @tiles.remember(@packing.limits(@near))
     @is_current = @tiles.are_complete()
   }
+
+  batch.listed
 }
 
 fn compare_all(
   fleet: Fleet,
   positions: [Position],
   near: Distance,
-  visit: fn([(Robot, Robot)]) fails TooManyPairs,
-) fails TooManyPairs {
-  var robots = [u32(0); max_handful], seen = 0
+  open: Pairs,
+  edit meetings: [Meeting],
+) -> Size fails TooManyPairs {
+  proved require open.is_valid()
+
+  var robots = [u32(0); max_handful]
   var pairs = [(u32(0), u32(0)); max_handful * (max_handful - 1) / 2], size = 0
-  fleet.each(robot => {
-    for other in robots[..seen] {
-      pairs[size] = (other, robot)
-      size += Int(is_within(positions[other], positions[robot], near))
+  count = fleet.list(edit robots)
+  for later in 0..count {
+    for earlier in 0..later {
+      (a, b) = (robots[earlier], robots[later])
+      pairs[size] = (a, b)
+      size += Int(is_within(positions[a], positions[b], near))
     }
+  }
 
-    robots[seen] = robot
-    seen += 1
-  })
-
-  visit(pairs[..size])
+  list_unopened(pairs[..size], open, edit meetings, 0)
 }
 
 fn Grid.sort(edit self, fleet: Fleet, positions: [Position]) {
@@ -188,15 +214,18 @@ fn confirm(
   near: Distance,
   positions: [Position],
   edit batch: Batch,
-  visit: fn([(Robot, Robot)]) fails TooManyPairs,
+  open: Pairs,
+  edit meetings: [Meeting],
 ) fails TooManyPairs {
+  proved require open.is_valid()
+
   for (at, ahead) in hits {
     if ahead >= strips.size { continue }
     (first, second) = (strips.entries[at], strips.entries[ahead])
     (a, b) = (robot_of(first), robot_of(second))
     if not (anchors.is_steady(a) & anchors.is_steady(b)) { continue }
     is_near = is_within(positions[a], positions[b], near)
-    batch.add_if(is_near & is_their_meeting(first, second), a, b, visit)
+    batch.add_if(is_near & is_their_meeting(first, second), a, b, open, edit meetings)
     batch.ghost_pairs_left -= Int(is_near & are_ghosts(first, second))
   }
 
@@ -210,8 +239,11 @@ simd fn Grid.scan(
   fleet: Fleet,
   positions: [Position],
   edit batch: Batch,
-  visit: fn([(Robot, Robot)]) fails TooManyPairs,
+  open: Pairs,
+  edit meetings: [Meeting],
 ) fails TooManyPairs {
+  proved require open.is_valid()
+
   simd512.enable()
   here = @anchors.packed[stray]
   possible = @packing.limits(@near).possible
@@ -221,7 +253,13 @@ simd fn Grid.scan(
     each_bit(hits, k => {
       other = u32(Int(block) * block_size + k)
       is_near = is_within(positions[stray], positions[other], @near)
-      batch.add_if(is_near & (@anchors.is_steady(other) | (stray < other)), stray, other, visit)
+      batch.add_if(
+        is_near & (@anchors.is_steady(other) | (stray < other)),
+        stray,
+        other,
+        open,
+        edit meetings,
+      )
     })
   }
 }
@@ -231,12 +269,40 @@ inline fn Batch.add_if(
   is_wanted: Bool,
   a: Robot,
   b: Robot,
-  visit: fn([(Robot, Robot)]) fails TooManyPairs,
+  open: Pairs,
+  edit meetings: [Meeting],
 ) fails TooManyPairs {
+  proved require open.is_valid()
+
   @pairs[@size] = (a, b)
   @size += Int(is_wanted)
-  if @size == batch_size {
-    visit(@pairs)
-    @size = 0
+  if @size == batch_size { @flush(open, edit meetings) }
+}
+
+fn Batch.flush(edit self, open: Pairs, edit meetings: [Meeting]) fails TooManyPairs {
+  proved require open.is_valid()
+
+  @listed = list_unopened(@pairs[..@size], open, edit meetings, @listed)
+  @size = 0
+}
+
+// Adds the pairs that aren't open after the first `start` meetings, and returns the new number.
+inline fn list_unopened(
+  pairs: [Meeting],
+  open: Pairs,
+  edit meetings: [Meeting],
+  start: Size,
+) -> Size fails TooManyPairs {
+  proved require open.is_valid()
+
+  var count = start
+  for (a, b) in pairs { open.prefetch(a, b) }
+  for (a, b) in pairs {
+    if open.place_of(a, b) is not none { continue }
+    if count == meetings.size { fail TooManyPairs {} }
+    meetings[count] = (a, b)
+    count += 1
   }
+
+  count
 }

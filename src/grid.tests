@@ -1,28 +1,27 @@
 import random
 
-fn Grid.look(edit self, fleet: Fleet, positions: [Position], visit: fn([(Robot, Robot)])) {
+// No pair is open, so this returns every one that the grid doesn't pass over.
+fn Grid.look(edit self, fleet: Fleet, positions: [Position]) -> List<Meeting> {
+  room = fleet.size * fleet.size / 2
+  var meetings = List.filled(room, (u32(0), u32(0)))
   survey = @survey(fleet, positions)
-  @each_near_batch(survey, fleet, positions, fleet.size * fleet.size, batch => visit(batch))
+  count = @list_meetings(survey, fleet, positions, Pairs.new(0, room), edit meetings)
+  meetings[..count].map(((a, b)) => (min(a, b), max(a, b)))
 }
 
 fn expect_all_found_once(positions: [Position], near: Distance) {
   var grid = Grid.new(near, positions.size, 0), fleet = Fleet.new(positions.size)
-  var found = List<(Robot, Robot)>()
   var plain = List<(Robot, Robot)>()
   robots = List.filled_by(positions.size, n => u32(n))
   grid.handful = 0
   for robot in robots { fleet.add(robot) }
-  grid.look(fleet, positions, batch => {
-    for (a, b) in batch { found.push((min(a, b), max(a, b))) }
-  })
-
   for a in robots {
     for b in robots[a + 1..] {
       if is_within(positions[a], positions[b], near) { plain.push((a, b)) }
     }
   }
 
-  expect found.sorted() == plain
+  expect grid.look(fleet, positions).sorted() == plain
 }
 
 test "any positions give the plain search's pairs" (positions: [Position], near: Distance) {
@@ -91,7 +90,7 @@ test "a pair that stays near is reported once, through many sorts" {
   for now in 0..100 {
     positions =
       List.filled_by(40, n => Position { x: i32(n / 2 * 500), y: i32(n % 2 * 90 + 6 * now) })
-    grid.look(fleet, positions, batch => { reports += batch.size })
+    reports += grid.look(fleet, positions).size
   }
 
   expect reports == 20
@@ -114,9 +113,7 @@ test "two robots that close in from as far as the order allows still meet" {
       })
 
       expect not found.has((0, 1))
-      grid.look(fleet, positions, batch => {
-        for (a, b) in batch { found.push((min(a, b), max(a, b))) }
-      })
+      found.extend(grid.look(fleet, positions))
     }
 
     expect found.count(pair => pair == (0, 1)) == 1
@@ -127,26 +124,21 @@ test "a crowd that needs more tiles than there's room for is compared in parts, 
   var grid = Grid.new(100, 150, 0), fleet = Fleet.new(150)
   for robot in u32(0)..150 { fleet.add(robot) }
   for spacing in [1000, 0, 0, 1000] {
-    var found = Set<(Robot, Robot)>(), reports = 0
     positions = List.filled_by(150, n => Position { x: i32(n * spacing), y: 0 })
-    grid.look(fleet, positions, batch => {
-      for (a, b) in batch { found.add((min(a, b), max(a, b))) }
-      reports += batch.size
-    })
-
+    found = grid.look(fleet, positions)
     expect grid.is_current == (spacing > 0)
-    expect reports == found.size and reports == if spacing == 0 { 150 * 149 / 2 } else { 0 }
+    expect Set.of(found).size == found.size
+      and found.size == if spacing == 0 { 150 * 149 / 2 } else { 0 }
   }
 }
 
 test "a crowd is given up on as soon as its ghosts alone are too many pairs" {
-  var grid = Grid.new(100, 200, 10), fleet = Fleet.new(200), reports = 0
+  var grid = Grid.new(100, 200, 10), fleet = Fleet.new(200)
+  var meetings = List.filled(200 * 200, (u32(0), u32(0)))
   for robot in u32(0)..200 { fleet.add(robot) }
   positions = List.filled(200, Position { x: 0, y: 0 })
   survey = grid.survey(fleet, positions)
-  expect grid.each_near_batch(survey, fleet, positions, 10, batch => {
-    reports += batch.size
-  }) fails TooManyPairs {}
-
-  expect reports == 0
+  open = Pairs.new(200, 10)
+  expect grid.list_meetings(survey, fleet, positions, open, edit meetings) fails TooManyPairs {}
+  expect meetings[0] == (0, 0)
 }

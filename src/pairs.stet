@@ -10,8 +10,6 @@ import ./packing { Packed, lanes, squared_gap }
 import ./robots { Capacity, Robot, block_size, each_bit }
 import ./waits { Wait, Waits }
 
-const batch_size = 256
-
 // Two robots in an encounter. The leader has right of way, and the yielder waits for it.
 pub data Pair { leader: Robot, yielder: Robot, started: Int }
 
@@ -107,13 +105,14 @@ pub fn Pairs.any_with(self, robot: Robot) -> u32? {
   if @waits.is_waiting(robot) { @place_of(robot, @waits.slots[robot][0]) } else { none }
 }
 
-// Gives visit the places of the pairs whose squared gap is over the limit, in order.
-pub simd fn Pairs.each_batch_over(self, limit: i32, packed: [Packed], visit: fn([u32])) {
+// Lists the places of the pairs whose squared gap is over the limit, in order, and returns how many
+// there are. `places` needs room for one more.
+pub simd fn Pairs.list_over(self, limit: i32, packed: [Packed], edit places: [u32]) -> Size {
   require packed.size <= 1 << 30
 
   simd512.enable()
   simd.enable_gathers()
-  var places = [u32(0); batch_size + block_size], count = 0
+  var count = 0
   for start in 0..@size by block_size {
     leaders = @leaders[start..start + block_size]
     yielders = @yielders[start..start + block_size]
@@ -139,14 +138,9 @@ pub simd fn Pairs.each_batch_over(self, limit: i32, packed: [Packed], visit: fn(
       places[count] = u32(start + k)
       count += 1
     })
-
-    if count >= batch_size {
-      visit(places[..count])
-      count = 0
-    }
   }
 
-  visit(places[..count])
+  count
 }
 
 pub inline fn Pairs.insert(edit self, pair: Pair) {

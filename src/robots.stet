@@ -75,10 +75,17 @@ pub fn Fleet.has(self, robot: Robot) -> Bool {
   robot < @capacity and @bits[block_of(robot)] & bit_of(robot) != 0
 }
 
-pub fn Fleet.each(self, visit: fn(Robot)) {
+// Lists the members, and returns how many there are.
+pub inline fn Fleet.list(self, edit robots: [Robot]) -> Size {
+  var count = 0
   for block in @blocks() {
-    each_bit(@bits[block], lane => visit(u32(block * block_size + lane)))
+    each_bit(@bits[block], lane => {
+      robots[count] = u32(block * block_size + lane)
+      count += 1
+    })
   }
+
+  count
 }
 
 // Returns the lowest member whose number is at least `start`.

@@ -13,8 +13,8 @@ test "a fleet agrees with a Set" (toggles: [Number], start: u8) {
     }
   }
 
-  var members = List<Robot>()
-  fleet.each(robot => members.push(robot))
+  var members = List.filled(200, u32(0))
+  members.truncate(fleet.list(edit members))
   expect members.sorted() == model.keys().sorted() and fleet.size == model.size
   expect fleet.blocks().sorted() == Set.of(members.map(block_of)).keys().sorted()
   expect fleet.first_from(start) == members.filter(robot => robot >= start).min()
