@@ -7,7 +7,7 @@
 import cpu/simd512
 import ./geometry { Position }
 import ./packing { Packed, Packing, bits_where }
-import ./robots { Capacity, Fleet, Robot, bit_of, block_of, block_size, blocks_for, each_bit }
+import ./robots { Capacity, Fleet, Robot, bit_of, block_of, block_size, blocks_for, bits_of }
 
 // Each stray is compared with the whole fleet. With more than this, it's quicker to sort again.
 const max_strays = 32
@@ -107,11 +107,11 @@ pub simd fn Anchors.survey(
     present = fleet.bits[number]
     var outside: u64 = 0, warned: u64 = 0
     if present.count_ones() <= sparse_block {
-      each_bit(present, k => {
+      for k in bits_of(present) {
         packed[k] = packing.pack(row[k])
         outside |= u64(drift(row[k], points[k]) > @slack) << k
         warned |= u64(drift(row[k], points[k]) > warning) << k
-      })
+      }
     } else {
       for k in 0..block_size {
         packed[k] = packing.pack(row[k])
@@ -136,12 +136,12 @@ pub simd fn Anchors.survey(
       return
     }
 
-    each_bit(strays, k => {
+    for k in bits_of(strays) {
       @strays[@stray_count] = u32(number * block_size + k)
       @stray_count += 1
-    })
+    }
 
-    each_bit(strays & ~block.anchored, k => { points[k] = row[k] })
+    for k in bits_of(strays & ~block.anchored) { points[k] = row[k] }
   })
 
   survey

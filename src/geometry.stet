@@ -9,6 +9,7 @@ pub type Distance = Int where 1 <= it < 1 << 31
 // Whether the straight line from a to b is no longer than the distance.
 pub inline fn is_within(a: Position, b: Position, distance: Distance) -> Bool {
   claim result == (squared_distance(a, b) <= distance * distance)
+  claim result == is_close(a, b, distance)
   claim never panics
 
   // A gap can have 32 bits, and its square wouldn't fit. One that's past the distance already
@@ -20,4 +21,24 @@ pub inline fn is_within(a: Position, b: Position, distance: Distance) -> Bool {
 
 pub spec fn squared_distance(a: Position, b: Position) -> Int {
   (Int(a.x) - Int(b.x)) * (Int(a.x) - Int(b.x)) + (Int(a.y) - Int(b.y)) * (Int(a.y) - Int(b.y))
+}
+
+// Most proofs only need to know that this gives the same answer each time.
+pub spec fn is_close(a: Position, b: Position, distance: Int) -> Bool {
+  opaque
+
+  squared_distance(a, b) <= distance * distance
+}
+
+// Whether two robots both have positions, and are no farther apart than the distance.
+pub spec fn are_within(positions: [Position], a: u32, b: u32, distance: Int) -> Bool {
+  a < positions.size and b < positions.size and is_close(positions[a], positions[b], distance)
+}
+
+pub proof fn closeness_is_mutual(a: Position, b: Position, distance: Int) {
+  about is_close(a, b, distance)
+  claim is_close(a, b, distance) == is_close(b, a, distance)
+
+  unfold is_close(a, b, distance)
+  unfold is_close(b, a, distance)
 }

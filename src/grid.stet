@@ -6,10 +6,10 @@
 
 import cpu/simd512
 import ./anchors { Anchors, Survey }
-import ./geometry { Distance, Position, is_within }
+import ./geometry { Distance, Position, are_within, is_within }
 import ./packing { Packing, bits_where, squared_gap }
 import ./pairs { Pair, Pairs }
-import ./robots { Capacity, Fleet, Robot, block_size, each_bit }
+import ./robots { Capacity, Fleet, Robot, block_size, bits_of }
 import ./strips { Strips, are_ghosts, is_their_meeting, robot_of }
 import ./tiles { Tiles }
 
@@ -24,7 +24,7 @@ const max_leaving = 8
 const max_handful = 6
 
 pub type Grid {
-  near: Distance,
+  pub readonly near: Distance,
   // In a fleet no larger than this, it's quicker to compare every two robots.
   handful: Size,
   packing: Packing,
@@ -52,6 +52,8 @@ type Batch {
 }
 
 pub fn Grid.new(near: Distance, max_robots: Capacity, max_pairs: Capacity) -> Grid {
+  claim result.near == near
+
   // More slack means fewer sorts and more comparisons. No reach is wider than the floor.
   slack = min(near * 3 / 4, (Int(u32.max_value()) - near) / 2)
   Grid {
@@ -90,11 +92,19 @@ pub fn Grid.list_far(
   clear: Distance,
   edit places: [u32],
 ) -> Size {
+  claim result <= places.size, open.are_places_in_order(places[..result])
+  claim every place in places[..result] { is_apart(open.all()[place], positions, clear) }
+
   // Packed positions can only be trusted for pairs that can't have got far apart in one tick.
   farthest = clear + 4 * Int(@anchors.slack)
   var count = 0
   if survey.starts_over or survey.has_jumps or farthest > @packing.range() {
     for place, pair in open.all() {
+      invariant count <= places.size, open.are_places_in_order(places[..count])
+      invariant every listed in places[..count] {
+        listed < place and is_apart(open.all()[listed], positions, clear)
+      }
+
       if is_far(pair, positions, clear) {
         places[count] = u32(place)
         count += 1
@@ -102,7 +112,15 @@ pub fn Grid.list_far(
     }
   } else {
     suspects = open.list_over(@packing.limits(clear).certain, @anchors.packed, edit places)
+    spec over = places[..suspects]
     for at in 0..suspects {
+      invariant count <= at,
+        places[at..suspects] == over[at..],
+        open.are_places_in_order(places[..count])
+      invariant every listed in places[..count] {
+        listed <= over[at - 1] and is_apart(open.all()[listed], positions, clear)
+      }
+
       if is_far(open.all()[places[at]], positions, clear) {
         places[count] = places[at]
         count += 1
@@ -114,6 +132,8 @@ pub fn Grid.list_far(
 }
 
 inline fn is_far(pair: Pair, positions: [Position], clear: Distance) -> Bool {
+  claim result == is_apart(pair, positions, clear)
+
   not is_within(positions[pair.leader], positions[pair.yielder], clear)
 }
 
@@ -132,6 +152,9 @@ pub fn Grid.list_meetings(
   edit meetings: [Meeting],
 ) -> Size fails TooManyPairs {
   proved require open.is_valid()
+  claim if succeeds {
+    result <= meetings.size and are_new(meetings[..result], positions, @near, open)
+  }
 
   if fleet.size <= @handful {
     return compare_all(fleet, positions, @near, open, edit meetings)
@@ -147,7 +170,11 @@ pub fn Grid.list_meetings(
   var batch = Batch { ghost_pairs_left: open.capacity() }
   fits = @tiles.are_complete()
   loop {
+    invariant batch.is_sound(meetings, positions, @near, open)
+
     @tiles.each_new_batch(@packing.limits(@near), hits => {
+      invariant batch.is_sound(meetings, positions, @near, open)
+
       confirm(hits, @strips, @anchors, @near, positions, edit batch, open, edit meetings)
     })
 
@@ -157,6 +184,8 @@ pub fn Grid.list_meetings(
   }
 
   for stray in @anchors.strays() {
+    invariant batch.is_sound(meetings, positions, @near, open)
+
     @scan(stray, fleet, positions, edit batch, open, edit meetings)
   }
 
@@ -183,12 +212,21 @@ fn compare_all(
   edit meetings: [Meeting],
 ) -> Size fails TooManyPairs {
   proved require open.is_valid()
+  claim if succeeds {
+    result <= meetings.size and are_new(meetings[..result], positions, near, open)
+  }
 
   var robots = [u32(0); max_handful]
   var pairs = [(u32(0), u32(0)); max_handful * (max_handful - 1) / 2], size = 0
   count = fleet.list(edit robots)
   for later in 0..count {
+    invariant size <= pairs.size,
+      every (a, b) in pairs[..size] { are_within(positions, a, b, near) }
+
     for earlier in 0..later {
+      invariant size <= pairs.size,
+        every (a, b) in pairs[..size] { are_within(positions, a, b, near) }
+
       (a, b) = (robots[earlier], robots[later])
       pairs[size] = (a, b)
       size += Int(is_within(positions[a], positions[b], near))
@@ -217,9 +255,12 @@ fn confirm(
   open: Pairs,
   edit meetings: [Meeting],
 ) fails TooManyPairs {
-  proved require open.is_valid()
+  proved require open.is_valid(), batch.is_sound(meetings, positions, near, open)
+  claim if succeeds { batch.is_sound(meetings, positions, near, open) }
 
   for (at, ahead) in hits {
+    invariant batch.is_sound(meetings, positions, near, open)
+
     if ahead >= strips.size { continue }
     (first, second) = (strips.entries[at], strips.entries[ahead])
     (a, b) = (robot_of(first), robot_of(second))
@@ -242,15 +283,20 @@ simd fn Grid.scan(
   open: Pairs,
   edit meetings: [Meeting],
 ) fails TooManyPairs {
-  proved require open.is_valid()
+  proved require open.is_valid(), batch.is_sound(meetings, positions, @near, open)
+  claim if succeeds { batch.is_sound(meetings, positions, @near, open) }
 
   simd512.enable()
   here = @anchors.packed[stray]
   possible = @packing.limits(@near).possible
   for block in fleet.blocks() {
+    invariant batch.is_sound(meetings, positions, @near, open)
+
     row = @anchors.packed.chunk(block, block_size)
     hits = bits_where(k => squared_gap(here, row[k]) <= possible) & fleet.bits[block]
-    each_bit(hits, k => {
+    for k in bits_of(hits) {
+      invariant batch.is_sound(meetings, positions, @near, open)
+
       other = u32(Int(block) * block_size + k)
       is_near = is_within(positions[stray], positions[other], @near)
       batch.add_if(
@@ -260,7 +306,7 @@ simd fn Grid.scan(
         open,
         edit meetings,
       )
-    })
+    }
   }
 }
 
@@ -272,7 +318,17 @@ inline fn Batch.add_if(
   open: Pairs,
   edit meetings: [Meeting],
 ) fails TooManyPairs {
-  proved require open.is_valid()
+  proved require open.is_valid(), @is_in_order(meetings, open)
+  claim if succeeds { @is_in_order(meetings, open) }
+  claim if succeeds {
+    every c: Robot {
+      every d: Robot {
+        if @has(meetings, c, d) {
+          (old self).has(old meetings, c, d) or (is_wanted and c == a and d == b)
+        }
+      }
+    }
+  }
 
   @pairs[@size] = (a, b)
   @size += Int(is_wanted)
@@ -280,7 +336,15 @@ inline fn Batch.add_if(
 }
 
 fn Batch.flush(edit self, open: Pairs, edit meetings: [Meeting]) fails TooManyPairs {
-  proved require open.is_valid()
+  proved require open.is_valid(), @is_in_order(meetings, open)
+  claim if succeeds { @size == 0 and @is_in_order(meetings, open) }
+  claim if succeeds {
+    every a: Robot {
+      every b: Robot {
+        @has(meetings, a, b) == ((old self).has(old meetings, a, b) and not open.has(a, b))
+      }
+    }
+  }
 
   @listed = list_unopened(@pairs[..@size], open, edit meetings, @listed)
   @size = 0
@@ -293,11 +357,19 @@ inline fn list_unopened(
   edit meetings: [Meeting],
   start: Size,
 ) -> Size fails TooManyPairs {
-  proved require open.is_valid()
+  proved require open.is_valid(), start <= meetings.size
+  claim if succeeds {
+    start <= result <= meetings.size and meetings[..start] == (old meetings)[..start]
+  }
+
+  claim if succeeds { are_unopened(meetings[start..result], pairs, open) }
 
   var count = start
   for (a, b) in pairs { open.prefetch(a, b) }
-  for (a, b) in pairs {
+  for at, (a, b) in pairs {
+    invariant start <= count <= meetings.size, meetings[..start] == (old meetings)[..start]
+    invariant are_unopened(meetings[start..count], pairs[..at], open)
+
     if open.place_of(a, b) is not none { continue }
     if count == meetings.size { fail TooManyPairs {} }
     meetings[count] = (a, b)
@@ -305,4 +377,46 @@ inline fn list_unopened(
   }
 
   count
+}
+
+// The claims above are written in these terms.
+
+pub spec fn is_apart(pair: Pair, positions: [Position], clear: Int) -> Bool {
+  not are_within(positions, pair.leader, pair.yielder, clear)
+}
+
+pub spec fn are_new(meetings: [Meeting], positions: [Position], near: Int, open: Pairs) -> Bool {
+  every (a, b) in meetings { are_within(positions, a, b, near) and not open.has(a, b) }
+}
+
+// Whether `meetings` has just those of the pairs that aren't open.
+spec fn are_unopened(meetings: [Meeting], pairs: [Meeting], open: Pairs) -> Bool {
+  (every (a, b) in meetings { pairs.has((a, b)) and not open.has(a, b) })
+    and every (a, b) in pairs { open.has(a, b) or meetings.has((a, b)) }
+}
+
+spec fn Batch.is_in_order(self, meetings: [Meeting], open: Pairs) -> Bool {
+  @size <= batch_size
+    and @listed <= meetings.size
+    and every (a, b) in meetings[..@listed] { not open.has(a, b) }
+}
+
+// Whether two robots are in the list of meetings, or still waiting to be looked up.
+spec fn Batch.has(self, meetings: [Meeting], a: Robot, b: Robot) -> Bool {
+  (@size <= batch_size and @pairs[..@size].has((a, b)))
+    or (@listed <= meetings.size and meetings[..@listed].has((a, b)))
+}
+
+spec fn Batch.is_sound(
+  self,
+  meetings: [Meeting],
+  positions: [Position],
+  near: Int,
+  open: Pairs,
+) -> Bool {
+  @is_in_order(meetings, open) and every a: Robot {
+    every b: Robot {
+      if @has(meetings, a, b) { are_within(positions, a, b, near) }
+    }
+  }
 }

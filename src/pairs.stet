@@ -7,7 +7,7 @@ import cpu/simd512
 import ./chains { Chains }
 import ./index { Index, key_of, keys_identify_pairs }
 import ./packing { Packed, lanes, squared_gap }
-import ./robots { Capacity, Robot, block_size, each_bit }
+import ./robots { Capacity, Robot, block_size, bits_of }
 import ./waits { Wait, Waits }
 
 // Two robots in an encounter. The leader has right of way, and the yielder waits for it.
@@ -109,35 +109,70 @@ pub fn Pairs.any_with(self, robot: Robot) -> u32? {
 // there are. `places` needs room for one more.
 pub simd fn Pairs.list_over(self, limit: i32, packed: [Packed], edit places: [u32]) -> Size {
   require packed.size <= 1 << 30
+  claim result <= places.size, @are_places_in_order(places[..result])
 
   simd512.enable()
   simd.enable_gathers()
   var count = 0
-  for start in 0..@size by block_size {
-    leaders = @leaders[start..start + block_size]
-    yielders = @yielders[start..start + block_size]
-    var over: u64 = 0
-    for row in 0..block_size / lanes {
-      var a = [u32(0); lanes], b = [u32(0); lanes], at_a = [u32(0); lanes], at_b = [u32(0); lanes]
-      for k in 0..lanes { a[k] = leaders[row * lanes + k] }
-      for k in 0..lanes { b[k] = yielders[row * lanes + k] }
-      for k in 0..lanes { at_a[k] = packed[a[k]] }
-      for k in 0..lanes { at_b[k] = packed[b[k]] }
-      over |= u64(masks.bitmask_x16(k => squared_gap(at_a[k], at_b[k]) > limit)) << (row * lanes)
+  for block in 0..@size.ceil_div(block_size) {
+    invariant count <= places.size, @are_places_in_order(places[..count])
+    invariant every place in places[..count] { place < block * block_size }
+
+    start = block * block_size
+    over =
+      @bits_over(start, limit, packed) & (u64.max_value() >> max(start + block_size - @size, 0))
+    count = list_bits(over, start, edit places, count)
+  }
+
+  count
+}
+
+// Returns a bit for each pair in a block.
+inline fn Pairs.bits_over(self, start: Size, limit: i32, packed: [Packed]) -> u64 {
+  leaders = @leaders[start..start + block_size]
+  yielders = @yielders[start..start + block_size]
+  var over: u64 = 0
+  for row in 0..block_size / lanes {
+    var a = [u32(0); lanes], b = [u32(0); lanes], at_a = [u32(0); lanes], at_b = [u32(0); lanes]
+    for k in 0..lanes { a[k] = leaders[row * lanes + k] }
+    for k in 0..lanes { b[k] = yielders[row * lanes + k] }
+    for k in 0..lanes { at_a[k] = packed[a[k]] }
+    for k in 0..lanes { at_b[k] = packed[b[k]] }
+    over |= u64(masks.bitmask_x16(k => squared_gap(at_a[k], at_b[k]) > limit)) << (row * lanes)
+  }
+
+  over
+}
+
+// Adds `start` plus the position of each bit after the first `size` places, and returns the new
+// size.
+inline fn list_bits(bits: u64, start: Size, edit places: [u32], size: Size) -> Size {
+  claim size <= result <= places.size, places[..size] == (old places)[..size]
+  claim has_bits_below(places, size, result, bits, start, 64)
+
+  // A block seldom has more than four, and those take no branch.
+  var rest = bits, count = size
+  for _ in 0..4 {
+    invariant size <= count,
+      count == size or count <= places.size,
+      places[..min(size, places.size)] == (old places)[..min(size, places.size)]
+    invariant every k in 0..64 {
+      has_bit(rest, k) == (has_bit(bits, k) and k >= rest.trailing_zeros())
     }
 
-    // A block seldom has more than four, and those take no branch.
-    over &= u64.max_value() >> max(start + block_size - @size, 0)
-    for _ in 0..4 {
-      places[count] = u32(start + over.trailing_zeros())
-      count += Int(over != 0)
-      over &= over -% 1
-    }
+    invariant has_bits_below(places, size, count, bits, start, rest.trailing_zeros())
 
-    each_bit(over, k => {
-      places[count] = u32(start + k)
-      count += 1
-    })
+    places[count] = u32(start + rest.trailing_zeros())
+    count += Int(rest != 0)
+    rest &= rest -% 1
+  }
+
+  for k in bits_of(rest) {
+    invariant size <= count <= places.size, places[..size] == (old places)[..size]
+    invariant _rest.word == rest, has_bits_below(places, size, count, bits, start, _rest.position())
+
+    places[count] = u32(start + k)
+    count += 1
   }
 
   count
@@ -147,6 +182,7 @@ pub inline fn Pairs.insert(edit self, pair: Pair) {
   require @size < @items.size
   proved require @is_valid()
   claim @is_valid(), @all() == (old self).all() + [pair]
+  claim not (old self).has(pair.leader, pair.yielder)
   claim @has_room_of(old self)
 
   @index.make_room(@size + 1, @size, place => key_at(@items, place))
@@ -230,10 +266,36 @@ pub spec fn Pair.joins(self, a: Robot, b: Robot) -> Bool {
 
 pub spec fn Pair.involves(self, robot: Robot) -> Bool { @leader == robot or @yielder == robot }
 
+pub spec fn Pairs.has(self, a: Robot, b: Robot) -> Bool {
+  any pair in @all() { pair.joins(a, b) }
+}
+
 pub spec fn Pairs.max_robots(self) -> Int { @waits.slots.size }
 
 pub spec fn Pairs.has_room_of(self, other: Pairs) -> Bool {
   @max_robots() == other.max_robots() and @capacity() == other.capacity()
+}
+
+pub spec fn Pairs.are_places_in_order(self, places: [u32]) -> Bool {
+  every j, place in places {
+    place < @size and every i in 0..j { places[i] < place }
+  }
+}
+
+// Whether places[from..to] has `start` plus the position of each bit below `end`, in order.
+spec fn has_bits_below(places: [u32], from: Int, to: Int, bits: u64, start: Int, end: Int) -> Bool {
+  (every j in 0..places.size {
+    if from <= j < to {
+      has_bit(bits, places[j] - start)
+        and places[j] < start + end
+        and every i in 0..j { i < from or places[i] < places[j] }
+    }
+  })
+    and every k in 0..end {
+      if has_bit(bits, k) {
+        any j in 0..places.size { from <= j < to and places[j] == start + k }
+      }
+    }
 }
 
 pub spec fn Pairs.is_valid(self) -> Bool {

@@ -14,17 +14,36 @@ pub inline fn block_of(robot: Robot) -> u32 { robot / block_size }
 
 pub inline fn bit_of(robot: Robot) -> u64 { u64(1) << (robot % block_size) }
 
-pub inline fn each_bit<E>(bits: u64, visit: fn(Int) fails E) fails E {
-  var rest = bits
-  while rest != 0 {
-    invariant every k in 0..64 {
-      has_bit(rest, k) == (has_bit(bits, k) and k >= rest.trailing_zeros())
+// Goes through the positions of a word's bits, from the lowest up.
+pub type Bits { pub readonly word: ProofOnly<u64>, rest: u64 }
+  claim every k in 0..64 {
+    has_bit(@rest, k) == (has_bit(@word, k) and k >= @rest.trailing_zeros())
+  }
+
+pub inline fn bits_of(word: u64) -> Bits { Bits { word: proof_only(word), rest: word } }
+
+pub Bits is Iterator {
+  inline fn next(edit self) -> Int? {
+    claim @word == old @word
+    claim if result is some(k) {
+      k == (old self).position() and has_bit(@word, k)
+    } else {
+      (old self).position() == 64 and @position() == 64
     }
 
-    visit(rest.trailing_zeros())
-    rest &= rest - 1
+    claim if result is some(k) {
+      k < @position() and every j in k + 1..@position() { not has_bit(@word, j) }
+    }
+
+    if @rest == 0 { return none }
+    k = @rest.trailing_zeros()
+    @rest &= @rest - 1
+    k
   }
 }
+
+// Every bit below this one has been visited, and no other has.
+pub spec fn Bits.position(self) -> Int { @rest.trailing_zeros() }
 
 // A set of the numbers below a capacity. The blocks that have members are listed, so visiting them
 // costs nothing for the rest.
@@ -79,10 +98,10 @@ pub fn Fleet.has(self, robot: Robot) -> Bool {
 pub inline fn Fleet.list(self, edit robots: [Robot]) -> Size {
   var count = 0
   for block in @blocks() {
-    each_bit(@bits[block], lane => {
+    for lane in bits_of(@bits[block]) {
       robots[count] = u32(block * block_size + lane)
       count += 1
-    })
+    }
   }
 
   count

@@ -8,7 +8,7 @@ import cpu/simd
 import cpu/simd512
 import ./geometry { Position }
 import ./packing { bits_where, lanes }
-import ./robots { Capacity, Fleet, Robot, block_size, each_bit }
+import ./robots { Capacity, Fleet, Robot, block_size, bits_of }
 import ./room { room_for_numbers }
 
 // An entry is a robot's number, with two flags above it.
@@ -195,10 +195,10 @@ inline fn corners_of(fleet: Fleet, positions: [Position]) -> (Position, Position
         (bottom, top) = (min(bottom, position.y), max(top, position.y))
       }
     } else {
-      each_bit(fleet.bits[block], lane => {
+      for lane in bits_of(fleet.bits[block]) {
         (left, right) = (min(left, row[lane].x), max(right, row[lane].x))
         (bottom, top) = (min(bottom, row[lane].y), max(top, row[lane].y))
-      })
+      }
     }
   }
 
@@ -228,10 +228,9 @@ inline fn Layout.each_entry(self, fleet: Fleet, positions: [Position], visit: fn
     }
 
     ghosts = bits_where(k => heights[k] <= @ghost_height)
-    each_bit(fleet.bits[block], k => visit(entries[k], homes[k]))
-    each_bit(
-      fleet.bits[block] & ghosts,
-      k => visit(entries[k] ^ (in_odd_strip | is_ghost), below[k]),
-    )
+    for k in bits_of(fleet.bits[block]) { visit(entries[k], homes[k]) }
+    for k in bits_of(fleet.bits[block] & ghosts) {
+      visit(entries[k] ^ (in_odd_strip | is_ghost), below[k])
+    }
   }
 }

@@ -7,7 +7,7 @@ import masks
 import cpu/simd
 import cpu/simd512
 import ./packing { Limits, Packed, lanes, squared_gap }
-import ./robots { Capacity, each_bit }
+import ./robots { Capacity, bits_of }
 import ./room { room_for_numbers }
 import ./strips { Strips, robot_of, room_for_entries }
 
@@ -126,18 +126,18 @@ pub simd fn Tiles.each_new_batch<E>(edit self, limits: Limits, visit: fn([(u32, 
       compare(group, @sorted, limits.certain, edit known[..group.size * tile_bytes])
     }
 
-    each_bit(masks.bitmask_x64(k => new[k] != 0) & (u64.max_value() >> (64 - group.size)), k => {
-      each_bit(new[k], bit => {
+    for k in bits_of(masks.bitmask_x64(k => new[k] != 0) & (u64.max_value() >> (64 - group.size))) {
+      for bit in bits_of(new[k]) {
         lane = u32(bit % lanes)
         batch[size] = (group[k].row + lane, group[k].ahead + u32(bit / lanes) + lane)
         size += 1
-      })
+      }
 
       if size >= batch_size {
         visit(batch[..size])
         size = 0
       }
-    })
+    }
   }
 
   visit(batch[..size])
