@@ -3,9 +3,8 @@
 
 pub module
 
-import ./src/anchors { Survey }
-import ./src/geometry
-import ./src/grid { Grid, Meeting }
+import ./src/geometry { are_within }
+import ./src/grid { Grid, Meeting, are_new, is_apart }
 import ./src/pairs { Pairs, no_pair }
 import ./src/rings { RingFinder }
 import ./src/robots { Fleet }
@@ -56,7 +55,7 @@ pub type Table {
   // The robots of a tick's beginnings.
   meetings: List<Meeting>,
 }
-  claim @open.is_valid(), @open.max_robots() == @fleet.capacity
+  claim @open.is_valid(), @open.max_robots() == @fleet.capacity, @grid.near == @ranges.near
 
 // Makes an empty table for robots whose numbers are below max_robots.
 pub fn Table.new(ranges: Ranges, max_robots: Capacity, max_pairs: Capacity) -> Table {
@@ -227,11 +226,50 @@ fn Table.advance(
     })
   }
 
-  // No decision or start time is rewritten, and no encounter opens unannounced.
+  claim (fails :no_position(_)) == any robot: Robot { @has(robot) and robot >= positions.size }
+  claim if fails :no_position(robot) { @is_first_from(robot, positions.size) }
+  claim succeeds or fails :no_position(_) or fails :too_many_pairs
+  claim @has_robots_of(old self), @ranges == old @ranges, @open.has_room_of(old @open)
+
+  // The pairs change just as the events say, so no decision or start time is rewritten.
   claim if succeeds {
-    every pair in @pairs() {
-      (old self).pairs().has(pair) or @events[..result].has(:began(pair))
-    }
+    result <= @events.size and @follows(old self, @events[..result])
+  }
+
+  claim if succeeds { (old self).are_due(@events[..result], now, positions) }
+
+  (endings, beginnings) = @list_changes(positions)
+  count = endings + beginnings
+  spec listed = @events[..endings]
+  decide(@meetings[..beginnings], now, goes_first, edit @events[endings..count])
+  prove @events[..endings] == listed
+  prove every at in endings..count { is_beginning_of(@events[at], @meetings[at - endings], now) }
+  prove @are_due(@events[..count], now, positions)
+  @apply(endings, count)
+  count
+}
+
+// Lists the endings among the events, and the new pairs in `meetings`. It returns the number of
+// each.
+fn Table.list_changes(edit self, positions: [Position]) -> (Size, Size) fails Refusal {
+  claim identical(self, Table {
+    ..old self,
+    grid: @grid,
+    events: @events,
+    ending_places: @ending_places,
+    meetings: @meetings,
+  })
+
+  claim (fails :no_position(_)) == any robot: Robot { @has(robot) and robot >= positions.size }
+  claim if fails :no_position(robot) { @is_first_from(robot, positions.size) }
+  claim succeeds or fails :no_position(_) or fails :too_many_pairs
+  claim if succeeds {
+    @lists_endings(result.0)
+      and (every event in @events[..result.0] {
+        is_apart(pair_of(event), positions, @ranges.clear)
+      })
+      and result.1 <= @meetings.size
+      and are_new(@meetings[..result.1], positions, @ranges.near, @open)
   }
 
   if positions.size < @max_robots() and @fleet.first_from(positions.size) is some(robot) {
@@ -239,7 +277,8 @@ fn Table.advance(
   }
 
   survey = @grid.survey(@fleet, positions)
-  endings = @list_endings(survey, positions)
+  endings = @grid.list_far(survey, @open, positions, @ranges.clear, edit @ending_places)
+  write_endings(@ending_places[..endings], @open, edit @events)
   room = @max_pairs() - (@open.size - endings)
   beginnings = @grid.list_meetings(
     survey,
@@ -251,34 +290,86 @@ fn Table.advance(
     fail Refusal.too_many_pairs
   }
 
-  count = endings + beginnings
-  decide(@meetings[..beginnings], now, goes_first, edit @events[endings..count])
-  @apply(endings, count)
-  count
+  (endings, beginnings)
 }
 
 // Ends and begins the encounters in the list of events. As many new pairs as possible take the
 // places of old ones, so that few have to be moved.
 fn Table.apply(edit self, endings: Size, count: Size) {
   require endings <= count <= @events.size
-  claim every pair in @pairs() {
-    (old self).pairs().has(pair) or @events[endings..count].any(event => pair_of(event) == pair)
-  }
+  proved require @lists_endings(endings), every at in endings..count { @events[at] is :began(_) }
+  claim @follows(old self, @events[..count]), @open.has_room_of(old @open)
 
+  spec before = @pairs()
+  proof @open.has_no_robots_twice()
   swaps = min(endings, count - endings)
-  for at in reverse swaps..endings { @end(@ending_places[at]) }
-  for at in 0..swaps {
-    (ended, begun) = (pair_of(@events[at]), pair_of(@events[endings + at]))
-    @open.replace(@ending_places[at], begun)
-    @finder.note_beginning(begun, @open)
-    @finder.note_ending(ended, @open)
+  for at in reverse swaps..endings {
+    invariant @open.has_room_of(old @open)
+    invariant every place in @ending_places[..at] {
+      place < @open.size and @pairs()[place] == before[place]
+    }
+
+    invariant every pair: Pair {
+      @pairs().has(pair) == (before.has(pair) and not @events[at..endings].has(:ended(pair)))
+    }
+
+    @end(@ending_places[at])
   }
 
-  for at in endings + swaps..count { @begin(pair_of(@events[at])) }
+  for at in 0..swaps {
+    invariant @open.has_room_of(old @open)
+    invariant every place in @ending_places[at..swaps] {
+      place < @open.size and @pairs()[place] == before[place]
+    }
+
+    invariant every i in 0..at {
+      @ending_places[i] < @open.size and @events[endings + i] == :began(@pairs()[@ending_places[i]])
+    }
+
+    invariant every pair: Pair {
+      @pairs().has(pair)
+        == (@events[endings..endings + at].has(:began(pair))
+          or (before.has(pair)
+            and not @events[..at].has(:ended(pair))
+            and not @events[swaps..endings].has(:ended(pair))))
+    }
+
+    proof @open.has_no_robots_twice()
+    @swap(@ending_places[at], pair_of(@events[endings + at]))
+  }
+
+  proof @open.has_no_robots_twice()
+  for at in endings + swaps..count {
+    invariant @open.has_room_of(old @open), has_no_repeats(@events[endings..at])
+    invariant every pair: Pair {
+      @pairs().has(pair)
+        == (@events[endings..at].has(:began(pair))
+          or (before.has(pair) and not @events[..endings].has(:ended(pair))))
+    }
+
+    @begin(pair_of(@events[at]))
+  }
+}
+
+inline fn Table.swap(edit self, place: u32, begun: Pair) {
+  claim place < old @open.size,
+    @pairs() == (old self).pairs().with_item_at(place, begun),
+    @open.has_room_of(old @open)
+  claim every pair: Pair {
+    @pairs().has(pair)
+      == (pair == begun or ((old self).pairs().has(pair) and pair != (old self).pairs()[place]))
+  }
+
+  proof @open.has_no_robots_twice()
+  ended = @open.all()[place]
+  @open.replace(place, begun)
+  @finder.note_beginning(begun, @open)
+  @finder.note_ending(ended, @open)
 }
 
 fn Table.begin(edit self, pair: Pair) {
   claim @pairs() == (old self).pairs() + [pair], @open.has_room_of(old @open)
+  claim not (old self).pairs().has(pair)
 
   @open.insert(pair)
   @finder.note_beginning(pair, @open)
@@ -307,20 +398,23 @@ inline fn pair_of(event: Event) -> Pair {
 
 // A branch on a rule like a coin toss would be mispredicted half the time.
 inline fn reversed_if(pair: Pair, is_reversed: Bool) -> Pair {
+  claim result
+    == if is_reversed { Pair { ..pair, leader: pair.yielder, yielder: pair.leader } } else { pair }
+
   change = (pair.leader ^ pair.yielder) * u32(is_reversed)
   Pair { ..pair, leader: pair.leader ^ change, yielder: pair.yielder ^ change }
 }
 
-// Lists the pairs that are clearly apart, and returns how many there are.
-fn Table.list_endings(edit self, survey: Survey, positions: [Position]) -> Size {
-  count = @grid.list_far(survey, @open, positions, @ranges.clear, edit @ending_places)
-  for at, place in @ending_places[..count] {
-    pair = @open.all()[place]
-    @open.prefetch(pair.leader, pair.yielder)
-    @events[at] = :ended(pair)
+fn write_endings(places: [u32], open: Pairs, edit events: [Event]) {
+  claim every at, place in places {
+    at < events.size and place < open.size and events[at] == :ended(open.all()[place])
   }
 
-  count
+  for at, place in places {
+    pair = open.all()[place]
+    open.prefetch(pair.leader, pair.yielder)
+    events[at] = :ended(pair)
+  }
 }
 
 // Asks who has right of way in each meeting, and writes its beginning.
@@ -330,7 +424,9 @@ fn decide(
   goes_first: fn(Robot, Robot) -> Bool,
   edit events: [Event],
 ) {
-  claim every at in 0..meetings.size { at < events.size and events[at] is :began(_) }
+  claim every at, meeting in meetings {
+    at < events.size and is_beginning_of(events[at], meeting, now)
+  }
 
   for at, (a, b) in meetings {
     pair = Pair { leader: min(a, b), yielder: max(a, b), started: now }
@@ -355,6 +451,50 @@ pub spec fn Table.has_ended(self, before: Table, events: [Event], robot: Robot) 
     and every event in events {
       event is :ended(pair) and before.pairs().has(pair) and pair.involves(robot)
     }
+}
+
+// Whether these pairs are the earlier ones, less those that ended, plus those that began. No event
+// comes twice, and the endings come first.
+pub spec fn Table.follows(self, before: Table, events: [Event]) -> Bool {
+  has_no_repeats(events)
+    and (every j in 0..events.size {
+      every i in 0..j { events[i] is :ended(_) or events[j] is :began(_) }
+    })
+    and every pair: Pair {
+      @pairs().has(pair)
+        == (events.has(:began(pair)) or (before.pairs().has(pair) and not events.has(:ended(pair))))
+    }
+}
+
+// Whether each ending is of an open pair that's now clear, and each beginning is of two robots that
+// are now near and have no open pair.
+pub spec fn Table.are_due(self, events: [Event], now: Int, positions: [Position]) -> Bool {
+  every event in events {
+    match event {
+      :ended(pair) =>
+        @pairs().has(pair) and not are_within(positions, pair.leader, pair.yielder, @ranges.clear)
+      :began(pair) => pair.started == now
+        and not @open.has(pair.leader, pair.yielder)
+        and are_within(positions, pair.leader, pair.yielder, @ranges.near)
+    }
+  }
+}
+
+spec fn Table.is_first_from(self, robot: Robot, start: Int) -> Bool {
+  @has(robot)
+    and robot >= start
+    and every other: Robot { not (@has(other) and start <= other < robot) }
+}
+
+spec fn Table.lists_endings(self, count: Int) -> Bool {
+  0 <= count <= @ending_places.size
+    and count <= @events.size
+    and @open.are_places_in_order(@ending_places[..count])
+    and every at in 0..count { @events[at] == :ended(@pairs()[@ending_places[at]]) }
+}
+
+spec fn is_beginning_of(event: Event, meeting: Meeting, now: Int) -> Bool {
+  event is :began(pair) and pair.joins(meeting.0, meeting.1) and pair.started == now
 }
 
 spec fn has_no_repeats(events: [Event]) -> Bool {
