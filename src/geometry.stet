@@ -42,3 +42,15 @@ pub proof fn closeness_is_mutual(a: Position, b: Position, distance: Int) {
   unfold is_close(a, b, distance)
   unfold is_close(b, a, distance)
 }
+
+// Whether two points are no more than `limit` apart along either axis.
+pub spec fn is_in_square(a: Position, b: Position, limit: Int) -> Bool {
+  -limit <= a.x - b.x <= limit and -limit <= a.y - b.y <= limit
+}
+
+pub proof fn close_is_in_square(a: Position, b: Position, distance: Int) {
+  require distance >= 0, is_close(a, b, distance)
+  claim is_in_square(a, b, distance)
+
+  unfold is_close(a, b, distance)
+}

@@ -3,8 +3,10 @@
 // A coordinate keeps only 16 bits, so robots that are far apart can seem close, and it loses its
 // lowest bits if `near` is large. So packed positions only rule pairs out, and is_within decides.
 
+part proofs/packing
+
 import masks
-import ./geometry { Distance, Position }
+import ./geometry { Distance, Position, close_is_in_square, is_close, is_in_square }
 
 pub type Packed = u32
 
@@ -22,10 +24,14 @@ type Shift = Int where 0 <= it < 20
 pub data Limits { certain: i32, possible: i32 }
 
 pub fn Packing.new(near: Distance) -> Packing {
+  claim result.range() >= 7 * near
+
   Packing { shift: max(u64(near).bit_width() - 12, 0) }
 }
 
 pub inline fn Packing.pack(self, position: Position) -> Packed {
+  claim result == @packed(position)
+
   (u32.wrap(position.x >> @shift) & 0xffff) | (u32.wrap(position.y >> @shift) <<% 16)
 }
 
@@ -35,6 +41,10 @@ pub fn Packing.range(self) -> Int { 0x7fff << @shift }
 pub fn Packing.limits(self, distance: Distance) -> Limits {
   require distance <= @range()
 
+  // What Limits says is true of any two positions.
+  claim @is_possible(result.possible, distance), @is_certain(result.certain, distance)
+
+  proof @limits_hold(distance)
   if @shift == 0 {
     return Limits { certain: i32(distance * distance), possible: i32(distance * distance) }
   }
@@ -46,6 +56,8 @@ pub fn Packing.limits(self, distance: Distance) -> Limits {
 
 // This compiles to a subtraction and a dot product.
 pub inline fn squared_gap(a: Packed, b: Packed) -> i32 {
+  claim result == gap_of(a, b)
+
   dx = i32(i16.wrap(a) -% i16.wrap(b))
   dy = i32(i16.wrap(a >> 16) -% i16.wrap(b >> 16))
   (dx * dx) +% (dy * dy)
@@ -60,4 +72,39 @@ pub inline fn bits_where(test: fn(Int) -> Bool) -> u64 {
   }
 
   bits
+}
+
+// The claims above are written in these terms.
+
+pub spec fn Packing.is_possible(self, limit: Int, distance: Int) -> Bool {
+  every a: Position {
+    every b: Position {
+      if is_close(a, b, distance) { gap_of(@packed(a), @packed(b)) <= limit }
+    }
+  }
+}
+
+pub spec fn Packing.is_certain(self, limit: Int, distance: Int) -> Bool {
+  every a: Position {
+    every b: Position {
+      if gap_of(@packed(a), @packed(b)) <= limit and is_in_square(a, b, @range()) {
+        is_close(a, b, distance)
+      }
+    }
+  }
+}
+
+// Other proofs only need to know that these two give the same answer each time.
+pub spec fn Packing.packed(self, position: Position) -> Packed {
+  opaque
+
+  (u32.wrap(position.x >> @shift) & 0xffff) | (u32.wrap(position.y >> @shift) <<% 16)
+}
+
+pub spec fn gap_of(a: Packed, b: Packed) -> i32 {
+  opaque
+
+  dx = i32(i16.wrap(a) -% i16.wrap(b))
+  dy = i32(i16.wrap(a >> 16) -% i16.wrap(b >> 16))
+  i32(dx * dx) +% i32(dy * dy)
 }
