@@ -56,6 +56,7 @@ pub type Table {
   meetings: List<Meeting>,
 }
   claim @open.is_valid(), @open.max_robots() == @fleet.capacity, @grid.near == @ranges.near
+  claim @grid.fits(@fleet)
 
 // Makes an empty table for robots whose numbers are below max_robots.
 pub fn Table.new(ranges: Ranges, max_robots: Capacity, max_pairs: Capacity) -> Table {

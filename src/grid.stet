@@ -52,7 +52,7 @@ type Batch {
 }
 
 pub fn Grid.new(near: Distance, max_robots: Capacity, max_pairs: Capacity) -> Grid {
-  claim result.near == near
+  claim result.near == near, result.fits(Fleet.new(max_robots))
 
   // More slack means fewer sorts and more comparisons. No reach is wider than the floor.
   slack = min(near * 3 / 4, (Int(u32.max_value()) - near) / 2)
@@ -75,6 +75,9 @@ pub fn Grid.note_removal(edit self, fleet: Fleet, robot: Robot) {
 
 // Begins a tick. The next two functions take what this returns, and the same positions.
 pub fn Grid.survey(edit self, fleet: Fleet, positions: [Position]) -> Survey {
+  proved require @fits(fleet), fleet.is_below(positions.size)
+  claim @fits(fleet)
+
   was_current = replace(edit @is_current, false)
   if fleet.size <= @handful { return Survey { starts_over: true } }
   survey = @anchors.survey(fleet, positions, @packing)
@@ -152,6 +155,8 @@ pub fn Grid.list_meetings(
   edit meetings: [Meeting],
 ) -> Size fails TooManyPairs {
   proved require open.is_valid()
+  proved require @fits(fleet), fleet.is_below(positions.size)
+  claim @fits(fleet)
   claim if succeeds {
     result <= meetings.size and are_new(meetings[..result], positions, @near, open)
   }
@@ -237,6 +242,9 @@ fn compare_all(
 }
 
 fn Grid.sort(edit self, fleet: Fleet, positions: [Position]) {
+  proved require @fits(fleet), fleet.is_below(positions.size)
+  claim @fits(fleet)
+
   @anchors.reset(fleet, positions)
   @strips.sort(fleet, @anchors.points, edit @tiles.sorted)
   @tiles.list(@strips)
@@ -380,6 +388,8 @@ inline fn list_unopened(
 }
 
 // The claims above are written in these terms.
+
+pub spec fn Grid.fits(self, fleet: Fleet) -> Bool { @anchors.fits(fleet) }
 
 pub spec fn is_apart(pair: Pair, positions: [Position], clear: Int) -> Bool {
   not are_within(positions, pair.leader, pair.yielder, clear)

@@ -66,8 +66,12 @@ pub inline fn squared_gap(a: Packed, b: Packed) -> i32 {
 // Returns a bit for each of 64 tests of 32-bit numbers. It's much quicker than masks.bitmask_x64,
 // which narrows them to bytes first.
 pub inline fn bits_where(test: fn(Int) -> Bool) -> u64 {
+  claim every k in 0..64 { has_bit(result, k) == test(k) }
+
   var bits: u64 = 0
   for row in 0..64 / lanes {
+    invariant every k in 0..64 { has_bit(bits, k) == (k < row * lanes and test(k)) }
+
     bits |= u64(masks.bitmask_x16(k => test(row * lanes + k))) << (row * lanes)
   }
 

@@ -96,9 +96,22 @@ pub fn Fleet.has(self, robot: Robot) -> Bool {
 
 // Lists the members, and returns how many there are.
 pub inline fn Fleet.list(self, edit robots: [Robot]) -> Size {
+  claim result <= robots.size, every robot: Robot { robots[..result].has(robot) == @has(robot) }
+
   var count = 0
-  for block in @blocks() {
+  for turn, block in @blocks() {
+    invariant count <= robots.size
+    invariant every robot: Robot {
+      robots[..count].has(robot) == (@has(robot) and @is_before(robot, turn))
+    }
+
     for lane in bits_of(@bits[block]) {
+      invariant count <= robots.size, _rest.word == @bits[block]
+      invariant every robot: Robot {
+        robots[..count].has(robot)
+          == (@has(robot) and @is_before_lane(robot, turn, _rest.position()))
+      }
+
       robots[count] = u32(block * block_size + lane)
       count += 1
     }
@@ -118,7 +131,7 @@ pub fn Fleet.first_from(self, start: Size) -> Robot? {
   for at, block in @blocks() {
     invariant if first is some(robot) { @has(robot) and robot >= start }
     invariant every robot: Robot {
-      if @has(robot) and robot >= start and @turn_of(robot) < at {
+      if @has(robot) and robot >= start and @is_before(robot, at) {
         first is some(lowest) and lowest <= robot
       }
     }
@@ -136,6 +149,7 @@ pub fn Fleet.add(edit self, robot: Robot) {
   require robot < @capacity, not @has(robot)
   claim @capacity == old @capacity
   claim every other: Robot { @has(other) == (other == robot or (old self).has(other)) }
+  claim every other: Robot { @has_block_of(other) or not (old self).has_block_of(other) }
 
   block = block_of(robot)
   if @bits[block] == 0 {
@@ -152,6 +166,9 @@ pub fn Fleet.remove(edit self, robot: Robot) {
   require @has(robot)
   claim @capacity == old @capacity
   claim every other: Robot { @has(other) == (other != robot and (old self).has(other)) }
+  claim every other: Robot {
+    block_of(other) == block_of(robot) or @has_block_of(other) == (old self).has_block_of(other)
+  }
 
   block = block_of(robot)
   @bits[block] &= ~bit_of(robot)
@@ -163,5 +180,20 @@ pub fn Fleet.remove(edit self, robot: Robot) {
   @places[last] = @places[block]
 }
 
-// Where a member's block comes in blocks().
-pub spec fn Fleet.turn_of(self, robot: Robot) -> Int { @places.get(block_of(robot)) else 0 }
+// Whether the number is in one of the first few of blocks().
+pub spec fn Fleet.is_before(self, robot: Robot, turn: Int) -> Bool {
+  @has_block_of(robot) and @places[block_of(robot)] < turn
+}
+
+// The same, or in one of the first few lanes of the next block.
+pub spec fn Fleet.is_before_lane(self, robot: Robot, turn: Int, lane: Int) -> Bool {
+  @is_before(robot, if robot % block_size < lane { turn + 1 } else { turn })
+}
+
+pub spec fn Fleet.has_block_of(self, robot: Robot) -> Bool {
+  block_of(robot) < @bits.size and @bits[block_of(robot)] != 0
+}
+
+pub spec fn Fleet.is_below(self, end: Int) -> Bool {
+  every robot: Robot { not @has(robot) or robot < end }
+}
