@@ -3,7 +3,7 @@
 
 pub module
 
-import ./src/geometry { are_within }
+import ./src/geometry { are_within, close_is_in_square, close_is_within_more, is_in_square }
 import ./src/grid { Grid, Meeting, are_new, is_apart }
 import ./src/pairs { Pairs, no_pair }
 import ./src/rings { RingFinder }
@@ -56,7 +56,9 @@ pub type Table {
   meetings: List<Meeting>,
 }
   claim @open.is_valid(), @open.max_robots() == @fleet.capacity, @grid.near == @ranges.near
-  claim @grid.fits(@fleet)
+  claim @grid.fits(@fleet), @grid.tracks(@open, @ranges.clear)
+  // No robot that has been removed is in an encounter.
+  claim every pair in @open.all() { @fleet.has(pair.leader) and @fleet.has(pair.yielder) }
 
 // Makes an empty table for robots whose numbers are below max_robots.
 pub fn Table.new(ranges: Ranges, max_robots: Capacity, max_pairs: Capacity) -> Table {
@@ -215,8 +217,8 @@ fn Table.advance(
   positions: [Position],
   goes_first: fn(Robot, Robot) -> Bool,
 ) -> Size fails Refusal {
-  // The lists of events, places and meetings are only scratch space, and the grid starts over next
-  // time.
+  // The lists of events, places and meetings are only scratch space. The grid is either as it was,
+  // or starts over next time.
   claim if fails {
     identical(self, Table {
       ..old self,
@@ -227,6 +229,7 @@ fn Table.advance(
     })
   }
 
+  claim if fails { identical(@grid, old @grid) or not @grid.is_current }
   claim (fails :no_position(_)) == any robot: Robot { @has(robot) and robot >= positions.size }
   claim if fails :no_position(robot) { @is_first_from(robot, positions.size) }
   claim succeeds or fails :no_position(_) or fails :too_many_pairs
@@ -239,6 +242,13 @@ fn Table.advance(
 
   claim if succeeds { (old self).are_due(@events[..result], now, positions) }
 
+  // No encounter outlasts the tick in which its robots are clear.
+  claim if succeeds {
+    every pair in @pairs() {
+      are_within(positions, pair.leader, pair.yielder, @ranges.clear)
+    }
+  }
+
   (endings, beginnings) = @list_changes(positions)
   count = endings + beginnings
   spec listed = @events[..endings]
@@ -246,7 +256,22 @@ fn Table.advance(
   prove @events[..endings] == listed
   prove every at in endings..count { is_beginning_of(@events[at], @meetings[at - endings], now) }
   prove @are_due(@events[..count], now, positions)
+  prove every (a, b) in @meetings[..beginnings] { are_within(positions, a, b, @ranges.clear) } by {
+    close_is_within_more(positions[a], positions[b], @ranges.near, @ranges.clear)
+  }
+
   @apply(endings, count)
+  prove every pair in @pairs() {
+    are_within(positions, pair.leader, pair.yielder, @ranges.clear)
+  }
+
+  prove every pair in @pairs() {
+    is_in_square(positions[pair.leader], positions[pair.yielder], @ranges.clear)
+  } by {
+    close_is_in_square(positions[pair.leader], positions[pair.yielder], @ranges.clear)
+  }
+
+  @grid.finish()
   count
 }
 
@@ -270,8 +295,16 @@ fn Table.list_changes(edit self, positions: [Position]) -> (Size, Size) fails Re
         is_apart(pair_of(event), positions, @ranges.clear)
       })
       and result.1 <= @meetings.size
-      and are_new(@meetings[..result.1], positions, @ranges.near, @open)
+      and are_new(@meetings[..result.1], @fleet, positions, @ranges.near, @open)
   }
+
+  claim if succeeds {
+    @grid.is_ready(@fleet, positions) and every pair in @pairs() {
+      if is_apart(pair, positions, @ranges.clear) { @events[..result.0].has(:ended(pair)) }
+    }
+  }
+
+  claim if fails :no_position(_) { identical(@grid, old @grid) } else { not @grid.is_current }
 
   if positions.size < @max_robots() and @fleet.first_from(positions.size) is some(robot) {
     fail :no_position(robot)
@@ -299,6 +332,8 @@ fn Table.list_changes(edit self, positions: [Position]) -> (Size, Size) fails Re
 fn Table.apply(edit self, endings: Size, count: Size) {
   require endings <= count <= @events.size
   proved require @lists_endings(endings), every at in endings..count { @events[at] is :began(_) }
+  proved require not @grid.is_current,
+    every event in @events[endings..count] { @has_both(pair_of(event)) }
   claim @follows(old self, @events[..count]), @open.has_room_of(old @open)
 
   spec before = @pairs()
@@ -353,6 +388,7 @@ fn Table.apply(edit self, endings: Size, count: Size) {
 }
 
 inline fn Table.swap(edit self, place: u32, begun: Pair) {
+  proved require not @grid.is_current, @has_both(begun)
   claim place < old @open.size,
     @pairs() == (old self).pairs().with_item_at(place, begun),
     @open.has_room_of(old @open)
@@ -369,6 +405,7 @@ inline fn Table.swap(edit self, place: u32, begun: Pair) {
 }
 
 fn Table.begin(edit self, pair: Pair) {
+  proved require not @grid.is_current, @has_both(pair)
   claim @pairs() == (old self).pairs() + [pair], @open.has_room_of(old @open)
   claim not (old self).pairs().has(pair)
 
@@ -475,11 +512,14 @@ pub spec fn Table.are_due(self, events: [Event], now: Int, positions: [Position]
       :ended(pair) =>
         @pairs().has(pair) and not are_within(positions, pair.leader, pair.yielder, @ranges.clear)
       :began(pair) => pair.started == now
+        and @has_both(pair)
         and not @open.has(pair.leader, pair.yielder)
         and are_within(positions, pair.leader, pair.yielder, @ranges.near)
     }
   }
 }
+
+spec fn Table.has_both(self, pair: Pair) -> Bool { @has(pair.leader) and @has(pair.yielder) }
 
 spec fn Table.is_first_from(self, robot: Robot, start: Int) -> Bool {
   @has(robot)

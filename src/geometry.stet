@@ -48,6 +48,14 @@ pub spec fn is_in_square(a: Position, b: Position, limit: Int) -> Bool {
   -limit <= a.x - b.x <= limit and -limit <= a.y - b.y <= limit
 }
 
+pub proof fn close_is_within_more(a: Position, b: Position, distance: Int, more: Int) {
+  require 0 <= distance <= more, is_close(a, b, distance)
+  claim is_close(a, b, more)
+
+  unfold is_close(a, b, distance)
+  unfold is_close(a, b, more)
+}
+
 pub proof fn close_is_in_square(a: Position, b: Position, distance: Int) {
   require distance >= 0, is_close(a, b, distance)
   claim is_in_square(a, b, distance)

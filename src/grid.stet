@@ -6,7 +6,7 @@
 
 import cpu/simd512
 import ./anchors { Anchors, Survey }
-import ./geometry { Distance, Position, are_within, is_within }
+import ./geometry { Distance, Position, are_within, close_is_in_square, is_in_square, is_within }
 import ./packing { Packing, bits_where, squared_gap }
 import ./pairs { Pair, Pairs }
 import ./robots { Capacity, Fleet, Robot, block_size, bits_of }
@@ -31,8 +31,10 @@ pub type Grid {
   anchors: Anchors,
   strips: Strips,
   tiles: Tiles,
-  // Whether the last tick got to its end, and left the order and the tiles fit for this one.
-  is_current: Bool,
+  // Whether list_meetings has left the order and the tiles fit for the next tick.
+  is_reusable: Bool,
+  // Whether that's so, and its tick got to its end. If not, the next one starts over.
+  pub readonly is_current: Bool,
   // How many times a robot that's adrift has been compared with the fleet, since the last sort.
   scans: Size,
 }
@@ -52,7 +54,7 @@ type Batch {
 }
 
 pub fn Grid.new(near: Distance, max_robots: Capacity, max_pairs: Capacity) -> Grid {
-  claim result.near == near, result.fits(Fleet.new(max_robots))
+  claim result.near == near, not result.is_current, result.fits(Fleet.new(max_robots))
 
   // More slack means fewer sorts and more comparisons. No reach is wider than the floor.
   slack = min(near * 3 / 4, (Int(u32.max_value()) - near) / 2)
@@ -63,6 +65,7 @@ pub fn Grid.new(near: Distance, max_robots: Capacity, max_pairs: Capacity) -> Gr
     anchors: Anchors.new(u32(slack), max_robots),
     strips: Strips.new(near + 2 * slack, max_robots),
     tiles: Tiles.new(max_robots, max_pairs),
+    is_reusable: false,
     is_current: false,
     scans: 0,
   }
@@ -76,7 +79,7 @@ pub fn Grid.note_removal(edit self, fleet: Fleet, robot: Robot) {
 // Begins a tick. The next two functions take what this returns, and the same positions.
 pub fn Grid.survey(edit self, fleet: Fleet, positions: [Position]) -> Survey {
   proved require @fits(fleet), fleet.is_below(positions.size)
-  claim @fits(fleet)
+  claim @fits(fleet), not @is_current, @has_surveyed(old self, result, fleet, positions)
 
   was_current = replace(edit @is_current, false)
   if fleet.size <= @handful { return Survey { starts_over: true } }
@@ -95,8 +98,12 @@ pub fn Grid.list_far(
   clear: Distance,
   edit places: [u32],
 ) -> Size {
+  proved require open.is_valid(), @can_judge(survey, open, positions, clear)
   claim result <= places.size, open.are_places_in_order(places[..result])
   claim every place in places[..result] { is_apart(open.all()[place], positions, clear) }
+  claim every place, pair in open.all() {
+    if is_apart(pair, positions, clear) { places[..result].has(u32(place)) }
+  }
 
   // Packed positions can only be trusted for pairs that can't have got far apart in one tick.
   farthest = clear + 4 * Int(@anchors.slack)
@@ -108,6 +115,10 @@ pub fn Grid.list_far(
         listed < place and is_apart(open.all()[listed], positions, clear)
       }
 
+      invariant every earlier in 0..place {
+        if is_apart(open.all()[earlier], positions, clear) { places[..count].has(u32(earlier)) }
+      }
+
       if is_far(pair, positions, clear) {
         places[count] = u32(place)
         count += 1
@@ -116,12 +127,20 @@ pub fn Grid.list_far(
   } else {
     suspects = open.list_over(@packing.limits(clear).certain, @anchors.packed, edit places)
     spec over = places[..suspects]
+    prove every place, pair in open.all() {
+      if is_apart(pair, positions, clear) { over.has(u32(place)) }
+    }
+
     for at in 0..suspects {
       invariant count <= at,
         places[at..suspects] == over[at..],
         open.are_places_in_order(places[..count])
       invariant every listed in places[..count] {
         listed <= over[at - 1] and is_apart(open.all()[listed], positions, clear)
+      }
+
+      invariant every earlier in over[..at] {
+        if is_apart(open.all()[earlier], positions, clear) { places[..count].has(earlier) }
       }
 
       if is_far(open.all()[places[at]], positions, clear) {
@@ -155,12 +174,16 @@ pub fn Grid.list_meetings(
   edit meetings: [Meeting],
 ) -> Size fails TooManyPairs {
   proved require open.is_valid()
-  proved require @fits(fleet), fleet.is_below(positions.size)
-  claim @fits(fleet)
+  proved require @fits(fleet),
+    fleet.is_below(positions.size),
+    @is_surveyed(survey, fleet, positions)
+  claim @fits(fleet), @is_current == old @is_current
+  claim if succeeds { @is_ready(fleet, positions) }
   claim if succeeds {
-    result <= meetings.size and are_new(meetings[..result], positions, @near, open)
+    result <= meetings.size and are_new(meetings[..result], fleet, positions, @near, open)
   }
 
+  @is_reusable = false
   if fleet.size <= @handful {
     return compare_all(fleet, positions, @near, open, edit meetings)
   }
@@ -175,12 +198,12 @@ pub fn Grid.list_meetings(
   var batch = Batch { ghost_pairs_left: open.capacity() }
   fits = @tiles.are_complete()
   loop {
-    invariant batch.is_sound(meetings, positions, @near, open)
+    invariant batch.is_sound(meetings, fleet, positions, @near, open)
 
     @tiles.each_new_batch(@packing.limits(@near), hits => {
-      invariant batch.is_sound(meetings, positions, @near, open)
+      invariant batch.is_sound(meetings, fleet, positions, @near, open)
 
-      confirm(hits, @strips, @anchors, @near, positions, edit batch, open, edit meetings)
+      confirm(hits, @strips, @anchors, @near, fleet, positions, edit batch, open, edit meetings)
     })
 
     if @tiles.are_complete() { break }
@@ -189,13 +212,13 @@ pub fn Grid.list_meetings(
   }
 
   for stray in @anchors.strays() {
-    invariant batch.is_sound(meetings, positions, @near, open)
+    invariant batch.is_sound(meetings, fleet, positions, @near, open)
 
     @scan(stray, fleet, positions, edit batch, open, edit meetings)
   }
 
   batch.flush(open, edit meetings)
-  @is_current = fits
+  @is_reusable = fits
   if survey.starts_over { return batch.listed }
 
   // This is the cheap time to sort, since every pair that's near is known to have been reported.
@@ -203,11 +226,14 @@ pub fn Grid.list_meetings(
   if survey.leaving > max_leaving or @scans > scans_per_sort {
     @sort(fleet, positions)
     @tiles.remember(@packing.limits(@near))
-    @is_current = @tiles.are_complete()
+    @is_reusable = @tiles.are_complete()
   }
 
   batch.listed
 }
+
+// Ends a tick, once its pairs have been opened and closed. The next one may then rely on it.
+pub fn Grid.finish(edit self) { @is_current = @is_reusable }
 
 fn compare_all(
   fleet: Fleet,
@@ -218,7 +244,7 @@ fn compare_all(
 ) -> Size fails TooManyPairs {
   proved require open.is_valid()
   claim if succeeds {
-    result <= meetings.size and are_new(meetings[..result], positions, near, open)
+    result <= meetings.size and are_new(meetings[..result], fleet, positions, near, open)
   }
 
   var robots = [u32(0); max_handful]
@@ -226,11 +252,11 @@ fn compare_all(
   count = fleet.list(edit robots)
   for later in 0..count {
     invariant size <= pairs.size,
-      every (a, b) in pairs[..size] { are_within(positions, a, b, near) }
+      every (a, b) in pairs[..size] { are_near(fleet, positions, a, b, near) }
 
     for earlier in 0..later {
       invariant size <= pairs.size,
-        every (a, b) in pairs[..size] { are_within(positions, a, b, near) }
+        every (a, b) in pairs[..size] { are_near(fleet, positions, a, b, near) }
 
       (a, b) = (robots[earlier], robots[later])
       pairs[size] = (a, b)
@@ -243,7 +269,7 @@ fn compare_all(
 
 fn Grid.sort(edit self, fleet: Fleet, positions: [Position]) {
   proved require @fits(fleet), fleet.is_below(positions.size)
-  claim @fits(fleet)
+  claim @fits(fleet), @is_settled(fleet, positions)
 
   @anchors.reset(fleet, positions)
   @strips.sort(fleet, @anchors.points, edit @tiles.sorted)
@@ -258,16 +284,18 @@ fn confirm(
   strips: Strips,
   anchors: Anchors,
   near: Distance,
+  fleet: Fleet,
   positions: [Position],
   edit batch: Batch,
   open: Pairs,
   edit meetings: [Meeting],
 ) fails TooManyPairs {
-  proved require open.is_valid(), batch.is_sound(meetings, positions, near, open)
-  claim if succeeds { batch.is_sound(meetings, positions, near, open) }
+  proved require open.is_valid(), batch.is_sound(meetings, fleet, positions, near, open)
+  claim if succeeds { batch.is_sound(meetings, fleet, positions, near, open) }
+  proved require every robot: Robot { fleet.has(robot) or not anchors.of(robot).is_steady }
 
   for (at, ahead) in hits {
-    invariant batch.is_sound(meetings, positions, near, open)
+    invariant batch.is_sound(meetings, fleet, positions, near, open)
 
     if ahead >= strips.size { continue }
     (first, second) = (strips.entries[at], strips.entries[ahead])
@@ -291,19 +319,21 @@ simd fn Grid.scan(
   open: Pairs,
   edit meetings: [Meeting],
 ) fails TooManyPairs {
-  proved require open.is_valid(), batch.is_sound(meetings, positions, @near, open)
-  claim if succeeds { batch.is_sound(meetings, positions, @near, open) }
+  proved require open.is_valid(), batch.is_sound(meetings, fleet, positions, @near, open)
+  claim if succeeds { batch.is_sound(meetings, fleet, positions, @near, open) }
+  proved require fleet.has(stray)
 
   simd512.enable()
   here = @anchors.packed[stray]
   possible = @packing.limits(@near).possible
   for block in fleet.blocks() {
-    invariant batch.is_sound(meetings, positions, @near, open)
+    invariant batch.is_sound(meetings, fleet, positions, @near, open)
 
     row = @anchors.packed.chunk(block, block_size)
     hits = bits_where(k => squared_gap(here, row[k]) <= possible) & fleet.bits[block]
     for k in bits_of(hits) {
-      invariant batch.is_sound(meetings, positions, @near, open)
+      invariant _rest.word == hits
+      invariant batch.is_sound(meetings, fleet, positions, @near, open)
 
       other = u32(Int(block) * block_size + k)
       is_near = is_within(positions[stray], positions[other], @near)
@@ -391,12 +421,102 @@ inline fn list_unopened(
 
 pub spec fn Grid.fits(self, fleet: Fleet) -> Bool { @anchors.fits(fleet) }
 
+// What the next tick relies on to find the endings: each pair's robots were in the last tick, and
+// their anchors aren't much farther apart than `clear`.
+pub spec fn Grid.tracks(self, open: Pairs, clear: Int) -> Bool {
+  not @is_current or every pair in open.all() {
+    @anchors.of(pair.leader).is_seen
+      and @anchors.of(pair.yielder).is_seen
+      and is_in_square(
+        @anchors.of(pair.leader).point,
+        @anchors.of(pair.yielder).point,
+        clear + 2 * @anchors.slack,
+      )
+  }
+}
+
+pub spec fn Grid.has_surveyed(
+  self,
+  before: Grid,
+  survey: Survey,
+  fleet: Fleet,
+  positions: [Position],
+) -> Bool {
+  (survey.starts_over or (before.is_current and fleet.size > @handful))
+    and (fleet.size <= @handful or every robot: Robot {
+      @anchors.has_surveyed(
+        before.anchors,
+        robot,
+        fleet.has(robot),
+        positions.get(robot),
+        @packing,
+        survey,
+      )
+    })
+    and @is_surveyed(survey, fleet, positions)
+}
+
+pub spec fn Grid.is_surveyed(self, survey: Survey, fleet: Fleet, positions: [Position]) -> Bool {
+  survey.starts_over
+    or (@is_settled(fleet, positions) and every stray in @anchors.strays() { fleet.has(stray) })
+}
+
+// Whether the packed positions can tell which pairs are clear, if the survey says that they can.
+pub spec fn Grid.can_judge(
+  self,
+  survey: Survey,
+  open: Pairs,
+  positions: [Position],
+  clear: Int,
+) -> Bool {
+  survey.starts_over or survey.has_jumps or every pair in open.all() {
+    @has_packed(pair.leader, positions)
+      and @has_packed(pair.yielder, positions)
+      and is_in_square(positions[pair.leader], positions[pair.yielder], clear + 4 * @anchors.slack)
+  }
+}
+
+spec fn Grid.has_packed(self, robot: Robot, positions: [Position]) -> Bool {
+  robot < positions.size
+    and robot < @anchors.packed.size
+    and @anchors.packed[robot] == @packing.packed(positions[robot])
+}
+
+// Whether every robot has been seen in this tick, and is within the slack of its anchor.
+pub spec fn Grid.is_settled(self, fleet: Fleet, positions: [Position]) -> Bool {
+  every robot: Robot {
+    if fleet.has(robot) {
+      @anchors.of(robot).is_seen
+        and robot < positions.size
+        and is_in_square(positions[robot], @anchors.of(robot).point, @anchors.slack)
+    } else {
+      not @anchors.of(robot).is_steady
+    }
+  }
+}
+
+pub spec fn Grid.is_ready(self, fleet: Fleet, positions: [Position]) -> Bool {
+  not @is_reusable or @is_settled(fleet, positions)
+}
+
+pub spec fn are_near(fleet: Fleet, positions: [Position], a: Robot, b: Robot, near: Int) -> Bool {
+  fleet.has(a) and fleet.has(b) and are_within(positions, a, b, near)
+}
+
 pub spec fn is_apart(pair: Pair, positions: [Position], clear: Int) -> Bool {
   not are_within(positions, pair.leader, pair.yielder, clear)
 }
 
-pub spec fn are_new(meetings: [Meeting], positions: [Position], near: Int, open: Pairs) -> Bool {
-  every (a, b) in meetings { are_within(positions, a, b, near) and not open.has(a, b) }
+pub spec fn are_new(
+  meetings: [Meeting],
+  fleet: Fleet,
+  positions: [Position],
+  near: Int,
+  open: Pairs,
+) -> Bool {
+  every (a, b) in meetings {
+    are_near(fleet, positions, a, b, near) and not open.has(a, b)
+  }
 }
 
 // Whether `meetings` has just those of the pairs that aren't open.
@@ -420,13 +540,14 @@ spec fn Batch.has(self, meetings: [Meeting], a: Robot, b: Robot) -> Bool {
 spec fn Batch.is_sound(
   self,
   meetings: [Meeting],
+  fleet: Fleet,
   positions: [Position],
   near: Int,
   open: Pairs,
 ) -> Bool {
   @is_in_order(meetings, open) and every a: Robot {
     every b: Robot {
-      if @has(meetings, a, b) { are_within(positions, a, b, near) }
+      if @has(meetings, a, b) { are_near(fleet, positions, a, b, near) }
     }
   }
 }

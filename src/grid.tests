@@ -6,6 +6,7 @@ fn Grid.look(edit self, fleet: Fleet, positions: [Position]) -> List<Meeting> {
   var meetings = List.filled(room, (u32(0), u32(0)))
   survey = @survey(fleet, positions)
   count = @list_meetings(survey, fleet, positions, Pairs.new(0, room), edit meetings)
+  @finish()
   meetings[..count].map(((a, b)) => (min(a, b), max(a, b)))
 }
 

@@ -63,6 +63,16 @@ pub inline fn squared_gap(a: Packed, b: Packed) -> i32 {
   (dx * dx) +% (dy * dy)
 }
 
+// Returns the packed positions of a row of robots.
+pub inline fn gathered(packed: [Packed], robots: [u32]) -> [Packed; lanes] {
+  claim every k in 0..lanes { k < robots.size and packed.get(robots[k]) == result[k] }
+
+  var numbers = [u32(0); lanes], found = [u32(0); lanes]
+  for k in 0..lanes { numbers[k] = robots[k] }
+  for k in 0..lanes { found[k] = packed[numbers[k]] }
+  found
+}
+
 // Returns a bit for each of 64 tests of 32-bit numbers. It's much quicker than masks.bitmask_x64,
 // which narrows them to bytes first.
 pub inline fn bits_where(test: fn(Int) -> Bool) -> u64 {

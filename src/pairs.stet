@@ -6,7 +6,7 @@ import cpu/simd
 import cpu/simd512
 import ./chains { Chains }
 import ./index { Index, key_of, keys_identify_pairs }
-import ./packing { Packed, lanes, squared_gap }
+import ./packing { Packed, gap_of, gathered, lanes, squared_gap }
 import ./robots { Capacity, Robot, block_size, bits_of }
 import ./waits { Wait, Waits }
 
@@ -109,14 +109,24 @@ pub fn Pairs.any_with(self, robot: Robot) -> u32? {
 // there are. `places` needs room for one more.
 pub simd fn Pairs.list_over(self, limit: i32, packed: [Packed], edit places: [u32]) -> Size {
   require packed.size <= 1 << 30
+  proved require @is_valid()
   claim result <= places.size, @are_places_in_order(places[..result])
+  claim every place, pair in @all() {
+    if is_over(pair.leader, pair.yielder, limit, packed) { places[..result].has(u32(place)) }
+  }
 
   simd512.enable()
   simd.enable_gathers()
+  proof @lists_each_pair()
   var count = 0
   for block in 0..@size.ceil_div(block_size) {
     invariant count <= places.size, @are_places_in_order(places[..count])
     invariant every place in places[..count] { place < block * block_size }
+    invariant every place, pair in @all() {
+      if place < block * block_size and is_over(pair.leader, pair.yielder, limit, packed) {
+        places[..count].has(u32(place))
+      }
+    }
 
     start = block * block_size
     over =
@@ -129,16 +139,23 @@ pub simd fn Pairs.list_over(self, limit: i32, packed: [Packed], edit places: [u3
 
 // Returns a bit for each pair in a block.
 inline fn Pairs.bits_over(self, start: Size, limit: i32, packed: [Packed]) -> u64 {
+  claim start + block_size <= @leaders.size, start + block_size <= @yielders.size
+  claim every k in 0..block_size {
+    has_bit(result, k) == is_over(@leaders[start + k], @yielders[start + k], limit, packed)
+  }
+
   leaders = @leaders[start..start + block_size]
   yielders = @yielders[start..start + block_size]
   var over: u64 = 0
   for row in 0..block_size / lanes {
-    var a = [u32(0); lanes], b = [u32(0); lanes], at_a = [u32(0); lanes], at_b = [u32(0); lanes]
-    for k in 0..lanes { a[k] = leaders[row * lanes + k] }
-    for k in 0..lanes { b[k] = yielders[row * lanes + k] }
-    for k in 0..lanes { at_a[k] = packed[a[k]] }
-    for k in 0..lanes { at_b[k] = packed[b[k]] }
-    over |= u64(masks.bitmask_x16(k => squared_gap(at_a[k], at_b[k]) > limit)) << (row * lanes)
+    invariant every k in 0..block_size {
+      has_bit(over, k) == (k < row * lanes and is_over(leaders[k], yielders[k], limit, packed))
+    }
+
+    first = row * lanes
+    at_leaders = gathered(packed, leaders[first..first + lanes])
+    at_yielders = gathered(packed, yielders[first..first + lanes])
+    over |= u64(masks.bitmask_x16(k => squared_gap(at_leaders[k], at_yielders[k]) > limit)) << first
   }
 
   over
@@ -280,6 +297,10 @@ pub spec fn Pairs.are_places_in_order(self, places: [u32]) -> Bool {
   every j, place in places {
     place < @size and every i in 0..j { places[i] < place }
   }
+}
+
+pub spec fn is_over(a: Robot, b: Robot, limit: Int, packed: [Packed]) -> Bool {
+  a < packed.size and b < packed.size and gap_of(packed[a], packed[b]) > limit
 }
 
 // Whether places[from..to] has `start` plus the position of each bit below `end`, in order.
