@@ -4,9 +4,11 @@
 // in its own strip, and if it's within reach of the strip below, a ghost entry there too. So any
 // two that are within reach along both axes share a strip, and are only a few columns apart in it.
 
+part proofs/layout
+
 import cpu/simd
 import cpu/simd512
-import ./geometry { Position }
+import ./geometry { Position, is_in_square }
 import ./packing { bits_where, lanes }
 import ./robots { Capacity, Fleet, Robot, block_size, bits_of }
 import ./room { room_for_numbers }
@@ -131,7 +133,11 @@ simd fn measure_depths(layout: Layout, ends: [u32], buckets: [u32], edit depths:
 }
 
 // Coordinates are moved up by 2^31, so that they're never negative.
-inline fn unsigned(coordinate: i32) -> u32 { u32.wrap(coordinate) ^ (1 << 31) }
+inline fn unsigned(coordinate: i32) -> u32 {
+  claim result == coordinate + (1 << 31)
+
+  u32.wrap(coordinate) ^ (1 << 31)
+}
 
 // Robots that are within reach are never more than a span of columns apart.
 pub proof fn neighbors_are_within_a_span(a: i32, b: i32, reach: Reach, shift: Shift) {
@@ -143,6 +149,8 @@ fn span_for(reach: Reach, column_shift: Shift) -> Int { reach.ceil_div(1 << colu
 
 // Picks the narrowest columns that the buckets have room for, from about an eighth of the reach up.
 fn layout_for(reach: Reach, robots: Size, low: Position, high: Position) -> Layout {
+  claim result.is_made_for(reach, low, high)
+
   bits = u64(reach - 1).bit_width()
   buckets = max_buckets(robots)
 
@@ -186,19 +194,66 @@ fn layout_for(reach: Reach, robots: Size, low: Position, high: Position) -> Layo
 
 // Returns the lowest and highest corners of the box around the fleet.
 inline fn corners_of(fleet: Fleet, positions: [Position]) -> (Position, Position) {
-  var left = i32.max_value(), bottom = left, right = i32.min_value(), top = right
-  for block in fleet.blocks() {
+  claim every robot: Robot {
+    if fleet.has(robot) {
+      robot < positions.size and is_in_box(positions[robot], result.0, result.1)
+    }
+  }
+
+  var low = Position { x: i32.max_value(), y: i32.max_value() }
+  var high = Position { x: i32.min_value(), y: i32.min_value() }
+  for turn, block in fleet.blocks() {
+    invariant every robot: Robot {
+      if fleet.has(robot) and fleet.is_before(robot, turn) {
+        robot < positions.size and is_in_box(positions[robot], low, high)
+      }
+    }
+
     row = positions[Int(block) * block_size..Int(block) * block_size + block_size]
-    if fleet.bits[block] == u64.max_value() {
-      for position in row {
-        (left, right) = (min(left, position.x), max(right, position.x))
-        (bottom, top) = (min(bottom, position.y), max(top, position.y))
+    (low, high) = widened(low, high, fleet.bits[block], row)
+  }
+
+  (low, high)
+}
+
+// Returns the corners of the box around a smaller box and a block's robots.
+inline fn widened(
+  low: Position,
+  high: Position,
+  present: u64,
+  row: [Position],
+) -> (Position, Position) {
+  claim result.0.x <= low.x, result.0.y <= low.y, high.x <= result.1.x, high.y <= result.1.y
+  claim every k, position in row {
+    if has_bit(present, k) { is_in_box(position, result.0, result.1) }
+  }
+
+  var left = low.x, bottom = low.y, right = high.x, top = high.y
+  if present == u64.max_value() {
+    for at, position in row {
+      invariant left <= low.x, bottom <= low.y, high.x <= right, high.y <= top
+      invariant every earlier in row[..at] {
+        left <= earlier.x <= right and bottom <= earlier.y <= top
       }
-    } else {
-      for lane in bits_of(fleet.bits[block]) {
-        (left, right) = (min(left, row[lane].x), max(right, row[lane].x))
-        (bottom, top) = (min(bottom, row[lane].y), max(top, row[lane].y))
+
+      (left, right) = (min(left, position.x), max(right, position.x))
+      (bottom, top) = (min(bottom, position.y), max(top, position.y))
+    }
+  } else {
+    for lane in bits_of(present) {
+      invariant _rest.word == present,
+        left <= low.x,
+        bottom <= low.y,
+        high.x <= right,
+        high.y <= top
+      invariant every k, earlier in row {
+        if has_bit(present, k) and k < _rest.position() {
+          left <= earlier.x <= right and bottom <= earlier.y <= top
+        }
       }
+
+      (left, right) = (min(left, row[lane].x), max(right, row[lane].x))
+      (bottom, top) = (min(bottom, row[lane].y), max(top, row[lane].y))
     }
   }
 
@@ -233,4 +288,83 @@ inline fn Layout.each_entry(self, fleet: Fleet, positions: [Position], visit: fn
       visit(entries[k] ^ (in_odd_strip | is_ghost), below[k])
     }
   }
+}
+
+// The claims above are written in these terms.
+
+spec fn is_in_box(position: Position, low: Position, high: Position) -> Bool {
+  low.x <= position.x <= high.x and low.y <= position.y <= high.y
+}
+
+// Which strip or column a coordinate is in.
+spec fn cell(coordinate: i32, shift: Shift) -> u32 { unsigned(coordinate) >> shift }
+
+spec fn Layout.is_made_for(self, reach: Reach, low: Position, high: Position) -> Bool {
+  @ghost_height == reach - 1
+    and (reach <= 1 << @strip_shift or @strip_shift == 31)
+    and @span >= 1
+    and (@span == span_for(reach, @column_shift)
+      or (@span == 1 and (reach <= 1 << @column_shift or @column_shift == 31)))
+    and (@is_hashed() or @is_plain(low, high))
+}
+
+spec fn Layout.is_hashed(self) -> Bool {
+  @span == 1 and @mask == @buckets - 1 and any bits in 0..33 { @buckets == 1 << bits }
+}
+
+spec fn Layout.is_plain(self, low: Position, high: Position) -> Bool {
+  bottom = Int(cell(low.y, @strip_shift)) - 1
+  left = cell(low.x, @column_shift)
+  @hash_shift == 0
+    and @mask == u32.max_value()
+    and @buckets <= 1 << 32
+    and @stride == cell(high.x, @column_shift) - left + 1 + @span
+    and @buckets == (cell(high.y, @strip_shift) - bottom + 1) * @stride
+    and @origin == (bottom * @stride + left).floor_mod(1 << 32)
+}
+
+// The strip of a robot's own entry, or of its ghost.
+spec fn Layout.strip(self, position: Position, is_a_ghost: Bool) -> u32 {
+  cell(position.y, @strip_shift) -% u32(is_a_ghost)
+}
+
+spec fn Layout.has_ghost(self, position: Position) -> Bool {
+  strip = cell(position.y, @strip_shift)
+  strip != 0 and unsigned(position.y) - (strip << @strip_shift) <= @ghost_height
+}
+
+// The bucket of a robot's own entry, or of its ghost if it has one.
+spec fn Layout.key(self, position: Position, is_a_ghost: Bool) -> u32? {
+  opaque
+
+  if is_a_ghost and not @has_ghost(position) { return none }
+  @bucket(cell(position.x, @column_shift), @strip(position, is_a_ghost))
+}
+
+// The last bucket that an entry has to look at.
+spec fn Layout.last(self, bucket: u32) -> u32 {
+  opaque
+
+  (bucket +% @span) & @mask
+}
+
+// A look only wraps around the end of the buckets if it's just one long.
+spec fn Layout.is_bucket(self, bucket: u32) -> Bool {
+  if bucket + @span < @buckets {
+    @span >= 1 and @last(bucket) == bucket + @span
+  } else {
+    @span == 1 and bucket == @buckets - 1 and @last(bucket) == 0
+  }
+}
+
+spec fn Layout.sees(self, from: u32, to: u32) -> Bool {
+  to == from or to == @last(from) or from <= to <= @last(from)
+}
+
+// Whether two robots' entries are in one strip, and the first looks as far as the second.
+spec fn Layout.joins(self, a: Position, a_is_ghost: Bool, b: Position, b_is_ghost: Bool) -> Bool {
+  @strip(a, a_is_ghost) == @strip(b, b_is_ghost)
+    and @key(a, a_is_ghost) is some(from)
+    and @key(b, b_is_ghost) is some(to)
+    and @sees(from, to)
 }
