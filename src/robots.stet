@@ -180,6 +180,9 @@ pub fn Fleet.remove(edit self, robot: Robot) {
   @places[last] = @places[block]
 }
 
+// Where a member's block comes in blocks().
+pub spec fn Fleet.turn_of(self, robot: Robot) -> Int { @places.get(block_of(robot)) else 0 }
+
 // Whether the number is in one of the first few of blocks().
 pub spec fn Fleet.is_before(self, robot: Robot, turn: Int) -> Bool {
   @has_block_of(robot) and @places[block_of(robot)] < turn

@@ -4,12 +4,12 @@
 // in its own strip, and if it's within reach of the strip below, a ghost entry there too. So any
 // two that are within reach along both axes share a strip, and are only a few columns apart in it.
 
-part proofs/layout
+part proofs/layout, proofs/sorting
 
 import cpu/simd
 import cpu/simd512
 import ./geometry { Position, is_in_square }
-import ./packing { bits_where, lanes }
+import ./packing { bits_where, gathered, lanes }
 import ./robots { Capacity, Fleet, Robot, block_size, bits_of }
 import ./room { room_for_numbers }
 
@@ -18,6 +18,9 @@ pub type Entry = u32
 
 const in_odd_strip: u32 = 1 << 30
 const is_ghost: u32 = 1 << 31
+
+// What differs between a robot's own entry and its ghost.
+const ghost_flags = in_odd_strip | is_ghost
 
 pub inline fn robot_of(entry: Entry) -> Robot { entry & (in_odd_strip - 1) }
 
@@ -36,7 +39,7 @@ pub type Reach = Int where 1 <= it < 1 << 32
 const golden: u32 = 0x9e37_79b9
 
 pub type Strips {
-  reach: Reach,
+  pub readonly reach: Reach,
   // Where each bucket's entries end.
   ends: List<u32>,
   pub readonly entries: List<Entry>,
@@ -46,6 +49,7 @@ pub type Strips {
 }
 
 type Shift = Int where 0 <= it < 32
+type Height = u32 where it < u32.max_value()
 
 // How positions map to buckets, each of which is a column of a strip. If the box around the fleet
 // has too many of those, the strips are hashed, and may overlap or wrap around the buckets.
@@ -53,13 +57,22 @@ type Layout {
   column_shift: Shift,
   strip_shift: Shift,
   // A robot has a ghost if it's at most this far from the bottom of its strip.
-  ghost_height: u32,
+  ghost_height: Height,
   span: u32,
   buckets: Size,
   stride: u32,
   hash_shift: Shift,
   origin: u32,
   mask: u32,
+}
+
+// The entries and buckets of a block's robots, with a bit for each that has a ghost in the one
+// below.
+type Row {
+  entries: [Entry; block_size],
+  homes: [u32; block_size],
+  below: [u32; block_size],
+  ghosts: u64,
 }
 
 // The entries' list is a whole number of rows, and its last row is only there to be looked ahead
@@ -69,6 +82,8 @@ pub fn room_for_entries(max_robots: Capacity) -> Size {
 }
 
 pub fn Strips.new(reach: Reach, max_robots: Capacity) -> Strips {
+  claim result.reach == reach
+
   Strips {
     reach,
     ends: room_for_numbers(max_buckets(max_robots)),
@@ -85,51 +100,133 @@ pub fn Strips.rows(self) -> Size { @size.ceil_div(lanes) }
 
 // `positions` has to cover the fleet's blocks in full. `scratch` is as long as the entries' list.
 pub simd fn Strips.sort(edit self, fleet: Fleet, positions: [Position], edit scratch: [u32]) {
+  claim @reach == old @reach
+  claim every a: Robot {
+    every b: Robot {
+      if a != b
+          and fleet.has(a)
+          and fleet.has(b)
+          and a < positions.size
+          and b < positions.size
+          and is_in_square(positions[a], positions[b], @reach) {
+        @brings_together(a, b)
+      }
+    }
+  }
+
   simd512.enable()
   (low, high) = corners_of(fleet, positions)
   layout = layout_for(@reach, fleet.size, low, high)
+  spec keys = layout.keys(fleet, positions)
+  proof layout.keys_are_buckets(@reach, low, high, fleet, positions)
   edit ends = @ends[..layout.buckets]
   ends.fill(0)
-  layout.each_entry(fleet, positions, (_, bucket) => { ends[bucket] += 1 })
+  layout.count_entries(fleet, positions, edit ends)
 
   // The list starts after an empty bucket, so no robot has to look from its end back to its start.
   first = (ends.find_last(0) else panic("a bucket is empty")) + 1
-  @size = count_to_starts(edit ends[..first], count_to_starts(edit ends[first..], 0))
-  layout.each_entry(fleet, positions, (entry, bucket) => {
-    at = ends[bucket]
-    ends[bucket] = at + 1
-    @entries[at] = entry
-    scratch[at] = bucket
-  })
-
+  proof if layout.span > 1 { tally_of_none(keys, u32(layout.buckets - 1), keys.size) }
+  prove layout.span == 1 or first == layout.buckets
+  @size = lay_out(edit ends, first)
+  spec starts = ends
+  proof slots_are_in_their_buckets(keys, starts, first, @size)
+  layout.place_entries(fleet, positions, edit ends, edit @entries, edit scratch)
   scratch[@size..@size + lanes].fill(0)
   measure_depths(layout, ends, scratch, edit @depths[..@rows()])
+  prove @is_sorted(layout, keys, layout.values(fleet, positions), starts, first, scratch)
+  prove every a: Robot {
+    every b: Robot {
+      if a != b
+          and fleet.has(a)
+          and fleet.has(b)
+          and a < positions.size
+          and b < positions.size
+          and is_in_square(positions[a], positions[b], @reach) {
+        @brings_together(a, b)
+      }
+    }
+  } by {
+    if positions[a].x <= positions[b].x {
+      @neighbors_meet(layout, low, high, fleet, positions, starts, first, scratch, a, b)
+    } else {
+      @neighbors_meet(layout, low, high, fleet, positions, starts, first, scratch, b, a)
+    }
+  }
 }
 
-// Replaces each bucket's count by where it starts, and returns where the last one ends.
+// Replaces each bucket's count by where it starts, going around from the first one. It returns
+// where the last one ends.
+inline fn lay_out(edit counts: [u32], first: Size) -> u32 {
+  claim every a, count in old counts { counts[a] + count <= result }
+  claim every a, count in old counts {
+    every b in 0..counts.size {
+      if comes_before(a, b, first) { counts[a] + count <= counts[b] }
+    }
+  }
+
+  count_to_starts(edit counts[..first], count_to_starts(edit counts[first..], 0))
+}
+
 inline fn count_to_starts(edit counts: [u32], start: u32) -> u32 {
+  claim start <= result
+  claim every a, count in old counts { start <= counts[a] and counts[a] + count <= result }
+  claim every a, count in old counts {
+    every b in a + 1..counts.size { counts[a] + count <= counts[b] }
+  }
+
   var total = start
-  for edit count in counts { total += replace(edit count, total) }
+  for at, edit count in counts {
+    invariant start <= total, every a in at..counts.size { counts[a] == (old counts)[a] }
+    invariant every a in 0..at { start <= counts[a] and counts[a] + (old counts)[a] <= total }
+    invariant every a in 0..at {
+      every b in a + 1..at { counts[a] + (old counts)[a] <= counts[b] }
+    }
+
+    total += replace(edit count, total)
+  }
+
   total
 }
 
 simd fn measure_depths(layout: Layout, ends: [u32], buckets: [u32], edit depths: [u32]) {
   require 0 < ends.size <= 1 << 32
+  claim every at in 0..depths.size * lanes {
+    layout.is_deep_enough(depths[at / lanes], ends, buckets, at)
+  }
 
   simd512.enable()
   simd.enable_gathers()
   for row, edit depth in depths {
-    own = buckets[row * lanes..row * lanes + lanes]
-    var last = [u32(0); lanes], end = [u32(0); lanes], deepest: u32 = 0
-    for k in 0..lanes { last[k] = (own[k] +% layout.span) & layout.mask }
-    for k in 0..lanes { end[k] = ends[last[k]] }
-    next = u32(row * lanes + 1)
-    for k in 0..lanes {
-      deepest = max(deepest, max(end[k], next +% u32(k)) -% (next +% u32(k)))
+    invariant every at in 0..row * lanes {
+      layout.is_deep_enough(depths[at / lanes], ends, buckets, at)
     }
 
-    depth = deepest
+    depth = layout.depth_of(row * lanes, ends, buckets)
   }
+}
+
+inline fn Layout.depth_of(self, start: Size, ends: [u32], buckets: [u32]) -> u32 {
+  require start + lanes <= u32.max_value()
+  claim every at in start..start + lanes { @is_deep_enough(result, ends, buckets, at) }
+
+  own = buckets[start..start + lanes]
+  var last = [u32(0); lanes], deepest: u32 = 0
+  for k in 0..lanes { last[k] = @last_from(own[k]) }
+  end = gathered(ends, last)
+  next = u32(start + 1)
+  for k in 0..lanes {
+    invariant every j in 0..k { end[j] <= next + j + deepest }
+
+    deepest = max(deepest, max(end[k], next +% u32(k)) -% (next +% u32(k)))
+  }
+
+  deepest
+}
+
+inline fn Layout.last_from(self, bucket: u32) -> u32 {
+  claim result == @last(bucket)
+
+  (bucket +% @span) & @mask
 }
 
 // Coordinates are moved up by 2^31, so that they're never negative.
@@ -194,11 +291,7 @@ fn layout_for(reach: Reach, robots: Size, low: Position, high: Position) -> Layo
 
 // Returns the lowest and highest corners of the box around the fleet.
 inline fn corners_of(fleet: Fleet, positions: [Position]) -> (Position, Position) {
-  claim every robot: Robot {
-    if fleet.has(robot) {
-      robot < positions.size and is_in_box(positions[robot], result.0, result.1)
-    }
-  }
+  claim is_around(fleet, positions, result.0, result.1)
 
   var low = Position { x: i32.max_value(), y: i32.max_value() }
   var high = Position { x: i32.min_value(), y: i32.min_value() }
@@ -264,33 +357,201 @@ inline fn Layout.bucket(self, column: u32, strip: u32) -> u32 {
   (((strip *% @stride) >> @hash_shift) +% column -% @origin) & @mask
 }
 
-inline fn Layout.each_entry(self, fleet: Fleet, positions: [Position], visit: fn(Entry, u32)) {
-  var entries = [u32(0); block_size], homes = [u32(0); block_size], below = [u32(0); block_size]
-  var heights = [u32(0); block_size]
-  for block in fleet.blocks() {
-    row = positions[Int(block) * block_size..Int(block) * block_size + block_size]
-    for k in 0..block_size {
-      column = unsigned(row[k].x) >> @column_shift
-      strip = unsigned(row[k].y) >> @strip_shift
-      entries[k] = (block *% block_size +% u32(k)) | ((strip & 1) <<% 30)
-      homes[k] = @bucket(column, strip)
-      below[k] = @bucket(column, strip -% 1)
-      heights[k] = if strip == 0 {
-        u32.max_value()
-      } else {
-        unsigned(row[k].y) -% (strip <<% @strip_shift)
-      }
-    }
+// Adds the number of entries in each bucket to its count.
+inline fn Layout.count_entries(self, fleet: Fleet, positions: [Position], edit counts: [u32]) {
+  spec keys = @keys(fleet, positions)
+  claim has_counted(counts, old counts, keys, keys.size)
 
-    ghosts = bits_where(k => heights[k] <= @ghost_height)
-    for k in bits_of(fleet.bits[block]) { visit(entries[k], homes[k]) }
-    for k in bits_of(fleet.bits[block] & ghosts) {
-      visit(entries[k] ^ (in_odd_strip | is_ghost), below[k])
-    }
+  for turn, block in fleet.blocks() {
+    invariant has_counted(counts, old counts, keys, turn * turn_size)
+
+    row = @row(block, positions)
+    proof @row_has_keys(fleet, positions, turn, row)
+    present = fleet.bits[block]
+    count_lanes(
+      present,
+      row.homes,
+      edit counts,
+      proof_only(Progress { keys, starts: old counts, at: turn * turn_size }),
+    )
+    count_lanes(
+      present & row.ghosts,
+      row.below,
+      edit counts,
+      proof_only(Progress { keys, starts: old counts, at: turn * turn_size + block_size }),
+    )
   }
 }
 
+inline fn count_lanes(
+  wanted: u64,
+  buckets: [u32; block_size],
+  edit counts: [u32],
+  done: ProofOnly<Progress>,
+) {
+  proved require has_keys(done.keys, done.at, wanted, buckets),
+    has_counted(counts, done.starts, done.keys, done.at)
+  claim has_counted(counts, done.starts, done.keys, done.at + block_size)
+
+  spec var next = done.at
+  for k in bits_of(wanted) {
+    invariant _rest.word == wanted, done.at <= next <= done.at + _rest.position()
+    invariant every id in next..done.at + _rest.position() { done.keys[id] is none }
+    invariant has_counted(counts, done.starts, done.keys, next)
+
+    proof tally_steps(done.keys, next, done.at + k)
+    counts[buckets[k]] += 1
+    spec next = done.at + k + 1
+  }
+
+  proof tally_skips(done.keys, next, done.at + block_size)
+}
+
+// Writes each entry, and its bucket, at the end of that bucket's entries so far.
+inline fn Layout.place_entries(
+  self,
+  fleet: Fleet,
+  positions: [Position],
+  edit ends: [u32],
+  edit entries: [Entry],
+  edit buckets: [u32],
+) {
+  spec keys = @keys(fleet, positions)
+  spec values = @values(fleet, positions)
+  proved require has_distinct_slots(keys, ends)
+  claim has_counted(ends, old ends, keys, keys.size),
+    has_placed(entries, buckets, old ends, keys, values, keys.size)
+
+  for turn, block in fleet.blocks() {
+    invariant has_counted(ends, old ends, keys, turn * turn_size)
+    invariant has_placed(entries, buckets, old ends, keys, values, turn * turn_size)
+
+    row = @row(block, positions)
+    proof @row_has_keys(fleet, positions, turn, row)
+    present = fleet.bits[block]
+    place_lanes(
+      present,
+      row.homes,
+      row.entries,
+      0,
+      edit ends,
+      edit entries,
+      edit buckets,
+      proof_only(Progress { keys, values, starts: old ends, at: turn * turn_size }),
+    )
+    place_lanes(
+      present & row.ghosts,
+      row.below,
+      row.entries,
+      ghost_flags,
+      edit ends,
+      edit entries,
+      edit buckets,
+      proof_only(Progress { keys, values, starts: old ends, at: turn * turn_size + block_size }),
+    )
+  }
+}
+
+inline fn place_lanes(
+  wanted: u64,
+  row_buckets: [u32; block_size],
+  row_entries: [Entry; block_size],
+  flags: u32,
+  edit ends: [u32],
+  edit entries: [Entry],
+  edit buckets: [u32],
+  done: ProofOnly<Progress>,
+) {
+  proved require has_keys(done.keys, done.at, wanted, row_buckets),
+    has_values(done.values, done.at, wanted, row_entries, flags)
+  proved require has_distinct_slots(done.keys, done.starts),
+    has_counted(ends, done.starts, done.keys, done.at)
+  proved require has_placed(entries, buckets, done.starts, done.keys, done.values, done.at)
+  claim has_counted(ends, done.starts, done.keys, done.at + block_size)
+  claim has_placed(entries, buckets, done.starts, done.keys, done.values, done.at + block_size)
+
+  spec var next = done.at
+  for k in bits_of(wanted) {
+    invariant _rest.word == wanted, done.at <= next <= done.at + _rest.position()
+    invariant every id in next..done.at + _rest.position() { done.keys[id] is none }
+    invariant has_counted(ends, done.starts, done.keys, next)
+    invariant has_placed(entries, buckets, done.starts, done.keys, done.values, next)
+
+    proof tally_steps(done.keys, next, done.at + k)
+    bucket = row_buckets[k]
+    at = ends[bucket]
+    prove at == slot_of(done.keys, done.starts, done.at + k)
+    ends[bucket] = at + 1
+    entries[at] = row_entries[k] ^ flags
+    buckets[at] = bucket
+    spec next = done.at + k + 1
+  }
+
+  proof tally_skips(done.keys, next, done.at + block_size)
+}
+
+inline fn Layout.row(self, block: u32, positions: [Position]) -> Row {
+  claim @is_row(result, block, positions)
+
+  row = positions[Int(block) * block_size..Int(block) * block_size + block_size]
+  var entries = [u32(0); block_size], homes = [u32(0); block_size], below = [u32(0); block_size]
+  var heights = [u32(0); block_size]
+  for k in 0..block_size {
+    invariant every j in 0..k {
+      @is_lane(
+        entries[j],
+        homes[j],
+        below[j],
+        heights[j] <= @ghost_height,
+        block *% block_size +% u32(j),
+        row[j],
+      )
+    }
+
+    (entries[k], homes[k], below[k], heights[k]) = @lane(block *% block_size +% u32(k), row[k])
+  }
+
+  Row { entries, homes, below, ghosts: bits_where(k => heights[k] <= @ghost_height) }
+}
+
+// Returns a robot's entry, its bucket, the bucket below, and how high it is in its strip.
+inline fn Layout.lane(self, robot: Robot, position: Position) -> (Entry, u32, u32, u32) {
+  claim @is_lane(result.0, result.1, result.2, result.3 <= @ghost_height, robot, position)
+
+  proof unfold @key(position, false)
+  proof unfold @key(position, true)
+  column = unsigned(position.x) >> @column_shift
+  strip = unsigned(position.y) >> @strip_shift
+  height = if strip == 0 {
+    u32.max_value()
+  } else {
+    unsigned(position.y) -% (strip <<% @strip_shift)
+  }
+
+  (robot | ((strip & 1) <<% 30), @bucket(column, strip), @bucket(column, strip -% 1), height)
+}
+
 // The claims above are written in these terms.
+
+// Whether two robots have entries that count as their meeting, and the first looks as far ahead as
+// the second.
+pub spec fn Strips.brings_together(self, a: Robot, b: Robot) -> Bool {
+  any at in 0..@size {
+    any ahead in at + 1..@size { @is_meeting(at, ahead, a, b) and @looks_from(at, ahead) }
+  }
+}
+
+pub spec fn Strips.looks_from(self, at: Int, ahead: Int) -> Bool {
+  0 <= at < ahead < @size and at / lanes < @depths.size and ahead - at <= @depths[at / lanes]
+}
+
+pub spec fn Strips.is_meeting(self, at: Int, ahead: Int, a: Robot, b: Robot) -> Bool {
+  0 <= at < @entries.size
+    and 0 <= ahead < @entries.size
+    and is_their_meeting(@entries[at], @entries[ahead])
+    and ((robot_of(@entries[at]) == a and robot_of(@entries[ahead]) == b)
+      or (robot_of(@entries[at]) == b and robot_of(@entries[ahead]) == a))
+}
 
 spec fn is_in_box(position: Position, low: Position, high: Position) -> Bool {
   low.x <= position.x <= high.x and low.y <= position.y <= high.y

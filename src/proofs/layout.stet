@@ -4,7 +4,7 @@ part of strips
 
 // Robots that are within reach share a strip, through at most one ghost, and the one on the left
 // looks as far as the other.
-pub proof fn Layout.joins_neighbors(
+proof fn Layout.joins_neighbors(
   self,
   reach: Reach,
   low: Position,
@@ -34,7 +34,7 @@ pub proof fn Layout.joins_neighbors(
   prove @joins(a, a_is_ghost, b, b_is_ghost)
 }
 
-pub proof fn Layout.has_a_bucket_for(
+proof fn Layout.has_a_bucket_for(
   self,
   reach: Reach,
   low: Position,
