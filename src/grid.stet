@@ -11,7 +11,7 @@ import ./packing { Packing, bits_where, squared_gap }
 import ./pairs { Pair, Pairs }
 import ./robots { Capacity, Fleet, Robot, block_size, bits_of }
 import ./strips { Strips, are_ghosts, is_their_meeting, robot_of }
-import ./tiles { Tiles }
+import ./tiles { Group, Hit, Hits, Tiles, group_size, hits_per_batch }
 
 const batch_size = 128
 
@@ -200,12 +200,7 @@ pub fn Grid.list_meetings(
   loop {
     invariant batch.is_sound(meetings, fleet, positions, @near, open)
 
-    @tiles.each_new_batch(@packing.limits(@near), hits => {
-      invariant batch.is_sound(meetings, fleet, positions, @near, open)
-
-      confirm(hits, @strips, @anchors, @near, fleet, positions, edit batch, open, edit meetings)
-    })
-
+    @compare_tiles(fleet, positions, edit batch, open, edit meetings)
     if @tiles.are_complete() { break }
     @tiles.list_more(@strips)
     @tiles.forget()
@@ -278,30 +273,63 @@ fn Grid.sort(edit self, fleet: Fleet, positions: [Position]) {
   @scans = 0
 }
 
-// Adds the hits that are true meetings of two robots that aren't strays.
-fn confirm(
-  hits: [(u32, u32)],
-  strips: Strips,
-  anchors: Anchors,
-  near: Distance,
+// Adds the meetings among the pairs that the tiles cover, apart from those that they knew of.
+simd fn Grid.compare_tiles(
+  edit self,
   fleet: Fleet,
   positions: [Position],
   edit batch: Batch,
   open: Pairs,
   edit meetings: [Meeting],
 ) fails TooManyPairs {
-  proved require open.is_valid(), batch.is_sound(meetings, fleet, positions, near, open)
-  claim if succeeds { batch.is_sound(meetings, fleet, positions, near, open) }
-  proved require every robot: Robot { fleet.has(robot) or not anchors.of(robot).is_steady }
+  proved require open.is_valid(), batch.is_sound(meetings, fleet, positions, @near, open)
+  proved require every robot: Robot { fleet.has(robot) or not @anchors.of(robot).is_steady }
+  claim if succeeds { batch.is_sound(meetings, fleet, positions, @near, open) }
+
+  simd512.enable()
+  limits = @packing.limits(@near)
+  var group = Group.new(), hits = Hits.new()
+  for turn in 0..@tiles.size.ceil_div(group_size) {
+    invariant batch.is_sound(meetings, fleet, positions, @near, open)
+
+    start = turn * group_size
+    changed = @tiles.compare_group(start, limits, edit group)
+    for k in bits_of(changed) {
+      invariant batch.is_sound(meetings, fleet, positions, @near, open)
+
+      @tiles.add_hits(start + k, group.fresh[k], edit hits)
+      if hits.size >= hits_per_batch {
+        @confirm(hits.all(), fleet, positions, edit batch, open, edit meetings)
+        hits.clear()
+      }
+    }
+  }
+
+  @confirm(hits.all(), fleet, positions, edit batch, open, edit meetings)
+}
+
+// Adds the hits that are true meetings of two robots that aren't strays.
+fn Grid.confirm(
+  self,
+  hits: [Hit],
+  fleet: Fleet,
+  positions: [Position],
+  edit batch: Batch,
+  open: Pairs,
+  edit meetings: [Meeting],
+) fails TooManyPairs {
+  proved require open.is_valid(), batch.is_sound(meetings, fleet, positions, @near, open)
+  claim if succeeds { batch.is_sound(meetings, fleet, positions, @near, open) }
+  proved require every robot: Robot { fleet.has(robot) or not @anchors.of(robot).is_steady }
 
   for (at, ahead) in hits {
-    invariant batch.is_sound(meetings, fleet, positions, near, open)
+    invariant batch.is_sound(meetings, fleet, positions, @near, open)
 
-    if ahead >= strips.size { continue }
-    (first, second) = (strips.entries[at], strips.entries[ahead])
+    if ahead >= @strips.size { continue }
+    (first, second) = (@strips.entries[at], @strips.entries[ahead])
     (a, b) = (robot_of(first), robot_of(second))
-    if not (anchors.is_steady(a) & anchors.is_steady(b)) { continue }
-    is_near = is_within(positions[a], positions[b], near)
+    if not (@anchors.is_steady(a) & @anchors.is_steady(b)) { continue }
+    is_near = is_within(positions[a], positions[b], @near)
     batch.add_if(is_near & is_their_meeting(first, second), a, b, open, edit meetings)
     batch.ghost_pairs_left -= Int(is_near & are_ghosts(first, second))
   }
