@@ -3,8 +3,8 @@
 
 pub module
 
-import ./src/geometry { are_within, close_is_in_square, close_is_within_more, is_in_square }
-import ./src/grid { Grid, Meeting, are_new, is_apart }
+import ./src/geometry { are_within, close_is_within_more }
+import ./src/grid { Grid, Meeting, are_the_new, is_apart }
 import ./src/pairs { Pairs, no_pair }
 import ./src/rings { RingFinder }
 import ./src/robots { Fleet }
@@ -166,28 +166,30 @@ fn Table.withdraw(edit self, robot: Robot) -> Size fails Refusal {
   if not @has(robot) { fail :unknown_robot(robot) }
   var count = 0
   while @open.any_with(robot) is some(place) {
-    invariant count <= @events.size
-    invariant every pair in @pairs() { (old self).pairs().has(pair) }
+    invariant count <= @events.size, @open.is_valid(), @open.has_room_of(old @open)
+    invariant every pair in @open.all() { (old self).pairs().has(pair) }
     invariant every pair in (old self).pairs() {
-      @pairs().has(pair) or @events[..count].has(:ended(pair))
+      @open.all().has(pair) or @events[..count].has(:ended(pair))
     }
 
     invariant every event in @events[..count] {
       event is :ended(pair)
         and pair.involves(robot)
         and (old self).pairs().has(pair)
-        and not @pairs().has(pair)
+        and not @open.all().has(pair)
     }
 
     invariant has_no_repeats(@events[..count])
 
     @events[count] = :ended(@open.all()[place])
-    @end(place)
+    end(place, edit @open, edit @finder)
     count += 1
   }
 
   @fleet.remove(robot)
   @grid.note_removal(@fleet, robot)
+  proof @grid.agrees_after_a_removal(old @grid, @fleet, robot, old @open, @open, @ranges.clear)
+  prove @grid.fits(@fleet)
   count
 }
 
@@ -242,7 +244,8 @@ fn Table.advance(
 
   claim if succeeds { (old self).are_due(@events[..result], now, positions) }
 
-  // No encounter outlasts the tick in which its robots are clear.
+  // No beginning is late, and no ending is.
+  claim if succeeds { @has_every_near_pair(positions) }
   claim if succeeds {
     every pair in @pairs() {
       are_within(positions, pair.leader, pair.yielder, @ranges.clear)
@@ -265,12 +268,15 @@ fn Table.advance(
     are_within(positions, pair.leader, pair.yielder, @ranges.clear)
   }
 
-  prove every pair in @pairs() {
-    is_in_square(positions[pair.leader], positions[pair.yielder], @ranges.clear)
-  } by {
-    close_is_in_square(positions[pair.leader], positions[pair.yielder], @ranges.clear)
-  }
-
+  proof @opens_every_near_pair(
+    old self,
+    @events[..count],
+    endings,
+    @meetings[..beginnings],
+    now,
+    positions,
+  )
+  proof @grid.agrees_after_a_tick(@fleet, positions, @open, @ranges.clear)
   @grid.finish()
   count
 }
@@ -295,7 +301,7 @@ fn Table.list_changes(edit self, positions: [Position]) -> (Size, Size) fails Re
         is_apart(pair_of(event), positions, @ranges.clear)
       })
       and result.1 <= @meetings.size
-      and are_new(@meetings[..result.1], @fleet, positions, @ranges.near, @open)
+      and are_the_new(@meetings[..result.1], @fleet, positions, @ranges.near, @open)
   }
 
   claim if succeeds {
@@ -349,7 +355,7 @@ fn Table.apply(edit self, endings: Size, count: Size) {
       @pairs().has(pair) == (before.has(pair) and not @events[at..endings].has(:ended(pair)))
     }
 
-    @end(@ending_places[at])
+    end(@ending_places[at], edit @open, edit @finder)
   }
 
   for at in 0..swaps {
@@ -413,19 +419,23 @@ fn Table.begin(edit self, pair: Pair) {
   @finder.note_beginning(pair, @open)
 }
 
-fn Table.end(edit self, place: u32) {
-  claim place < old @open.size, @open.size == old @open.size - 1, @open.has_room_of(old @open)
-  claim every at, pair in @pairs() {
-    pair == (old self).pairs()[if at == place { @open.size } else { at }]
+fn end(place: u32, edit open: Pairs, edit finder: RingFinder) {
+  proved require open.is_valid()
+  claim open.is_valid(),
+    place < old open.size,
+    open.size == old open.size - 1,
+    open.has_room_of(old open)
+  claim every at, pair in open.all() {
+    pair == (old open).all()[if at == place { open.size } else { at }]
   }
 
   claim every pair: Pair {
-    @pairs().has(pair) == ((old self).pairs().has(pair) and pair != (old self).pairs()[place])
+    open.all().has(pair) == ((old open).all().has(pair) and pair != (old open).all()[place])
   }
 
-  pair = @open.all()[place]
-  @open.remove(place)
-  @finder.note_ending(pair, @open)
+  pair = open.all()[place]
+  open.remove(place)
+  finder.note_ending(pair, open)
 }
 
 inline fn pair_of(event: Event) -> Pair {
@@ -519,6 +529,16 @@ pub spec fn Table.are_due(self, events: [Event], now: Int, positions: [Position]
   }
 }
 
+pub spec fn Table.has_every_near_pair(self, positions: [Position]) -> Bool {
+  every a: Robot {
+    every b: Robot {
+      if a != b and @has(a) and @has(b) and are_within(positions, a, b, @ranges.near) {
+        @open.has(a, b)
+      }
+    }
+  }
+}
+
 spec fn Table.has_both(self, pair: Pair) -> Bool { @has(pair.leader) and @has(pair.yielder) }
 
 spec fn Table.is_first_from(self, robot: Robot, start: Int) -> Bool {
@@ -541,5 +561,42 @@ spec fn is_beginning_of(event: Event, meeting: Meeting, now: Int) -> Bool {
 spec fn has_no_repeats(events: [Event]) -> Bool {
   every j in 0..events.size {
     every i in 0..j { events[i] != events[j] }
+  }
+}
+
+proof fn Table.opens_every_near_pair(
+  self,
+  before: Table,
+  events: [Event],
+  endings: Size,
+  meetings: [Meeting],
+  now: Int,
+  positions: [Position],
+) {
+  require @follows(before, events), before.are_due(events, now, positions), @ranges == before.ranges
+  require are_the_new(meetings, @fleet, positions, @ranges.near, before.open),
+    events.size == endings + meetings.size
+  require every at in endings..events.size {
+    is_beginning_of(events[at], meetings[at - endings], now)
+  }
+
+  claim @has_every_near_pair(positions)
+
+  prove every at, (a, b) in meetings { @open.has(a, b) } by {
+    prove is_beginning_of(events[endings + at], meetings[at], now)
+    prove events.has(:began(pair_of(events[endings + at])))
+    prove @pairs().has(pair_of(events[endings + at]))
+  }
+
+  prove every pair in before.pairs() {
+    if are_within(positions, pair.leader, pair.yielder, @ranges.near) { @pairs().has(pair) }
+  } by {
+    close_is_within_more(
+      positions[pair.leader],
+      positions[pair.yielder],
+      @ranges.near,
+      @ranges.clear,
+    )
+    prove not events.has(:ended(pair))
   }
 }

@@ -81,17 +81,7 @@ pub inline fn Anchors.is_steady(self, robot: Robot) -> Bool {
 // Call this once the robot has left the fleet. It keeps its anchor, in case its number comes back
 // at the same place. But no tick looks at a block that's empty, so that has to be left clear.
 pub fn Anchors.note_removal(edit self, fleet: Fleet, robot: Robot) {
-  claim not @of(robot).is_seen
-  claim every other: Robot {
-    if block_of(other) == block_of(robot) and not fleet.has_block_of(robot) {
-      @of(other).is_clear()
-    } else {
-      @of(other) == Anchor {
-        ..(old self).of(other),
-        is_seen: other != robot and (old self).of(other).is_seen,
-      }
-    }
-  }
+  claim @has_dropped(old self, fleet, robot)
 
   edit block = @blocks[block_of(robot)]
   if fleet.bits[block_of(robot)] == 0 { block = Block {} } else { block.seen &= ~bit_of(robot) }
@@ -429,6 +419,17 @@ pub spec fn Anchors.fits(self, fleet: Fleet) -> Bool {
   @blocks.size == fleet.bits.size and every robot: Robot {
     (fleet.has(robot) or not @of(robot).is_seen)
       and (fleet.has_block_of(robot) or @of(robot).is_clear())
+  }
+}
+
+pub spec fn Anchors.has_dropped(self, before: Anchors, fleet: Fleet, robot: Robot) -> Bool {
+  @slack == before.slack and @blocks.size == before.blocks.size and every other: Robot {
+    if block_of(other) == block_of(robot) and not fleet.has_block_of(robot) {
+      @of(other).is_clear()
+    } else {
+      @of(other)
+        == Anchor { ..before.of(other), is_seen: other != robot and before.of(other).is_seen }
+    }
   }
 }
 

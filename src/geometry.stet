@@ -57,8 +57,8 @@ pub proof fn close_is_within_more(a: Position, b: Position, distance: Int, more:
 }
 
 pub proof fn close_is_in_square(a: Position, b: Position, distance: Int) {
-  require distance >= 0, is_close(a, b, distance)
-  claim is_in_square(a, b, distance)
+  about is_close(a, b, distance)
+  claim if distance >= 0 and is_close(a, b, distance) { is_in_square(a, b, distance) }
 
   unfold is_close(a, b, distance)
 }

@@ -4,14 +4,16 @@
 // The order leaves some slack for robots to move, so it lasts for several ticks, and a pair that
 // was already near in the last one is passed over.
 
+part proofs/search
+
 import cpu/simd512
 import ./anchors { Anchors, Survey }
-import ./geometry { Distance, Position, are_within, close_is_in_square, is_in_square, is_within }
+import ./geometry { Distance, Position, are_within, is_in_square, is_within }
 import ./packing { Packing, bits_where, squared_gap }
 import ./pairs { Pair, Pairs }
 import ./robots { Capacity, Fleet, Robot, block_size, bits_of }
 import ./strips { Strips, are_ghosts, is_their_meeting, robot_of }
-import ./tiles { Group, Hit, Hits, Tiles, group_size, hits_per_batch }
+import ./tiles { Group, Hit, Hits, Tiles, first_tile, group_size, hits_per_batch, is_gap_within }
 
 const batch_size = 128
 
@@ -38,6 +40,7 @@ pub type Grid {
   // How many times a robot that's adrift has been compared with the fleet, since the last sort.
   scans: Size,
 }
+  claim @strips.reach == @near + 2 * @anchors.slack, @near + 4 * @anchors.slack <= @packing.range()
 
 pub data TooManyPairs {}
 
@@ -73,13 +76,19 @@ pub fn Grid.new(near: Distance, max_robots: Capacity, max_pairs: Capacity) -> Gr
 
 // Call this once the robot has left the fleet.
 pub fn Grid.note_removal(edit self, fleet: Fleet, robot: Robot) {
+  claim @has_dropped(old self, fleet, robot)
+
   @anchors.note_removal(fleet, robot)
 }
 
 // Begins a tick. The next two functions take what this returns, and the same positions.
 pub fn Grid.survey(edit self, fleet: Fleet, positions: [Position]) -> Survey {
   proved require @fits(fleet), fleet.is_below(positions.size)
-  claim @fits(fleet), not @is_current, @has_surveyed(old self, result, fleet, positions)
+  proved require not @is_current or @is_listed()
+  claim @fits(fleet),
+    not @is_current,
+    @has_surveyed(old self, result, fleet, positions),
+    @is_surveyed(result, fleet, positions)
 
   was_current = replace(edit @is_current, false)
   if fleet.size <= @handful { return Survey { starts_over: true } }
@@ -160,8 +169,7 @@ inline fn is_far(pair: Pair, positions: [Position], clear: Distance) -> Bool {
 }
 
 // Lists the robots that are within `near` of each other and have no open pair, each two once, and
-// returns how many there are. It may leave out two that were also near in the last call, if that
-// succeeded and neither has been removed since.
+// returns how many there are.
 //
 // It fails if `meetings` is too short. It may also fail if more are near than `open` has room for,
 // since a huge crowd's ghosts can come first, and they add no meeting however long they take.
@@ -177,10 +185,11 @@ pub fn Grid.list_meetings(
   proved require @fits(fleet),
     fleet.is_below(positions.size),
     @is_surveyed(survey, fleet, positions)
+  proved require survey.starts_over or @knows_only_open(positions, open)
   claim @fits(fleet), @is_current == old @is_current
   claim if succeeds { @is_ready(fleet, positions) }
   claim if succeeds {
-    result <= meetings.size and are_new(meetings[..result], fleet, positions, @near, open)
+    result <= meetings.size and are_the_new(meetings[..result], fleet, positions, @near, open)
   }
 
   @is_reusable = false
@@ -197,22 +206,10 @@ pub fn Grid.list_meetings(
 
   var batch = Batch { ghost_pairs_left: open.capacity() }
   fits = @tiles.are_complete()
-  loop {
-    invariant batch.is_sound(meetings, fleet, positions, @near, open)
-
-    @compare_tiles(fleet, positions, edit batch, open, edit meetings)
-    if @tiles.are_complete() { break }
-    @tiles.list_more(@strips)
-    @tiles.forget()
-  }
-
-  for stray in @anchors.strays() {
-    invariant batch.is_sound(meetings, fleet, positions, @near, open)
-
-    @scan(stray, fleet, positions, edit batch, open, edit meetings)
-  }
-
+  @search_strips(fleet, positions, edit batch, open, edit meetings)
+  @scan_strays(fleet, positions, edit batch, open, edit meetings)
   batch.flush(open, edit meetings)
+  prove are_the_new(meetings[..batch.listed], fleet, positions, @near, open)
   @is_reusable = fits
   if survey.starts_over { return batch.listed }
 
@@ -221,6 +218,7 @@ pub fn Grid.list_meetings(
   if survey.leaving > max_leaving or @scans > scans_per_sort {
     @sort(fleet, positions)
     @tiles.remember(@packing.limits(@near))
+    proof @knowledge_is_true(fleet, positions, @packing.limits(@near).certain)
     @is_reusable = @tiles.are_complete()
   }
 
@@ -239,7 +237,7 @@ fn compare_all(
 ) -> Size fails TooManyPairs {
   proved require open.is_valid()
   claim if succeeds {
-    result <= meetings.size and are_new(meetings[..result], fleet, positions, near, open)
+    result <= meetings.size and are_the_new(meetings[..result], fleet, positions, near, open)
   }
 
   var robots = [u32(0); max_handful]
@@ -248,10 +246,18 @@ fn compare_all(
   for later in 0..count {
     invariant size <= pairs.size,
       every (a, b) in pairs[..size] { are_near(fleet, positions, a, b, near) }
+    invariant every j in 0..later {
+      has_compared(pairs[..size], robots[..j], robots[j], positions, near)
+    }
 
     for earlier in 0..later {
       invariant size <= pairs.size,
         every (a, b) in pairs[..size] { are_near(fleet, positions, a, b, near) }
+      invariant every j in 0..later {
+        has_compared(pairs[..size], robots[..j], robots[j], positions, near)
+      }
+
+      invariant has_compared(pairs[..size], robots[..earlier], robots[later], positions, near)
 
       (a, b) = (robots[earlier], robots[later])
       pairs[size] = (a, b)
@@ -263,14 +269,59 @@ fn compare_all(
 }
 
 fn Grid.sort(edit self, fleet: Fleet, positions: [Position]) {
-  proved require @fits(fleet), fleet.is_below(positions.size)
-  claim @fits(fleet), @is_settled(fleet, positions)
+  proved require @fits(fleet), fleet.is_below(positions.size), @has_packed_all(fleet, positions)
+  claim @fits(fleet), @is_placed(fleet, positions), @is_ordered()
+  claim @tiles.covers_from(first_tile, @strips), @tiles.has_loaded(@strips, @anchors.packed)
 
   @anchors.reset(fleet, positions)
   @strips.sort(fleet, @anchors.points, edit @tiles.sorted)
   @tiles.list(@strips)
   @tiles.load(@strips, @anchors.packed)
   @scans = 0
+}
+
+// Adds the meetings of robots that aren't strays. A crowd may need several lists of tiles.
+fn Grid.search_strips(
+  edit self,
+  fleet: Fleet,
+  positions: [Position],
+  edit batch: Batch,
+  open: Pairs,
+  edit meetings: [Meeting],
+) fails TooManyPairs {
+  proved require open.is_valid(), batch.is_sound(meetings, fleet, positions, @near, open)
+  proved require @is_placed(fleet, positions), @is_ordered(), @knows_only_open(positions, open)
+  proved require @tiles.covers_from(first_tile, @strips),
+    @tiles.has_loaded(@strips, @anchors.packed)
+  claim if succeeds { batch.is_sound(meetings, fleet, positions, @near, open) }
+  claim if succeeds { @has_found_steady(batch, meetings, open, fleet, positions) }
+  claim if succeeds and (old @tiles).rest is none {
+    @tiles.rest is none and @tiles.covers_from(first_tile, @strips) and @knows_only_near(positions)
+  }
+
+  spec var first = first_tile
+  loop {
+    invariant batch.is_sound(meetings, fleet, positions, @near, open),
+      @knows_only_open(positions, open)
+    invariant @tiles.covers_from(first, @strips), @tiles.has_loaded(@strips, @anchors.packed)
+    invariant if (old @tiles).rest is none { first == first_tile and @tiles.rest is none }
+    invariant every at: u32 {
+      every ahead: u32 {
+        if @strips.looks_from(at, ahead) and first.is_after(at, ahead) {
+          @has_tried(at, ahead, batch, meetings, open, positions)
+        }
+      }
+    }
+
+    @compare_tiles(fleet, positions, edit batch, open, edit meetings)
+    if @tiles.are_complete() { break }
+    spec first = @tiles.rest else first
+    @tiles.list_more(@strips)
+    @tiles.forget()
+  }
+
+  proof @strips_miss_nothing(batch, meetings, open, fleet, positions)
+  proof @knowledge_is_true(fleet, positions, @packing.limits(@near).certain)
 }
 
 // Adds the meetings among the pairs that the tiles cover, apart from those that they knew of.
@@ -283,21 +334,82 @@ simd fn Grid.compare_tiles(
   edit meetings: [Meeting],
 ) fails TooManyPairs {
   proved require open.is_valid(), batch.is_sound(meetings, fleet, positions, @near, open)
-  proved require every robot: Robot { fleet.has(robot) or not @anchors.of(robot).is_steady }
-  claim if succeeds { batch.is_sound(meetings, fleet, positions, @near, open) }
+  proved require @is_placed(fleet, positions),
+    @tiles.has_loaded(@strips, @anchors.packed),
+    @knows_only_open(positions, open)
+  claim if succeeds {
+    batch.is_sound(meetings, fleet, positions, @near, open)
+      and batch.keeps(meetings, old batch, old meetings, open)
+  }
+
+  claim if succeeds {
+    @tiles.has_list_of(old @tiles) and @tiles.knows_only_within(@packing.limits(@near).certain)
+  }
+
+  claim if succeeds {
+    every at: u32 {
+      every ahead: u32 {
+        if @tiles.covers(at, ahead) { @has_tried(at, ahead, batch, meetings, open, positions) }
+      }
+    }
+  }
 
   simd512.enable()
   limits = @packing.limits(@near)
+  spec before = @tiles
   var group = Group.new(), hits = Hits.new()
   for turn in 0..@tiles.size.ceil_div(group_size) {
-    invariant batch.is_sound(meetings, fleet, positions, @near, open)
+    invariant batch.is_sound(meetings, fleet, positions, @near, open),
+      batch.keeps(meetings, old batch, old meetings, open)
+    invariant @tiles.has_list_of(before),
+      @tiles.has_compared(before, turn * group_size, limits.certain)
+    invariant @has_heard(
+      before,
+      turn * group_size,
+      limits.possible,
+      hits,
+      batch,
+      meetings,
+      open,
+      positions,
+    )
 
     start = turn * group_size
     changed = @tiles.compare_group(start, limits, edit group)
+    prove every number in start..start + group_size {
+      every bit in 0..64 {
+        if before.is_hit(number, bit, limits.possible) {
+          has_bit(changed, number - start) and has_bit(group.fresh[number - start], bit)
+        }
+      }
+    }
+
     for k in bits_of(changed) {
-      invariant batch.is_sound(meetings, fleet, positions, @near, open)
+      invariant _rest.word == changed
+      invariant batch.is_sound(meetings, fleet, positions, @near, open),
+        batch.keeps(meetings, old batch, old meetings, open)
+      invariant @has_heard(
+        before,
+        start + _rest.position(),
+        limits.possible,
+        hits,
+        batch,
+        meetings,
+        open,
+        positions,
+      )
 
       @tiles.add_hits(start + k, group.fresh[k], edit hits)
+      prove @has_heard(
+        before,
+        start + k + 1,
+        limits.possible,
+        hits,
+        batch,
+        meetings,
+        open,
+        positions,
+      )
       if hits.size >= hits_per_batch {
         @confirm(hits.all(), fleet, positions, edit batch, open, edit meetings)
         hits.clear()
@@ -306,6 +418,15 @@ simd fn Grid.compare_tiles(
   }
 
   @confirm(hits.all(), fleet, positions, edit batch, open, edit meetings)
+  proof @tiles.bits_tell_all(before, limits.certain)
+  prove every at: u32 {
+    every ahead: u32 {
+      if @tiles.covers(at, ahead) { @has_tried(at, ahead, batch, meetings, open, positions) }
+    }
+  } by {
+    @wanted_is_possible(at, ahead, fleet, positions)
+    before.hits_are_news(at, ahead, limits.possible)
+  }
 }
 
 // Adds the hits that are true meetings of two robots that aren't strays.
@@ -319,11 +440,22 @@ fn Grid.confirm(
   edit meetings: [Meeting],
 ) fails TooManyPairs {
   proved require open.is_valid(), batch.is_sound(meetings, fleet, positions, @near, open)
-  claim if succeeds { batch.is_sound(meetings, fleet, positions, @near, open) }
   proved require every robot: Robot { fleet.has(robot) or not @anchors.of(robot).is_steady }
+  claim if succeeds {
+    batch.is_sound(meetings, fleet, positions, @near, open)
+      and batch.keeps(meetings, old batch, old meetings, open)
+  }
 
-  for (at, ahead) in hits {
-    invariant batch.is_sound(meetings, fleet, positions, @near, open)
+  claim if succeeds {
+    every (at, ahead) in hits { @has_tried(at, ahead, batch, meetings, open, positions) }
+  }
+
+  for done, (at, ahead) in hits {
+    invariant batch.is_sound(meetings, fleet, positions, @near, open),
+      batch.keeps(meetings, old batch, old meetings, open)
+    invariant every hit in hits[..done] {
+      @has_tried(hit.0, hit.1, batch, meetings, open, positions)
+    }
 
     if ahead >= @strips.size { continue }
     (first, second) = (@strips.entries[at], @strips.entries[ahead])
@@ -337,6 +469,39 @@ fn Grid.confirm(
   if batch.ghost_pairs_left < 0 { fail TooManyPairs {} }
 }
 
+fn Grid.scan_strays(
+  self,
+  fleet: Fleet,
+  positions: [Position],
+  edit batch: Batch,
+  open: Pairs,
+  edit meetings: [Meeting],
+) fails TooManyPairs {
+  proved require open.is_valid(), batch.is_sound(meetings, fleet, positions, @near, open)
+  proved require @is_placed(fleet, positions),
+    @has_found_steady(batch, meetings, open, fleet, positions)
+  claim if succeeds { batch.is_sound(meetings, fleet, positions, @near, open) }
+  claim if succeeds {
+    every a: Robot {
+      every b: Robot {
+        if a != b and are_near(fleet, positions, a, b, @near) { batch.covers(meetings, open, a, b) }
+      }
+    }
+  }
+
+  for done, stray in @anchors.strays() {
+    invariant batch.is_sound(meetings, fleet, positions, @near, open),
+      batch.keeps(meetings, old batch, old meetings, open)
+    invariant every earlier in @anchors.strays()[..done] {
+      every other: Robot {
+        @has_scanned(earlier, other, batch, meetings, open, fleet, positions)
+      }
+    }
+
+    @scan(stray, fleet, positions, edit batch, open, edit meetings)
+  }
+}
+
 // Compares a stray with the whole fleet. Of two strays, the lower number reports the pair.
 simd fn Grid.scan(
   self,
@@ -348,20 +513,47 @@ simd fn Grid.scan(
   edit meetings: [Meeting],
 ) fails TooManyPairs {
   proved require open.is_valid(), batch.is_sound(meetings, fleet, positions, @near, open)
-  claim if succeeds { batch.is_sound(meetings, fleet, positions, @near, open) }
-  proved require fleet.has(stray)
+  proved require fleet.has(stray), @has_packed_all(fleet, positions)
+  claim if succeeds {
+    batch.is_sound(meetings, fleet, positions, @near, open)
+      and batch.keeps(meetings, old batch, old meetings, open)
+  }
+
+  claim if succeeds {
+    every other: Robot {
+      @has_scanned(stray, other, batch, meetings, open, fleet, positions)
+    }
+  }
 
   simd512.enable()
   here = @anchors.packed[stray]
   possible = @packing.limits(@near).possible
-  for block in fleet.blocks() {
-    invariant batch.is_sound(meetings, fleet, positions, @near, open)
+  for turn, block in fleet.blocks() {
+    invariant batch.is_sound(meetings, fleet, positions, @near, open),
+      batch.keeps(meetings, old batch, old meetings, open)
+    invariant every other: Robot {
+      if fleet.is_before(other, turn) {
+        @has_scanned(stray, other, batch, meetings, open, fleet, positions)
+      }
+    }
 
     row = @anchors.packed.chunk(block, block_size)
     hits = bits_where(k => squared_gap(here, row[k]) <= possible) & fleet.bits[block]
+    prove every other: Robot {
+      if other / block_size == block and are_near(fleet, positions, stray, other, @near) {
+        has_bit(hits, other % block_size)
+      }
+    }
+
     for k in bits_of(hits) {
       invariant _rest.word == hits
-      invariant batch.is_sound(meetings, fleet, positions, @near, open)
+      invariant batch.is_sound(meetings, fleet, positions, @near, open),
+        batch.keeps(meetings, old batch, old meetings, open)
+      invariant every other: Robot {
+        if fleet.is_before_lane(other, turn, _rest.position()) {
+          @has_scanned(stray, other, batch, meetings, open, fleet, positions)
+        }
+      }
 
       other = u32(Int(block) * block_size + k)
       is_near = is_within(positions[stray], positions[other], @near)
@@ -385,7 +577,11 @@ inline fn Batch.add_if(
   edit meetings: [Meeting],
 ) fails TooManyPairs {
   proved require open.is_valid(), @is_in_order(meetings, open)
-  claim if succeeds { @is_in_order(meetings, open) }
+  claim if succeeds {
+    @is_in_order(meetings, open) and @keeps(meetings, old self, old meetings, open)
+  }
+
+  claim if succeeds and is_wanted { @covers(meetings, open, a, b) }
   claim if succeeds {
     every c: Robot {
       every d: Robot {
@@ -449,17 +645,31 @@ inline fn list_unopened(
 
 pub spec fn Grid.fits(self, fleet: Fleet) -> Bool { @anchors.fits(fleet) }
 
-// What the next tick relies on to find the endings: each pair's robots were in the last tick, and
-// their anchors aren't much farther apart than `clear`.
+// What the next tick relies on, unless it starts over.
 pub spec fn Grid.tracks(self, open: Pairs, clear: Int) -> Bool {
-  not @is_current or every pair in open.all() {
+  not @is_current or @agrees_with(open, clear)
+}
+
+spec fn Grid.agrees_with(self, open: Pairs, clear: Int) -> Bool {
+  @has_anchors_for(open, clear) and @is_listed() and every at: u32 {
+    every ahead: u32 {
+      if @passes_over(at, ahead) { open.has(@robot_at(at), @robot_at(ahead)) }
+    }
+  }
+}
+
+pub spec fn Grid.has_dropped(self, before: Grid, fleet: Fleet, robot: Robot) -> Bool {
+  identical(self, Grid { ..before, anchors: @anchors })
+    and @anchors.has_dropped(before.anchors, fleet, robot)
+}
+
+// Each pair's robots were in the last tick, and their anchors aren't much farther apart than
+// `clear`.
+spec fn Grid.has_anchors_for(self, open: Pairs, clear: Int) -> Bool {
+  every pair in open.all() {
     @anchors.of(pair.leader).is_seen
       and @anchors.of(pair.yielder).is_seen
-      and is_in_square(
-        @anchors.of(pair.leader).point,
-        @anchors.of(pair.yielder).point,
-        clear + 2 * @anchors.slack,
-      )
+      and @are_anchored_within(pair.leader, pair.yielder, clear + 2 * @anchors.slack)
   }
 }
 
@@ -470,23 +680,31 @@ pub spec fn Grid.has_surveyed(
   fleet: Fleet,
   positions: [Position],
 ) -> Bool {
-  (survey.starts_over or (before.is_current and fleet.size > @handful))
-    and (fleet.size <= @handful or every robot: Robot {
-      @anchors.has_surveyed(
-        before.anchors,
-        robot,
-        fleet.has(robot),
-        positions.get(robot),
-        @packing,
-        survey,
-      )
-    })
-    and @is_surveyed(survey, fleet, positions)
+  survey.starts_over
+    or (before.is_current
+      and (every robot: Robot {
+        @anchors.has_surveyed(
+          before.anchors,
+          robot,
+          fleet.has(robot),
+          positions.get(robot),
+          @packing,
+          survey,
+        )
+      })
+      and every at: u32 {
+        every ahead: u32 {
+          if @tiles.knows(at, ahead) and @is_wanted(at, ahead, positions) {
+            before.passes_over(at, ahead)
+          }
+        }
+      })
 }
 
 pub spec fn Grid.is_surveyed(self, survey: Survey, fleet: Fleet, positions: [Position]) -> Bool {
-  survey.starts_over
-    or (@is_settled(fleet, positions) and every stray in @anchors.strays() { fleet.has(stray) })
+  fleet.size <= @handful
+    or (@has_packed_all(fleet, positions)
+      and (survey.starts_over or (@is_placed(fleet, positions) and @is_listed())))
 }
 
 // Whether the packed positions can tell which pairs are clear, if the survey says that they can.
@@ -510,21 +728,9 @@ spec fn Grid.has_packed(self, robot: Robot, positions: [Position]) -> Bool {
     and @anchors.packed[robot] == @packing.packed(positions[robot])
 }
 
-// Whether every robot has been seen in this tick, and is within the slack of its anchor.
-pub spec fn Grid.is_settled(self, fleet: Fleet, positions: [Position]) -> Bool {
-  every robot: Robot {
-    if fleet.has(robot) {
-      @anchors.of(robot).is_seen
-        and robot < positions.size
-        and is_in_square(positions[robot], @anchors.of(robot).point, @anchors.slack)
-    } else {
-      not @anchors.of(robot).is_steady
-    }
-  }
-}
-
 pub spec fn Grid.is_ready(self, fleet: Fleet, positions: [Position]) -> Bool {
-  not @is_reusable or @is_settled(fleet, positions)
+  not @is_reusable
+    or (@is_placed(fleet, positions) and @is_listed() and @knows_only_near(positions))
 }
 
 pub spec fn are_near(fleet: Fleet, positions: [Position], a: Robot, b: Robot, near: Int) -> Bool {
@@ -535,47 +741,35 @@ pub spec fn is_apart(pair: Pair, positions: [Position], clear: Int) -> Bool {
   not are_within(positions, pair.leader, pair.yielder, clear)
 }
 
-pub spec fn are_new(
-  meetings: [Meeting],
+pub spec fn has_every_near_pair(
+  open: Pairs,
   fleet: Fleet,
   positions: [Position],
   near: Int,
-  open: Pairs,
 ) -> Bool {
-  every (a, b) in meetings {
-    are_near(fleet, positions, a, b, near) and not open.has(a, b)
-  }
-}
-
-// Whether `meetings` has just those of the pairs that aren't open.
-spec fn are_unopened(meetings: [Meeting], pairs: [Meeting], open: Pairs) -> Bool {
-  (every (a, b) in meetings { pairs.has((a, b)) and not open.has(a, b) })
-    and every (a, b) in pairs { open.has(a, b) or meetings.has((a, b)) }
-}
-
-spec fn Batch.is_in_order(self, meetings: [Meeting], open: Pairs) -> Bool {
-  @size <= batch_size
-    and @listed <= meetings.size
-    and every (a, b) in meetings[..@listed] { not open.has(a, b) }
-}
-
-// Whether two robots are in the list of meetings, or still waiting to be looked up.
-spec fn Batch.has(self, meetings: [Meeting], a: Robot, b: Robot) -> Bool {
-  (@size <= batch_size and @pairs[..@size].has((a, b)))
-    or (@listed <= meetings.size and meetings[..@listed].has((a, b)))
-}
-
-spec fn Batch.is_sound(
-  self,
-  meetings: [Meeting],
-  fleet: Fleet,
-  positions: [Position],
-  near: Int,
-  open: Pairs,
-) -> Bool {
-  @is_in_order(meetings, open) and every a: Robot {
+  every a: Robot {
     every b: Robot {
-      if @has(meetings, a, b) { are_near(fleet, positions, a, b, near) }
+      if a != b and are_near(fleet, positions, a, b, near) { open.has(a, b) }
     }
   }
+}
+
+// Whether the meetings are just the robots that are near each other, and have no open pair.
+pub spec fn are_the_new(
+  meetings: [Meeting],
+  fleet: Fleet,
+  positions: [Position],
+  near: Int,
+  open: Pairs,
+) -> Bool {
+  (every (a, b) in meetings {
+    are_near(fleet, positions, a, b, near) and not open.has(a, b)
+  })
+    and every a: Robot {
+      every b: Robot {
+        if a != b and are_near(fleet, positions, a, b, near) {
+          open.has(a, b) or meetings.has((a, b)) or meetings.has((b, a))
+        }
+      }
+    }
 }

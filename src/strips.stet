@@ -47,6 +47,7 @@ pub type Strips {
   // For each row of `lanes` entries, how far ahead of itself any of them has to look.
   pub readonly depths: List<u32>,
 }
+  claim @size <= u32.max_value()
 
 type Shift = Int where 0 <= it < 32
 type Height = u32 where it < u32.max_value()

@@ -402,3 +402,44 @@ pub spec fn Tiles.knows_only_within(self, limit: Int) -> Bool {
     }
   }
 }
+
+// Whether two have the same tiles and positions, whatever they know.
+pub spec fn Tiles.has_list_of(self, other: Tiles) -> Bool {
+  @tiles == other.tiles and @size == other.size and @rest == other.rest and @sorted == other.sorted
+}
+
+// Whether the tiles before `end` know only what's near now, and the rest know what they did.
+pub spec fn Tiles.has_compared(self, before: Tiles, end: Int, limit: Int) -> Bool {
+  every number in 0..@size {
+    every bit in 0..64 {
+      if number < end {
+        not @is_known(number, bit) or @is_near(number, bit, limit)
+      } else {
+        @is_known(number, bit) == before.is_known(number, bit)
+      }
+    }
+  }
+}
+
+pub proof fn Tiles.bits_tell_all(self, before: Tiles, limit: Int) {
+  require @has_compared(before, @size, limit)
+  claim @knows_only_within(limit)
+}
+
+pub proof fn Tiles.hits_are_news(self, at: Int, ahead: Int, limit: Int) {
+  claim if @covers(at, ahead)
+      and is_gap_within(@sorted, at, ahead, limit)
+      and not @knows(at, ahead) {
+    any number in 0..@size {
+      any bit in 0..64 {
+        @is_hit(number, bit, limit) and @places(number, bit) == (at, ahead)
+      }
+    }
+  }
+
+  prove every number in 0..@size {
+    if @tiles[number].covers(at, ahead) {
+      @places(number, @tiles[number].bit_for(at, ahead)) == (at, ahead)
+    }
+  }
+}
