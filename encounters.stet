@@ -406,8 +406,8 @@ inline fn Table.swap(edit self, place: u32, begun: Pair) {
   proof @open.has_no_robots_twice()
   ended = @open.all()[place]
   @open.replace(place, begun)
-  @finder.note_beginning(begun, @open)
   @finder.note_ending(ended, @open)
+  @finder.note_beginning(begun, @open)
 }
 
 fn Table.begin(edit self, pair: Pair) {

@@ -23,7 +23,7 @@ pub type Pairs {
   leaders: List<Robot>,
   yielders: List<Robot>,
   index: Index,
-  pub readonly by_leader: Chains,
+  by_leader: Chains,
   pub readonly waits: Waits,
 }
   claim @size <= @items.size <= 1 << 30
@@ -90,6 +90,16 @@ pub inline fn Pairs.is_waiting(self, robot: Robot) -> Bool {
 
   proof if @is_valid() { @lists_each_pair() }
   @waits.is_waiting(robot)
+}
+
+// Whether the robot leads in any pair.
+pub inline fn Pairs.is_awaited(self, robot: Robot) -> Bool {
+  claim if @is_valid() and robot < @max_robots() and not result {
+    every pair in @all() { pair.leader != robot }
+  }
+
+  proof if @is_valid() { @lists_each_pair() }
+  not @by_leader.is_empty(robot)
 }
 
 // Returns the place of one of the robot's pairs, if it has any.
@@ -285,6 +295,10 @@ pub spec fn Pair.involves(self, robot: Robot) -> Bool { @leader == robot or @yie
 
 pub spec fn Pairs.has(self, a: Robot, b: Robot) -> Bool {
   any pair in @all() { pair.joins(a, b) }
+}
+
+pub spec fn Pairs.waits_on(self, yielder: Robot, leader: Robot) -> Bool {
+  any pair in @all() { pair.yielder == yielder and pair.leader == leader }
 }
 
 pub spec fn Pairs.max_robots(self) -> Int { @waits.slots.size }

@@ -5,6 +5,12 @@
 // recursion, since a queue can be as long as the fleet. It starts only where the rings may have
 // changed, and the rings that it doesn't reach are kept.
 
+part proofs/suspects
+
+import ./graph {
+  Graph, all_numbers, are_mutual, paths_carry_over, paths_end_with_an_edge, paths_join,
+  paths_split_at, paths_start_with_an_edge, paths_stay_in, reaches,
+}
 import ./waits { slot_count }
 import ./pairs { Pair, Pairs }
 import ./robots { Capacity, Robot }
@@ -77,6 +83,8 @@ pub type RingFinder {
   // Where each new ring ends, and the numbers of the old rings that are kept.
   ends: List<u32>,
   kept: List<u32>,
+  // The pairs that it has been told of.
+  pub readonly graph: ProofOnly<Graph>,
 }
 
 // A position in `unsettled` where a component may start. That component is complete when `pending`
@@ -87,6 +95,8 @@ type Cut { start: u32, pending: u32 }
 type Finished { rings: Size = 0, in_rings: Size = 0, loners: Size = 0 }
 
 pub fn RingFinder.new(max_robots: Capacity, max_pairs: Capacity) -> RingFinder {
+  claim result.is_valid(), result.max_robots() == max_robots, result.graph == SpecSet()
+
   max_rings = max_robots / smallest_ring
   RingFinder {
     found: Rings {
@@ -103,27 +113,60 @@ pub fn RingFinder.new(max_robots: Capacity, max_pairs: Capacity) -> RingFinder {
     finished: room_for_numbers(max_robots),
     ends: room_for_numbers(max_rings),
     kept: room_for_numbers(max_rings),
+    graph: proof_only(SpecSet()),
   }
 }
 
 // Call this once the pair has been inserted. A new loop is closed by its newest pair, whose leader
 // must by then be waiting, and whose yielder must be waited on.
 pub inline fn RingFinder.note_beginning(edit self, pair: Pair, pairs: Pairs) {
-  edit marks = @found.marks
-  may_close = (marks[pair.leader] != idle) & (not pairs.by_leader.is_empty(pair.yielder))
-  marks[pair.yielder] = max(marks[pair.yielder], unseen)
+  proved require pairs.is_valid()
+  claim identical(@graph, (old @graph).with_key((pair.yielder, pair.leader))),
+    @max_robots() == (old self).max_robots()
+  claim if (old self).is_valid()
+      and pair.yielder != pair.leader
+      and pair.yielder < pairs.max_robots()
+      and are_open(old @graph, pairs) {
+    @is_valid()
+  }
+
+  may_close = (@found.marks[pair.leader] != idle) & pairs.is_awaited(pair.yielder)
+  edit mark = @found.marks[pair.yielder]
+  mark = max(mark, unseen)
   @suspect(pair.leader, may_close & (not @found.joins(pair)))
+  @graph = proof_only(@graph.with_key((pair.yielder, pair.leader)))
+  proof if (old self).is_valid()
+      and pair.yielder != pair.leader
+      and pair.yielder < pairs.max_robots()
+      and are_open(old @graph, pairs) {
+    @is_valid_after_a_beginning(old self, pair.yielder, pair.leader)
+  }
 }
 
 // Call this once the pair has been removed. If a ring loses some pairs, their leaders between them
 // still reach all of its robots that aren't idle.
 pub inline fn RingFinder.note_ending(edit self, pair: Pair, pairs: Pairs) {
+  proved require pairs.is_valid()
+  claim identical(@graph, (old @graph).without((pair.yielder, pair.leader))),
+    @max_robots() == (old self).max_robots()
+  claim if (old self).is_valid() and are_open(@graph, pairs) { @is_valid() }
+
   @suspect(pair.leader, @found.joins(pair))
   edit mark = @found.marks[pair.yielder]
-  mark = max(mark * u32(pairs.waits.is_waiting(pair.yielder)), idle)
+  mark = max(mark * u32(pairs.is_waiting(pair.yielder)), idle)
+  @graph = proof_only(@graph.without((pair.yielder, pair.leader)))
+  proof if (old self).is_valid() and are_open(@graph, pairs) {
+    @is_valid_after_an_ending(old self, pair.yielder, pair.leader)
+  }
 }
 
 inline fn RingFinder.suspect(edit self, robot: Robot, is_suspect: Bool) {
+  claim if (old self).has_room() and robot < @max_robots() {
+    @has_room() and (not is_suspect or @suspects_have(robot)) and every other: Robot {
+      if (old self).suspects_have(other) { @suspects_have(other) }
+    }
+  }
+
   @suspects[@suspect_count] = robot
   @suspect_count = min(@suspect_count + Int(is_suspect), @suspects.size - 1)
 }
@@ -272,5 +315,77 @@ fn RingFinder.add_finished(edit self, done: Finished) {
   for end in @ends[..done.rings] {
     found.size += 1
     found.bounds[found.size] = start + end
+  }
+}
+
+// The claims above are written in these terms.
+
+// Whether the rings are exactly the groups of robots that all wait on one another.
+pub spec fn Rings.are_those_of(self, graph: Graph) -> Bool {
+  @is_in_order() and @are_all_marked() and every a: Robot {
+    every b: Robot {
+      if a != b { are_mutual(graph, a, b) == @unites(a, b) }
+    }
+  }
+}
+
+spec fn Rings.mark(self, robot: Robot) -> u32 { mark_in(@marks, robot) }
+
+spec fn mark_in(marks: [u32], robot: Robot) -> u32 { marks.get(robot) else idle }
+
+spec fn Rings.unites(self, a: Robot, b: Robot) -> Bool {
+  @mark(a) == @mark(b) and @mark(a) >= first_ring
+}
+
+spec fn Rings.bound(self, ring: Int) -> Int { @bounds.get(ring) else 0 }
+
+spec fn Rings.lists(self, ring: Int, robot: Robot) -> Bool {
+  0 <= ring < @size
+    and any at, member in @members { @bound(ring) <= at < @bound(ring + 1) and member == robot }
+}
+
+// Each ring has at least three robots, none is listed twice, and one with a ring's mark is in it.
+spec fn Rings.is_in_order(self) -> Bool {
+  @size < @bounds.size <= 1 << 29
+    and @bound(0) == 0
+    and @bound(@size) <= @members.size
+    and (every later in 0..@size + 1 {
+      every ring in 0..later { @bound(ring) + smallest_ring <= @bound(later) }
+    })
+    and (every later in 0..@bound(@size) {
+      every at in 0..later { @members[at] != @members[later] }
+    })
+    and every robot: Robot {
+      if @mark(robot) >= first_ring { @lists(@mark(robot) - first_ring, robot) }
+    }
+}
+
+spec fn Rings.are_all_marked(self) -> Bool {
+  every ring in 0..@size {
+    every robot: Robot {
+      if @lists(ring, robot) { @mark(robot) == first_ring + ring }
+    }
+  }
+}
+
+pub spec fn RingFinder.max_robots(self) -> Int { @found.marks.size }
+
+// What holds between one call and the next, however many changes there have been since a search.
+pub spec fn RingFinder.is_valid(self) -> Bool {
+  opaque
+
+  @is_at_rest()
+    and @found.is_in_order()
+    and (@suspect_count > 0 or @found.are_all_marked())
+    and @old_rings_hold()
+    and @has_no_new_loop()
+}
+
+// Whether each edge is an open pair.
+pub spec fn are_open(graph: Graph, pairs: Pairs) -> Bool {
+  every a: Robot {
+    every b: Robot {
+      if graph.has((a, b)) { pairs.waits_on(a, b) }
+    }
   }
 }

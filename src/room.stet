@@ -13,6 +13,7 @@ const small_bytes = 8 * 1024
 pub fn room_for<T: Plain>(size: Size, zero: T, item_bytes: Size) -> List<T> {
   require 0 < item_bytes <= 64
   claim result.size == size
+  claim every item in result { identical(item, zero) }
 
   var room = List.filled(
     if size * item_bytes < small_bytes { size } else { max(size, fresh_bytes / item_bytes + 1) },
