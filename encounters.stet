@@ -133,7 +133,12 @@ pub inline fn Table.is_waiting(self, robot: Robot) -> Bool {
 
 // Returns the rings of robots that all wait on one another, as they are now. They last until the
 // table is next changed. The search is done here, so a caller that never asks doesn't pay for it.
-pub fn Table.rings(edit self) -> edit Rings { @finder.rings(@open) }
+pub fn Table.rings(edit self) -> edit Rings {
+  @find_rings()
+  @finder.rings()
+}
+
+inline fn Table.find_rings(edit self) { @finder.update(@open) }
 
 // Adds a robot, which takes part from the next tick.
 pub fn Table.add(edit self, robot: Robot) fails Refusal {

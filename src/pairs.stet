@@ -382,3 +382,28 @@ pub proof fn Pairs.has_no_robots_twice(self) {
 
   @lists_each_pair()
 }
+
+pub proof fn Pairs.lists_each_wait(self) {
+  require @is_valid()
+  claim @waits.is_valid(), @waits.overflow.is_valid()
+  claim every place: u32 {
+    if @waits.at(place) is some(wait) {
+      place < @size
+        and @all()[place].yielder == wait.yielder
+        and @all()[place].leader == wait.leader
+    }
+  }
+
+  claim every a: Robot {
+    every b: Robot { @waits_on(a, b) == @waits.has(a, b) }
+  }
+
+  claim every a: Robot {
+    every b: Robot {
+      if @waits_on(a, b) { a != b and not @waits_on(b, a) }
+    }
+  }
+
+  @lists_each_pair()
+  @has_no_robots_twice()
+}

@@ -5,10 +5,10 @@
 // recursion, since a queue can be as long as the fleet. It starts only where the rings may have
 // changed, and the rings that it doesn't reach are kept.
 
-part proofs/suspects
+part proofs/components, proofs/suspects
 
 import ./graph {
-  Graph, all_numbers, are_mutual, paths_carry_over, paths_end_with_an_edge, paths_join,
+  Graph, all_numbers, are_mutual, is_closed, paths_carry_over, paths_end_with_an_edge, paths_join,
   paths_split_at, paths_start_with_an_edge, paths_stay_in, reaches,
 }
 import ./waits { slot_count }
@@ -171,13 +171,19 @@ inline fn RingFinder.suspect(edit self, robot: Robot, is_suspect: Bool) {
   @suspect_count = min(@suspect_count + Int(is_suspect), @suspects.size - 1)
 }
 
-// Returns the rings, after searching again if they may have changed.
-pub fn RingFinder.rings(edit self, pairs: Pairs) -> edit Rings {
+// Searches again, if the rings may have changed.
+pub inline fn RingFinder.update(edit self, pairs: Pairs) {
+  proved require pairs.is_valid()
+
   if @suspect_count > 0 { @search(pairs) }
-  @found
 }
 
+// Returns the rings as they were at the last update.
+pub fn RingFinder.rings(self) -> edit Rings { @found }
+
 fn RingFinder.search(edit self, pairs: Pairs) {
+  proved require pairs.is_valid()
+
   if @suspect_count == @found.marks.size {
     for robot in 0..@suspect_count { @suspects[robot] = u32(robot) }
   }
@@ -193,60 +199,217 @@ fn RingFinder.search(edit self, pairs: Pairs) {
   @add_finished(done)
 }
 
+// Settles every robot that the root reaches.
 inline fn RingFinder.search_from(edit self, root: Robot, pairs: Pairs, edit done: Finished) {
+  spec graph = old @graph
+  spec is_ready = is_graph_of(graph, pairs)
+    and (old self).is_between_walks(pairs, old done)
+    and (old @found).mark(root) >= unseen
+  proved require pairs.is_valid()
+  claim @found.marks.size == old @found.marks.size
+  claim if is_ready {
+    @is_between_walks(pairs, done)
+      and is_done(@found.marks, root)
+      and has_only_visited(@found.marks, old @found.marks)
+  }
+
   edit marks = @found.marks[..pairs.waits.slots.size]
   var robot = root, size: u32 = 0, top = quick_cuts, pending = 0
+  spec var walk = Walk { marks }
+  proof if is_ready {
+    pairs.lists_each_wait()
+    walk.starts_valid(graph, root)
+  }
+
   loop {
+    invariant if is_ready {
+      walk.is_valid(graph, robot)
+        and walk.is_in(marks, @unsettled, size, @cuts, top - 1, @pending, pending)
+    }
+
+    invariant if is_ready {
+      done.is_valid(graph, marks, @finished, @ends)
+        and has_only_visited(marks, old @found.marks)
+        and has_spare_cuts(@cuts)
+    }
+
+    invariant if is_ready { robot == root or mark_in(marks, root) < unseen }
+
+    spec was = walk
     marks[robot] = size
     @unsettled[size] = robot
-    edit cuts = @cuts[top - quick_cuts..=top]
-    cuts[quick_cuts] = Cut { start: size, pending: u32(pending) }
+    @cuts[top] = Cut { start: size, pending: u32(pending) }
     size += 1
-
-    // The unseen leaders are saved for later without a branch.
-    var lowest = idle, added = 0
-    edit room = @pending[pending..pending + slot_count]
-    for leader in pairs.waits.slots[robot] {
-      pairs.waits.slots.prefetch(leader)
-      mark = marks[leader]
-      room[added] = leader
-      added += Int(mark >> 31)
-      lowest = min(lowest, mark)
+    (end, lowest) = save_leaders(robot, pairs, marks, edit @pending, pending)
+    top = merge_cuts(@cuts, top, lowest)
+    spec walk = was.visited(robot, @pending[pending..end], top + 1 - quick_cuts)
+    proof if is_ready {
+      prove was.is_visit(graph, robot, @pending[pending..end], top + 1 - quick_cuts, lowest)
+      was.visit_keeps_it_valid(graph, robot, @pending[pending..end], top + 1 - quick_cuts, lowest)
+      done.ignores_the_rest(graph, was.marks, marks, @finished, @ends)
     }
 
-    pending += added
-    if pairs.waits.slots[robot][slot_count - 1] != robot {
-      var next = pairs.waits.overflow.first(robot)
-      while next is some(place) {
-        leader = pairs.all()[place].leader
-        @pending[pending] = leader
-        pending += Int(marks[leader] >> 31)
-        lowest = min(lowest, marks[leader])
-        next = pairs.waits.overflow.after(place)
-      }
-    }
-
-    // An unsettled leader closes a loop, so everything reached since then is in its component.
-    for k in 1..=quick_cuts { top -= Int(cuts[k].start > lowest) }
-    if cuts[0].start > lowest {
-      while @cuts[top].start > lowest { top -= 1 }
-    }
-
+    pending = end
     loop {
-      while @cuts[top].pending == pending {
+      invariant if is_ready {
+        walk.is_valid(graph, none)
+          and walk.is_in(marks, @unsettled, size, @cuts, top, @pending, pending)
+          and top >= quick_cuts
+      }
+
+      invariant if is_ready {
+        done.is_valid(graph, marks, @finished, @ends)
+          and has_only_visited(marks, old @found.marks)
+          and mark_in(marks, root) < unseen
+      }
+
+      spec before = walk
+      if @cuts[top].pending == pending {
         start = @cuts[top].start
-        settle(@unsettled[start..size], edit marks, edit @finished, edit @ends, edit done)
-        if top == quick_cuts { return }
+        proof if is_ready { before.ends_with_a_component(graph) }
+        settle(@unsettled[start..size], edit marks, edit @finished, edit @ends, edit done, @graph)
+        spec walk = before.after_settling(marks)
+        proof if is_ready { before.settling_keeps_it_valid(graph, marks) }
+        if top == quick_cuts {
+          proof if is_ready { walk.is_over(graph) }
+          return
+        }
+
         (size, top) = (start, top - 1)
+        continue
       }
 
       pending -= 1
       robot = @pending[pending]
+      spec walk = before.popped()
+      proof if is_ready { before.popping_keeps_it_valid(graph) }
       if marks[robot] >= unseen { break }
     }
 
     top += 1
   }
+}
+
+// Saves a robot's unseen leaders after the first `start` that are pending. It returns how many are
+// pending then, and the lowest mark of the robot and its leaders.
+inline fn save_leaders(
+  robot: Robot,
+  pairs: Pairs,
+  marks: [u32],
+  edit pending: [Robot],
+  start: Size,
+) -> (Size, u32) {
+  proved require pairs.is_valid()
+  claim start <= result.0 <= pending.size, pending[..start] == (old pending)[..start]
+  claim if mark_in(marks, robot) < unseen {
+    has_saved_only_leaders(robot, pairs, marks, pending[start..result.0], result.1)
+  }
+
+  claim every leader: Robot {
+    if pairs.waits_on(robot, leader) {
+      has_saved(leader, marks, pending[start..result.0], result.1)
+    }
+  }
+
+  proof pairs.lists_each_wait()
+  (added, lowest_in_slots) =
+    save_slots(robot, pairs.waits.slots, marks, edit pending[start..start + slot_count])
+  proof pairs.waits.has_leaders_of(robot)
+  var end = start + added, lowest = lowest_in_slots
+  if pairs.waits.slots[robot][slot_count - 1] != robot {
+    var next = pairs.waits.overflow.first(robot)
+    while next is some(place) {
+      invariant start <= end <= pending.size, pending[..start] == (old pending)[..start]
+      invariant if next is some(at) { pairs.waits.overflow.owner(at) == robot }
+      invariant if mark_in(marks, robot) < unseen {
+        has_saved_only_leaders(robot, pairs, marks, pending[start..end], lowest)
+      }
+
+      invariant every leader in pairs.waits.slots[robot] {
+        has_saved(leader, marks, pending[start..end], lowest)
+      }
+
+      invariant every other: u32 {
+        if pairs.waits.overflow.owner(other) == robot and pairs.waits.at(other) is some(wait) {
+          pairs.waits.overflow.is_from(next, other)
+            or has_saved(wait.leader, marks, pending[start..end], lowest)
+        }
+      }
+
+      leader = pairs.all()[place].leader
+      pending[end] = leader
+      end += Int(marks[leader] >> 31)
+      lowest = min(lowest, marks[leader])
+      next = pairs.waits.overflow.after(place)
+    }
+  }
+
+  (end, lowest)
+}
+
+// Does that for the leaders in its slots, without a branch.
+inline fn save_slots(
+  robot: Robot,
+  slots: [[Robot; slot_count]],
+  marks: [u32],
+  edit room: [Robot],
+) -> (Size, u32) {
+  claim robot < slots.size, result.0 <= room.size, result.1 <= idle
+  claim every leader in slots[robot] { has_saved(leader, marks, room[..result.0], result.1) }
+  claim every leader in room[..result.0] {
+    slots[robot].has(leader) and mark_in(marks, leader) >= unseen
+  }
+
+  claim result.1 == idle or any leader in slots[robot] { mark_in(marks, leader) == result.1 }
+
+  var lowest = idle, added = 0
+  for at, leader in slots[robot] {
+    invariant added <= at, added <= room.size, lowest <= idle
+    invariant every earlier in slots[robot][..at] {
+      has_saved(earlier, marks, room[..added], lowest)
+    }
+
+    invariant every saved in room[..added] {
+      slots[robot].has(saved) and mark_in(marks, saved) >= unseen
+    }
+
+    invariant lowest == idle or any earlier in slots[robot] { mark_in(marks, earlier) == lowest }
+
+    slots.prefetch(leader)
+    mark = marks[leader]
+    room[added] = leader
+    added += Int(mark >> 31)
+    lowest = min(lowest, mark)
+  }
+
+  (added, lowest)
+}
+
+// An unsettled leader closes a loop, so everything reached since then is in its component. This
+// returns the top cut that's left.
+inline fn merge_cuts(cuts: [Cut], top: Int, lowest: u32) -> Int {
+  claim result <= top < cuts.size
+  claim if are_rising(cuts, top) {
+    quick_cuts <= result
+      and cuts[result].start <= lowest
+      and every at in result + 1..top + 1 { cuts[at].start > lowest }
+  }
+
+  last = cuts[top - quick_cuts..=top]
+  var left = top
+  for k in 1..=quick_cuts { left -= Int(last[k].start > lowest) }
+  if last[0].start > lowest {
+    while cuts[left].start > lowest {
+      invariant left <= top,
+        if are_rising(cuts, top) {
+          quick_cuts <= left and every at in left + 1..top + 1 { cuts[at].start > lowest }
+        }
+
+      left -= 1
+    }
+  }
+
+  left
 }
 
 // Finishes a component, which is a ring unless it's a single robot.
@@ -256,24 +419,62 @@ inline fn settle(
   edit finished: [Robot],
   edit ends: [u32],
   edit done: Finished,
+  graph: ProofOnly<Graph>,
 ) {
+  require done.in_rings + done.loners + component.size <= finished.size
+  spec is_ready = (old done).is_valid(graph, old marks, old finished, old ends)
+    and is_component(graph, component, old marks)
+    and (old ends).size < 1 << 29
+  claim if is_ready {
+    done.is_valid(graph, marks, finished, ends) and has_settled(marks, old marks, component)
+  }
+
   if component.size == 1 {
     done.loners += 1
     finished[finished.size - done.loners] = component[0]
     marks[component[0]] = settled
+    proof if is_ready {
+      done.adds_a_loner(old done, graph, component, marks, old marks, finished, old finished, ends)
+    }
+
     return
   }
 
   mark = settled + u32(done.rings)
-  edit to = finished[done.in_rings..done.in_rings + component.size]
-  for at, robot in component {
-    marks[robot] = mark
-    to[at] = robot
-  }
-
+  mark_and_copy(
+    component,
+    mark,
+    edit marks,
+    edit finished[done.in_rings..done.in_rings + component.size],
+  )
   done.in_rings += component.size
   ends[done.rings] = u32(done.in_rings)
   done.rings += 1
+  proof if is_ready {
+    done.adds_a_ring(
+      old done,
+      graph,
+      component,
+      marks,
+      old marks,
+      finished,
+      old finished,
+      ends,
+      old ends,
+    )
+  }
+}
+
+inline fn mark_and_copy(robots: [Robot], mark: u32, edit marks: [u32], edit to: [Robot]) {
+  proved require to.size == robots.size
+  claim to == robots, has_marked(marks, old marks, robots, mark)
+
+  for at, robot in robots {
+    invariant to[..at] == robots[..at], has_marked(marks, old marks, robots[..at], mark)
+
+    marks[robot] = mark
+    to[at] = robot
+  }
 }
 
 // Drops the old rings that a search has been through, or that have an idle robot. Either way, all
@@ -387,5 +588,12 @@ pub spec fn are_open(graph: Graph, pairs: Pairs) -> Bool {
     every b: Robot {
       if graph.has((a, b)) { pairs.waits_on(a, b) }
     }
+  }
+}
+
+// Whether the edges are just the open pairs.
+pub spec fn is_graph_of(graph: Graph, pairs: Pairs) -> Bool {
+  every a: Robot {
+    every b: Robot { graph.has((a, b)) == pairs.waits_on(a, b) }
   }
 }

@@ -9,7 +9,8 @@ fn rings_among(count: Capacity, waits: [(Robot, Robot)]) -> List<List<Robot>> {
     finder.note_beginning(pair, pairs)
   }
 
-  rings = finder.rings(pairs)
+  finder.update(pairs)
+  rings = finder.rings()
   List.filled_by(rings.size, ring => rings.robots(ring).list())
 }
 
@@ -100,6 +101,7 @@ test "rings are kept, split and merged, however many changes come between search
       }
     }
 
-    expect_plain_rings(finder.rings(pairs), 24, pairs.all())
+    finder.update(pairs)
+    expect_plain_rings(finder.rings(), 24, pairs.all())
   }
 }

@@ -199,3 +199,21 @@ spec fn Waits.is_valid_for(self, robot: Robot) -> Bool {
       }
     }
 }
+
+// A robot's leaders are in its slots, or if those are full, in its chain.
+pub proof fn Waits.has_leaders_of(self, robot: Robot) {
+  require @is_valid(), robot < @slots.size
+  claim every leader in @slots[robot] { leader == robot or @has(robot, leader) }
+  claim every place: u32 {
+    if @overflow.owner(place) == robot { @at(place) is some(wait) and wait.yielder == robot }
+  }
+
+  claim every place: u32 {
+    if @at(place) is some(wait) and wait.yielder == robot {
+      @is_in_a_slot(wait)
+        or (@overflow.owner(place) == robot and @slots[robot][slot_count - 1] != robot)
+    }
+  }
+
+  prove @is_valid_for(robot)
+}
