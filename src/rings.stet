@@ -5,7 +5,7 @@
 // recursion, since a queue can be as long as the fleet. It starts only where the rings may have
 // changed, and the rings that it doesn't reach are kept.
 
-part proofs/components, proofs/suspects
+part proofs/components, proofs/listing, proofs/suspects
 
 import ./graph {
   Graph, all_numbers, are_mutual, is_closed, paths_carry_over, paths_end_with_an_edge, paths_join,
@@ -174,29 +174,65 @@ inline fn RingFinder.suspect(edit self, robot: Robot, is_suspect: Bool) {
 // Searches again, if the rings may have changed.
 pub inline fn RingFinder.update(edit self, pairs: Pairs) {
   proved require pairs.is_valid()
+  claim if (old self).agrees_with(pairs) { @agrees_with(pairs) and @found.are_those_of(@graph) }
 
   if @suspect_count > 0 { @search(pairs) }
+  proof if (old self).agrees_with(pairs) { @is_exact_without_suspects() }
 }
 
 // Returns the rings as they were at the last update.
 pub fn RingFinder.rings(self) -> edit Rings { @found }
 
 fn RingFinder.search(edit self, pairs: Pairs) {
+  spec is_ready = (old self).agrees_with(pairs)
   proved require pairs.is_valid()
+  claim if is_ready { @agrees_with(pairs) and @suspect_count == 0 }
 
+  spec before = self
+  proof if is_ready { unfold before.is_valid() }
   if @suspect_count == @found.marks.size {
     for robot in 0..@suspect_count { @suspects[robot] = u32(robot) }
   }
 
   var done = Finished {}
+  proof if is_ready { unfold done.is_valid(@graph, @found.marks, @finished, @ends) }
+  prove if is_ready {
+    every robot: Robot {
+      if before.suspects_have(robot) { @suspects[..@suspect_count].has(robot) }
+    }
+  } by {
+    prove every robot: Robot {
+      if robot < @suspect_count == @found.marks.size { @suspects[robot] == robot }
+    }
+  }
+
   for at in 0..@suspect_count {
+    invariant if is_ready {
+      @is_between_walks(pairs, done) and has_only_visited(@found.marks, before.found.marks)
+    }
+
+    invariant if is_ready {
+      every root in @suspects[..at] { is_done(@found.marks, root) }
+    }
+
     root = @suspects[at]
     if @found.marks[root] >= unseen { @search_from(root, pairs, edit done) }
   }
 
   @suspect_count = 0
-  @keep_untouched_rings()
-  @add_finished(done)
+  proof if is_ready { before.leaves_whole_rings(@found) }
+  spec searched = @found
+  @found.keep_untouched(edit @kept)
+  spec kept = @found
+  proof if is_ready {
+    kept.keeps_the_truth(searched, @graph, done, @finished, @ends)
+  }
+
+  @found.add_finished(done, @finished, @ends)
+  proof if is_ready {
+    @found.adds_the_rest(kept, @graph, done, @finished, @ends)
+    @is_valid_when_exact()
+  }
 }
 
 // Settles every robot that the root reaches.
@@ -479,25 +515,61 @@ inline fn mark_and_copy(robots: [Robot], mark: u32, edit marks: [u32], edit to: 
 
 // Drops the old rings that a search has been through, or that have an idle robot. Either way, all
 // of a ring's robots have lost their marks, so it's enough to look at one.
-fn RingFinder.keep_untouched_rings(edit self) {
-  edit found = @found
-  var count = 0
-  for ring in 0..found.size {
-    @kept[count] = u32(ring)
-    count += Int(found.marks[found.members[found.bounds[ring]]] == first_ring + u32(ring))
-  }
+fn Rings.keep_untouched(edit self, edit kept: [u32]) {
+  spec is_ready = (old self).is_in_order() and (old self).are_whole()
+  claim if is_ready { @has_kept(old self) }
 
+  spec before = self
+  count = @list_untouched(edit kept)
   var to = 0
-  for number, ring in @kept[..count] {
-    start = Int(found.bounds[ring])
-    size = found.bounds[ring + 1] - start
-    for at in 0..smallest_ring { found.move_member(start + at, to + at, number) }
-    for at in smallest_ring..size { found.move_member(start + at, to + at, number) }
+  for number, ring in kept[..count] {
+    invariant @marks.size == before.marks.size
+    invariant if is_ready { @is_moving(before, kept[..count], number, to) }
+
+    spec was = self
+    start = Int(@bounds[ring])
+    size = @bounds[ring + 1] - start
+    proof if is_ready { was.can_move(before, kept[..count], number, to) }
+    @move_ring(start, size, to, number)
+    @bounds[number + 1] = u32(to + size)
+    proof if is_ready { @moves_on(was, before, kept[..count], number, to) }
     to += size
-    found.bounds[number + 1] = u32(to)
   }
 
-  found.size = count
+  proof if is_ready { @has_moved(before, kept[..count], to) }
+  @size = count
+}
+
+inline fn Rings.list_untouched(self, edit kept: [u32]) -> Size {
+  claim result <= kept.size, @are_the_untouched(kept[..result], @size)
+
+  var count = 0
+  for ring in 0..@size {
+    invariant count <= kept.size, @are_the_untouched(kept[..count], ring)
+
+    kept[count] = u32(ring)
+    count += Int(@marks[@members[@bounds[ring]]] == first_ring + u32(ring))
+  }
+
+  count
+}
+
+inline fn Rings.move_ring(edit self, from: Int, size: Int, to: Int, ring: Size) {
+  spec is_ready = size >= smallest_ring and to <= from
+  claim @marks.size == old @marks.size,
+    if is_ready { @has_moved_members(old self, from, size, to, ring) }
+
+  for at in 0..smallest_ring {
+    invariant if is_ready { @has_moved_members(old self, from, at, to, ring) }
+
+    @move_member(from + at, to + at, ring)
+  }
+
+  for at in smallest_ring..size {
+    invariant if is_ready { @has_moved_members(old self, from, at, to, ring) }
+
+    @move_member(from + at, to + at, ring)
+  }
 }
 
 inline fn Rings.move_member(edit self, from: Int, to: Int, ring: Size) {
@@ -505,18 +577,51 @@ inline fn Rings.move_member(edit self, from: Int, to: Int, ring: Size) {
   @marks[@members[to]] = first_ring + u32(ring)
 }
 
-fn RingFinder.add_finished(edit self, done: Finished) {
-  edit found = @found
-  for robot in @finished[@finished.size - done.loners..] { found.marks[robot] = unseen }
-  start = found.bounds[found.size]
-  in_rings = @finished[..done.in_rings]
-  found.members[start..start + in_rings.size].copy_from(in_rings)
-  step = first_ring + u32(found.size) - settled
-  for robot in in_rings { found.marks[robot] += step }
-  for end in @ends[..done.rings] {
-    found.size += 1
-    found.bounds[found.size] = start + end
+fn Rings.add_finished(edit self, done: Finished, finished: [Robot], ends: [u32]) {
+  claim @marks.size == old @marks.size,
+    if done.has_no_repeats(finished) { @has_added(old self, done, finished, ends) }
+
+  loners = finished[finished.size - done.loners..]
+  for at, robot in loners {
+    invariant has_marked(@marks, old @marks, loners[..at], unseen)
+
+    @marks[robot] = unseen
   }
+
+  start = @bounds[@size]
+  in_rings = finished[..done.in_rings]
+  @members[start..start + in_rings.size].copy_from(in_rings)
+  step = first_ring + u32(@size) - settled
+  spec before = @marks
+  for at, robot in in_rings {
+    invariant @marks.size == before.size
+    invariant if done.has_no_repeats(finished) {
+      every other: Robot {
+        mark_in(@marks, other)
+          == mark_in(before, other) + if in_rings[..at].has(other) { step } else { 0 }
+      }
+    }
+
+    @marks[robot] += step
+  }
+
+  for at, end in ends[..done.rings] {
+    invariant @size == old @size + at, @size < @bounds.size, @bounds.size == old @bounds.size
+    invariant every ring in 0..@size + 1 {
+      @bound(ring)
+        == if ring <= old @size {
+          (old self).bound(ring)
+        } else {
+          start + start_of(ends, ring - old @size)
+        }
+    }
+
+    @size += 1
+    @bounds[@size] = start + end
+  }
+
+  prove every robot: Robot { in_rings.has(robot) == done.has_in_a_ring(finished, robot) }
+  prove every robot: Robot { loners.has(robot) == done.has_alone(finished, robot) }
 }
 
 // The claims above are written in these terms.
@@ -570,6 +675,10 @@ spec fn Rings.are_all_marked(self) -> Bool {
 }
 
 pub spec fn RingFinder.max_robots(self) -> Int { @found.marks.size }
+
+pub spec fn RingFinder.agrees_with(self, pairs: Pairs) -> Bool {
+  @is_valid() and is_graph_of(@graph, pairs) and @max_robots() == pairs.max_robots()
+}
 
 // What holds between one call and the next, however many changes there have been since a search.
 pub spec fn RingFinder.is_valid(self) -> Bool {
