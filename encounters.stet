@@ -4,6 +4,7 @@
 pub module
 
 import ./src/geometry { are_within, close_is_within_more }
+import ./src/graph { Graph }
 import ./src/grid { Grid, Meeting, are_the_new, is_apart }
 import ./src/pairs { Pairs, no_pair }
 import ./src/rings { RingFinder }
@@ -59,11 +60,15 @@ pub type Table {
   claim @grid.fits(@fleet), @grid.tracks(@open, @ranges.clear)
   // No robot that has been removed is in an encounter.
   claim every pair in @open.all() { @fleet.has(pair.leader) and @fleet.has(pair.yielder) }
+  claim every method except [tick, remove, rings] {
+    if (old self).has_its_own_rings() { @has_its_own_rings() }
+  }
 
 // Makes an empty table for robots whose numbers are below max_robots.
 pub fn Table.new(ranges: Ranges, max_robots: Capacity, max_pairs: Capacity) -> Table {
   claim result.ranges == ranges, result.max_robots() == max_robots, result.max_pairs() == max_pairs
   claim result.pairs().is_empty(), every robot: Robot { not result.has(robot) }
+  claim result.has_its_own_rings()
 
   Table {
     ranges,
@@ -97,6 +102,7 @@ pub fn Table.reserve(edit self, max_robots: Capacity = 0, max_pairs: Capacity = 
 
   for at, pair in @pairs() {
     invariant larger.pairs() == @pairs()[..at], larger.max_pairs() == max(max_pairs, @max_pairs())
+    invariant larger.has_its_own_rings()
 
     larger.begin(pair)
   }
@@ -138,7 +144,12 @@ pub fn Table.rings(edit self) -> edit Rings {
   @finder.rings()
 }
 
-inline fn Table.find_rings(edit self) { @finder.update(@open) }
+inline fn Table.find_rings(edit self) {
+  claim identical(self, Table { ..old self, finder: @finder })
+  claim if (old self).has_its_own_rings() { @finder.rings().are_right_for(@waits()) }
+
+  @finder.update(@open)
+}
 
 // Adds a robot, which takes part from the next tick.
 pub fn Table.add(edit self, robot: Robot) fails Refusal {
@@ -184,6 +195,7 @@ fn Table.withdraw(edit self, robot: Robot) -> Size fails Refusal {
         and not @open.all().has(pair)
     }
 
+    invariant if (old self).has_its_own_rings() { @finder.agrees_with(@open) }
     invariant has_no_repeats(@events[..count])
 
     @events[count] = :ended(@open.all()[place])
@@ -248,6 +260,11 @@ fn Table.advance(
   }
 
   claim if succeeds { (old self).are_due(@events[..result], now, positions) }
+
+  // Right of way is what the rule said.
+  claim if succeeds {
+    every event in @events[..result] { is_decided_by(event, goes_first) }
+  }
 
   // No beginning is late, and no ending is.
   claim if succeeds { @has_every_near_pair(positions) }
@@ -351,6 +368,7 @@ fn Table.apply(edit self, endings: Size, count: Size) {
   proof @open.has_no_robots_twice()
   swaps = min(endings, count - endings)
   for at in reverse swaps..endings {
+    invariant if (old self).has_its_own_rings() { @has_its_own_rings() }
     invariant @open.has_room_of(old @open)
     invariant every place in @ending_places[..at] {
       place < @open.size and @pairs()[place] == before[place]
@@ -364,6 +382,7 @@ fn Table.apply(edit self, endings: Size, count: Size) {
   }
 
   for at in 0..swaps {
+    invariant if (old self).has_its_own_rings() { @has_its_own_rings() }
     invariant @open.has_room_of(old @open)
     invariant every place in @ending_places[at..swaps] {
       place < @open.size and @pairs()[place] == before[place]
@@ -387,6 +406,7 @@ fn Table.apply(edit self, endings: Size, count: Size) {
 
   proof @open.has_no_robots_twice()
   for at in endings + swaps..count {
+    invariant if (old self).has_its_own_rings() { @has_its_own_rings() }
     invariant @open.has_room_of(old @open), has_no_repeats(@events[endings..at])
     invariant every pair: Pair {
       @pairs().has(pair)
@@ -411,6 +431,8 @@ inline fn Table.swap(edit self, place: u32, begun: Pair) {
   proof @open.has_no_robots_twice()
   ended = @open.all()[place]
   @open.replace(place, begun)
+  proof @open.lists_each_wait()
+  proof @open.waits_after_a_swap(old @open, place, begun)
   @finder.note_ending(ended, @open)
   @finder.note_beginning(begun, @open)
 }
@@ -421,6 +443,7 @@ fn Table.begin(edit self, pair: Pair) {
   claim not (old self).pairs().has(pair)
 
   @open.insert(pair)
+  proof @open.lists_each_wait()
   @finder.note_beginning(pair, @open)
 }
 
@@ -438,6 +461,9 @@ fn end(place: u32, edit open: Pairs, edit finder: RingFinder) {
     open.all().has(pair) == ((old open).all().has(pair) and pair != (old open).all()[place])
   }
 
+  claim if (old finder).agrees_with(old open) { finder.agrees_with(open) }
+
+  proof open.has_no_robots_twice()
   pair = open.all()[place]
   open.remove(place)
   finder.note_ending(pair, open)
@@ -481,6 +507,8 @@ fn decide(
     at < events.size and is_beginning_of(events[at], meeting, now)
   }
 
+  claim every at in 0..meetings.size { is_decided_by(events[at], goes_first) }
+
   for at, (a, b) in meetings {
     pair = Pair { leader: min(a, b), yielder: max(a, b), started: now }
     events[at] = :began(reversed_if(pair, not goes_first(pair.leader, pair.yielder)))
@@ -488,6 +516,14 @@ fn decide(
 }
 
 // The claims above are written in these terms.
+
+// `rings` lends a part of the table, so a caller could overwrite it with rings from somewhere else.
+// Nothing else can make this false.
+pub spec fn Table.has_its_own_rings(self) -> Bool { @finder.agrees_with(@open) }
+
+// Who waits on whom. If the table has its own rings, it has an edge for each of pairs() and no
+// other.
+pub spec fn Table.waits(self) -> Graph { @finder.graph }
 
 pub spec fn Table.has_robots_of(self, other: Table) -> Bool {
   every robot: Robot { @has(robot) == other.has(robot) }
@@ -559,6 +595,13 @@ spec fn Table.lists_endings(self, count: Int) -> Bool {
     and every at in 0..count { @events[at] == :ended(@pairs()[@ending_places[at]]) }
 }
 
+pub spec fn is_decided_by(event: Event, goes_first: fn(Robot, Robot) -> Bool) -> Bool {
+  if event is :began(pair) {
+    (low, high) = (min(pair.leader, pair.yielder), max(pair.leader, pair.yielder))
+    pair.leader == if goes_first(low, high) { low } else { high }
+  }
+}
+
 spec fn is_beginning_of(event: Event, meeting: Meeting, now: Int) -> Bool {
   event is :began(pair) and pair.joins(meeting.0, meeting.1) and pair.started == now
 }
@@ -604,4 +647,12 @@ proof fn Table.opens_every_near_pair(
     )
     prove not events.has(:ended(pair))
   }
+}
+
+pub proof fn Table.pairs_are_of_two_robots(self) {
+  claim every pair in @pairs() {
+    pair.leader != pair.yielder and @has(pair.leader) and @has(pair.yielder)
+  }
+
+  @open.lists_each_wait()
 }

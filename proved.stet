@@ -1,7 +1,8 @@
 // This file is only here for its proofs, and the package's users can't import it. A function that
 // returns a part of the table can't have claims, so they're made about these calls of it.
 
-import ./encounters { Position, Robot, Table }
+import ./encounters { Capacity, Event, Position, Ranges, Robot, Table }
+import ./src/geometry { are_within }
 
 // Everything that a control loop calls, with a rule that may give any answers.
 pub fn run_one_cycle(
@@ -23,4 +24,98 @@ pub fn run_one_cycle(
   _ = (rings.has(a), rings.all_robots())
   if rings.find(a) is some(ring) { _ = rings.robots(ring) }
   _ = table.remove(b)
+}
+
+// The events that `tick` returns are the ones that `advance` makes its claims about.
+pub fn tick(
+  edit table: Table,
+  now: Int,
+  positions: [Position],
+  answers: [List<Bool>],
+) -> List<Event> {
+  claim if succeeds {
+    table.follows(old table, result) and (old table).are_due(result, now, positions)
+  }
+
+  // The harm to avoid: two robots are near each other, and neither is told to wait.
+  claim if succeeds {
+    every a: Robot {
+      every b: Robot {
+        if a != b
+            and table.has(a)
+            and table.has(b)
+            and are_within(positions, a, b, table.ranges.near) {
+          table.is_waiting(a) or table.is_waiting(b)
+        }
+      }
+    }
+  }
+
+  // And the opposite: a robot waits, though nobody is anywhere near it.
+  claim if succeeds {
+    every a: Robot {
+      if table.is_waiting(a) {
+        any b: Robot {
+          b != a and table.has(b) and are_within(positions, a, b, table.ranges.clear)
+        }
+      }
+    }
+  }
+
+  events = copy table.tick(now, positions, (a, b) => answers[a][b])
+  proof table.pairs_are_of_two_robots()
+  events
+}
+
+// The same for `remove` and `withdraw`. A robot that then takes the number inherits nothing.
+pub fn replace_robot(edit table: Table, robot: Robot) -> List<Event> {
+  claim fails == not (old table).has(robot)
+  claim if succeeds {
+    table.has_ended(old table, result, robot) and not table.is_waiting(robot)
+  }
+
+  claim if succeeds {
+    every other: Robot { table.pair(robot, other) is none }
+  }
+
+  events = copy table.remove(robot)
+  table.add(robot)
+  events
+}
+
+pub type Call =
+  | add(Robot)
+  | remove(Robot)
+  | tick(Int, List<Position>)
+  | reserve(Capacity, Capacity)
+  | rings
+
+// The rings are right after any calls, whether they succeed or are refused.
+pub fn rings_are_right(ranges: Ranges, calls: [Call], answers: [List<Bool>]) -> ProofOnly<Bool> {
+  claim result
+
+  var table = Table.new(ranges, 0, 0)
+  for call in calls {
+    invariant table.has_its_own_rings()
+
+    match call {
+      :add(robot) => table.add(robot) catch _ { continue }
+      :remove(robot) => _ = table.remove(robot) catch _ { continue }
+      :tick(now, positions) => _ = table.tick(now, positions, (a, b) => answers[a][b]) catch _ {
+        continue
+      }
+      :reserve(max_robots, max_pairs) => table.reserve(max_robots, max_pairs)
+      :rings => _ = table.rings()
+    }
+  }
+
+  rings = copy table.rings()
+  proof_only(
+    rings.are_right_for(table.waits()) and every a: Robot {
+      every b: Robot {
+        table.waits().has((a, b))
+          == table.pairs().any(pair => pair.yielder == a and pair.leader == b)
+      }
+    }
+  )
 }

@@ -407,3 +407,21 @@ pub proof fn Pairs.lists_each_wait(self) {
   @lists_each_pair()
   @has_no_robots_twice()
 }
+
+pub proof fn Pairs.waits_after_a_swap(self, before: Pairs, place: u32, pair: Pair) {
+  require before.is_valid(), place < before.size, @all() == before.all().with_item_at(place, pair)
+
+  spec gone = before.all()[place]
+  claim every a: Robot {
+    every b: Robot {
+      @waits_on(a, b)
+        == ((a == pair.yielder and b == pair.leader)
+          or (before.waits_on(a, b) and not (a == gone.yielder and b == gone.leader)))
+    }
+  }
+
+  before.has_no_robots_twice()
+  prove every at, other in before.all() {
+    @all()[at] == if at == place { pair } else { other }
+  }
+}

@@ -174,10 +174,13 @@ inline fn RingFinder.suspect(edit self, robot: Robot, is_suspect: Bool) {
 // Searches again, if the rings may have changed.
 pub inline fn RingFinder.update(edit self, pairs: Pairs) {
   proved require pairs.is_valid()
-  claim if (old self).agrees_with(pairs) { @agrees_with(pairs) and @found.are_those_of(@graph) }
+  claim if (old self).agrees_with(pairs) { @agrees_with(pairs) and @rings().are_right_for(@graph) }
 
   if @suspect_count > 0 { @search(pairs) }
-  proof if (old self).agrees_with(pairs) { @is_exact_without_suspects() }
+  proof if (old self).agrees_with(pairs) {
+    @is_exact_without_suspects()
+    @found.answers_rightly(@graph)
+  }
 }
 
 // Returns the rings as they were at the last update.
@@ -626,8 +629,36 @@ fn Rings.add_finished(edit self, done: Finished, finished: [Robot], ends: [u32])
 
 // The claims above are written in these terms.
 
-// Whether the rings are exactly the groups of robots that all wait on one another.
-pub spec fn Rings.are_those_of(self, graph: Graph) -> Bool {
+// Whether the rings are exactly the groups of robots that all wait on one another, each listed
+// once.
+pub spec fn Rings.are_right_for(self, graph: Graph) -> Bool {
+  opaque
+
+  @is_in_order()
+    and (every robot: Robot { @is_right_about(robot, graph) })
+    and every ring in 0..@size { @is_a_ring(ring) }
+}
+
+spec fn Rings.is_right_about(self, robot: Robot, graph: Graph) -> Bool {
+  require @is_in_order()
+
+  @has(robot) == (any other: Robot { other != robot and are_mutual(graph, robot, other) })
+    and @all_robots().has(robot) == @has(robot)
+    and if @find(robot) is some(ring) {
+      ring < @size
+        and every other: Robot { @robots(ring).has(other) == are_mutual(graph, robot, other) }
+    }
+}
+
+spec fn Rings.is_a_ring(self, ring: Size) -> Bool {
+  require @is_in_order(), ring < @size
+
+  robots = @robots(ring)
+  robots.size >= smallest_ring
+    and every at, robot in robots { @find(robot) == ring and not robots[..at].has(robot) }
+}
+
+spec fn Rings.are_those_of(self, graph: Graph) -> Bool {
   @is_in_order() and @are_all_marked() and every a: Robot {
     every b: Robot {
       if a != b { are_mutual(graph, a, b) == @unites(a, b) }

@@ -556,3 +556,23 @@ proof fn RingFinder.is_exact_without_suspects(self) {
     paths_start_with_an_edge(@graph, a, b)
   }
 }
+
+proof fn Rings.answers_rightly(self, graph: Graph) {
+  require @are_those_of(graph)
+  claim @are_right_for(graph)
+
+  unfold @are_right_for(graph)
+  prove every ring in 0..@size {
+    every robot: Robot { @robots(ring).has(robot) == @lists(ring, robot) }
+  }
+
+  prove every at, robot in @all_robots() { @mark(robot) >= first_ring } by {
+    @has_a_ring_at(at, @size)
+  }
+
+  prove every robot: Robot { @is_right_about(robot, graph) } by {
+    if @has(robot) { @has_company(robot) }
+  }
+
+  prove every ring in 0..@size { @is_a_ring(ring) }
+}
