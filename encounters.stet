@@ -249,6 +249,7 @@ fn Table.advance(
   }
 
   claim if fails { identical(@grid, old @grid) or not @grid.is_current }
+  claim if fails { decide never called }
   claim (fails :no_position(_)) == any robot: Robot { @has(robot) and robot >= positions.size }
   claim if fails :no_position(robot) { @is_first_from(robot, positions.size) }
   claim succeeds or fails :no_position(_) or fails :too_many_pairs

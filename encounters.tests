@@ -151,6 +151,8 @@ test "reserve makes room for higher numbers, and never shrinks a table" {
   table.reserve(max_robots: 3, max_pairs: 1)
   table.add(2)
   expect table.has(0) and table.max_robots() == 3 and table.max_pairs() == 5
+  table.reserve(max_robots: 1)
+  expect table.has(2) and table.max_robots() == 3 and table.max_pairs() == 5
 }
 
 // These fleets are more than a handful, and have ticked before, so their positions are packed.
@@ -207,4 +209,22 @@ test "a small step past clear ends an encounter, where a packed gap would wrap a
   expect table.tick(1, positions, lower_first).is_empty()
   positions[1].x = 32_900
   expect table.tick(2, positions, lower_first) == [:ended(pair)]
+}
+
+// No claim rules out a needless refusal, or a panic. At y = 0 every robot has a ghost too.
+test "a crowd is accepted in just enough room, and refused in any less" {
+  (count, y) = (each(3, 7, 8, 33, 65), i32(each(0, 400)))
+  needed = count * (count - 1) / 2
+  together = List.filled(count, Position { x: 0, y })
+  apart = List.filled_by(count, n => Position { x: i32(n * 151), y })
+  var table = table_of(count, needed - 1)
+  if each(false, true) { expect table.tick(0, apart, circular).is_empty() }
+  expect table.tick(1, together, circular) fails :too_many_pairs
+  table.reserve(max_pairs: needed)
+  for now in 1..3 {
+    expect table.tick(now, together, circular).size == needed
+    expect table.rings().all_robots().size == count
+    expect table.tick(now, together, circular).is_empty()
+    expect table.tick(now, apart, circular).size == needed
+  }
 }
