@@ -3,6 +3,8 @@
 
 pub module
 
+part src/proofs/table
+
 import ./src/geometry { are_within, close_is_within_more }
 import ./src/graph { Graph }
 import ./src/grid { Grid, Meeting, are_the_new, is_apart }
@@ -56,10 +58,13 @@ pub type Table {
   // The robots of a tick's beginnings.
   meetings: List<Meeting>,
 }
+  // The index, the chains and the waits agree with the dense array.
   claim @open.is_valid(), @open.max_robots() == @fleet.capacity, @grid.near == @ranges.near
+  // What the grid carries over is true, after every call and every refusal.
   claim @grid.fits(@fleet), @grid.tracks(@open, @ranges.clear)
   // No robot that has been removed is in an encounter.
   claim every pair in @open.all() { @fleet.has(pair.leader) and @fleet.has(pair.yielder) }
+  // These three lend a part of the table, so they can't have claims. proved.stet covers them.
   claim every method except [tick, remove, rings] {
     if (old self).has_its_own_rings() { @has_its_own_rings() }
   }
@@ -448,6 +453,7 @@ fn Table.begin(edit self, pair: Pair) {
   @finder.note_beginning(pair, @open)
 }
 
+// This doesn't take the table, whose claims don't hold partway through a removal.
 fn end(place: u32, edit open: Pairs, edit finder: RingFinder) {
   proved require open.is_valid()
   claim open.is_valid(),
@@ -530,6 +536,7 @@ pub spec fn Table.has_robots_of(self, other: Table) -> Bool {
   every robot: Robot { @has(robot) == other.has(robot) }
 }
 
+// Whether just the robot's pairs are gone, and the events are one ending for each.
 pub spec fn Table.has_ended(self, before: Table, events: [Event], robot: Robot) -> Bool {
   has_no_repeats(events)
     and (every pair: Pair {
@@ -589,13 +596,6 @@ spec fn Table.is_first_from(self, robot: Robot, start: Int) -> Bool {
     and every other: Robot { not (@has(other) and start <= other < robot) }
 }
 
-spec fn Table.lists_endings(self, count: Int) -> Bool {
-  0 <= count <= @ending_places.size
-    and count <= @events.size
-    and @open.are_places_in_order(@ending_places[..count])
-    and every at in 0..count { @events[at] == :ended(@pairs()[@ending_places[at]]) }
-}
-
 pub spec fn is_decided_by(event: Event, goes_first: fn(Robot, Robot) -> Bool) -> Bool {
   if event is :began(pair) {
     (low, high) = (min(pair.leader, pair.yielder), max(pair.leader, pair.yielder))
@@ -603,57 +603,8 @@ pub spec fn is_decided_by(event: Event, goes_first: fn(Robot, Robot) -> Bool) ->
   }
 }
 
-spec fn is_beginning_of(event: Event, meeting: Meeting, now: Int) -> Bool {
-  event is :began(pair) and pair.joins(meeting.0, meeting.1) and pair.started == now
-}
-
 spec fn has_no_repeats(events: [Event]) -> Bool {
   every j in 0..events.size {
     every i in 0..j { events[i] != events[j] }
   }
-}
-
-proof fn Table.opens_every_near_pair(
-  self,
-  before: Table,
-  events: [Event],
-  endings: Size,
-  meetings: [Meeting],
-  now: Int,
-  positions: [Position],
-) {
-  require @follows(before, events), before.are_due(events, now, positions), @ranges == before.ranges
-  require are_the_new(meetings, @fleet, positions, @ranges.near, before.open),
-    events.size == endings + meetings.size
-  require every at in endings..events.size {
-    is_beginning_of(events[at], meetings[at - endings], now)
-  }
-
-  claim @has_every_near_pair(positions)
-
-  prove every at, (a, b) in meetings { @open.has(a, b) } by {
-    prove is_beginning_of(events[endings + at], meetings[at], now)
-    prove events.has(:began(pair_of(events[endings + at])))
-    prove @pairs().has(pair_of(events[endings + at]))
-  }
-
-  prove every pair in before.pairs() {
-    if are_within(positions, pair.leader, pair.yielder, @ranges.near) { @pairs().has(pair) }
-  } by {
-    close_is_within_more(
-      positions[pair.leader],
-      positions[pair.yielder],
-      @ranges.near,
-      @ranges.clear,
-    )
-    prove not events.has(:ended(pair))
-  }
-}
-
-pub proof fn Table.pairs_are_of_two_robots(self) {
-  claim every pair in @pairs() {
-    pair.leader != pair.yielder and @has(pair.leader) and @has(pair.yielder)
-  }
-
-  @open.lists_each_wait()
 }

@@ -382,7 +382,7 @@ inline fn row_of(positions: [Position], tail: [Position], block: u32) -> [Positi
 // The claims above are written in these terms.
 
 // All that's kept for one robot's number.
-pub data Anchor {
+pub spec data Anchor {
   point: Position,
   packed: Packed,
   is_anchored: Bool,

@@ -1,0 +1,59 @@
+// The terms and lemmas that only the table's own helpers use.
+
+part of encounters
+
+spec fn Table.lists_endings(self, count: Int) -> Bool {
+  0 <= count <= @ending_places.size
+    and count <= @events.size
+    and @open.are_places_in_order(@ending_places[..count])
+    and every at in 0..count { @events[at] == :ended(@pairs()[@ending_places[at]]) }
+}
+
+spec fn is_beginning_of(event: Event, meeting: Meeting, now: Int) -> Bool {
+  event is :began(pair) and pair.joins(meeting.0, meeting.1) and pair.started == now
+}
+
+proof fn Table.opens_every_near_pair(
+  self,
+  before: Table,
+  events: [Event],
+  endings: Size,
+  meetings: [Meeting],
+  now: Int,
+  positions: [Position],
+) {
+  require @follows(before, events), before.are_due(events, now, positions), @ranges == before.ranges
+  require are_the_new(meetings, @fleet, positions, @ranges.near, before.open),
+    events.size == endings + meetings.size
+  require every at in endings..events.size {
+    is_beginning_of(events[at], meetings[at - endings], now)
+  }
+
+  claim @has_every_near_pair(positions)
+
+  prove every at, (a, b) in meetings { @open.has(a, b) } by {
+    prove is_beginning_of(events[endings + at], meetings[at], now)
+    prove events.has(:began(pair_of(events[endings + at])))
+    prove @pairs().has(pair_of(events[endings + at]))
+  }
+
+  prove every pair in before.pairs() {
+    if are_within(positions, pair.leader, pair.yielder, @ranges.near) { @pairs().has(pair) }
+  } by {
+    close_is_within_more(
+      positions[pair.leader],
+      positions[pair.yielder],
+      @ranges.near,
+      @ranges.clear,
+    )
+    prove not events.has(:ended(pair))
+  }
+}
+
+pub proof fn Table.pairs_are_of_two_robots(self) {
+  claim every pair in @pairs() {
+    pair.leader != pair.yielder and @has(pair.leader) and @has(pair.yielder)
+  }
+
+  @open.lists_each_wait()
+}
