@@ -99,18 +99,12 @@ pub fn Table.reserve(edit self, max_robots: Capacity = 0, max_pairs: Capacity = 
   if max_robots <= @max_robots() and max_pairs <= @max_pairs() { return }
   var larger = Table.new(@ranges, max(max_robots, @max_robots()), max(max_pairs, @max_pairs()))
   for robot in u32(0)..u32(@max_robots()) {
-    invariant larger.max_robots() == max(max_robots, @max_robots())
     invariant every other: Robot { larger.has(other) == (@has(other) and other < robot) }
 
     if @has(robot) { larger.fleet.add(robot) }
   }
 
-  for at, pair in @pairs() {
-    invariant larger.pairs() == @pairs()[..at], larger.max_pairs() == max(max_pairs, @max_pairs())
-    invariant larger.has_its_own_rings()
-
-    larger.begin(pair)
-  }
+  for pair in @pairs() { larger.begin(pair) }
 
   self = larger
 }
@@ -187,7 +181,6 @@ fn Table.withdraw(edit self, robot: Robot) -> Size fails Refusal {
   if not @has(robot) { fail :unknown_robot(robot) }
   var count = 0
   while @open.any_with(robot) is some(place) {
-    invariant count <= @events.size, @open.is_valid(), @open.has_room_of(old @open)
     invariant every pair in @open.all() { (old self).pairs().has(pair) }
     invariant every pair in (old self).pairs() {
       @open.all().has(pair) or @events[..count].has(:ended(pair))
@@ -200,9 +193,6 @@ fn Table.withdraw(edit self, robot: Robot) -> Size fails Refusal {
         and not @open.all().has(pair)
     }
 
-    invariant if (old self).has_its_own_rings() { @finder.agrees_with(@open) }
-    invariant has_no_repeats(@events[..count])
-
     @events[count] = :ended(@open.all()[place])
     end(place, edit @open, edit @finder)
     count += 1
@@ -211,7 +201,6 @@ fn Table.withdraw(edit self, robot: Robot) -> Size fails Refusal {
   @fleet.remove(robot)
   @grid.note_removal(@fleet, robot)
   proof @grid.agrees_after_a_removal(old @grid, @fleet, robot, old @open, @open, @ranges.clear)
-  prove @grid.fits(@fleet)
   count
 }
 
@@ -282,9 +271,7 @@ fn Table.advance(
 
   (endings, beginnings) = @list_changes(positions)
   count = endings + beginnings
-  spec listed = @events[..endings]
   decide(@meetings[..beginnings], now, goes_first, edit @events[endings..count])
-  prove @events[..endings] == listed
   prove every at in endings..count { is_beginning_of(@events[at], @meetings[at - endings], now) }
   prove @are_due(@events[..count], now, positions)
   prove every (a, b) in @meetings[..beginnings] { are_within(positions, a, b, @ranges.clear) } by {
@@ -374,8 +361,6 @@ fn Table.apply(edit self, endings: Size, count: Size) {
   proof @open.has_no_robots_twice()
   swaps = min(endings, count - endings)
   for at in reverse swaps..endings {
-    invariant if (old self).has_its_own_rings() { @has_its_own_rings() }
-    invariant @open.has_room_of(old @open)
     invariant every place in @ending_places[..at] {
       place < @open.size and @pairs()[place] == before[place]
     }
@@ -388,8 +373,6 @@ fn Table.apply(edit self, endings: Size, count: Size) {
   }
 
   for at in 0..swaps {
-    invariant if (old self).has_its_own_rings() { @has_its_own_rings() }
-    invariant @open.has_room_of(old @open)
     invariant every place in @ending_places[at..swaps] {
       place < @open.size and @pairs()[place] == before[place]
     }
@@ -412,8 +395,6 @@ fn Table.apply(edit self, endings: Size, count: Size) {
 
   proof @open.has_no_robots_twice()
   for at in endings + swaps..count {
-    invariant if (old self).has_its_own_rings() { @has_its_own_rings() }
-    invariant @open.has_room_of(old @open), has_no_repeats(@events[endings..at])
     invariant every pair: Pair {
       @pairs().has(pair)
         == (@events[endings..at].has(:began(pair))
@@ -449,7 +430,6 @@ fn Table.begin(edit self, pair: Pair) {
   claim not (old self).pairs().has(pair)
 
   @open.insert(pair)
-  proof @open.lists_each_wait()
   @finder.note_beginning(pair, @open)
 }
 

@@ -209,9 +209,6 @@ inline fn Anchors.survey_block(
   @blocks[number] = block
   survey.leaving += (block.steady & warned).count_ones()
   strays = present & ~block.steady
-  prove every k in 0..64 {
-    has_bit(strays, k) == (has_bit(present, k) and not has_bit(block.steady, k))
-  }
 
   prove every k in 0..64 {
     if has_bit(outside, k) and has_bit(before.seen, k) { outside & before.seen != 0 }
@@ -220,9 +217,6 @@ inline fn Anchors.survey_block(
   if strays == 0 { return }
   if outside & before.seen != 0 { survey.has_jumps = true }
   adrift = strays & ~block.anchored
-  prove every k in 0..64 {
-    has_bit(adrift, k) == (has_bit(present, k) and not has_bit(block.anchored, k))
-  }
 
   survey.adrift += adrift.count_ones()
   if strays.count_ones() > max_strays - @stray_count {
@@ -314,9 +308,6 @@ inline fn Anchors.add_strays(edit self, number: u32, strays: u64) {
   }
 
   for k in bits_of(strays) {
-    invariant _rest.word == strays,
-      @stray_count <= max_strays,
-      (old self).strays().is_prefix_of(@strays())
     invariant every robot: Robot {
       @strays().has(robot)
         == ((old self).strays().has(robot)
@@ -336,7 +327,6 @@ inline fn follow(adrift: u64, row: [Position], edit points: [Position]) {
   }
 
   for k in bits_of(adrift) {
-    invariant _rest.word == adrift
     invariant every j in 0..64 {
       points[j]
         == if has_bit(adrift, j) and j < _rest.position() { row[j] } else { (old points)[j] }

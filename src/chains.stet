@@ -42,10 +42,6 @@ pub inline fn Chains.is_empty(self, robot: Robot) -> Bool {
     result == not any place: u32 { @owner(place) == robot }
   }
 
-  prove if @is_valid() and robot < @max_robots() and @first(robot) is some(place) {
-    @owner(place) == robot
-  }
-
   @links[head_of(robot)] == end
 }
 

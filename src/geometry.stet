@@ -38,9 +38,6 @@ pub spec fn are_within(positions: [Position], a: u32, b: u32, distance: Int) -> 
 pub proof fn closeness_is_mutual(a: Position, b: Position, distance: Int) {
   about is_close(a, b, distance)
   claim is_close(a, b, distance) == is_close(b, a, distance)
-
-  unfold is_close(a, b, distance)
-  unfold is_close(b, a, distance)
 }
 
 // Whether two points are no more than `limit` apart along either axis.
@@ -51,14 +48,9 @@ pub spec fn is_in_square(a: Position, b: Position, limit: Int) -> Bool {
 pub proof fn close_is_within_more(a: Position, b: Position, distance: Int, more: Int) {
   require 0 <= distance <= more, is_close(a, b, distance)
   claim is_close(a, b, more)
-
-  unfold is_close(a, b, distance)
-  unfold is_close(a, b, more)
 }
 
 pub proof fn close_is_in_square(a: Position, b: Position, distance: Int) {
   about is_close(a, b, distance)
   claim if distance >= 0 and is_close(a, b, distance) { is_in_square(a, b, distance) }
-
-  unfold is_close(a, b, distance)
 }

@@ -48,8 +48,6 @@ pub spec fn is_closed(graph: Graph, set: SpecSet<Robot>) -> Bool {
 
 proof fn steps_suffice(graph: Graph, a: Robot, b: Robot, steps: Steps) {
   claim if reaches_in(graph, a, b, steps.count) { reaches(graph, a, b) }
-
-  unfold reaches(graph, a, b)
 }
 
 pub proof fn an_edge_reaches(graph: Graph, a: Robot, b: Robot) {
@@ -91,7 +89,6 @@ pub proof fn paths_stay_in(graph: Graph, set: SpecSet<Robot>, a: Robot, b: Robot
   claim if set.has(a) and reaches(graph, a, b) { set.has(b) }
 
   if not set.has(a) { return }
-  unfold reaches(graph, a, b)
   prove every steps: Steps {
     if reaches_in(graph, a, b, steps.count) { set.has(b) }
   } by {
@@ -165,7 +162,6 @@ pub proof fn paths_split_at(
     }
   } by {
     paths_join(rest, a, from, to)
-    paths_join(rest, leader, from, to)
   }
 
   paths_stay_in(graph, reached, a, b)
@@ -174,15 +170,6 @@ pub proof fn paths_split_at(
 pub proof fn paths_start_with_an_edge(graph: Graph, a: Robot, b: Robot) {
   claim if a != b and reaches(graph, a, b) {
     any next: Robot { graph.has((a, next)) and reaches(graph, next, b) }
-  }
-
-  unfold reaches(graph, a, b)
-  prove every steps: Steps {
-    every next: Robot {
-      if reaches_in(graph, next, b, steps.count - 1) { reaches(graph, next, b) }
-    }
-  } by {
-    steps_suffice(graph, next, b, Steps { count: steps.count - 1 })
   }
 }
 

@@ -119,7 +119,6 @@ pub fn Grid.list_far(
   var count = 0
   if survey.starts_over or survey.has_jumps or farthest > @packing.range() {
     for place, pair in open.all() {
-      invariant count <= places.size, open.are_places_in_order(places[..count])
       invariant every listed in places[..count] {
         listed < place and is_apart(open.all()[listed], positions, clear)
       }
@@ -136,6 +135,8 @@ pub fn Grid.list_far(
   } else {
     suspects = open.list_over(@packing.limits(clear).certain, @anchors.packed, edit places)
     spec over = places[..suspects]
+
+    // A pair that's clear can't be hidden by a packed gap that has wrapped around.
     prove every place, pair in open.all() {
       if is_apart(pair, positions, clear) { over.has(u32(place)) }
     }
@@ -251,8 +252,6 @@ fn compare_all(
     }
 
     for earlier in 0..later {
-      invariant size <= pairs.size,
-        every (a, b) in pairs[..size] { are_near(fleet, positions, a, b, near) }
       invariant every j in 0..later {
         has_compared(pairs[..size], robots[..j], robots[j], positions, near)
       }
@@ -385,9 +384,6 @@ simd fn Grid.compare_tiles(
     }
 
     for k in bits_of(changed) {
-      invariant _rest.word == changed
-      invariant batch.is_sound(meetings, fleet, positions, @near, open),
-        batch.keeps(meetings, old batch, old meetings, open)
       invariant @has_heard(
         before,
         start + _rest.position(),
@@ -450,12 +446,9 @@ fn Grid.confirm(
     every (at, ahead) in hits { @has_tried(at, ahead, batch, meetings, open, positions) }
   }
 
-  for done, (at, ahead) in hits {
+  for (at, ahead) in hits {
     invariant batch.is_sound(meetings, fleet, positions, @near, open),
       batch.keeps(meetings, old batch, old meetings, open)
-    invariant every hit in hits[..done] {
-      @has_tried(hit.0, hit.1, batch, meetings, open, positions)
-    }
 
     if ahead >= @strips.size { continue }
     (first, second) = (@strips.entries[at], @strips.entries[ahead])
@@ -529,8 +522,6 @@ simd fn Grid.scan(
   here = @anchors.packed[stray]
   possible = @packing.limits(@near).possible
   for turn, block in fleet.blocks() {
-    invariant batch.is_sound(meetings, fleet, positions, @near, open),
-      batch.keeps(meetings, old batch, old meetings, open)
     invariant every other: Robot {
       if fleet.is_before(other, turn) {
         @has_scanned(stray, other, batch, meetings, open, fleet, positions)
@@ -546,7 +537,6 @@ simd fn Grid.scan(
     }
 
     for k in bits_of(hits) {
-      invariant _rest.word == hits
       invariant batch.is_sound(meetings, fleet, positions, @near, open),
         batch.keeps(meetings, old batch, old meetings, open)
       invariant every other: Robot {
@@ -629,7 +619,6 @@ inline fn list_unopened(
   var count = start
   for (a, b) in pairs { open.prefetch(a, b) }
   for at, (a, b) in pairs {
-    invariant start <= count <= meetings.size, meetings[..start] == (old meetings)[..start]
     invariant are_unopened(meetings[start..count], pairs[..at], open)
 
     if open.place_of(a, b) is not none { continue }

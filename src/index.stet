@@ -114,7 +114,6 @@ pub inline fn Index.remove(edit self, key: u64, place: u32, key_at: fn(u32) -> u
   var gap = @slot_with(key, place), slot = @wrap(gap + 1)
   @entries = proof_only(@entries.without(place))
   while @slots[slot] != vacant {
-    invariant @bits == old @bits, @slots.size == old @slots.size
     invariant 0 <= gap < 1 << @bits, 0 <= slot < 1 << @bits, @slots[gap] != vacant
     invariant every other: u32 {
       @key(other) == if other == place { none } else { (old self).key(other) }

@@ -60,13 +60,6 @@ pub inline fn Pairs.place_of(self, a: Robot, b: Robot) -> u32? {
     if pair.joins(a, b) { result is some(found) and found == place }
   }
 
-  proof @lists_each_pair()
-  prove every pair in @all() {
-    (key_of(pair.leader, pair.yielder) == key_of(a, b)) == pair.joins(a, b)
-  } by {
-    keys_identify_pairs(pair.leader, pair.yielder, a, b)
-  }
-
   @index.get(key_of(a, b), place => key_at(@items, place))
 }
 
@@ -98,7 +91,6 @@ pub inline fn Pairs.is_awaited(self, robot: Robot) -> Bool {
     every pair in @all() { pair.leader != robot }
   }
 
-  proof if @is_valid() { @lists_each_pair() }
   not @by_leader.is_empty(robot)
 }
 
@@ -404,7 +396,6 @@ pub proof fn Pairs.lists_each_wait(self) {
     }
   }
 
-  @lists_each_pair()
   @has_no_robots_twice()
 }
 
@@ -421,7 +412,4 @@ pub proof fn Pairs.waits_after_a_swap(self, before: Pairs, place: u32, pair: Pai
   }
 
   before.has_no_robots_twice()
-  prove every at, other in before.all() {
-    @all()[at] == if at == place { pair } else { other }
-  }
 }

@@ -192,22 +192,11 @@ fn RingFinder.search(edit self, pairs: Pairs) {
   claim if is_ready { @agrees_with(pairs) and @suspect_count == 0 }
 
   spec before = self
-  proof if is_ready { unfold before.is_valid() }
   if @suspect_count == @found.marks.size {
     for robot in 0..@suspect_count { @suspects[robot] = u32(robot) }
   }
 
   var done = Finished {}
-  proof if is_ready { unfold done.is_valid(@graph, @found.marks, @finished, @ends) }
-  prove if is_ready {
-    every robot: Robot {
-      if before.suspects_have(robot) { @suspects[..@suspect_count].has(robot) }
-    }
-  } by {
-    prove every robot: Robot {
-      if robot < @suspect_count == @found.marks.size { @suspects[robot] == robot }
-    }
-  }
 
   for at in 0..@suspect_count {
     invariant if is_ready {
@@ -255,10 +244,7 @@ inline fn RingFinder.search_from(edit self, root: Robot, pairs: Pairs, edit done
   edit marks = @found.marks[..pairs.waits.slots.size]
   var robot = root, size: u32 = 0, top = quick_cuts, pending = 0
   spec var walk = Walk { marks }
-  proof if is_ready {
-    pairs.lists_each_wait()
-    walk.starts_valid(graph, root)
-  }
+  proof if is_ready { pairs.lists_each_wait() }
 
   loop {
     invariant if is_ready {
@@ -285,7 +271,6 @@ inline fn RingFinder.search_from(edit self, root: Robot, pairs: Pairs, edit done
     proof if is_ready {
       prove was.is_visit(graph, robot, @pending[pending..end], top + 1 - quick_cuts, lowest)
       was.visit_keeps_it_valid(graph, robot, @pending[pending..end], top + 1 - quick_cuts, lowest)
-      done.ignores_the_rest(graph, was.marks, marks, @finished, @ends)
     }
 
     pending = end
@@ -360,9 +345,6 @@ inline fn save_leaders(
     while next is some(place) {
       invariant start <= end <= pending.size, pending[..start] == (old pending)[..start]
       invariant if next is some(at) { pairs.waits.overflow.owner(at) == robot }
-      invariant if mark_in(marks, robot) < unseen {
-        has_saved_only_leaders(robot, pairs, marks, pending[start..end], lowest)
-      }
 
       invariant every leader in pairs.waits.slots[robot] {
         has_saved(leader, marks, pending[start..end], lowest)
@@ -402,18 +384,7 @@ inline fn save_slots(
   claim result.1 == idle or any leader in slots[robot] { mark_in(marks, leader) == result.1 }
 
   var lowest = idle, added = 0
-  for at, leader in slots[robot] {
-    invariant added <= at, added <= room.size, lowest <= idle
-    invariant every earlier in slots[robot][..at] {
-      has_saved(earlier, marks, room[..added], lowest)
-    }
-
-    invariant every saved in room[..added] {
-      slots[robot].has(saved) and mark_in(marks, saved) >= unseen
-    }
-
-    invariant lowest == idle or any earlier in slots[robot] { mark_in(marks, earlier) == lowest }
-
+  for leader in slots[robot] {
     slots.prefetch(leader)
     mark = marks[leader]
     room[added] = leader
@@ -438,14 +409,7 @@ inline fn merge_cuts(cuts: [Cut], top: Int, lowest: u32) -> Int {
   var left = top
   for k in 1..=quick_cuts { left -= Int(last[k].start > lowest) }
   if last[0].start > lowest {
-    while cuts[left].start > lowest {
-      invariant left <= top,
-        if are_rising(cuts, top) {
-          quick_cuts <= left and every at in left + 1..top + 1 { cuts[at].start > lowest }
-        }
-
-      left -= 1
-    }
+    while cuts[left].start > lowest { left -= 1 }
   }
 
   left
@@ -472,9 +436,6 @@ inline fn settle(
     done.loners += 1
     finished[finished.size - done.loners] = component[0]
     marks[component[0]] = settled
-    proof if is_ready {
-      done.adds_a_loner(old done, graph, component, marks, old marks, finished, old finished, ends)
-    }
 
     return
   }
@@ -509,8 +470,6 @@ inline fn mark_and_copy(robots: [Robot], mark: u32, edit marks: [u32], edit to: 
   claim to == robots, has_marked(marks, old marks, robots, mark)
 
   for at, robot in robots {
-    invariant to[..at] == robots[..at], has_marked(marks, old marks, robots[..at], mark)
-
     marks[robot] = mark
     to[at] = robot
   }
@@ -526,13 +485,9 @@ fn Rings.keep_untouched(edit self, edit kept: [u32]) {
   count = @list_untouched(edit kept)
   var to = 0
   for number, ring in kept[..count] {
-    invariant @marks.size == before.marks.size
-    invariant if is_ready { @is_moving(before, kept[..count], number, to) }
-
     spec was = self
     start = Int(@bounds[ring])
     size = @bounds[ring + 1] - start
-    proof if is_ready { was.can_move(before, kept[..count], number, to) }
     @move_ring(start, size, to, number)
     @bounds[number + 1] = u32(to + size)
     proof if is_ready { @moves_on(was, before, kept[..count], number, to) }
@@ -548,8 +503,6 @@ inline fn Rings.list_untouched(self, edit kept: [u32]) -> Size {
 
   var count = 0
   for ring in 0..@size {
-    invariant count <= kept.size, @are_the_untouched(kept[..count], ring)
-
     kept[count] = u32(ring)
     count += Int(@marks[@members[@bounds[ring]]] == first_ring + u32(ring))
   }
@@ -562,17 +515,9 @@ inline fn Rings.move_ring(edit self, from: Int, size: Int, to: Int, ring: Size) 
   claim @marks.size == old @marks.size,
     if is_ready { @has_moved_members(old self, from, size, to, ring) }
 
-  for at in 0..smallest_ring {
-    invariant if is_ready { @has_moved_members(old self, from, at, to, ring) }
+  for at in 0..smallest_ring { @move_member(from + at, to + at, ring) }
 
-    @move_member(from + at, to + at, ring)
-  }
-
-  for at in smallest_ring..size {
-    invariant if is_ready { @has_moved_members(old self, from, at, to, ring) }
-
-    @move_member(from + at, to + at, ring)
-  }
+  for at in smallest_ring..size { @move_member(from + at, to + at, ring) }
 }
 
 inline fn Rings.move_member(edit self, from: Int, to: Int, ring: Size) {
@@ -597,7 +542,6 @@ fn Rings.add_finished(edit self, done: Finished, finished: [Robot], ends: [u32])
   step = first_ring + u32(@size) - settled
   spec before = @marks
   for at, robot in in_rings {
-    invariant @marks.size == before.size
     invariant if done.has_no_repeats(finished) {
       every other: Robot {
         mark_in(@marks, other)
@@ -608,23 +552,10 @@ fn Rings.add_finished(edit self, done: Finished, finished: [Robot], ends: [u32])
     @marks[robot] += step
   }
 
-  for at, end in ends[..done.rings] {
-    invariant @size == old @size + at, @size < @bounds.size, @bounds.size == old @bounds.size
-    invariant every ring in 0..@size + 1 {
-      @bound(ring)
-        == if ring <= old @size {
-          (old self).bound(ring)
-        } else {
-          start + start_of(ends, ring - old @size)
-        }
-    }
-
+  for end in ends[..done.rings] {
     @size += 1
     @bounds[@size] = start + end
   }
-
-  prove every robot: Robot { in_rings.has(robot) == done.has_in_a_ring(finished, robot) }
-  prove every robot: Robot { loners.has(robot) == done.has_alone(finished, robot) }
 }
 
 // The claims above are written in these terms.

@@ -100,13 +100,11 @@ pub inline fn Fleet.list(self, edit robots: [Robot]) -> Size {
 
   var count = 0
   for turn, block in @blocks() {
-    invariant count <= robots.size
     invariant every robot: Robot {
       robots[..count].has(robot) == (@has(robot) and @is_before(robot, turn))
     }
 
     for lane in bits_of(@bits[block]) {
-      invariant count <= robots.size, _rest.word == @bits[block]
       invariant every robot: Robot {
         robots[..count].has(robot)
           == (@has(robot) and @is_before_lane(robot, turn, _rest.position()))
@@ -129,7 +127,6 @@ pub fn Fleet.first_from(self, start: Size) -> Robot? {
 
   var first: Robot? = none
   for at, block in @blocks() {
-    invariant if first is some(robot) { @has(robot) and robot >= start }
     invariant every robot: Robot {
       if @has(robot) and robot >= start and @is_before(robot, at) {
         first is some(lowest) and lowest <= robot

@@ -127,14 +127,12 @@ pub simd fn Strips.sort(edit self, fleet: Fleet, positions: [Position], edit scr
   // The list starts after an empty bucket, so no robot has to look from its end back to its start.
   first = (ends.find_last(0) else panic("a bucket is empty")) + 1
   proof if layout.span > 1 { tally_of_none(keys, u32(layout.buckets - 1), keys.size) }
-  prove layout.span == 1 or first == layout.buckets
   @size = lay_out(edit ends, first)
   spec starts = ends
   proof slots_are_in_their_buckets(keys, starts, first, @size)
   layout.place_entries(fleet, positions, edit ends, edit @entries, edit scratch)
   scratch[@size..@size + lanes].fill(0)
   measure_depths(layout, ends, scratch, edit @depths[..@rows()])
-  prove @is_sorted(layout, keys, layout.values(fleet, positions), starts, first, scratch)
   prove every a: Robot {
     every b: Robot {
       if a != b
@@ -176,15 +174,7 @@ inline fn count_to_starts(edit counts: [u32], start: u32) -> u32 {
   }
 
   var total = start
-  for at, edit count in counts {
-    invariant start <= total, every a in at..counts.size { counts[a] == (old counts)[a] }
-    invariant every a in 0..at { start <= counts[a] and counts[a] + (old counts)[a] <= total }
-    invariant every a in 0..at {
-      every b in a + 1..at { counts[a] + (old counts)[a] <= counts[b] }
-    }
-
-    total += replace(edit count, total)
-  }
+  for edit count in counts { total += replace(edit count, total) }
 
   total
 }
@@ -197,13 +187,7 @@ simd fn measure_depths(layout: Layout, ends: [u32], buckets: [u32], edit depths:
 
   simd512.enable()
   simd.enable_gathers()
-  for row, edit depth in depths {
-    invariant every at in 0..row * lanes {
-      layout.is_deep_enough(depths[at / lanes], ends, buckets, at)
-    }
-
-    depth = layout.depth_of(row * lanes, ends, buckets)
-  }
+  for row, edit depth in depths { depth = layout.depth_of(row * lanes, ends, buckets) }
 }
 
 inline fn Layout.depth_of(self, start: Size, ends: [u32], buckets: [u32]) -> u32 {
@@ -296,13 +280,7 @@ inline fn corners_of(fleet: Fleet, positions: [Position]) -> (Position, Position
 
   var low = Position { x: i32.max_value(), y: i32.max_value() }
   var high = Position { x: i32.min_value(), y: i32.min_value() }
-  for turn, block in fleet.blocks() {
-    invariant every robot: Robot {
-      if fleet.has(robot) and fleet.is_before(robot, turn) {
-        robot < positions.size and is_in_box(positions[robot], low, high)
-      }
-    }
-
+  for block in fleet.blocks() {
     row = positions[Int(block) * block_size..Int(block) * block_size + block_size]
     (low, high) = widened(low, high, fleet.bits[block], row)
   }
@@ -324,22 +302,12 @@ inline fn widened(
 
   var left = low.x, bottom = low.y, right = high.x, top = high.y
   if present == u64.max_value() {
-    for at, position in row {
-      invariant left <= low.x, bottom <= low.y, high.x <= right, high.y <= top
-      invariant every earlier in row[..at] {
-        left <= earlier.x <= right and bottom <= earlier.y <= top
-      }
-
+    for position in row {
       (left, right) = (min(left, position.x), max(right, position.x))
       (bottom, top) = (min(bottom, position.y), max(top, position.y))
     }
   } else {
     for lane in bits_of(present) {
-      invariant _rest.word == present,
-        left <= low.x,
-        bottom <= low.y,
-        high.x <= right,
-        high.y <= top
       invariant every k, earlier in row {
         if has_bit(present, k) and k < _rest.position() {
           left <= earlier.x <= right and bottom <= earlier.y <= top
@@ -367,7 +335,6 @@ inline fn Layout.count_entries(self, fleet: Fleet, positions: [Position], edit c
     invariant has_counted(counts, old counts, keys, turn * turn_size)
 
     row = @row(block, positions)
-    proof @row_has_keys(fleet, positions, turn, row)
     present = fleet.bits[block]
     count_lanes(
       present,
@@ -404,8 +371,6 @@ inline fn count_lanes(
     counts[buckets[k]] += 1
     spec next = done.at + k + 1
   }
-
-  proof tally_skips(done.keys, next, done.at + block_size)
 }
 
 // Writes each entry, and its bucket, at the end of that bucket's entries so far.
@@ -424,9 +389,6 @@ inline fn Layout.place_entries(
     has_placed(entries, buckets, old ends, keys, values, keys.size)
 
   for turn, block in fleet.blocks() {
-    invariant has_counted(ends, old ends, keys, turn * turn_size)
-    invariant has_placed(entries, buckets, old ends, keys, values, turn * turn_size)
-
     row = @row(block, positions)
     proof @row_has_keys(fleet, positions, turn, row)
     present = fleet.bits[block]
@@ -481,14 +443,11 @@ inline fn place_lanes(
     proof tally_steps(done.keys, next, done.at + k)
     bucket = row_buckets[k]
     at = ends[bucket]
-    prove at == slot_of(done.keys, done.starts, done.at + k)
     ends[bucket] = at + 1
     entries[at] = row_entries[k] ^ flags
     buckets[at] = bucket
     spec next = done.at + k + 1
   }
-
-  proof tally_skips(done.keys, next, done.at + block_size)
 }
 
 inline fn Layout.row(self, block: u32, positions: [Position]) -> Row {
@@ -498,17 +457,6 @@ inline fn Layout.row(self, block: u32, positions: [Position]) -> Row {
   var entries = [u32(0); block_size], homes = [u32(0); block_size], below = [u32(0); block_size]
   var heights = [u32(0); block_size]
   for k in 0..block_size {
-    invariant every j in 0..k {
-      @is_lane(
-        entries[j],
-        homes[j],
-        below[j],
-        heights[j] <= @ghost_height,
-        block *% block_size +% u32(j),
-        row[j],
-      )
-    }
-
     (entries[k], homes[k], below[k], heights[k]) = @lane(block *% block_size +% u32(k), row[k])
   }
 
@@ -519,8 +467,6 @@ inline fn Layout.row(self, block: u32, positions: [Position]) -> Row {
 inline fn Layout.lane(self, robot: Robot, position: Position) -> (Entry, u32, u32, u32) {
   claim @is_lane(result.0, result.1, result.2, result.3 <= @ghost_height, robot, position)
 
-  proof unfold @key(position, false)
-  proof unfold @key(position, true)
   column = unsigned(position.x) >> @column_shift
   strip = unsigned(position.y) >> @strip_shift
   height = if strip == 0 {

@@ -95,30 +95,9 @@ fn Tiles.list_from(edit self, first: Tile, strips: Strips) {
   (@size, @rest) = (0, none)
   var skipped = Int(first.ahead) - first.row - 1
   for number in Int(first.row) / lanes..strips.rows() {
-    invariant @rest is none,
-      skipped == if number == first.row / lanes { first.ahead - first.row - 1 } else { 0 }
-    invariant every at: u32 {
-      every ahead: u32 {
-        if strips.looks_from(at, ahead) and not first.is_after(at, ahead) and at < number * lanes {
-          @covers(at, ahead)
-        }
-      }
-    }
-
     row = number * lanes
     var next = row + 1 + skipped
     while next <= row + strips.depths[number] {
-      invariant @rest is none, next > row
-      invariant every at: u32 {
-        every ahead: u32 {
-          if strips.looks_from(at, ahead)
-              and not first.is_after(at, ahead)
-              and comes_before(at, ahead, row, next) {
-            @covers(at, ahead)
-          }
-        }
-      }
-
       tile = Tile { row: u32(row), ahead: u32(next) }
       if @size == @tiles.size {
         @rest = tile
@@ -158,8 +137,6 @@ simd fn gather(entries: [u32], packed: [Packed], edit sorted: [Packed]) {
   simd512.enable()
   simd.enable_gathers()
   for row in 0..sorted.size / lanes {
-    invariant every at in 0..row * lanes { is_loaded(sorted, entries, packed, at) }
-
     from = entries.chunk(row, lanes)
     var robots = [u32(0); lanes]
     for k in 0..lanes { robots[k] = robot_of(from[k]) }
@@ -227,15 +204,7 @@ inline fn subtract(possible: [u8], known: [u8], edit fresh: [u64; group_size]) {
     }
   }
 
-  for k in 0..group_size {
-    invariant every j in 0..k {
-      every bit in 0..64 {
-        has_bit(fresh[j], bit) == (is_set(possible, j, bit) and not is_set(known, j, bit))
-      }
-    }
-
-    fresh[k] = bits_at(possible, k) & ~bits_at(known, k)
-  }
+  for k in 0..group_size { fresh[k] = bits_at(possible, k) & ~bits_at(known, k) }
 }
 
 inline fn bits_at(bytes: [u8], number: Size) -> u64 {
@@ -253,7 +222,6 @@ pub inline fn Tiles.add_hits(self, number: Size, bits: u64, edit hits: Hits) {
 
   tile = @tiles[number]
   for bit in bits_of(bits) {
-    invariant _rest.word == bits, (old hits).all().is_prefix_of(hits.all())
     invariant every earlier in 0.._rest.position() {
       if has_bit(bits, earlier) { @has_hit(hits, number, earlier) }
     }
@@ -275,12 +243,6 @@ simd fn compare(tiles: [Tile], sorted: [Packed], limit: i32, edit bits: [u8]) {
 
   simd512.enable()
   for number, tile in tiles {
-    invariant every earlier in 0..number {
-      every bit in 0..64 {
-        is_set(bits, earlier, bit) == tiles[earlier].is_near(bit, sorted, limit)
-      }
-    }
-
     tile.compare(sorted, limit, edit bits.chunk(number, tile_bytes))
   }
 }
@@ -294,14 +256,8 @@ inline fn Tile.compare(self, sorted: [Packed], limit: i32, edit bits: [u8]) {
     invariant every bit in 0..step * lanes { is_set(bits, 0, bit) == @is_near(bit, sorted, limit) }
 
     near = masks.bitmask_x16(k => squared_gap(own[k], others[step + k]) <= limit)
-    prove every k in 0..lanes {
-      has_bit(near, k) == @is_near(step * lanes + k, sorted, limit)
-    }
 
     bits.store_le16(step * 2, near)
-    prove every bit in step * lanes..step * lanes + lanes {
-      is_set(bits, 0, bit) == has_bit(near, bit - step * lanes)
-    }
   }
 }
 

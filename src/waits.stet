@@ -90,20 +90,12 @@ pub inline fn Waits.remove(
     @slots[yielder][slot] = @slots[yielder][last]
     @slots[yielder][last] = yielder
     @counts[yielder] = last
-    prove @overflow.owner(place) is none and slot <= last
-    prove every _, wait in @by_place { @is_in_a_slot(wait) == before.is_in_a_slot(wait) }
-    prove @is_valid_for(yielder)
-    prove every robot: Robot {
-      if robot < @slots.size and robot != yielder { @is_valid_for(robot) }
-    }
 
-    prove @is_valid()
     return
   }
 
   if slot == slot_count {
     @overflow.unlink(place)
-    prove every _, wait in @by_place { @is_in_a_slot(wait) == before.is_in_a_slot(wait) }
   } else {
     promoted = @overflow.first(yielder) else panic("a robot that overflows has a chain")
     @slots[yielder][slot] = leader_at(promoted)
@@ -116,8 +108,6 @@ pub inline fn Waits.remove(
   }
 
   @counts[yielder] = slot_count + u8(not @overflow.is_empty(yielder))
-  prove (@counts[yielder] == overflowing) == any other: u32 { @overflow.owner(other) == yielder }
-  prove @is_valid_for(yielder)
   prove every robot: Robot {
     if robot < @slots.size and robot != yielder { @is_valid_for(robot) }
   }
@@ -214,6 +204,4 @@ pub proof fn Waits.has_leaders_of(self, robot: Robot) {
         or (@overflow.owner(place) == robot and @slots[robot][slot_count - 1] != robot)
     }
   }
-
-  prove @is_valid_for(robot)
 }

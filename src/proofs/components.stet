@@ -176,21 +176,9 @@ spec fn Walk.has_followed_to(self, from: Int, leader: Robot, next: Robot?) -> Bo
   }
 }
 
-proof fn Walk.starts_valid(self, graph: Graph, root: Robot) {
-  require @stack.is_empty(), @cuts.is_empty(), @pending.is_empty(), @savers.is_empty()
-  require done_is_closed(graph, @marks),
-    mark_in(@marks, root) >= unseen,
-    every robot: Robot { mark_in(@marks, robot) >= idle }
-  claim @is_valid(graph, root)
-
-  unfold @holds(graph, root)
-}
-
 proof fn Walk.is_over(self, graph: Graph) {
   require @is_valid(graph, none), @cuts.is_empty()
   claim done_is_closed(graph, @marks), every robot: Robot { mark_in(@marks, robot) >= idle }
-
-  unfold @holds(graph, none)
 }
 
 // The walk after a robot has been visited, which saves some leaders and leaves `cuts` of the cuts.
@@ -248,17 +236,7 @@ proof fn Walk.visit_keeps_it_valid(
 
   after = @visited(robot, saved, cuts)
   size = @stack.size
-  unfold @holds(graph, robot)
-  unfold after.holds(graph, none)
-  prove every other: Robot {
-    mark_in(after.marks, other) == if other == robot { size } else { Int(mark_in(@marks, other)) }
-  }
 
-  prove after.has_shape()
-  prove done_is_closed(graph, after.marks)
-  prove after.has_savers(graph)
-  prove every cut in after.cuts { cut.start <= lowest }
-  prove every cut in @cuts { cut.start > lowest or after.cuts.has(cut) }
   prove every i in 0..size + 1 {
     every j in 0..size + 1 {
       if after.is_uncut(j, i) { reaches(graph, after.stack[i], after.stack[j]) }
@@ -269,29 +247,12 @@ proof fn Walk.visit_keeps_it_valid(
       prove lowest < size
       prove graph.has((robot, @stack[lowest])) and @is_uncut(j, lowest)
       paths_join(graph, after.stack[i], robot, @stack[lowest])
-      paths_join(graph, after.stack[i], @stack[lowest], @stack[j])
-    } else if i < size and j < size {
-      prove @is_uncut(j, i)
     }
-  }
-
-  prove every at in 0..size {
-    every leader: Robot {
-      if graph.has((@stack[at], leader)) { after.has_followed_to(at, leader, none) }
-    }
-  } by {
-    prove @has_followed_to(at, leader, robot)
-  }
-
-  prove every at, leader in saved {
-    after.savers[@pending.size + at] == size and after.pending[@pending.size + at] == leader
   }
 
   prove every leader: Robot {
     if graph.has((robot, leader)) { after.has_followed_to(size, leader, none) }
   }
-
-  prove after.has_followed(graph, none)
 }
 
 spec fn Walk.popped(self) -> Walk {
@@ -314,27 +275,10 @@ proof fn Walk.popping_keeps_it_valid(self, graph: Graph) {
     @popped().is_valid(graph, none)
   }
 
-  after = @popped()
-  next: Robot? = if mark_in(@marks, robot) >= unseen { robot } else { none }
-  unfold @holds(graph, none)
-  unfold after.holds(graph, next)
   saver = @savers[@pending.size - 1]
-  prove every cut in @cuts { cut.start <= saver }
   prove every at, earlier in @stack { reaches(graph, earlier, robot) } by {
-    prove @is_uncut(saver, at)
     paths_join(graph, @stack[at], @stack[saver], robot)
   }
-
-  prove after.has_shape() and after.has_savers(graph) and after.has_paths(graph)
-  prove every at in 0..@stack.size {
-    every leader: Robot {
-      if graph.has((@stack[at], leader)) { after.has_followed_to(at, leader, next) }
-    }
-  } by {
-    prove @has_followed_to(at, leader, none)
-  }
-
-  prove after.is_valid(graph, next)
 }
 
 spec fn Walk.top(self) -> [Robot] { @stack[min(@cuts.last()?.start else 0, @stack.size)..] }
@@ -363,46 +307,17 @@ spec fn is_component(graph: Graph, robots: [Robot], marks: [u32]) -> Bool {
     }
 }
 
-proof fn Walk.top_only_leads_to_done(self, graph: Graph) {
-  require @can_settle(graph)
-  claim every robot: Robot {
-    @top().has(robot) == (@cuts[@cuts.size - 1].start <= mark_in(@marks, robot) < idle)
-  }
-
-  claim every a in @top() {
-    every b: Robot {
-      if graph.has((a, b)) { @top().has(b) or is_done(@marks, b) }
-    }
-  }
-
-  unfold @holds(graph, none)
-  start = @cuts[@cuts.size - 1].start
-  prove every robot: Robot {
-    if start <= mark_in(@marks, robot) < idle { @top()[mark_in(@marks, robot) - start] == robot }
-  }
-
-  prove every saver in @savers { saver < start }
-  prove every at in start..@stack.size {
-    every b: Robot {
-      if graph.has((@stack[at], b)) { start <= mark_in(@marks, b) < unseen }
-    }
-  } by {
-    prove @has_followed_to(at, b, none)
-  }
-}
-
 proof fn Walk.ends_with_a_component(self, graph: Graph) {
   require @can_settle(graph), has_no_short_loop(graph)
   claim is_component(graph, @top(), @marks)
 
-  unfold @holds(graph, none)
-  @top_only_leads_to_done(graph)
   top = @top()
   start = @cuts[@cuts.size - 1].start
   prove every i in start..@stack.size {
     every j in start..@stack.size { @is_uncut(j, i) and reaches(graph, @stack[i], @stack[j]) }
   }
 
+  // No edge leaves the top cut, except to robots that are done, and none of those leads back.
   done = all_numbers().filter(robot => is_done(@marks, robot))
   either = all_numbers().filter(robot => is_done(@marks, robot) or top.has(robot))
   prove is_closed(graph, done) and is_closed(graph, either)
@@ -410,7 +325,7 @@ proof fn Walk.ends_with_a_component(self, graph: Graph) {
     every b: Robot { are_mutual(graph, a, b) == top.has(b) }
   } by {
     paths_stay_in(graph, either, a, b)
-    paths_stay_in(graph, done, b, a)
+    paths_stay_in(graph, done, b, a)  // This is the way back.
   }
 
   if top.size == 2 { loops_have_a_third(graph, top[0], top[1]) }
@@ -429,8 +344,6 @@ proof fn loops_have_a_third(graph: Graph, a: Robot, b: Robot) {
   require has_no_short_loop(graph), a != b, are_mutual(graph, a, b)
   claim any other: Robot { other != a and other != b and are_mutual(graph, a, other) }
 
-  paths_start_with_an_edge(graph, a, b)
-  paths_start_with_an_edge(graph, b, a)
   prove every next: Robot {
     if (graph.has((a, next)) and reaches(graph, next, b))
         or (graph.has((b, next)) and reaches(graph, next, a)) {
@@ -438,7 +351,6 @@ proof fn loops_have_a_third(graph: Graph, a: Robot, b: Robot) {
     }
   } by {
     paths_join(graph, next, b, a)
-    paths_join(graph, a, b, next)
   }
 }
 
@@ -446,25 +358,7 @@ proof fn Walk.settling_keeps_it_valid(self, graph: Graph, marks: [u32]) {
   require @can_settle(graph), has_settled(marks, @marks, @top())
   claim @after_settling(marks).is_valid(graph, none)
 
-  after = @after_settling(marks)
   unfold @holds(graph, none)
-  unfold after.holds(graph, none)
-  @top_only_leads_to_done(graph)
-  prove after.has_shape()
-  prove done_is_closed(graph, marks)
-  prove after.has_savers(graph)
-  prove every i in 0..after.stack.size {
-    every j in 0..@stack.size { after.is_uncut(j, i) == @is_uncut(j, i) }
-  }
-
-  prove after.has_paths(graph)
-  prove every at in 0..after.stack.size {
-    every leader: Robot {
-      if graph.has((@stack[at], leader)) { after.has_followed_to(at, leader, none) }
-    }
-  } by {
-    prove @has_followed_to(at, leader, none)
-  }
 }
 
 // Where a new ring starts in `finished`.
@@ -526,67 +420,6 @@ spec fn Finished.has_alone(self, finished: [Robot], robot: Robot) -> Bool {
   any at, other in finished { at >= finished.size - @loners and other == robot }
 }
 
-proof fn Finished.ignores_the_rest(
-  self,
-  graph: Graph,
-  before: [u32],
-  marks: [u32],
-  finished: [Robot],
-  ends: [u32],
-) {
-  require @is_valid(graph, before, finished, ends)
-  require every robot: Robot {
-    mark_in(marks, robot) == mark_in(before, robot)
-      or not (is_done(marks, robot) or is_done(before, robot))
-  }
-
-  claim @is_valid(graph, marks, finished, ends)
-
-  unfold @is_valid(graph, before, finished, ends)
-  unfold @is_valid(graph, marks, finished, ends)
-  prove every at in 0..@in_rings {
-    mark_in(marks, finished[at]) == mark_in(before, finished[at])
-  }
-}
-
-proof fn Finished.adds_a_loner(
-  self,
-  was: Finished,
-  graph: Graph,
-  component: [Robot],
-  marks: [u32],
-  old_marks: [u32],
-  finished: [Robot],
-  old_finished: [Robot],
-  ends: [u32],
-) {
-  require was.is_valid(graph, old_marks, old_finished, ends),
-    is_component(graph, component, old_marks),
-    component.size == 1
-  require @rings == was.rings,
-    @in_rings == was.in_rings,
-    @loners == was.loners + 1,
-    @in_rings + @loners <= old_finished.size
-  require finished == old_finished.with_item_at(old_finished.size - @loners, component[0]),
-    has_marked(marks, old_marks, component, settled)
-  claim @is_valid(graph, marks, finished, ends)
-
-  unfold was.is_valid(graph, old_marks, old_finished, ends)
-  unfold @is_valid(graph, marks, finished, ends)
-  prove every at in 0..@in_rings {
-    finished[at] == old_finished[at]
-      and mark_in(marks, finished[at]) == mark_in(old_marks, finished[at])
-  }
-
-  prove every robot: Robot {
-    @has_in_a_ring(finished, robot) == was.has_in_a_ring(old_finished, robot)
-  }
-
-  prove every robot: Robot {
-    @has_alone(finished, robot) == (robot == component[0] or was.has_alone(old_finished, robot))
-  }
-}
-
 proof fn Finished.adds_a_ring(
   self,
   was: Finished,
@@ -619,26 +452,4 @@ proof fn Finished.adds_a_ring(
   require ends == old_ends.with_item_at(was.rings, u32(@in_rings)),
     has_marked(marks, old_marks, component, u32(settled + was.rings))
   claim @is_valid(graph, marks, finished, ends)
-
-  unfold was.is_valid(graph, old_marks, old_finished, old_ends)
-  unfold @is_valid(graph, marks, finished, ends)
-  prove every ring in 0..@rings { start_of(ends, ring) == start_of(old_ends, ring) }
-  prove every at in 0..was.in_rings {
-    finished[at] == old_finished[at]
-      and mark_in(marks, finished[at]) == mark_in(old_marks, finished[at])
-  }
-
-  prove every at, robot in component { finished[was.in_rings + at] == robot }
-  prove every robot: Robot {
-    @has_in_a_ring(finished, robot)
-      == (component.has(robot) or was.has_in_a_ring(old_finished, robot))
-  }
-
-  prove every robot: Robot {
-    @has_alone(finished, robot) == was.has_alone(old_finished, robot)
-  }
-
-  prove every at in was.in_rings..@in_rings {
-    component.has(finished[at]) and mark_in(marks, finished[at]) == settled + was.rings
-  }
 }

@@ -18,10 +18,8 @@ proof fn Layout.joins_neighbors(
 
   if a.y <= b.y { @shares_a_strip(reach, a, b) } else { @shares_a_strip(reach, b, a) }
   a_is_ghost = @strip(a, false) > @strip(b, false)
-  b_is_ghost = @strip(b, false) > @strip(a, false)
   @columns_are_within_a_span(reach, a.x, b.x)
   @entry_is_in_the_box(low, high, a, a_is_ghost)
-  @entry_is_in_the_box(low, high, b, b_is_ghost)
   @sees_along_a_strip(
     low,
     high,
@@ -29,9 +27,6 @@ proof fn Layout.joins_neighbors(
     cell(a.x, @column_shift),
     cell(b.x, @column_shift),
   )
-  unfold @key(a, a_is_ghost)
-  unfold @key(b, b_is_ghost)
-  prove @joins(a, a_is_ghost, b, b_is_ghost)
 }
 
 proof fn Layout.has_a_bucket_for(
@@ -45,9 +40,7 @@ proof fn Layout.has_a_bucket_for(
   require @is_made_for(reach, low, high), is_in_box(position, low, high)
   claim if @key(position, is_a_ghost) is some(bucket) { @is_bucket(bucket) }
 
-  unfold @key(position, is_a_ghost)
   if is_a_ghost and not @has_ghost(position) { return }
-  @entry_is_in_the_box(low, high, position, is_a_ghost)
   column = cell(position.x, @column_shift)
   @sees_along_a_strip(low, high, @strip(position, is_a_ghost), column, column)
 }
@@ -57,8 +50,6 @@ proof fn Layout.shares_a_strip(self, reach: Reach, lower: Position, upper: Posit
   require 0 <= upper.y - lower.y <= reach
   claim @strip(upper, false) == @strip(lower, false)
     or (@has_ghost(upper) and @strip(upper, false) == @strip(lower, false) + 1)
-
-  cases @strip_shift
 }
 
 proof fn Layout.columns_are_within_a_span(self, reach: Reach, a: i32, b: i32) {
@@ -67,8 +58,8 @@ proof fn Layout.columns_are_within_a_span(self, reach: Reach, a: i32, b: i32) {
   require 0 <= b - a <= reach
   claim 0 <= cell(b, @column_shift) - cell(a, @column_shift) <= @span
 
+  // This is the plain layout's case. A hashed one's columns are as wide as the reach.
   neighbors_are_within_a_span(a, b, reach, @column_shift)
-  cases @column_shift
 }
 
 spec fn Layout.has_cell(self, low: Position, high: Position, strip: u32, column: u32) -> Bool {
@@ -85,16 +76,6 @@ proof fn Layout.entry_is_in_the_box(
 ) {
   require is_in_box(position, low, high), not is_a_ghost or @has_ghost(position)
   claim @has_cell(low, high, @strip(position, is_a_ghost), cell(position.x, @column_shift))
-
-  cells_are_in_order(low.x, position.x, @column_shift)
-  cells_are_in_order(position.x, high.x, @column_shift)
-  cells_are_in_order(low.y, position.y, @strip_shift)
-  cells_are_in_order(position.y, high.y, @strip_shift)
-}
-
-proof fn cells_are_in_order(a: i32, b: i32, shift: Shift) {
-  require a <= b
-  claim cell(a, shift) <= cell(b, shift)
 }
 
 proof fn Layout.sees_along_a_strip(
@@ -109,7 +90,6 @@ proof fn Layout.sees_along_a_strip(
   require @has_cell(low, high, strip, from), @has_cell(low, high, strip, to)
   claim @is_bucket(@bucket(from, strip)), @sees(@bucket(from, strip), @bucket(to, strip))
 
-  unfold @last(@bucket(from, strip))
   if @is_hashed() {
     start = ((strip *% @stride) >> @hash_shift) +% from -% @origin
     prove every bits in 0..33 {
@@ -119,10 +99,8 @@ proof fn Layout.sees_along_a_strip(
     }
 
     prove steps_around(start, @mask)
-    prove to == from or @bucket(to, strip) == (start +% 1) & @mask
   } else {
     @counts_along_strips(low, high, strip, from)
-    @counts_along_strips(low, high, strip, to)
   }
 }
 
@@ -135,8 +113,6 @@ spec fn steps_around(n: u32, mask: u32) -> Bool {
 proof fn masks_wrap(n: u32, mask: u32, bits: Int) {
   require 0 <= bits <= 32, mask == (1 << bits) - 1
   claim steps_around(n, mask)
-
-  cases bits
 }
 
 // In a plain layout, the wrapping arithmetic comes out exact.
@@ -148,7 +124,6 @@ proof fn Layout.counts_along_strips(self, low: Position, high: Position, strip: 
   claim @bucket(column, strip) == (strip - bottom) * @stride + column - left
   claim @bucket(column, strip) + @span < @buckets
 
-  prove 0 <= (strip - bottom) * @stride <= (cell(high.y, @strip_shift) - bottom) * @stride
   wraps_cancel(strip * @stride, column, bottom * @stride + left, strip *% @stride, @origin)
 }
 

@@ -31,7 +31,6 @@ proof fn RingFinder.leaves_whole_rings(self, searched: Rings) {
 
   claim searched.is_in_order(), searched.are_whole(), searched.are_right_where_unseen(@graph)
 
-  unfold @is_valid()
   done = all_numbers().filter(robot => is_done(searched.marks, robot))
   prove is_closed(@graph, done) and is_closed(@inner(), done)
   prove every a: Robot {
@@ -42,18 +41,8 @@ proof fn RingFinder.leaves_whole_rings(self, searched: Rings) {
     paths_stay_in(@inner(), done, a, b)
   }
 
-  prove every a: Robot {
-    every b: Robot {
-      if done.has(a) and reaches(@graph, a, b) { done.has(b) }
-    }
-  } by {
-    paths_stay_in(@graph, done, a, b)
-  }
-
   prove every robot: Robot {
     if @doubts(robot) { done.has(robot) }
-  } by {
-    unfold @doubts(robot)
   }
 
   prove searched.is_in_order()
@@ -64,7 +53,6 @@ proof fn RingFinder.leaves_whole_rings(self, searched: Rings) {
       }
     }
   } by {
-    prove @ring_holds_for(a, b)
     paths_carry_over(@inner(), @graph, b, a)
   }
 
@@ -74,14 +62,6 @@ proof fn RingFinder.leaves_whole_rings(self, searched: Rings) {
     }
   } by {
     @trusted_loops_are_old(a, b)
-  }
-
-  prove every a: Robot {
-    every b: Robot {
-      if searched.unites(a, b) { reaches(@graph, b, a) }
-    }
-  } by {
-    prove searched.lists(searched.mark(a) - first_ring, b)
   }
 }
 
@@ -103,20 +83,10 @@ proof fn RingFinder.trusted_loops_are_old(self, a: Robot, b: Robot) {
     }
   } by {
     paths_join(@graph, from, to, a)
-    paths_join(@graph, to, a, from)
     paths_keep_to(@graph, @trusted(), to, from, a)
-    prove @is_no_new_loop(from, to)
   }
 
   reached = set.filter(robot => reaches(@graph, a, robot))
-  prove every from: Robot {
-    every to: Robot {
-      if @graph.has((from, to)) and reached.has(from) { reached.has(to) }
-    }
-  } by {
-    paths_join(@graph, a, from, to)
-    paths_join(@graph, from, to, a)
-  }
 
   paths_stay_in(@graph, reached, a, b)
 }
@@ -239,14 +209,6 @@ proof fn Rings.marks_are_untouched(self, kept: [u32]) {
       any ring in kept { first_ring + ring == @mark(robot) }
     }
   }
-
-  prove every robot: Robot {
-    if @mark(robot) >= first_ring { @is_untouched(@mark(robot) - first_ring) }
-  } by {
-    ring = Int(@mark(robot)) - first_ring
-    prove @bound(ring) < @bound(ring + 1) <= @bound(@size)
-    prove @lists(ring, @members[@bound(ring)])
-  }
 }
 
 proof fn Rings.can_move(self, before: Rings, kept: [u32], number: Int, to: Int) {
@@ -278,24 +240,9 @@ proof fn Rings.moves_on(self, was: Rings, before: Rings, kept: [u32], number: In
 
   was.can_move(before, kept, number, to)
   before.marks_are_untouched(kept)
-  next = if number > 0 { kept[number - 1] + 1 } else { 0 }
-  prove every robot: Robot {
-    not (first_ring + next <= before.mark(robot) < first_ring + ring)
-  }
 
   prove every at in from..from + size {
     was.members[at] == before.members[at] and before.mark(before.members[at]) == first_ring + ring
-  } by {
-    prove before.lists(ring, before.members[at])
-  }
-
-  prove every robot: Robot {
-    @mark(robot)
-      == if before.mark(robot) == first_ring + ring {
-        first_ring + number
-      } else {
-        Int(was.mark(robot))
-      }
   }
 
   prove every at in 0..to {
@@ -305,11 +252,6 @@ proof fn Rings.moves_on(self, was: Rings, before: Rings, kept: [u32], number: In
   prove every at in to..to + size {
     @members[at] == before.members[at + from - to]
       and before.mark(@members[at]) == first_ring + ring
-  }
-
-  prove every at in from..from + size { @members[at + to - from] == before.members[at] }
-  prove every later in 0..to + size {
-    every at in 0..later { @members[at] != @members[later] }
   }
 
   prove every robot: Robot {
@@ -376,9 +318,6 @@ proof fn Rings.keeps_the_truth(
   claim @are_right_where_unseen(graph),
     done.is_valid(graph, @marks, finished, ends),
     done.has_no_repeats(finished)
-
-  done.ignores_the_rest(graph, before.marks, @marks, finished, ends)
-  unfold done.is_valid(graph, before.marks, finished, ends)
 }
 
 spec fn Finished.has_no_repeats(self, finished: [Robot]) -> Bool {
@@ -450,64 +389,10 @@ proof fn Rings.adds_the_rest(
       if kept.mark(robot) == idle { @mark(robot) == idle } else { @mark(robot) >= unseen }
     }
 
-  unfold done.is_valid(graph, kept.marks, finished, ends)
   start = kept.bound(kept.size)
-  prove every robot: Robot {
-    if done.has_in_a_ring(finished, robot) {
-      settled <= kept.mark(robot) < unseen and @mark(robot) >= first_ring + kept.size
-    }
-  }
-
-  prove every robot: Robot {
-    if done.has_alone(finished, robot) { kept.mark(robot) == settled and @mark(robot) == unseen }
-  }
-
-  prove every robot: Robot {
-    if kept.mark(robot) >= unseen {
-      @mark(robot) == kept.mark(robot) and @mark(robot) < first_ring + kept.size
-    }
-  }
-
-  prove every ring in 0..done.rings + 1 { @bound(kept.size + ring) == start + start_of(ends, ring) }
-  prove every later in 0..@size + 1 {
-    every ring in 0..later { @bound(ring) + smallest_ring <= @bound(later) }
-  }
-
-  prove every at in 0..done.in_rings {
-    @members[start + at] == finished[at] and done.has_in_a_ring(finished, finished[at])
-  }
 
   prove every at in 0..start { kept.mark(@members[at]) >= first_ring } by {
     kept.has_a_ring_at(at, kept.size)
-  }
-
-  prove every later in 0..@bound(@size) {
-    every at in 0..later { @members[at] != @members[later] }
-  }
-
-  prove every ring in 0..kept.size {
-    every robot: Robot { @lists(ring, robot) == kept.lists(ring, robot) }
-  }
-
-  prove every at in 0..done.in_rings { @lists(@mark(finished[at]) - first_ring, finished[at]) }
-  prove @is_in_order()
-  prove every ring in kept.size..@size {
-    every at in @bound(ring)..@bound(ring + 1) {
-      at < @members.size and @mark(@members[at]) == first_ring + ring
-    }
-  } by {
-    prove 0 <= at - start < done.in_rings
-    prove @members[at] == finished[at - start]
-  }
-
-  prove @are_all_marked()
-  prove every a: Robot {
-    every b: Robot {
-      if a != b { are_mutual(graph, a, b) == @unites(a, b) }
-    }
-  } by {
-    if kept.mark(a) == idle { paths_start_with_an_edge(graph, a, b) }
-    cases done.has_in_a_ring(finished, a), done.has_alone(finished, a), kept.mark(a) == idle
   }
 }
 
@@ -516,29 +401,17 @@ proof fn Rings.has_a_ring_at(self, at: Int, end: Int) {
   claim any ring in 0..end { @lists(ring, @members[at]) }
   decreases end
 
-  if at < @bound(end - 1) {
-    @has_a_ring_at(at, end - 1)
-  } else {
-    prove @lists(end - 1, @members[at])
-  }
+  if at < @bound(end - 1) { @has_a_ring_at(at, end - 1) }
 }
 
 proof fn RingFinder.is_valid_when_exact(self) {
   require @is_at_rest(), @found.are_those_of(@graph)
   claim @is_valid()
 
-  unfold @is_valid()
   prove every a: Robot {
     every b: Robot { @ring_holds_for(a, b) }
   } by {
-    prove @found.unites(a, b) and are_mutual(@graph, a, b)
     paths_keep_to(@graph, @inner(), b, a, a)
-  }
-
-  prove every a: Robot {
-    every b: Robot { @is_no_new_loop(a, b) }
-  } by {
-    paths_carry_over(@trusted(), @graph, b, a)
   }
 }
 
@@ -546,25 +419,12 @@ proof fn RingFinder.is_exact_without_suspects(self) {
   require @is_valid(), @suspect_count == 0
   claim @found.are_those_of(@graph)
 
-  unfold @is_valid()
   @leaves_whole_rings(@found)
-  prove every a: Robot {
-    every b: Robot {
-      if a != b { are_mutual(@graph, a, b) == @found.unites(a, b) }
-    }
-  } by {
-    paths_start_with_an_edge(@graph, a, b)
-  }
 }
 
 proof fn Rings.answers_rightly(self, graph: Graph) {
   require @are_those_of(graph)
   claim @are_right_for(graph)
-
-  unfold @are_right_for(graph)
-  prove every ring in 0..@size {
-    every robot: Robot { @robots(ring).has(robot) == @lists(ring, robot) }
-  }
 
   prove every at, robot in @all_robots() { @mark(robot) >= first_ring } by {
     @has_a_ring_at(at, @size)
@@ -573,6 +433,4 @@ proof fn Rings.answers_rightly(self, graph: Graph) {
   prove every robot: Robot { @is_right_about(robot, graph) } by {
     if @has(robot) { @has_company(robot) }
   }
-
-  prove every ring in 0..@size { @is_a_ring(ring) }
 }

@@ -37,17 +37,13 @@ proof fn Packing.compare(self, a: Position, b: Position, distance: Distance) {
   require distance <= @range()
   claim @limits_hold_for(a, b, distance)
 
-  if is_close(a, b, distance) { close_is_in_square(a, b, distance) }
   if not is_in_square(a, b, @range()) { return }
   unit = 1 << @shift
   rounded = distance >> @shift
   dx = (a.x >> @shift) - (b.x >> @shift)
   dy = (a.y >> @shift) - (b.y >> @shift)
   rounds_by_under_a_unit(a.x, b.x, @shift)
-  rounds_by_under_a_unit(a.y, b.y, @shift)
   @gap_is_exact(a, b)
-  unfold is_close(a, b, distance)
-  prove rounded * unit <= distance < (rounded + 1) * unit
   if @shift == 0 { return }
   if is_close(a, b, distance) {
     rounded_is_small(a.x - b.x, a.y - b.y, dx, dy, unit, distance, rounded + 1)
@@ -60,8 +56,6 @@ proof fn rounds_by_under_a_unit(a: i32, b: i32, shift: Shift) {
   spec gap = (a >> shift) - (b >> shift)
   claim -(1 << shift) < a - b - gap * (1 << shift) < 1 << shift
   claim if -(0x7fff << shift) <= a - b <= 0x7fff << shift { -0x7fff <= gap <= 0x7fff }
-
-  cases shift
 }
 
 // Dropping the high bits does no harm if the gaps fit in the rest.
@@ -73,9 +67,6 @@ proof fn Packing.gap_is_exact(self, a: Position, b: Position) {
 
   claim gap_of(@packed(a), @packed(b)) == dx * dx + dy * dy
 
-  unfold @packed(a)
-  unfold @packed(b)
-  unfold gap_of(@packed(a), @packed(b))
   halves_subtract(a.x >> @shift, a.y >> @shift, b.x >> @shift, b.y >> @shift)
 }
 
@@ -96,7 +87,6 @@ proof fn rounded_is_small(x: Int, y: Int, dx: Int, dy: Int, unit: Int, distance:
 
   a_step_adds_little(x, y, dx * unit, dy * unit, unit, distance)
   squares_grow(distance + 2 * unit, (units + 2) * unit)
-  prove (dx * dx + dy * dy) * (unit * unit) <= ((units + 2) * (units + 2)) * (unit * unit)
 }
 
 proof fn exact_is_small(x: Int, y: Int, dx: Int, dy: Int, unit: Int, distance: Int, units: Int) {
@@ -104,10 +94,7 @@ proof fn exact_is_small(x: Int, y: Int, dx: Int, dy: Int, unit: Int, distance: I
   require dx * dx + dy * dy <= units * units, 0 <= units, (units + 2) * unit <= distance
   claim x * x + y * y <= distance * distance
 
-  prove (dx * dx + dy * dy) * (unit * unit) <= (units * units) * (unit * unit)
-
   a_step_adds_little(dx * unit, dy * unit, x, y, unit, units * unit)
-  squares_grow(units * unit + 2 * unit, distance)
 }
 
 // A move of up to `step` along each axis takes a point at most two steps farther from the origin.
@@ -117,17 +104,11 @@ proof fn a_step_adds_little(x: Int, y: Int, to_x: Int, to_y: Int, step: Int, rad
   claim to_x * to_x + to_y * to_y <= (radius + 2 * step) * (radius + 2 * step)
 
   square_after_step(x, to_x, step, radius)
-  square_after_step(y, to_y, step, radius)
 }
 
 proof fn square_after_step(from: Int, to: Int, step: Int, radius: Int) {
   require -step <= to - from <= step, 0 <= radius, from * from <= radius * radius
   claim to * to <= from * from + 2 * radius * step + step * step
-
-  length = max(from, -from)
-  prove length <= radius
-  squares_grow(max(to, -to), length + step)
-  prove length * step <= radius * step
 }
 
 proof fn squares_grow(a: Int, b: Int) {

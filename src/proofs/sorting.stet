@@ -114,7 +114,6 @@ proof fn Layout.row_has_keys(self, fleet: Fleet, positions: [Position], turn: In
   )
 
   block = fleet.blocks()[turn]
-  prove every k in 0..block_size { block *% block_size +% u32(k) == block * block_size + k }
   prove every id in start..start + turn_size {
     owner_of(fleet, positions, id)
       == if has_bit(present, id % block_size) {
@@ -142,22 +141,12 @@ spec fn tally(keys: [u32?], bucket: Int, end: Int) -> Int {
   }
 }
 
-proof fn tally_skips(keys: [u32?], from: Int, to: Int) {
-  require 0 <= from <= to <= keys.size, every id in from..to { keys[id] is none }
-  claim every bucket: u32 { tally(keys, bucket, to) == tally(keys, bucket, from) }
-  decreases to
-
-  if from < to { tally_skips(keys, from, to - 1) }
-}
-
 proof fn tally_steps(keys: [u32?], from: Int, id: Int) {
   require 0 <= from <= id < keys.size, every earlier in from..id { keys[earlier] is none }
   claim every bucket: u32 { tally(keys, bucket, id) == tally(keys, bucket, from) }
   claim every bucket: u32 {
     tally(keys, bucket, id + 1) == tally(keys, bucket, from) + Int(keys[id] == bucket)
   }
-
-  tally_skips(keys, from, id)
 }
 
 proof fn tally_of_none(keys: [u32?], bucket: u32, end: Int) {
@@ -244,20 +233,6 @@ proof fn slots_are_in_their_buckets(keys: [u32?], starts: [u32], first: Int, siz
   require is_laid_out(keys, starts, first, size)
   claim has_distinct_slots(keys, starts),
     every id, key in keys { key is none or slot_of(keys, starts, id) < size }
-
-  prove every id, key in keys {
-    if key is some(bucket) { tally(keys, bucket, id) < tally(keys, bucket, keys.size) }
-  } by {
-    if keys[id] is some(bucket) { tally_grows(keys, bucket, id, keys.size) }
-  }
-
-  prove every later in 0..keys.size {
-    every id in 0..later {
-      if keys[id] is some(bucket) { tally(keys, bucket, id) < tally(keys, bucket, later) }
-    }
-  } by {
-    if keys[id] is some(bucket) { tally_grows(keys, bucket, id, later) }
-  }
 }
 
 proof fn Layout.keys_are_buckets(
@@ -351,16 +326,6 @@ proof fn Strips.one_looks_at_the_other(
   slots_are_in_their_buckets(keys, starts, first, @size)
   tally_grows(keys, from, a, keys.size)
   tally_grows(keys, to, b, keys.size)
-  last = layout.last(from)
-  prove at != other and at < @size and other < @size
-  prove from != first - 1 and to != first - 1 and layout.is_bucket(from)
-  prove from == to or comes_before(from, to, first)
-  prove to == last or comes_before(to, last, first)
-  prove other < @ends[last] and at < @ends[last]
-  prove from == to or at < other
-  prove buckets[at] == from and buckets[other] == to
-  prove layout.is_deep_enough(@depths[at / lanes], @ends[..layout.buckets], buckets, at)
-  prove layout.is_deep_enough(@depths[other / lanes], @ends[..layout.buckets], buckets, other)
 }
 
 proof fn Strips.neighbors_meet(
@@ -392,7 +357,6 @@ proof fn Strips.neighbors_meet(
   layout.joins_neighbors(@reach, low, high, here, there)
   a_is_ghost = layout.joins(here, true, there, false)
   b_is_ghost = not a_is_ghost and layout.joins(here, false, there, true)
-  prove layout.joins(here, a_is_ghost, there, b_is_ghost)
   id_a = id_of(fleet.turn_of(a), a % block_size, a_is_ghost)
   id_b = id_of(fleet.turn_of(b), b % block_size, b_is_ghost)
   layout.has_an_id(fleet, positions, a, a_is_ghost)
@@ -419,8 +383,6 @@ proof fn Strips.neighbors_meet(
   )
   (at, other) = (slot_of(keys, starts, id_a), slot_of(keys, starts, id_b))
   prove @entries.get(at) == values[id_a] and @entries.get(other) == values[id_b]
-  prove @is_meeting(at, other, a, b) and @is_meeting(other, at, a, b)
-  prove @is_meeting(at, other, b, a) and @is_meeting(other, at, b, a)
 }
 
 proof fn Layout.has_an_id(
@@ -438,9 +400,6 @@ proof fn Layout.has_an_id(
   claim @keys(fleet, positions)[id] == @key(positions[robot], is_a_ghost)
   claim @values(fleet, positions)[id]
     == @entry(robot, positions[robot]) ^ if is_a_ghost { ghost_flags } else { 0 }
-
-  prove id / turn_size == fleet.turn_of(robot) and id % block_size == robot % block_size
-  prove (id % turn_size >= block_size) == is_a_ghost
 }
 
 proof fn entries_in_a_strip_meet(

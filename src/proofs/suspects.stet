@@ -93,9 +93,6 @@ spec fn RingFinder.is_no_new_loop(self, a: Robot, b: Robot) -> Bool {
 proof fn RingFinder.doubt_spreads(self, a: Robot, b: Robot) {
   claim if @suspects_have(b) or (@doubts(a) and reaches(@inner(), a, b)) { @doubts(b) }
 
-  unfold @doubts(a)
-  unfold @doubts(b)
-  prove reaches(@inner(), b, b)
   prove every suspect: Robot {
     if reaches(@inner(), suspect, a) and reaches(@inner(), a, b) { reaches(@inner(), suspect, b) }
   } by {
@@ -153,12 +150,6 @@ proof fn RingFinder.is_valid_after_a_beginning(
     or every other: Robot { not before.graph.has((other, yielder)) }
   claim @is_valid()
 
-  unfold before.is_valid()
-  unfold @is_valid()
-  prove every a: Robot {
-    every b: Robot { @found.unites(a, b) == before.found.unites(a, b) }
-  }
-
   prove every a: Robot {
     every b: Robot {
       if reaches(before.inner(), a, b) { reaches(@inner(), a, b) }
@@ -169,23 +160,16 @@ proof fn RingFinder.is_valid_after_a_beginning(
 
   prove every robot: Robot {
     if before.doubts(robot) { @doubts(robot) }
-  } by {
-    unfold before.doubts(robot)
-    unfold @doubts(robot)
   }
 
-  prove @is_at_rest() and @found.is_in_order()
   prove if before.suspect_count > 0 {
     before.suspects_have(
       if before.suspect_count == before.found.marks.size { 0 } else { before.suspects[0] }
     )
   }
 
-  prove @suspect_count > 0 or @found.are_all_marked()
   prove every a: Robot {
     every b: Robot { @ring_holds_for(a, b) }
-  } by {
-    prove before.ring_holds_for(a, b)
   }
 
   prove every a: Robot {
@@ -237,7 +221,6 @@ proof fn RingFinder.beginning_closes_no_new_loop(
   // The loop has the new edge, so its leader is waiting and its yielder is waited on.
   paths_join(rest, leader, a, b)
   paths_join(rest, leader, b, yielder)
-  prove reaches(rest, leader, yielder)
   paths_start_with_an_edge(rest, leader, yielder)
   paths_end_with_an_edge(rest, leader, yielder)
   prove before.found.unites(yielder, leader) and not before.doubts(leader)
@@ -264,8 +247,6 @@ proof fn RingFinder.is_valid_after_an_ending(
   require if before.found.unites(yielder, leader) { @suspects_have(leader) }
   claim @is_valid()
 
-  unfold before.is_valid()
-  unfold @is_valid()
   prove @is_at_rest() and @found.is_in_order()
   prove every a: Robot {
     every b: Robot {
@@ -279,24 +260,16 @@ proof fn RingFinder.is_valid_after_an_ending(
 
   prove every robot: Robot {
     if before.doubts(robot) and @found.mark(robot) == before.found.mark(robot) { @doubts(robot) }
-  } by {
-    unfold before.doubts(robot)
-    unfold @doubts(robot)
   }
 
   prove every a: Robot {
     every b: Robot { @ring_holds_for(a, b) }
-  } by {
-    prove before.ring_holds_for(a, b)
-    paths_start_with_an_edge(@inner(), b, a)
   }
 
   prove every a: Robot {
     every b: Robot { @is_no_new_loop(a, b) }
   } by {
-    prove before.is_no_new_loop(a, b)
     paths_carry_over(@trusted(), before.trusted(), b, a)
-    paths_start_with_an_edge(@trusted(), b, a)
   }
 
   if @suspect_count > 0 { return }
@@ -307,19 +280,7 @@ proof fn RingFinder.is_valid_after_an_ending(
   }
 
   prove before.found.are_all_marked()
-  if before.found.mark(yielder) >= first_ring {
-    before.found.has_company(yielder)
-    prove every other: Robot { not @doubts(other) } by { unfold @doubts(other) }
-    prove every other: Robot {
-      if other != yielder and before.found.unites(yielder, other) { @found.unites(other, yielder) }
-    } by {
-      prove @ring_holds_for(other, yielder)
-    }
-  }
-
-  prove every robot: Robot {
-    if before.found.mark(robot) >= first_ring { @found.mark(robot) == before.found.mark(robot) }
-  }
+  if before.found.mark(yielder) >= first_ring { before.found.has_company(yielder) }
 }
 
 // An inner path either outlasts an ending, or leads on from its leader.
@@ -365,6 +326,5 @@ proof fn Rings.has_company(self, robot: Robot) {
   claim any other: Robot { other != robot and @unites(robot, other) }
 
   ring = Int(@mark(robot)) - first_ring
-  prove @bound(ring) + smallest_ring <= @bound(ring + 1) <= @bound(@size)
   prove @lists(ring, @members[@bound(ring)]) and @lists(ring, @members[@bound(ring) + 1])
 }

@@ -33,7 +33,6 @@ proof fn Table.opens_every_near_pair(
 
   prove every at, (a, b) in meetings { @open.has(a, b) } by {
     prove is_beginning_of(events[endings + at], meetings[at], now)
-    prove events.has(:began(pair_of(events[endings + at])))
     prove @pairs().has(pair_of(events[endings + at]))
   }
 
@@ -46,7 +45,6 @@ proof fn Table.opens_every_near_pair(
       @ranges.near,
       @ranges.clear,
     )
-    prove not events.has(:ended(pair))
   }
 }
 
@@ -54,6 +52,4 @@ pub proof fn Table.pairs_are_of_two_robots(self) {
   claim every pair in @pairs() {
     pair.leader != pair.yielder and @has(pair.leader) and @has(pair.yielder)
   }
-
-  @open.lists_each_wait()
 }
