@@ -57,11 +57,12 @@ pub inline fn Chains.first(self, robot: Robot) -> u32? {
 
 pub inline fn Chains.after(self, place: u32) -> u32? {
   claim if @is_valid() and @owner(place) is some(robot) {
-    (if result is some(next) { @owner(next) == robot }) and every other: u32 {
-      if @owner(other) == robot and other != place and @is_from(place, other) {
-        @is_from(result, other)
+    (if result is some(next) { @owner(next) == robot and not @is_from(next, place) })
+      and every other: u32 {
+        if @owner(other) == robot and other != place and @is_from(place, other) {
+          @is_from(result, other)
+        }
       }
-    }
   }
 
   @place_of(@links[@node_of(place)])

@@ -44,7 +44,7 @@ pub fn Index.new(capacity: Capacity) -> Index {
 pub inline fn Index.make_room(edit self, count: Size, size: Size, key_at: fn(u32) -> u64) {
   proved require @is_valid(), @agrees_with(key_at)
   proved require every place: u32 { (@key(place) is not none) == (place < size) }
-  claim @is_valid()
+  claim @is_valid(), 1 << @bits >= min(4 * count, @slots.size)
   claim every place: u32 { @key(place) == (old self).key(place) }
 
   wanted = min(4 * count, @slots.size)

@@ -87,8 +87,8 @@ pub inline fn Pairs.is_waiting(self, robot: Robot) -> Bool {
 
 // Whether the robot leads in any pair.
 pub inline fn Pairs.is_awaited(self, robot: Robot) -> Bool {
-  claim if @is_valid() and robot < @max_robots() and not result {
-    every pair in @all() { pair.leader != robot }
+  claim if @is_valid() and robot < @max_robots() {
+    result == any pair in @all() { pair.leader == robot }
   }
 
   not @by_leader.is_empty(robot)
