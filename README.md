@@ -48,7 +48,7 @@ The demo has four robots deadlock at a crossing, and get out of it: `stet build 
 | `rings()` | Returns the rings, with `size`, `robots(ring)`, `find(robot)`, `has(robot)` and `all_robots()`. |
 | `reserve(max_robots:, max_pairs:)` | Makes the table larger, and keeps all that's in it. |
 
-Events and rings are borrowed from the table, so use or copy them before the next `tick`, `add`, `remove`, `rings` or `reserve`. Positions are pairs of `i32`, and times are `Int`, in any units.
+Events and rings are borrowed from the table, so use or copy them before the next `tick`, `add`, `remove`, `rings` or `reserve`. Don't assign to the rings, since the next search builds on them. Positions are pairs of `i32`, and times are `Int`, in any units.
 
 `add`, `remove` and `tick` can fail with a `Refusal`. If a tick would leave more than `max_pairs` encounters, it fails with `:too_many_pairs` and makes no decisions, so call `reserve` and repeat it before any robot moves. A table for n robots never needs more than n(n - 1)/2.
 
@@ -73,22 +73,36 @@ Those are averages. The table sorts its robots by position, and sorts them again
 
 ## What's proved
 
-The proofs are about calls that return, and the compiler checks those on `tick` for the rules that this project passes to it.
+These hold for any positions, ranges and order of calls.
 
-- No tick or removal rewrites a right of way or a start time. Every pair that's open after a tick either was open before, exactly as it is, or is among that tick's beginnings. A removal opens none.
-- A refused `tick`, `add` or `remove` leaves the robots, encounters and rings as they were. A tick also keeps a cache of where the robots are, and that a refusal doesn't spoil it is only tested.
+- **No beginning or ending is late.** After a tick, every two robots within `near` are in an encounter, so one of them is waiting. No two that are past `clear` are in one.
+- **None is early or repeated.** A tick only begins an encounter for two robots in the table that are within `near` and have none, in either order. It only ends one that's open and past `clear`. No event comes twice, and the endings come first.
+- **The pairs change just as the events say.** So right of way and the start time stay fixed. A beginning has the tick's time, and the leader that your rule chose.
+- **Removing a robot** ends all its pairs, with one ending for each, and leaves the others as they were. A robot that reuses its number inherits none.
+- **`pair(a, b)` and `is_waiting` agree with `pairs()`,** whichever robot is named first.
+- **The rings are exactly the groups of robots that wait on one another,** with each robot listed once, however many changes come between searches.
+- **A refused call changes no robot, encounter or ring,** and all of the above still holds afterward. A refused tick doesn't ask your rule. `add` and `remove` are refused just when the number is taken or too large, or isn't in the table. A tick is refused with `:no_position` just when a robot has none, and names the lowest.
+- **`reserve`** keeps every robot and pair, and gives the room that was asked for.
 - In a native build, no call in the table above allocates or frees, apart from `new`, `reserve` and whatever your rule does.
-- A pair has the same key in the index whichever robot is named first, and no other pair has it.
-- The test of distance that decides each beginning and ending is exact for all positions. Choosing the pairs to test is only tested, apart from one step: two robots within the search's reach are no more columns apart than it allows for.
+
+The claims are in encounters.stet, and proved.stet ties them to what `tick`, `remove` and `rings` return. They rest on proofs of the index, the chains, the search for near pairs and the search for rings, whose lemmas are in src/proofs/.
+
+### Where the proofs stop
+
+- They're about calls that return. They don't show that a call won't panic or loop forever.
+- They allow any tick that has its positions to be refused with `:too_many_pairs`.
+- That a tick doesn't begin the same encounter twice, or one of a robot with itself, is checked at run time as each begins. The proofs rely on those checks, and on one that a search for rings has room for its results.
+- The compiler checks the claims on `tick` for the rules that this project passes to it, one of which may give any answers. The claim on who leads only covers a rule that changes nothing itself.
+- The claim on rings is lost if you assign to what `rings()` returns.
 
 ## What's only tested
 
-These are tested against a plain model, in tests/model.tests. The built package also runs the busy floor beside a plain version, in test/busy_floor.stet, and a million robots go through layouts with known answers, in test/large_fleets.stet.
+These are tested against a plain model in tests/model.tests, and by the tests beside each module. The built package also runs the busy floor beside a plain version, in test/busy_floor.stet, and a million robots go through layouts with known answers, in test/large_fleets.stet.
 
-- Every near pair is found, and an encounter ends exactly when its robots are clear or one is removed, however far they move in a tick.
-- Every encounter has one beginning and at most one ending, and your rule is asked once for it. That a pair isn't already open is also checked at run time, as each one begins.
-- Removing a robot ends all its pairs, and a robot that reuses its number inherits none.
-- The rings are exactly the groups of robots that wait on one another.
-- A tick is refused only if it lacks a position or room, a refused one loses no event, and `reserve` loses nothing.
+- A tick is only refused with `:too_many_pairs` if it would leave more than `max_pairs` encounters.
+- Calls finish, and none of the checks above fails.
+- Your rule is asked just once for each encounter.
+- A ring that's a single loop is listed in the order that its robots wait.
+- Which refusal `add` or `remove` gives.
 
 Indexes and sums that the compiler can't prove safe are checked at run time. So are the arguments' ranges: a call panics unless `1 <= near < clear < 2^31`, each capacity is from 0 to 2^30, and a ring's number is below `size`.
