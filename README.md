@@ -81,7 +81,7 @@ These hold for any positions, ranges and order of calls.
 - **Removing a robot** ends all its pairs, with one ending for each, and leaves the others as they were. A robot that reuses its number inherits none.
 - **`pair(a, b)` and `is_waiting` agree with `pairs()`,** whichever robot is named first.
 - **The rings are exactly the groups of robots that wait on one another,** with each robot listed once, however many changes come between searches.
-- **A refused call changes no robot, encounter or ring,** and all of the above still holds afterward. A refused tick doesn't ask your rule. `add` and `remove` are refused just when the number is taken or too large, or isn't in the table. A tick is refused with `:no_position` just when a robot has none, and names the lowest.
+- **A refused call changes no robot, encounter or ring,** and all of the above still holds afterward. `add` and `remove` are refused just when the number is taken or too large, or isn't in the table. A tick is refused with `:no_position` just when a robot has none, and names the lowest.
 - **`reserve`** keeps every robot and pair, and gives the room that was asked for.
 - In a native build, no call in the table above allocates or frees, apart from `new`, `reserve` and whatever your rule does.
 
@@ -101,7 +101,7 @@ These are tested against a plain model in tests/model.tests, and by the tests be
 
 - A tick is only refused with `:too_many_pairs` if it would leave more than `max_pairs` encounters.
 - Calls finish, and none of the checks above fails.
-- Your rule is asked just once for each encounter.
+- Your rule is asked just once for each encounter, and not in a refused tick.
 - A ring that's a single loop is listed in the order that its robots wait.
 - Which refusal `add` or `remove` gives.
 
