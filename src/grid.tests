@@ -1,4 +1,5 @@
 import random
+import ./packing { lanes }
 
 // No pair is open, so this returns every one that the grid doesn't pass over.
 fn Grid.look(edit self, fleet: Fleet, positions: [Position]) -> List<Meeting> {
@@ -142,4 +143,19 @@ test "a crowd is given up on as soon as its ghosts alone are too many pairs" {
   open = Pairs.new(200, 10)
   expect grid.list_meetings(survey, fleet, positions, open, edit meetings) fails TooManyPairs {}
   expect meetings[0] == (0, 0)
+}
+
+// Returns how many entries each robot is compared with, on average, if no two robots are near.
+fn comparisons_for_each(positions: [Position], near: Distance) -> Int {
+  var grid = Grid.new(near, positions.size, 0), fleet = Fleet.new(positions.size)
+  for robot in 0..positions.size { fleet.add(u32(robot)) }
+  survey = grid.survey(fleet, positions)
+  var meetings = List<Meeting>()
+  expect grid.list_meetings(survey, fleet, positions, Pairs.new(0, 0), edit meetings) == 0
+  grid.strips.depths[..grid.strips.rows()].sum(depth => Int(depth) * lanes) / positions.size
+}
+
+test "a row of robots that are 65,536 apart aren't all compared with one another" {
+  row = List.filled_by(2000, n => Position { x: i32(n * 65_536), y: 0 })
+  expect comparisons_for_each(row, 1) <= 32
 }
