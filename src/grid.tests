@@ -159,3 +159,40 @@ test "a row of robots that are 65,536 apart aren't all compared with one another
   row = List.filled_by(2000, n => Position { x: i32(n * 65_536), y: 0 })
   expect comparisons_for_each(row, 1) <= 32
 }
+
+// Each of these gives a robot's place in units of the spacing, from 0 up to the count.
+table Shape {
+  row
+  column
+  diagonal
+  lattice
+  two_rows
+}
+
+fn Shape.place(self, n: Int, count: Int) -> (Int, Int) {
+  match self {
+    :row => (n, 0)
+    :column => (0, n)
+    :diagonal => (n, count - n)
+    :lattice => (n % count.isqrt(), n / count.isqrt())
+    :two_rows => (n / 2, n % 2)
+  }
+}
+
+// The buckets are picked by fixed arithmetic, so some spacing or other is bound to fill a few of
+// them. It mustn't be a round one, in binary or in decimal.
+test "robots that are spread out evenly are each compared with only a few others" {
+  (shape, count, near) = (each(Shape.all), each(300, 1000), each(1, 10, 1000))
+  places = List.filled_by(count, n => shape.place(n, count))
+  extent = places.map(((x, y)) => max(x, y)).max() else 0
+  spacings = [1, 3, 1000].flat_map(unit => List.filled_by(32, k => unit << k))
+    + List.filled_by(10, k => 10.pow(k))
+  for spacing in spacings {
+    if spacing < 4 * near or spacing * extent >= 1 << 32 { continue }
+    positions = places.map(((x, y)) => {
+      Position { x: i32(x * spacing - (1 << 31)), y: i32(y * spacing - (1 << 31)) }
+    })
+
+    expect comparisons_for_each(positions, near) <= 32
+  }
+}
