@@ -38,6 +38,11 @@ pub type Reach = Int where 1 <= it < 1 << 32
 // buckets from the last one.
 const golden: u32 = 0x9e37_79b9
 
+// 2^32 times a quarter of the square root of 15, which is about 0.97. Each x is scaled by that
+// fraction, so that no column's width is a round number. A strip's columns may wrap around the
+// buckets, and robots that are a round distance apart would otherwise land in the same few.
+const squeeze: u64 = 0xf7de_f58a
+
 pub type Strips {
   pub readonly reach: Reach,
   // Where each bucket's entries end.
@@ -221,10 +226,14 @@ inline fn unsigned(coordinate: i32) -> u32 {
   u32.wrap(coordinate) ^ (1 << 31)
 }
 
+inline fn column_of(x: i32, shift: Shift) -> u32 {
+  u32((u64(unsigned(x)) * squeeze) >> 32) >> shift
+}
+
 // Robots that are within reach are never more than a span of columns apart.
 pub proof fn neighbors_are_within_a_span(a: i32, b: i32, reach: Reach, shift: Shift) {
   require Int(b) - Int(a) <= reach
-  claim Int(unsigned(b) >> shift) <= Int(unsigned(a) >> shift) + span_for(reach, shift)
+  claim Int(column_of(b, shift)) <= Int(column_of(a, shift)) + span_for(reach, shift)
 }
 
 fn span_for(reach: Reach, column_shift: Shift) -> Int { reach.ceil_div(1 << column_shift) }
@@ -256,8 +265,8 @@ fn layout_for(reach: Reach, robots: Size, low: Position, high: Position) -> Layo
   strips = Int(unsigned(high.y) >> hashed.strip_shift) - bottom + 1
   for column_shift in max(bits - 3, 0)..=hashed.column_shift {
     span = span_for(reach, column_shift)
-    left = unsigned(low.x) >> column_shift
-    stride = Int(unsigned(high.x) >> column_shift) - left + 1 + span
+    left = column_of(low.x, column_shift)
+    stride = Int(column_of(high.x, column_shift)) - left + 1 + span
     if stride > buckets / strips { continue }
     return Layout {
       ..hashed,
@@ -467,7 +476,7 @@ inline fn Layout.row(self, block: u32, positions: [Position]) -> Row {
 inline fn Layout.lane(self, robot: Robot, position: Position) -> (Entry, u32, u32, u32) {
   claim @is_lane(result.0, result.1, result.2, result.3 <= @ghost_height, robot, position)
 
-  column = unsigned(position.x) >> @column_shift
+  column = column_of(position.x, @column_shift)
   strip = unsigned(position.y) >> @strip_shift
   height = if strip == 0 {
     u32.max_value()
@@ -504,8 +513,8 @@ spec fn is_in_box(position: Position, low: Position, high: Position) -> Bool {
   low.x <= position.x <= high.x and low.y <= position.y <= high.y
 }
 
-// Which strip or column a coordinate is in.
-spec fn cell(coordinate: i32, shift: Shift) -> u32 { unsigned(coordinate) >> shift }
+// Which strip a coordinate is in.
+spec fn strip_of(y: i32, shift: Shift) -> u32 { unsigned(y) >> shift }
 
 spec fn Layout.is_made_for(self, reach: Reach, low: Position, high: Position) -> Bool {
   @ghost_height == reach - 1
@@ -521,23 +530,23 @@ spec fn Layout.is_hashed(self) -> Bool {
 }
 
 spec fn Layout.is_plain(self, low: Position, high: Position) -> Bool {
-  bottom = Int(cell(low.y, @strip_shift)) - 1
-  left = cell(low.x, @column_shift)
+  bottom = Int(strip_of(low.y, @strip_shift)) - 1
+  left = column_of(low.x, @column_shift)
   @hash_shift == 0
     and @mask == u32.max_value()
     and @buckets <= 1 << 32
-    and @stride == cell(high.x, @column_shift) - left + 1 + @span
-    and @buckets == (cell(high.y, @strip_shift) - bottom + 1) * @stride
+    and @stride == column_of(high.x, @column_shift) - left + 1 + @span
+    and @buckets == (strip_of(high.y, @strip_shift) - bottom + 1) * @stride
     and @origin == (bottom * @stride + left).floor_mod(1 << 32)
 }
 
 // The strip of a robot's own entry, or of its ghost.
 spec fn Layout.strip(self, position: Position, is_a_ghost: Bool) -> u32 {
-  cell(position.y, @strip_shift) -% u32(is_a_ghost)
+  strip_of(position.y, @strip_shift) -% u32(is_a_ghost)
 }
 
 spec fn Layout.has_ghost(self, position: Position) -> Bool {
-  strip = cell(position.y, @strip_shift)
+  strip = strip_of(position.y, @strip_shift)
   strip != 0 and unsigned(position.y) - (strip << @strip_shift) <= @ghost_height
 }
 
@@ -546,7 +555,7 @@ spec fn Layout.key(self, position: Position, is_a_ghost: Bool) -> u32? {
   opaque
 
   if is_a_ghost and not @has_ghost(position) { return none }
-  @bucket(cell(position.x, @column_shift), @strip(position, is_a_ghost))
+  @bucket(column_of(position.x, @column_shift), @strip(position, is_a_ghost))
 }
 
 // The last bucket that an entry has to look at.

@@ -24,8 +24,8 @@ proof fn Layout.joins_neighbors(
     low,
     high,
     @strip(a, a_is_ghost),
-    cell(a.x, @column_shift),
-    cell(b.x, @column_shift),
+    column_of(a.x, @column_shift),
+    column_of(b.x, @column_shift),
   )
 }
 
@@ -41,7 +41,7 @@ proof fn Layout.has_a_bucket_for(
   claim if @key(position, is_a_ghost) is some(bucket) { @is_bucket(bucket) }
 
   if is_a_ghost and not @has_ghost(position) { return }
-  column = cell(position.x, @column_shift)
+  column = column_of(position.x, @column_shift)
   @sees_along_a_strip(low, high, @strip(position, is_a_ghost), column, column)
 }
 
@@ -56,15 +56,15 @@ proof fn Layout.columns_are_within_a_span(self, reach: Reach, a: i32, b: i32) {
   require @span == span_for(reach, @column_shift)
     or (@span == 1 and (reach <= 1 << @column_shift or @column_shift == 31))
   require 0 <= b - a <= reach
-  claim 0 <= cell(b, @column_shift) - cell(a, @column_shift) <= @span
+  claim 0 <= column_of(b, @column_shift) - column_of(a, @column_shift) <= @span
 
   // This is the plain layout's case. A hashed one's columns are as wide as the reach.
   neighbors_are_within_a_span(a, b, reach, @column_shift)
 }
 
 spec fn Layout.has_cell(self, low: Position, high: Position, strip: u32, column: u32) -> Bool {
-  cell(low.y, @strip_shift) - 1 <= strip <= cell(high.y, @strip_shift)
-    and cell(low.x, @column_shift) <= column <= cell(high.x, @column_shift)
+  strip_of(low.y, @strip_shift) - 1 <= strip <= strip_of(high.y, @strip_shift)
+    and column_of(low.x, @column_shift) <= column <= column_of(high.x, @column_shift)
 }
 
 proof fn Layout.entry_is_in_the_box(
@@ -75,7 +75,7 @@ proof fn Layout.entry_is_in_the_box(
   is_a_ghost: Bool,
 ) {
   require is_in_box(position, low, high), not is_a_ghost or @has_ghost(position)
-  claim @has_cell(low, high, @strip(position, is_a_ghost), cell(position.x, @column_shift))
+  claim @has_cell(low, high, @strip(position, is_a_ghost), column_of(position.x, @column_shift))
 }
 
 proof fn Layout.sees_along_a_strip(
@@ -119,8 +119,8 @@ proof fn masks_wrap(n: u32, mask: u32, bits: Int) {
 proof fn Layout.counts_along_strips(self, low: Position, high: Position, strip: u32, column: u32) {
   require @is_plain(low, high), @has_cell(low, high, strip, column)
 
-  spec bottom = Int(cell(low.y, @strip_shift)) - 1
-  spec left = cell(low.x, @column_shift)
+  spec bottom = Int(strip_of(low.y, @strip_shift)) - 1
+  spec left = column_of(low.x, @column_shift)
   claim @bucket(column, strip) == (strip - bottom) * @stride + column - left
   claim @bucket(column, strip) + @span < @buckets
 
