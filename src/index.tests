@@ -76,3 +76,17 @@ test "it keeps every key as it spreads out, and is never more than half full" {
     }
   }
 }
+
+// Returns how many slots a search passes over before it finds one of the keys, on average.
+fn steps_for_each(keys: [u64]) -> Int {
+  var index = Index.new(keys.size)
+  index.make_room(keys.size, 0, place => keys[place])
+  for place, key in keys { index.add(key, u32(place), other => keys[other]) }
+  steps =
+    keys.sum(key => index.wrap(index.slot_for(key, place => keys[place]) - index.home_of(key)))
+  steps / keys.size
+}
+
+test "a queue of robots whose numbers are 321 apart doesn't pile up" {
+  expect steps_for_each(List.filled_by(1000, n => key_of(u32(321 * n), u32(321 * (n + 1))))) <= 3
+}
