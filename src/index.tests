@@ -90,3 +90,19 @@ fn steps_for_each(keys: [u64]) -> Int {
 test "a queue of robots whose numbers are 321 apart doesn't pile up" {
   expect steps_for_each(List.filled_by(1000, n => key_of(u32(321 * n), u32(321 * (n + 1))))) <= 3
 }
+
+type First = Int where 0 <= it < 1 << 29
+type Step = Int where 1 <= it <= 1 << 20
+
+// These fill the index to its limit of a half, where keys at random take half a step each.
+test "searches are short, however regularly the robots are numbered" (
+  a: First,
+  b: First,
+  step: Step,
+  other_step: Step,
+) {
+  for b_step in [Int(step), Int(other_step), 0] {
+    keys = Set.of(List.filled_by(512, n => key_of(u32(a + n * step), u32(b + n * b_step))))
+    expect steps_for_each(keys.keys()) <= 3
+  }
+}
