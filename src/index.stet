@@ -195,7 +195,16 @@ inline fn Index.wrap(self, slot: Int) -> Int {
 inline fn Index.home_of(self, key: u64) -> Int {
   claim result == home(key, @bits), 0 <= result < 1 << @bits
 
-  Int((key *% multiplier) >> (64 - @bits))
+  Int(scrambled(key) >> (64 - @bits))
+}
+
+// One product would send evenly spaced keys to evenly spaced slots, which for some numberings of
+// the robots are all the same few. Two still pile up now and then.
+inline fn scrambled(key: u64) -> u64 { stirred(stirred(key)) *% multiplier }
+
+inline fn stirred(word: u64) -> u64 {
+  product = word *% multiplier
+  product ^ (product >> 32)
 }
 
 // The claims above are written in these terms.
@@ -256,5 +265,5 @@ spec fn home(key: u64, bits: Bits) -> Int {
 
   claim 0 <= result < 1 << bits
 
-  Int((key *% multiplier) >> (64 - bits))
+  Int(scrambled(key) >> (64 - bits))
 }
