@@ -570,7 +570,7 @@ pub spec fn Table.has_every_near_pair(self, positions: [Position]) -> Bool {
 
 spec fn Table.has_both(self, pair: Pair) -> Bool { @has(pair.leader) and @has(pair.yielder) }
 
-spec fn Table.is_first_from(self, robot: Robot, start: Int) -> Bool {
+pub spec fn Table.is_first_from(self, robot: Robot, start: Int) -> Bool {
   @has(robot)
     and robot >= start
     and every other: Robot { not (@has(other) and start <= other < robot) }

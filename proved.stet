@@ -26,7 +26,7 @@ pub fn run_one_cycle(
   _ = table.remove(b)
 }
 
-// The events that `tick` returns are the ones that `advance` makes its claims about.
+// What `advance` claims is true of `tick`, with the caller's own arguments.
 pub fn tick(
   edit table: Table,
   now: Int,
@@ -36,6 +36,22 @@ pub fn tick(
   claim if succeeds {
     table.follows(old table, result) and (old table).are_due(result, now, positions)
   }
+
+  claim if succeeds {
+    every event in result { is_as_answered(event, answers) }
+  }
+
+  claim if succeeds {
+    table.has_every_near_pair(positions) and every pair in table.pairs() {
+      are_within(positions, pair.leader, pair.yielder, table.ranges.clear)
+    }
+  }
+
+  claim table.has_robots_of(old table), has_same_limits(table, old table)
+  claim if fails { table.pairs() == (old table).pairs() }
+  claim succeeds or fails :no_position(_) or fails :too_many_pairs
+  claim (fails :no_position(_)) == any robot: Robot { table.has(robot) and robot >= positions.size }
+  claim if fails :no_position(robot) { table.is_first_from(robot, positions.size) }
 
   // The harm to avoid: two robots are near each other, and neither is told to wait.
   claim if succeeds {
@@ -118,4 +134,23 @@ pub fn rings_are_right(ranges: Ranges, calls: [Call], answers: [List<Bool>]) -> 
       }
     }
   )
+}
+
+// The claims above are written in these terms.
+
+// Whether a beginning's leader is the one that the rule chose, when asked with the lower number
+// first. A tick that's missing an answer doesn't return.
+spec fn is_as_answered(event: Event, answers: [List<Bool>]) -> Bool {
+  if event is :began(pair) {
+    (low, high) = (min(pair.leader, pair.yielder), max(pair.leader, pair.yielder))
+    if low < answers.size and high < answers[low].size {
+      answers[low][high] == (pair.leader == low)
+    }
+  }
+}
+
+spec fn has_same_limits(table: Table, other: Table) -> Bool {
+  table.ranges == other.ranges
+    and table.max_robots() == other.max_robots()
+    and table.max_pairs() == other.max_pairs()
 }
