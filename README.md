@@ -79,9 +79,9 @@ These hold for any positions, ranges and order of calls.
 - **None is early or repeated.** A tick only begins an encounter for two robots in the table that are within `near` and have none, in either order. It only ends one that's open and past `clear`. No event comes twice, and the endings come first.
 - **The pairs change just as the events say.** So right of way and the start time stay fixed. A beginning has the tick's time, and the leader that your rule chose.
 - **Removing a robot** ends all its pairs, with one ending for each, and leaves the others as they were. A robot that reuses its number inherits none.
-- **`pair(a, b)` and `is_waiting` agree with `pairs()`,** whichever robot is named first.
-- **The rings are exactly the groups of robots that wait on one another,** with each robot listed once, however many changes come between searches.
-- **A refused call changes no robot, encounter or ring,** and all of the above still holds afterward. `add` and `remove` are refused just when the number is taken or too large, or isn't in the table. A tick is refused with `:no_position` just when a robot has none, and names the lowest.
+- **`pair(a, b)` and `is_waiting` agree with `pairs()`,** whichever robot is named first, and `pairs()` lists each encounter once.
+- **The rings are exactly the groups of robots that wait on one another,** with each robot listed once, however many changes come between searches. Asking for them changes no robot or encounter.
+- **A refused call changes no robot, encounter or ring,** and all of the above still holds afterward. `add` and `remove` are refused just when the number is taken or too large, or isn't in the table, and the refusal says which. A tick is refused with `:no_position` just when a robot has none, and names the lowest.
 - **`reserve`** keeps every robot and pair, and gives the room that was asked for.
 - In a native build, no call in the table above allocates or frees, apart from `new`, `reserve` and whatever your rule does.
 
@@ -103,6 +103,5 @@ These are tested against a plain model in tests/model.tests, and by the tests be
 - Calls finish, and none of the checks above fails.
 - Your rule is asked just once for each encounter, and not in a refused tick.
 - A ring that's a single loop is listed in the order that its robots wait.
-- Which refusal `add` or `remove` gives.
 
 Indexes and sums that the compiler can't prove safe are checked at run time. So are the arguments' ranges: a call panics unless `1 <= near < clear < 2^31`, each capacity is from 0 to 2^30, and a ring's number is below `size`.

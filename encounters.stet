@@ -120,7 +120,7 @@ pub fn Table.pairs(self) -> [Pair] { @open.all() }
 
 // Returns two robots' encounter, whichever is named first.
 pub fn Table.pair(self, a: Robot, b: Robot) -> Pair? {
-  // It agrees with pairs(), which therefore has no two encounters of the same robots.
+  // It agrees with pairs().
   claim if result is some(pair) { @pairs().has(pair) and pair.joins(a, b) }
   claim every pair in @pairs() {
     if pair.joins(a, b) { result == pair }
@@ -153,8 +153,10 @@ inline fn Table.find_rings(edit self) {
 // Adds a robot, which takes part from the next tick.
 pub fn Table.add(edit self, robot: Robot) fails Refusal {
   claim fails == (robot >= (old self).max_robots() or (old self).has(robot))
+  claim if robot >= (old self).max_robots() { fails :number_too_large(robot) }
+  claim if (old self).has(robot) { fails :number_in_use(robot) }
   claim if fails { identical(self, old self) } else { @has(robot) }
-  claim @pairs() == (old self).pairs()
+  claim @pairs() == (old self).pairs(), @has_limits_of(old self)
   claim every other: Robot { other == robot or @has(other) == (old self).has(other) }
 
   if robot >= @max_robots() { fail :number_too_large(robot) }
@@ -171,7 +173,8 @@ pub fn Table.remove(edit self, robot: Robot) -> edit [Event] fails Refusal {
 
 // Does a removal's work, and returns the number of events.
 fn Table.withdraw(edit self, robot: Robot) -> Size fails Refusal {
-  claim fails == not (old self).has(robot)
+  claim if (old self).has(robot) { succeeds } else { fails :unknown_robot(robot) }
+  claim @has_limits_of(old self)
   claim if fails { identical(self, old self) } else { not @has(robot) }
   claim every other: Robot { other == robot or @has(other) == (old self).has(other) }
 
@@ -514,6 +517,12 @@ pub spec fn Table.waits(self) -> Graph { @finder.graph }
 
 pub spec fn Table.has_robots_of(self, other: Table) -> Bool {
   every robot: Robot { @has(robot) == other.has(robot) }
+}
+
+pub spec fn Table.has_limits_of(self, other: Table) -> Bool {
+  @ranges == other.ranges
+    and @max_robots() == other.max_robots()
+    and @max_pairs() == other.max_pairs()
 }
 
 // Whether just the robot's pairs are gone, and the events are one ending for each.

@@ -47,7 +47,7 @@ pub fn tick(
     }
   }
 
-  claim table.has_robots_of(old table), has_same_limits(table, old table)
+  claim table.has_robots_of(old table), table.has_limits_of(old table)
   claim if fails { table.pairs() == (old table).pairs() }
   claim succeeds or fails :no_position(_) or fails :too_many_pairs
   claim (fails :no_position(_)) == any robot: Robot { table.has(robot) and robot >= positions.size }
@@ -85,7 +85,9 @@ pub fn tick(
 
 // The same for `remove` and `withdraw`. A robot that then takes the number inherits nothing.
 pub fn replace_robot(edit table: Table, robot: Robot) -> List<Event> {
-  claim fails == not (old table).has(robot)
+  claim if (old table).has(robot) { succeeds } else { fails :unknown_robot(robot) }
+  claim if fails { identical(table, old table) }
+  claim table.has_robots_of(old table), table.has_limits_of(old table)
   claim if succeeds {
     table.has_ended(old table, result, robot) and not table.is_waiting(robot)
   }
@@ -97,6 +99,14 @@ pub fn replace_robot(edit table: Table, robot: Robot) -> List<Event> {
   events = copy table.remove(robot)
   table.add(robot)
   events
+}
+
+// Asking for the rings breaks none of them.
+pub fn look_at_rings(edit table: Table) {
+  claim table.pairs() == (old table).pairs()
+  claim table.has_robots_of(old table), table.has_limits_of(old table)
+
+  _ = table.rings()
 }
 
 pub type Call =
@@ -147,10 +157,4 @@ spec fn is_as_answered(event: Event, answers: [List<Bool>]) -> Bool {
       answers[low][high] == (pair.leader == low)
     }
   }
-}
-
-spec fn has_same_limits(table: Table, other: Table) -> Bool {
-  table.ranges == other.ranges
-    and table.max_robots() == other.max_robots()
-    and table.max_pairs() == other.max_pairs()
 }

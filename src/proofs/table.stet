@@ -48,6 +48,17 @@ proof fn Table.opens_every_near_pair(
   }
 }
 
+// The claims about pairs() mostly treat it as a set, which would let it list one pair twice.
+pub proof fn Table.lists_each_encounter_once(self) {
+  claim every i, first in @pairs() {
+    every j, second in @pairs() {
+      if first.joins(second.leader, second.yielder) { i == j }
+    }
+  }
+
+  @open.has_no_robots_twice()
+}
+
 pub proof fn Table.pairs_are_of_two_robots(self) {
   claim every pair in @pairs() {
     pair.leader != pair.yielder and @has(pair.leader) and @has(pair.yielder)
