@@ -52,6 +52,14 @@ test "neighbors on all sides are found once, when the floor is too large for a p
   }
 }
 
+// The sort needs an empty bucket. Here the strips are hashed, and nearly every robot and its ghost
+// have a bucket each.
+test "a row that's spread over as many buckets as it can fill is still sorted" {
+  var row = List.filled_by(each(40..128), n => Position { x: i32(n), y: 0 })
+  row.push(Position { x: 1 << 30, y: 1 << 30 })
+  expect_all_found_once(row, 1)
+}
+
 test "pairs at just the distance are told from those just past it, when packing rounds" {
   scale = i32(each(1, 819, 820, 1001, 65_536, 400_000_000))
   for shift in i32(0)..40 {

@@ -156,6 +156,16 @@ fn Trial.compare_rings(edit self) {
 
   expect rings.size == distinct_rings.size
   expect rings.all_robots().sorted() == distinct_rings.keys().flatten().sorted()
+  for ring in 0..rings.size { @model.expect_waiting_order(rings.robots(ring)) }
+}
+
+// A ring with no more pairs than robots is a single loop, in which each waits on the next.
+fn Model.expect_waiting_order(self, ring: [Robot]) {
+  inside = @pairs.filter(pair => ring.has(pair.leader) and ring.has(pair.yielder))
+  if inside.size > ring.size { return }
+  for at, robot in ring {
+    expect inside.any(pair => pair.yielder == robot and pair.leader == ring[(at + 1) % ring.size])
+  }
 }
 
 // Returns a coordinate within reach of another, without leaving the floor.
