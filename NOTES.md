@@ -5,6 +5,7 @@
 - **When is a robot waiting?** The table sees only positions. It takes a robot to wait on another for as long as it yields to it in an open encounter, whether or not it has stopped.
 - **Who breaks a ring?** Right of way is fixed, so the table only flags it. The caller has to move a robot clear, or remove one.
 - **What if there are more pairs than room?** The table can't allocate in a tick, and a pair that was left out could collide. So it refuses the whole tick, and the caller can make room and repeat it.
+- **May reading the rings take two calls?** It takes one, `rings()`, which searches and then lends the table's own rings. Stet can only lend those for editing, so a caller who assigns to them breaks rule 5. README.md warns of that. To rule it out, either one call would search and another read, or every `tick` and `remove` would pay for a search.
 
 ## Rules that must always hold
 1. Two robots that are near each other after a tick are in an encounter, and it lasts until they're clearly apart or one is removed.

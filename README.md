@@ -48,7 +48,7 @@ The demo has four robots deadlock at a crossing, and get out of it: `stet build 
 | `rings()` | Returns the rings, with `size`, `robots(ring)`, `find(robot)`, `has(robot)` and `all_robots()`. |
 | `reserve(max_robots:, max_pairs:)` | Makes the table larger, and keeps all that's in it. |
 
-Events and rings are borrowed from the table, so use or copy them before the next `tick`, `add`, `remove`, `rings` or `reserve`. Don't assign to the rings, since the next search builds on them. Positions are pairs of `i32`, and times are `Int`, in any units.
+Events and rings are borrowed from the table, so use or copy them before the next `tick`, `add`, `remove`, `rings` or `reserve`. Don't assign to the rings, since the next search builds on them: the table could then miss a ring, or panic. Positions are pairs of `i32`, and times are `Int`, in any units.
 
 `add`, `remove` and `tick` can fail with a `Refusal`. If a tick would leave more than `max_pairs` encounters, it fails with `:too_many_pairs` and makes no decisions, so call `reserve` and repeat it before any robot moves. A table for n robots never needs more than n(n - 1)/2.
 
@@ -70,6 +70,8 @@ bench/main.stet has robots driving across an open floor:
 | 1,000,000 | 1 m² | 2,100,000 | 65 ms | 75 ms | 1 µs |
 
 Those are averages. The table sorts its robots by position, and sorts them again when several have moved about three quarters of `near`, so that tick takes two or three times as long. If robots move that far in every tick, 10,000 of them take about 0.35 ms. Numbers that are close together are quicker than scattered ones. bench/odd_loads.stet times cases like these.
+
+The table's hashes are fixed, so someone who chooses positions or numbers to defeat them can make a tick slow, though not wrong.
 
 ## What's proved
 
@@ -103,5 +105,6 @@ These are tested against a plain model in tests/model.tests, and by the tests be
 - Calls finish, and none of the checks above fails.
 - Your rule is asked just once for each encounter, and not in a refused tick.
 - A ring that's a single loop is listed in the order that its robots wait.
+- Robots that are evenly numbered don't pile up in the index, and those that are a round distance apart are each compared with only a few others.
 
-Indexes and sums that the compiler can't prove safe are checked at run time. So are the arguments' ranges: a call panics unless `1 <= near < clear < 2^31`, each capacity is from 0 to 2^30, and a ring's number is below `size`.
+Indexes and sums that the compiler can't prove safe are checked at run time. So are the arguments' ranges: a call panics unless `1 <= near < clear < 2^31`, each capacity is from 0 to 2^30, and a ring's number is below `size`. `new` and `reserve` stop the program if the system won't give them the memory.
