@@ -1,11 +1,7 @@
 # Notes
 
 ## Open questions about the spec
-- **Who decides right of way?** The spec gives no rule, and a fixed ranking could never form a ring. So the caller passes a rule to each tick, and the table asks it once for each encounter.
-- **When is a robot waiting?** The table sees only positions. It takes a robot to wait on another for as long as it yields to it in an open encounter, whether or not it has stopped.
-- **Who breaks a ring?** Right of way is fixed, so the table only flags it. The caller has to move a robot clear, or remove one.
-- **What if there are more pairs than room?** The table can't allocate in a tick, and a pair that was left out could collide. So it refuses the whole tick, and the caller can make room and repeat it.
-- **May reading the rings take two calls?** It takes one, `rings()`, which searches and then lends the table's own rings. Stet can only lend those for editing, so a caller who assigns to them breaks rule 5. README.md warns of that. To rule it out, either one call would search and another read, or every `tick` and `remove` would pay for a search.
+None.
 
 ## Rules that must always hold
 1. Two robots that are near each other after a tick are in an encounter, and it lasts until they're clearly apart or one is removed.
@@ -13,10 +9,20 @@
 3. Right of way and the start time stay fixed during an encounter.
 4. Removing a robot ends all its pairs, and no others, before its number can be reused.
 5. A robot is flagged exactly when it's in a ring of robots that all wait on one another.
-6. A call that's refused changes no encounter and loses no event.
+6. A call that's refused changes no encounter or back-off, and loses no event.
 7. Only making a table, or making it larger, allocates.
+8. A robot is called stuck exactly when it's in a ring or waits, however indirectly, on a robot in one.
+9. After a plan, every loop of waiting has a robot backing off, and each choice was made for a loop that had none.
+10. A robot backs off until a plan finds nobody waiting on it, or it's removed. Each choice has at most one release.
+11. Backing off changes no encounter, right of way or ring, nor who is waiting or stuck.
+12. Nothing that the table returns lets a caller spoil its later answers, apart from the rings.
 
 ## Other rules
+- The caller decides right of way. It passes a rule to each tick, and the table asks it once for each encounter.
+- A robot waits on another for as long as it yields to it in an open encounter, whether or not it has stopped.
+- The table breaks no ring itself, since right of way is fixed. It flags the ring, and a plan says who backs off, but the caller has to move a robot clear, or remove one.
+- A tick that would leave more pairs than there's room for is refused whole. The caller can make room and repeat it.
+- Reading the rings is one call, which lends the table's own. A caller who assigns to them breaks rules 5, 8 and 9, and README.md warns of that.
 - "Persistent" means from one tick to the next. Nothing is saved to disk.
 - The caller chooses robots' numbers. Adding one that's in use, or removing one that isn't, is refused.
 - Every robot in the table needs a position in each tick, and a refusal names the lowest number that has none. Positions of other numbers are ignored.
@@ -25,3 +31,8 @@
 - The rule for right of way is always given the lower number first, and isn't asked in a refused tick.
 - Loops of waiting that share a robot are one ring. A robot that's only queued behind a ring isn't in it.
 - A ring that's a single loop is listed in the order that its robots wait, from any one of them. Otherwise the order of pairs, rings, endings and beginnings means nothing, but the same calls always give the same order.
+- A robot's leaders, those that yield to it, the stuck robots and those that are backing off are each listed once, in any order. A number that isn't in the table has no leaders or yielders, and is neither stuck nor backing off.
+- A plan first releases, and then chooses. Each choice is the cheapest robot of a loop that has nobody backing off, and in a tie the highest number. Loops are taken in any order, but the same calls always give the same answers.
+- A plan needn't choose as few robots as it could. A later choice may be in an earlier one's loop too, and both stand.
+- A plan is never refused. It asks for a cost once for each robot that's in a ring and isn't backing off, and for no other.
+- Removing a robot drops its back-off with no release, and a robot that takes its number starts free. Making the table larger keeps every back-off.
