@@ -8,6 +8,7 @@ part src/proofs/table
 import ./src/geometry { are_within, close_is_within_more }
 import ./src/graph { Graph }
 import ./src/grid { Grid, Meeting, are_the_new, is_apart }
+import ./src/neighbors
 import ./src/pairs { Pairs, no_pair }
 import ./src/rings { RingFinder }
 import ./src/robots { Fleet }
@@ -19,6 +20,8 @@ pub type Robot = robots.Robot
 pub type Capacity = robots.Capacity
 pub type Pair = pairs.Pair
 pub type Rings = rings.Rings
+pub type Leaders = neighbors.Leaders
+pub type Yielders = neighbors.Yielders
 
 // An encounter begins when two robots are `near` apart or less, and ends when they're more than
 // `clear` apart. The margin between the two keeps it from flickering, so make it wider than the
@@ -135,6 +138,12 @@ pub inline fn Table.is_waiting(self, robot: Robot) -> Bool {
 
   @open.is_waiting(robot)
 }
+
+// Goes through the robots that this one waits on directly, in no particular order.
+pub fn Table.leaders_of(self, robot: Robot) -> Leaders { neighbors.leaders_of(@open, robot) }
+
+// Goes through the robots that wait directly on this one, in no particular order.
+pub fn Table.yielders_to(self, robot: Robot) -> Yielders { neighbors.yielders_to(@open, robot) }
 
 // Returns the rings of robots that all wait on one another, as they are now. They last until the
 // table is next changed. The search is done here, so a caller that never asks doesn't pay for it.

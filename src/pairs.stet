@@ -23,7 +23,7 @@ pub type Pairs {
   leaders: List<Robot>,
   yielders: List<Robot>,
   index: Index,
-  by_leader: Chains,
+  pub readonly by_leader: Chains,
   pub readonly waits: Waits,
 }
   claim @size <= @items.size <= 1 << 30

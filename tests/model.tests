@@ -35,6 +35,14 @@ fn Model.pairs_after(self, now: Int, positions: [Position]) -> List<Pair> {
   pairs
 }
 
+fn Model.leaders_of(self, robot: Robot) -> List<Robot> {
+  @pairs.filter(pair => pair.yielder == robot).map(pair => pair.leader).sorted()
+}
+
+fn Model.yielders_to(self, robot: Robot) -> List<Robot> {
+  @pairs.filter(pair => pair.leader == robot).map(pair => pair.yielder).sorted()
+}
+
 // Returns the robots that one waits on, directly or through others.
 fn Model.awaited_by(self, robot: Robot) -> Set<Robot> {
   var awaited = Set<Robot>(), to_visit: List<Robot> = [robot]
@@ -139,6 +147,8 @@ fn Trial.compare(edit self) {
   for robot in u32(0)..u32(@table.max_robots()) {
     expect @table.has(robot) == @model.robots.has(robot)
     expect @table.is_waiting(robot) == @model.pairs.any(pair => pair.yielder == robot)
+    expect @table.leaders_of(robot).list().sorted() == @model.leaders_of(robot)
+    expect @table.yielders_to(robot).list().sorted() == @model.yielders_to(robot)
   }
 }
 
