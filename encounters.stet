@@ -8,6 +8,7 @@ part src/proofs/table
 import ./src/geometry { are_within, close_is_within_more }
 import ./src/graph { Graph }
 import ./src/grid { Grid, Meeting, are_the_new, is_apart }
+import ./src/jam { Jam }
 import ./src/neighbors
 import ./src/pairs { Pairs, no_pair }
 import ./src/rings { RingFinder }
@@ -55,6 +56,7 @@ pub type Table {
   open: Pairs,
   grid: Grid,
   finder: RingFinder,
+  jam: Jam,
   events: List<Event>,
   // Where a tick's endings are in the dense array, from the lowest place up.
   ending_places: List<u32>,
@@ -67,8 +69,8 @@ pub type Table {
   claim @grid.fits(@fleet), @grid.tracks(@open, @ranges.clear)
   // No robot that has been removed is in an encounter.
   claim every pair in @open.all() { @fleet.has(pair.leader) and @fleet.has(pair.yielder) }
-  // These three lend a part of the table, so they can't have claims. proved.stet covers them.
-  claim every method except [tick, remove, rings] {
+  // These lend a part of the table, so they can't have claims. proved.stet covers them.
+  claim every method except [tick, remove, rings, stuck] {
     if (old self).has_its_own_rings() { @has_its_own_rings() }
   }
 
@@ -84,6 +86,7 @@ pub fn Table.new(ranges: Ranges, max_robots: Capacity, max_pairs: Capacity) -> T
     open: Pairs.new(max_robots, max_pairs),
     grid: Grid.new(ranges.near, max_robots, max_pairs),
     finder: RingFinder.new(max_robots, max_pairs),
+    jam: Jam.new(max_robots),
     // One tick can end a full table of encounters and begin as many. Room that's filled with zeros
     // takes no memory until it's used.
     events: List.filled(2 * max_pairs, Event.began(no_pair)),
@@ -159,6 +162,26 @@ inline fn Table.find_rings(edit self) {
   @finder.update(@open)
 }
 
+// Whether the robot is in a ring, or waits on one, directly or through others. The first question
+// after a change does the search, and the rest take constant time.
+pub fn Table.is_stuck(edit self, robot: Robot) -> Bool {
+  @find_stuck()
+  @jam.found.has(robot)
+}
+
+// Returns the robots that are stuck, in no particular order. The list lasts until the table is next
+// changed.
+pub fn Table.stuck(edit self) -> edit [Robot] {
+  @find_stuck()
+  @jam.lend()
+}
+
+inline fn Table.find_stuck(edit self) {
+  if @jam.is_current { return }
+  @find_rings()
+  @jam.search(@finder.rings(), @open)
+}
+
 // Adds a robot, which takes part from the next tick.
 pub fn Table.add(edit self, robot: Robot) fails Refusal {
   claim fails == (robot >= (old self).max_robots() or (old self).has(robot))
@@ -191,6 +214,7 @@ fn Table.withdraw(edit self, robot: Robot) -> Size fails Refusal {
   claim if succeeds { @has_ended(old self, @events[..result], robot) }
 
   if not @has(robot) { fail :unknown_robot(robot) }
+  @jam.forget()
   var count = 0
   while @open.any_with(robot) is some(place) {
     invariant every pair in @open.all() { (old self).pairs().has(pair) }
@@ -290,6 +314,7 @@ fn Table.advance(
     close_is_within_more(positions[a], positions[b], @ranges.near, @ranges.clear)
   }
 
+  @jam.forget()
   @apply(endings, count)
   prove every pair in @pairs() {
     are_within(positions, pair.leader, pair.yielder, @ranges.clear)

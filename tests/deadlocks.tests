@@ -22,6 +22,16 @@ fn Floor.new(positions: [Position], waits: [(Robot, Robot)], max_pairs: Int = 20
 
 fn Floor.tick(edit self) { _ = @table.tick(0, @positions, (a, b) => @waits.has((b, a))) }
 
+fn Floor.move(edit self, robot: Robot, to: Position) {
+  @positions[robot] = to
+  @tick()
+}
+
+fn Floor.expect_stuck(edit self, robots: [Robot]) {
+  for robot in u32(0)..20 { expect @table.is_stuck(robot) == robots.has(robot) }
+  expect @table.stuck().sorted() == robots
+}
+
 fn crossing(max_pairs: Int = 20) -> Floor {
   Floor.new(
     [at(0, 0), at(600, 0), at(0, 600), at(-900, 0), at(-1800, 0), at(1500, 0)],
@@ -51,6 +61,7 @@ test "a number that isn't in the table has nothing to do with anyone" {
   var table = crossing().table
   number = each(9, 12, Robot.max_value())
   expect table.leaders_of(number).count() == 0 and table.yielders_to(number).count() == 0
+  expect not table.is_stuck(number)
 }
 
 test "a robot can have more leaders than it has slots" {
@@ -62,4 +73,33 @@ test "a robot can have more leaders than it has slots" {
     expect table.leaders_of(robot).list().sorted() == numbers[..robot]
     expect table.yielders_to(robot).list().sorted() == numbers[robot + 1..]
   }
+}
+
+test "a ring and the queue behind it are stuck, and a robot that it waits on isn't" {
+  var floor = crossing()
+  expect floor.table.rings().all_robots().sorted() == [0, 1, 2]
+  floor.expect_stuck([0, 1, 2, 3, 4])
+}
+
+test "who is stuck follows each tick and removal" {
+  var floor = crossing()
+  floor.expect_stuck([0, 1, 2, 3, 4])
+  floor.move(4, at(-5000, 0))
+  floor.expect_stuck([0, 1, 2, 3])
+  _ = floor.table.remove(3)
+  floor.expect_stuck([0, 1, 2])
+  floor.move(0, at(0, -950))
+  floor.expect_stuck([])
+}
+
+test "the table can be read while going through the stuck robots" {
+  var table = crossing().table, waits = 0
+  for robot in table.stuck() { waits += table.leaders_of(robot).count() }
+  expect waits == 6
+}
+
+test "editing the list of stuck robots spoils nothing" {
+  var floor = crossing()
+  for edit robot in floor.table.stuck() { robot = 5 }
+  floor.expect_stuck([0, 1, 2, 3, 4])
 }

@@ -169,6 +169,15 @@ fn Trial.compare_rings(edit self) {
   for ring in 0..rings.size { @model.expect_waiting_order(rings.robots(ring)) }
 }
 
+// A robot that's in a ring waits on itself, through the others.
+fn Trial.compare_stuck(edit self) {
+  numbers = List.filled_by(@table.max_robots(), robot => u32(robot))
+  awaited = numbers.map(robot => @model.awaited_by(robot))
+  expected = numbers.filter(robot => awaited[robot].any(other => awaited[other].has(other)))
+  expect numbers.filter(robot => @table.is_stuck(robot)) == expected
+  expect @table.stuck().sorted() == expected
+}
+
 // A ring with no more pairs than robots is a single loop, in which each waits on the next.
 fn Model.expect_waiting_order(self, ring: [Robot]) {
   inside = @pairs.filter(pair => ring.has(pair.leader) and ring.has(pair.yielder))
@@ -216,6 +225,7 @@ fn wander(edit trial: Trial, seed: u32, center: Position, reach: Int, steps: Int
 
     // Changes pile up between one search for rings and the next.
     if rng.chance(0.5) { trial.compare_rings() }
+    if now % 3 != 0 { trial.compare_stuck() }
   }
 }
 

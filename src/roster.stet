@@ -1,0 +1,35 @@
+// A set of robots that's also a list of them. Every change takes constant time, even clearing it.
+
+import ./robots { Capacity, Robot }
+import ./room { room_for_numbers }
+
+pub type Roster {
+  members: List<Robot>,
+  pub readonly size: Size,
+  // Where each member is in `members`. Another robot's place may be anything.
+  places: List<u32>,
+}
+
+pub fn Roster.new(max_robots: Capacity) -> Roster {
+  Roster { members: room_for_numbers(max_robots), size: 0, places: room_for_numbers(max_robots) }
+}
+
+pub fn Roster.all(self) -> [Robot] { @members[..@size] }
+
+// An empty roster answers without touching its room, which then takes no memory.
+pub inline fn Roster.has(self, robot: Robot) -> Bool {
+  @size > 0
+    and robot < @places.size
+    and @places[robot] < @size
+    and @members[@places[robot]] == robot
+}
+
+// Adds a robot at the end of the list, unless it's there already.
+pub inline fn Roster.add(edit self, robot: Robot) {
+  if @has(robot) { return }
+  @places[robot] = u32(@size)
+  @members[@size] = robot
+  @size += 1
+}
+
+pub fn Roster.clear(edit self) { @size = 0 }
