@@ -32,4 +32,13 @@ pub inline fn Roster.add(edit self, robot: Robot) {
   @size += 1
 }
 
+// Removes a robot, if it's there, and moves the last one into its place.
+pub inline fn Roster.remove(edit self, robot: Robot) {
+  if not @has(robot) { return }
+  @size -= 1
+  last = @members[@size]
+  @members[@places[robot]] = last
+  @places[last] = @places[robot]
+}
+
 pub fn Roster.clear(edit self) { @size = 0 }
