@@ -11,6 +11,7 @@ import ./src/grid { Grid, Meeting, are_the_new, is_apart }
 import ./src/jam { Jam }
 import ./src/neighbors
 import ./src/pairs { Pairs, no_pair }
+import ./src/planner { Planner }
 import ./src/rings { RingFinder }
 import ./src/robots { Fleet }
 import ./src/room { room_for }
@@ -21,6 +22,7 @@ pub type Robot = robots.Robot
 pub type Capacity = robots.Capacity
 pub type Pair = pairs.Pair
 pub type Rings = rings.Rings
+pub type Decision = planner.Decision
 pub type Leaders = neighbors.Leaders
 pub type Yielders = neighbors.Yielders
 
@@ -57,7 +59,10 @@ pub type Table {
   grid: Grid,
   finder: RingFinder,
   jam: Jam,
+  planner: Planner,
   events: List<Event>,
+  // The last plan, which the caller is lent. Nothing here reads it.
+  decisions: List<Decision>,
   // Where a tick's endings are in the dense array, from the lowest place up.
   ending_places: List<u32>,
   // The robots of a tick's beginnings.
@@ -70,7 +75,7 @@ pub type Table {
   // No robot that has been removed is in an encounter.
   claim every pair in @open.all() { @fleet.has(pair.leader) and @fleet.has(pair.yielder) }
   // These lend a part of the table, so they can't have claims. proved.stet covers them.
-  claim every method except [tick, remove, rings, stuck] {
+  claim every method except [tick, remove, rings, stuck, plan] {
     if (old self).has_its_own_rings() { @has_its_own_rings() }
   }
 
@@ -87,16 +92,18 @@ pub fn Table.new(ranges: Ranges, max_robots: Capacity, max_pairs: Capacity) -> T
     grid: Grid.new(ranges.near, max_robots, max_pairs),
     finder: RingFinder.new(max_robots, max_pairs),
     jam: Jam.new(max_robots),
+    planner: Planner.new(max_robots),
     // One tick can end a full table of encounters and begin as many. Room that's filled with zeros
     // takes no memory until it's used.
     events: List.filled(2 * max_pairs, Event.began(no_pair)),
+    decisions: room_for(max_robots, Decision.released(0), 8),
     ending_places: List.filled(max_pairs + 1, u32(0)),
     meetings: room_for(max_pairs, (u32(0), u32(0)), 8),
   }
 }
 
-// Raises either limit or both, and keeps every robot and encounter. It never lowers one. This is
-// the only method that allocates.
+// Raises either limit or both, and keeps every robot, encounter and back-off. It never lowers one.
+// This is the only method that allocates.
 pub fn Table.reserve(edit self, max_robots: Capacity = 0, max_pairs: Capacity = 0) {
   claim @max_robots() == max(max_robots, (old self).max_robots())
   claim @max_pairs() == max(max_pairs, (old self).max_pairs())
@@ -111,6 +118,7 @@ pub fn Table.reserve(edit self, max_robots: Capacity = 0, max_pairs: Capacity = 
   }
 
   for pair in @pairs() { larger.begin(pair) }
+  for robot in @backing_off() { larger.planner.backing.add(robot) }
 
   self = larger
 }
@@ -182,6 +190,29 @@ inline fn Table.find_stuck(edit self) {
   @jam.search(@finder.rings(), @open)
 }
 
+// Releases each robot that's backing off and that nobody waits on. Then, while some loop of waiting
+// has no robot backing off, it chooses that loop's cheapest, or in a tie its highest number. It
+// returns the releases, and then the choices in the order that they were made. They last until the
+// table is next changed.
+//
+// cost(robot) is asked once for each robot that's in a ring and isn't backing off.
+pub fn Table.plan(edit self, cost: fn(Robot) -> Int) -> edit [Decision] {
+  count = @make_plan(cost)
+  @decisions[..count]
+}
+
+// Does a plan's work, and returns the number of decisions.
+fn Table.make_plan(edit self, cost: fn(Robot) -> Int) -> Size {
+  @find_rings()
+  @planner.plan(@finder.rings(), @open, cost, edit @decisions)
+}
+
+// Whether a plan has chosen the robot, and it hasn't been released or removed since.
+pub fn Table.is_backing_off(self, robot: Robot) -> Bool { @planner.backing.has(robot) }
+
+// Returns the robots that are backing off, in no particular order.
+pub fn Table.backing_off(self) -> [Robot] { @planner.backing.all() }
+
 // Adds a robot, which takes part from the next tick.
 pub fn Table.add(edit self, robot: Robot) fails Refusal {
   claim fails == (robot >= (old self).max_robots() or (old self).has(robot))
@@ -196,8 +227,9 @@ pub fn Table.add(edit self, robot: Robot) fails Refusal {
   @fleet.add(robot)
 }
 
-// Removes a robot and returns the endings of all its encounters, which no tick will repeat. Its
-// number is then free. The events last until the table is next changed.
+// Removes a robot and returns the endings of all its encounters, which no tick will repeat. It
+// stops backing off, with no release, and its number is free. The events last until the table is
+// next changed.
 pub fn Table.remove(edit self, robot: Robot) -> edit [Event] fails Refusal {
   count = @withdraw(robot)
   @events[..count]
@@ -234,6 +266,7 @@ fn Table.withdraw(edit self, robot: Robot) -> Size fails Refusal {
     count += 1
   }
 
+  @planner.backing.remove(robot)
   @fleet.remove(robot)
   @grid.note_removal(@fleet, robot)
   proof @grid.agrees_after_a_removal(old @grid, @fleet, robot, old @open, @open, @ranges.clear)

@@ -32,6 +32,15 @@ fn Floor.expect_stuck(edit self, robots: [Robot]) {
   expect @table.stuck().sorted() == robots
 }
 
+fn Floor.expect_backing_off(self, robots: [Robot]) {
+  for robot in u32(0)..20 { expect @table.is_backing_off(robot) == robots.has(robot) }
+  expect @table.backing_off().sorted() == robots
+}
+
+fn equal_costs(_robot: Robot) -> Int { 7 }
+
+fn zero_is_cheapest(robot: Robot) -> Int { Int(robot != 0) }
+
 fn crossing(max_pairs: Int = 20) -> Floor {
   Floor.new(
     [at(0, 0), at(600, 0), at(0, 600), at(-900, 0), at(-1800, 0), at(1500, 0)],
@@ -61,7 +70,8 @@ test "a number that isn't in the table has nothing to do with anyone" {
   var table = crossing().table
   number = each(9, 12, Robot.max_value())
   expect table.leaders_of(number).count() == 0 and table.yielders_to(number).count() == 0
-  expect not table.is_stuck(number)
+  expect table.plan(equal_costs) == [:chosen(2)]
+  expect not table.is_stuck(number) and not table.is_backing_off(number)
 }
 
 test "a robot can have more leaders than it has slots" {
@@ -79,6 +89,7 @@ test "a ring and the queue behind it are stuck, and a robot that it waits on isn
   var floor = crossing()
   expect floor.table.rings().all_robots().sorted() == [0, 1, 2]
   floor.expect_stuck([0, 1, 2, 3, 4])
+  floor.expect_backing_off([])
 }
 
 test "who is stuck follows each tick and removal" {
@@ -102,4 +113,108 @@ test "editing the list of stuck robots spoils nothing" {
   var floor = crossing()
   for edit robot in floor.table.stuck() { robot = 5 }
   floor.expect_stuck([0, 1, 2, 3, 4])
+}
+
+test "a choice stands when costs change, and changes no encounter, ring or stuck robot" {
+  var floor = crossing()
+  before = copy floor.table.pairs()
+  expect floor.table.plan(equal_costs) == [:chosen(2)]
+  expect floor.table.plan(zero_is_cheapest).is_empty()
+  floor.expect_backing_off([2])
+  expect floor.table.pairs() == before and floor.table.rings().all_robots().sorted() == [0, 1, 2]
+  floor.expect_stuck([0, 1, 2, 3, 4])
+}
+
+test "the loop's cheapest is chosen, and not a cheaper robot outside it" {
+  var table = crossing().table
+  costs =
+    each([5, -2, 5, -9, -9, -9], [Int.max_value(), Int.min_value(), Int.min_value() + 1, 0, 0, 0])
+  expect table.plan(robot => costs[robot]) == [:chosen(1)]
+}
+
+test "a robot backs off until a plan finds nobody waiting on it" {
+  var floor = crossing()
+  expect floor.table.plan(zero_is_cheapest) == [:chosen(0)]
+  floor.move(0, at(0, -950))
+  expect floor.table.pair(0, 2) is none and floor.table.rings().size == 0
+  floor.expect_stuck([])
+  expect floor.table.plan(equal_costs).is_empty()
+  floor.move(0, at(0, -1250))
+  expect floor.table.pair(0, 3) is none
+  floor.expect_backing_off([0])
+  expect floor.table.plan(equal_costs) == [:released(0)]
+  expect floor.table.leaders_of(0).list() == [1]
+  expect floor.table.plan(equal_costs).is_empty()
+  floor.expect_backing_off([])
+}
+
+fn two_loops() -> Floor {
+  Floor.new(
+    [at(0, 0), at(800, 300), at(800, -300), at(-800, 300), at(-800, -300)],
+    [(0, 1), (1, 2), (2, 0), (0, 3), (3, 4), (4, 0)],
+  )
+}
+
+test "one robot does for two loops that share it" {
+  var table = two_loops().table
+  expect table.rings().size == 1 and table.plan(zero_is_cheapest) == [:chosen(0)]
+}
+
+test "each loop of a ring gets its own robot, if the one that they share is costly" {
+  var table = two_loops().table
+  decisions = table.plan(robot => if robot == 0 { 9 } else { 1 })
+  expect decisions == [:chosen(2), :chosen(4)] or decisions == [:chosen(4), :chosen(2)]
+}
+
+test "a removal drops a back-off with no release, and the number's next robot starts free" {
+  var floor = crossing()
+  expect floor.table.plan(equal_costs) == [:chosen(2)]
+  expect floor.table.remove(2).size == 2
+  floor.expect_stuck([])
+  floor.expect_backing_off([])
+  if each(false, true) { expect floor.table.plan(equal_costs).is_empty() }
+  floor.table.add(2)
+  floor.tick()
+  floor.expect_backing_off([])
+  expect floor.table.plan(zero_is_cheapest) == [:chosen(0)]
+}
+
+test "a plan's releases come before its choices" {
+  var floor = crossing()
+  expect floor.table.plan(equal_costs) == [:chosen(2)]
+  for robot in u32(6)..9 { floor.table.add(robot) }
+  floor.positions.extend([at(9000, 0), at(9600, 0), at(9000, 600)])
+  floor.waits.extend([(6, 7), (7, 8), (8, 6)])
+  floor.move(2, at(0, 1400))
+  expect floor.table.plan(equal_costs) == [:released(2), :chosen(8)]
+  floor.expect_stuck([6, 7, 8])
+}
+
+test "refused calls and a larger table keep every back-off" {
+  var floor = crossing(max_pairs: 6)
+  expect floor.table.plan(equal_costs) == [:chosen(2)]
+  for step in 0..4 {
+    match step {
+      0 => expect floor.table.tick(1, [at(0, 0); 6], (a, b) => a < b) fails :too_many_pairs
+      1 => expect floor.table.tick(1, [at(0, 0)], (a, b) => a < b) fails :no_position(1)
+      2 => expect floor.table.add(2) fails :number_in_use(2)
+      else => floor.table.reserve(max_robots: 20, max_pairs: 15)
+    }
+
+    floor.expect_backing_off([2])
+    floor.expect_stuck([0, 1, 2, 3, 4])
+    expect floor.table.plan(zero_is_cheapest).is_empty()
+  }
+}
+
+test "editing a plan spoils nothing" {
+  var floor = crossing()
+  for edit decision in floor.table.plan(equal_costs) { decision = :released(2) }
+  floor.expect_backing_off([2])
+  expect floor.table.plan(equal_costs).is_empty()
+}
+
+test "a table with no room has an empty plan" {
+  var table = Table.new(Ranges { near: 1000, clear: 1500 }, 0, 0)
+  expect table.plan(equal_costs).is_empty() and table.stuck().is_empty() and not table.is_stuck(0)
 }
