@@ -1,10 +1,16 @@
 // Runs the table beside a plain version that's written from SPEC.md and NOTES.md, and shares no
 // code with it.
 
-import encounters { Distance, Event, Pair, Position, Ranges, Robot, Table }
+import encounters { Decision, Distance, Event, Pair, Position, Ranges, Robot, Table }
 import random
 
-type Model { ranges: Ranges, max_pairs: Int, robots: List<Robot> = [], pairs: List<Pair> = [] }
+type Model {
+  ranges: Ranges,
+  max_pairs: Int,
+  robots: List<Robot> = [],
+  pairs: List<Pair> = [],
+  backing: List<Robot> = [],
+}
 
 fn is_farther(a: Position, b: Position, distance: Int) -> Bool {
   dx = i128(a.x) - i128(b.x)
@@ -86,6 +92,7 @@ fn Trial.add_or_remove(edit self, robot: Robot) {
     follow(edit @followed, @table.remove(robot))
     @model.robots.retain(other => other != robot)
     @model.pairs.retain(pair => not involves(pair, robot))
+    @model.backing.retain(other => other != robot)
   } else {
     expect @table.remove(robot) fails :unknown_robot(_)
     @table.add(robot)
@@ -139,6 +146,7 @@ fn Trial.compare(edit self) {
   expect @table.pairs().all(pair => @table.has(pair.leader) and @table.has(pair.yielder))
   expect in_order(@table.pairs()) == in_order(@model.pairs)
   expect in_order(@followed) == in_order(@model.pairs)
+  expect @table.backing_off().sorted() == @model.backing.sorted()
   for pair in @model.pairs {
     expect @table.pair(pair.leader, pair.yielder) == pair
     expect @table.pair(pair.yielder, pair.leader) == pair
@@ -147,6 +155,7 @@ fn Trial.compare(edit self) {
   for robot in u32(0)..u32(@table.max_robots()) {
     expect @table.has(robot) == @model.robots.has(robot)
     expect @table.is_waiting(robot) == @model.pairs.any(pair => pair.yielder == robot)
+    expect @table.is_backing_off(robot) == @model.backing.has(robot)
     expect @table.leaders_of(robot).list().sorted() == @model.leaders_of(robot)
     expect @table.yielders_to(robot).list().sorted() == @model.yielders_to(robot)
   }
@@ -185,6 +194,46 @@ fn Model.expect_waiting_order(self, ring: [Robot]) {
   for at, robot in ring {
     expect inside.any(pair => pair.yielder == robot and pair.leader == ring[(at + 1) % ring.size])
   }
+}
+
+// Whether the robot is in a loop of robots that aren't backing off, and that all pass a test.
+fn Model.has_free_loop(self, robot: Robot, passes: fn(Robot) -> Bool) -> Bool {
+  pairs = @pairs.filter(pair => not @backing.has(pair.leader) and passes(pair.leader))
+  Model { ..self, pairs }.awaited_by(robot).has(robot)
+}
+
+// Loops may be taken in any order, so this judges a plan in place of making its own.
+fn Model.follow_plan(edit self, decisions: [Decision], costs: [Int]) {
+  unawaited = @backing.filter(robot => @yielders_to(robot).is_empty())
+  expect unawaited.all(robot => decisions[..unawaited.size].has(:released(robot)))
+  @backing.retain(robot => not unawaited.has(robot))
+  for decision in decisions[unawaited.size..] {
+    :chosen(robot) = decision else panic("a release is late or needless")
+    expect @has_free_loop(robot, other => {
+      costs[other] > costs[robot] or (costs[other] == costs[robot] and other <= robot)
+    })
+
+    @backing.push(robot)
+  }
+
+  expect not @robots.any(robot => @has_free_loop(robot, _ => true))
+}
+
+fn Trial.plan(edit self, seed: Int) {
+  var rng = random.new(seed), asked = List<Robot>(), twin = copy @table
+  spread = [0, 1, 1000][rng.below(3)]
+  costs = List.filled_by(@table.max_robots(), _ => rng.between(-spread, spread))
+  in_rings = @model.robots.filter(robot => @model.awaited_by(robot).has(robot))
+  expected_asks = in_rings.filter(robot => not @model.backing.has(robot))
+  decisions = copy @table.plan(robot => {
+    asked.push(robot)
+    costs[robot]
+  })
+
+  @model.follow_plan(decisions, costs)
+  expect asked.sorted() == expected_asks.sorted()
+  expect twin.plan(robot => costs[robot]) == decisions
+  @compare()
 }
 
 // Returns a coordinate within reach of another, without leaving the floor.
@@ -226,6 +275,7 @@ fn wander(edit trial: Trial, seed: u32, center: Position, reach: Int, steps: Int
     // Changes pile up between one search for rings and the next.
     if rng.chance(0.5) { trial.compare_rings() }
     if now % 3 != 0 { trial.compare_stuck() }
+    if now % 4 == 1 { trial.plan(Int(seed) + now) }
   }
 }
 
@@ -255,6 +305,25 @@ test "a crowd agrees with the model" {
   near: Distance = each(1, 5, 1000, 1024)
   var trial = Trial.new(Ranges { near, clear: near + near.ceil_div(2) }, 60, 600)
   wander(edit trial, 1, Position { x: 0, y: 0 }, near * each(2, 6), 30)
+}
+
+// Neighbors in a grid make long loops that overlap. Robots step out and back in, to be released.
+test "plans for a packed grid agree with the model" (seed: u32) {
+  var rng = random.new(seed), trial = Trial.new(Ranges { near: 10, clear: 11 }, 25, 72)
+  gap = [7, 10][rng.below(2)]
+  for robot in u32(0)..25 { trial.add_or_remove(robot) }
+  for _ in 0..3 {
+    positions = List.filled_by(25, n => {
+      Position {
+        x: i32(n % 5 * gap),
+        y: i32(if rng.chance(0.1) { n * 100 + 100 } else { n / 5 * gap }),
+      }
+    })
+
+    trial.tick(rng.below(7), positions)
+    trial.plan(rng.below(1_000_000))
+    trial.compare_stuck()
+  }
 }
 
 // Returns a coordinate that has moved by a step, and stops at the floor's edge.
