@@ -1,8 +1,8 @@
 // Four tray robots reach a crossing together. Each gives way to the one on its right, so they all
-// stop. The table flags the ring, one of them backs off, and they get through. Distances are in
+// stop. The table plans for one of them to back off, and they get through. Distances are in
 // millimeters.
 
-import encounters { Event, Position, Ranges, Robot, Table }
+import encounters { Event, Position, Ranges, Rings, Robot, Table }
 
 const ranges = Ranges { near: 2000, clear: 2400 }
 const speed: i32 = 100
@@ -53,33 +53,34 @@ fn report(now: Int, events: [Event]) {
   }
 }
 
+// A ring may be listed from any of its robots, so it's told from the one that backs off.
+fn report_choice(now: Int, chosen: Robot, rings: Rings) {
+  var ring = copy rings.robots(rings.find(chosen) else panic("a chosen robot is in a ring"))
+  ring.rotate_left(ring.find(chosen) else panic("a robot is in its own ring"))
+  trays = ring.map(robot => carts[robot].tray).join(", ")
+  say(now, "RING of {trays}: {carts[chosen].tray} backs off")
+}
+
 fn say(now: Int, news: Str) { Console.print("{now.text().pad_start(3)}  {news}") }
 
 fn main() {
   var table = Table.new(ranges, max_robots: carts.size, max_pairs: 6)
   var progress = [-corridor_length; 4], positions = [Position { x: 0, y: 0 }; 4]
-  var backing: Robot? = none, delivered = 0, now = 0
+  var delivered = 0, now = 0
   for robot in 0..carts.size { table.add(u32(robot)) }
   while delivered < carts.size {
     for robot, cart in carts { positions[robot] = cart.position(progress[robot]) }
     report(now, table.tick(now, positions, (a, b) => goes_first(a, b, progress)))
 
-    // Right of way never changes, so the way out of a ring is to end an encounter. One robot backs
-    // off until nobody waits for it.
-    if not table.pairs().any(pair => backing == pair.leader) { backing = none }
-    rings = table.rings()
-    if rings.size > 0 and backing is none {
-      // A ring may be listed from any of its robots. The highest number is the one to back off.
-      var ring = copy rings.robots(0)
-      ring.rotate_left(ring.find_max_by(robot => robot) else panic("a ring has robots"))
-      trays = ring.map(robot => carts[robot].tray).join(", ")
-      say(now, "RING of {trays}: {carts[ring[0]].tray} backs off")
-      backing = ring[0]
+    // Right of way never changes, so the way out of a ring is to end an encounter. Backing off
+    // costs every cart the same, so the plan chooses the highest number.
+    for decision in copy table.plan(_ => 0) {
+      if decision is :chosen(robot) { report_choice(now, robot, table.rings()) }
     }
 
     for robot in u32(0)..u32(carts.size) {
       if not table.has(robot) { continue }
-      if backing == robot {
+      if table.is_backing_off(robot) {
         progress[robot] -= speed
       } else if progress[robot] >= corridor_length {
         say(now, "{carts[robot].tray} is delivered")
