@@ -6,7 +6,7 @@ pub module
 part src/proofs/table
 
 import ./src/geometry { are_within, close_is_within_more }
-import ./src/graph { Graph }
+import ./src/graph { Graph, are_those_in_rings, reaches_a_ring }
 import ./src/grid { Grid, Meeting, are_the_new, is_apart }
 import ./src/jam { Jam }
 import ./src/neighbors
@@ -151,10 +151,18 @@ pub inline fn Table.is_waiting(self, robot: Robot) -> Bool {
 }
 
 // Goes through the robots that this one waits on directly, in no particular order.
-pub fn Table.leaders_of(self, robot: Robot) -> Leaders { neighbors.leaders_of(@open, robot) }
+pub fn Table.leaders_of(self, robot: Robot) -> Leaders {
+  claim every leader: Robot { result.has_left(leader) == @waits_on(robot, leader) }
+
+  neighbors.leaders_of(@open, robot)
+}
 
 // Goes through the robots that wait directly on this one, in no particular order.
-pub fn Table.yielders_to(self, robot: Robot) -> Yielders { neighbors.yielders_to(@open, robot) }
+pub fn Table.yielders_to(self, robot: Robot) -> Yielders {
+  claim every yielder: Robot { result.has_left(yielder) == @waits_on(yielder, robot) }
+
+  neighbors.yielders_to(@open, robot)
+}
 
 // Returns the rings of robots that all wait on one another, as they are now. They last until the
 // table is next changed. The search is done here, so a caller that never asks doesn't pay for it.
@@ -166,6 +174,9 @@ pub fn Table.rings(edit self) -> edit Rings {
 inline fn Table.find_rings(edit self) {
   claim identical(self, Table { ..old self, finder: @finder })
   claim if (old self).has_its_own_rings() { @finder.rings().are_right_for(@waits()) }
+  claim if (old self).has_its_own_rings() {
+    are_those_in_rings(@waits(), @finder.rings().all_robots())
+  }
 
   @finder.update(@open)
 }
@@ -173,6 +184,9 @@ inline fn Table.find_rings(edit self) {
 // Whether the robot is in a ring, or waits on one, directly or through others. The first question
 // after a change does the search, and the rest take constant time.
 pub fn Table.is_stuck(edit self, robot: Robot) -> Bool {
+  claim identical(self, Table { ..old self, finder: @finder, jam: @jam })
+  claim if (old self).has_its_own_rings() { result == reaches_a_ring(@waits(), robot) }
+
   @find_stuck()
   @jam.found.has(robot)
 }
@@ -185,9 +199,11 @@ pub fn Table.stuck(edit self) -> edit [Robot] {
 }
 
 inline fn Table.find_stuck(edit self) {
+  claim identical(self, Table { ..old self, finder: @finder, jam: @jam }), @jam.is_current
+
   if @jam.is_current { return }
   @find_rings()
-  @jam.search(@finder.rings(), @open)
+  @jam.search(@finder.rings().all_robots(), @open, @finder.graph)
 }
 
 // Releases each robot that's backing off and that nobody waits on. Then, while some loop of waiting
@@ -424,6 +440,7 @@ fn Table.apply(edit self, endings: Size, count: Size) {
   require endings <= count <= @events.size
   proved require @lists_endings(endings), every at in endings..count { @events[at] is :began(_) }
   proved require not @grid.is_current,
+    not @jam.is_current,
     every event in @events[endings..count] { @has_both(pair_of(event)) }
   claim @follows(old self, @events[..count]), @open.has_room_of(old @open)
 
@@ -476,7 +493,7 @@ fn Table.apply(edit self, endings: Size, count: Size) {
 }
 
 inline fn Table.swap(edit self, place: u32, begun: Pair) {
-  proved require not @grid.is_current, @has_both(begun)
+  proved require not @grid.is_current, not @jam.is_current, @has_both(begun)
   claim place < old @open.size,
     @pairs() == (old self).pairs().with_item_at(place, begun),
     @open.has_room_of(old @open)
@@ -495,7 +512,7 @@ inline fn Table.swap(edit self, place: u32, begun: Pair) {
 }
 
 fn Table.begin(edit self, pair: Pair) {
-  proved require not @grid.is_current, @has_both(pair)
+  proved require not @grid.is_current, not @jam.is_current, @has_both(pair)
   claim @pairs() == (old self).pairs() + [pair], @open.has_room_of(old @open)
   claim not (old self).pairs().has(pair)
 
@@ -576,11 +593,17 @@ fn decide(
 
 // `rings` lends a part of the table, so a caller could overwrite it with rings from somewhere else.
 // Nothing else can make this false.
-pub spec fn Table.has_its_own_rings(self) -> Bool { @finder.agrees_with(@open) }
+pub spec fn Table.has_its_own_rings(self) -> Bool {
+  @finder.agrees_with(@open) and @jam.agrees_with(@finder.graph)
+}
 
 // Who waits on whom. If the table has its own rings, it has an edge for each of pairs() and no
 // other.
 pub spec fn Table.waits(self) -> Graph { @finder.graph }
+
+pub spec fn Table.waits_on(self, yielder: Robot, leader: Robot) -> Bool {
+  any pair in @pairs() { pair.yielder == yielder and pair.leader == leader }
+}
 
 pub spec fn Table.has_robots_of(self, other: Table) -> Bool {
   every robot: Robot { @has(robot) == other.has(robot) }

@@ -3,6 +3,7 @@
 
 import ./encounters { Capacity, Event, Position, Ranges, Robot, Table }
 import ./src/geometry { are_within }
+import ./src/graph { reaches_a_ring }
 
 // Everything that a control loop calls, with a rule that may give any answers.
 pub fn run_one_cycle(
@@ -10,6 +11,7 @@ pub fn run_one_cycle(
   now: Int,
   positions: [Position],
   answers: [List<Bool>],
+  costs: [Int],
   a: Robot,
   b: Robot,
 ) {
@@ -23,6 +25,12 @@ pub fn run_one_cycle(
   rings = table.rings()
   _ = (rings.has(a), rings.all_robots())
   if rings.find(a) is some(ring) { _ = rings.robots(ring) }
+  for leader in table.leaders_of(a) { _ = table.is_backing_off(leader) }
+  for yielder in table.yielders_to(a) { _ = table.is_backing_off(yielder) }
+  _ = table.is_stuck(a)
+  _ = table.stuck()
+  _ = table.plan(robot => costs[robot])
+  _ = table.backing_off()
   _ = table.remove(b)
 }
 
@@ -109,12 +117,63 @@ pub fn look_at_rings(edit table: Table) {
   _ = table.rings()
 }
 
+// Going through a robot's leaders gives each of them once.
+pub fn list_leaders(table: Table, robot: Robot) -> List<Robot> {
+  claim is_each_once(result),
+    every other: Robot { result.has(other) == table.waits_on(robot, other) }
+
+  var listed = List<Robot>()
+  for leader in table.leaders_of(robot) {
+    invariant is_each_once(listed), every other in listed { not _rest.has_left(other) }
+    invariant every other: Robot {
+      (listed.has(other) or _rest.has_left(other)) == table.waits_on(robot, other)
+    }
+
+    listed.push(leader)
+  }
+
+  listed
+}
+
+// The same for its yielders.
+pub fn list_yielders(table: Table, robot: Robot) -> List<Robot> {
+  claim is_each_once(result),
+    every other: Robot { result.has(other) == table.waits_on(other, robot) }
+
+  var listed = List<Robot>()
+  for yielder in table.yielders_to(robot) {
+    invariant is_each_once(listed), every other in listed { not _rest.has_left(other) }
+    invariant every other: Robot {
+      (listed.has(other) or _rest.has_left(other)) == table.waits_on(other, robot)
+    }
+
+    listed.push(yielder)
+  }
+
+  listed
+}
+
+// `stuck` lists just the stuck robots, each once, and changes no robot or encounter.
+pub fn list_stuck(edit table: Table) -> List<Robot> {
+  claim table.pairs() == (old table).pairs()
+  claim table.has_robots_of(old table), table.has_limits_of(old table)
+  claim is_each_once(result)
+  claim if (old table).has_its_own_rings() {
+    every robot: Robot { result.has(robot) == reaches_a_ring(table.waits(), robot) }
+  }
+
+  copy table.stuck()
+}
+
 pub type Call =
   | add(Robot)
   | remove(Robot)
   | tick(Int, List<Position>)
   | reserve(Capacity, Capacity)
   | rings
+  | is_stuck(Robot)
+  // The caller then overwrites the list with this robot.
+  | stuck(Robot)
 
 // The rings are right after any calls, whether they succeed or are refused.
 pub fn rings_are_right(ranges: Ranges, calls: [Call], answers: [List<Bool>]) -> ProofOnly<Bool> {
@@ -132,6 +191,8 @@ pub fn rings_are_right(ranges: Ranges, calls: [Call], answers: [List<Bool>]) -> 
       }
       :reserve(max_robots, max_pairs) => table.reserve(max_robots, max_pairs)
       :rings => _ = table.rings()
+      :is_stuck(robot) => _ = table.is_stuck(robot)
+      :stuck(junk) => table.stuck().fill(junk)
     }
   }
 
@@ -156,5 +217,11 @@ spec fn is_as_answered(event: Event, answers: [List<Bool>]) -> Bool {
     if low < answers.size and high < answers[low].size {
       answers[low][high] == (pair.leader == low)
     }
+  }
+}
+
+spec fn is_each_once(robots: [Robot]) -> Bool {
+  every j in 0..robots.size {
+    every i in 0..j { robots[i] != robots[j] }
   }
 }

@@ -59,8 +59,8 @@ pub inline fn Chains.after(self, place: u32) -> u32? {
   claim if @is_valid() and @owner(place) is some(robot) {
     (if result is some(next) { @owner(next) == robot and not @is_from(next, place) })
       and every other: u32 {
-        if @owner(other) == robot and other != place and @is_from(place, other) {
-          @is_from(result, other)
+        if @owner(other) == robot {
+          @is_from(result, other) == (other != place and @is_from(place, other))
         }
       }
   }

@@ -27,6 +27,20 @@ pub spec fn are_mutual(graph: Graph, a: Robot, b: Robot) -> Bool {
   reaches(graph, a, b) and reaches(graph, b, a)
 }
 
+pub spec fn is_in_a_ring(graph: Graph, robot: Robot) -> Bool {
+  any other: Robot { other != robot and are_mutual(graph, robot, other) }
+}
+
+// Whether the robot is in a ring, or waits on one that is, directly or through others.
+pub spec fn reaches_a_ring(graph: Graph, robot: Robot) -> Bool {
+  any other: Robot { reaches(graph, robot, other) and is_in_a_ring(graph, other) }
+}
+
+// Whether the list has just the robots that are in rings.
+pub spec fn are_those_in_rings(graph: Graph, robots: [Robot]) -> Bool {
+  every robot: Robot { robots.has(robot) == is_in_a_ring(graph, robot) }
+}
+
 pub spec fn all_numbers() -> SpecSet<Robot> {
   opaque
 

@@ -353,6 +353,7 @@ spec fn Pairs.is_coherent(self) -> Bool {
 // Everything that's kept beside the dense array has this pair at this place.
 pub spec fn Pairs.lists(self, place: u32, pair: Pair) -> Bool {
   @index.key(place) == key_of(pair.leader, pair.yielder)
+    and pair.leader < @max_robots()
     and @leaders.get(place) == pair.leader
     and @yielders.get(place) == pair.yielder
     and @by_leader.owner(place) == pair.leader
