@@ -6,12 +6,15 @@ pub module
 part src/proofs/table
 
 import ./src/geometry { are_within, close_is_within_more }
-import ./src/graph { Graph, are_those_in_rings, reaches_a_ring }
+import ./src/graph {
+  Graph, among, are_mutual, are_those_in_rings, is_in_a_ring, paths_join, reaches_a_ring,
+  rings_carry_over,
+}
 import ./src/grid { Grid, Meeting, are_the_new, is_apart }
 import ./src/jam { Jam }
 import ./src/neighbors
 import ./src/pairs { Pairs, no_pair }
-import ./src/planner { Planner }
+import ./src/planner { Planner, is_a_plan, is_in_every_loop }
 import ./src/rings { RingFinder }
 import ./src/robots { Fleet }
 import ./src/room { room_for }
@@ -74,16 +77,23 @@ pub type Table {
   claim @grid.fits(@fleet), @grid.tracks(@open, @ranges.clear)
   // No robot that has been removed is in an encounter.
   claim every pair in @open.all() { @fleet.has(pair.leader) and @fleet.has(pair.yielder) }
+  // Nor is one backing off.
+  claim every robot in @planner.backing.all() { @fleet.has(robot) }
+  claim @planner.max_robots() == @fleet.capacity
   // These lend a part of the table, so they can't have claims. proved.stet covers them.
   claim every method except [tick, remove, rings, stuck, plan] {
     if (old self).has_its_own_rings() { @has_its_own_rings() }
+  }
+  // Only a plan or a removal changes who is backing off.
+  claim every method except [tick, remove, rings, stuck, plan, make_plan, withdraw] {
+    @has_back_offs_of(old self)
   }
 
 // Makes an empty table for robots whose numbers are below max_robots.
 pub fn Table.new(ranges: Ranges, max_robots: Capacity, max_pairs: Capacity) -> Table {
   claim result.ranges == ranges, result.max_robots() == max_robots, result.max_pairs() == max_pairs
   claim result.pairs().is_empty(), every robot: Robot { not result.has(robot) }
-  claim result.has_its_own_rings()
+  claim result.has_its_own_rings(), result.backing_off().is_empty()
 
   Table {
     ranges,
@@ -118,7 +128,14 @@ pub fn Table.reserve(edit self, max_robots: Capacity = 0, max_pairs: Capacity = 
   }
 
   for pair in @pairs() { larger.begin(pair) }
-  for robot in @backing_off() { larger.planner.backing.add(robot) }
+
+  for at, robot in @backing_off() {
+    invariant every other: Robot {
+      larger.is_backing_off(other) == @backing_off()[..at].has(other)
+    }
+
+    larger.planner.backing.add(robot)
+  }
 
   self = larger
 }
@@ -219,12 +236,30 @@ pub fn Table.plan(edit self, cost: fn(Robot) -> Int) -> edit [Decision] {
 
 // Does a plan's work, and returns the number of decisions.
 fn Table.make_plan(edit self, cost: fn(Robot) -> Int) -> Size {
+  claim identical(self, Table {
+    ..old self,
+    finder: @finder,
+    planner: @planner,
+    decisions: @decisions,
+  })
+
+  claim result <= @decisions.size, @has_planned(old self, @decisions[..result], cost)
+  claim if (old self).has_its_own_rings() { @has_a_back_off_in_every_loop() }
+  claim every robot in @backing_off() {
+    any pair in @pairs() { pair.leader == robot }
+  }
+
   @find_rings()
-  @planner.plan(@finder.rings(), @open, cost, edit @decisions)
+  proof if (old self).has_its_own_rings() { rings_carry_over(@open.graph(), @waits()) }
+  @planner.plan(@finder.rings().all_robots(), @open, cost, edit @decisions)
 }
 
 // Whether a plan has chosen the robot, and it hasn't been released or removed since.
-pub fn Table.is_backing_off(self, robot: Robot) -> Bool { @planner.backing.has(robot) }
+pub fn Table.is_backing_off(self, robot: Robot) -> Bool {
+  claim result == @backing_off().has(robot), if result { @has(robot) }
+
+  @planner.backing.has(robot)
+}
 
 // Returns the robots that are backing off, in no particular order.
 pub fn Table.backing_off(self) -> [Robot] { @planner.backing.all() }
@@ -257,6 +292,9 @@ fn Table.withdraw(edit self, robot: Robot) -> Size fails Refusal {
   claim @has_limits_of(old self)
   claim if fails { identical(self, old self) } else { not @has(robot) }
   claim every other: Robot { other == robot or @has(other) == (old self).has(other) }
+  claim every other: Robot {
+    @is_backing_off(other) == (other != robot and (old self).is_backing_off(other))
+  }
 
   // The robot's pairs are gone, the others stay as they were, and there's one ending for each.
   claim if succeeds { @has_ended(old self, @events[..result], robot) }
@@ -605,8 +643,25 @@ pub spec fn Table.waits_on(self, yielder: Robot, leader: Robot) -> Bool {
   any pair in @pairs() { pair.yielder == yielder and pair.leader == leader }
 }
 
+pub spec fn Table.has_planned(
+  self,
+  before: Table,
+  decisions: [Decision],
+  cost: fn(Robot) -> Int,
+) -> Bool {
+  is_a_plan(decisions, @open.graph(), before.backing_off(), @backing_off(), cost)
+}
+
+pub spec fn Table.has_a_back_off_in_every_loop(self) -> Bool {
+  is_in_every_loop(@backing_off(), @open.graph())
+}
+
 pub spec fn Table.has_robots_of(self, other: Table) -> Bool {
   every robot: Robot { @has(robot) == other.has(robot) }
+}
+
+pub spec fn Table.has_back_offs_of(self, other: Table) -> Bool {
+  every robot: Robot { @is_backing_off(robot) == other.is_backing_off(robot) }
 }
 
 pub spec fn Table.has_limits_of(self, other: Table) -> Bool {

@@ -1,7 +1,7 @@
 // This file is only here for its proofs, and the package's users can't import it. A function that
 // returns a part of the table can't have claims, so they're made about these calls of it.
 
-import ./encounters { Capacity, Event, Position, Ranges, Robot, Table }
+import ./encounters { Capacity, Decision, Event, Position, Ranges, Robot, Table }
 import ./src/geometry { are_within }
 import ./src/graph { reaches_a_ring }
 
@@ -29,7 +29,7 @@ pub fn run_one_cycle(
   for yielder in table.yielders_to(a) { _ = table.is_backing_off(yielder) }
   _ = table.is_stuck(a)
   _ = table.stuck()
-  _ = table.plan(robot => costs[robot])
+  _ = table.plan(robot => cost_in(costs, robot))
   _ = table.backing_off()
   _ = table.remove(b)
 }
@@ -55,7 +55,9 @@ pub fn tick(
     }
   }
 
-  claim table.has_robots_of(old table), table.has_limits_of(old table)
+  claim table.has_robots_of(old table),
+    table.has_limits_of(old table),
+    table.has_back_offs_of(old table)
   claim if fails { table.pairs() == (old table).pairs() }
   claim succeeds or fails :no_position(_) or fails :too_many_pairs
   claim (fails :no_position(_)) == any robot: Robot { table.has(robot) and robot >= positions.size }
@@ -96,6 +98,10 @@ pub fn replace_robot(edit table: Table, robot: Robot) -> List<Event> {
   claim if (old table).has(robot) { succeeds } else { fails :unknown_robot(robot) }
   claim if fails { identical(table, old table) }
   claim table.has_robots_of(old table), table.has_limits_of(old table)
+  claim every other: Robot {
+    table.is_backing_off(other) == (other != robot and (old table).is_backing_off(other))
+  }
+
   claim if succeeds {
     table.has_ended(old table, result, robot) and not table.is_waiting(robot)
   }
@@ -112,7 +118,9 @@ pub fn replace_robot(edit table: Table, robot: Robot) -> List<Event> {
 // Asking for the rings breaks none of them.
 pub fn look_at_rings(edit table: Table) {
   claim table.pairs() == (old table).pairs()
-  claim table.has_robots_of(old table), table.has_limits_of(old table)
+  claim table.has_robots_of(old table),
+    table.has_limits_of(old table),
+    table.has_back_offs_of(old table)
 
   _ = table.rings()
 }
@@ -156,7 +164,9 @@ pub fn list_yielders(table: Table, robot: Robot) -> List<Robot> {
 // `stuck` lists just the stuck robots, each once, and changes no robot or encounter.
 pub fn list_stuck(edit table: Table) -> List<Robot> {
   claim table.pairs() == (old table).pairs()
-  claim table.has_robots_of(old table), table.has_limits_of(old table)
+  claim table.has_robots_of(old table),
+    table.has_limits_of(old table),
+    table.has_back_offs_of(old table)
   claim is_each_once(result)
   claim if (old table).has_its_own_rings() {
     every robot: Robot { result.has(robot) == reaches_a_ring(table.waits(), robot) }
@@ -165,6 +175,56 @@ pub fn list_stuck(edit table: Table) -> List<Robot> {
   copy table.stuck()
 }
 
+// What `make_plan` claims is true of `plan`, with the caller's own costs.
+pub fn plan(edit table: Table, costs: [Int]) -> List<Decision> {
+  claim table.pairs() == (old table).pairs()
+  claim table.has_robots_of(old table), table.has_limits_of(old table)
+  claim table.has_planned(old table, result, robot => cost_in(costs, robot))
+  claim if (old table).has_its_own_rings() { table.has_a_back_off_in_every_loop() }
+
+  // The harm to avoid: three robots wait on one another, and none is told to back off.
+  claim if (old table).has_its_own_rings() {
+    every a: Robot {
+      every b: Robot {
+        every c: Robot {
+          if table.waits_on(a, b) and table.waits_on(b, c) and table.waits_on(c, a) {
+            table.is_backing_off(a) or table.is_backing_off(b) or table.is_backing_off(c)
+          }
+        }
+      }
+    }
+  }
+
+  // And dithering: a robot stops backing off while another needs it to, or it's told the same
+  // twice.
+  claim every a: Robot {
+    every b: Robot {
+      if (old table).is_backing_off(a) and table.waits_on(b, a) { table.is_backing_off(a) }
+    }
+  }
+
+  claim every decision in result {
+    match decision {
+      :released(robot) => (old table).is_backing_off(robot) and not table.is_backing_off(robot)
+      :chosen(robot) => table.is_backing_off(robot) and not (old table).is_backing_off(robot)
+    }
+  }
+
+  decisions = copy table.plan(robot => cost_in(costs, robot))
+  proof if (old table).has_its_own_rings() { table.has_a_back_off_in_every_triangle() }
+  decisions
+}
+
+pub fn list_backing_off(table: Table) -> [Robot] {
+  claim is_each_once(result),
+    every robot: Robot { result.has(robot) == table.is_backing_off(robot) }
+
+  table.backing_off()
+}
+
+// A claim may ask the cost of any number, so this has one for each.
+fn cost_in(costs: [Int], robot: Robot) -> Int { costs.get(robot) else 0 }
+
 pub type Call =
   | add(Robot)
   | remove(Robot)
@@ -172,10 +232,12 @@ pub type Call =
   | reserve(Capacity, Capacity)
   | rings
   | is_stuck(Robot)
-  // The caller then overwrites the list with this robot.
+  // After each of these, the caller overwrites the list that it was lent.
   | stuck(Robot)
+  | plan(List<Int>, Decision)
 
-// The rings are right after any calls, whether they succeed or are refused.
+// The rings are right after any calls, whether they succeed or are refused. The table still has its
+// own rings then, so the claims about stuck robots and plans apply too.
 pub fn rings_are_right(ranges: Ranges, calls: [Call], answers: [List<Bool>]) -> ProofOnly<Bool> {
   claim result
 
@@ -193,6 +255,7 @@ pub fn rings_are_right(ranges: Ranges, calls: [Call], answers: [List<Bool>]) -> 
       :rings => _ = table.rings()
       :is_stuck(robot) => _ = table.is_stuck(robot)
       :stuck(junk) => table.stuck().fill(junk)
+      :plan(costs, junk) => table.plan(robot => cost_in(costs, robot)).fill(junk)
     }
   }
 

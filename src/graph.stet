@@ -41,6 +41,17 @@ pub spec fn are_those_in_rings(graph: Graph, robots: [Robot]) -> Bool {
   every robot: Robot { robots.has(robot) == is_in_a_ring(graph, robot) }
 }
 
+// The waits of just some robots. Its loops are those that pass through no others.
+pub spec fn among(graph: Graph, robots: SpecSet<Robot>) -> Graph {
+  opaque
+
+  claim every a: Robot {
+    every b: Robot { result.has((a, b)) == (graph.has((a, b)) and robots.has(a)) }
+  }
+
+  graph.filter(edge => robots.has(edge.0))
+}
+
 pub spec fn all_numbers() -> SpecSet<Robot> {
   opaque
 
@@ -194,5 +205,49 @@ pub proof fn paths_end_with_an_edge(graph: Graph, a: Robot, b: Robot) {
 
   if not any last: Robot { graph.has((last, b)) } {
     paths_stay_in(graph, all_numbers().without(b), a, b)
+  }
+}
+
+// A ring is still in one when there are more edges.
+pub proof fn rings_carry_over(graph: Graph, larger: Graph) {
+  require every a: Robot {
+    every b: Robot {
+      if graph.has((a, b)) { larger.has((a, b)) }
+    }
+  }
+
+  claim every robot: Robot {
+    if is_in_a_ring(graph, robot) { is_in_a_ring(larger, robot) }
+  }
+
+  prove every a: Robot {
+    every b: Robot {
+      if reaches(graph, a, b) { reaches(larger, a, b) }
+    }
+  } by {
+    paths_carry_over(graph, larger, a, b)
+  }
+}
+
+// A robot in a ring is waited on by another that's in one.
+pub proof fn rings_have_yielders(graph: Graph, robot: Robot) {
+  require is_in_a_ring(graph, robot)
+  claim any yielder: Robot { graph.has((yielder, robot)) and is_in_a_ring(graph, yielder) }
+
+  if any yielder: Robot { graph.has((yielder, robot)) and is_in_a_ring(graph, yielder) } { return }
+
+  // Otherwise no path that leaves the robot could come back.
+  away = all_numbers().filter(other => other != robot and reaches(graph, robot, other))
+  prove every a: Robot {
+    every b: Robot {
+      if graph.has((a, b)) and away.has(a) { away.has(b) }
+    }
+  } by {
+    paths_join(graph, robot, a, b)
+    if b == robot and graph.has((a, b)) and away.has(a) { prove are_mutual(graph, a, robot) }
+  }
+
+  prove every other: Robot { other == robot or not are_mutual(graph, robot, other) } by {
+    paths_stay_in(graph, away, other, robot)
   }
 }

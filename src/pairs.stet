@@ -5,6 +5,7 @@ import masks
 import cpu/simd
 import cpu/simd512
 import ./chains { Chains }
+import ./graph { Graph }
 import ./index { Index, key_of, keys_identify_pairs }
 import ./packing { Packed, gap_of, gathered, lanes, squared_gap }
 import ./robots { Capacity, Robot, block_size, bits_of }
@@ -291,6 +292,18 @@ pub spec fn Pairs.has(self, a: Robot, b: Robot) -> Bool {
 
 pub spec fn Pairs.waits_on(self, yielder: Robot, leader: Robot) -> Bool {
   any pair in @all() { pair.yielder == yielder and pair.leader == leader }
+}
+
+pub spec fn Pairs.graph(self) -> Graph {
+  opaque
+
+  claim every a: Robot {
+    every b: Robot { result.has((a, b)) == @waits_on(a, b) }
+  }
+
+  edges = @all().map(pair => (pair.yielder, pair.leader))
+  prove every at, pair in @all() { edges[at] == (pair.yielder, pair.leader) }
+  SpecSet.of(edges)
 }
 
 pub spec fn Pairs.max_robots(self) -> Int { @waits.slots.size }

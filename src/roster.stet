@@ -9,7 +9,7 @@ pub type Roster {
   // Where each member is in `members`. Another robot's place may be anything.
   places: List<u32>,
 }
-  claim @size <= @members.size <= 1 << 30
+  claim @size <= @members.size <= 1 << 30, @places.size == @members.size
   claim every at in 0..@size { @members[at] < @places.size and @places[@members[at]] == at }
 
 pub fn Roster.new(max_robots: Capacity) -> Roster {

@@ -64,3 +64,21 @@ pub proof fn Table.pairs_are_of_two_robots(self) {
     pair.leader != pair.yielder and @has(pair.leader) and @has(pair.yielder)
   }
 }
+
+pub proof fn Table.has_a_back_off_in_every_triangle(self) {
+  require @has_a_back_off_in_every_loop()
+  claim every a: Robot {
+    every b: Robot {
+      every c: Robot {
+        if @waits_on(a, b) and @waits_on(b, c) and @waits_on(c, a) {
+          @is_backing_off(a) or @is_backing_off(b) or @is_backing_off(c)
+        }
+      }
+    }
+  } by {
+    @open.lists_each_wait()
+    waits = among(@open.graph(), SpecSet.of([a, b, c]))
+    paths_join(waits, b, c, a)
+    prove are_mutual(waits, a, b) and is_in_a_ring(waits, a)
+  }
+}
