@@ -244,7 +244,6 @@ pub proof fn rings_have_yielders(graph: Graph, robot: Robot) {
     }
   } by {
     paths_join(graph, robot, a, b)
-    if b == robot and graph.has((a, b)) and away.has(a) { prove are_mutual(graph, a, robot) }
   }
 
   prove every other: Robot { other == robot or not are_mutual(graph, robot, other) } by {

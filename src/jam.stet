@@ -40,8 +40,6 @@ pub fn Jam.search(edit self, in_rings: [Robot], pairs: Pairs, graph: ProofOnly<G
 
   var visited = 0
   while visited < @found.size {
-    invariant 0 <= visited <= @found.size
-    invariant every robot in in_rings { @found.has(robot) }
     invariant if is_ready {
       every robot: Robot {
         if @found.has(robot) { reaches_a_ring(graph, robot) }
@@ -72,7 +70,6 @@ inline fn add_yielders(leader: Robot, pairs: Pairs, edit found: Roster) {
   }
 
   for yielder in yielders_to(pairs, leader) {
-    invariant (old found).all().is_prefix_of(found.all())
     invariant every robot: Robot {
       if _rest.has_left(robot) { pairs.waits_on(robot, leader) }
     }

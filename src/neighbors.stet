@@ -53,7 +53,6 @@ pub fn yielders_to(pairs: Pairs, robot: Robot) -> Yielders {
   proved require pairs.is_valid()
   claim every yielder: Robot { result.has_left(yielder) == pairs.waits_on(yielder, robot) }
 
-  proof pairs.lists_each_pair()
   Yielders {
     pairs,
     robot: proof_only(robot),

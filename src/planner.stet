@@ -6,10 +6,7 @@
 
 part proofs/planner
 
-import ./graph {
-  Graph, among, is_in_a_ring, paths_start_with_an_edge, reaches, rings_carry_over,
-  rings_have_yielders,
-}
+import ./graph { Graph, among, is_in_a_ring, rings_carry_over, rings_have_yielders }
 import ./pairs { Pairs }
 import ./queues { Queues, is_cheaper }
 import ./robots { Capacity, Robot }
@@ -86,7 +83,6 @@ fn release(edit backing: Roster, pairs: Pairs, edit decisions: [Decision]) -> Si
   // This goes backward, since a removal moves the last robot.
   for at in reverse 0..backing.size {
     invariant at <= backing.size, backing.all()[..at] == before[..at]
-    invariant 0 <= count <= decisions.size, are_releases(decisions[..count], before, backing.all())
     invariant every robot: Robot {
       backing.has(robot)
         == (before[..at].has(robot) or (before.has(robot) and is_waited_on(robot, pairs.graph())))
@@ -198,8 +194,6 @@ fn Planner.next_yielder(edit self, robot: Robot, pairs: Pairs) -> Robot? {
 
   proof pairs.lists_each_pair()
   while @places[robot] is some(place) {
-    invariant @is_under_way(pairs), @max_robots() == (old self).max_robots()
-
     yielder = pairs.all()[place].yielder
     if @queues.has(yielder) { return yielder }
     @places[robot] = pairs.by_leader.after(place)

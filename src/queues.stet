@@ -166,8 +166,6 @@ fn Queues.splay(edit self, robot: Robot) {
   claim @is_valid(), @has_members_of(old self), @node(robot).parent == nobody
 
   while @nodes[robot].parent != nobody {
-    invariant @is_valid(), @has_members_of(old self)
-
     parent = @nodes[robot].parent
     above = @nodes[parent].parent
     if above != nobody {

@@ -45,11 +45,6 @@ proof fn is_among(graph: Graph, robots: SpecSet<Robot>, robot: Robot) {
 
   if not is_in_a_ring(among(graph, robots), robot) { return }
   rings_have_yielders(among(graph, robots), robot)
-  prove every other: Robot {
-    if other != robot and reaches(among(graph, robots), robot, other) { robots.has(robot) }
-  } by {
-    paths_start_with_an_edge(among(graph, robots), robot, other)
-  }
 }
 
 proof fn Planner.starts_with_every_free_loop(self, in_rings: [Robot]) {
@@ -146,16 +141,6 @@ proof fn adds_a_choice(
   claim are_choices(decisions, start, before, after)
 
   is_among(start.graph, robots, robot)
-  prove is_choice(robot, robots, decisions, earlier.size, start)
-  prove every at in 0..earlier.size {
-    every other: Robot {
-      every others: SpecSet<Robot> {
-        if is_choice(other, others, earlier, at, start) {
-          is_choice(other, others, decisions, at, start)
-        }
-      }
-    }
-  }
 }
 
 proof fn makes_a_plan(

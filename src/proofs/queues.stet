@@ -217,5 +217,7 @@ proof fn Queues.closes_a_loop(self, first: Robot) {
   @is_a_path(first, node.cheapest)
   paths_join(waits, first, node.last, node.cheapest)
   paths_join(waits, node.cheapest, first, node.last)
+
+  // The two ends differ, so at least one isn't the cheapest itself, and is in a ring with it.
   prove are_mutual(waits, node.cheapest, first) and are_mutual(waits, node.cheapest, node.last)
 }
