@@ -1,6 +1,6 @@
 # encounters
 
-A table of nearby robot pairs. Give it the robots' positions each tick, and it tells you which encounters have begun and ended. Right of way is decided once, when two robots meet, and holds until they're clearly apart, so they don't dither. It also flags rings of robots that are all waiting on one another.
+A table of nearby robot pairs. Give it the robots' positions each tick, and it tells you which encounters have begun and ended. Right of way is decided once, when two robots meet, and holds until they're clearly apart, so they don't dither. It also flags rings of robots that are all waiting on one another, says who is stuck behind them, and plans who should back off.
 
 Add it to a program with `stet add PATH/TO/THIS/FOLDER fleet/encounters`.
 
@@ -24,7 +24,7 @@ fn main() {
     }
 
     rings = table.rings()
-    for ring in 0..rings.size { Console.print("{now}: stuck: {rings.robots(ring)}") }
+    for ring in 0..rings.size { Console.print("{now}: a ring: {rings.robots(ring)}") }
   }
 }
 ```
@@ -33,7 +33,47 @@ fn main() {
 4: the encounter from tick 1 is over
 ```
 
-The demo has four robots deadlock at a crossing, and get out of it: `stet build demo/main.stet -o tmp/demo && tmp/demo`.
+## Getting out of a deadlock
+
+Call `plan` after each tick, and move the robots that it has told to back off. The table remembers who they are, so they don't dither.
+
+```stet
+import fleet/encounters { Position, Ranges, Table }
+
+fn main() {
+  var table = Table.new(Ranges { near: 1000, clear: 1500 }, max_robots: 3, max_pairs: 3)
+  var positions = [Position { x: 0, y: 0 }, Position { x: 600, y: 0 }, Position { x: 0, y: 600 }]
+  loads = [5, 9, 2]  // The lighter a robot's load, the less it costs to back off.
+  for robot in u32(0)..3 { table.add(robot) }
+  for now in 0..5 {
+    _ = table.tick(now, positions, (a, b) => b != a + 1)  // 0 waits on 1, 1 on 2, and 2 on 0.
+    for decision in table.plan(robot => loads[robot]) {
+      match decision {
+        :released(robot) => Console.print("{now}: {robot} is released")
+        :chosen(robot) => Console.print("{now}: {robot} backs off")
+      }
+    }
+
+    for robot in u32(0)..3 {
+      if table.is_backing_off(robot) {
+        positions[robot].y += 400  // Move it away from those in table.yielders_to(robot).
+      } else if not table.is_waiting(robot) {
+        positions[robot].x += 400  // Drive on.
+      }
+    }
+  }
+}
+```
+```text
+0: 2 backs off
+2: 2 is released
+```
+
+A plan first releases each robot that's backing off and that nobody now waits on. Then, for as long as some loop of waiting has no robot backing off, it chooses one such loop's cheapest robot, or in a tie its highest number. That needn't be the fewest robots that would do. A chosen robot keeps backing off until a plan releases it or you remove it, even once its ring has broken or costs have changed.
+
+**The table can't promise that a floor clears,** since you move the robots. Backing off changes no encounter or right of way, so a ring lasts until one of its robots really gets clear. A robot that has no room to back into stays stuck, and one that moves may meet others and form a new ring.
+
+The demo has four robots deadlock at a crossing, and use a plan to get out of it: `stet build demo/main.stet -o tmp/demo && tmp/demo`.
 
 ## Calls
 
@@ -42,13 +82,17 @@ The demo has four robots deadlock at a crossing, and get out of it: `stet build 
 | `Table.new(ranges, max_robots, max_pairs)` | Allocates all the room that the table needs. Robots' numbers are below `max_robots`. |
 | `add(robot)` | Adds a robot, which takes part from the next tick. |
 | `tick(now, positions, goes_first)` | Returns the endings, and then the beginnings. |
-| `remove(robot)` | Returns the endings of all the robot's encounters, and frees its number. |
+| `remove(robot)` | Returns the endings of all the robot's encounters, drops any back-off with no release, and frees its number. |
 | `pair(a, b)`, `pairs()` | Return one open encounter, in either order, or all of them. Each has a `leader`, a `yielder` and the time it `started`. |
 | `has(robot)`, `is_waiting(robot)` | Say whether a robot is in the table, and whether it yields to any other. |
 | `rings()` | Returns the rings, with `size`, `robots(ring)`, `find(robot)`, `has(robot)` and `all_robots()`. |
+| `leaders_of(robot)`, `yielders_to(robot)` | Go through those that a robot waits on directly, and those that wait directly on it. Use them in a `for`, or call `list()`, which allocates. |
+| `is_stuck(robot)`, `stuck()` | Say whether a robot is in a ring or waits on one, however indirectly, and list all that do. |
+| `plan(cost)` | Returns the releases, and then the choices. It asks `cost(robot)`, which is any `Int`, of each robot that's in a ring and isn't backing off. |
+| `is_backing_off(robot)`, `backing_off()` | Say whether a robot is backing off, and list all that are. |
 | `reserve(max_robots:, max_pairs:)` | Makes the table larger, and keeps all that's in it. |
 
-Events and rings are borrowed from the table, so use or copy them before the next `tick`, `add`, `remove`, `rings` or `reserve`. Don't assign to the rings, since the next search builds on them: the table could then miss a ring, or panic. Positions are pairs of `i32`, and times are `Int`, in any units.
+Events, rings, plans and lists are borrowed from the table, so use or copy them before the next `tick`, `add`, `remove`, `rings`, `is_stuck`, `stuck`, `plan` or `reserve`. Don't assign to the rings, since later searches build on them: the table could then be wrong about rings and stuck robots, leave a loop out of a plan, or panic. Editing anything else that it returns does no harm. Positions are pairs of `i32`, and times are `Int`, in any units.
 
 `add`, `remove` and `tick` can fail with a `Refusal`. If a tick would leave more than `max_pairs` encounters, it fails with `:too_many_pairs` and makes no decisions, so call `reserve` and repeat it before any robot moves. A table for n robots never needs more than n(n - 1)/2.
 
@@ -56,7 +100,7 @@ Events and rings are borrowed from the table, so use or copy them before the nex
 
 These times are for one core of an Intel Xeon with AVX-512, with `near` at 1 m and a coin toss for right of way. With only AVX2, a tick takes a quarter to a half longer.
 
-bench/busy_floor.stet runs ten minutes of a warehouse: 12,000 ticks of 10,000 robots, with about 8,600 pairs open and 400 events in each tick. It takes 0.85 s in all. A `tick` takes 37 µs, `rings` takes 26 µs, and asking `is_waiting` of every robot takes 0.2 µs. The program peaks at 2.3 MB, or about 5.5 MB once Linux has moved its unused room into huge pages.
+bench/busy_floor.stet runs ten minutes of a warehouse: 12,000 ticks of 10,000 robots, with about 8,600 pairs open and 400 events in each tick. It takes 0.85 s in all. A `tick` takes 37 µs, `rings` takes 26 µs, and asking `is_waiting` of every robot takes 0.2 µs. The program peaks at 2.6 MB, or about 5.5 MB once Linux has moved its unused room into huge pages.
 
 bench/main.stet has robots driving across an open floor:
 
@@ -71,6 +115,8 @@ bench/main.stet has robots driving across an open floor:
 
 Those are averages. The table sorts its robots by position, and sorts them again when several have moved about three quarters of `near`, so that tick takes two or three times as long. If robots move that far in every tick, 10,000 of them take about 0.35 ms. Numbers that are close together are quicker than scattered ones. bench/odd_loads.stet times cases like these.
 
+The first `is_stuck` or `stuck` after a tick or a removal searches, in time that grows with the stuck robots and their pairs. A plan only visits the robots that are in rings or backing off, and takes O(p log p) time for their p pairs, however the loops overlap. test/large_deadlocks.stet has a million robots in a loop, a queue, a ladder and packed grids. Finding the stuck ones takes about 0.1 s, and a plan up to 1 s, or about 2.5 s if their numbers are shuffled. A caller who uses none of these only pays for their room, 76 bytes for each robot, when the table is made or enlarged. In a large table that takes no memory until it's used.
+
 The table's hashes are fixed, so someone who chooses positions or numbers to defeat them can make a tick slow, though not wrong.
 
 ## What's proved
@@ -83,27 +129,34 @@ These hold for any positions, ranges and order of calls.
 - **Removing a robot** ends all its pairs, with one ending for each, and leaves the others as they were. A robot that reuses its number inherits none.
 - **`pair(a, b)` and `is_waiting` agree with `pairs()`,** whichever robot is named first, and `pairs()` lists each encounter once.
 - **The rings are exactly the groups of robots that wait on one another,** with each robot listed once, however many changes come between searches. Asking for them changes no robot or encounter.
-- **A refused call changes no robot, encounter or ring,** and all of the above still holds afterward. `add` and `remove` are refused just when the number is taken or too large, or isn't in the table, and the refusal says which. A tick is refused with `:no_position` just when a robot has none, and names the lowest.
-- **`reserve`** keeps every robot and pair, and gives the room that was asked for.
-- In a native build, no call in the table above allocates or frees, apart from `new`, `reserve` and whatever your rule does.
+- **`leaders_of` and `yielders_to`** give just the robots that `pairs()` says, each once.
+- **A robot is called stuck exactly when it's in a ring or waits, however indirectly, on a robot in one.** `stuck()` lists each once. Asking changes no robot, encounter or back-off.
+- **After a plan, every loop of waiting has a robot backing off.** Each choice was the cheapest robot of a loop that had none at that point, and in a tie the highest number.
+- **A robot backs off until a plan finds nobody waiting on it, or it's removed.** A plan releases just those, before any choice, and no decision comes twice. Who is backing off changes just as its decisions say, so a choice has at most one release. It changes no robot or encounter. A robot that reuses a number starts free, and `backing_off()` lists each once.
+- **A refused call changes no robot, encounter, ring or back-off,** and all of the above still holds afterward. `add` and `remove` are refused just when the number is taken or too large, or isn't in the table, and the refusal says which. A tick is refused with `:no_position` just when a robot has none, and names the lowest.
+- **`reserve`** keeps every robot, pair and back-off, and gives the room that was asked for.
+- In a native build, no call in the table above allocates or frees, apart from `new`, `reserve` and whatever your rule or your costs do.
 
-The claims are in encounters.stet, and proved.stet ties them to what `tick`, `remove` and `rings` return. They rest on proofs of the index, the chains, the search for near pairs and the search for rings, whose lemmas are in src/proofs/.
+The claims are in encounters.stet, and proved.stet ties them to what `tick`, `remove`, `rings`, `stuck` and `plan` return. They rest on proofs of the index, the chains, the searches for near pairs, rings and stuck robots, and the planner, whose lemmas are in src/proofs/.
 
 ### Where the proofs stop
 
 - They're about calls that return. They don't show that a call won't panic or loop forever.
 - They allow any tick that has its positions to be refused with `:too_many_pairs`.
-- That a tick doesn't begin the same encounter twice, or one of a robot with itself, is checked at run time as each begins. The proofs rely on those checks, and on one that a search for rings has room for its results.
+- That a tick doesn't begin the same encounter twice, or one of a robot with itself, is checked at run time as each begins. The proofs rely on those checks, on one that a search for rings has room for its results, and on a few that a plan makes of its own working lists.
 - The compiler checks the claims on `tick` for the rules that this project passes to it, one of which may give any answers. The claim on who leads only covers a rule that changes nothing itself.
-- The claim on rings is lost if you assign to what `rings()` returns.
+- The same goes for `plan` and its costs: the claims are checked for any list of costs, and only cover a closure that changes nothing itself.
+- The claims on rings, on stuck robots and that a plan leaves no loop out are lost if you assign to what `rings()` returns.
 
 ## What's only tested
 
-These are tested against a plain model in tests/model.tests, and by the tests beside each module. The built package also runs the busy floor beside a plain version, in test/busy_floor.stet, and a million robots go through layouts with known answers, in test/large_fleets.stet.
+These are tested against a plain model in tests/model.tests, and by the tests beside each module. The built package also runs the busy floor beside a plain version, in test/busy_floor.stet, and a million robots go through layouts with known answers, in test/large_fleets.stet and test/large_deadlocks.stet.
 
 - A tick is only refused with `:too_many_pairs` if it would leave more than `max_pairs` encounters.
 - Calls finish, and none of the checks above fails.
 - Your rule is asked just once for each encounter, and not in a refused tick.
+- A plan asks each cost just once, and only of the robots that could be chosen. The same calls give the same plan.
+- Plans and searches are as quick as the section on speed says.
 - A ring that's a single loop is listed in the order that its robots wait.
 - Robots that are evenly numbered don't pile up in the index, and those that are a round distance apart are each compared with only a few others.
 
