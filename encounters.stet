@@ -140,6 +140,19 @@ pub fn Table.reserve(edit self, max_robots: Capacity = 0, max_pairs: Capacity = 
   self = larger
 }
 
+// Sets the ranges that ticks go by from now on. Open encounters stay until a tick finds them past
+// the new `clear`. Setting the ranges that the table already has costs nothing.
+pub fn Table.set_ranges(edit self, ranges: Ranges) {
+  claim identical(self, Table { ..old self, ranges, grid: @grid })
+  claim if ranges == old @ranges { identical(self, old self) }
+
+  if ranges == @ranges { return }
+  @ranges = ranges
+
+  // This is needed even if `near` is the same, since what the grid carries over rests on `clear`.
+  @grid.start_over(ranges.near)
+}
+
 pub fn Table.max_robots(self) -> Size { @fleet.capacity }
 
 pub fn Table.max_pairs(self) -> Size { @open.capacity() }

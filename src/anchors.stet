@@ -70,6 +70,9 @@ pub fn Anchors.new(slack: u32, max_robots: Capacity) -> Anchors {
   }
 }
 
+// The robots have to be sorted again after this.
+pub fn Anchors.set_slack(edit self, slack: u32) { @slack = slack }
+
 pub fn Anchors.strays(self) -> [Robot] { @strays[..@stray_count] }
 
 pub inline fn Anchors.is_steady(self, robot: Robot) -> Bool {

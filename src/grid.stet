@@ -59,8 +59,7 @@ type Batch {
 pub fn Grid.new(near: Distance, max_robots: Capacity, max_pairs: Capacity) -> Grid {
   claim result.near == near, not result.is_current, result.fits(Fleet.new(max_robots))
 
-  // More slack means fewer sorts and more comparisons. No reach is wider than the floor.
-  slack = min(near * 3 / 4, (Int(u32.max_value()) - near) / 2)
+  slack = slack_for(near)
   Grid {
     near,
     handful: max_handful,
@@ -73,6 +72,22 @@ pub fn Grid.new(near: Distance, max_robots: Capacity, max_pairs: Capacity) -> Gr
     scans: 0,
   }
 }
+
+// Tunes the grid as a new one would be for `near`, in the room that it has. The next tick relies on
+// nothing from earlier ones.
+pub fn Grid.start_over(edit self, near: Distance) {
+  claim @near == near, not @is_current
+
+  slack = slack_for(near)
+  @near = near
+  @packing = Packing.new(near)
+  @anchors.set_slack(u32(slack))
+  @strips.set_reach(near + 2 * slack)
+  @is_current = false
+}
+
+// More slack means fewer sorts and more comparisons. No reach is wider than the floor.
+fn slack_for(near: Distance) -> Int { min(near * 3 / 4, (Int(u32.max_value()) - near) / 2) }
 
 // Call this once the robot has left the fleet.
 pub fn Grid.note_removal(edit self, fleet: Fleet, robot: Robot) {
@@ -97,8 +112,8 @@ pub fn Grid.survey(edit self, fleet: Fleet, positions: [Position]) -> Survey {
 }
 
 // Lists the place of each pair that's farther apart than `clear`, in order, and returns how many
-// there are. They all have to have been within it in the last tick that succeeded. `places` needs
-// room for one more than all the pairs.
+// there are. Unless the survey starts over, they all have to have been within it in the last tick.
+// `places` needs room for one more than all the pairs.
 pub fn Grid.list_far(
   self,
   survey: Survey,

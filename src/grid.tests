@@ -204,3 +204,10 @@ test "robots that are spread out evenly are each compared with only a few others
     expect comparisons_for_each(positions, near) <= 32
   }
 }
+
+// A grid that kept a wider reach or coarser packing would still be right, but slower.
+test "a grid that starts over is tuned just as a new one is" (first: Distance, second: Distance) {
+  var grid = Grid.new(first, 0, 0)
+  grid.start_over(second)
+  expect grid == Grid.new(second, 0, 0)
+}

@@ -99,6 +99,9 @@ pub fn Strips.new(reach: Reach, max_robots: Capacity) -> Strips {
   }
 }
 
+// This applies from the next sort.
+pub fn Strips.set_reach(edit self, reach: Reach) { @reach = reach }
+
 // It's a power of two that's more than the number of entries, so some bucket is always empty.
 fn max_buckets(robots: Size) -> Size { 1 << u64(2 * robots + 32).bit_width() }
 

@@ -1,0 +1,124 @@
+// Changing the ranges during a shift, on small floors whose answers are known.
+
+import encounters { Event, Pair, Position, Ranges, Robot, Table }
+
+const usual = Ranges { near: 1000, clear: 1500 }
+const wide = Ranges { near: 2000, clear: 2500 }
+const narrow = Ranges { near: 400, clear: 600 }
+
+fn table_of(count: Int, max_pairs: Int = 1) -> Table {
+  var table = Table.new(usual, count, max_pairs)
+  for robot in 0..count { table.add(u32(robot)) }
+  table
+}
+
+// With more than a handful of robots, the table carries its work over from tick to tick.
+fn small_or_large_table() -> Table { table_of(each(2, 40)) }
+
+fn lower_first(a: Robot, b: Robot) -> Bool { a < b }
+
+fn at(x: Int, y: Int) -> Position { Position { x: i32(x), y: i32(y) } }
+
+// Robot 1 is the gap to the right of robot 0. Any others stand well away from them and each other.
+fn with_gap(table: Table, gap: Int) -> List<Position> {
+  List.filled_by(table.max_robots(), n => {
+    if n < 2 { at(n * gap - 1000, 0) } else { at(0, n * 10_000) }
+  })
+}
+
+// Ticks once for each gap, and says what each tick reported.
+fn reports(edit table: Table, gaps: [Int]) -> List<Text> {
+  var reported = List<Text>()
+  for gap in gaps {
+    events = table.tick(0, with_gap(table, gap), lower_first)
+    reported.push(events.map(event => if event is :began(_) { "began" } else { "ended" }).join(" "))
+  }
+
+  reported
+}
+
+test "wider ranges are read back, and ticks go by them" {
+  var table = small_or_large_table()
+  table.set_ranges(wide)
+  expect table.ranges == wide
+  expect reports(edit table, [2001, 2000, 2500, 2501]) == ["", "began", "", "ended"]
+}
+
+test "after narrower ranges are set, the earlier ones count for nothing" {
+  var table = small_or_large_table()
+  expect reports(edit table, [900, 1600]) == ["began", "ended"]
+  table.set_ranges(narrow)
+  expect reports(edit table, [900, 401, 400, 600, 601]) == ["", "", "began", "", "ended"]
+}
+
+test "the last ranges that were set before a tick count" {
+  var table = small_or_large_table()
+  table.set_ranges(wide)
+  table.set_ranges(narrow)
+  expect table.ranges == narrow
+  expect reports(edit table, [1800, 900, 400]) == ["", "", "began"]
+}
+
+test "setting the ranges keeps the robots and the room, and making room keeps the ranges" {
+  var table = table_of(2)
+  table.set_ranges(wide)
+  expect table.max_robots() == 2 and table.max_pairs() == 1 and table.has(0) and table.has(1)
+  table.reserve(max_robots: 5, max_pairs: 4)
+  expect table.ranges == wide
+  expect reports(edit table, [1800]) == ["began"]
+}
+
+test "a refused tick keeps the ranges" {
+  var table = table_of(3)
+  positions = [at(0, 0), at(1800, 0), at(3600, 0)]
+  table.set_ranges(wide)
+  expect table.tick(0, positions, lower_first) fails :too_many_pairs
+  expect table.ranges == wide
+  table.reserve(max_pairs: 2)
+  expect table.tick(0, positions, lower_first) == [
+    :began(Pair { leader: 0, yielder: 1, started: 0 }),
+    :began(Pair { leader: 1, yielder: 2, started: 0 }),
+  ]
+}
+
+test "the narrowest and widest ranges can be set" {
+  var table = table_of(2)
+  table.set_ranges(Ranges { near: 1, clear: 2 })
+  expect reports(edit table, [2, 1, 2, 3]) == ["", "began", "", "ended"]
+  table.set_ranges(Ranges { near: 2_147_483_646, clear: 2_147_483_647 })
+  expect reports(edit table, [2_147_483_647, 2_147_483_646, 2_147_483_647, 2_147_483_648])
+    == ["", "began", "", "ended"]
+}
+
+test "an open encounter keeps its right of way and start time, until it's past the new clear" {
+  var table = small_or_large_table()
+  pair = Pair { leader: 1, yielder: 0, started: 7 }
+  expect table.tick(7, with_gap(table, 500), (a, b) => a > b) == [:began(pair)]
+  table.set_ranges(each(narrow, wide))
+  expect table.pairs() == [pair]
+  expect reports(edit table, [500, table.ranges.clear]) == ["", ""] and table.pairs() == [pair]
+  expect table.tick(8, with_gap(table, table.ranges.clear + 1), lower_first) == [:ended(pair)]
+}
+
+test "robots that stand still meet and part as the ranges change, even after a refused tick" {
+  var table = small_or_large_table()
+  expect reports(edit table, [5000, 5000]) == ["", ""]
+  table.set_ranges(Ranges { near: 5000, clear: 6000 })
+  if each(false, true) {
+    expect table.tick(0, [at(0, 0)], lower_first) fails :no_position(1)
+  }
+
+  expect reports(edit table, [5000, 5000]) == ["began", ""]
+  table.set_ranges(usual)
+  expect table.is_waiting(1)
+  expect reports(edit table, [5000, 5000]) == ["ended", ""]
+}
+
+// Packed, these two robots are on the same spot.
+test "lowering only clear ends an encounter whose robots are standing far apart" {
+  var table = small_or_large_table()
+  table.set_ranges(Ranges { ..usual, clear: 100_000 })
+  expect reports(edit table, [0, 65_536, 65_536]) == ["began", "", ""]
+  table.set_ranges(usual)
+  expect reports(edit table, [65_536]) == ["ended"]
+}
