@@ -80,7 +80,13 @@ fn follow(edit open: List<Pair>, events: [Event]) {
   }
 }
 
-type Trial { table: Table, model: Model, followed: List<Pair> = [] }
+type Trial {
+  table: Table,
+  model: Model,
+  followed: List<Pair> = [],
+  // If there are any, one of these is set before every tick. They take turns of a few ticks each.
+  schedule: List<Ranges> = [],
+}
 
 fn Trial.new(ranges: Ranges, max_robots: Int, max_pairs: Int) -> Trial {
   Trial { table: Table.new(ranges, max_robots, max_pairs), model: Model { ranges, max_pairs } }
@@ -107,7 +113,14 @@ fn Trial.make_room(edit self, more_robots: Int, more_pairs: Int) {
   expect @table.max_robots() == max_robots and @table.max_pairs() == @model.max_pairs
 }
 
+fn Trial.set_ranges(edit self, ranges: Ranges) {
+  @table.set_ranges(ranges)
+  @model.ranges = ranges
+  expect @table.ranges == ranges and @table.max_pairs() == @model.max_pairs
+}
+
 fn Trial.tick(edit self, now: Int, positions: [Position]) {
+  if not @schedule.is_empty() { @set_ranges(@schedule[now / 4 % @schedule.size]) }
   expected = @model.pairs_after(now, positions)
   if expected.size > @model.max_pairs {
     expect @table.tick(
@@ -142,6 +155,8 @@ fn Trial.expect_one_stops(self, positions: [Position]) {
 }
 
 fn Trial.compare(edit self) {
+  expect @table.ranges == @model.ranges
+
   // Nobody is left waiting on a robot that has gone.
   expect @table.pairs().all(pair => @table.has(pair.leader) and @table.has(pair.yielder))
   expect in_order(@table.pairs()) == in_order(@model.pairs)
@@ -426,4 +441,34 @@ test "couples at the edges of near and clear agree with the model" {
 test "couples at the edges of any ranges agree with the model" (seed: u32, ranges: Ranges) {
   var trial = Trial.new(ranges, 12, 66)
   hover(edit trial, seed, 6, 15)
+}
+
+test "a small group agrees with the model, while the ranges change to any others" (
+  seed: u32,
+  center: Position,
+  ranges: Ranges,
+  others: [Ranges; 2],
+  max_pairs: Few,
+) {
+  var trial = Trial { ..Trial.new(ranges, 8, max_pairs), schedule: [ranges, others[0], others[1]] }
+  wander(edit trial, seed, center, ranges.near, 20)
+}
+
+// Each of near and clear goes up and down, alone and with the other. The widest are often refused.
+test "a cruising crowd agrees with the model, while the ranges change" {
+  unit = each(1, 500, 1500, 500_000)
+  schedule = [(2, 3), (3, 4), (3, 200), (3, 4), (1, 4), (9, 10), (1, 2), (2, 200)].map(
+    ((near, clear)) => Ranges { near: near * unit, clear: clear * unit }
+  )
+  var trial = Trial { ..Trial.new(schedule[0], 150, each(300, 1300)), schedule }
+  cruise(edit trial, u32(unit), Position { x: 0, y: 0 }, List.filled_by(50, n => u32(3 * n)), 40)
+}
+
+test "couples at the edges of the ranges agree with the model, after a spell under others" (
+  seed: u32,
+  ranges: Ranges,
+  other: Ranges,
+) {
+  var trial = Trial { ..Trial.new(ranges, 12, 66), schedule: [other, ranges] }
+  hover(edit trial, seed, 6, 16)
 }
