@@ -1,0 +1,87 @@
+// Changes the ranges of a million robots, which stand 2000 apart in a square grid. If anything in
+// the table stayed tuned for its first ranges, its answers could be right and still take hours.
+
+import encounters { Position, Ranges, Table }
+
+const count = 1_000_000
+const side = 1000
+const neighbors = 2 * side * (side - 1)
+const usual = Ranges { near: 1000, clear: 1500 }
+
+data WrongAnswer { what: Text, expected: Int, found: Int }
+data TooSlow { changed: Duration, fixed: Duration }
+
+fn check(what: Str, found: Int, expected: Int) {
+  if found != expected { fail WrongAnswer { what, expected, found } }
+}
+
+fn full_fleet(ranges: Ranges) -> Table {
+  var table = Table.new(ranges, count, neighbors)
+  for robot in 0..count { table.add(u32(robot)) }
+  table
+}
+
+fn count_events(edit table: Table, positions: [Position]) -> Int {
+  table.tick(0, positions, (a, b) => a < b).size
+}
+
+// Times 100 ticks of a table whose ranges are set before each, and of one that was made with them.
+// They take turns, so that a busy machine slows both.
+fn race(positions: [Position]) -> (Duration, Duration) {
+  var changed = full_fleet(Ranges { near: 1_000_000, clear: 1_500_000 }), fixed = full_fleet(usual)
+  var changed_time = 0s, fixed_time = 0s
+  for _ in 0..100 {
+    start = Clock.monotonic()
+    changed.set_ranges(usual)
+    check("events with changed ranges", count_events(edit changed, positions), 0)
+    middle = Clock.monotonic()
+    check("events with fixed ranges", count_events(edit fixed, positions), 0)
+    changed_time += middle - start
+    fixed_time += Clock.monotonic() - middle
+  }
+
+  (changed_time, fixed_time)
+}
+
+// Noise only adds time, so this goes by each table's best of three races. Sorting afresh in every
+// tick would take several times as long.
+fn compare_speeds(positions: [Position]) {
+  var (changed, fixed) = race(positions)
+  for _ in 0..2 {
+    times = race(positions)
+    (changed, fixed) = (min(changed, times.0), min(fixed, times.1))
+  }
+
+  Console.print("100 ticks: {changed} with the ranges set before each, and {fixed} without")
+  if changed > fixed * 3 / 2 { fail TooSlow { changed, fixed } }
+}
+
+fn change(edit table: Table, positions: [Position], ranges: Ranges, events: Int) {
+  start = Clock.monotonic()
+  table.set_ranges(ranges)
+  check("events after a change", count_events(edit table, positions), events)
+  middle = Clock.monotonic()
+  check("events at rest", count_events(edit table, positions), 0)
+  Console.print(
+    "{ranges.near}, {ranges.clear}: {middle - start}, then {Clock.monotonic() - middle}"
+  )
+}
+
+fn main() {
+  positions = List.filled_by(count, n => {
+    Position { x: i32(n % side * 2000), y: i32(n / side * 2000) }
+  })
+
+  compare_speeds(positions)
+  var table = full_fleet(usual)
+  change(edit table, positions, Ranges { near: 1999, clear: 2500 }, 0)
+  change(edit table, positions, Ranges { near: 2000, clear: 2500 }, neighbors)
+  change(edit table, positions, Ranges { near: 1, clear: 2000 }, 0)
+
+  // Every two robots are near, so the tick has to give up as soon as the table is full.
+  table.set_ranges(Ranges { near: 2_147_483_646, clear: 2_147_483_647 })
+  events = count_events(edit table, positions) catch :too_many_pairs { 0 }
+  check("events with the widest ranges", events, 0)
+  check("pairs after a refusal", table.pairs().size, neighbors)
+  change(edit table, positions, usual, neighbors)
+}
