@@ -88,6 +88,10 @@ pub type Table {
   claim every method except [tick, remove, rings, stuck, plan, make_plan, withdraw] {
     @has_back_offs_of(old self)
   }
+  // The ranges stay until they're set again.
+  claim every method except [tick, remove, rings, stuck, plan, set_ranges] {
+    @ranges == old @ranges
+  }
 
 // Makes an empty table for robots whose numbers are below max_robots.
 pub fn Table.new(ranges: Ranges, max_robots: Capacity, max_pairs: Capacity) -> Table {

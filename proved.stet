@@ -8,6 +8,7 @@ import ./src/graph { reaches_a_ring }
 // Everything that a control loop calls, with a rule that may give any answers.
 pub fn run_one_cycle(
   edit table: Table,
+  ranges: Ranges,
   now: Int,
   positions: [Position],
   answers: [List<Bool>],
@@ -19,6 +20,7 @@ pub fn run_one_cycle(
   claim never frees
 
   table.add(a)
+  table.set_ranges(ranges)
   _ = table.tick(now, positions, (c, d) => answers[c][d])
   _ = (table.has(a), table.is_waiting(a), table.pair(a, b), table.pairs())
   _ = (table.max_robots(), table.max_pairs())
@@ -113,6 +115,38 @@ pub fn replace_robot(edit table: Table, robot: Robot) -> List<Event> {
   events = copy table.remove(robot)
   table.add(robot)
   events
+}
+
+// A tick goes by the ranges that were just set, whatever the table had before.
+pub fn tick_with(
+  edit table: Table,
+  ranges: Ranges,
+  now: Int,
+  positions: [Position],
+  answers: [List<Bool>],
+) {
+  claim table.ranges == ranges
+
+  // The harm to avoid: the floor is wet, and two robots drive on since the old ranges allowed it.
+  claim if succeeds {
+    every a: Robot {
+      every b: Robot {
+        if a != b and table.has(a) and table.has(b) and are_within(positions, a, b, ranges.near) {
+          table.is_waiting(a) or table.is_waiting(b)
+        }
+      }
+    }
+  }
+
+  // Or two robots lose their right of way before they're clear, or one waits on after they are.
+  claim if succeeds {
+    every pair in (old table).pairs() {
+      table.pairs().has(pair) == are_within(positions, pair.leader, pair.yielder, ranges.clear)
+    }
+  }
+
+  table.set_ranges(ranges)
+  _ = tick(edit table, now, positions, answers)
 }
 
 // Asking for the rings breaks none of them.
@@ -230,11 +264,44 @@ pub type Call =
   | remove(Robot)
   | tick(Int, List<Position>)
   | reserve(Capacity, Capacity)
+  | set_ranges(Ranges)
   | rings
   | is_stuck(Robot)
   // After each of these, the caller overwrites the list that it was lent.
   | stuck(Robot)
   | plan(List<Int>, Decision)
+
+fn make(call: Call, edit table: Table, answers: [List<Bool>]) {
+  claim if (old table).has_its_own_rings() { table.has_its_own_rings() }
+  claim table.ranges == if call is :set_ranges(ranges) { ranges } else { old table.ranges }
+
+  match call {
+    :add(robot) => table.add(robot)
+    :remove(robot) => _ = table.remove(robot)
+    :tick(now, positions) => _ = table.tick(now, positions, (a, b) => answers[a][b])
+    :reserve(max_robots, max_pairs) => table.reserve(max_robots, max_pairs)
+    :set_ranges(ranges) => table.set_ranges(ranges)
+    :rings => _ = table.rings()
+    :is_stuck(robot) => _ = table.is_stuck(robot)
+    :stuck(junk) => table.stuck().fill(junk)
+    :plan(costs, junk) => table.plan(robot => cost_in(costs, robot)).fill(junk)
+  }
+}
+
+// After any calls, whether they succeed or are refused, the ranges are those that were last set.
+// The claims on `tick` are in terms of them.
+pub fn ranges_after(first: Ranges, calls: [Call], answers: [List<Bool>]) -> Ranges {
+  claim result == last_set(first, calls)
+
+  var table = Table.new(first, 0, 0)
+  for at, call in calls {
+    invariant table.ranges == last_set(first, calls[..at])
+
+    make(call, edit table, answers) catch _ { continue }
+  }
+
+  table.ranges
+}
 
 // The rings are right after any calls, whether they succeed or are refused. The table still has its
 // own rings then, so the claims about stuck robots and plans apply too.
@@ -245,18 +312,7 @@ pub fn rings_are_right(ranges: Ranges, calls: [Call], answers: [List<Bool>]) -> 
   for call in calls {
     invariant table.has_its_own_rings()
 
-    match call {
-      :add(robot) => table.add(robot) catch _ { continue }
-      :remove(robot) => _ = table.remove(robot) catch _ { continue }
-      :tick(now, positions) => _ = table.tick(now, positions, (a, b) => answers[a][b]) catch _ {
-        continue
-      }
-      :reserve(max_robots, max_pairs) => table.reserve(max_robots, max_pairs)
-      :rings => _ = table.rings()
-      :is_stuck(robot) => _ = table.is_stuck(robot)
-      :stuck(junk) => table.stuck().fill(junk)
-      :plan(costs, junk) => table.plan(robot => cost_in(costs, robot)).fill(junk)
-    }
+    make(call, edit table, answers) catch _ { continue }
   }
 
   rings = copy table.rings()
@@ -281,6 +337,11 @@ spec fn is_as_answered(event: Event, answers: [List<Bool>]) -> Bool {
       answers[low][high] == (pair.leader == low)
     }
   }
+}
+
+spec fn last_set(first: Ranges, calls: [Call]) -> Ranges {
+  last = calls.last() else return first
+  if last is :set_ranges(ranges) { ranges } else { last_set(first, calls[..calls.size - 1]) }
 }
 
 spec fn is_each_once(robots: [Robot]) -> Bool {
