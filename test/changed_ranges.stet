@@ -9,7 +9,7 @@ const neighbors = 2 * side * (side - 1)
 const usual = Ranges { near: 1000, clear: 1500 }
 
 data WrongAnswer { what: Text, expected: Int, found: Int }
-data TooSlow { changed: Duration, fixed: Duration }
+data TooSlow { changed_time: Duration, fixed_time: Duration }
 
 fn check(what: Str, found: Int, expected: Int) {
   if found != expected { fail WrongAnswer { what, expected, found } }
@@ -26,8 +26,9 @@ fn count_events(edit table: Table, positions: [Position]) -> Int {
 }
 
 // Times 100 ticks of a table whose ranges are set before each, and of one that was made with them.
-// They take turns, so that a busy machine slows both.
-fn race(positions: [Position]) -> (Duration, Duration) {
+// They take turns, so that a busy machine slows both. Sorting afresh in every tick would be too
+// slow.
+fn compare_speeds(positions: [Position]) {
   var changed = full_fleet(Ranges { near: 1_000_000, clear: 1_500_000 }), fixed = full_fleet(usual)
   var changed_time = 0s, fixed_time = 0s
   for _ in 0..100 {
@@ -40,20 +41,8 @@ fn race(positions: [Position]) -> (Duration, Duration) {
     fixed_time += Clock.monotonic() - middle
   }
 
-  (changed_time, fixed_time)
-}
-
-// Noise only adds time, so this goes by each table's best of three races. Sorting afresh in every
-// tick would take several times as long.
-fn compare_speeds(positions: [Position]) {
-  var (changed, fixed) = race(positions)
-  for _ in 0..2 {
-    times = race(positions)
-    (changed, fixed) = (min(changed, times.0), min(fixed, times.1))
-  }
-
-  Console.print("100 ticks: {changed} with the ranges set before each, and {fixed} without")
-  if changed > fixed * 3 / 2 { fail TooSlow { changed, fixed } }
+  Console.print("100 ticks: {changed_time} with the ranges set before each, {fixed_time} without")
+  if changed_time > fixed_time * 3 / 2 { fail TooSlow { changed_time, fixed_time } }
 }
 
 fn change(edit table: Table, positions: [Position], ranges: Ranges, events: Int) {
