@@ -75,6 +75,12 @@ A plan first releases each robot that's backing off and that nobody now waits on
 
 The demo has four robots deadlock at a crossing, and use a plan to get out of it: `stet build demo/main.stet -o tmp/demo && tmp/demo`.
 
+## Changing the ranges
+
+`table.set_ranges(Ranges { near: 1500, clear: 2000 })` sets both ranges, up or down, and `table.ranges` reads them back. Ticks go by them until you set them again. You can make the call before every tick, since it does nothing if they're the same.
+
+The call itself begins and ends no encounter. One that's open keeps its right of way and start time until a tick finds it past the new `clear`. Wider ranges mean more encounters in the same room, so the next tick may fail with `:too_many_pairs`.
+
 ## Calls
 
 | Call | What it does |
@@ -90,9 +96,10 @@ The demo has four robots deadlock at a crossing, and use a plan to get out of it
 | `is_stuck(robot)`, `stuck()` | Say whether a robot is in a ring or waits on one, however indirectly, and list all that do. |
 | `plan(cost)` | Returns the releases, and then the choices. It asks `cost(robot)`, which is any `Int`, of each robot that's in a ring and isn't backing off. |
 | `is_backing_off(robot)`, `backing_off()` | Say whether a robot is backing off, and list all that are. |
+| `set_ranges(ranges)`, `ranges` | Set the ranges that ticks go by from now on, and read them back. |
 | `reserve(max_robots:, max_pairs:)` | Makes the table larger, and keeps all that's in it. |
 
-Events, rings, plans and lists are borrowed from the table, so use or copy them before the next `tick`, `add`, `remove`, `rings`, `is_stuck`, `stuck`, `plan` or `reserve`. Don't assign to the rings, since later searches build on them: the table could then be wrong about rings and stuck robots, leave a loop out of a plan, or panic. Editing anything else that it returns does no harm. Positions are pairs of `i32`, and times are `Int`, in any units.
+Events, rings, plans and lists are borrowed from the table, so use or copy them before the next `tick`, `add`, `remove`, `rings`, `is_stuck`, `stuck`, `plan`, `set_ranges` or `reserve`. Don't assign to the rings, since later searches build on them: the table could then be wrong about rings and stuck robots, leave a loop out of a plan, or panic. Editing anything else that it returns does no harm. Positions are pairs of `i32`, and times are `Int`, in any units.
 
 `add`, `remove` and `tick` can fail with a `Refusal`. If a tick would leave more than `max_pairs` encounters, it fails with `:too_many_pairs` and makes no decisions, so call `reserve` and repeat it before any robot moves. A table for n robots never needs more than n(n - 1)/2.
 
@@ -115,6 +122,8 @@ bench/main.stet has robots driving across an open floor:
 
 Those are averages. The table sorts its robots by position, and sorts them again when several have moved about three quarters of `near`, so that tick takes two or three times as long. If robots move that far in every tick, 10,000 of them take about 0.35 ms. Numbers that are close together are quicker than scattered ones. bench/odd_loads.stet times cases like these.
 
+`set_ranges` takes constant time. After a real change, the next tick sorts the robots afresh, which for a million that stand still takes about four times as long as usual. Later ticks are as quick as in a table that was made with those ranges. test/changed_ranges.stet compares the two.
+
 The first `is_stuck` or `stuck` after a tick or a removal searches, in time that grows with the stuck robots and their pairs. A plan only visits the robots that are in rings or backing off, and takes O(p log p) time for their p pairs, however the loops overlap. test/large_deadlocks.stet has a million robots in a loop, a queue, a ladder and packed grids. Finding the stuck ones takes about 0.1 s, and a plan up to 1 s, or about 2.5 s if their numbers are shuffled. A caller who uses none of these only pays for their room, 76 bytes for each robot, when the table is made or enlarged. In a large table that takes no memory until it's used.
 
 The table's hashes are fixed, so someone who chooses positions or numbers to defeat them can make a tick slow, though not wrong.
@@ -134,6 +143,7 @@ These hold for any positions, ranges and order of calls.
 - **After a plan, every loop of waiting has a robot backing off.** Each choice was the cheapest robot of a loop that had none at that point, and in a tie the highest number.
 - **A robot backs off until a plan finds nobody waiting on it, or it's removed.** A plan releases just those, before any choice, and no decision comes twice. Who is backing off changes just as its decisions say, so a choice has at most one release. It changes no robot or encounter. A robot that reuses a number starts free, and `backing_off()` lists each once.
 - **A refused call changes no robot, encounter, ring or back-off,** and all of the above still holds afterward. `add` and `remove` are refused just when the number is taken or too large, or isn't in the table, and the refusal says which. A tick is refused with `:no_position` just when a robot has none, and names the lowest.
+- **Each tick goes by the ranges that were last set,** or else those that the table was made with, and `ranges` reads back the same. No other call changes them, even a refused tick or `reserve`. Setting them changes no robot, encounter, ring, back-off or room, and setting the same ones changes nothing at all.
 - **`reserve`** keeps every robot, pair and back-off, and gives the room that was asked for.
 - In a native build, no call in the table above allocates or frees, apart from `new`, `reserve` and whatever your rule or your costs do.
 
@@ -150,13 +160,13 @@ The claims are in encounters.stet, and proved.stet ties them to what `tick`, `re
 
 ## What's only tested
 
-These are tested against a plain model in tests/model.tests, and by the tests beside each module. The built package also runs the busy floor beside a plain version, in test/busy_floor.stet, and a million robots go through layouts with known answers, in test/large_fleets.stet and test/large_deadlocks.stet.
+These are tested against a plain model in tests/model.tests, and by the tests beside each module. The built package also runs the busy floor beside a plain version, in test/busy_floor.stet, and a million robots go through layouts with known answers, in test/large_fleets.stet, test/large_deadlocks.stet and test/changed_ranges.stet.
 
 - A tick is only refused with `:too_many_pairs` if it would leave more than `max_pairs` encounters.
 - Calls finish, and none of the checks above fails.
 - Your rule is asked just once for each encounter, and not in a refused tick.
 - A plan asks each cost just once, and only of the robots that could be chosen. The same calls give the same plan.
-- Plans and searches are as quick as the section on speed says.
+- Plans, searches and ticks after a change of ranges are as quick as the section on speed says.
 - A ring that's a single loop is listed in the order that its robots wait.
 - Robots that are evenly numbered don't pile up in the index, and those that are a round distance apart are each compared with only a few others.
 
