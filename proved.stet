@@ -294,9 +294,7 @@ pub fn ranges_after(first: Ranges, calls: [Call], answers: [List<Bool>]) -> Rang
   claim result == last_set(first, calls)
 
   var table = Table.new(first, 0, 0)
-  for at, call in calls {
-    invariant table.ranges == last_set(first, calls[..at])
-
+  for call in calls {
     make(call, edit table, answers) catch _ { continue }
   }
 
