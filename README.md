@@ -130,10 +130,10 @@ The table's hashes are fixed, so someone who chooses positions or numbers to def
 
 ## What's proved
 
-These hold for any positions, ranges and order of calls.
+These hold for any positions, ranges and order of calls, within the limits that are listed after them.
 
-- **No beginning or ending is late.** After a tick, every two robots within `near` are in an encounter, so one of them is waiting. No two that are past `clear` are in one.
-- **None is early or repeated.** A tick only begins an encounter for two robots in the table that are within `near` and have none, in either order. It only ends one that's open and past `clear`. No event comes twice, and the endings come first.
+- **No beginning or ending is late.** After a tick that isn't refused, every two robots within `near` are in an encounter, so one of them is waiting. No two that are past `clear` are in one.
+- **None is early or repeated.** A tick only begins an encounter for two robots in the table that are within `near` and aren't already in one together. It only ends one that's open and past `clear`. No event comes twice, and the endings come first.
 - **The pairs change just as the events say.** So right of way and the start time stay fixed. A beginning has the tick's time, and the leader that your rule chose.
 - **Removing a robot** ends all its pairs, with one ending for each, and leaves the others as they were. A robot that reuses its number inherits none.
 - **`pair(a, b)` and `is_waiting` agree with `pairs()`,** whichever robot is named first, and `pairs()` lists each encounter once.
@@ -141,22 +141,22 @@ These hold for any positions, ranges and order of calls.
 - **`leaders_of` and `yielders_to`** give just the robots that `pairs()` says, each once.
 - **A robot is called stuck exactly when it's in a ring or waits, however indirectly, on a robot in one.** `stuck()` lists each once. Asking changes no robot, encounter or back-off.
 - **After a plan, every loop of waiting has a robot backing off.** Each choice was the cheapest robot of a loop that had none at that point, and in a tie the highest number.
-- **A robot backs off until a plan finds nobody waiting on it, or it's removed.** A plan releases just those, before any choice, and no decision comes twice. Who is backing off changes just as its decisions say, so a choice has at most one release. It changes no robot or encounter. A robot that reuses a number starts free, and `backing_off()` lists each once.
-- **A refused call changes no robot, encounter, ring or back-off,** and all of the above still holds afterward. `add` and `remove` are refused just when the number is taken or too large, or isn't in the table, and the refusal says which. A tick is refused with `:no_position` just when a robot has none, and names the lowest.
+- **A robot backs off until a plan finds nobody waiting on it, or it's removed.** So each choice has at most one release. A robot that reuses its number starts free, and `backing_off()` lists each robot once.
+- **A plan does just what it reports.** Its releases come before its choices, and none comes twice. It changes no robot or encounter.
+- **A refused call changes no robot, encounter, ring or back-off,** and all of the above still holds afterward. `add` is refused just when the number is taken or too large, and `remove` just when it isn't in the table, and the refusal says why. A tick is refused with `:no_position` just when a robot has no position, and names the lowest such robot.
 - **Each tick goes by the ranges that were last set,** or else those that the table was made with, and `ranges` reads back the same. No other call changes them, even a refused tick or `reserve`. Setting them changes no robot, encounter, ring, back-off or room, and setting the same ones changes nothing at all.
 - **`reserve`** keeps every robot, pair and back-off, and gives the room that was asked for.
-- In a native build, no call in the table above allocates or frees, apart from `new`, `reserve` and whatever your rule or your costs do.
+- **Only `new`, `reserve` and `list()` allocate or free memory,** of all that's listed under Calls. That's for a native build, and doesn't count your rule, your costs or copies that you keep.
 
 The claims are in encounters.stet, and proved.stet ties them to what `tick`, `remove`, `rings`, `stuck` and `plan` return. They rest on proofs of the index, the chains, the searches for near pairs, rings and stuck robots, and the planner, whose lemmas are in src/proofs/.
 
 ### Where the proofs stop
 
-- They're about calls that return. They don't show that a call won't panic or loop forever.
-- They allow any tick that has its positions to be refused with `:too_many_pairs`.
-- That a tick doesn't begin the same encounter twice, or one of a robot with itself, is checked at run time as each begins. The proofs rely on those checks, on one that a search for rings has room for its results, and on a few that a plan makes of its own working lists.
-- The compiler checks the claims on `tick` for the rules that this project passes to it, one of which may give any answers. The claim on who leads only covers a rule that changes nothing itself.
-- The same goes for `plan` and its costs: the claims are checked for any list of costs, and only cover a closure that changes nothing itself.
-- The claims on rings, on stuck robots and that a plan leaves no loop out are lost if you assign to what `rings()` returns.
+- **Panics and endless loops.** The proofs are about calls that return, and don't show that every call does.
+- **Refusals for room.** It isn't proved that a tick fails with `:too_many_pairs` only when room has really run out.
+- **Rules that are checked on every call.** A tick panics if it would begin the same encounter twice, or one of a robot with itself. The proofs rely on that, and on a few such checks in the search for rings and in a plan.
+- **Your rule and your costs.** The proofs let them give any answers, but use stand-ins that look each answer up in a list. If yours change something as they run, as drawing a random number does, it isn't proved that the leader is the one your rule chose, or that a plan chooses and releases as described.
+- **Assigning to what `rings()` returns.** After that, the rings and the stuck robots may be wrong, and a plan may miss a loop.
 
 ## What's only tested
 
@@ -166,7 +166,7 @@ These are tested against a plain model in tests/model.tests, and by the tests be
 - Calls finish, and none of the checks above fails.
 - Your rule is asked just once for each encounter, and not in a refused tick.
 - A plan asks each cost just once, and only of the robots that could be chosen. The same calls give the same plan.
-- Plans, searches and ticks after a change of ranges are as quick as the section on speed says.
+- Ticks after a change of ranges take at most half as long again as usual, for a million robots that stand still. The times of plans and searches are printed, but not checked against the section on speed.
 - A ring that's a single loop is listed in the order that its robots wait.
 - Robots that are evenly numbered don't pile up in the index, and those that are a round distance apart are each compared with only a few others.
 
