@@ -1,0 +1,95 @@
+#!/bin/sh
+# Tries to spoil a table's answers through what it lends. A line of the program below that ends with
+# a name in brackets is part of that attempt. The program has to pass without any of them, and each
+# attempt has to be refused by the compiler or leave it passing.
+
+set -eu
+mkdir -p tmp
+folder=$(mktemp -d tmp/spoiled_XXXXXX)
+trap 'rm -r "$folder"' EXIT
+
+cat > "$folder/attempts.txt" <<'END'
+import encounters { Position, Ranges, Robot, Table }
+
+const ranges = Ranges { near: 1000, clear: 1500 }
+const corners = [Position { x: 0, y: 0 }, Position { x: 600, y: 0 }, Position { x: 0, y: 600 }]
+
+data WrongAnswer { what: Text }
+
+fn check(what: Str, is_right: Bool) {
+  if not is_right { fail WrongAnswer { what } }
+}
+
+fn table_of(count: Int) -> Table {
+  var table = Table.new(ranges, count, count)
+  for robot in 0..count { table.add(u32(robot)) }
+  table
+}
+
+// 0 waits on 1, 1 on 2, and 2 on 0.
+fn circular(a: Robot, b: Robot) -> Bool { b != a + 1 }
+
+fn check_deadlock(edit table: Table) {
+  check("one ring", table.rings().size == 1 and table.rings().robots(0).sorted() == [0, 1, 2])
+  check("all stuck", table.stuck().sorted() == [0, 1, 2])
+  check("2 is chosen", table.plan(_ => 0) == [:chosen(2)])
+}
+
+fn assign_older_rings() {
+  var table = table_of(3)
+  older = copy table.rings()  // [older]
+  _ = table.tick(0, corners, circular)
+  table.rings() = older  // [older]
+  _ = table.tick(1, corners, circular)
+  check_deadlock(edit table)
+}
+
+fn assign_smaller_rings() {
+  var table = table_of(3)
+  var smaller = table_of(1)  // [smaller]
+  table.rings() = smaller.rings()  // [smaller]
+  check("three beginnings", table.tick(0, corners, circular).size == 3)
+  check_deadlock(edit table)
+}
+
+fn trade_rings() {
+  var first = table_of(3), second = table_of(3)
+  _ = first.tick(0, corners, circular)
+  _ = second.tick(0, corners, (a, b) => a < b)
+  swap(edit first.rings(), edit second.rings())  // [traded]
+  check_deadlock(edit first)
+  check("no ring", second.rings().size == 0)
+  check("nobody stuck", second.stuck().is_empty())
+  check("an empty plan", second.plan(_ => 0).is_empty())
+}
+
+fn main() {
+  assign_older_rings()
+  assign_smaller_rings()
+  trade_rings()
+}
+END
+
+# Writes the program with just one attempt's lines.
+write_program() {
+  sed -e "s|  // \[$1\]\$||" -e '\|  // \[[a-z_]*\]$|d' "$folder/attempts.txt" > "$folder/main.stet"
+}
+
+write_program none
+stet run "$folder/main.stet"
+
+status=0
+for attempt in $(sed -n 's|.*  // \[\([a-z_]*\)\]$|\1|p' "$folder/attempts.txt" | sort -u); do
+  write_program "$attempt"
+  if stet run "$folder/main.stet" > "$folder/output.txt" 2>&1; then
+    echo "$attempt: did no harm"
+  elif grep -q 'error: not-writable' "$folder/output.txt"; then
+    echo "$attempt: refused by the compiler"
+  else
+    echo "$attempt: FAILED"
+    cat "$folder/output.txt"
+    status=1
+  fi
+done
+
+exit $status
