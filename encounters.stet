@@ -80,11 +80,10 @@ pub type Table {
   // Nor is one backing off.
   claim every robot in @planner.backing.all() { @fleet.has(robot) }
   claim @planner.max_robots() == @fleet.capacity
-  // These lend a part of the table, so they can't have claims. proved.stet covers them.
-  claim every method except [tick, remove, rings, stuck, plan] {
-    if (old self).has_its_own_rings() { @has_its_own_rings() }
-  }
-  // Only a plan or a removal changes who is backing off.
+  // What the searches build on is true of these pairs, whatever a caller does with what it's lent.
+  claim @finder.agrees_with(@open), @jam.agrees_with(@finder.graph)
+  // Only a plan or a removal changes who is backing off. A method that lends a part of the table to
+  // edit can't have claims, so proved.stet covers those.
   claim every method except [tick, remove, rings, stuck, plan, make_plan, withdraw] {
     @has_back_offs_of(old self)
   }
@@ -97,7 +96,7 @@ pub type Table {
 pub fn Table.new(ranges: Ranges, max_robots: Capacity, max_pairs: Capacity) -> Table {
   claim result.ranges == ranges, result.max_robots() == max_robots, result.max_pairs() == max_pairs
   claim result.pairs().is_empty(), every robot: Robot { not result.has(robot) }
-  claim result.has_its_own_rings(), result.backing_off().is_empty()
+  claim result.backing_off().is_empty()
 
   Table {
     ranges,
@@ -207,10 +206,8 @@ pub fn Table.rings(edit self) -> edit Rings {
 
 inline fn Table.find_rings(edit self) {
   claim identical(self, Table { ..old self, finder: @finder })
-  claim if (old self).has_its_own_rings() { @finder.rings().are_right_for(@waits()) }
-  claim if (old self).has_its_own_rings() {
-    are_those_in_rings(@waits(), @finder.rings().all_robots())
-  }
+  claim @finder.rings().are_right_for(@waits())
+  claim are_those_in_rings(@waits(), @finder.rings().all_robots())
 
   @finder.update(@open)
 }
@@ -219,7 +216,7 @@ inline fn Table.find_rings(edit self) {
 // after a change does the search, and the rest take constant time.
 pub fn Table.is_stuck(edit self, robot: Robot) -> Bool {
   claim identical(self, Table { ..old self, finder: @finder, jam: @jam })
-  claim if (old self).has_its_own_rings() { result == reaches_a_ring(@waits(), robot) }
+  claim result == reaches_a_ring(@waits(), robot)
 
   @find_stuck()
   @jam.found.has(robot)
@@ -261,13 +258,13 @@ fn Table.make_plan(edit self, cost: fn(Robot) -> Int) -> Size {
   })
 
   claim result <= @decisions.size, @has_planned(old self, @decisions[..result], cost)
-  claim if (old self).has_its_own_rings() { @has_a_back_off_in_every_loop() }
+  claim @has_a_back_off_in_every_loop()
   claim every robot in @backing_off() {
     any pair in @pairs() { pair.leader == robot }
   }
 
   @find_rings()
-  proof if (old self).has_its_own_rings() { rings_carry_over(@open.graph(), @waits()) }
+  proof rings_carry_over(@open.graph(), @waits())
   @planner.plan(@finder.rings().all_robots(), @open, cost, edit @decisions)
 }
 
@@ -646,14 +643,7 @@ fn decide(
 
 // The claims above are written in these terms.
 
-// `rings` lends a part of the table, so a caller could overwrite it with rings from somewhere else.
-// Nothing else can make this false.
-pub spec fn Table.has_its_own_rings(self) -> Bool {
-  @finder.agrees_with(@open) and @jam.agrees_with(@finder.graph)
-}
-
-// Who waits on whom. If the table has its own rings, it has an edge for each of pairs() and no
-// other.
+// Who waits on whom. It has an edge for each of pairs(), and no other.
 pub spec fn Table.waits(self) -> Graph { @finder.graph }
 
 pub spec fn Table.waits_on(self, yielder: Robot, leader: Robot) -> Bool {

@@ -202,9 +202,7 @@ pub fn list_stuck(edit table: Table) -> List<Robot> {
     table.has_limits_of(old table),
     table.has_back_offs_of(old table)
   claim is_each_once(result)
-  claim if (old table).has_its_own_rings() {
-    every robot: Robot { result.has(robot) == reaches_a_ring(table.waits(), robot) }
-  }
+  claim every robot: Robot { result.has(robot) == reaches_a_ring(table.waits(), robot) }
 
   copy table.stuck()
 }
@@ -214,16 +212,14 @@ pub fn plan(edit table: Table, costs: [Int]) -> List<Decision> {
   claim table.pairs() == (old table).pairs()
   claim table.has_robots_of(old table), table.has_limits_of(old table)
   claim table.has_planned(old table, result, robot => cost_in(costs, robot))
-  claim if (old table).has_its_own_rings() { table.has_a_back_off_in_every_loop() }
+  claim table.has_a_back_off_in_every_loop()
 
   // The harm to avoid: three robots wait on one another, and none is told to back off.
-  claim if (old table).has_its_own_rings() {
-    every a: Robot {
-      every b: Robot {
-        every c: Robot {
-          if table.waits_on(a, b) and table.waits_on(b, c) and table.waits_on(c, a) {
-            table.is_backing_off(a) or table.is_backing_off(b) or table.is_backing_off(c)
-          }
+  claim every a: Robot {
+    every b: Robot {
+      every c: Robot {
+        if table.waits_on(a, b) and table.waits_on(b, c) and table.waits_on(c, a) {
+          table.is_backing_off(a) or table.is_backing_off(b) or table.is_backing_off(c)
         }
       }
     }
@@ -245,7 +241,7 @@ pub fn plan(edit table: Table, costs: [Int]) -> List<Decision> {
   }
 
   decisions = copy table.plan(robot => cost_in(costs, robot))
-  proof if (old table).has_its_own_rings() { table.has_a_back_off_in_every_triangle() }
+  proof table.has_a_back_off_in_every_triangle()
   decisions
 }
 
@@ -272,7 +268,6 @@ pub type Call =
   | plan(List<Int>, Decision)
 
 fn make(call: Call, edit table: Table, answers: [List<Bool>]) {
-  claim if (old table).has_its_own_rings() { table.has_its_own_rings() }
   claim table.ranges == if call is :set_ranges(ranges) { ranges } else { old table.ranges }
 
   match call {
@@ -301,15 +296,12 @@ pub fn ranges_after(first: Ranges, calls: [Call], answers: [List<Bool>]) -> Rang
   table.ranges
 }
 
-// The rings are right after any calls, whether they succeed or are refused. The table still has its
-// own rings then, so the claims about stuck robots and plans apply too.
+// The rings are right after any calls, whether they succeed or are refused.
 pub fn rings_are_right(ranges: Ranges, calls: [Call], answers: [List<Bool>]) -> ProofOnly<Bool> {
   claim result
 
   var table = Table.new(ranges, 0, 0)
   for call in calls {
-    invariant table.has_its_own_rings()
-
     make(call, edit table, answers) catch _ { continue }
   }
 
