@@ -15,7 +15,7 @@ None.
 9. After a plan, every loop of waiting has a robot backing off, and each choice was made for a loop that had none.
 10. A robot backs off until a plan finds nobody waiting on it, or it's removed. Each choice has at most one release.
 11. Backing off changes no encounter, right of way or ring, nor who is waiting or stuck.
-12. Nothing that the table returns lets a caller spoil its later answers, apart from the rings.
+12. Nothing that the table returns lets a caller spoil its later answers, and out-of-date rings are never read as current.
 13. Each tick goes by the ranges that were last set, and those are the ones that are read back. Nothing else changes them.
 14. Setting the ranges that a table already has changes nothing, not even the order of later answers or their speed.
 
@@ -24,7 +24,6 @@ None.
 - A robot waits on another for as long as it yields to it in an open encounter, whether or not it has stopped.
 - The table breaks no ring itself, since right of way is fixed. It flags the ring, and a plan says who backs off, but the caller has to move a robot clear, or remove one.
 - A tick that would leave more pairs than there's room for is refused whole. The caller can make room and repeat it.
-- Reading the rings is one call, which lends the table's own. A caller who assigns to them breaks rules 5, 8 and 9, and README.md warns of that.
 - Setting the ranges begins and ends nothing by itself. The next tick ends an open encounter only if it's past the new clear, even if the new near wouldn't have begun it, and the rest keep their right of way and start time.
 - Ranges outside the limits panic, as they do for a new table. Setting wider ones adds no room, so the next tick may be refused.
 - "Persistent" means from one tick to the next. Nothing is saved to disk.

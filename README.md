@@ -23,8 +23,9 @@ fn main() {
       }
     }
 
-    rings = table.rings()
-    for ring in 0..rings.size { Console.print("{now}: a ring: {rings.robots(ring)}") }
+    table.with_rings(rings => {
+      for ring in 0..rings.size { Console.print("{now}: a ring: {rings.robots(ring)}") }
+    })
   }
 }
 ```
@@ -32,6 +33,19 @@ fn main() {
 1: 1 waits for 0
 4: the encounter from tick 1 is over
 ```
+
+## Reading the rings
+
+`with_rings` is one call, which finds the rings and passes them to your closure. The closure can't use the table. To read the two together, make two calls:
+
+```stet
+table.find_rings()
+for robot in table.rings().all_robots() {
+  Console.print("{robot} is in a ring, and holds up {table.yielders_to(robot).count()}")
+}
+```
+
+**If you leave out `find_rings()`, `rings()` panics.** It never returns rings that are out of date. A new table needs the call, and so does one that has since been ticked, had a robot removed or been made larger, even if no ring changed. So a loop that forgets it stops on its first pass, and not at its first deadlock. A refused call, `add` and `set_ranges` leave the rings readable, and `with_rings`, `is_stuck`, `stuck` and `plan` find them too.
 
 ## Getting out of a deadlock
 
@@ -91,7 +105,8 @@ The call itself begins and ends no encounter. One that's open keeps its right of
 | `remove(robot)` | Returns the endings of all the robot's encounters, drops any back-off with no release, and frees its number. |
 | `pair(a, b)`, `pairs()` | Return one open encounter, in either order, or all of them. Each has a `leader`, a `yielder` and the time it `started`. |
 | `has(robot)`, `is_waiting(robot)` | Say whether a robot is in the table, and whether it yields to any other. |
-| `rings()` | Returns the rings, with `size`, `robots(ring)`, `find(robot)`, `has(robot)` and `all_robots()`. |
+| `with_rings(look)` | Returns `look(rings)`. The rings have `size`, `robots(ring)`, `find(robot)`, `has(robot)` and `all_robots()`. |
+| `find_rings()`, `rings()` | Find the same rings, and then return them. |
 | `leaders_of(robot)`, `yielders_to(robot)` | Go through those that a robot waits on directly, and those that wait directly on it. Use them in a `for`, or call `list()`, which allocates. |
 | `is_stuck(robot)`, `stuck()` | Say whether a robot is in a ring or waits on one, however indirectly, and list all that do. |
 | `plan(cost)` | Returns the releases, and then the choices. It asks `cost(robot)`, which is any `Int`, of each robot that's in a ring and isn't backing off. |
@@ -99,7 +114,7 @@ The call itself begins and ends no encounter. One that's open keeps its right of
 | `set_ranges(ranges)`, `ranges` | Set the ranges that ticks go by from now on, and read them back. |
 | `reserve(max_robots:, max_pairs:)` | Makes the table larger, and keeps all that's in it. |
 
-Events, rings, plans and lists are borrowed from the table, so use or copy them before the next `tick`, `add`, `remove`, `rings`, `is_stuck`, `stuck`, `plan`, `set_ranges` or `reserve`. Don't assign to the rings, since later searches build on them: the table could then be wrong about rings and stuck robots, leave a loop out of a plan, or panic. Editing anything else that it returns does no harm. Positions are pairs of `i32`, and times are `Int`, in any units.
+Events, rings, plans and lists are borrowed from the table, so use or copy them before the next `tick`, `add`, `remove`, `with_rings`, `find_rings`, `is_stuck`, `stuck`, `plan`, `set_ranges` or `reserve`. Nothing that the table returns can spoil its later answers: an edit either doesn't compile or does no harm. Positions are pairs of `i32`, and times are `Int`, in any units.
 
 `add`, `remove` and `tick` can fail with a `Refusal`. If a tick would leave more than `max_pairs` encounters, it fails with `:too_many_pairs` and makes no decisions, so call `reserve` and repeat it before any robot moves. A table for n robots never needs more than n(n - 1)/2.
 
@@ -107,11 +122,11 @@ Events, rings, plans and lists are borrowed from the table, so use or copy them 
 
 These times are for one core of an Intel Xeon with AVX-512, with `near` at 1 m and a coin toss for right of way. With only AVX2, a tick takes a quarter to a half longer.
 
-bench/busy_floor.stet runs ten minutes of a warehouse: 12,000 ticks of 10,000 robots, with about 8,600 pairs open and 400 events in each tick. It takes 0.85 s in all. A `tick` takes 37 µs, `rings` takes 26 µs, and asking `is_waiting` of every robot takes 0.2 µs. The program peaks at 2.6 MB, or about 5.5 MB once Linux has moved its unused room into huge pages.
+bench/busy_floor.stet runs ten minutes of a warehouse: 12,000 ticks of 10,000 robots, with about 8,600 pairs open and 400 events in each tick. It takes 0.85 s in all. A `tick` takes 37 µs, `find_rings` takes 26 µs, and asking `is_waiting` of every robot takes 0.2 µs. The program peaks at 2.6 MB, or about 5.5 MB once Linux has moved its unused room into huge pages.
 
 bench/main.stet has robots driving across an open floor:
 
-| Robots | Floor for each | Open pairs | `tick` | `rings` | `remove` |
+| Robots | Floor for each | Open pairs | `tick` | `find_rings` | `remove` |
 |-:|-:|-:|-:|-:|-:|
 | 100 | 10 m² | 30 | 0.5 µs | under 0.1 µs | under 0.1 µs |
 | 100 | 1 m² | 210 | 1.3 µs | 1.2 µs | 0.1 µs |
@@ -137,7 +152,7 @@ These hold for any positions, ranges and order of calls, within the limits that 
 - **The pairs change just as the events say.** So right of way and the start time stay fixed. A beginning has the tick's time, and the leader that your rule chose.
 - **Removing a robot** ends all its pairs, with one ending for each, and leaves the others as they were. A robot that reuses its number inherits none.
 - **`pair(a, b)` and `is_waiting` agree with `pairs()`,** whichever robot is named first, and `pairs()` lists each encounter once.
-- **The rings are exactly the groups of robots that wait on one another,** with each robot listed once, however many changes come between searches. Asking for them changes no robot or encounter.
+- **The rings are exactly the groups of robots that wait on one another,** with each robot listed once, however many changes come between searches, and whatever you do with what the table lends. That goes for every call of `rings()` that returns, so none is out of date. Asking for them changes no robot or encounter.
 - **`leaders_of` and `yielders_to`** give just the robots that `pairs()` says, each once.
 - **A robot is called stuck exactly when it's in a ring or waits, however indirectly, on a robot in one.** `stuck()` lists each once. Asking changes no robot, encounter or back-off.
 - **After a plan, every loop of waiting has a robot backing off.** Each choice was the cheapest robot of a loop that had none at that point, and in a tie the highest number.
@@ -148,7 +163,7 @@ These hold for any positions, ranges and order of calls, within the limits that 
 - **`reserve`** keeps every robot, pair and back-off, and gives the room that was asked for.
 - **Only `new`, `reserve` and `list()` allocate or free memory,** of all that's listed under Calls. That's for a native build, and doesn't count your rule, your costs or copies that you keep.
 
-The claims are in encounters.stet, and proved.stet ties them to what `tick`, `remove`, `rings`, `stuck` and `plan` return. They rest on proofs of the index, the chains, the searches for near pairs, rings and stuck robots, and the planner, whose lemmas are in src/proofs/.
+The claims are in encounters.stet, and proved.stet ties them to what `tick`, `remove`, `with_rings`, `stuck` and `plan` return. They rest on proofs of the index, the chains, the searches for near pairs, rings and stuck robots, and the planner, whose lemmas are in src/proofs/.
 
 ### Where the proofs stop
 
@@ -156,7 +171,6 @@ The claims are in encounters.stet, and proved.stet ties them to what `tick`, `re
 - **Refusals for room.** It isn't proved that a tick fails with `:too_many_pairs` only when room has really run out.
 - **Rules that are checked on every call.** A tick panics if it would begin the same encounter twice, or one of a robot with itself. The proofs rely on that, and on a few such checks in the search for rings and in a plan.
 - **Your rule and your costs.** The proofs let them give any answers, but use stand-ins that look each answer up in a list. If yours change something as they run, as drawing a random number does, it isn't proved that the leader is the one your rule chose, or that a plan chooses and releases as described.
-- **Assigning to what `rings()` returns.** After that, the rings and the stuck robots may be wrong, and a plan may miss a loop.
 
 ## What's only tested
 

@@ -61,6 +61,9 @@ pub type Table {
   open: Pairs,
   grid: Grid,
   finder: RingFinder,
+  // Whether the rings have been found since the last tick or removal. This goes by the calls, and
+  // not by whether a ring changed, so that a caller who forgets to ask finds out before a deadlock.
+  has_found_rings: Bool,
   jam: Jam,
   planner: Planner,
   events: List<Event>,
@@ -82,15 +85,15 @@ pub type Table {
   claim @planner.max_robots() == @fleet.capacity
   // What the searches build on is true of these pairs, whatever a caller does with what it's lent.
   claim @finder.agrees_with(@open), @jam.agrees_with(@finder.graph)
+  claim if @has_found_rings { @finder.rings().are_right_for(@finder.graph) }
+  claim if @jam.is_current { @has_found_rings }
   // Only a plan or a removal changes who is backing off. A method that lends a part of the table to
   // edit can't have claims, so proved.stet covers those.
-  claim every method except [tick, remove, rings, stuck, plan, make_plan, withdraw] {
+  claim every method except [tick, remove, stuck, plan, make_plan, withdraw] {
     @has_back_offs_of(old self)
   }
   // The ranges stay until they're set again.
-  claim every method except [tick, remove, rings, stuck, plan, set_ranges] {
-    @ranges == old @ranges
-  }
+  claim every method except [tick, remove, stuck, plan, set_ranges] { @ranges == old @ranges }
 
 // Makes an empty table for robots whose numbers are below max_robots.
 pub fn Table.new(ranges: Ranges, max_robots: Capacity, max_pairs: Capacity) -> Table {
@@ -104,6 +107,7 @@ pub fn Table.new(ranges: Ranges, max_robots: Capacity, max_pairs: Capacity) -> T
     open: Pairs.new(max_robots, max_pairs),
     grid: Grid.new(ranges.near, max_robots, max_pairs),
     finder: RingFinder.new(max_robots, max_pairs),
+    has_found_rings: false,
     jam: Jam.new(max_robots),
     planner: Planner.new(max_robots),
     // One tick can end a full table of encounters and begin as many. Room that's filled with zeros
@@ -197,25 +201,36 @@ pub fn Table.yielders_to(self, robot: Robot) -> Yielders {
   neighbors.yielders_to(@open, robot)
 }
 
-// Returns the rings of robots that all wait on one another, as they are now. They last until the
-// table is next changed. The search is done here, so a caller that never asks doesn't pay for it.
-pub fn Table.rings(edit self) -> edit Rings {
+// Finds the rings, passes them to `look`, and returns what that does. To read the table along with
+// them, call find_rings and then rings.
+pub fn Table.with_rings<T: Owned, E>(edit self, look: fn(Rings) -> T fails E) -> T fails E {
   @find_rings()
-  @finder.rings()
+  look(@rings())
 }
 
-inline fn Table.find_rings(edit self) {
-  claim identical(self, Table { ..old self, finder: @finder })
-  claim @finder.rings().are_right_for(@waits())
+// Finds the rings of robots that all wait on one another. No tick does this search, so a caller
+// that never asks doesn't pay for it.
+pub inline fn Table.find_rings(edit self) {
+  claim identical(self, Table { ..old self, finder: @finder, has_found_rings: true })
   claim are_those_in_rings(@waits(), @finder.rings().all_robots())
 
   @finder.update(@open)
+  @has_found_rings = true
+}
+
+// Returns the rings, which have to have been found since the last tick, removal or reserve. It
+// can't find them itself, since a method that edits the table could only lend them for editing.
+pub fn Table.rings(self) -> read Rings {
+  require @has_found_rings, "call find_rings first, and again after a tick, a removal or reserve"
+  claim result.are_right_for(@waits())
+
+  @finder.rings()
 }
 
 // Whether the robot is in a ring, or waits on one, directly or through others. The first question
 // after a change does the search, and the rest take constant time.
 pub fn Table.is_stuck(edit self, robot: Robot) -> Bool {
-  claim identical(self, Table { ..old self, finder: @finder, jam: @jam })
+  claim identical(self, Table { ..old self, finder: @finder, has_found_rings: true, jam: @jam })
   claim result == reaches_a_ring(@waits(), robot)
 
   @find_stuck()
@@ -230,7 +245,8 @@ pub fn Table.stuck(edit self) -> edit [Robot] {
 }
 
 inline fn Table.find_stuck(edit self) {
-  claim identical(self, Table { ..old self, finder: @finder, jam: @jam }), @jam.is_current
+  claim identical(self, Table { ..old self, finder: @finder, has_found_rings: true, jam: @jam }),
+    @jam.is_current
 
   if @jam.is_current { return }
   @find_rings()
@@ -253,6 +269,7 @@ fn Table.make_plan(edit self, cost: fn(Robot) -> Int) -> Size {
   claim identical(self, Table {
     ..old self,
     finder: @finder,
+    has_found_rings: true,
     planner: @planner,
     decisions: @decisions,
   })
@@ -314,6 +331,7 @@ fn Table.withdraw(edit self, robot: Robot) -> Size fails Refusal {
   claim if succeeds { @has_ended(old self, @events[..result], robot) }
 
   if not @has(robot) { fail :unknown_robot(robot) }
+  @has_found_rings = false
   @jam.forget()
   var count = 0
   while @open.any_with(robot) is some(place) {
@@ -415,6 +433,7 @@ fn Table.advance(
     close_is_within_more(positions[a], positions[b], @ranges.near, @ranges.clear)
   }
 
+  @has_found_rings = false
   @jam.forget()
   @apply(endings, count)
   prove every pair in @pairs() {
@@ -492,7 +511,7 @@ fn Table.apply(edit self, endings: Size, count: Size) {
   require endings <= count <= @events.size
   proved require @lists_endings(endings), every at in endings..count { @events[at] is :began(_) }
   proved require not @grid.is_current,
-    not @jam.is_current,
+    not @has_found_rings,
     every event in @events[endings..count] { @has_both(pair_of(event)) }
   claim @follows(old self, @events[..count]), @open.has_room_of(old @open)
 
@@ -545,7 +564,7 @@ fn Table.apply(edit self, endings: Size, count: Size) {
 }
 
 inline fn Table.swap(edit self, place: u32, begun: Pair) {
-  proved require not @grid.is_current, not @jam.is_current, @has_both(begun)
+  proved require not @grid.is_current, not @has_found_rings, @has_both(begun)
   claim place < old @open.size,
     @pairs() == (old self).pairs().with_item_at(place, begun),
     @open.has_room_of(old @open)
@@ -564,7 +583,7 @@ inline fn Table.swap(edit self, place: u32, begun: Pair) {
 }
 
 fn Table.begin(edit self, pair: Pair) {
-  proved require not @grid.is_current, not @jam.is_current, @has_both(pair)
+  proved require not @grid.is_current, not @has_found_rings, @has_both(pair)
   claim @pairs() == (old self).pairs() + [pair], @open.has_room_of(old @open)
   claim not (old self).pairs().has(pair)
 

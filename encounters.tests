@@ -120,10 +120,12 @@ fn circular(a: Robot, b: Robot) -> Bool { b == a + 1 }
 
 test "a ring stays flagged until one of its robots is clear or is removed" {
   var table = table_of(3, 3)
-  expect table.rings().size == 0
+  expect table.with_rings(rings => rings.size) == 0
   _ = table.tick(0, in_line([0, 10, 20]), circular)
+  table.find_rings()
   expect table.rings().size == 1 and table.rings().robots(0).sorted() == [0, 1, 2]
   _ = table.tick(1, in_line([0, 10, 150]), lower_first)
+  table.find_rings()
   expect table.rings().find(2) == 0 and not table.rings().has(99)
   if each(true, false) {
     _ = table.tick(2, in_line([0, 10, 151]), lower_first)
@@ -131,6 +133,7 @@ test "a ring stays flagged until one of its robots is clear or is removed" {
     _ = table.remove(1)
   }
 
+  table.find_rings()
   expect table.rings().size == 0 and not table.rings().has(0)
 }
 
@@ -141,7 +144,7 @@ test "a refused tick can be repeated in a larger table, which keeps its decision
   expect table.tick(1, in_line([0, 10, 20, 120]), lower_first) fails :too_many_pairs
   table.reserve(max_pairs: 4)
   expect table.max_robots() == 4 and table.max_pairs() == 4 and table.pairs() == before
-  expect table.rings().robots(0).sorted() == [0, 1, 2]
+  expect table.with_rings(rings => rings.robots(0).sorted()) == [0, 1, 2]
   expect table.tick(1, in_line([0, 10, 20, 120]), lower_first)
     == [:began(Pair { leader: 2, yielder: 3, started: 1 })]
 }
@@ -223,7 +226,7 @@ test "a crowd is accepted in just enough room, and refused in any less" {
   table.reserve(max_pairs: needed)
   for now in 1..3 {
     expect table.tick(now, together, circular).size == needed
-    expect table.rings().all_robots().size == count
+    expect table.with_rings(rings => rings.all_robots().size) == count
     expect table.tick(now, together, circular).is_empty()
     expect table.tick(now, apart, circular).size == needed
   }

@@ -24,6 +24,8 @@ pub fn run_one_cycle(
   _ = table.tick(now, positions, (c, d) => answers[c][d])
   _ = (table.has(a), table.is_waiting(a), table.pair(a, b), table.pairs())
   _ = (table.max_robots(), table.max_pairs())
+  _ = table.with_rings(found => found.size)
+  table.find_rings()
   rings = table.rings()
   _ = (rings.has(a), rings.all_robots())
   if rings.find(a) is some(ring) { _ = rings.robots(ring) }
@@ -156,7 +158,7 @@ pub fn look_at_rings(edit table: Table) {
     table.has_limits_of(old table),
     table.has_back_offs_of(old table)
 
-  _ = table.rings()
+  table.with_rings(_ => {})
 }
 
 // Going through a robot's leaders gives each of them once.
@@ -261,7 +263,7 @@ pub type Call =
   | tick(Int, List<Position>)
   | reserve(Capacity, Capacity)
   | set_ranges(Ranges)
-  | rings
+  | find_rings
   | is_stuck(Robot)
   // After each of these, the caller overwrites the list that it was lent.
   | stuck(Robot)
@@ -276,7 +278,7 @@ fn make(call: Call, edit table: Table, answers: [List<Bool>]) {
     :tick(now, positions) => _ = table.tick(now, positions, (a, b) => answers[a][b])
     :reserve(max_robots, max_pairs) => table.reserve(max_robots, max_pairs)
     :set_ranges(ranges) => table.set_ranges(ranges)
-    :rings => _ = table.rings()
+    :find_rings => table.find_rings()
     :is_stuck(robot) => _ = table.is_stuck(robot)
     :stuck(junk) => table.stuck().fill(junk)
     :plan(costs, junk) => table.plan(robot => cost_in(costs, robot)).fill(junk)
@@ -305,7 +307,7 @@ pub fn rings_are_right(ranges: Ranges, calls: [Call], answers: [List<Bool>]) -> 
     make(call, edit table, answers) catch _ { continue }
   }
 
-  rings = copy table.rings()
+  rings = table.with_rings(found => copy found)
   proof_only(
     rings.are_right_for(table.waits()) and every a: Robot {
       every b: Robot {

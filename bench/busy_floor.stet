@@ -54,6 +54,7 @@ fn main() {
 
     totals.pairs += table.pairs().size
     watch.charge(:events)
+    table.find_rings()
     rings = table.rings()
     watch.charge(:rings)
     totals.rings += rings.size

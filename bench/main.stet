@@ -45,7 +45,7 @@ fn measure(count: Int, square_meters_each: F64) {
     start = Clock.monotonic()
     happened = table.tick(now, fleet.positions, (_, _) => coin.chance(0.5)).size
     ticked = Clock.monotonic()
-    _ = table.rings()
+    table.find_rings()
     if now < 0 { continue }
     searching += Clock.monotonic() - ticked
     ticking += ticked - start

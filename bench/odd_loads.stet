@@ -60,7 +60,7 @@ fn measure(load: Load) {
 
     start = Clock.monotonic()
     sum += table.tick(now, positions, (a, b) => (now + Int(a) * 3 + Int(b) * 5) % 7 < 3).size
-    sum += table.rings().size + table.rings().all_robots().size
+    sum += table.with_rings(rings => rings.size + rings.all_robots().size)
     spent += Clock.monotonic() - start
   }
 

@@ -75,7 +75,7 @@ fn main() {
     // Right of way never changes, so the way out of a ring is to end an encounter. Backing off
     // costs every cart the same, so the plan chooses the highest number.
     for decision in copy table.plan(_ => 0) {
-      if decision is :chosen(robot) { report_choice(now, robot, table.rings()) }
+      if decision is :chosen(robot) { table.with_rings(rings => report_choice(now, robot, rings)) }
     }
 
     for robot in u32(0)..u32(carts.size) {

@@ -102,6 +102,7 @@ fn release(edit backing: Roster, pairs: Pairs, edit decisions: [Decision]) -> Si
 fn Planner.line_up(edit self, in_rings: [Robot], pairs: Pairs, cost: fn(Robot) -> Int) {
   proved require pairs.is_valid(), @max_robots() == pairs.max_robots()
   claim @is_under_way(pairs), @max_robots() == (old self).max_robots()
+  claim identical(@backing, old @backing)
   claim every robot: Robot {
     @queues.has(robot) == (in_rings.has(robot) and not @backing.has(robot))
   }

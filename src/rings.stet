@@ -184,7 +184,7 @@ pub inline fn RingFinder.update(edit self, pairs: Pairs) {
 }
 
 // Returns the rings as they were at the last update.
-pub fn RingFinder.rings(self) -> edit Rings { @found }
+pub fn RingFinder.rings(self) -> read Rings { @found }
 
 fn RingFinder.search(edit self, pairs: Pairs) {
   spec is_ready = (old self).agrees_with(pairs)

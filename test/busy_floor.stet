@@ -75,6 +75,7 @@ fn main() {
     awaited = model.awaited()
     waiting = List.filled_by(robot_count, robot => table.is_waiting(u32(robot)))
     check("waiting", now, waiting == awaited.map(robots => not robots.is_empty()))
+    table.find_rings()
     rings = table.rings()
     for robot in u32(0)..robot_count {
       ring = rings.find(robot).map(number => rings.robots(number).sorted()) else []

@@ -30,10 +30,10 @@ fn try_layout(name: Str, pairs: Int, in_rings: Int, place: fn(Int) -> Position) 
   start = Clock.monotonic()
   check("{name}: beginnings", table.tick(0, positions, goes_first).size, pairs)
   check("{name}: events at rest", table.tick(1, positions, goes_first).size, 0)
-  check("{name}: robots in rings", table.rings().all_robots().size, in_rings)
+  check("{name}: robots in rings", table.with_rings(rings => rings.all_robots().size), in_rings)
   for robot in 0..count { endings += table.remove(u32(robot)).size }
   check("{name}: endings", endings, pairs)
-  check("{name}: rings left", table.rings().size, 0)
+  check("{name}: rings left", table.with_rings(rings => rings.size), 0)
   Console.print("{name}: {Clock.monotonic() - start}")
 }
 

@@ -1,7 +1,8 @@
 #!/bin/sh
-# Tries to spoil a table's answers through what it lends. A line of the program below that ends with
-# a name in brackets is part of that attempt. The program has to pass without any of them, and each
-# attempt has to be refused by the compiler or leave it passing.
+# Tries to spoil a table's answers through what it lends, and to read answers that are out of date.
+# A line of the program below that ends with a name in brackets is part of that attempt. The program
+# has to pass without any of them. Each attempt has to be refused by the compiler, stop the program
+# for want of a search, or leave it passing.
 
 set -eu
 mkdir -p tmp
@@ -30,6 +31,7 @@ fn table_of(count: Int) -> Table {
 fn circular(a: Robot, b: Robot) -> Bool { b != a + 1 }
 
 fn check_deadlock(edit table: Table) {
+  table.find_rings()
   check("one ring", table.rings().size == 1 and table.rings().robots(0).sorted() == [0, 1, 2])
   check("all stuck", table.stuck().sorted() == [0, 1, 2])
   check("2 is chosen", table.plan(_ => 0) == [:chosen(2)])
@@ -37,8 +39,10 @@ fn check_deadlock(edit table: Table) {
 
 fn assign_older_rings() {
   var table = table_of(3)
+  table.find_rings()
   older = copy table.rings()  // [older]
   _ = table.tick(0, corners, circular)
+  table.find_rings()
   table.rings() = older  // [older]
   _ = table.tick(1, corners, circular)
   check_deadlock(edit table)
@@ -47,6 +51,8 @@ fn assign_older_rings() {
 fn assign_smaller_rings() {
   var table = table_of(3)
   var smaller = table_of(1)  // [smaller]
+  smaller.find_rings()  // [smaller]
+  table.find_rings()
   table.rings() = smaller.rings()  // [smaller]
   check("three beginnings", table.tick(0, corners, circular).size == 3)
   check_deadlock(edit table)
@@ -56,17 +62,37 @@ fn trade_rings() {
   var first = table_of(3), second = table_of(3)
   _ = first.tick(0, corners, circular)
   _ = second.tick(0, corners, (a, b) => a < b)
+  first.find_rings()
+  second.find_rings()
   swap(edit first.rings(), edit second.rings())  // [traded]
+  first.with_rings(rings => { rings = second.rings() })  // [in_a_closure]
+  for edit robot in first.rings().robots(0) { robot = 0 }  // [one_ring]
   check_deadlock(edit first)
   check("no ring", second.rings().size == 0)
   check("nobody stuck", second.stuck().is_empty())
   check("an empty plan", second.plan(_ => 0).is_empty())
 }
 
+fn read_old_answers() {
+  var table = table_of(3)
+  table.find_rings()
+  rings = table.rings()  // [kept_rings]
+  _ = table.tick(0, corners, circular)
+  check("rings that were kept", rings.size == 1)  // [kept_rings]
+  check("rings after a tick", table.rings().size == 1)  // [rings_after_a_tick]
+  table.find_rings()
+  table.reserve(max_robots: 4)
+  check("rings after reserve", table.rings().size == 1)  // [rings_after_reserve]
+  table.find_rings()
+  _ = table.remove(0)
+  check("rings after a removal", table.rings().size == 0)  // [rings_after_a_removal]
+}
+
 fn main() {
   assign_older_rings()
   assign_smaller_rings()
   trade_rings()
+  read_old_answers()
 }
 END
 
@@ -83,8 +109,10 @@ for attempt in $(sed -n 's|.*  // \[\([a-z_]*\)\]$|\1|p' "$folder/attempts.txt" 
   write_program "$attempt"
   if stet run "$folder/main.stet" > "$folder/output.txt" 2>&1; then
     echo "$attempt: did no harm"
-  elif grep -q 'error: not-writable' "$folder/output.txt"; then
+  elif grep -Eq 'error: (not-a-place|immutable|borrow-conflict)' "$folder/output.txt"; then
     echo "$attempt: refused by the compiler"
+  elif grep -q 'require @has_found_' "$folder/output.txt"; then
+    echo "$attempt: stopped for want of a search"
   else
     echo "$attempt: FAILED"
     cat "$folder/output.txt"

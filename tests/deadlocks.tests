@@ -87,9 +87,34 @@ test "a robot can have more leaders than it has slots" {
 
 test "a ring and the queue behind it are stuck, and a robot that it waits on isn't" {
   var floor = crossing()
-  expect floor.table.rings().all_robots().sorted() == [0, 1, 2]
+  expect floor.table.with_rings(rings => rings.all_robots().sorted()) == [0, 1, 2]
   floor.expect_stuck([0, 1, 2, 3, 4])
   floor.expect_backing_off([])
+}
+
+test "rings that have been found can be read until a tick, a removal or reserve changes the table" {
+  var table = crossing(max_pairs: 6).table
+  match each(0..3) {
+    0 => table.find_rings()
+    1 => _ = table.is_stuck(0)
+    else => _ = table.plan(equal_costs)
+  }
+
+  expect table.tick(1, [at(0, 0); 6], (a, b) => a < b) fails :too_many_pairs
+  expect table.remove(9) fails :unknown_robot(9)
+  table.add(9)
+  table.set_ranges(Ranges { near: 1, clear: 2 })
+  expect table.rings().all_robots().sorted() == [0, 1, 2]
+  expect table.rings().robots(0).sum(robot => table.leaders_of(robot).count()) == 4
+}
+
+data Deadlock { robots: Int }
+
+test "a failure passes through with_rings" {
+  var table = crossing().table
+  expect table.with_rings(rings => {
+    if rings.size > 0 { fail Deadlock { robots: rings.all_robots().size } }
+  }) fails Deadlock { robots: 3 }
 }
 
 test "who is stuck follows each tick and removal" {
@@ -136,6 +161,7 @@ test "a robot backs off until a plan finds nobody waiting on it" {
   var floor = crossing()
   expect floor.table.plan(zero_is_cheapest) == [:chosen(0)]
   floor.move(0, at(0, -950))
+  floor.table.find_rings()
   expect floor.table.pair(0, 2) is none and floor.table.rings().size == 0
   floor.expect_stuck([])
   expect floor.table.plan(equal_costs).is_empty()
@@ -157,7 +183,7 @@ fn two_loops() -> Floor {
 
 test "one robot does for two loops that share it" {
   var table = two_loops().table
-  expect table.rings().size == 1 and table.plan(zero_is_cheapest) == [:chosen(0)]
+  expect table.with_rings(rings => rings.size) == 1 and table.plan(zero_is_cheapest) == [:chosen(0)]
 }
 
 test "each loop of a ring gets its own robot, if the one that they share is costly" {

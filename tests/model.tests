@@ -178,6 +178,7 @@ fn Trial.compare(edit self) {
 
 fn Trial.compare_rings(edit self) {
   awaited = List.filled_by(@table.max_robots(), robot => @model.awaited_by(u32(robot)))
+  @table.find_rings()
   rings = @table.rings()
   var distinct_rings = Set<List<Robot>>()
   for robot in u32(0)..u32(awaited.size) {
