@@ -8,6 +8,7 @@ const count = 1_000_000
 const side = 1000
 
 data WrongAnswer { what: Text, expected: Int, found: Int }
+data TooSlow { what: Text, limit: Duration }
 
 fn check(what: Str, found: Int, expected: Int) {
   if found != expected { fail WrongAnswer { what, expected, found } }
@@ -118,7 +119,43 @@ fn try_a_grid(name: Str, goes_first: fn(Robot, Robot) -> Bool) {
   }
 }
 
+// Reads the stuck robots by index, and checks that they're those from `first` up, all in rings.
+fn read_by_index(edit table: Table, first: Int) {
+  var times_read = List.filled(count, 0)
+  (start, limit) = (Clock.monotonic(), 500ms)
+  for at in 0..table.stuck().size {
+    robot = table.stuck()[at]
+    times_read[robot] += Int(table.rings().has(robot))
+    if at % 1000 == 0 and Clock.monotonic() - start > limit {
+      fail TooSlow { what: "reading by index", limit }
+    }
+  }
+
+  Console.print("triangles: read by index in {Clock.monotonic() - start}")
+  check("triangles: stuck", table.stuck().size, count - 1 - first)
+  check(
+    "triangles: read once",
+    times_read[first..count - 1].count(times => times == 1),
+    count - 1 - first,
+  )
+}
+
+fn try_triangles() {
+  var table = Table.new(Ranges { near: 1000, clear: 1500 }, count, count)
+  for robot in u32(0)..count - 1 { table.add(robot) }
+  positions = List.filled_by(count, n => {
+    (x, y) = [(0, 0), (600, 0), (0, 600)][n % 3]
+    Position { x: i32(n / 3 % side * 4000 + x), y: i32(n / 3 / side * 4000 + y) }
+  })
+
+  _ = table.tick(0, positions, (a, b) => b != a + 1)
+  read_by_index(edit table, 0)
+  _ = table.remove(0)
+  read_by_index(edit table, 3)
+}
+
 fn main() {
+  try_triangles()
   try_one_loop()
   try_a_queue()
   for is_reversed in [false, true] { try_a_ladder(is_reversed) }
