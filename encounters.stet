@@ -665,6 +665,8 @@ fn decide(
 // Who waits on whom. It has an edge for each of pairs(), and no other.
 pub spec fn Table.waits(self) -> Graph { @finder.graph }
 
+pub spec fn Table.has_found_stuck(self) -> Bool { @jam.is_current }
+
 pub spec fn Table.waits_on(self, yielder: Robot, leader: Robot) -> Bool {
   any pair in @pairs() { pair.yielder == yielder and pair.leader == leader }
 }

@@ -1,6 +1,7 @@
 // This file is only here for its proofs, and the package's users can't import it. A function that
 // returns a part of the table can't have claims, so they're made about these calls of it.
 
+import cost
 import ./encounters { Capacity, Decision, Event, Position, Ranges, Robot, Table }
 import ./src/geometry { are_within }
 import ./src/graph { reaches_a_ring }
@@ -207,6 +208,16 @@ pub fn list_stuck(edit table: Table) -> List<Robot> {
   claim every robot: Robot { result.has(robot) == reaches_a_ring(table.waits(), robot) }
 
   copy table.stuck()
+}
+
+// Once they've been found, reading a stuck robot and its ring takes the same few steps in any
+// table.
+pub fn ring_of_stuck(edit table: Table, at: Size) -> Size? {
+  proved require table.has_found_stuck()
+  claim if succeeds { cost.steps() <= 100 }
+
+  robot = table.stuck()[at]
+  table.rings().find(robot)
 }
 
 // What `make_plan` claims is true of `plan`, with the caller's own costs.
