@@ -15,7 +15,7 @@ None.
 9. After a plan, every loop of waiting has a robot backing off, and each choice was made for a loop that had none.
 10. A robot backs off until a plan finds nobody waiting on it, or it's removed. Each choice has at most one release.
 11. Backing off changes no encounter, right of way or ring, nor who is waiting or stuck.
-12. Nothing that the table returns lets a caller spoil its later answers, and out-of-date rings are never read as current.
+12. Nothing that the table returns lets a caller spoil its later answers, and out-of-date rings or stuck robots are never read as current.
 13. Each tick goes by the ranges that were last set, and those are the ones that are read back. Nothing else changes them.
 14. Setting the ranges that a table already has changes nothing, not even the order of later answers or their speed.
 

@@ -34,7 +34,7 @@ fn main() {
 4: the encounter from tick 1 is over
 ```
 
-## Reading the rings
+## Reading the rings and the stuck robots
 
 `with_rings` is one call, which finds the rings and passes them to your closure. The closure can't use the table. To read the two together, make two calls:
 
@@ -45,7 +45,16 @@ for robot in table.rings().all_robots() {
 }
 ```
 
-**If you leave out `find_rings()`, `rings()` panics.** It never returns rings that are out of date. A new table needs the call, and so does one that has since been ticked, had a robot removed or been made larger, even if no ring changed. So a loop that forgets it stops on its first pass, and not at its first deadlock. A refused call, `add` and `set_ranges` leave the rings readable, and `with_rings`, `is_stuck`, `stuck` and `plan` find them too.
+The stuck robots are those that are in a ring or wait on one. `find_stuck()` finds them, and the rings too. After that, `stuck()` and `rings()` take constant time, so you can read the list with a `for` or by index.
+
+```stet
+table.find_stuck()
+for robot in table.stuck() {
+  if not table.rings().has(robot) { Console.print("{robot} is queued behind a ring") }
+}
+```
+
+**If you leave out `find_rings()`, `rings()` panics, and if you leave out `find_stuck()`, `stuck()` does.** Neither ever returns an answer that's out of date. A new table needs the call, and so does one that has since been ticked, had a robot removed or been made larger, even if no ring changed. So a loop that forgets it stops on its first pass, and not at its first deadlock. A refused call, `add` and `set_ranges` leave what was found readable. `is_stuck` counts as `find_stuck`, and `with_rings` and `plan` count as `find_rings`.
 
 ## Getting out of a deadlock
 
@@ -108,13 +117,14 @@ The call itself begins and ends no encounter. One that's open keeps its right of
 | `with_rings(look)` | Returns `look(rings)`. The rings have `size`, `robots(ring)`, `find(robot)`, `has(robot)` and `all_robots()`. |
 | `find_rings()`, `rings()` | Find the same rings, and then return them. |
 | `leaders_of(robot)`, `yielders_to(robot)` | Go through those that a robot waits on directly, and those that wait directly on it. Use them in a `for`, or call `list()`, which allocates. |
-| `is_stuck(robot)`, `stuck()` | Say whether a robot is in a ring or waits on one, however indirectly, and list all that do. |
+| `is_stuck(robot)` | Says whether a robot is in a ring or waits on one, however indirectly. |
+| `find_stuck()`, `stuck()` | Find all the robots that are stuck, and then list them. |
 | `plan(cost)` | Returns the releases, and then the choices. It asks `cost(robot)`, which is any `Int`, of each robot that's in a ring and isn't backing off. |
 | `is_backing_off(robot)`, `backing_off()` | Say whether a robot is backing off, and list all that are. |
 | `set_ranges(ranges)`, `ranges` | Set the ranges that ticks go by from now on, and read them back. |
 | `reserve(max_robots:, max_pairs:)` | Makes the table larger, and keeps all that's in it. |
 
-Events, rings, plans and lists are borrowed from the table, so use or copy them before the next `tick`, `add`, `remove`, `with_rings`, `find_rings`, `is_stuck`, `stuck`, `plan`, `set_ranges` or `reserve`. Nothing that the table returns can spoil its later answers: an edit either doesn't compile or does no harm. Positions are pairs of `i32`, and times are `Int`, in any units.
+Events, rings, plans and lists are borrowed from the table, so use or copy them before the next `tick`, `add`, `remove`, `with_rings`, `find_rings`, `is_stuck`, `find_stuck`, `plan`, `set_ranges` or `reserve`. Nothing that the table returns can spoil its later answers: an edit either doesn't compile or does no harm. Positions are pairs of `i32`, and times are `Int`, in any units.
 
 `add`, `remove` and `tick` can fail with a `Refusal`. If a tick would leave more than `max_pairs` encounters, it fails with `:too_many_pairs` and makes no decisions, so call `reserve` and repeat it before any robot moves. A table for n robots never needs more than n(n - 1)/2.
 
@@ -139,7 +149,7 @@ Those are averages. The table sorts its robots by position, and sorts them again
 
 `set_ranges` takes constant time. After a real change, the next tick sorts the robots afresh, which for a million that stand still takes about four times as long as usual. Later ticks are as quick as in a table that was made with those ranges. test/changed_ranges.stet compares the two.
 
-The first `is_stuck` or `stuck` after a tick or a removal searches, in time that grows with the stuck robots and their pairs. A plan only visits the robots that are in rings or backing off, and takes O(p log p) time for their p pairs, however the loops overlap. test/large_deadlocks.stet has a million robots in a loop, a queue, a ladder and packed grids. Finding the stuck ones takes about 0.1 s, and a plan up to 1 s, or about 2.5 s if their numbers are shuffled. A caller who uses none of these only pays for their room, 76 bytes for each robot, when the table is made or enlarged. In a large table that takes no memory until it's used.
+The first `is_stuck` or `find_stuck` after a tick or a removal searches, in time that grows with the stuck robots and their pairs. A plan only visits the robots that are in rings or backing off, and takes O(p log p) time for their p pairs, however the loops overlap. test/large_deadlocks.stet has a million robots in a loop, a queue, a ladder and packed grids. Finding the stuck ones takes about 0.1 s, and a plan up to 1 s, or about 2.5 s if their numbers are shuffled. A caller who uses none of these only pays for their room, 72 bytes for each robot, when the table is made or enlarged. In a large table that takes no memory until it's used.
 
 The table's hashes are fixed, so someone who chooses positions or numbers to defeat them can make a tick slow, though not wrong.
 
@@ -154,7 +164,7 @@ These hold for any positions, ranges and order of calls, within the limits that 
 - **`pair(a, b)` and `is_waiting` agree with `pairs()`,** whichever robot is named first, and `pairs()` lists each encounter once.
 - **The rings are exactly the groups of robots that wait on one another,** with each robot listed once, however many changes come between searches, and whatever you do with what the table lends. That goes for every call of `rings()` that returns, so none is out of date. Asking for them changes no robot or encounter.
 - **`leaders_of` and `yielders_to`** give just the robots that `pairs()` says, each once.
-- **A robot is called stuck exactly when it's in a ring or waits, however indirectly, on a robot in one.** `stuck()` lists each once. Asking changes no robot, encounter or back-off.
+- **A robot is called stuck exactly when it's in a ring or waits, however indirectly, on a robot in one.** Every call of `stuck()` that returns lists just those, each once. Asking changes no robot, encounter or back-off. Once they've been found, reading one by index and finding its ring takes a fixed number of steps.
 - **After a plan, every loop of waiting has a robot backing off.** Each choice was the cheapest robot of a loop that had none at that point, and in a tie the highest number.
 - **A robot backs off until a plan finds nobody waiting on it, or it's removed.** So each choice has at most one release. A robot that reuses its number starts free, and `backing_off()` lists each robot once.
 - **A plan does just what it reports.** Its releases come before its choices, and none comes twice. It changes no robot or encounter.

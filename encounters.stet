@@ -89,11 +89,11 @@ pub type Table {
   claim if @jam.is_current { @has_found_rings }
   // Only a plan or a removal changes who is backing off. A method that lends a part of the table to
   // edit can't have claims, so proved.stet covers those.
-  claim every method except [tick, remove, stuck, plan, make_plan, withdraw] {
+  claim every method except [tick, remove, plan, make_plan, withdraw] {
     @has_back_offs_of(old self)
   }
   // The ranges stay until they're set again.
-  claim every method except [tick, remove, stuck, plan, set_ranges] { @ranges == old @ranges }
+  claim every method except [tick, remove, plan, set_ranges] { @ranges == old @ranges }
 
 // Makes an empty table for robots whose numbers are below max_robots.
 pub fn Table.new(ranges: Ranges, max_robots: Capacity, max_pairs: Capacity) -> Table {
@@ -237,21 +237,26 @@ pub fn Table.is_stuck(edit self, robot: Robot) -> Bool {
   @jam.found.has(robot)
 }
 
-// Returns the robots that are stuck, in no particular order. The list lasts until the table is next
-// changed.
-pub fn Table.stuck(edit self) -> edit [Robot] {
-  @find_stuck()
-  @jam.lend()
-}
-
-inline fn Table.find_stuck(edit self) {
-  claim identical(self, Table { ..old self, finder: @finder, has_found_rings: true, jam: @jam }),
-    @jam.is_current
+// Finds the stuck robots, and the rings too.
+pub inline fn Table.find_stuck(edit self) {
+  claim identical(self, Table { ..old self, finder: @finder, has_found_rings: true, jam: @jam })
+  claim @jam.is_current
 
   if @jam.is_current { return }
   @find_rings()
   @jam.search(@finder.rings().all_robots(), @open, @finder.graph)
 }
+
+// Returns the robots that are stuck, in no particular order and in constant time. They have to have
+// been found since the last tick, removal or reserve.
+pub fn Table.stuck(self) -> [Robot] {
+  require @has_found_stuck(), "call find_stuck first, and again after a tick, a removal or reserve"
+  claim every robot: Robot { result.has(robot) == reaches_a_ring(@waits(), robot) }
+
+  @jam.found.all()
+}
+
+inline fn Table.has_found_stuck(self) -> Bool { @jam.is_current }
 
 // Releases each robot that's backing off and that nobody waits on. Then, while some loop of waiting
 // has no robot backing off, it chooses that loop's cheapest, or in a tie its highest number. It
@@ -664,8 +669,6 @@ fn decide(
 
 // Who waits on whom. It has an edge for each of pairs(), and no other.
 pub spec fn Table.waits(self) -> Graph { @finder.graph }
-
-pub spec fn Table.has_found_stuck(self) -> Bool { @jam.is_current }
 
 pub spec fn Table.waits_on(self, yielder: Robot, leader: Robot) -> Bool {
   any pair in @pairs() { pair.yielder == yielder and pair.leader == leader }

@@ -33,6 +33,7 @@ pub fn run_one_cycle(
   for leader in table.leaders_of(a) { _ = table.is_backing_off(leader) }
   for yielder in table.yielders_to(a) { _ = table.is_backing_off(yielder) }
   _ = table.is_stuck(a)
+  table.find_stuck()
   _ = table.stuck()
   _ = table.plan(robot => cost_in(costs, robot))
   _ = table.backing_off()
@@ -207,14 +208,14 @@ pub fn list_stuck(edit table: Table) -> List<Robot> {
   claim is_each_once(result)
   claim every robot: Robot { result.has(robot) == reaches_a_ring(table.waits(), robot) }
 
+  table.find_stuck()
   copy table.stuck()
 }
 
 // Once they've been found, reading a stuck robot and its ring takes the same few steps in any
 // table.
-pub fn ring_of_stuck(edit table: Table, at: Size) -> Size? {
-  proved require table.has_found_stuck()
-  claim if succeeds { cost.steps() <= 100 }
+pub fn ring_of_stuck(table: Table, at: Size) -> Size? {
+  claim cost.steps() <= 100
 
   robot = table.stuck()[at]
   table.rings().find(robot)
@@ -276,8 +277,8 @@ pub type Call =
   | set_ranges(Ranges)
   | find_rings
   | is_stuck(Robot)
-  // After each of these, the caller overwrites the list that it was lent.
-  | stuck(Robot)
+  | find_stuck
+  // After this, the caller overwrites the list that it was lent.
   | plan(List<Int>, Decision)
 
 fn make(call: Call, edit table: Table, answers: [List<Bool>]) {
@@ -291,7 +292,7 @@ fn make(call: Call, edit table: Table, answers: [List<Bool>]) {
     :set_ranges(ranges) => table.set_ranges(ranges)
     :find_rings => table.find_rings()
     :is_stuck(robot) => _ = table.is_stuck(robot)
-    :stuck(junk) => table.stuck().fill(junk)
+    :find_stuck => table.find_stuck()
     :plan(costs, junk) => table.plan(robot => cost_in(costs, robot)).fill(junk)
   }
 }

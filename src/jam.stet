@@ -8,19 +8,16 @@ import ./neighbors { yielders_to }
 import ./pairs { Pairs }
 import ./rings { is_graph_of }
 import ./robots { Capacity, Robot }
-import ./room { room_for_numbers }
 import ./roster { Roster }
 
 pub type Jam {
   // Whether the pairs are still those that were searched.
   pub readonly is_current: Bool,
   pub readonly found: Roster,
-  // What a caller is lent. It could edit that, so this is only ever a copy.
-  lent: List<Robot>,
 }
 
 pub fn Jam.new(max_robots: Capacity) -> Jam {
-  Jam { is_current: false, found: Roster.new(max_robots), lent: room_for_numbers(max_robots) }
+  Jam { is_current: false, found: Roster.new(max_robots) }
 }
 
 pub inline fn Jam.forget(edit self) { @is_current = false }
@@ -81,11 +78,6 @@ inline fn add_yielders(leader: Robot, pairs: Pairs, edit found: Roster) {
 
     found.add(yielder)
   }
-}
-
-pub fn Jam.lend(edit self) -> edit [Robot] {
-  @lent[..@found.size].copy_from(@found.all())
-  @lent[..@found.size]
 }
 
 // The claims above are written in these terms.

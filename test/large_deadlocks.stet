@@ -76,6 +76,7 @@ fn try_one_loop() {
   check("one loop: chosen", table.backing_off().sum(robot => Int(robot) + 1), count)
   check("one loop: the last is chosen", Int(table.is_backing_off(count - 1)), 1)
   _ = table.remove(count - 1)
+  table.find_stuck()
   check("one loop: left over", table.stuck().size + table.backing_off().size, 0)
 }
 
@@ -123,6 +124,7 @@ fn try_a_grid(name: Str, goes_first: fn(Robot, Robot) -> Bool) {
 fn read_by_index(edit table: Table, first: Int) {
   var times_read = List.filled(count, 0)
   (start, limit) = (Clock.monotonic(), 500ms)
+  table.find_stuck()
   for at in 0..table.stuck().size {
     robot = table.stuck()[at]
     times_read[robot] += Int(table.rings().has(robot))

@@ -31,7 +31,7 @@ fn table_of(count: Int) -> Table {
 fn circular(a: Robot, b: Robot) -> Bool { b != a + 1 }
 
 fn check_deadlock(edit table: Table) {
-  table.find_rings()
+  table.find_stuck()
   check("one ring", table.rings().size == 1 and table.rings().robots(0).sorted() == [0, 1, 2])
   check("all stuck", table.stuck().sorted() == [0, 1, 2])
   check("2 is chosen", table.plan(_ => 0) == [:chosen(2)])
@@ -62,11 +62,12 @@ fn trade_rings() {
   var first = table_of(3), second = table_of(3)
   _ = first.tick(0, corners, circular)
   _ = second.tick(0, corners, (a, b) => a < b)
-  first.find_rings()
-  second.find_rings()
+  first.find_stuck()
+  second.find_stuck()
   swap(edit first.rings(), edit second.rings())  // [traded]
   first.with_rings(rings => { rings = second.rings() })  // [in_a_closure]
   for edit robot in first.rings().robots(0) { robot = 0 }  // [one_ring]
+  for edit robot in first.stuck() { robot = 0 }  // [stuck_list]
   check_deadlock(edit first)
   check("no ring", second.rings().size == 0)
   check("nobody stuck", second.stuck().is_empty())
@@ -75,16 +76,22 @@ fn trade_rings() {
 
 fn read_old_answers() {
   var table = table_of(3)
-  table.find_rings()
+  table.find_stuck()
   rings = table.rings()  // [kept_rings]
+  stuck = table.stuck()  // [kept_stuck]
   _ = table.tick(0, corners, circular)
   check("rings that were kept", rings.size == 1)  // [kept_rings]
+  check("stuck robots that were kept", stuck.size == 3)  // [kept_stuck]
   check("rings after a tick", table.rings().size == 1)  // [rings_after_a_tick]
   table.find_rings()
+  check("stuck robots after a tick", table.stuck().size == 3)  // [stuck_after_a_tick]
+  table.find_stuck()
   table.reserve(max_robots: 4)
   check("rings after reserve", table.rings().size == 1)  // [rings_after_reserve]
-  table.find_rings()
+  check("stuck robots after reserve", table.stuck().size == 3)  // [stuck_after_reserve]
+  table.find_stuck()
   _ = table.remove(0)
+  check("stuck robots after a removal", table.stuck().is_empty())  // [stuck_after_a_removal]
   check("rings after a removal", table.rings().size == 0)  // [rings_after_a_removal]
 }
 

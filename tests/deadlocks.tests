@@ -94,9 +94,10 @@ test "a ring and the queue behind it are stuck, and a robot that it waits on isn
 
 test "rings that have been found can be read until a tick, a removal or reserve changes the table" {
   var table = crossing(max_pairs: 6).table
-  match each(0..3) {
+  match each(0..4) {
     0 => table.find_rings()
-    1 => _ = table.is_stuck(0)
+    1 => table.find_stuck()
+    2 => _ = table.is_stuck(0)
     else => _ = table.plan(equal_costs)
   }
 
@@ -130,14 +131,10 @@ test "who is stuck follows each tick and removal" {
 
 test "the table can be read while going through the stuck robots" {
   var table = crossing().table, waits = 0
+  table.find_stuck()
   for robot in table.stuck() { waits += table.leaders_of(robot).count() }
   expect waits == 6
-}
-
-test "editing the list of stuck robots spoils nothing" {
-  var floor = crossing()
-  for edit robot in floor.table.stuck() { robot = 5 }
-  floor.expect_stuck([0, 1, 2, 3, 4])
+  expect table.stuck().count(robot => table.rings().has(robot)) == 3
 }
 
 test "a choice stands when costs change, and changes no encounter, ring or stuck robot" {
@@ -242,5 +239,6 @@ test "editing a plan spoils nothing" {
 
 test "a table with no room has an empty plan" {
   var table = Table.new(Ranges { near: 1000, clear: 1500 }, 0, 0)
+  table.find_stuck()
   expect table.plan(equal_costs).is_empty() and table.stuck().is_empty() and not table.is_stuck(0)
 }
