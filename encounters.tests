@@ -231,3 +231,54 @@ test "a crowd is accepted in just enough room, and refused in any less" {
     expect table.tick(now, apart, circular).size == needed
   }
 }
+
+// Something that happens to the robots from one number up to another, or to the whole table.
+type Episode = add(u8, u8) | remove(u8, u8) | tick(u8)
+
+// Robots stand still in a row, apart from the first few, which are in a heap.
+fn parked(heap: u8) -> List<Position> {
+  in_line(List.filled_by(256, n => i32(if n < heap / 4 { 0 } else { n * 400 })))
+}
+
+// Returns a table with a past, and one that only ever had its robots, both 100 ticks later.
+fn settled_tables(past: [Episode], positions: [Position]) -> (Table, Table) {
+  var used = table_of(256, 40_000), fresh = Table.new(ranges, 256, 40_000)
+  _ = used.tick(0, positions, lower_first)
+  for episode in past {
+    match episode {
+      :add(first, count) => for robot in u32(first)..min(u32(first) + count, 256) {
+        if not used.has(robot) { used.add(robot) }
+      }
+      :remove(first, count) => for robot in u32(first)..min(u32(first) + count, 256) {
+        if used.has(robot) { _ = used.remove(robot) }
+      }
+      :tick(count) => for _ in 0..count { _ = used.tick(0, positions, lower_first) }
+    }
+  }
+
+  for robot in u32(0)..256 {
+    if used.has(robot) { fresh.add(robot) }
+  }
+
+  for _ in 0..100 {
+    _ = used.tick(0, positions, lower_first)
+    _ = fresh.tick(0, positions, lower_first)
+  }
+
+  (used, fresh)
+}
+
+// What a tick goes through, in place of a time. A handful of robots aren't sorted at all.
+fn Table.work(self) -> Int {
+  @fleet.blocks().size
+    + @open.size / 16
+    + if @grid.is_current { @grid.strips.rows() + @grid.tiles.size } else { 0 }
+}
+
+test "100 ticks after any past, a tick has at most twice the work that it has in a new table" (
+  past: [Episode; 4],
+  heap: u8,
+) {
+  (used, fresh) = settled_tables(past, parked(heap))
+  expect used.work() <= 2 * fresh.work()
+}

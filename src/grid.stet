@@ -31,8 +31,8 @@ pub type Grid {
   handful: Size,
   packing: Packing,
   anchors: Anchors,
-  strips: Strips,
-  tiles: Tiles,
+  pub readonly strips: Strips,
+  pub readonly tiles: Tiles,
   // Whether list_meetings has left the order and the tiles fit for the next tick.
   is_reusable: Bool,
   // Whether that's so, and its tick got to its end. If not, the next one starts over.
