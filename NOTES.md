@@ -18,6 +18,7 @@ None.
 12. Nothing that the table returns lets a caller spoil its later answers, and out-of-date rings or stuck robots are never read as current.
 13. Each tick goes by the ranges that were last set, and those are the ones that are read back. Nothing else changes them.
 14. Setting the ranges that a table already has changes nothing, not even the order of later answers or their speed.
+15. From 100 ticks after robots are removed, a tick takes at most twice as long as in a table that only ever had the rest.
 
 ## Other rules
 - The caller decides right of way. It passes a rule to each tick, and the table asks it once for each encounter.

@@ -23,6 +23,11 @@ const scans_per_sort = 100
 // The order is renewed ahead of time if more robots than this are about to stray.
 const max_leaving = 8
 
+// Removed robots stay in the order, in case their numbers come back, but for no more ticks than
+// this. How many they are doesn't matter, since a few that were in a crowd can have most of the
+// tiles.
+const max_gap_ticks = 64
+
 const max_handful = 6
 
 pub type Grid {
@@ -39,6 +44,9 @@ pub type Grid {
   pub readonly is_current: Bool,
   // How many times a robot that's adrift has been compared with the fleet, since the last sort.
   scans: Size,
+  // How many robots were sorted then, and how many ticks have had fewer since.
+  sorted_robots: Size,
+  gap_ticks: Size,
 }
   claim @strips.reach == @near + 2 * @anchors.slack, @near + 4 * @anchors.slack <= @packing.range()
 
@@ -70,6 +78,8 @@ pub fn Grid.new(near: Distance, max_robots: Capacity, max_pairs: Capacity) -> Gr
     is_reusable: false,
     is_current: false,
     scans: 0,
+    sorted_robots: 0,
+    gap_ticks: 0,
   }
 }
 
@@ -231,7 +241,8 @@ pub fn Grid.list_meetings(
 
   // This is the cheap time to sort, since every pair that's near is known to have been reported.
   @scans += survey.adrift
-  if survey.leaving > max_leaving or @scans > scans_per_sort {
+  @gap_ticks += Int(fleet.size < @sorted_robots)
+  if survey.leaving > max_leaving or @scans > scans_per_sort or @gap_ticks >= max_gap_ticks {
     @sort(fleet, positions)
     @tiles.remember(@packing.limits(@near))
     proof @knowledge_is_true(fleet, positions, @packing.limits(@near).certain)
@@ -291,7 +302,7 @@ fn Grid.sort(edit self, fleet: Fleet, positions: [Position]) {
   @strips.sort(fleet, @anchors.points, edit @tiles.sorted)
   @tiles.list(@strips)
   @tiles.load(@strips, @anchors.packed)
-  @scans = 0
+  (@scans, @sorted_robots, @gap_ticks) = (0, fleet.size, 0)
 }
 
 // Adds the meetings of robots that aren't strays. A crowd may need several lists of tiles.
