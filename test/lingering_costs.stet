@@ -2,6 +2,7 @@
 // the median turn counts, so that a busy machine doesn't decide the result.
 
 import encounters { Pair, Position, Ranges, Robot, Table }
+import /bench/floor { Floor, coin_toss, robot_count }
 
 const usual = Ranges { near: 1000, clear: 1500 }
 
@@ -68,6 +69,94 @@ fn shrink_a_fleet(count: Int) {
   )
 }
 
+// Ticks once with a wider near, and returns how many encounters began.
+fn have_a_spell(edit table: Table, near: Int, positions: [Position]) -> Int {
+  before = table.ranges
+  table.set_ranges(Ranges { near, clear: near + 500 })
+  began = table.tick(0, positions, higher_first).size
+  table.set_ranges(before)
+  began
+}
+
+fn time_busy_tick(edit table: Table, now: Int, floor: Floor) -> Duration {
+  start = Clock.monotonic()
+  _ = table.tick(now, floor.positions, (a, b) => coin_toss(now, a, b))
+  Clock.monotonic() - start
+}
+
+fn widen_on_a_busy_floor(speed: Int) {
+  var changed = table_of(robot_count, robot_count, 16_000_000), floor = Floor.new()
+  var fresh = table_of(robot_count, robot_count, 16_000_000)
+  check("the spell's encounters", have_a_spell(edit changed, 60_000, floor.positions) == 7_852_958)
+  turns = List.filled_by(130, turn => {
+    var changed_time = 0s, fresh_time = 0s
+    for now in turn * settling_ticks..(turn + 1) * settling_ticks {
+      for _ in 0..speed { floor.drive() }
+
+      // The one that goes second finds the positions in the cache.
+      if now % 2 == 0 { changed_time += time_busy_tick(edit changed, now, floor) }
+      fresh_time += time_busy_tick(edit fresh, now, floor)
+      if now % 2 == 1 { changed_time += time_busy_tick(edit changed, now, floor) }
+    }
+
+    (changed_time, fresh_time)
+  })
+
+  compare("a spell on a busy floor, at {speed} times the speed", turns[1..], 110)
+}
+
+// The encounters that outlast the spell never end, so nothing else would put them back in order.
+fn widen_for_a_parked_fleet() {
+  count = 1_000_000
+  positions =
+    List.filled_by(count, n => Position { x: i32(n % 1000 * 1000), y: i32(n / 1000 * 1000) })
+  var changed = table_of(count, count, 16_000_000), fresh = table_of(count, count, 16_000_000)
+  changed.set_ranges(Ranges { near: 1000, clear: 1300 })
+  fresh.set_ranges(changed.ranges)
+  _ = have_a_spell(edit changed, 3000, positions)
+  _ = changed.tick(0, positions, higher_first)
+  _ = fresh.tick(0, positions, higher_first)
+  check("the same encounters", changed.pairs().size == fresh.pairs().size)
+  turns = List.filled_by(2 * settling_ticks, _ => {
+    (time_quiet_ticks(edit changed, positions, 1), time_quiet_ticks(edit fresh, positions, 1))
+  })
+
+  compare("a spell for a parked fleet", turns[settling_ticks..], 110)
+}
+
+fn widen_twice() {
+  var table = table_of(1000, 1000, 500_000)
+  positions = List.filled_by(1000, n => Position { x: i32(n * 1200), y: 0 })
+  wide = Ranges { near: 2_000_000, clear: 2_000_001 }
+  table.set_ranges(wide)
+  check(
+    "all meet",
+    table.tick(1, positions, (a, b) => a < b).count(event => event is :began(_)) == 499_500,
+  )
+  table.set_ranges(usual)
+  check(
+    "most part",
+    table.tick(2, positions, higher_first).count(event => event is :ended(_)) == 498_501,
+  )
+  _ = time_quiet_ticks(edit table, positions, 200)
+  for leader in u32(0)..999 {
+    pair = Pair { leader, yielder: leader + 1, started: 1 }
+    check(
+      "neighbors",
+      table.pair(leader, leader + 1) == pair and table.pair(leader + 1, leader) == pair,
+    )
+  }
+
+  table.set_ranges(wide)
+  check(
+    "they meet again",
+    table.tick(9, positions, higher_first).count(event => event is :began(_)) == 498_501,
+  )
+}
+
 fn main() {
   for count in [10_000, 1_000_000] { shrink_a_fleet(count) }
+  widen_twice()
+  for speed in [1, 5] { widen_on_a_busy_floor(speed) }
+  widen_for_a_parked_fleet()
 }
