@@ -233,7 +233,7 @@ test "a crowd is accepted in just enough room, and refused in any less" {
 }
 
 // Something that happens to the robots from one number up to another, or to the whole table.
-type Episode = add(u8, u8) | remove(u8, u8) | tick(u8)
+type Episode = add(u8, u8) | remove(u8, u8) | tick(u8) | wide_ranges(u8) | gathering(u8)
 
 // Robots stand still in a row, apart from the first few, which are in a heap.
 fn parked(heap: u8) -> List<Position> {
@@ -253,6 +253,12 @@ fn settled_tables(past: [Episode], positions: [Position]) -> (Table, Table) {
         if used.has(robot) { _ = used.remove(robot) }
       }
       :tick(count) => for _ in 0..count { _ = used.tick(0, positions, lower_first) }
+      :wide_ranges(extra) => {
+        used.set_ranges(Ranges { near: 100 + 20 * Int(extra), clear: 6000 })
+        _ = used.tick(0, positions, lower_first)
+        used.set_ranges(ranges)
+      }
+      :gathering(heap) => _ = used.tick(0, parked(heap), lower_first)
     }
   }
 
@@ -275,10 +281,13 @@ fn Table.work(self) -> Int {
     + if @grid.is_current { @grid.strips.rows() + @grid.tiles.size } else { 0 }
 }
 
-test "100 ticks after any past, a tick has at most twice the work that it has in a new table" (
+test "100 ticks after any past, a tick has at most twice the work and index of a new table" (
   past: [Episode; 4],
   heap: u8,
 ) {
   (used, fresh) = settled_tables(past, parked(heap))
   expect used.work() <= 2 * fresh.work()
+
+  // A lookup takes no more steps in a larger index, but misses the cache more often.
+  expect 1 << used.open.index.bits <= 2 << fresh.open.index.bits
 }

@@ -13,7 +13,11 @@ const vacant: u32 = 0
 const multiplier: u64 = 0x9e37_79b9_7f4a_7c15
 
 // Only the first 2^bits slots are in use, so a table that's mostly empty stays in the cache.
-pub type Index { slots: List<u32>, bits: Bits, entries: ProofOnly<SpecMap<u32, Entry>> }
+pub type Index {
+  slots: List<u32>,
+  pub readonly bits: Bits,
+  entries: ProofOnly<SpecMap<u32, Entry>>,
+}
 
 // What the proofs know of a place that's in the index.
 data Entry { key: u64, slot: Int }

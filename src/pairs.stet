@@ -23,7 +23,7 @@ pub type Pairs {
   // The items' robots again, for vector code. These go on to a whole number of blocks.
   leaders: List<Robot>,
   yielders: List<Robot>,
-  index: Index,
+  pub readonly index: Index,
   pub readonly by_leader: Chains,
   pub readonly waits: Waits,
 }
