@@ -19,6 +19,7 @@ None.
 13. Each tick goes by the ranges that were last set, and those are the ones that are read back. Nothing else changes them.
 14. Setting the ranges that a table already has changes nothing, not even the order of later answers or their speed.
 15. From 100 ticks after robots are removed, a tick takes at most twice as long as in a table that only ever had the rest.
+16. From 100 ticks after the ranges change, a tick is as quick as in a table that always had the new ones.
 
 ## Other rules
 - The caller decides right of way. It passes a rule to each tick, and the table asks it once for each encounter.
@@ -34,7 +35,7 @@ None.
 - The time is only stored, so it may repeat or go back.
 - The rule for right of way is always given the lower number first, and isn't asked in a refused tick.
 - Loops of waiting that share a robot are one ring. A robot that's only queued behind a ring isn't in it.
-- A ring that's a single loop is listed in the order that its robots wait, from any one of them. Otherwise the order of pairs, rings, endings and beginnings means nothing, but the same calls always give the same order.
+- A ring that's a single loop is listed in the order that its robots wait, from any one of them. Otherwise the order of pairs, rings, endings and beginnings means nothing, and even a tick with no events may change it, but the same calls always give the same order.
 - A robot's leaders, those that yield to it, the stuck robots and those that are backing off are each listed once, in any order. A number that isn't in the table has no leaders or yielders, and is neither stuck nor backing off.
 - A plan first releases, and then chooses. Each choice is the cheapest robot of a loop that has nobody backing off, and in a tie the highest number. Loops are taken in any order, but the same calls always give the same answers.
 - A plan needn't choose as few robots as it could. A later choice may be in an earlier one's loop too, and both stand.

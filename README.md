@@ -149,7 +149,9 @@ Those are averages. The table sorts its robots by position, and sorts them again
 
 Robots that you remove go on costing time for up to 64 ticks, and the last of those sorts the rest again. From then on, a tick takes at most twice as long as in a table that only ever had the rest, and usually no longer. test/lingering_costs.stet compares the two.
 
-`set_ranges` takes constant time. After a real change, the next tick sorts the robots afresh, which for a million that stand still takes about four times as long as usual. Later ticks are as quick as in a table that was made with those ranges. test/changed_ranges.stet compares the two.
+`set_ranges` takes constant time. After a real change, the next tick sorts the robots afresh, which for a million that stand still takes about four times as long as usual. From 100 ticks after a change, ticks are as quick as in a table that was made with those ranges, however many encounters the old ones opened. test/changed_ranges.stet and test/lingering_costs.stet compare the two.
+
+If the number of open encounters falls by over a quarter, for any reason, and stays down for 64 ticks, the last of those lays the rest out afresh. That tick takes about 0.1 µs longer for each that's still open, which is 1 ms for the busy floor, or a quarter of a second for 2 million.
 
 The first `is_stuck` or `find_stuck` after a tick or a removal searches, in time that grows with the stuck robots and their pairs. A plan only visits the robots that are in rings or backing off, and takes O(p log p) time for their p pairs, however the loops overlap. test/large_deadlocks.stet has a million robots in a loop, a queue, a ladder and packed grids. Finding the stuck ones takes about 0.1 s, and a plan up to 1 s, or about 2.5 s if their numbers are shuffled. A caller who uses none of these only pays for their room, 72 bytes for each robot, when the table is made or enlarged. In a large table that takes no memory until it's used.
 

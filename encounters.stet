@@ -379,6 +379,7 @@ pub fn Table.tick(
   goes_first: fn(Robot, Robot) -> Bool,
 ) -> edit [Event] fails Refusal {
   count = @advance(now, positions, goes_first)
+  @note_tick()
   @events[..count]
 }
 
@@ -565,6 +566,20 @@ fn Table.apply(edit self, endings: Size, count: Size) {
     }
 
     @begin(pair_of(@events[at]))
+  }
+}
+
+fn Table.note_tick(edit self) {
+  claim identical(self, Table { ..old self, open: @open })
+  claim @open.has_pairs_of(old @open), @open.has_room_of(old @open)
+
+  @open.note_tick()
+  prove every a: Robot {
+    every b: Robot { @open.waits_on(a, b) == (old @open).waits_on(a, b) }
+  }
+
+  prove every a: Robot {
+    every b: Robot { @open.has(a, b) == (old @open).has(a, b) }
   }
 }
 

@@ -66,6 +66,14 @@ pub inline fn Index.make_room(edit self, count: Size, size: Size, key_at: fn(u32
   }
 }
 
+// Takes an empty index back to the slots that a new one uses.
+pub fn Index.shrink(edit self) {
+  proved require @is_valid(), every place: u32 { @key(place) is none }
+  claim @is_valid(), every place: u32 { @key(place) is none }
+
+  @bits = 1
+}
+
 pub inline fn Index.prefetch(self, key: u64) { @slots.prefetch(@home_of(key)) }
 
 pub inline fn Index.get(self, key: u64, key_at: fn(u32) -> u64) -> u32? {

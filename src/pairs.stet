@@ -17,6 +17,10 @@ pub data Pair { leader: Robot, yielder: Robot, started: Int }
 // Fills the room that isn't in use.
 pub const no_pair = Pair { leader: 0, yielder: 0, started: 0 }
 
+// The pairs are laid out afresh once there have been few of them for this many ticks in a row. A
+// crowd that comes back sooner still has its room in the index.
+const max_thin_ticks = 64
+
 pub type Pairs {
   items: List<Pair>,
   pub readonly size: Size,
@@ -26,6 +30,10 @@ pub type Pairs {
   pub readonly index: Index,
   pub readonly by_leader: Chains,
   pub readonly waits: Waits,
+  // The most pairs that there have been since they were last laid out.
+  peak: Size,
+  // How many ticks in a row have left under three quarters of that.
+  thin_ticks: Size,
 }
   claim @size <= @items.size <= 1 << 30
 
@@ -43,6 +51,8 @@ pub fn Pairs.new(max_robots: Capacity, max_pairs: Capacity) -> Pairs {
     index: Index.new(max_pairs),
     by_leader: Chains.new(max_robots, max_pairs),
     waits: Waits.new(max_robots, max_pairs),
+    peak: 0,
+    thin_ticks: 0,
   }
 }
 
@@ -208,6 +218,7 @@ pub inline fn Pairs.insert(edit self, pair: Pair) {
   @index.make_room(@size + 1, @size, place => key_at(@items, place))
   @attach(u32(@size), pair)
   @size += 1
+  @peak = max(@peak, @size)
 }
 
 // Removes a pair, and moves the last one into its place.
@@ -244,6 +255,70 @@ pub inline fn Pairs.replace(edit self, place: u32, pair: Pair) {
 
   @detach(place)
   @attach(place, pair)
+}
+
+// Call this after each tick. It may put the pairs in another order.
+pub fn Pairs.note_tick(edit self) {
+  proved require @is_valid()
+  claim @is_valid(), @has_room_of(old self), @has_pairs_of(old self)
+
+  @thin_ticks = if 4 * @size < 3 * @peak { @thin_ticks + 1 } else { 0 }
+  if @thin_ticks >= max_thin_ticks { @lay_out() }
+}
+
+// When many pairs have gone, the rest are spread thinly over the index, and have been jumbled by
+// moves into the gaps. Both make a tick miss the cache, so this inserts them again, by their
+// leaders.
+fn Pairs.lay_out(edit self) {
+  proved require @is_valid()
+  claim @is_valid(), @has_room_of(old self), @has_pairs_of(old self)
+
+  for place in u32(0)..u32(@size) {
+    invariant @is_coherent(), @items == old @items, @has_room_of(old self)
+    invariant every other: u32 { @holds(other) == (place <= other < @size) }
+
+    @detach(place)
+  }
+
+  sort_by_leader(edit @items[..@size], u64(@waits.slots.size).bit_width())
+  proof permutation_has_same_items(@all(), (old self).all())
+  @index.shrink()
+  @index.make_room(@size, 0, place => key_at(@items, place))
+  spec in_order = @items
+  prove @has_pairs_of(old self)
+  prove @is_coherent()
+  for place in u32(0)..u32(@size) {
+    invariant @is_coherent()
+    invariant @items == in_order
+    invariant @has_room_of(old self)
+    invariant every other: u32 { @holds(other) == (other < place) }
+
+    @attach(place, @items[place])
+  }
+
+  (@peak, @thin_ticks) = (@size, 0)
+}
+
+// Sorts in place by the lowest few bits of the leaders' numbers, from the highest of those down.
+// sorted.sort_unstable would do, but Stet can't prove that it keeps every item of a list of
+// records.
+fn sort_by_leader(edit pairs: [Pair], bits: Size) {
+  claim is_permutation(pairs, old pairs)
+  decreases bits
+
+  if pairs.size <= 1 or bits == 0 { return }
+  var low = 0
+  for at in 0..pairs.size {
+    invariant low <= at, is_permutation(pairs, old pairs)
+
+    is_low = (pairs[at].leader >> (bits - 1)) & 1 == 0
+    pairs.swap(at, low)
+    low += Int(is_low)
+  }
+
+  // allow(deep-input): it goes one level down for each bit of a robot's number.
+  sort_by_leader(edit pairs[..low], bits - 1)
+  sort_by_leader(edit pairs[low..], bits - 1)
 }
 
 inline fn Pairs.attach(edit self, place: u32, pair: Pair) {
@@ -310,6 +385,10 @@ pub spec fn Pairs.max_robots(self) -> Int { @waits.slots.size }
 
 pub spec fn Pairs.has_room_of(self, other: Pairs) -> Bool {
   @max_robots() == other.max_robots() and @capacity() == other.capacity()
+}
+
+pub spec fn Pairs.has_pairs_of(self, other: Pairs) -> Bool {
+  every pair: Pair { @all().has(pair) == other.all().has(pair) }
 }
 
 pub spec fn Pairs.are_places_in_order(self, places: [u32]) -> Bool {

@@ -26,6 +26,23 @@ test "the array stays dense, and the index and chains follow a moved pair" (togg
   }
 }
 
+test "pairs that are laid out afresh are all still found, and are in their leaders' order" (
+  waits: [(u8, u8)],
+) {
+  var pairs = Pairs.new(256, waits.size)
+  for started, (leader, yielder) in waits {
+    if leader != yielder and pairs.get(leader, yielder) is none {
+      pairs.insert(Pair { leader, yielder, started })
+    }
+  }
+
+  before = copy pairs.all()
+  pairs.lay_out()
+  expect pairs.all().is_sorted_by(pair => pair.leader)
+  expect pairs.all().sorted_by(pair => pair.started) == before
+  expect before.all(pair => pairs.get(pair.yielder, pair.leader) == pair)
+}
+
 test "a robot with more leaders than slots keeps them all as they come and go" (seed: u32) {
   var rng = random.new(seed), pairs = Pairs.new(16, 28), model = List<Pair>()
   for step in 0..120 {

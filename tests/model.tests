@@ -465,6 +465,31 @@ test "a cruising crowd agrees with the model, while the ranges change" {
   cruise(edit trial, u32(unit), Position { x: 0, y: 0 }, List.filled_by(50, n => u32(3 * n)), 40)
 }
 
+// The table sorts its robots and lays out its pairs afresh, some time after many have gone.
+test "a crowd that has thinned out agrees with the model, through a long quiet spell" {
+  var rng = random.new(each(1, 2)), trial = Trial.new(Ranges { near: 4000, clear: 4500 }, 40, 780)
+  positions = List.filled_by(40, _ => scattered(edit rng, Position { x: 0, y: 0 }, 1500))
+  for robot in u32(0)..40 { trial.add_or_remove(robot) }
+  trial.tick(0, positions)
+  if each(false, true) {
+    for robot in 0..40 by 2 { trial.add_or_remove(u32(robot)) }
+  } else {
+    trial.set_ranges(Ranges { near: 1000, clear: 1500 })
+  }
+
+  for now in 1..75 {
+    if now == 70 { trial.add_or_remove(1) }
+    if now == 72 { trial.set_ranges(Ranges { near: 2000, clear: 2001 }) }
+    trial.tick(now, positions)
+    if now % 30 != 1 and now < 62 { continue }
+    trial.compare()
+    trial.compare_rings()
+    trial.compare_stuck()
+  }
+
+  trial.plan(0)
+}
+
 test "couples at the edges of the ranges agree with the model, after a spell under others" (
   seed: u32,
   ranges: Ranges,
