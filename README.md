@@ -153,9 +153,24 @@ Robots that you remove go on costing time for up to 64 ticks, and the last of th
 
 If the number of open encounters falls by over a quarter, for any reason, and stays down for 64 ticks, the last of those lays the rest out afresh. That tick takes about 0.1 µs longer for each that's still open, which is 1 ms for the busy floor, or a quarter of a second for 2 million.
 
-The first `is_stuck` or `find_stuck` after a tick or a removal searches, in time that grows with the stuck robots and their pairs. A plan only visits the robots that are in rings or backing off, and takes O(p log p) time for their p pairs, however the loops overlap. test/large_deadlocks.stet has a million robots in a loop, a queue, a ladder and packed grids. Finding the stuck ones takes about 0.1 s, and a plan up to 1 s, or about 2.5 s if their numbers are shuffled. A caller who uses none of these only pays for their room, 72 bytes for each robot, when the table is made or enlarged. In a large table that takes no memory until it's used.
-
 The table's hashes are fixed, so someone who chooses positions or numbers to defeat them can make a tick slow, though not wrong.
+
+### What asking can cost at worst
+
+**After any tick or removal, asking for the rings, the stuck robots or a plan can take time for the whole table, even if the answer is empty.** Each begins with the search for rings, and whichever you call first pays for it.
+
+- **The search for rings** takes O(`max_robots` + open pairs) at worst. It starts from each encounter since the last search that may have closed a loop or broken one, and visits everyone that those robots wait on, however indirectly. It also goes over every ring that it keeps. After a tick, one new encounter at the back of a long queue is enough to take it down the whole queue. After a removal, so is a broken ring that waited on that queue. If `max_robots` such changes have piled up, it starts from every number. The first search after `reserve` counts every encounter as new. Asking again takes constant time until the next tick or removal.
+- **`find_stuck` and `is_stuck`** add time for all the stuck robots and their pairs, once after each tick or removal, however little it changed.
+- **`plan`** adds time for each robot that's backing off, and O(p log p) for the p pairs of all the robots in rings, however the loops overlap. It does that on every call, even if nothing has changed.
+
+For a million robots with up to 2 million pairs, allow these times, after a tick or a removal alike. A line in which each waits on the next has no ring, and can still take about 25 ms for any of the three, or 0.2 s if it's shuffled.
+
+| | Search for rings | Added for the stuck robots | Added for a plan |
+|-|-:|-:|-:|
+| Neighbors have close numbers | 0.1 s | 0.1 s | 1 s |
+| Numbers are shuffled | 0.2 s | 0.2 s | 2.5 s |
+
+test/large_deadlocks.stet has a million robots in a line, triangles, a loop, a queue, a ladder and packed grids. A caller who asks for none of this pays for no search, and only for its room. The stuck robots and the plan take 72 bytes for each robot, when the table is made or enlarged. In a large table that takes no memory until it's used.
 
 ## What's proved
 
@@ -175,26 +190,28 @@ These hold for any positions, ranges and order of calls, within the limits that 
 - **A refused call changes no robot, encounter, ring or back-off,** and all of the above still holds afterward. `add` is refused just when the number is taken or too large, and `remove` just when it isn't in the table, and the refusal says why. A tick is refused with `:no_position` just when a robot has no position, and names the lowest such robot.
 - **Each tick goes by the ranges that were last set,** or else those that the table was made with, and `ranges` reads back the same. No other call changes them, even a refused tick or `reserve`. Setting them changes no robot, encounter, ring, back-off or room, and setting the same ones changes nothing at all.
 - **`reserve`** keeps every robot, pair and back-off, and gives the room that was asked for.
-- **Only `new`, `reserve` and `list()` allocate or free memory,** of all that's listed under Calls. That's for a native build, and doesn't count your rule, your costs or copies that you keep.
+- **Only `new`, `reserve` and `list()` allocate or free memory,** of all that's listed under Calls. That's for a native build, and doesn't count your closures or copies that you keep.
 
-The claims are in encounters.stet, and proved.stet ties them to what `tick`, `remove`, `with_rings`, `stuck` and `plan` return. They rest on proofs of the index, the chains, the searches for near pairs, rings and stuck robots, and the planner, whose lemmas are in src/proofs/.
+The claims are in encounters.stet, and proved.stet ties them to what `tick`, `remove`, `with_rings` and `plan` return. They rest on proofs of the index, the chains, the searches for near pairs, rings and stuck robots, and the planner, whose lemmas are in src/proofs/.
 
 ### Where the proofs stop
 
 - **Panics and endless loops.** The proofs are about calls that return, and don't show that every call does.
 - **Refusals for room.** It isn't proved that a tick fails with `:too_many_pairs` only when room has really run out.
-- **Rules that are checked on every call.** A tick panics if it would begin the same encounter twice, or one of a robot with itself. The proofs rely on that, and on a few such checks in the search for rings and in a plan.
+- **Rules that are checked on every call.** A tick panics if it would begin the same encounter twice, or one of a robot with itself. `rings()` and `stuck()` panic if their search has been left out. The proofs rely on those, and on a few such checks in the search for rings and in a plan.
 - **Your rule and your costs.** The proofs let them give any answers, but use stand-ins that look each answer up in a list. If yours change something as they run, as drawing a random number does, it isn't proved that the leader is the one your rule chose, or that a plan chooses and releases as described.
 
 ## What's only tested
 
-These are tested against a plain model in tests/model.tests, and by the tests beside each module. The built package also runs the busy floor beside a plain version, in test/busy_floor.stet, and a million robots go through layouts with known answers, in test/large_fleets.stet, test/large_deadlocks.stet and test/changed_ranges.stet.
+These are tested against a plain model in tests/model.tests, and by the tests beside each module. The built package also runs the busy floor beside a plain version, in test/busy_floor.stet, and a million robots go through layouts with known answers, in test/large_fleets.stet, test/large_deadlocks.stet, test/changed_ranges.stet and test/lingering_costs.stet.
 
 - A tick is only refused with `:too_many_pairs` if it would leave more than `max_pairs` encounters.
 - Calls finish, and none of the checks above fails.
 - Your rule is asked just once for each encounter, and not in a refused tick.
 - A plan asks each cost just once, and only of the robots that could be chosen. The same calls give the same plan.
-- Ticks after a change of ranges take at most half as long again as usual, for a million robots that stand still. The times of plans and searches are printed, but not checked against the section on speed.
+- Assigning to the rings or the stuck list doesn't compile, and nor does keeping either past a tick. test/spoiled_answers.sh tries those, and leaves out the searches.
+- From 100 ticks after a fleet is cut to 100, ticks take at most twice as long as in a table that only had those. From 100 ticks after a spell with wide ranges, they're within 10% of an unchanged table's, on the busy floor and for a million robots that stand still. For other pasts, the tests count a tick's work and don't time it.
+- Ticks whose ranges are set each time take at most half as long again as usual, for a million robots that stand still. Reading a million stuck robots by index takes under half a second. The other times of plans and searches are printed, but not checked against the section on speed.
 - A ring that's a single loop is listed in the order that its robots wait.
 - Robots that are evenly numbered don't pile up in the index, and those that are a round distance apart are each compared with only a few others.
 

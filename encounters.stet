@@ -209,7 +209,7 @@ pub fn Table.with_rings<T: Owned, E>(edit self, look: fn(Rings) -> T fails E) ->
 }
 
 // Finds the rings of robots that all wait on one another. No tick does this search, so a caller
-// that never asks doesn't pay for it.
+// that never asks doesn't pay for it. After any change it may go through the whole table.
 pub inline fn Table.find_rings(edit self) {
   claim identical(self, Table { ..old self, finder: @finder, has_found_rings: true })
   claim are_those_in_rings(@waits(), @finder.rings().all_robots())

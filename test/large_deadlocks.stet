@@ -156,7 +156,33 @@ fn try_triangles() {
   read_by_index(edit table, 3)
 }
 
+// No ring forms, but the new pairs might have closed one, so the search goes down the whole line.
+fn try_a_line() {
+  positions = List.filled_by(count, n => Position { x: i32(n * 1000), y: 0 })
+  var line = fleet(n => (n, 0), (a, b) => a > b)
+  check("line: rings", line.with_rings(rings => rings.size), 0)
+  _ = line.remove(1)
+  line.add(1)
+  check("line: beginnings", line.tick(1, positions, (a, b) => a > b).size, 2)
+  for call in ["rings", "stuck robots", "plan"] {
+    var table = copy line
+    start = Clock.monotonic()
+    found = match call {
+      "rings" => table.with_rings(rings => rings.size)
+      "stuck robots" => {
+        table.find_stuck()
+        table.stuck().size
+      }
+      else => table.plan(_ => 0).size
+    }
+
+    Console.print("line: no {call} in {Clock.monotonic() - start}")
+    check("line: {call}", found, 0)
+  }
+}
+
 fn main() {
+  try_a_line()
   try_triangles()
   try_one_loop()
   try_a_queue()
