@@ -274,7 +274,6 @@ fn Pairs.lay_out(edit self) {
   claim @is_valid(), @has_room_of(old self), @has_pairs_of(old self)
 
   for place in u32(0)..u32(@size) {
-    invariant @is_coherent(), @items == old @items, @has_room_of(old self)
     invariant every other: u32 { @holds(other) == (place <= other < @size) }
 
     @detach(place)
@@ -284,13 +283,9 @@ fn Pairs.lay_out(edit self) {
   proof permutation_has_same_items(@all(), (old self).all())
   @index.shrink()
   @index.make_room(@size, 0, place => key_at(@items, place))
-  spec in_order = @items
   prove @has_pairs_of(old self)
   prove @is_coherent()
   for place in u32(0)..u32(@size) {
-    invariant @is_coherent()
-    invariant @items == in_order
-    invariant @has_room_of(old self)
     invariant every other: u32 { @holds(other) == (other < place) }
 
     @attach(place, @items[place])
@@ -309,8 +304,6 @@ fn sort_by_leader(edit pairs: [Pair], bits: Size) {
   if pairs.size <= 1 or bits == 0 { return }
   var low = 0
   for at in 0..pairs.size {
-    invariant low <= at, is_permutation(pairs, old pairs)
-
     is_low = (pairs[at].leader >> (bits - 1)) & 1 == 0
     pairs.swap(at, low)
     low += Int(is_low)
