@@ -147,9 +147,9 @@ bench/main.stet has robots driving across an open floor:
 
 Those are averages. The table sorts its robots by position, and sorts them again when several have moved about three quarters of `near`, so that tick takes two or three times as long. If robots move that far in every tick, 10,000 of them take about 0.35 ms. Numbers that are close together are quicker than scattered ones. bench/odd_loads.stet times cases like these.
 
-Robots that you remove go on costing time for up to 64 ticks, and the last of those sorts the rest again. From then on, a tick takes at most twice as long as in a table that only ever had the rest, and usually no longer. test/lingering_costs.stet compares the two.
+Robots that you remove go on costing time for up to 64 ticks, and the last of those sorts the rest again. From then on, a tick takes at most twice as long as in a table that only ever had the rest, and usually no longer. test/lingering_costs.sh compares the two.
 
-`set_ranges` takes constant time. After a real change, the next tick sorts the robots afresh, which for a million that stand still takes about four times as long as usual. From 100 ticks after a change, ticks are as quick as in a table that was made with those ranges, however many encounters the old ones opened. test/changed_ranges.stet and test/lingering_costs.stet compare the two.
+`set_ranges` takes constant time. After a real change, the next tick sorts the robots afresh, which for a million that stand still takes about four times as long as usual. From 100 ticks after a change, ticks are as quick as in a table that was made with those ranges, however many encounters the old ones opened. test/changed_ranges.stet and test/lingering_costs.sh compare the two.
 
 If the number of open encounters falls by over a quarter, for any reason, and stays down for 64 ticks, the last of those lays the rest out afresh. That tick takes about 0.1 µs longer for each that's still open, which is 1 ms for the busy floor, or a quarter of a second for 2 million.
 
@@ -203,7 +203,7 @@ The claims are in encounters.stet, and proved.stet ties them to what `tick`, `re
 
 ## What's only tested
 
-These are tested against a plain model in tests/model.tests, and by the tests beside each module. The built package also runs the busy floor beside a plain version, in test/busy_floor.stet, and a million robots go through layouts with known answers, in test/large_fleets.stet, test/large_deadlocks.stet, test/changed_ranges.stet and test/lingering_costs.stet.
+These are tested against a plain model in tests/model.tests, and by the tests beside each module. The built package also runs the busy floor beside a plain version, in test/busy_floor.stet, and a million robots go through layouts with known answers, in test/large_fleets.stet, test/large_deadlocks.stet, test/changed_ranges.stet and test/lingering_costs.sh.
 
 - A tick is only refused with `:too_many_pairs` if it would leave more than `max_pairs` encounters.
 - Calls finish, and none of the checks above fails.

@@ -2,7 +2,7 @@
 // the median turn counts, so that a busy machine doesn't decide the result.
 
 import encounters { Pair, Position, Ranges, Robot, Table }
-import /bench/floor { Floor, coin_toss, robot_count }
+import ./floor { Floor, coin_toss, robot_count }
 
 const usual = Ranges { near: 1000, clear: 1500 }
 
