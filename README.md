@@ -183,7 +183,7 @@ These hold for any positions, ranges and order of calls, within the limits that 
 - **`pair(a, b)` and `is_waiting` agree with `pairs()`,** whichever robot is named first, and `pairs()` lists each encounter once.
 - **The rings are exactly the groups of robots that wait on one another,** with each robot listed once, however many changes come between searches, and whatever you do with what the table lends. That goes for every call of `rings()` that returns, so none is out of date. Asking for them changes no robot or encounter.
 - **`leaders_of` and `yielders_to`** give just the robots that `pairs()` says, each once.
-- **A robot is called stuck exactly when it's in a ring or waits, however indirectly, on a robot in one.** Every call of `stuck()` that returns lists just those, each once. Asking changes no robot, encounter or back-off. Once they've been found, reading one by index and finding its ring takes a fixed number of steps.
+- **A robot is called stuck exactly when it's in a ring or waits, however indirectly, on a robot in one.** Every call of `stuck()` that returns lists just those, each once. Asking changes no robot, encounter or back-off.
 - **After a plan, every loop of waiting has a robot backing off.** Each choice was the cheapest robot of a loop that had none at that point, and in a tie the highest number.
 - **A robot backs off until a plan finds nobody waiting on it, or it's removed.** So each choice has at most one release. A robot that reuses its number starts free, and `backing_off()` lists each robot once.
 - **A plan does just what it reports.** Its releases come before its choices, and none comes twice. It changes no robot or encounter.

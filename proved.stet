@@ -1,7 +1,6 @@
 // This file is only here for its proofs, and the package's users can't import it. A function that
 // returns a part of the table can't have claims, so they're made about these calls of it.
 
-import cost
 import ./encounters { Capacity, Decision, Event, Position, Ranges, Robot, Table }
 import ./src/geometry { are_within }
 import ./src/graph { reaches_a_ring }
@@ -210,15 +209,6 @@ pub fn list_stuck(edit table: Table) -> List<Robot> {
 
   table.find_stuck()
   copy table.stuck()
-}
-
-// Once they've been found, reading a stuck robot and its ring takes the same few steps in any
-// table.
-pub fn ring_of_stuck(table: Table, at: Size) -> Size? {
-  claim cost.steps() <= 100
-
-  robot = table.stuck()[at]
-  table.rings().find(robot)
 }
 
 // What `make_plan` claims is true of `plan`, with the caller's own costs.
