@@ -159,7 +159,7 @@ The table's hashes are fixed, so someone who chooses positions or numbers to def
 
 **After any tick or removal, asking for the rings, the stuck robots or a plan can take time for the whole table, even if the answer is empty.** Each begins with the search for rings, and whichever you call first pays for it.
 
-- **The search for rings** takes O(`max_robots` + open pairs) at worst. It starts from each encounter since the last search that may have closed a loop or broken one, and visits everyone that those robots wait on, however indirectly. It also goes over every ring that it keeps. After a tick, one new encounter at the back of a long queue is enough to take it down the whole queue. After a removal, so is a broken ring that waited on that queue. If `max_robots` such changes have piled up, it starts from every number. The first search after `reserve` counts every encounter as new. Asking again takes constant time until the next tick or removal.
+- **The search for rings** takes O(`max_robots` + open pairs) at worst. It starts from each encounter since the last search that may have closed a loop or broken one, and visits everyone that those robots wait on, however indirectly. It also goes over every ring that it keeps. After a tick, one new encounter near the back of a long queue is enough to take it down the whole queue. After a removal, so is a broken ring that waited on that queue. If `max_robots` such changes have piled up, it starts from every number. The first search after `reserve` counts every encounter as new. Asking again takes constant time until the next tick or removal.
 - **`find_stuck` and `is_stuck`** add time for all the stuck robots and their pairs, once after each tick or removal, however little it changed.
 - **`plan`** adds time for each robot that's backing off, and O(p log p) for the p pairs of all the robots in rings, however the loops overlap. It does that on every call, even if nothing has changed.
 
