@@ -1,19 +1,11 @@
-const ranges = Ranges { near: 100, clear: 150 }
+import ./support/fixtures { circular, higher_first, lower_first, table_of }
 
-fn table_of(count: Capacity, max_pairs: Capacity) -> Table {
-  var table = Table.new(ranges, count, max_pairs)
-  for robot in 0..count { table.add(u32(robot)) }
-  table
-}
+const ranges = Ranges { near: 100, clear: 150 }
 
 fn in_line(xs: [i32]) -> List<Position> { xs.map(x => Position { x, y: 0 }) }
 
-fn lower_first(a: Robot, b: Robot) -> Bool { a < b }
-
-fn higher_first(a: Robot, b: Robot) -> Bool { a > b }
-
 test "an encounter begins at near, and ends only past clear" {
-  var table = table_of(2, 1)
+  var table = table_of(2, 1, ranges)
   pair = Pair { leader: 1, yielder: 0, started: 2 }
   expect table.tick(1, in_line([0, 101]), higher_first).is_empty()
   expect table.tick(2, in_line([0, 100]), higher_first) == [:began(pair)]
@@ -25,7 +17,7 @@ test "an encounter begins at near, and ends only past clear" {
 }
 
 test "right of way holds while robots jitter and swap sides, and the rule changes its mind" {
-  var table = table_of(2, 1)
+  var table = table_of(2, 1, ranges)
   _ = table.tick(0, in_line([0, 99]), lower_first)
   for now, x in [i32(101), 99, 140, 0, -99, -150] {
     expect table.tick(now + 1, in_line([0, x]), higher_first).is_empty()
@@ -34,7 +26,7 @@ test "right of way holds while robots jitter and swap sides, and the rule change
 }
 
 test "a second meeting gets a new start time and a new decision" {
-  var table = table_of(2, 1)
+  var table = table_of(2, 1, ranges)
   _ = table.tick(0, in_line([0, 0]), lower_first)
   _ = table.tick(1, in_line([0, 500]), lower_first)
   expect table.tick(2, in_line([0, 0]), higher_first)
@@ -42,7 +34,7 @@ test "a second meeting gets a new start time and a new decision" {
 }
 
 test "a full table can end one encounter and begin another in the same tick" {
-  var table = table_of(3, 1)
+  var table = table_of(3, 1, ranges)
   _ = table.tick(0, in_line([0, 50, 900]), lower_first)
   expect table.tick(1, in_line([0, 850, 900]), lower_first) == [
     :ended(Pair { leader: 0, yielder: 1, started: 0 }),
@@ -51,7 +43,7 @@ test "a full table can end one encounter and begin another in the same tick" {
 }
 
 test "a tick with too many pairs changes nothing and decides nothing" {
-  var table = table_of(4, 2), asked = 0
+  var table = table_of(4, 2, ranges), asked = 0
   _ = table.tick(0, in_line([0, 50, 900, 2000]), lower_first)
   expect table.tick(1, in_line([0, 850, 900, 950]), (_, _) => {
     asked += 1
@@ -62,7 +54,7 @@ test "a tick with too many pairs changes nothing and decides nothing" {
 }
 
 test "a number has to be free and in range" {
-  var table = table_of(2, 1)
+  var table = table_of(2, 1, ranges)
   expect table.add(1) fails :number_in_use(1)
   expect table.add(2) fails :number_too_large(2)
   expect table.has(1) and not table.has(2)
@@ -76,13 +68,13 @@ test "only the robots in the table need positions" {
 }
 
 test "a table with no room still ticks" {
-  var table = table_of(each(0, 1), 0)
+  var table = table_of(each(0, 1), 0, ranges)
   expect table.tick(0, in_line([0]), lower_first).is_empty()
   expect table.pair(0, 0) is none and table.pair(7, 0xffff_ffff) is none
 }
 
 test "a robot waits until its last leader is clear" {
-  var table = table_of(3, 3)
+  var table = table_of(3, 3, ranges)
   _ = table.tick(0, in_line([-90, 90, 0]), lower_first)
   expect table.is_waiting(2) and not table.is_waiting(0) and not table.is_waiting(99)
   _ = table.tick(1, in_line([-900, 90, 0]), lower_first)
@@ -92,7 +84,7 @@ test "a robot waits until its last leader is clear" {
 }
 
 test "removing a robot ends the pairs that it leads and yields in, and no others" {
-  var table = table_of(3, 3)
+  var table = table_of(3, 3, ranges)
   _ = table.tick(0, in_line([0, 10, 20]), lower_first)
   expect table.remove(1) == [
     :ended(Pair { leader: 1, yielder: 2, started: 0 }),
@@ -106,7 +98,7 @@ test "removing a robot ends the pairs that it leads and yields in, and no others
 }
 
 test "a robot that reuses a number inherits nothing, even on the same spot" {
-  var table = table_of(2, 1)
+  var table = table_of(2, 1, ranges)
   _ = table.tick(0, in_line([0, 10]), lower_first)
   expect table.remove(1).size == 1
   table.add(1)
@@ -115,11 +107,8 @@ test "a robot that reuses a number inherits nothing, even on the same spot" {
     == [:began(Pair { leader: 1, yielder: 0, started: 1 })]
 }
 
-// Among robots 0 to 2, this makes 1 wait on 0, 2 on 1, and 0 on 2.
-fn circular(a: Robot, b: Robot) -> Bool { b == a + 1 }
-
 test "a ring stays flagged until one of its robots is clear or is removed" {
-  var table = table_of(3, 3)
+  var table = table_of(3, 3, ranges)
   expect table.with_rings(rings => rings.size) == 0
   _ = table.tick(0, in_line([0, 10, 20]), circular)
   table.find_rings()
@@ -138,7 +127,7 @@ test "a ring stays flagged until one of its robots is clear or is removed" {
 }
 
 test "a refused tick can be repeated in a larger table, which keeps its decisions and rings" {
-  var table = table_of(4, 3)
+  var table = table_of(4, 3, ranges)
   _ = table.tick(0, in_line([0, 10, 20, 900]), circular)
   before = copy table.pairs()
   expect table.tick(1, in_line([0, 10, 20, 120]), lower_first) fails :too_many_pairs
@@ -150,7 +139,7 @@ test "a refused tick can be repeated in a larger table, which keeps its decision
 }
 
 test "reserve makes room for higher numbers, and never shrinks a table" {
-  var table = table_of(2, 5)
+  var table = table_of(2, 5, ranges)
   table.reserve(max_robots: 3, max_pairs: 1)
   table.add(2)
   expect table.has(0) and table.max_robots() == 3 and table.max_pairs() == 5
@@ -160,7 +149,8 @@ test "reserve makes room for higher numbers, and never shrinks a table" {
 
 // These fleets are more than a handful, and have ticked before, so their positions are packed.
 test "a robot that jumps to where its packed position is the same still ends its encounter" {
-  var table = table_of(40, 40), positions = in_line(List.filled_by(40, n => i32(n / 2 * 1000)))
+  var table = table_of(40, 40, ranges)
+  var positions = in_line(List.filled_by(40, n => i32(n / 2 * 1000)))
   expect table.tick(0, positions, lower_first).size == 20
   expect table.tick(1, positions, lower_first).is_empty()
 
@@ -179,7 +169,7 @@ test "a robot that jumps to where its packed position is the same still ends its
 }
 
 test "a refused tick loses no beginning, when it's repeated after a removal makes room" {
-  var table = table_of(40, 1), positions = in_line(List.filled_by(40, n => i32(n * 120)))
+  var table = table_of(40, 1, ranges), positions = in_line(List.filled_by(40, n => i32(n * 120)))
   expect table.tick(0, positions, lower_first).is_empty()
   (positions[0].x, positions[39].x) = (30, 39 * 120 - 30)
   expect table.tick(1, positions, lower_first) fails :too_many_pairs
@@ -190,9 +180,8 @@ test "a refused tick loses no beginning, when it's repeated after a removal make
 
 // The move along y has the robots sorted again, which also notes the pairs that are near by then.
 test "a pair that was just past near at a sort begins as soon as it's near" {
-  var table = Table.new(Ranges { near: 10_000, clear: 15_000 }, 12, 12)
+  var table = table_of(12, 12, Ranges { near: 10_000, clear: 15_000 })
   var positions = in_line(List.filled_by(12, n => i32(if n == 1 { 10_001 } else { n * 50_000 })))
-  for robot in u32(0)..12 { table.add(robot) }
   expect table.tick(0, positions, lower_first).is_empty()
   for edit position in positions { position.y += 5000 }
   expect table.tick(1, positions, lower_first).is_empty()
@@ -202,9 +191,8 @@ test "a pair that was just past near at a sort begins as soon as it's near" {
 }
 
 test "a small step past clear ends an encounter, where a packed gap would wrap around" {
-  var table = Table.new(Ranges { near: 1000, clear: 32_767 }, 8, 8)
+  var table = table_of(8, 8, Ranges { near: 1000, clear: 32_767 })
   var positions = List.filled_by(8, n => Position { x: 0, y: i32(max(n - 1, 0) * 5000) })
-  for robot in u32(0)..8 { table.add(robot) }
   pair = Pair { leader: 0, yielder: 1, started: 0 }
   positions[1].x = 1000
   expect table.tick(0, positions, lower_first) == [:began(pair)]
@@ -220,7 +208,7 @@ test "a crowd is accepted in just enough room, and refused in any less" {
   needed = count * (count - 1) / 2
   together = List.filled(count, Position { x: 0, y })
   apart = List.filled_by(count, n => Position { x: i32(n * 151), y })
-  var table = table_of(count, needed - 1)
+  var table = table_of(count, needed - 1, ranges)
   if each(false, true) { expect table.tick(0, apart, circular).is_empty() }
   expect table.tick(1, together, circular) fails :too_many_pairs
   table.reserve(max_pairs: needed)
@@ -242,7 +230,7 @@ fn parked(heap: u8) -> List<Position> {
 
 // Returns a table with a past, and one that only ever had its robots, both 100 ticks later.
 fn settled_tables(past: [Episode], positions: [Position]) -> (Table, Table) {
-  var used = table_of(256, 40_000), fresh = Table.new(ranges, 256, 40_000)
+  var used = table_of(256, 40_000, ranges), fresh = Table.new(ranges, 256, 40_000)
   _ = used.tick(0, positions, lower_first)
   for episode in past {
     match episode {

@@ -1,8 +1,8 @@
 // Times ten minutes of a busy floor, as a control loop would use the table.
 
-import encounters { Table }
 import io
 import ./floor { Floor, coin_toss, max_pairs, ranges, robot_count }
+import /support/fixtures { table_of }
 
 const ticks = 12_000
 
@@ -36,9 +36,8 @@ fn Stopwatch.charge(edit self, part: Part) {
 }
 
 fn main() {
-  var floor = Floor.new(), table = Table.new(ranges, robot_count, max_pairs), totals = Totals {}
+  var floor = Floor.new(), table = table_of(robot_count, max_pairs, ranges), totals = Totals {}
   var watch = Stopwatch { last: Clock.monotonic(), spent: List.filled(Part.all.size, 0s) }
-  for robot in 0..robot_count { table.add(u32(robot)) }
   for now in 0..ticks {
     floor.drive()
     watch.charge(:driving)

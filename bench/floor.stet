@@ -4,6 +4,7 @@
 import encounters { Position, Ranges, Robot }
 import math { tau }
 import random
+import /support/fixtures { at }
 
 pub const robot_count = 10_000
 pub const max_pairs = 40_000
@@ -20,8 +21,6 @@ pub type Floor {
   homes: List<Position> = [],
   sides: List<u32> = [],
 }
-
-fn at(x: Int, y: Int) -> Position { Position { x: i32(x), y: i32(y) } }
 
 fn whole(x: F64) -> Int { x.round().to_int() else panic("a length is finite") }
 

@@ -1,35 +1,20 @@
 // Times tables that once had far more to do against ones that never did. The two take turns, and
 // the median turn counts, so that a busy machine doesn't decide the result.
 
-import encounters { Pair, Position, Ranges, Robot, Table }
-import ./floor { Floor, coin_toss, robot_count }
-
-const usual = Ranges { near: 1000, clear: 1500 }
+import encounters { Pair, Position, Ranges, Table }
+import /bench/floor { Floor, coin_toss, robot_count }
+import /support/checks { check, check_speed }
+import /support/fixtures { at, higher_first, lower_first, table_of, usual }
 
 // This many ticks may be slow.
 const settling_ticks = 100
-
-data WrongAnswer { what: Text }
-data TooSlow { what: Text, percent: Int }
-
-fn check(what: Str, is_right: Bool) {
-  if not is_right { fail WrongAnswer { what } }
-}
-
-fn table_of(count: Int, max_robots: Int, max_pairs: Int) -> Table {
-  var table = Table.new(usual, max_robots, max_pairs)
-  for robot in 0..count { table.add(u32(robot)) }
-  table
-}
-
-fn higher_first(a: Robot, b: Robot) -> Bool { a > b }
 
 // Each turn has the time of the table with a past, and then that of the other.
 fn compare(what: Str, turns: [(Duration, Duration)], max_percent: Int) {
   percents = turns.map(((used, fresh)) => 100 * used.micros() / max(fresh.micros(), 1))
   percent = percents.sorted()[turns.size / 2]
   Console.print("{what}: ticks take {percent}% of the time")
-  if percent > max_percent { fail TooSlow { what, percent } }
+  check_speed("{what}, in percent", percent, max_percent)
 }
 
 fn time_quiet_ticks(edit table: Table, positions: [Position], ticks: Int) -> Duration {
@@ -42,11 +27,8 @@ fn time_quiet_ticks(edit table: Table, positions: [Position], ticks: Int) -> Dur
 }
 
 fn shrink_a_fleet(count: Int) {
-  var positions = List.filled_by(count, n => {
-    Position { x: i32(n % 1000 * 2000), y: i32(n / 1000 * 2000) }
-  })
-
-  var shrunk = table_of(count, count, count), fresh = table_of(100, count, count)
+  var positions = List.filled_by(count, n => at(n % 1000 * 2000, n / 1000 * 2000))
+  var shrunk = table_of(count, count), fresh = table_of(100, count, max_robots: count)
   pair = Pair { leader: 1, yielder: 0, started: 7 }
   positions[1].x = 900
   check("one beginning", shrunk.tick(7, positions, higher_first) == [:began(pair)])
@@ -61,7 +43,7 @@ fn shrink_a_fleet(count: Int) {
   check("the encounter is kept", shrunk.pairs() == [pair])
   compare("{count} robots cut to 100", turns[1..], 200)
   shrunk.add(100)
-  positions[100] = Position { x: 198_000, y: 1000 }
+  positions[100] = at(198_000, 1000)
   check(
     "robot 100 meets 99",
     shrunk.tick(9, positions, higher_first)
@@ -85,8 +67,8 @@ fn time_busy_tick(edit table: Table, now: Int, floor: Floor) -> Duration {
 }
 
 fn widen_on_a_busy_floor(speed: Int) {
-  var changed = table_of(robot_count, robot_count, 16_000_000), floor = Floor.new()
-  var fresh = table_of(robot_count, robot_count, 16_000_000)
+  var changed = table_of(robot_count, 16_000_000), floor = Floor.new()
+  var fresh = table_of(robot_count, 16_000_000)
   check("the spell's encounters", have_a_spell(edit changed, 60_000, floor.positions) == 7_852_958)
   turns = List.filled_by(130, turn => {
     var changed_time = 0s, fresh_time = 0s
@@ -108,9 +90,8 @@ fn widen_on_a_busy_floor(speed: Int) {
 // The encounters that outlast the spell never end, so nothing else would put them back in order.
 fn widen_for_a_parked_fleet() {
   count = 1_000_000
-  positions =
-    List.filled_by(count, n => Position { x: i32(n % 1000 * 1000), y: i32(n / 1000 * 1000) })
-  var changed = table_of(count, count, 16_000_000), fresh = table_of(count, count, 16_000_000)
+  positions = List.filled_by(count, n => at(n % 1000 * 1000, n / 1000 * 1000))
+  var changed = table_of(count, 16_000_000), fresh = table_of(count, 16_000_000)
   changed.set_ranges(Ranges { near: 1000, clear: 1300 })
   fresh.set_ranges(changed.ranges)
   _ = have_a_spell(edit changed, 3000, positions)
@@ -125,13 +106,13 @@ fn widen_for_a_parked_fleet() {
 }
 
 fn widen_twice() {
-  var table = table_of(1000, 1000, 500_000)
-  positions = List.filled_by(1000, n => Position { x: i32(n * 1200), y: 0 })
+  var table = table_of(1000, 500_000)
+  positions = List.filled_by(1000, n => at(n * 1200, 0))
   wide = Ranges { near: 2_000_000, clear: 2_000_001 }
   table.set_ranges(wide)
   check(
     "all meet",
-    table.tick(1, positions, (a, b) => a < b).count(event => event is :began(_)) == 499_500,
+    table.tick(1, positions, lower_first).count(event => event is :began(_)) == 499_500,
   )
   table.set_ranges(usual)
   check(

@@ -1,11 +1,11 @@
 // Times the table on fleets of several sizes. Robots drive straight across a square floor and
 // bounce off its walls, at 1 m/s and 20 ticks a second. Distances are in millimeters.
 
-import encounters { Position, Ranges, Table }
+import encounters { Position }
 import math { tau }
 import random
+import /support/fixtures { table_of }
 
-const ranges = Ranges { near: 1000, clear: 1500 }
 const step_length = 50.0
 const warm_up_ticks = 40
 
@@ -36,9 +36,8 @@ fn Fleet.drive(edit self) {
 }
 
 fn measure(count: Int, square_meters_each: F64) {
-  var fleet = Fleet.new(count, square_meters_each), table = Table.new(ranges, count, 4 * count)
+  var fleet = Fleet.new(count, square_meters_each), table = table_of(count, 4 * count)
   var coin = random.new(2), ticking = 0s, searching = 0s, events = 0
-  for robot in 0..count { table.add(u32(robot)) }
   ticks = max(5_000_000 / count, 10)
   for now in -warm_up_ticks..ticks {
     fleet.drive()

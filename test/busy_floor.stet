@@ -1,16 +1,12 @@
 // Runs the busy floor through the built package, beside a plain version that compares every two
 // robots. It goes on for long enough that the table sorts its robots several times.
 
-import encounters { Event, Pair, Position, Robot, Table }
+import encounters { Event, Pair, Position, Robot }
 import /bench/floor { Floor, coin_toss, max_pairs, ranges, robot_count }
+import /support/checks { check }
+import /support/fixtures { table_of }
 
 const ticks = 50
-
-data WrongAnswer { what: Text, now: Int }
-
-fn check(what: Str, now: Int, is_right: Bool) {
-  if not is_right { fail WrongAnswer { what, now } }
-}
 
 type Model { pairs: Map<(Robot, Robot), Pair> = Map() }
 
@@ -66,29 +62,27 @@ fn in_order(events: [Event]) -> List<(Bool, Robot, Robot, Int)> {
 }
 
 fn main() {
-  var floor = Floor.new(), table = Table.new(ranges, robot_count, max_pairs), model = Model {}
-  for robot in u32(0)..robot_count { table.add(robot) }
+  var floor = Floor.new(), table = table_of(robot_count, max_pairs, ranges), model = Model {}
   for now in 0..ticks {
     floor.drive()
     events = in_order(table.tick(now, floor.positions, (a, b) => coin_toss(now, a, b)))
-    check("events", now, events == in_order(model.tick(now, floor.positions)))
+    check("tick {now}: events", events == in_order(model.tick(now, floor.positions)))
     awaited = model.awaited()
     waiting = List.filled_by(robot_count, robot => table.is_waiting(u32(robot)))
-    check("waiting", now, waiting == awaited.map(robots => not robots.is_empty()))
+    check("tick {now}: waiting", waiting == awaited.map(robots => not robots.is_empty()))
     table.find_rings()
     rings = table.rings()
     for robot in u32(0)..robot_count {
       ring = rings.find(robot).map(number => rings.robots(number).sorted()) else []
       check(
-        "rings",
-        now,
+        "tick {now}: rings",
         ring == awaited[robot].keys().filter(other => awaited[other].has(robot)).sorted(),
       )
     }
 
     leaver = u32(now * 7919 % robot_count)
     ended = model.end_where(pair => pair.leader == leaver or pair.yielder == leaver)
-    check("removal", now, in_order(table.remove(leaver)) == in_order(ended))
+    check("tick {now}: removal", in_order(table.remove(leaver)) == in_order(ended))
     table.add(leaver)
   }
 }

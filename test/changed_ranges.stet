@@ -2,67 +2,52 @@
 // the table stayed tuned for its first ranges, its answers could be right and still take hours.
 
 import encounters { Position, Ranges, Table }
+import /support/checks { check_count, check_speed }
+import /support/fixtures { at, lower_first, table_of, usual }
 
 const count = 1_000_000
 const side = 1000
 const neighbors = 2 * side * (side - 1)
-const usual = Ranges { near: 1000, clear: 1500 }
-
-data WrongAnswer { what: Text, expected: Int, found: Int }
-data TooSlow { changed_time: Duration, fixed_time: Duration }
-
-fn check(what: Str, found: Int, expected: Int) {
-  if found != expected { fail WrongAnswer { what, expected, found } }
-}
-
-fn full_fleet(ranges: Ranges) -> Table {
-  var table = Table.new(ranges, count, neighbors)
-  for robot in 0..count { table.add(u32(robot)) }
-  table
-}
 
 fn count_events(edit table: Table, positions: [Position]) -> Int {
-  table.tick(0, positions, (a, b) => a < b).size
+  table.tick(0, positions, lower_first).size
 }
 
 // Times 100 ticks of a table whose ranges are set before each, and of one that was made with them.
 // They take turns, so that a busy machine slows both. Sorting afresh in every tick would be too
 // slow.
 fn compare_speeds(positions: [Position]) {
-  var changed = full_fleet(Ranges { near: 1_000_000, clear: 1_500_000 }), fixed = full_fleet(usual)
-  var changed_time = 0s, fixed_time = 0s
+  var changed = table_of(count, neighbors, Ranges { near: 1_000_000, clear: 1_500_000 })
+  var fixed = table_of(count, neighbors), changed_time = 0s, fixed_time = 0s
   for _ in 0..100 {
     start = Clock.monotonic()
     changed.set_ranges(usual)
-    check("events with changed ranges", count_events(edit changed, positions), 0)
+    check_count("events with changed ranges", count_events(edit changed, positions), 0)
     middle = Clock.monotonic()
-    check("events with fixed ranges", count_events(edit fixed, positions), 0)
+    check_count("events with fixed ranges", count_events(edit fixed, positions), 0)
     changed_time += middle - start
     fixed_time += Clock.monotonic() - middle
   }
 
   Console.print("100 ticks: {changed_time} with the ranges set before each, {fixed_time} without")
-  if changed_time > fixed_time * 3 / 2 { fail TooSlow { changed_time, fixed_time } }
+  check_speed("ticks with the ranges set before each", changed_time, fixed_time * 3 / 2)
 }
 
 fn change(edit table: Table, positions: [Position], ranges: Ranges, events: Int) {
   start = Clock.monotonic()
   table.set_ranges(ranges)
-  check("events after a change", count_events(edit table, positions), events)
+  check_count("events after a change", count_events(edit table, positions), events)
   middle = Clock.monotonic()
-  check("events at rest", count_events(edit table, positions), 0)
+  check_count("events at rest", count_events(edit table, positions), 0)
   Console.print(
     "{ranges.near}, {ranges.clear}: {middle - start}, then {Clock.monotonic() - middle}"
   )
 }
 
 fn main() {
-  positions = List.filled_by(count, n => {
-    Position { x: i32(n % side * 2000), y: i32(n / side * 2000) }
-  })
-
+  positions = List.filled_by(count, n => at(n % side * 2000, n / side * 2000))
   compare_speeds(positions)
-  var table = full_fleet(usual)
+  var table = table_of(count, neighbors)
   change(edit table, positions, Ranges { near: 1999, clear: 2500 }, 0)
   change(edit table, positions, Ranges { near: 2000, clear: 2500 }, neighbors)
   change(edit table, positions, Ranges { near: 1, clear: 2000 }, 0)
@@ -70,7 +55,7 @@ fn main() {
   // Every two robots are near, so the tick has to give up as soon as the table is full.
   table.set_ranges(Ranges { near: 2_147_483_646, clear: 2_147_483_647 })
   events = count_events(edit table, positions) catch :too_many_pairs { 0 }
-  check("events with the widest ranges", events, 0)
-  check("pairs after a refusal", table.pairs().size, neighbors)
+  check_count("events with the widest ranges", events, 0)
+  check_count("pairs after a refusal", table.pairs().size, neighbors)
   change(edit table, positions, usual, neighbors)
 }

@@ -1,39 +1,31 @@
 // Runs a million robots through layouts whose answers are known. Regular ones like these are the
 // likeliest to pile up in a hash table, so each prints how long it took.
 
-import encounters { Position, Ranges, Robot, Table }
+import encounters { Position, Ranges, Robot }
+import /support/checks { check_count }
+import /support/fixtures { at, table_of }
 
 const count = 1_000_000
 const side = 1000
 const ranges = Ranges { near: 1024, clear: 1536 }
 
-data WrongAnswer { what: Text, expected: Int, found: Int }
-
-fn check(what: Str, found: Int, expected: Int) {
-  if found != expected { fail WrongAnswer { what, expected, found } }
-}
-
-fn full_fleet(max_pairs: Int) -> Table {
-  var table = Table.new(ranges, count, max_pairs)
-  for robot in 0..count { table.add(u32(robot)) }
-  table
-}
-
-fn at(x: Int, y: Int) -> Position { Position { x: i32(x), y: i32(y) } }
-
 // Each robot waits on the next higher number, unless that's the other end of the fleet.
 fn goes_first(a: Robot, b: Robot) -> Bool { a == 0 and b == count - 1 }
 
 fn try_layout(name: Str, pairs: Int, in_rings: Int, place: fn(Int) -> Position) {
-  var table = full_fleet(pairs), endings = 0
+  var table = table_of(count, pairs, ranges), endings = 0
   positions = List.filled_by(count, place)
   start = Clock.monotonic()
-  check("{name}: beginnings", table.tick(0, positions, goes_first).size, pairs)
-  check("{name}: events at rest", table.tick(1, positions, goes_first).size, 0)
-  check("{name}: robots in rings", table.with_rings(rings => rings.all_robots().size), in_rings)
+  check_count("{name}: beginnings", table.tick(0, positions, goes_first).size, pairs)
+  check_count("{name}: events at rest", table.tick(1, positions, goes_first).size, 0)
+  check_count(
+    "{name}: robots in rings",
+    table.with_rings(rings => rings.all_robots().size),
+    in_rings,
+  )
   for robot in 0..count { endings += table.remove(u32(robot)).size }
-  check("{name}: endings", endings, pairs)
-  check("{name}: rings left", table.with_rings(rings => rings.size), 0)
+  check_count("{name}: endings", endings, pairs)
+  check_count("{name}: rings left", table.with_rings(rings => rings.size), 0)
   Console.print("{name}: {Clock.monotonic() - start}")
 }
 
@@ -48,11 +40,11 @@ fn around_a_loop(n: Int) -> Position {
 
 // This would be half a trillion pairs, so the tick has to give up as soon as the table is full.
 fn try_one_spot() {
-  var table = full_fleet(count)
+  var table = table_of(count, count, ranges)
   start = Clock.monotonic()
   events = table.tick(0, List.filled(count, at(0, 0)), goes_first).size catch :too_many_pairs { 0 }
-  check("one spot: events", events, 0)
-  check("one spot: pairs", table.pairs().size, 0)
+  check_count("one spot: events", events, 0)
+  check_count("one spot: pairs", table.pairs().size, 0)
   Console.print("one spot: {Clock.monotonic() - start}")
 }
 

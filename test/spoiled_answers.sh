@@ -10,25 +10,9 @@ folder=$(mktemp -d tmp/spoiled_XXXXXX)
 trap 'rm -r "$folder"' EXIT
 
 cat > "$folder/attempts.txt" <<'END'
-import encounters { Position, Ranges, Robot, Table }
-
-const ranges = Ranges { near: 1000, clear: 1500 }
-const corners = [Position { x: 0, y: 0 }, Position { x: 600, y: 0 }, Position { x: 0, y: 600 }]
-
-data WrongAnswer { what: Text }
-
-fn check(what: Str, is_right: Bool) {
-  if not is_right { fail WrongAnswer { what } }
-}
-
-fn table_of(count: Int) -> Table {
-  var table = Table.new(ranges, count, count)
-  for robot in 0..count { table.add(u32(robot)) }
-  table
-}
-
-// 0 waits on 1, 1 on 2, and 2 on 0.
-fn circular(a: Robot, b: Robot) -> Bool { b != a + 1 }
+import encounters { Table }
+import /support/checks { check }
+import /support/fixtures { circular, lower_first, table_of, triangle }
 
 fn check_deadlock(edit table: Table) {
   table.find_stuck()
@@ -38,30 +22,30 @@ fn check_deadlock(edit table: Table) {
 }
 
 fn assign_older_rings() {
-  var table = table_of(3)
+  var table = table_of(3, 3)
   table.find_rings()
   older = copy table.rings()  // [older]
-  _ = table.tick(0, corners, circular)
+  _ = table.tick(0, triangle, circular)
   table.find_rings()
   table.rings() = older  // [older]
-  _ = table.tick(1, corners, circular)
+  _ = table.tick(1, triangle, circular)
   check_deadlock(edit table)
 }
 
 fn assign_smaller_rings() {
-  var table = table_of(3)
-  var smaller = table_of(1)  // [smaller]
+  var table = table_of(3, 3)
+  var smaller = table_of(1, 1)  // [smaller]
   smaller.find_rings()  // [smaller]
   table.find_rings()
   table.rings() = smaller.rings()  // [smaller]
-  check("three beginnings", table.tick(0, corners, circular).size == 3)
+  check("three beginnings", table.tick(0, triangle, circular).size == 3)
   check_deadlock(edit table)
 }
 
 fn trade_rings() {
-  var first = table_of(3), second = table_of(3)
-  _ = first.tick(0, corners, circular)
-  _ = second.tick(0, corners, (a, b) => a < b)
+  var first = table_of(3, 3), second = table_of(3, 3)
+  _ = first.tick(0, triangle, circular)
+  _ = second.tick(0, triangle, lower_first)
   first.find_stuck()
   second.find_stuck()
   swap(edit first.rings(), edit second.rings())  // [traded]
@@ -75,11 +59,11 @@ fn trade_rings() {
 }
 
 fn read_old_answers() {
-  var table = table_of(3)
+  var table = table_of(3, 3)
   table.find_stuck()
   rings = table.rings()  // [kept_rings]
   stuck = table.stuck()  // [kept_stuck]
-  _ = table.tick(0, corners, circular)
+  _ = table.tick(0, triangle, circular)
   check("rings that were kept", rings.size == 1)  // [kept_rings]
   check("stuck robots that were kept", stuck.size == 3)  // [kept_stuck]
   check("rings after a tick", table.rings().size == 1)  // [rings_after_a_tick]

@@ -1,20 +1,13 @@
 // Who waits on whom, who is stuck and who backs off, on small floors whose answers are known.
 
 import encounters { Position, Ranges, Robot, Table }
+import /support/fixtures { at, lower_first, table_of }
 
 // Each wait is a yielder and its leader.
 type Floor { table: Table, positions: List<Position>, waits: List<(Robot, Robot)> }
 
-fn at(x: i32, y: i32) -> Position { Position { x, y } }
-
 fn Floor.new(positions: [Position], waits: [(Robot, Robot)], max_pairs: Int = 20) -> Floor {
-  var floor = Floor {
-    table: Table.new(Ranges { near: 1000, clear: 1500 }, 12, max_pairs),
-    positions,
-    waits,
-  }
-
-  for robot in 0..positions.size { floor.table.add(u32(robot)) }
+  var floor = Floor { table: table_of(positions.size, max_pairs, max_robots: 12), positions, waits }
   floor.tick()
   expect floor.table.pairs().size == waits.size
   floor
@@ -75,10 +68,9 @@ test "a number that isn't in the table has nothing to do with anyone" {
 }
 
 test "a robot can have more leaders than it has slots" {
-  var table = Table.new(Ranges { near: 1000, clear: 1500 }, 10, 45)
+  var table = table_of(10, 45)
   numbers = List.filled_by(10, n => u32(n))
-  for robot in numbers { table.add(robot) }
-  _ = table.tick(0, List.filled(10, at(0, 0)), (a, b) => a < b)
+  _ = table.tick(0, List.filled(10, at(0, 0)), lower_first)
   for robot in numbers {
     expect table.leaders_of(robot).list().sorted() == numbers[..robot]
     expect table.yielders_to(robot).list().sorted() == numbers[robot + 1..]
@@ -101,7 +93,7 @@ test "rings that have been found can be read until a tick, a removal or reserve 
     else => _ = table.plan(equal_costs)
   }
 
-  expect table.tick(1, [at(0, 0); 6], (a, b) => a < b) fails :too_many_pairs
+  expect table.tick(1, [at(0, 0); 6], lower_first) fails :too_many_pairs
   expect table.remove(9) fails :unknown_robot(9)
   table.add(9)
   table.set_ranges(Ranges { near: 1, clear: 2 })
@@ -218,8 +210,8 @@ test "refused calls and a larger table keep every back-off" {
   expect floor.table.plan(equal_costs) == [:chosen(2)]
   for step in 0..4 {
     match step {
-      0 => expect floor.table.tick(1, [at(0, 0); 6], (a, b) => a < b) fails :too_many_pairs
-      1 => expect floor.table.tick(1, [at(0, 0)], (a, b) => a < b) fails :no_position(1)
+      0 => expect floor.table.tick(1, [at(0, 0); 6], lower_first) fails :too_many_pairs
+      1 => expect floor.table.tick(1, [at(0, 0)], lower_first) fails :no_position(1)
       2 => expect floor.table.add(2) fails :number_in_use(2)
       else => floor.table.reserve(max_robots: 20, max_pairs: 15)
     }
@@ -238,7 +230,7 @@ test "editing a plan spoils nothing" {
 }
 
 test "a table with no room has an empty plan" {
-  var table = Table.new(Ranges { near: 1000, clear: 1500 }, 0, 0)
+  var table = table_of(0, 0)
   table.find_stuck()
   expect table.plan(equal_costs).is_empty() and table.stuck().is_empty() and not table.is_stuck(0)
 }

@@ -1,23 +1,13 @@
 // Changing the ranges during a shift, on small floors whose answers are known.
 
-import encounters { Event, Pair, Position, Ranges, Robot, Table }
+import encounters { Pair, Position, Ranges, Table }
+import /support/fixtures { at, higher_first, lower_first, table_of, usual }
 
-const usual = Ranges { near: 1000, clear: 1500 }
 const wide = Ranges { near: 2000, clear: 2500 }
 const narrow = Ranges { near: 400, clear: 600 }
 
-fn table_of(count: Int, max_pairs: Int = 1) -> Table {
-  var table = Table.new(usual, count, max_pairs)
-  for robot in 0..count { table.add(u32(robot)) }
-  table
-}
-
 // With more than a handful of robots, the table carries its work over from tick to tick.
-fn small_or_large_table() -> Table { table_of(each(2, 40)) }
-
-fn lower_first(a: Robot, b: Robot) -> Bool { a < b }
-
-fn at(x: Int, y: Int) -> Position { Position { x: i32(x), y: i32(y) } }
+fn small_or_large_table() -> Table { table_of(each(2, 40), 1) }
 
 // Robot 1 is the gap to the right of robot 0. Any others stand well away from them and each other.
 fn with_gap(table: Table, gap: Int) -> List<Position> {
@@ -60,7 +50,7 @@ test "the last ranges that were set before a tick count" {
 }
 
 test "setting the ranges keeps the robots and the room, and making room keeps the ranges" {
-  var table = table_of(2)
+  var table = table_of(2, 1)
   table.set_ranges(wide)
   expect table.max_robots() == 2 and table.max_pairs() == 1 and table.has(0) and table.has(1)
   table.reserve(max_robots: 5, max_pairs: 4)
@@ -69,7 +59,7 @@ test "setting the ranges keeps the robots and the room, and making room keeps th
 }
 
 test "a refused tick keeps the ranges" {
-  var table = table_of(3)
+  var table = table_of(3, 1)
   positions = [at(0, 0), at(1800, 0), at(3600, 0)]
   table.set_ranges(wide)
   expect table.tick(0, positions, lower_first) fails :too_many_pairs
@@ -82,7 +72,7 @@ test "a refused tick keeps the ranges" {
 }
 
 test "the narrowest and widest ranges can be set" {
-  var table = table_of(2)
+  var table = table_of(2, 1)
   table.set_ranges(Ranges { near: 1, clear: 2 })
   expect reports(edit table, [2, 1, 2, 3]) == ["", "began", "", "ended"]
   table.set_ranges(Ranges { near: 2_147_483_646, clear: 2_147_483_647 })
@@ -93,7 +83,7 @@ test "the narrowest and widest ranges can be set" {
 test "an open encounter keeps its right of way and start time, until it's past the new clear" {
   var table = small_or_large_table()
   pair = Pair { leader: 1, yielder: 0, started: 7 }
-  expect table.tick(7, with_gap(table, 500), (a, b) => a > b) == [:began(pair)]
+  expect table.tick(7, with_gap(table, 500), higher_first) == [:began(pair)]
   table.set_ranges(each(narrow, wide))
   expect table.pairs() == [pair]
   expect reports(edit table, [500, table.ranges.clear]) == ["", ""] and table.pairs() == [pair]
