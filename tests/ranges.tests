@@ -1,6 +1,6 @@
-// Changing the ranges during a shift, on small floors whose answers are known.
+// Changing the ranges during a shift, on floors whose answers are known.
 
-import encounters { Pair, Position, Ranges, Table }
+import encounters { Event, Pair, Position, Ranges, Table }
 import /support/fixtures { at, higher_first, lower_first, table_of, usual }
 
 const wide = Ranges { near: 2000, clear: 2500 }
@@ -111,4 +111,25 @@ test "lowering only clear ends an encounter whose robots are standing far apart"
   expect reports(edit table, [0, 65_536, 65_536]) == ["began", "", ""]
   table.set_ranges(usual)
   expect reports(edit table, [65_536]) == ["ended"]
+}
+
+fn beginnings(events: [Event]) -> Int { events.count(event => event is :began(_)) }
+
+// The quiet ticks give the table time to lay out the few pairs that are left, in a smaller index.
+test "encounters outlast a spell with very wide ranges, and a second spell has as much room" {
+  var table = table_of(1000, 500_000)
+  positions = List.filled_by(1000, n => at(n * 1200, 0))
+  very_wide = Ranges { near: 2_000_000, clear: 2_000_001 }
+  table.set_ranges(very_wide)
+  expect beginnings(table.tick(1, positions, lower_first)) == 499_500
+  table.set_ranges(usual)
+  expect table.tick(2, positions, higher_first).count(event => event is :ended(_)) == 498_501
+  for _ in 0..200 { expect table.tick(8, positions, higher_first).is_empty() }
+  for leader in u32(0)..999 {
+    pair = Pair { leader, yielder: leader + 1, started: 1 }
+    expect table.pair(leader, leader + 1) == pair and table.pair(leader + 1, leader) == pair
+  }
+
+  table.set_ranges(very_wide)
+  expect beginnings(table.tick(9, positions, higher_first)) == 498_501
 }

@@ -1,10 +1,13 @@
 // Times tables that once had far more to do against ones that never did. The two take turns, and
 // the median turn counts, so that a busy machine doesn't decide the result.
+//
+// test/lingering_costs.sh runs this. If it were in test/ itself, it would get a development build.
+// build.
 
 import encounters { Pair, Position, Ranges, Table }
 import /bench/floor { Floor, coin_toss, robot_count }
 import /support/checks { check, check_speed }
-import /support/fixtures { at, higher_first, lower_first, table_of, usual }
+import /support/fixtures { at, higher_first, table_of, usual }
 
 // This many ticks may be slow.
 const settling_ticks = 100
@@ -105,39 +108,8 @@ fn widen_for_a_parked_fleet() {
   compare("a spell for a parked fleet", turns[settling_ticks..], 110)
 }
 
-fn widen_twice() {
-  var table = table_of(1000, 500_000)
-  positions = List.filled_by(1000, n => at(n * 1200, 0))
-  wide = Ranges { near: 2_000_000, clear: 2_000_001 }
-  table.set_ranges(wide)
-  check(
-    "all meet",
-    table.tick(1, positions, lower_first).count(event => event is :began(_)) == 499_500,
-  )
-  table.set_ranges(usual)
-  check(
-    "most part",
-    table.tick(2, positions, higher_first).count(event => event is :ended(_)) == 498_501,
-  )
-  _ = time_quiet_ticks(edit table, positions, 200)
-  for leader in u32(0)..999 {
-    pair = Pair { leader, yielder: leader + 1, started: 1 }
-    check(
-      "neighbors",
-      table.pair(leader, leader + 1) == pair and table.pair(leader + 1, leader) == pair,
-    )
-  }
-
-  table.set_ranges(wide)
-  check(
-    "they meet again",
-    table.tick(9, positions, higher_first).count(event => event is :began(_)) == 498_501,
-  )
-}
-
 fn main() {
   for count in [10_000, 1_000_000] { shrink_a_fleet(count) }
-  widen_twice()
   for speed in [1, 5] { widen_on_a_busy_floor(speed) }
   widen_for_a_parked_fleet()
 }
