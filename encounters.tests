@@ -33,6 +33,16 @@ test "a second meeting gets a new start time and a new decision" {
     == [:began(Pair { leader: 1, yielder: 0, started: 2 })]
 }
 
+test "robots that pass each other between ticks don't meet, and the time may repeat or go back" {
+  var table = table_of(2, 1)
+  pair = Pair { leader: 1, yielder: 0, started: 5 }
+  expect table.tick(5, in_line([0, -1001]), higher_first).is_empty()
+  expect table.tick(5, in_line([0, 1001]), higher_first).is_empty()
+  expect table.tick(5, in_line([0, 1000]), higher_first) == [:began(pair)]
+  expect table.tick(5, in_line([0, 1501]), higher_first) == [:ended(pair)]
+  expect table.tick(-9, in_line([0, 1000]), higher_first) == [:began(Pair { ..pair, started: -9 })]
+}
+
 test "a full table can end one encounter and begin another in the same tick" {
   var table = table_of(3, 1, ranges)
   _ = table.tick(0, in_line([0, 50, 900]), lower_first)

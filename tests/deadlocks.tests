@@ -1,7 +1,7 @@
 // Who waits on whom, who is stuck and who backs off, on small floors whose answers are known.
 
-import encounters { Position, Ranges, Robot, Table }
-import /support/fixtures { at, lower_first, table_of }
+import encounters { Pair, Position, Ranges, Robot, Table }
+import /support/fixtures { at, circular, lower_first, table_of, triangle }
 
 // Each wait is a yielder and its leader.
 type Floor { table: Table, positions: List<Position>, waits: List<(Robot, Robot)> }
@@ -233,4 +233,56 @@ test "a table with no room has an empty plan" {
   var table = table_of(0, 0)
   table.find_stuck()
   expect table.plan(equal_costs).is_empty() and table.stuck().is_empty() and not table.is_stuck(0)
+}
+
+fn deadlocked_triangle() -> Table {
+  var table = table_of(3, 3)
+  _ = table.tick(0, triangle, circular)
+  table
+}
+
+test "what was found can still be read after calls that change no encounter" {
+  var table = deadlocked_triangle()
+  table.find_stuck()
+  table.reserve(max_robots: 3, max_pairs: 1)
+  expect table.tick(1, triangle[..1], circular) fails :no_position(1)
+  table.set_ranges(Ranges { near: 1, clear: 2 })
+  expect table.stuck().sorted() == [0, 1, 2] and table.rings().all_robots().sorted() == [0, 1, 2]
+}
+
+test "the stuck robots can still be read after asking for the rings or a plan" {
+  var table = deadlocked_triangle()
+  table.find_stuck()
+  match each(0..3) {
+    0 => table.find_rings()
+    1 => table.with_rings(_ => {})
+    else => _ = table.plan(equal_costs)
+  }
+
+  expect table.stuck().sorted() == [0, 1, 2]
+}
+
+test "a removal from a copy leaves the original's deadlock as it was" {
+  var table = deadlocked_triangle()
+  expect table.plan(equal_costs) == [:chosen(2)]
+  var other = copy table
+  expect other.remove(2).size == 2
+  other.find_stuck()
+  expect other.pairs().size == 1 and other.rings().size == 0
+  expect other.stuck().is_empty() and other.backing_off().is_empty()
+  table.find_stuck()
+  expect table.pairs().size == 3 and table.rings().size == 1
+  expect table.stuck().sorted() == [0, 1, 2] and table.backing_off() == [2]
+}
+
+test "narrower ranges break a ring at the next tick, and the plan after that releases its robot" {
+  var table = deadlocked_triangle()
+  expect table.plan(equal_costs) == [:chosen(2)]
+  table.set_ranges(Ranges { near: 400, clear: 700 })
+  expect table.plan(equal_costs).is_empty()
+  expect table.tick(1, triangle, circular) == [:ended(Pair { leader: 2, yielder: 1, started: 0 })]
+  table.find_stuck()
+  expect table.rings().size == 0 and table.stuck().is_empty() and table.backing_off() == [2]
+  expect table.plan(equal_costs) == [:released(2)]
+  expect table.leaders_of(2).list() == [0]
 }
