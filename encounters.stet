@@ -613,7 +613,7 @@ fn Table.begin(edit self, pair: Pair) {
 
 // This doesn't take the table, whose claims don't hold partway through a removal.
 fn end(place: u32, edit open: Pairs, edit finder: RingFinder) {
-  proved require open.is_valid()
+  proved require open.is_valid(), finder.agrees_with(open)
   claim open.is_valid(),
     place < old open.size,
     open.size == old open.size - 1,
@@ -626,7 +626,7 @@ fn end(place: u32, edit open: Pairs, edit finder: RingFinder) {
     open.all().has(pair) == ((old open).all().has(pair) and pair != (old open).all()[place])
   }
 
-  claim if (old finder).agrees_with(old open) { finder.agrees_with(open) }
+  claim finder.agrees_with(open)
 
   proof open.has_no_robots_twice()
   pair = open.all()[place]

@@ -24,9 +24,8 @@ pub inline fn Jam.forget(edit self) { @is_current = false }
 
 // Spreads out from the rings, to those that wait on them. The list is its own queue of work.
 pub fn Jam.search(edit self, in_rings: [Robot], pairs: Pairs, graph: ProofOnly<Graph>) {
-  spec is_ready = is_graph_of(graph, pairs) and are_those_in_rings(graph, in_rings)
-  proved require pairs.is_valid()
-  claim @is_current, if is_ready { @agrees_with(graph) }
+  proved require pairs.is_valid(), is_graph_of(graph, pairs), are_those_in_rings(graph, in_rings)
+  claim @is_current, @agrees_with(graph)
 
   @found.clear()
   for at, robot in in_rings {
@@ -37,10 +36,8 @@ pub fn Jam.search(edit self, in_rings: [Robot], pairs: Pairs, graph: ProofOnly<G
 
   var visited = 0
   while visited < @found.size {
-    invariant if is_ready {
-      every robot: Robot {
-        if @found.has(robot) { reaches_a_ring(graph, robot) }
-      }
+    invariant every robot: Robot {
+      if @found.has(robot) { reaches_a_ring(graph, robot) }
     }
 
     invariant every leader in @found.all()[..visited] {
@@ -56,7 +53,7 @@ pub fn Jam.search(edit self, in_rings: [Robot], pairs: Pairs, graph: ProofOnly<G
   }
 
   @is_current = true
-  proof if is_ready { has_all_the_stuck(@found, graph) }
+  proof has_all_the_stuck(@found, graph)
 }
 
 inline fn add_yielders(leader: Robot, pairs: Pairs, edit found: Roster) {

@@ -44,19 +44,17 @@ pub fn Planner.plan(
 ) -> Size {
   proved require pairs.is_valid(), @max_robots() == pairs.max_robots()
   proved require every robot in @backing.all() { robot < pairs.max_robots() }
+  proved require has_the_rings(in_rings, pairs.graph())
   claim result <= decisions.size, @max_robots() == (old self).max_robots()
   claim is_a_plan(decisions[..result], pairs.graph(), (old @backing).all(), @backing.all(), cost)
-  claim if has_the_rings(in_rings, pairs.graph()) {
-    is_in_every_loop(@backing.all(), pairs.graph())
-  }
-
+  claim is_in_every_loop(@backing.all(), pairs.graph())
   claim every robot in @backing.all() { is_waited_on(robot, pairs.graph()) }
 
   releases = release(edit @backing, pairs, edit decisions)
   spec kept = @backing.all()
   @line_up(in_rings, pairs, cost)
   spec lined_up = @queues
-  proof if has_the_rings(in_rings, pairs.graph()) { @starts_with_every_free_loop(in_rings) }
+  proof @starts_with_every_free_loop(in_rings)
   choices = @choose(pairs, edit decisions[releases..])
   proof makes_a_plan(
     decisions[..releases + choices],
@@ -135,10 +133,10 @@ fn Planner.line_up(edit self, in_rings: [Robot], pairs: Pairs, cost: fn(Robot) -
 
 fn Planner.choose(edit self, pairs: Pairs, edit decisions: [Decision]) -> Size {
   spec start = old @queues
-  proved require pairs.is_valid(), @is_under_way(pairs)
+  proved require pairs.is_valid(), @is_under_way(pairs), @has_every_free_loop()
   claim result <= decisions.size, @max_robots() == (old self).max_robots()
   claim are_choices(decisions[..result], start, (old @backing).all(), @backing.all())
-  claim if (old self).has_every_free_loop() { is_in_every_loop(@backing.all(), pairs.graph()) }
+  claim is_in_every_loop(@backing.all(), pairs.graph())
 
   var count = 0
   proof pairs.lists_each_wait()
@@ -152,10 +150,10 @@ fn Planner.choose(edit self, pairs: Pairs, edit decisions: [Decision]) -> Size {
 
     invariant 0 <= count <= decisions.size,
       are_choices(decisions[..count], start, (old @backing).all(), @backing.all())
-    invariant if (old self).has_every_free_loop() { @has_every_free_loop() }
+    invariant @has_every_free_loop()
 
     yielder = @next_yielder(last, pairs) else {
-      proof if (old self).has_every_free_loop() { @is_in_no_free_loop(last) }
+      proof @is_in_no_free_loop(last)
       @queues.remove(last)
       continue
     }

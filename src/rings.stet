@@ -66,6 +66,8 @@ inline fn Rings.joins(self, pair: Pair) -> Bool {
   (@marks[pair.yielder] == @marks[pair.leader]) & (@marks[pair.leader] >= first_ring)
 }
 
+// It has to be told of every pair that begins or ends. The table's claim says that it has been, and
+// each call here has a `proved require` for that, so no search runs on a finder that's out of step.
 pub type RingFinder {
   found: Rings,
   // The robots that the next search starts from, some more than once. If the last place is in use,
@@ -120,51 +122,39 @@ pub fn RingFinder.new(max_robots: Capacity, max_pairs: Capacity) -> RingFinder {
 // Call this once the pair has been inserted. A new loop is closed by its newest pair, whose leader
 // must by then be waiting, and whose yielder must be waited on.
 pub inline fn RingFinder.note_beginning(edit self, pair: Pair, pairs: Pairs) {
-  proved require pairs.is_valid()
-  claim identical(@graph, (old @graph).with_key((pair.yielder, pair.leader))),
-    @max_robots() == (old self).max_robots()
-  claim if (old self).is_valid()
-      and pair.yielder != pair.leader
-      and pair.yielder < pairs.max_robots()
-      and are_open(old @graph, pairs) {
-    @is_valid()
-  }
+  proved require pairs.is_valid(), @is_valid(), are_open(@graph, pairs)
+  proved require pair.yielder != pair.leader, pair.yielder < pairs.max_robots()
+  claim @is_valid(), @max_robots() == (old self).max_robots()
+  claim identical(@graph, (old @graph).with_key((pair.yielder, pair.leader)))
 
   may_close = (@found.marks[pair.leader] != idle) & pairs.is_awaited(pair.yielder)
   edit mark = @found.marks[pair.yielder]
   mark = max(mark, unseen)
   @suspect(pair.leader, may_close & (not @found.joins(pair)))
   @graph = proof_only(@graph.with_key((pair.yielder, pair.leader)))
-  proof if (old self).is_valid()
-      and pair.yielder != pair.leader
-      and pair.yielder < pairs.max_robots()
-      and are_open(old @graph, pairs) {
-    @is_valid_after_a_beginning(old self, pair.yielder, pair.leader)
-  }
+  proof @is_valid_after_a_beginning(old self, pair.yielder, pair.leader)
 }
 
 // Call this once the pair has been removed. If a ring loses some pairs, their leaders between them
 // still reach all of its robots that aren't idle.
 pub inline fn RingFinder.note_ending(edit self, pair: Pair, pairs: Pairs) {
-  proved require pairs.is_valid()
-  claim identical(@graph, (old @graph).without((pair.yielder, pair.leader))),
-    @max_robots() == (old self).max_robots()
-  claim if (old self).is_valid() and are_open(@graph, pairs) { @is_valid() }
+  proved require pairs.is_valid(), @is_valid()
+  proved require are_open(@graph.without((pair.yielder, pair.leader)), pairs)
+  claim @is_valid(), @max_robots() == (old self).max_robots()
+  claim identical(@graph, (old @graph).without((pair.yielder, pair.leader)))
 
   @suspect(pair.leader, @found.joins(pair))
   edit mark = @found.marks[pair.yielder]
   mark = max(mark * u32(pairs.is_waiting(pair.yielder)), idle)
   @graph = proof_only(@graph.without((pair.yielder, pair.leader)))
-  proof if (old self).is_valid() and are_open(@graph, pairs) {
-    @is_valid_after_an_ending(old self, pair.yielder, pair.leader)
-  }
+  proof @is_valid_after_an_ending(old self, pair.yielder, pair.leader)
 }
 
 inline fn RingFinder.suspect(edit self, robot: Robot, is_suspect: Bool) {
-  claim if (old self).has_room() and robot < @max_robots() {
-    @has_room() and (not is_suspect or @suspects_have(robot)) and every other: Robot {
-      if (old self).suspects_have(other) { @suspects_have(other) }
-    }
+  proved require @has_room(), robot < @max_robots()
+  claim @has_room(), if is_suspect { @suspects_have(robot) }
+  claim every other: Robot {
+    if (old self).suspects_have(other) { @suspects_have(other) }
   }
 
   @suspects[@suspect_count] = robot
@@ -173,23 +163,20 @@ inline fn RingFinder.suspect(edit self, robot: Robot, is_suspect: Bool) {
 
 // Searches again, if the rings may have changed.
 pub inline fn RingFinder.update(edit self, pairs: Pairs) {
-  proved require pairs.is_valid()
-  claim if (old self).agrees_with(pairs) { @agrees_with(pairs) and @rings().are_right_for(@graph) }
+  proved require pairs.is_valid(), @agrees_with(pairs)
+  claim @agrees_with(pairs), @rings().are_right_for(@graph)
 
   if @suspect_count > 0 { @search(pairs) }
-  proof if (old self).agrees_with(pairs) {
-    @is_exact_without_suspects()
-    @found.answers_rightly(@graph)
-  }
+  proof @is_exact_without_suspects()
+  proof @found.answers_rightly(@graph)
 }
 
 // Returns the rings as they were at the last update.
 pub fn RingFinder.rings(self) -> read Rings { @found }
 
 fn RingFinder.search(edit self, pairs: Pairs) {
-  spec is_ready = (old self).agrees_with(pairs)
-  proved require pairs.is_valid()
-  claim if is_ready { @agrees_with(pairs) and @suspect_count == 0 }
+  proved require pairs.is_valid(), @agrees_with(pairs)
+  claim @agrees_with(pairs), @suspect_count == 0
 
   spec before = self
   if @suspect_count == @found.marks.size {
@@ -199,66 +186,44 @@ fn RingFinder.search(edit self, pairs: Pairs) {
   var done = Finished {}
 
   for at in 0..@suspect_count {
-    invariant if is_ready {
-      @is_between_walks(pairs, done) and has_only_visited(@found.marks, before.found.marks)
-    }
-
-    invariant if is_ready {
-      every root in @suspects[..at] { is_done(@found.marks, root) }
-    }
+    invariant @is_between_walks(pairs, done), has_only_visited(@found.marks, before.found.marks)
+    invariant every root in @suspects[..at] { is_done(@found.marks, root) }
 
     root = @suspects[at]
     if @found.marks[root] >= unseen { @search_from(root, pairs, edit done) }
   }
 
   @suspect_count = 0
-  proof if is_ready { before.leaves_whole_rings(@found) }
+  proof before.leaves_whole_rings(@found)
   spec searched = @found
   @found.keep_untouched(edit @kept)
   spec kept = @found
-  proof if is_ready {
-    kept.keeps_the_truth(searched, @graph, done, @finished, @ends)
-  }
-
+  proof kept.keeps_the_truth(searched, @graph, done, @finished, @ends)
   @found.add_finished(done, @finished, @ends)
-  proof if is_ready {
-    @found.adds_the_rest(kept, @graph, done, @finished, @ends)
-    @is_valid_when_exact()
-  }
+  proof @found.adds_the_rest(kept, @graph, done, @finished, @ends)
+  proof @is_valid_when_exact()
 }
 
 // Settles every robot that the root reaches.
 inline fn RingFinder.search_from(edit self, root: Robot, pairs: Pairs, edit done: Finished) {
   spec graph = old @graph
-  spec is_ready = is_graph_of(graph, pairs)
-    and (old self).is_between_walks(pairs, old done)
-    and (old @found).mark(root) >= unseen
-  proved require pairs.is_valid()
-  claim @found.marks.size == old @found.marks.size
-  claim if is_ready {
-    @is_between_walks(pairs, done)
-      and is_done(@found.marks, root)
-      and has_only_visited(@found.marks, old @found.marks)
-  }
+  proved require pairs.is_valid(), is_graph_of(@graph, pairs)
+  proved require @is_between_walks(pairs, done), @found.mark(root) >= unseen
+  claim @found.marks.size == old @found.marks.size, @is_between_walks(pairs, done)
+  claim is_done(@found.marks, root), has_only_visited(@found.marks, old @found.marks)
 
   edit marks = @found.marks[..pairs.waits.slots.size]
   var robot = root, size: u32 = 0, top = quick_cuts, pending = 0
   spec var walk = Walk { marks }
-  proof if is_ready { pairs.lists_each_wait() }
+  proof pairs.lists_each_wait()
 
   loop {
-    invariant if is_ready {
-      walk.is_valid(graph, robot)
-        and walk.is_in(marks, @unsettled, size, @cuts, top - 1, @pending, pending)
-    }
-
-    invariant if is_ready {
-      done.is_valid(graph, marks, @finished, @ends)
-        and has_only_visited(marks, old @found.marks)
-        and has_spare_cuts(@cuts)
-    }
-
-    invariant if is_ready { robot == root or mark_in(marks, root) < unseen }
+    invariant walk.is_valid(graph, robot)
+      and walk.is_in(marks, @unsettled, size, @cuts, top - 1, @pending, pending)
+    invariant done.is_valid(graph, marks, @finished, @ends)
+      and has_only_visited(marks, old @found.marks)
+      and has_spare_cuts(@cuts)
+    invariant robot == root or mark_in(marks, root) < unseen
 
     spec was = walk
     marks[robot] = size
@@ -267,35 +232,29 @@ inline fn RingFinder.search_from(edit self, root: Robot, pairs: Pairs, edit done
     size += 1
     (end, lowest) = save_leaders(robot, pairs, marks, edit @pending, pending)
     top = merge_cuts(@cuts, top, lowest)
-    spec walk = was.visited(robot, @pending[pending..end], top + 1 - quick_cuts)
-    proof if is_ready {
-      prove was.is_visit(graph, robot, @pending[pending..end], top + 1 - quick_cuts, lowest)
-      was.visit_keeps_it_valid(graph, robot, @pending[pending..end], top + 1 - quick_cuts, lowest)
-    }
-
+    spec saved = @pending[pending..end]
+    spec cuts_left = top + 1 - quick_cuts
+    spec walk = was.visited(robot, saved, cuts_left)
+    prove was.is_visit(graph, robot, saved, cuts_left, lowest)
+    proof was.visit_keeps_it_valid(graph, robot, saved, cuts_left, lowest)
     pending = end
     loop {
-      invariant if is_ready {
-        walk.is_valid(graph, none)
-          and walk.is_in(marks, @unsettled, size, @cuts, top, @pending, pending)
-          and top >= quick_cuts
-      }
-
-      invariant if is_ready {
-        done.is_valid(graph, marks, @finished, @ends)
-          and has_only_visited(marks, old @found.marks)
-          and mark_in(marks, root) < unseen
-      }
+      invariant walk.is_valid(graph, none)
+        and walk.is_in(marks, @unsettled, size, @cuts, top, @pending, pending)
+        and top >= quick_cuts
+      invariant done.is_valid(graph, marks, @finished, @ends)
+        and has_only_visited(marks, old @found.marks)
+        and mark_in(marks, root) < unseen
 
       spec before = walk
       if @cuts[top].pending == pending {
         start = @cuts[top].start
-        proof if is_ready { before.ends_with_a_component(graph) }
+        proof before.ends_with_a_component(graph)
         settle(@unsettled[start..size], edit marks, edit @finished, edit @ends, edit done, @graph)
         spec walk = before.after_settling(marks)
-        proof if is_ready { before.settling_keeps_it_valid(graph, marks) }
+        proof before.settling_keeps_it_valid(graph, marks)
         if top == quick_cuts {
-          proof if is_ready { walk.is_over(graph) }
+          proof walk.is_over(graph)
           return
         }
 
@@ -306,7 +265,7 @@ inline fn RingFinder.search_from(edit self, root: Robot, pairs: Pairs, edit done
       pending -= 1
       robot = @pending[pending]
       spec walk = before.popped()
-      proof if is_ready { before.popping_keeps_it_valid(graph) }
+      proof before.popping_keeps_it_valid(graph)
       if marks[robot] >= unseen { break }
     }
 
@@ -323,12 +282,9 @@ inline fn save_leaders(
   edit pending: [Robot],
   start: Size,
 ) -> (Size, u32) {
-  proved require pairs.is_valid()
+  proved require pairs.is_valid(), mark_in(marks, robot) < unseen
   claim start <= result.0 <= pending.size, pending[..start] == (old pending)[..start]
-  claim if mark_in(marks, robot) < unseen {
-    has_saved_only_leaders(robot, pairs, marks, pending[start..result.0], result.1)
-  }
-
+  claim has_saved_only_leaders(robot, pairs, marks, pending[start..result.0], result.1)
   claim every leader: Robot {
     if pairs.waits_on(robot, leader) {
       has_saved(leader, marks, pending[start..result.0], result.1)
@@ -398,12 +354,9 @@ inline fn save_slots(
 // An unsettled leader closes a loop, so everything reached since then is in its component. This
 // returns the top cut that's left.
 inline fn merge_cuts(cuts: [Cut], top: Int, lowest: u32) -> Int {
-  claim result <= top < cuts.size
-  claim if are_rising(cuts, top) {
-    quick_cuts <= result
-      and cuts[result].start <= lowest
-      and every at in result + 1..top + 1 { cuts[at].start > lowest }
-  }
+  proved require are_rising(cuts, top)
+  claim quick_cuts <= result <= top < cuts.size, cuts[result].start <= lowest
+  claim every at in result + 1..top + 1 { cuts[at].start > lowest }
 
   last = cuts[top - quick_cuts..=top]
   var left = top
@@ -425,12 +378,9 @@ inline fn settle(
   graph: ProofOnly<Graph>,
 ) {
   require done.in_rings + done.loners + component.size <= finished.size
-  spec is_ready = (old done).is_valid(graph, old marks, old finished, old ends)
-    and is_component(graph, component, old marks)
-    and (old ends).size < 1 << 29
-  claim if is_ready {
-    done.is_valid(graph, marks, finished, ends) and has_settled(marks, old marks, component)
-  }
+  proved require done.is_valid(graph, marks, finished, ends), ends.size < 1 << 29
+  proved require is_component(graph, component, marks)
+  claim done.is_valid(graph, marks, finished, ends), has_settled(marks, old marks, component)
 
   if component.size == 1 {
     done.loners += 1
@@ -450,19 +400,17 @@ inline fn settle(
   done.in_rings += component.size
   ends[done.rings] = u32(done.in_rings)
   done.rings += 1
-  proof if is_ready {
-    done.adds_a_ring(
-      old done,
-      graph,
-      component,
-      marks,
-      old marks,
-      finished,
-      old finished,
-      ends,
-      old ends,
-    )
-  }
+  proof done.adds_a_ring(
+    old done,
+    graph,
+    component,
+    marks,
+    old marks,
+    finished,
+    old finished,
+    ends,
+    old ends,
+  )
 }
 
 inline fn mark_and_copy(robots: [Robot], mark: u32, edit marks: [u32], edit to: [Robot]) {
@@ -478,8 +426,8 @@ inline fn mark_and_copy(robots: [Robot], mark: u32, edit marks: [u32], edit to: 
 // Drops the old rings that a search has been through, or that have an idle robot. Either way, all
 // of a ring's robots have lost their marks, so it's enough to look at one.
 fn Rings.keep_untouched(edit self, edit kept: [u32]) {
-  spec is_ready = (old self).is_in_order() and (old self).are_whole()
-  claim if is_ready { @has_kept(old self) }
+  proved require @is_in_order(), @are_whole()
+  claim @has_kept(old self)
 
   spec before = self
   count = @list_untouched(edit kept)
@@ -488,13 +436,14 @@ fn Rings.keep_untouched(edit self, edit kept: [u32]) {
     spec was = self
     start = Int(@bounds[ring])
     size = @bounds[ring + 1] - start
+    proof @can_move(before, kept[..count], number, to)
     @move_ring(start, size, to, number)
     @bounds[number + 1] = u32(to + size)
-    proof if is_ready { @moves_on(was, before, kept[..count], number, to) }
+    proof @moves_on(was, before, kept[..count], number, to)
     to += size
   }
 
-  proof if is_ready { @has_moved(before, kept[..count], to) }
+  proof @has_moved(before, kept[..count], to)
   @size = count
 }
 
@@ -511,9 +460,8 @@ inline fn Rings.list_untouched(self, edit kept: [u32]) -> Size {
 }
 
 inline fn Rings.move_ring(edit self, from: Int, size: Int, to: Int, ring: Size) {
-  spec is_ready = size >= smallest_ring and to <= from
-  claim @marks.size == old @marks.size,
-    if is_ready { @has_moved_members(old self, from, size, to, ring) }
+  proved require size >= smallest_ring, to <= from
+  claim @marks.size == old @marks.size, @has_moved_members(old self, from, size, to, ring)
 
   for at in 0..smallest_ring { @move_member(from + at, to + at, ring) }
 
@@ -526,8 +474,8 @@ inline fn Rings.move_member(edit self, from: Int, to: Int, ring: Size) {
 }
 
 fn Rings.add_finished(edit self, done: Finished, finished: [Robot], ends: [u32]) {
-  claim @marks.size == old @marks.size,
-    if done.has_no_repeats(finished) { @has_added(old self, done, finished, ends) }
+  proved require done.has_no_repeats(finished)
+  claim @marks.size == old @marks.size, @has_added(old self, done, finished, ends)
 
   loners = finished[finished.size - done.loners..]
   for at, robot in loners {
@@ -542,11 +490,9 @@ fn Rings.add_finished(edit self, done: Finished, finished: [Robot], ends: [u32])
   step = first_ring + u32(@size) - settled
   spec before = @marks
   for at, robot in in_rings {
-    invariant if done.has_no_repeats(finished) {
-      every other: Robot {
-        mark_in(@marks, other)
-          == mark_in(before, other) + if in_rings[..at].has(other) { step } else { 0 }
-      }
+    invariant every other: Robot {
+      mark_in(@marks, other)
+        == mark_in(before, other) + if in_rings[..at].has(other) { step } else { 0 }
     }
 
     @marks[robot] += step
