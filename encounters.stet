@@ -11,13 +11,14 @@ import ./src/graph {
   rings_carry_over,
 }
 import ./src/grid { Grid, Meeting, are_the_new, is_apart }
-import ./src/jam { Jam }
+import ./src/jam { are_the_stuck }
 import ./src/neighbors
 import ./src/pairs { Pairs, no_pair }
 import ./src/planner { Planner, is_a_plan, is_in_every_loop }
 import ./src/rings { RingFinder }
 import ./src/robots { Fleet }
 import ./src/room { room_for }
+import ./src/roster { Roster }
 
 pub type Position = geometry.Position
 pub type Distance = geometry.Distance
@@ -55,16 +56,18 @@ Refusal is Shown {
   }
 }
 
+// What has been found since the last tick or removal. This goes by the calls, and not by whether a
+// ring changed, so that a caller who forgets to search finds out before a deadlock.
+type Found = nothing | rings | rings_and_stuck
+
 pub type Table {
   pub readonly ranges: Ranges,
   fleet: Fleet,
   open: Pairs,
   grid: Grid,
   finder: RingFinder,
-  // Whether the rings have been found since the last tick or removal. This goes by the calls, and
-  // not by whether a ring changed, so that a caller who forgets to ask finds out before a deadlock.
-  has_found_rings: Bool,
-  jam: Jam,
+  stuck_robots: Roster,
+  found: Found,
   planner: Planner,
   events: List<Event>,
   // The last plan, which the caller is lent. Nothing here reads it.
@@ -84,9 +87,10 @@ pub type Table {
   claim every robot in @planner.backing.all() { @fleet.has(robot) }
   claim @planner.max_robots() == @fleet.capacity
   // What the searches build on is true of these pairs, whatever a caller does with what it's lent.
-  claim @finder.agrees_with(@open), @jam.agrees_with(@finder.graph)
-  claim if @has_found_rings { @finder.rings().are_right_for(@finder.graph) }
-  claim if @jam.is_current { @has_found_rings }
+  claim @finder.agrees_with(@open)
+  // What has been found is right.
+  claim if @found is not :nothing { @finder.rings().are_right_for(@finder.graph) }
+  claim if @found is :rings_and_stuck { are_the_stuck(@stuck_robots, @finder.graph) }
   // Only a plan or a removal changes who is backing off. A method that lends a part of the table to
   // edit can't have claims, so proved.stet covers those.
   claim every method except [tick, remove, plan, make_plan, withdraw] {
@@ -107,8 +111,8 @@ pub fn Table.new(ranges: Ranges, max_robots: Capacity, max_pairs: Capacity) -> T
     open: Pairs.new(max_robots, max_pairs),
     grid: Grid.new(ranges.near, max_robots, max_pairs),
     finder: RingFinder.new(max_robots, max_pairs),
-    has_found_rings: false,
-    jam: Jam.new(max_robots),
+    stuck_robots: Roster.new(max_robots),
+    found: :nothing,
     planner: Planner.new(max_robots),
     // One tick can end a full table of encounters and begin as many. Room that's filled with zeros
     // takes no memory until it's used.
@@ -211,17 +215,18 @@ pub fn Table.with_rings<T: Owned, E>(edit self, look: fn(Rings) -> T fails E) ->
 // Finds the rings of robots that all wait on one another. No tick does this search, so a caller
 // that never asks doesn't pay for it. After any change it may go through the whole table.
 pub inline fn Table.find_rings(edit self) {
-  claim identical(self, Table { ..old self, finder: @finder, has_found_rings: true })
+  claim identical(self, Table { ..old self, finder: @finder, found: @found })
+  claim @has_found_rings(), @has_found_stuck() == (old self).has_found_stuck()
   claim are_those_in_rings(@waits(), @finder.rings().all_robots())
 
   @finder.update(@open)
-  @has_found_rings = true
+  if @found is :nothing { @found = :rings }
 }
 
 // Returns the rings, which have to have been found since the last tick, removal or reserve. It
 // can't find them itself, since a method that edits the table could only lend them for editing.
 pub fn Table.rings(self) -> read Rings {
-  require @has_found_rings, "call find_rings first, and again after a tick, a removal or reserve"
+  require @has_found_rings(), "call find_rings first, and again after a tick, a removal or reserve"
   claim result.are_right_for(@waits())
 
   @finder.rings()
@@ -230,21 +235,34 @@ pub fn Table.rings(self) -> read Rings {
 // Whether the robot is in a ring, or waits on one, directly or through others. The first question
 // after a change does the search, and the rest take constant time.
 pub fn Table.is_stuck(edit self, robot: Robot) -> Bool {
-  claim identical(self, Table { ..old self, finder: @finder, has_found_rings: true, jam: @jam })
-  claim result == reaches_a_ring(@waits(), robot)
+  claim identical(self, Table {
+    ..old self,
+    finder: @finder,
+    stuck_robots: @stuck_robots,
+    found: @found,
+  })
+
+  claim result == reaches_a_ring(@waits(), robot), @has_found_stuck()
 
   @find_stuck()
-  @jam.found.has(robot)
+  @stuck_robots.has(robot)
 }
 
 // Finds the stuck robots, and the rings too.
 pub inline fn Table.find_stuck(edit self) {
-  claim identical(self, Table { ..old self, finder: @finder, has_found_rings: true, jam: @jam })
-  claim @jam.is_current
+  claim identical(self, Table {
+    ..old self,
+    finder: @finder,
+    stuck_robots: @stuck_robots,
+    found: @found,
+  })
 
-  if @jam.is_current { return }
+  claim @has_found_stuck()
+
+  if @has_found_stuck() { return }
   @find_rings()
-  @jam.search(@finder.rings().all_robots(), @open, @finder.graph)
+  jam.search(@finder.rings().all_robots(), @open, @finder.graph, edit @stuck_robots)
+  @found = :rings_and_stuck
 }
 
 // Returns the robots that are stuck, in no particular order and in constant time. They have to have
@@ -253,10 +271,12 @@ pub fn Table.stuck(self) -> [Robot] {
   require @has_found_stuck(), "call find_stuck first, and again after a tick, a removal or reserve"
   claim every robot: Robot { result.has(robot) == reaches_a_ring(@waits(), robot) }
 
-  @jam.found.all()
+  @stuck_robots.all()
 }
 
-inline fn Table.has_found_stuck(self) -> Bool { @jam.is_current }
+inline fn Table.has_found_rings(self) -> Bool { @found is not :nothing }
+
+inline fn Table.has_found_stuck(self) -> Bool { @found is :rings_and_stuck }
 
 // Releases each robot that's backing off and that nobody waits on. Then, while some loop of waiting
 // has no robot backing off, it chooses that loop's cheapest, or in a tie its highest number. It
@@ -274,11 +294,12 @@ fn Table.make_plan(edit self, cost: fn(Robot) -> Int) -> Size {
   claim identical(self, Table {
     ..old self,
     finder: @finder,
-    has_found_rings: true,
+    found: @found,
     planner: @planner,
     decisions: @decisions,
   })
 
+  claim @has_found_rings(), @has_found_stuck() == (old self).has_found_stuck()
   claim result <= @decisions.size, @has_planned(old self, @decisions[..result], cost)
   claim @has_a_back_off_in_every_loop()
   claim every robot in @backing_off() {
@@ -336,8 +357,7 @@ fn Table.withdraw(edit self, robot: Robot) -> Size fails Refusal {
   claim if succeeds { @has_ended(old self, @events[..result], robot) }
 
   if not @has(robot) { fail :unknown_robot(robot) }
-  @has_found_rings = false
-  @jam.forget()
+  @found = :nothing
   var count = 0
   while @open.any_with(robot) is some(place) {
     invariant every pair in @open.all() { (old self).pairs().has(pair) }
@@ -439,8 +459,7 @@ fn Table.advance(
     close_is_within_more(positions[a], positions[b], @ranges.near, @ranges.clear)
   }
 
-  @has_found_rings = false
-  @jam.forget()
+  @found = :nothing
   @apply(endings, count)
   prove every pair in @pairs() {
     are_within(positions, pair.leader, pair.yielder, @ranges.clear)
@@ -517,7 +536,7 @@ fn Table.apply(edit self, endings: Size, count: Size) {
   require endings <= count <= @events.size
   proved require @lists_endings(endings), every at in endings..count { @events[at] is :began(_) }
   proved require not @grid.is_current,
-    not @has_found_rings,
+    @found is :nothing,
     every event in @events[endings..count] { @has_both(pair_of(event)) }
   claim @follows(old self, @events[..count]), @open.has_room_of(old @open)
 
@@ -584,7 +603,7 @@ fn Table.note_tick(edit self) {
 }
 
 inline fn Table.swap(edit self, place: u32, begun: Pair) {
-  proved require not @grid.is_current, not @has_found_rings, @has_both(begun)
+  proved require not @grid.is_current, @found is :nothing, @has_both(begun)
   claim place < old @open.size,
     @pairs() == (old self).pairs().with_item_at(place, begun),
     @open.has_room_of(old @open)
@@ -603,7 +622,7 @@ inline fn Table.swap(edit self, place: u32, begun: Pair) {
 }
 
 fn Table.begin(edit self, pair: Pair) {
-  proved require not @grid.is_current, not @has_found_rings, @has_both(pair)
+  proved require not @grid.is_current, @found is :nothing, @has_both(pair)
   claim @pairs() == (old self).pairs() + [pair], @open.has_room_of(old @open)
   claim not (old self).pairs().has(pair)
 

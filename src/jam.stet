@@ -7,53 +7,40 @@ import ./graph {
 import ./neighbors { yielders_to }
 import ./pairs { Pairs }
 import ./rings { is_graph_of }
-import ./robots { Capacity, Robot }
+import ./robots { Robot }
 import ./roster { Roster }
 
-pub type Jam {
-  // Whether the pairs are still those that were searched.
-  pub readonly is_current: Bool,
-  pub readonly found: Roster,
-}
-
-pub fn Jam.new(max_robots: Capacity) -> Jam {
-  Jam { is_current: false, found: Roster.new(max_robots) }
-}
-
-pub inline fn Jam.forget(edit self) { @is_current = false }
-
 // Spreads out from the rings, to those that wait on them. The list is its own queue of work.
-pub fn Jam.search(edit self, in_rings: [Robot], pairs: Pairs, graph: ProofOnly<Graph>) {
+pub fn search(in_rings: [Robot], pairs: Pairs, graph: ProofOnly<Graph>, edit found: Roster) {
   proved require pairs.is_valid(), is_graph_of(graph, pairs), are_those_in_rings(graph, in_rings)
-  claim @is_current, @agrees_with(graph)
+  claim are_the_stuck(found, graph)
 
-  @found.clear()
+  found.clear()
   for at, robot in in_rings {
-    invariant every other: Robot { @found.has(other) == in_rings[..at].has(other) }
+    invariant every other: Robot { found.has(other) == in_rings[..at].has(other) }
 
-    @found.add(robot)
+    found.add(robot)
   }
 
   var visited = 0
-  while visited < @found.size {
+  while visited < found.size {
     invariant every robot: Robot {
-      if @found.has(robot) { reaches_a_ring(graph, robot) }
+      if found.has(robot) { reaches_a_ring(graph, robot) }
     }
 
-    invariant every leader in @found.all()[..visited] {
+    invariant every leader in found.all()[..visited] {
       every yielder: Robot {
-        if pairs.waits_on(yielder, leader) { @found.has(yielder) }
+        if pairs.waits_on(yielder, leader) { found.has(yielder) }
       }
     }
 
-    leader = @found.all()[visited]
-    add_yielders(leader, pairs, edit @found)
+    leader = found.all()[visited]
+    add_yielders(leader, pairs, edit found)
     proof yielders_are_stuck_too(graph, leader)
     visited += 1
   }
 
-  @is_current = true
-  proof has_all_the_stuck(@found, graph)
+  proof has_all_the_stuck(found, graph)
 }
 
 inline fn add_yielders(leader: Robot, pairs: Pairs, edit found: Roster) {
@@ -79,10 +66,8 @@ inline fn add_yielders(leader: Robot, pairs: Pairs, edit found: Roster) {
 
 // The claims above are written in these terms.
 
-pub spec fn Jam.agrees_with(self, graph: Graph) -> Bool {
-  if @is_current {
-    every robot: Robot { @found.has(robot) == reaches_a_ring(graph, robot) }
-  }
+pub spec fn are_the_stuck(found: Roster, graph: Graph) -> Bool {
+  every robot: Robot { found.has(robot) == reaches_a_ring(graph, robot) }
 }
 
 proof fn yielders_are_stuck_too(graph: Graph, leader: Robot) {
