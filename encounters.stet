@@ -8,7 +8,6 @@ part src/proofs/table
 import ./src/geometry { are_within, close_is_within_more }
 import ./src/graph {
   Graph, among, are_mutual, are_those_in_rings, is_in_a_ring, paths_join, reaches_a_ring,
-  rings_carry_over,
 }
 import ./src/grid { Grid, Meeting, are_the_new, is_apart }
 import ./src/jam { are_the_stuck }
@@ -307,8 +306,7 @@ fn Table.make_plan(edit self, cost: fn(Robot) -> Int) -> Size {
   }
 
   @find_rings()
-  proof rings_carry_over(@open.graph(), @waits())
-  @planner.plan(@finder.rings().all_robots(), @open, cost, edit @decisions)
+  @planner.plan(@finder.rings().all_robots(), @open, @finder.graph, cost, edit @decisions)
 }
 
 // Whether a plan has chosen the robot, and it hasn't been released or removed since.
@@ -701,8 +699,14 @@ fn decide(
 
 // The claims above are written in these terms.
 
-// Who waits on whom. It has an edge for each of pairs(), and no other.
-pub spec fn Table.waits(self) -> Graph { @finder.graph }
+// Who waits on whom, for every claim about rings, stuck robots and plans.
+pub spec fn Table.waits(self) -> Graph {
+  claim every a: Robot {
+    every b: Robot { result.has((a, b)) == @waits_on(a, b) }
+  }
+
+  @finder.graph
+}
 
 pub spec fn Table.waits_on(self, yielder: Robot, leader: Robot) -> Bool {
   any pair in @pairs() { pair.yielder == yielder and pair.leader == leader }
@@ -714,11 +718,11 @@ pub spec fn Table.has_planned(
   decisions: [Decision],
   cost: fn(Robot) -> Int,
 ) -> Bool {
-  is_a_plan(decisions, @open.graph(), before.backing_off(), @backing_off(), cost)
+  is_a_plan(decisions, @waits(), before.backing_off(), @backing_off(), cost)
 }
 
 pub spec fn Table.has_a_back_off_in_every_loop(self) -> Bool {
-  is_in_every_loop(@backing_off(), @open.graph())
+  is_in_every_loop(@backing_off(), @waits())
 }
 
 pub spec fn Table.has_robots_of(self, other: Table) -> Bool {

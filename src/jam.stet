@@ -5,8 +5,7 @@ import ./graph {
   reaches_a_ring,
 }
 import ./neighbors { yielders_to }
-import ./pairs { Pairs }
-import ./rings { is_graph_of }
+import ./pairs { Pairs, is_graph_of }
 import ./robots { Robot }
 import ./roster { Roster }
 

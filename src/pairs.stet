@@ -362,16 +362,11 @@ pub spec fn Pairs.waits_on(self, yielder: Robot, leader: Robot) -> Bool {
   any pair in @all() { pair.yielder == yielder and pair.leader == leader }
 }
 
-pub spec fn Pairs.graph(self) -> Graph {
-  opaque
-
-  claim every a: Robot {
-    every b: Robot { result.has((a, b)) == @waits_on(a, b) }
+// Whether the edges are just the open pairs.
+pub spec fn is_graph_of(graph: Graph, pairs: Pairs) -> Bool {
+  every a: Robot {
+    every b: Robot { graph.has((a, b)) == pairs.waits_on(a, b) }
   }
-
-  edges = @all().map(pair => (pair.yielder, pair.leader))
-  prove every at, pair in @all() { edges[at] == (pair.yielder, pair.leader) }
-  SpecSet.of(edges)
 }
 
 pub spec fn Pairs.max_robots(self) -> Int { @waits.slots.size }

@@ -7,7 +7,7 @@
 part proofs/planner
 
 import ./graph { Graph, among, is_in_a_ring, rings_carry_over, rings_have_yielders }
-import ./pairs { Pairs }
+import ./pairs { Pairs, is_graph_of }
 import ./queues { Queues, is_cheaper }
 import ./robots { Capacity, Robot }
 import ./room { room_for }
@@ -39,20 +39,21 @@ pub fn Planner.plan(
   edit self,
   in_rings: [Robot],
   pairs: Pairs,
+  graph: ProofOnly<Graph>,
   cost: fn(Robot) -> Int,
   edit decisions: [Decision],
 ) -> Size {
   proved require pairs.is_valid(), @max_robots() == pairs.max_robots()
   proved require every robot in @backing.all() { robot < pairs.max_robots() }
-  proved require has_the_rings(in_rings, pairs.graph())
+  proved require is_graph_of(graph, pairs), has_the_rings(in_rings, graph)
   claim result <= decisions.size, @max_robots() == (old self).max_robots()
-  claim is_a_plan(decisions[..result], pairs.graph(), (old @backing).all(), @backing.all(), cost)
-  claim is_in_every_loop(@backing.all(), pairs.graph())
-  claim every robot in @backing.all() { is_waited_on(robot, pairs.graph()) }
+  claim is_a_plan(decisions[..result], graph, (old @backing).all(), @backing.all(), cost)
+  claim is_in_every_loop(@backing.all(), graph)
+  claim every robot in @backing.all() { is_waited_on(robot, graph) }
 
-  releases = release(edit @backing, pairs, edit decisions)
+  releases = release(edit @backing, pairs, graph, edit decisions)
   spec kept = @backing.all()
-  @line_up(in_rings, pairs, cost)
+  @line_up(in_rings, pairs, graph, cost)
   spec lined_up = @queues
   proof @starts_with_every_free_loop(in_rings)
   choices = @choose(pairs, edit decisions[releases..])
@@ -68,14 +69,21 @@ pub fn Planner.plan(
   releases + choices
 }
 
-fn release(edit backing: Roster, pairs: Pairs, edit decisions: [Decision]) -> Size {
+fn release(
+  edit backing: Roster,
+  pairs: Pairs,
+  graph: ProofOnly<Graph>,
+  edit decisions: [Decision],
+) -> Size {
   spec before = (old backing).all()
-  proved require pairs.is_valid(), every robot in backing.all() { robot < pairs.max_robots() }
+  proved require pairs.is_valid(), is_graph_of(graph, pairs)
+  proved require every robot in backing.all() { robot < pairs.max_robots() }
   claim result <= decisions.size, are_releases(decisions[..result], before, backing.all())
   claim every robot: Robot {
-    backing.has(robot) == (before.has(robot) and is_waited_on(robot, pairs.graph()))
+    backing.has(robot) == (before.has(robot) and is_waited_on(robot, graph))
   }
 
+  prove every pair in pairs.all() { graph.has((pair.yielder, pair.leader)) }
   var count = 0
 
   // This goes backward, since a removal moves the last robot.
@@ -83,11 +91,11 @@ fn release(edit backing: Roster, pairs: Pairs, edit decisions: [Decision]) -> Si
     invariant at <= backing.size, backing.all()[..at] == before[..at]
     invariant every robot: Robot {
       backing.has(robot)
-        == (before[..at].has(robot) or (before.has(robot) and is_waited_on(robot, pairs.graph())))
+        == (before[..at].has(robot) or (before.has(robot) and is_waited_on(robot, graph)))
     }
 
     robot = backing.all()[at]
-    prove pairs.is_awaited(robot) == is_waited_on(robot, pairs.graph())
+    prove pairs.is_awaited(robot) == is_waited_on(robot, graph)
     if pairs.is_awaited(robot) { continue }
     backing.remove(robot)
     decisions[count] = :released(robot)
@@ -97,10 +105,16 @@ fn release(edit backing: Roster, pairs: Pairs, edit decisions: [Decision]) -> Si
   count
 }
 
-fn Planner.line_up(edit self, in_rings: [Robot], pairs: Pairs, cost: fn(Robot) -> Int) {
-  proved require pairs.is_valid(), @max_robots() == pairs.max_robots()
+fn Planner.line_up(
+  edit self,
+  in_rings: [Robot],
+  pairs: Pairs,
+  graph: ProofOnly<Graph>,
+  cost: fn(Robot) -> Int,
+) {
+  proved require pairs.is_valid(), is_graph_of(graph, pairs), @max_robots() == pairs.max_robots()
   claim @is_under_way(pairs), @max_robots() == (old self).max_robots()
-  claim identical(@backing, old @backing)
+  claim identical(@backing, old @backing), identical(@queues.graph, graph)
   claim every robot: Robot {
     @queues.has(robot) == (in_rings.has(robot) and not @backing.has(robot))
   }
@@ -109,7 +123,7 @@ fn Planner.line_up(edit self, in_rings: [Robot], pairs: Pairs, cost: fn(Robot) -
     if @queues.has(robot) { @queues.cost(robot) == cost(robot) }
   }
 
-  @queues.start(proof_only(pairs.graph()))
+  @queues.start(graph)
   proof pairs.lists_each_pair()
   for at, robot in in_rings {
     invariant @is_under_way(pairs), @max_robots() == (old self).max_robots()
@@ -136,7 +150,7 @@ fn Planner.choose(edit self, pairs: Pairs, edit decisions: [Decision]) -> Size {
   proved require pairs.is_valid(), @is_under_way(pairs), @has_every_free_loop()
   claim result <= decisions.size, @max_robots() == (old self).max_robots()
   claim are_choices(decisions[..result], start, (old @backing).all(), @backing.all())
-  claim is_in_every_loop(@backing.all(), pairs.graph())
+  claim is_in_every_loop(@backing.all(), start.graph)
 
   var count = 0
   proof pairs.lists_each_wait()

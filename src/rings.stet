@@ -12,7 +12,7 @@ import ./graph {
   paths_split_at, paths_start_with_an_edge, paths_stay_in, reaches,
 }
 import ./waits { slot_count }
-import ./pairs { Pair, Pairs }
+import ./pairs { Pair, Pairs, is_graph_of }
 import ./robots { Capacity, Robot }
 import ./room { room_for, room_for_numbers }
 
@@ -605,12 +605,5 @@ pub spec fn are_open(graph: Graph, pairs: Pairs) -> Bool {
     every b: Robot {
       if graph.has((a, b)) { pairs.waits_on(a, b) }
     }
-  }
-}
-
-// Whether the edges are just the open pairs.
-pub spec fn is_graph_of(graph: Graph, pairs: Pairs) -> Bool {
-  every a: Robot {
-    every b: Robot { graph.has((a, b)) == pairs.waits_on(a, b) }
   }
 }

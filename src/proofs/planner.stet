@@ -6,7 +6,7 @@
 part of planner
 
 spec fn Planner.is_under_way(self, pairs: Pairs) -> Bool {
-  @queues.is_valid() and identical(@queues.graph, pairs.graph()) and every robot: Robot {
+  @queues.is_valid() and is_graph_of(@queues.graph, pairs) and every robot: Robot {
     if @queues.has(robot) { not @backing.has(robot) and @has_missed_nobody(robot, pairs) }
   }
 }

@@ -77,7 +77,7 @@ pub proof fn Table.has_a_back_off_in_every_triangle(self) {
     }
   } by {
     @open.lists_each_wait()
-    waits = among(@open.graph(), SpecSet.of([a, b, c]))
+    waits = among(@waits(), SpecSet.of([a, b, c]))
     paths_join(waits, b, c, a)
     prove are_mutual(waits, a, b) and is_in_a_ring(waits, a)
   }
