@@ -11,6 +11,7 @@ import ./src/graph {
 }
 import ./src/grid { Grid, Meeting, are_the_new, is_apart }
 import ./src/jam { are_the_stuck }
+import ./src/lists { has_no_repeats }
 import ./src/neighbors
 import ./src/pairs { Pairs, no_pair }
 import ./src/planner { Planner, is_a_plan, is_in_every_loop }
@@ -127,7 +128,7 @@ pub fn Table.new(ranges: Ranges, max_robots: Capacity, max_pairs: Capacity) -> T
 pub fn Table.reserve(edit self, max_robots: Capacity = 0, max_pairs: Capacity = 0) {
   claim @max_robots() == max(max_robots, (old self).max_robots())
   claim @max_pairs() == max(max_pairs, (old self).max_pairs())
-  claim @ranges == old @ranges, @pairs() == (old self).pairs(), @has_robots_of(old self)
+  claim @pairs() == (old self).pairs(), @has_robots_of(old self)
 
   if max_robots <= @max_robots() and max_pairs <= @max_pairs() { return }
   var larger = Table.new(@ranges, max(max_robots, @max_robots()), max(max_pairs, @max_pairs()))
@@ -426,7 +427,7 @@ fn Table.advance(
   claim (fails :no_position(_)) == any robot: Robot { @has(robot) and robot >= positions.size }
   claim if fails :no_position(robot) { @is_first_from(robot, positions.size) }
   claim succeeds or fails :no_position(_) or fails :too_many_pairs
-  claim @has_robots_of(old self), @ranges == old @ranges, @open.has_room_of(old @open)
+  claim @has_robots_of(old self), @open.has_room_of(old @open)
 
   // The pairs change just as the events say, so no decision or start time is rewritten.
   claim if succeeds {
@@ -803,11 +804,5 @@ pub spec fn is_decided_by(event: Event, goes_first: fn(Robot, Robot) -> Bool) ->
   if event is :began(pair) {
     (low, high) = (min(pair.leader, pair.yielder), max(pair.leader, pair.yielder))
     pair.leader == if goes_first(low, high) { low } else { high }
-  }
-}
-
-spec fn has_no_repeats(events: [Event]) -> Bool {
-  every j in 0..events.size {
-    every i in 0..j { events[i] != events[j] }
   }
 }

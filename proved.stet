@@ -4,6 +4,7 @@
 import ./encounters { Capacity, Decision, Event, Position, Ranges, Robot, Table }
 import ./src/geometry { are_within }
 import ./src/graph { reaches_a_ring }
+import ./src/lists { has_no_repeats }
 
 // Everything that a control loop calls, with a rule that may give any answers.
 pub fn run_one_cycle(
@@ -60,9 +61,7 @@ pub fn tick(
     }
   }
 
-  claim table.has_robots_of(old table),
-    table.has_limits_of(old table),
-    table.has_back_offs_of(old table)
+  claim keeps_all_but(:pairs, old table, table)
   claim if fails { table.pairs() == (old table).pairs() }
   claim succeeds or fails :no_position(_) or fails :too_many_pairs
   claim (fails :no_position(_)) == any robot: Robot { table.has(robot) and robot >= positions.size }
@@ -154,22 +153,19 @@ pub fn tick_with(
 
 // Asking for the rings breaks none of them.
 pub fn look_at_rings(edit table: Table) {
-  claim table.pairs() == (old table).pairs()
-  claim table.has_robots_of(old table),
-    table.has_limits_of(old table),
-    table.has_back_offs_of(old table)
+  claim keeps_all_but(:nothing, old table, table)
 
   table.with_rings(_ => {})
 }
 
 // Going through a robot's leaders gives each of them once.
 pub fn list_leaders(table: Table, robot: Robot) -> List<Robot> {
-  claim is_each_once(result),
+  claim has_no_repeats(result),
     every other: Robot { result.has(other) == table.waits_on(robot, other) }
 
   var listed = List<Robot>()
   for leader in table.leaders_of(robot) {
-    invariant is_each_once(listed), every other in listed { not _rest.has_left(other) }
+    invariant has_no_repeats(listed), every other in listed { not _rest.has_left(other) }
     invariant every other: Robot {
       (listed.has(other) or _rest.has_left(other)) == table.waits_on(robot, other)
     }
@@ -182,12 +178,12 @@ pub fn list_leaders(table: Table, robot: Robot) -> List<Robot> {
 
 // The same for its yielders.
 pub fn list_yielders(table: Table, robot: Robot) -> List<Robot> {
-  claim is_each_once(result),
+  claim has_no_repeats(result),
     every other: Robot { result.has(other) == table.waits_on(other, robot) }
 
   var listed = List<Robot>()
   for yielder in table.yielders_to(robot) {
-    invariant is_each_once(listed), every other in listed { not _rest.has_left(other) }
+    invariant has_no_repeats(listed), every other in listed { not _rest.has_left(other) }
     invariant every other: Robot {
       (listed.has(other) or _rest.has_left(other)) == table.waits_on(other, robot)
     }
@@ -200,11 +196,8 @@ pub fn list_yielders(table: Table, robot: Robot) -> List<Robot> {
 
 // `stuck` lists just the stuck robots, each once, and changes no robot or encounter.
 pub fn list_stuck(edit table: Table) -> List<Robot> {
-  claim table.pairs() == (old table).pairs()
-  claim table.has_robots_of(old table),
-    table.has_limits_of(old table),
-    table.has_back_offs_of(old table)
-  claim is_each_once(result)
+  claim keeps_all_but(:nothing, old table, table)
+  claim has_no_repeats(result)
   claim every robot: Robot { result.has(robot) == reaches_a_ring(table.waits(), robot) }
 
   table.find_stuck()
@@ -213,8 +206,7 @@ pub fn list_stuck(edit table: Table) -> List<Robot> {
 
 // What `make_plan` claims is true of `plan`, with the caller's own costs.
 pub fn plan(edit table: Table, costs: [Int]) -> List<Decision> {
-  claim table.pairs() == (old table).pairs()
-  claim table.has_robots_of(old table), table.has_limits_of(old table)
+  claim keeps_all_but(:back_offs, old table, table)
   claim table.has_planned(old table, result, robot => cost_in(costs, robot))
   claim table.has_a_back_off_in_every_loop()
 
@@ -250,7 +242,7 @@ pub fn plan(edit table: Table, costs: [Int]) -> List<Decision> {
 }
 
 pub fn list_backing_off(table: Table) -> [Robot] {
-  claim is_each_once(result),
+  claim has_no_repeats(result),
     every robot: Robot { result.has(robot) == table.is_backing_off(robot) }
 
   table.backing_off()
@@ -322,6 +314,17 @@ pub fn rings_are_right(ranges: Ranges, calls: [Call], answers: [List<Bool>]) -> 
 
 // The claims above are written in these terms.
 
+type Change = nothing | pairs | back_offs
+
+// Whether the robots, the ranges and the room are as they were, and so are the pairs and the
+// back-offs, apart from the one that's named.
+spec fn keeps_all_but(change: Change, before: Table, after: Table) -> Bool {
+  after.has_robots_of(before)
+    and after.has_limits_of(before)
+    and (change is :pairs or after.pairs() == before.pairs())
+    and (change is :back_offs or after.has_back_offs_of(before))
+}
+
 // Whether a beginning's leader is the one that the rule chose, when asked with the lower number
 // first. A tick that's missing an answer doesn't return.
 spec fn is_as_answered(event: Event, answers: [List<Bool>]) -> Bool {
@@ -336,10 +339,4 @@ spec fn is_as_answered(event: Event, answers: [List<Bool>]) -> Bool {
 spec fn last_set(first: Ranges, calls: [Call]) -> Ranges {
   last = calls.last() else return first
   if last is :set_ranges(ranges) { ranges } else { last_set(first, calls[..calls.size - 1]) }
-}
-
-spec fn is_each_once(robots: [Robot]) -> Bool {
-  every j in 0..robots.size {
-    every i in 0..j { robots[i] != robots[j] }
-  }
 }

@@ -7,6 +7,7 @@
 part proofs/planner
 
 import ./graph { Graph, among, is_in_a_ring, rings_carry_over, rings_have_yielders }
+import ./lists { has_no_repeats }
 import ./pairs { Pairs, is_graph_of }
 import ./queues { Queues, is_cheaper }
 import ./robots { Capacity, Robot }
@@ -274,10 +275,4 @@ pub spec fn has_the_rings(robots: [Robot], graph: Graph) -> Bool {
 
 pub spec fn is_waited_on(robot: Robot, graph: Graph) -> Bool {
   any yielder: Robot { graph.has((yielder, robot)) }
-}
-
-spec fn has_no_repeats(decisions: [Decision]) -> Bool {
-  every j in 0..decisions.size {
-    every i in 0..j { decisions[i] != decisions[j] }
-  }
 }
