@@ -1,9 +1,13 @@
 // A table of nearby robot pairs, which reports when encounters begin and end, and keeps each
 // right-of-way decision steady in between.
+//
+// This file has the calls and what they promise, and src/table/ has their workings. `tick`,
+// `remove` and `plan` lend a part of the table, so they can't have claims. Their comments give
+// their promises in words, and the claims about them are in proved.stet.
 
 pub module
 
-part src/proofs/table
+part src/table/tick, src/table/changes, src/table/plan, src/proofs/table
 
 import ./src/geometry { are_within, close_is_within_more }
 import ./src/graph {
@@ -123,50 +127,52 @@ pub fn Table.new(ranges: Ranges, max_robots: Capacity, max_pairs: Capacity) -> T
   }
 }
 
-// Raises either limit or both, and keeps every robot, encounter and back-off. It never lowers one.
-// This is the only method that allocates.
-pub fn Table.reserve(edit self, max_robots: Capacity = 0, max_pairs: Capacity = 0) {
-  claim @max_robots() == max(max_robots, (old self).max_robots())
-  claim @max_pairs() == max(max_pairs, (old self).max_pairs())
-  claim @pairs() == (old self).pairs(), @has_robots_of(old self)
+// Adds a robot, which takes part from the next tick.
+pub fn Table.add(edit self, robot: Robot) fails Refusal {
+  claim fails == (robot >= (old self).max_robots() or (old self).has(robot))
+  claim if robot >= (old self).max_robots() { fails :number_too_large(robot) }
+  claim if (old self).has(robot) { fails :number_in_use(robot) }
+  claim if fails { identical(self, old self) } else { @has(robot) }
+  claim @pairs() == (old self).pairs(), @has_limits_of(old self)
+  claim every other: Robot { other == robot or @has(other) == (old self).has(other) }
 
-  if max_robots <= @max_robots() and max_pairs <= @max_pairs() { return }
-  var larger = Table.new(@ranges, max(max_robots, @max_robots()), max(max_pairs, @max_pairs()))
-  for robot in u32(0)..u32(@max_robots()) {
-    invariant every other: Robot { larger.has(other) == (@has(other) and other < robot) }
-
-    if @has(robot) { larger.fleet.add(robot) }
-  }
-
-  for pair in @pairs() { larger.begin(pair) }
-
-  for at, robot in @backing_off() {
-    invariant every other: Robot {
-      larger.is_backing_off(other) == @backing_off()[..at].has(other)
-    }
-
-    larger.planner.backing.add(robot)
-  }
-
-  self = larger
+  if robot >= @max_robots() { fail :number_too_large(robot) }
+  if @has(robot) { fail :number_in_use(robot) }
+  @fleet.add(robot)
 }
 
-// Sets the ranges that ticks go by from now on. Open encounters stay until a tick finds them past
-// the new `clear`. Setting the ranges that the table already has costs nothing.
-pub fn Table.set_ranges(edit self, ranges: Ranges) {
-  claim identical(self, Table { ..old self, ranges, grid: @grid })
-  claim if ranges == old @ranges { identical(self, old self) }
-
-  if ranges == @ranges { return }
-  @ranges = ranges
-
-  // This is needed even if `near` is the same, since what the grid carries over rests on `clear`.
-  @grid.start_over(ranges.near)
+// Takes the robots' positions, with robot n's at positions[n], and returns the encounters that have
+// ended and then those that have begun. The events last until the table is next changed.
+//
+// goes_first(a, b) says whether a has right of way over b. It's asked once for each new encounter,
+// with the lower number first. `now` is stored as the encounter's start, in any unit that you like.
+//
+// It ends just the open encounters that are past `clear`, and begins one for each two robots that
+// are within `near` and have none. No event comes twice, and the pairs change just as they say.
+//
+// It's refused with :no_position for the lowest robot that has none, or else with :too_many_pairs,
+// after which you can call reserve and repeat it. A tick that's refused changes nothing and doesn't
+// call goes_first.
+pub fn Table.tick(
+  edit self,
+  now: Int,
+  positions: [Position],
+  goes_first: fn(Robot, Robot) -> Bool,
+) -> edit [Event] fails Refusal {
+  count = @advance(now, positions, goes_first)
+  @note_tick()
+  @events[..count]
 }
 
-pub fn Table.max_robots(self) -> Size { @fleet.capacity }
-
-pub fn Table.max_pairs(self) -> Size { @open.capacity() }
+// Removes a robot and returns the endings of all its encounters, which no tick will repeat. It
+// stops backing off, with no release, and its number is free. Every other encounter and back-off
+// stays. The events last until the table is next changed.
+//
+// It's refused with :unknown_robot if the robot isn't in the table, and then changes nothing.
+pub fn Table.remove(edit self, robot: Robot) -> edit [Event] fails Refusal {
+  count = @withdraw(robot)
+  @events[..count]
+}
 
 pub fn Table.has(self, robot: Robot) -> Bool { @fleet.has(robot) }
 
@@ -274,40 +280,17 @@ pub fn Table.stuck(self) -> [Robot] {
   @stuck_robots.all()
 }
 
-inline fn Table.has_found_rings(self) -> Bool { @found is not :nothing }
-
-inline fn Table.has_found_stuck(self) -> Bool { @found is :rings_and_stuck }
-
 // Releases each robot that's backing off and that nobody waits on. Then, while some loop of waiting
 // has no robot backing off, it chooses that loop's cheapest, or in a tie its highest number. It
 // returns the releases, and then the choices in the order that they were made. They last until the
 // table is next changed.
 //
+// Afterward every loop has a robot backing off. A plan changes no robot or encounter.
+//
 // cost(robot) is asked once for each robot that's in a ring and isn't backing off.
 pub fn Table.plan(edit self, cost: fn(Robot) -> Int) -> edit [Decision] {
   count = @make_plan(cost)
   @decisions[..count]
-}
-
-// Does a plan's work, and returns the number of decisions.
-fn Table.make_plan(edit self, cost: fn(Robot) -> Int) -> Size {
-  claim identical(self, Table {
-    ..old self,
-    finder: @finder,
-    found: @found,
-    planner: @planner,
-    decisions: @decisions,
-  })
-
-  claim @has_found_rings(), @has_found_stuck() == (old self).has_found_stuck()
-  claim result <= @decisions.size, @has_planned(old self, @decisions[..result], cost)
-  claim @has_a_back_off_in_every_loop()
-  claim every robot in @backing_off() {
-    any pair in @pairs() { pair.leader == robot }
-  }
-
-  @find_rings()
-  @planner.plan(@finder.rings().all_robots(), @open, @finder.graph, cost, edit @decisions)
 }
 
 // Whether a plan has chosen the robot, and it hasn't been released or removed since.
@@ -320,385 +303,39 @@ pub fn Table.is_backing_off(self, robot: Robot) -> Bool {
 // Returns the robots that are backing off, in no particular order.
 pub fn Table.backing_off(self) -> [Robot] { @planner.backing.all() }
 
-// Adds a robot, which takes part from the next tick.
-pub fn Table.add(edit self, robot: Robot) fails Refusal {
-  claim fails == (robot >= (old self).max_robots() or (old self).has(robot))
-  claim if robot >= (old self).max_robots() { fails :number_too_large(robot) }
-  claim if (old self).has(robot) { fails :number_in_use(robot) }
-  claim if fails { identical(self, old self) } else { @has(robot) }
-  claim @pairs() == (old self).pairs(), @has_limits_of(old self)
-  claim every other: Robot { other == robot or @has(other) == (old self).has(other) }
+// Sets the ranges that ticks go by from now on. Open encounters stay until a tick finds them past
+// the new `clear`. Setting the ranges that the table already has costs nothing.
+pub fn Table.set_ranges(edit self, ranges: Ranges) {
+  claim identical(self, Table { ..old self, ranges, grid: @grid })
+  claim if ranges == old @ranges { identical(self, old self) }
 
-  if robot >= @max_robots() { fail :number_too_large(robot) }
-  if @has(robot) { fail :number_in_use(robot) }
-  @fleet.add(robot)
+  if ranges == @ranges { return }
+  @ranges = ranges
+
+  // This is needed even if `near` is the same, since what the grid carries over rests on `clear`.
+  @grid.start_over(ranges.near)
 }
 
-// Removes a robot and returns the endings of all its encounters, which no tick will repeat. It
-// stops backing off, with no release, and its number is free. The events last until the table is
-// next changed.
-pub fn Table.remove(edit self, robot: Robot) -> edit [Event] fails Refusal {
-  count = @withdraw(robot)
-  @events[..count]
+// Raises either limit or both, and keeps every robot, encounter and back-off. It never lowers one.
+// This is the only method that allocates.
+pub fn Table.reserve(edit self, max_robots: Capacity = 0, max_pairs: Capacity = 0) {
+  claim @max_robots() == max(max_robots, (old self).max_robots())
+  claim @max_pairs() == max(max_pairs, (old self).max_pairs())
+  claim @pairs() == (old self).pairs(), @has_robots_of(old self)
+
+  if max_robots <= @max_robots() and max_pairs <= @max_pairs() { return }
+  self = @enlarged(max(max_robots, @max_robots()), max(max_pairs, @max_pairs()))
 }
 
-// Does a removal's work, and returns the number of events.
-fn Table.withdraw(edit self, robot: Robot) -> Size fails Refusal {
-  claim if (old self).has(robot) { succeeds } else { fails :unknown_robot(robot) }
-  claim @has_limits_of(old self)
-  claim if fails { identical(self, old self) } else { not @has(robot) }
-  claim every other: Robot { other == robot or @has(other) == (old self).has(other) }
-  claim every other: Robot {
-    @is_backing_off(other) == (other != robot and (old self).is_backing_off(other))
-  }
+pub fn Table.max_robots(self) -> Size { @fleet.capacity }
 
-  // The robot's pairs are gone, the others stay as they were, and there's one ending for each.
-  claim if succeeds { @has_ended(old self, @events[..result], robot) }
+pub fn Table.max_pairs(self) -> Size { @open.capacity() }
 
-  if not @has(robot) { fail :unknown_robot(robot) }
-  @found = :nothing
-  var count = 0
-  while @open.any_with(robot) is some(place) {
-    invariant every pair in @open.all() { (old self).pairs().has(pair) }
-    invariant every pair in (old self).pairs() {
-      @open.all().has(pair) or @events[..count].has(:ended(pair))
-    }
+// The claims above, and those in proved.stet, are written in these terms.
 
-    invariant every event in @events[..count] {
-      event is :ended(pair)
-        and pair.involves(robot)
-        and (old self).pairs().has(pair)
-        and not @open.all().has(pair)
-    }
+inline fn Table.has_found_rings(self) -> Bool { @found is not :nothing }
 
-    @events[count] = :ended(@open.all()[place])
-    end(place, edit @open, edit @finder)
-    count += 1
-  }
-
-  @planner.backing.remove(robot)
-  @fleet.remove(robot)
-  @grid.note_removal(@fleet, robot)
-  proof @grid.agrees_after_a_removal(old @grid, @fleet, robot, old @open, @open, @ranges.clear)
-  count
-}
-
-// Takes the robots' positions, with robot n's at positions[n], and returns the encounters that have
-// ended and then those that have begun. The events last until the table is next changed.
-//
-// goes_first(a, b) says whether a has right of way over b. It's asked once for each new encounter,
-// with the lower number first. `now` is stored as the encounter's start, in any unit that you like.
-//
-// A tick that's refused changes nothing and doesn't call goes_first. After :too_many_pairs, call
-// reserve and repeat it.
-pub fn Table.tick(
-  edit self,
-  now: Int,
-  positions: [Position],
-  goes_first: fn(Robot, Robot) -> Bool,
-) -> edit [Event] fails Refusal {
-  count = @advance(now, positions, goes_first)
-  @note_tick()
-  @events[..count]
-}
-
-// Does a tick's work, and returns the number of events. They're all listed before any is applied,
-// so that a tick with too many pairs can be refused whole.
-fn Table.advance(
-  edit self,
-  now: Int,
-  positions: [Position],
-  goes_first: fn(Robot, Robot) -> Bool,
-) -> Size fails Refusal {
-  // The lists of events, places and meetings are only scratch space. The grid is either as it was,
-  // or starts over next time.
-  claim if fails {
-    identical(self, Table {
-      ..old self,
-      grid: @grid,
-      events: @events,
-      ending_places: @ending_places,
-      meetings: @meetings,
-    })
-  }
-
-  claim if fails { identical(@grid, old @grid) or not @grid.is_current }
-  claim if fails { decide never called }
-  claim (fails :no_position(_)) == any robot: Robot { @has(robot) and robot >= positions.size }
-  claim if fails :no_position(robot) { @is_first_from(robot, positions.size) }
-  claim succeeds or fails :no_position(_) or fails :too_many_pairs
-  claim @has_robots_of(old self), @open.has_room_of(old @open)
-
-  // The pairs change just as the events say, so no decision or start time is rewritten.
-  claim if succeeds {
-    result <= @events.size and @follows(old self, @events[..result])
-  }
-
-  claim if succeeds { (old self).are_due(@events[..result], now, positions) }
-
-  // Right of way is what the rule said.
-  claim if succeeds {
-    every event in @events[..result] { is_decided_by(event, goes_first) }
-  }
-
-  // No beginning is late, and no ending is.
-  claim if succeeds { @has_every_near_pair(positions) }
-  claim if succeeds {
-    every pair in @pairs() {
-      are_within(positions, pair.leader, pair.yielder, @ranges.clear)
-    }
-  }
-
-  (endings, beginnings) = @list_changes(positions)
-  count = endings + beginnings
-  decide(@meetings[..beginnings], now, goes_first, edit @events[endings..count])
-  prove every at in endings..count { is_beginning_of(@events[at], @meetings[at - endings], now) }
-  prove @are_due(@events[..count], now, positions)
-  prove every (a, b) in @meetings[..beginnings] { are_within(positions, a, b, @ranges.clear) } by {
-    close_is_within_more(positions[a], positions[b], @ranges.near, @ranges.clear)
-  }
-
-  @found = :nothing
-  @apply(endings, count)
-  prove every pair in @pairs() {
-    are_within(positions, pair.leader, pair.yielder, @ranges.clear)
-  }
-
-  proof @opens_every_near_pair(
-    old self,
-    @events[..count],
-    endings,
-    @meetings[..beginnings],
-    now,
-    positions,
-  )
-  proof @grid.agrees_after_a_tick(@fleet, positions, @open, @ranges.clear)
-  @grid.finish()
-  count
-}
-
-// Lists the endings among the events, and the new pairs in `meetings`. It returns the number of
-// each.
-fn Table.list_changes(edit self, positions: [Position]) -> (Size, Size) fails Refusal {
-  claim identical(self, Table {
-    ..old self,
-    grid: @grid,
-    events: @events,
-    ending_places: @ending_places,
-    meetings: @meetings,
-  })
-
-  claim (fails :no_position(_)) == any robot: Robot { @has(robot) and robot >= positions.size }
-  claim if fails :no_position(robot) { @is_first_from(robot, positions.size) }
-  claim succeeds or fails :no_position(_) or fails :too_many_pairs
-  claim if succeeds {
-    @lists_endings(result.0)
-      and (every event in @events[..result.0] {
-        is_apart(pair_of(event), positions, @ranges.clear)
-      })
-      and result.1 <= @meetings.size
-      and are_the_new(@meetings[..result.1], @fleet, positions, @ranges.near, @open)
-  }
-
-  claim if succeeds {
-    @grid.is_ready(@fleet, positions) and every pair in @pairs() {
-      if is_apart(pair, positions, @ranges.clear) { @events[..result.0].has(:ended(pair)) }
-    }
-  }
-
-  claim if fails :no_position(_) { identical(@grid, old @grid) } else { not @grid.is_current }
-
-  if positions.size < @max_robots() and @fleet.first_from(positions.size) is some(robot) {
-    fail :no_position(robot)
-  }
-
-  survey = @grid.survey(@fleet, positions)
-  endings = @grid.list_far(survey, @open, positions, @ranges.clear, edit @ending_places)
-  write_endings(@ending_places[..endings], @open, edit @events)
-  room = @max_pairs() - (@open.size - endings)
-  beginnings = @grid.list_meetings(
-    survey,
-    @fleet,
-    positions,
-    @open,
-    edit @meetings[..room],
-  ) catch _ {
-    fail Refusal.too_many_pairs
-  }
-
-  (endings, beginnings)
-}
-
-// Ends and begins the encounters in the list of events. As many new pairs as possible take the
-// places of old ones, so that few have to be moved.
-fn Table.apply(edit self, endings: Size, count: Size) {
-  require endings <= count <= @events.size
-  proved require @lists_endings(endings), every at in endings..count { @events[at] is :began(_) }
-  proved require not @grid.is_current,
-    @found is :nothing,
-    every event in @events[endings..count] { @has_both(pair_of(event)) }
-  claim @follows(old self, @events[..count]), @open.has_room_of(old @open)
-
-  spec before = @pairs()
-  proof @open.has_no_robots_twice()
-  swaps = min(endings, count - endings)
-  for at in reverse swaps..endings {
-    invariant every place in @ending_places[..at] {
-      place < @open.size and @pairs()[place] == before[place]
-    }
-
-    invariant every pair: Pair {
-      @pairs().has(pair) == (before.has(pair) and not @events[at..endings].has(:ended(pair)))
-    }
-
-    end(@ending_places[at], edit @open, edit @finder)
-  }
-
-  for at in 0..swaps {
-    invariant every place in @ending_places[at..swaps] {
-      place < @open.size and @pairs()[place] == before[place]
-    }
-
-    invariant every i in 0..at {
-      @ending_places[i] < @open.size and @events[endings + i] == :began(@pairs()[@ending_places[i]])
-    }
-
-    invariant every pair: Pair {
-      @pairs().has(pair)
-        == (@events[endings..endings + at].has(:began(pair))
-          or (before.has(pair)
-            and not @events[..at].has(:ended(pair))
-            and not @events[swaps..endings].has(:ended(pair))))
-    }
-
-    proof @open.has_no_robots_twice()
-    @swap(@ending_places[at], pair_of(@events[endings + at]))
-  }
-
-  proof @open.has_no_robots_twice()
-  for at in endings + swaps..count {
-    invariant every pair: Pair {
-      @pairs().has(pair)
-        == (@events[endings..at].has(:began(pair))
-          or (before.has(pair) and not @events[..endings].has(:ended(pair))))
-    }
-
-    @begin(pair_of(@events[at]))
-  }
-}
-
-fn Table.note_tick(edit self) {
-  claim identical(self, Table { ..old self, open: @open })
-  claim @open.has_pairs_of(old @open), @open.has_room_of(old @open)
-
-  @open.note_tick()
-  prove every a: Robot {
-    every b: Robot { @open.waits_on(a, b) == (old @open).waits_on(a, b) }
-  }
-
-  prove every a: Robot {
-    every b: Robot { @open.has(a, b) == (old @open).has(a, b) }
-  }
-}
-
-inline fn Table.swap(edit self, place: u32, begun: Pair) {
-  proved require not @grid.is_current, @found is :nothing, @has_both(begun)
-  claim place < old @open.size,
-    @pairs() == (old self).pairs().with_item_at(place, begun),
-    @open.has_room_of(old @open)
-  claim every pair: Pair {
-    @pairs().has(pair)
-      == (pair == begun or ((old self).pairs().has(pair) and pair != (old self).pairs()[place]))
-  }
-
-  proof @open.has_no_robots_twice()
-  ended = @open.all()[place]
-  @open.replace(place, begun)
-  proof @open.lists_each_wait()
-  proof @open.waits_after_a_swap(old @open, place, begun)
-  @finder.note_ending(ended, @open)
-  @finder.note_beginning(begun, @open)
-}
-
-fn Table.begin(edit self, pair: Pair) {
-  proved require not @grid.is_current, @found is :nothing, @has_both(pair)
-  claim @pairs() == (old self).pairs() + [pair], @open.has_room_of(old @open)
-  claim not (old self).pairs().has(pair)
-
-  @open.insert(pair)
-  @finder.note_beginning(pair, @open)
-}
-
-// This doesn't take the table, whose claims don't hold partway through a removal.
-fn end(place: u32, edit open: Pairs, edit finder: RingFinder) {
-  proved require open.is_valid(), finder.agrees_with(open)
-  claim open.is_valid(),
-    place < old open.size,
-    open.size == old open.size - 1,
-    open.has_room_of(old open)
-  claim every at, pair in open.all() {
-    pair == (old open).all()[if at == place { open.size } else { at }]
-  }
-
-  claim every pair: Pair {
-    open.all().has(pair) == ((old open).all().has(pair) and pair != (old open).all()[place])
-  }
-
-  claim finder.agrees_with(open)
-
-  proof open.has_no_robots_twice()
-  pair = open.all()[place]
-  open.remove(place)
-  finder.note_ending(pair, open)
-}
-
-inline fn pair_of(event: Event) -> Pair {
-  match event {
-    :began(pair) | :ended(pair) => pair
-  }
-}
-
-// A branch on a rule like a coin toss would be mispredicted half the time.
-inline fn reversed_if(pair: Pair, is_reversed: Bool) -> Pair {
-  claim result
-    == if is_reversed { Pair { ..pair, leader: pair.yielder, yielder: pair.leader } } else { pair }
-
-  change = (pair.leader ^ pair.yielder) * u32(is_reversed)
-  Pair { ..pair, leader: pair.leader ^ change, yielder: pair.yielder ^ change }
-}
-
-fn write_endings(places: [u32], open: Pairs, edit events: [Event]) {
-  claim every at, place in places {
-    at < events.size and place < open.size and events[at] == :ended(open.all()[place])
-  }
-
-  for at, place in places {
-    pair = open.all()[place]
-    open.prefetch(pair.leader, pair.yielder)
-    events[at] = :ended(pair)
-  }
-}
-
-// Asks who has right of way in each meeting, and writes its beginning.
-fn decide(
-  meetings: [Meeting],
-  now: Int,
-  goes_first: fn(Robot, Robot) -> Bool,
-  edit events: [Event],
-) {
-  claim every at, meeting in meetings {
-    at < events.size and is_beginning_of(events[at], meeting, now)
-  }
-
-  claim every at in 0..meetings.size { is_decided_by(events[at], goes_first) }
-
-  for at, (a, b) in meetings {
-    pair = Pair { leader: min(a, b), yielder: max(a, b), started: now }
-    events[at] = :began(reversed_if(pair, not goes_first(pair.leader, pair.yielder)))
-  }
-}
-
-// The claims above are written in these terms.
+inline fn Table.has_found_stuck(self) -> Bool { @found is :rings_and_stuck }
 
 // Who waits on whom, for every claim about rings, stuck robots and plans.
 pub spec fn Table.waits(self) -> Graph {
