@@ -160,7 +160,7 @@ pub fn Table.tick(
   goes_first: fn(Robot, Robot) -> Bool,
 ) -> edit [Event] fails Refusal {
   count = @advance(now, positions, goes_first)
-  @note_tick()
+  @lay_out_if_due()
   @events[..count]
 }
 

@@ -1,8 +1,18 @@
 // Finds the robots that have come near each other, without comparing every two.
 //
-// The robots are sorted into strips, so each only has to be compared with the next few in the list.
-// The order leaves some slack for robots to move, so it lasts for several ticks, and a pair that
-// was already near in the last one is passed over.
+// Four modules each do a part of that:
+// - `packing` squeezes a position into 32 bits, so that 16 pairs can be compared at once. Packed
+//   positions can make two robots seem near, so the real ones have the last word.
+// - `strips` sorts the robots into one list, in which any two that may be near are close together.
+//   It leaves some slack for robots to move, so one order lasts for several ticks.
+// - `anchors` remembers where each robot was at that sort. One that has moved past the slack, or is
+//   new, is a stray, and its place in the order can't be trusted.
+// - `tiles` compares each entry of the list with the next few, by their packed positions. It
+//   remembers which were near, so a pair that was already near in the last tick is passed over.
+//
+// A tick begins with `survey`, which packs the positions and finds the strays. `list_far` then
+// finds the open pairs that are clear. `list_meetings` runs the tiles, compares each stray with the
+// whole fleet, and sorts again if the order is wearing out. `finish` lets the next tick rely on it.
 
 part proofs/search
 
@@ -26,16 +36,18 @@ const max_leaving = 8
 // Removed robots stay in the order, in case their numbers come back, but for no more ticks than
 // this. How many they are doesn't matter, since a few that were in a crowd can have most of the
 // tiles.
-const max_gap_ticks = 64
+const max_shrunken_ticks = 64
 
+// In a fleet no larger than this, it's quicker to compare every two robots.
 const max_handful = 6
 
 pub type Grid {
   pub readonly near: Distance,
-  // In a fleet no larger than this, it's quicker to compare every two robots.
+  // This is always max_handful, except in grid.tests, which lowers it to have small fleets sorted.
   handful: Size,
   packing: Packing,
   anchors: Anchors,
+  // These two are only public so that a test in encounters.tests can count a tick's work.
   pub readonly strips: Strips,
   pub readonly tiles: Tiles,
   // Whether list_meetings has left the order and the tiles fit for the next tick.
@@ -44,9 +56,10 @@ pub type Grid {
   pub readonly is_current: Bool,
   // How many times a robot that's adrift has been compared with the fleet, since the last sort.
   scans: Size,
-  // How many robots were sorted then, and how many ticks have had fewer since.
+  // How many robots were sorted then.
   sorted_robots: Size,
-  gap_ticks: Size,
+  // How many ticks since then have had fewer robots than that.
+  shrunken_ticks: Size,
 }
   claim @strips.reach == @near + 2 * @anchors.slack, @near + 4 * @anchors.slack <= @packing.range()
 
@@ -79,7 +92,7 @@ pub fn Grid.new(near: Distance, max_robots: Capacity, max_pairs: Capacity) -> Gr
     is_current: false,
     scans: 0,
     sorted_robots: 0,
-    gap_ticks: 0,
+    shrunken_ticks: 0,
   }
 }
 
@@ -241,8 +254,10 @@ pub fn Grid.list_meetings(
 
   // This is the cheap time to sort, since every pair that's near is known to have been reported.
   @scans += survey.adrift
-  @gap_ticks += Int(fleet.size < @sorted_robots)
-  if survey.leaving > max_leaving or @scans > scans_per_sort or @gap_ticks >= max_gap_ticks {
+  @shrunken_ticks += Int(fleet.size < @sorted_robots)
+  if survey.leaving > max_leaving
+      or @scans > scans_per_sort
+      or @shrunken_ticks >= max_shrunken_ticks {
     @sort(fleet, positions)
     @tiles.remember(@packing.limits(@near))
     proof @knowledge_is_true(fleet, positions, @packing.limits(@near).certain)
@@ -302,7 +317,7 @@ fn Grid.sort(edit self, fleet: Fleet, positions: [Position]) {
   @strips.sort(fleet, @anchors.points, edit @tiles.sorted)
   @tiles.list(@strips)
   @tiles.load(@strips, @anchors.packed)
-  (@scans, @sorted_robots, @gap_ticks) = (0, fleet.size, 0)
+  (@scans, @sorted_robots, @shrunken_ticks) = (0, fleet.size, 0)
 }
 
 // Adds the meetings of robots that aren't strays. A crowd may need several lists of tiles.

@@ -15,6 +15,7 @@ const multiplier: u64 = 0x9e37_79b9_7f4a_7c15
 // Only the first 2^bits slots are in use, so a table that's mostly empty stays in the cache.
 pub type Index {
   slots: List<u32>,
+  // This is only public so that a test in encounters.tests can read it.
   pub readonly bits: Bits,
   entries: ProofOnly<SpecMap<u32, Entry>>,
 }

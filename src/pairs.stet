@@ -27,6 +27,7 @@ pub type Pairs {
   // The items' robots again, for vector code. These go on to a whole number of blocks.
   leaders: List<Robot>,
   yielders: List<Robot>,
+  // This is only public so that a test in encounters.tests can see how large it is.
   pub readonly index: Index,
   pub readonly by_leader: Chains,
   pub readonly waits: Waits,
@@ -257,8 +258,8 @@ pub inline fn Pairs.replace(edit self, place: u32, pair: Pair) {
   @attach(place, pair)
 }
 
-// Call this after each tick. It may put the pairs in another order.
-pub fn Pairs.note_tick(edit self) {
+// Call this once after each tick, since it counts them. It may put the pairs in another order.
+pub fn Pairs.lay_out_if_due(edit self) {
   proved require @is_valid()
   claim @is_valid(), @has_room_of(old self), @has_pairs_of(old self)
 

@@ -19,8 +19,9 @@ import ./room { room_for, room_for_numbers }
 // Each robot has a mark, which is one of these, from lowest to highest:
 // - During a search, its position in `unsettled`.
 // - `idle`, if it waits on nobody. No search needs to visit it.
-// - During a search, `settled` and up, once its component is complete. It's the mark that the robot
-//   will have afterward, less `unsettling`.
+// - During a search, `settled` and up, once its component is complete. The robots of the search's
+//   new ring n have `settled` plus n, and a robot that's in none has just `settled`. When the
+//   search ends, add_finished changes these to the next kind.
 // - `unseen`, if it's in no ring, or `first_ring` plus its ring's number.
 const idle: u32 = 1 << 30
 const settled: u32 = idle + 1

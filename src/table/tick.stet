@@ -169,11 +169,13 @@ inline fn reversed_if(pair: Pair, is_reversed: Bool) -> Pair {
   Pair { ..pair, leader: pair.leader ^ change, yielder: pair.yielder ^ change }
 }
 
-fn Table.note_tick(edit self) {
+// Counts a tick. If the encounters have been few for long enough, it lays all of them out again,
+// which takes time for each and changes their order.
+fn Table.lay_out_if_due(edit self) {
   claim identical(self, Table { ..old self, open: @open })
   claim @open.has_pairs_of(old @open), @open.has_room_of(old @open)
 
-  @open.note_tick()
+  @open.lay_out_if_due()
   prove every a: Robot {
     every b: Robot { @open.waits_on(a, b) == (old @open).waits_on(a, b) }
   }
