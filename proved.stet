@@ -314,7 +314,7 @@ pub fn rings_are_right(ranges: Ranges, calls: [Call], answers: [List<Bool>]) -> 
 
 // The claims above are written in these terms.
 
-type Change = nothing | pairs | back_offs
+spec type Change = nothing | pairs | back_offs
 
 // Whether the robots, the ranges and the room are as they were, and so are the pairs and the
 // back-offs, apart from the one that's named.
