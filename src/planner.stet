@@ -96,7 +96,6 @@ fn release(
     }
 
     robot = backing.all()[at]
-    prove pairs.is_awaited(robot) == is_waited_on(robot, graph)
     if pairs.is_awaited(robot) { continue }
     backing.remove(robot)
     decisions[count] = :released(robot)

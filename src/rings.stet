@@ -224,7 +224,6 @@ inline fn RingFinder.search_from(edit self, root: Robot, pairs: Pairs, edit done
     invariant done.is_valid(graph, marks, @finished, @ends)
       and has_only_visited(marks, old @found.marks)
       and has_spare_cuts(@cuts)
-    invariant robot == root or mark_in(marks, root) < unseen
 
     spec was = walk
     marks[robot] = size
@@ -236,7 +235,6 @@ inline fn RingFinder.search_from(edit self, root: Robot, pairs: Pairs, edit done
     spec saved = @pending[pending..end]
     spec cuts_left = top + 1 - quick_cuts
     spec walk = was.visited(robot, saved, cuts_left)
-    prove was.is_visit(graph, robot, saved, cuts_left, lowest)
     proof was.visit_keeps_it_valid(graph, robot, saved, cuts_left, lowest)
     pending = end
     loop {

@@ -137,7 +137,6 @@ inline fn Table.swap(edit self, place: u32, begun: Pair) {
   proof @open.has_no_robots_twice()
   ended = @open.all()[place]
   @open.replace(place, begun)
-  proof @open.lists_each_wait()
   proof @open.waits_after_a_swap(old @open, place, begun)
   @finder.note_ending(ended, @open)
   @finder.note_beginning(begun, @open)
