@@ -23,6 +23,6 @@ None.
 - A tick ignores the positions of numbers that aren't in the table. If it lacks both a position and room, it's refused for the position.
 - A robot waits on another for as long as it yields to it in an open encounter, whether or not it has stopped.
 - Loops of waiting that share a robot are one ring.
-- The order of pairs, rings, endings, beginnings and listed robots means nothing, apart from the robots of a ring that's a single loop, which may start from any of them. Even a tick with no events may change the order, but the same calls always give the same one.
+- The order among the pairs, the rings, the endings, the beginnings or a list of robots means nothing. The exception is a ring that's a single loop, whose list may start from any of its robots. Even a tick with no events may change the order, but the same calls always give the same one.
 - A number that isn't in the table has no leaders or yielders, and is neither stuck nor backing off.
 - A plan is never refused, and takes the loops in any order. A later choice may be in an earlier one's loop too, and both stand.
